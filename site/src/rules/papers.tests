@@ -1,0 +1,41 @@
+// Short ways for tests to write papers.
+import time
+import ./entry { Crossing, Entry, Odometer, Pumped, Receipt }
+import ./states { State }
+
+pub fn stop(odometer: Odometer, state: State) -> Entry { Entry { odometer, paper: :stop(state) } }
+
+pub fn cross(odometer: Odometer, from: State, to: State) -> Entry {
+  Entry { odometer, paper: :crossing(Crossing { from, to }) }
+}
+
+pub fn fuel(odometer: Odometer, state: State, gallons: Pumped) -> Entry {
+  Entry { odometer, paper: :fuel(Receipt { state, gallons }) }
+}
+
+pub fn fill_up(odometer: Odometer, state: State, gallons: Pumped) -> Entry {
+  Entry { odometer, paper: :fuel(Receipt { state, gallons, is_fill_up: true }) }
+}
+
+// Gives the papers the ids 1, 2, 3 and so on.
+pub fn numbered(papers: [Entry]) -> List<Entry> {
+  List.filled_by(papers.size, at => Entry { ..papers[at], id: at + 1 })
+}
+
+// A generated paper. It has few readings and few states, so that ties and matches are common.
+pub data Scrap { hundreds: Few, kind: Few, state: Few, other: Few }
+pub type Few = Int where 0 <= it <= 3
+
+// Each of these touches only the ones beside it.
+pub const few_states: List<State> = [:illinois, :missouri, :oklahoma, :texas]
+
+pub fn from_scraps(scraps: [Scrap]) -> List<Entry> { numbered(scraps.map(from_scrap)) }
+
+fn from_scrap(scrap: Scrap) -> Entry {
+  (odometer, state) = (scrap.hundreds * 100, few_states[scrap.state])
+  match scrap.kind {
+    0 => fuel(odometer, state, 25)
+    1 | 2 if scrap.other != scrap.state => cross(odometer, state, few_states[scrap.other])
+    else => stop(odometer, state)
+  }
+}
