@@ -1,0 +1,80 @@
+// Finds what's wrong with a route itself. No explanation makes up for one of these, since the miles
+// by state can't be trusted until it's mended.
+import ./borders
+import ./entry { Entry, Odometer }
+import ./route { Route }
+import ./states { State }
+
+// The truck leaves one waypoint in `from`, and reaches the next in `to`, with no crossing between.
+// It must have left `from` between the readings `earliest` and `latest`.
+pub data Gap { from: State, to: State, earliest: Odometer, latest: Odometer, next_id: Int }
+
+pub type Blocker = no_start | no_end | gap(Gap) | impossible_crossing(Entry)
+
+pub fn find(route: Route) -> List<Blocker> {
+  claim result.is_empty()
+    == (has_start(route) and has_end(route) and is_drivable(route.waypoints()))
+
+  var found = breaks(route.waypoints())
+  if not has_start(route) { found.insert(0, :no_start) }
+  if not has_end(route) { found.push(:no_end) }
+  found
+}
+
+// The truck changes state only at a crossing, and only between states that touch.
+pub spec fn is_drivable(waypoints: [Entry]) -> Bool {
+  every at in 0..waypoints.size {
+    (at == 0 or waypoints[at - 1].state_after() == waypoints[at].state_before())
+      and if waypoints[at].paper is :crossing(crossing) {
+        borders.touch(crossing.from, crossing.to)
+      }
+  }
+}
+
+// The lowest reading is a stop's.
+pub fn has_start(route: Route) -> Bool {
+  first = route.entries.first() else return false
+  route.entries.any(entry => entry.is_stop() and entry.odometer == first.odometer)
+}
+
+// The highest reading is a stop's, and the truck has moved.
+pub fn has_end(route: Route) -> Bool {
+  (some(first), some(last)) = (route.entries.first(), route.entries.last()) else return false
+  first.odometer < last.odometer
+    and route.entries.any(entry => entry.is_stop() and entry.odometer == last.odometer)
+}
+
+fn breaks(waypoints: [Entry]) -> List<Blocker> {
+  claim result.is_empty() == is_drivable(waypoints)
+
+  var found = List<Blocker>()
+  for at, waypoint in waypoints {
+    if at > 0 and gap_between(waypoints[at - 1], waypoint) is some(gap) { found.push(:gap(gap)) }
+    if waypoint.paper is :crossing(crossing) and not borders.touch(crossing.from, crossing.to) {
+      found.push(:impossible_crossing(waypoint))
+    }
+  }
+
+  found
+}
+
+fn gap_between(previous: Entry, next: Entry) -> Gap? {
+  (from, to) = (previous.state_after(), next.state_before())
+  if from == to { return none }
+  Gap { from, to, earliest: previous.odometer, latest: next.odometer, next_id: next.id }
+}
+
+// Receipts can't place the truck, but they do hint at where to look for the missing crossing.
+pub fn Gap.narrowed(self, route: Route) -> Gap {
+  claim if @earliest <= @latest { @earliest <= result.earliest <= result.latest <= @latest }
+
+  var gap = self
+  for entry in route.entries {
+    receipt = entry.receipt() else continue
+    if not (gap.earliest <= entry.odometer <= gap.latest) { continue }
+    if receipt.state == @from { gap.earliest = entry.odometer }
+    if receipt.state == @to { gap.latest = entry.odometer }
+  }
+
+  gap
+}

@@ -1,0 +1,42 @@
+import ./papers { cross, fuel, numbered, stop }
+
+fn found_in(papers: [Entry]) -> List<Blocker> { find(Route(numbered(papers))) }
+
+test "a whole route has nothing in its way" {
+  expect found_in([stop(90, :indiana), stop(0, :ohio), cross(50, :ohio, :indiana)]).is_empty()
+}
+
+test "a trip begins and ends with a stop" {
+  expect found_in([]) == [:no_start, :no_end]
+  expect found_in([stop(5, :ohio), stop(5, :ohio)]) == [:no_end]
+  expect found_in([fuel(4, :ohio, 9), stop(5, :ohio), stop(9, :ohio)]) == [:no_start]
+  expect found_in([stop(5, :ohio), cross(9, :ohio, :indiana)]) == [:no_end]
+  expect found_in([fuel(5, :ohio, 9), stop(5, :ohio), stop(9, :ohio), fuel(9, :ohio, 1)]).is_empty()
+}
+
+test "a change of state with no crossing is a gap" {
+  gap = Gap { from: :ohio, to: :indiana, earliest: 10, latest: 90, next_id: 1 }
+  expect found_in([stop(90, :indiana), stop(10, :ohio)]) == [:gap(gap)]
+}
+
+test "a crossing that's written backward leaves a gap on each side" {
+  found = found_in([stop(0, :ohio), cross(50, :indiana, :ohio), stop(90, :indiana)])
+  expect found is [:gap(Gap { next_id: 2, .. }), :gap(Gap { next_id: 3, .. })]
+}
+
+test "a crossing can't join states that don't touch" {
+  found = found_in([stop(0, :ohio), cross(50, :ohio, :illinois), stop(90, :illinois)])
+  expect found is [:impossible_crossing(Entry { id: 2, .. })]
+}
+
+test "receipts narrow the search for a crossing, unless they contradict each other" {
+  gap = Gap { from: :ohio, to: :indiana, earliest: 10, latest: 90, next_id: 1 }
+  receipts = [
+    fuel(5, :indiana, 1),
+    fuel(30, :ohio, 1),
+    fuel(40, :utah, 1),
+    fuel(60, :indiana, 1),
+    fuel(70, :ohio, 1),
+  ]
+  expect gap.narrowed(Route(receipts)) == Gap { ..gap, earliest: 30, latest: 60 }
+}
