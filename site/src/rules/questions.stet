@@ -1,0 +1,128 @@
+// Finds the papers that an auditor would ask about. The driver can either correct one or explain
+// it.
+import time
+import ./entry { Entry, Gallons, Odometer }
+import ./route { Route }
+import ./states { State }
+import ./tank { Surprise, Truck }
+
+pub type Doubt =
+  // `truck_in` is none if the readings don't place the truck in any state.
+  | misplaced_fuel(bought: Gallons, bought_in: State, truck_in: State?)
+  | tank(Surprise)
+  | early_date(day: time.Date, previous_day: time.Date, previous_odometer: Odometer)
+
+// A question holds all of its facts, so an answer to it lapses if any of them changes.
+pub data Question { entry_id: Int, odometer: Odometer, doubt: Doubt }
+
+fn ask(entry: Entry, doubt: Doubt) -> Question {
+  Question { entry_id: entry.id, odometer: entry.odometer, doubt }
+}
+
+pub fn find(route: Route, truck: Truck) -> List<Question> {
+  misplaced_fuel(route) + tank_surprises(route, truck) + early_dates(route)
+}
+
+// The readings place the truck in a state if a waypoint at that very reading names it, or if the
+// waypoints just before and just after both do.
+pub spec fn places_truck(waypoints: [Entry], odometer: Int, state: State) -> Bool {
+  any at in 0..waypoints.size {
+    (waypoints[at].odometer == odometer and waypoints[at].names(state))
+      or (at > 0
+        and waypoints[at - 1].odometer < odometer < waypoints[at].odometer
+        and waypoints[at - 1].state_after() == state
+        and waypoints[at].state_before() == state)
+  }
+}
+
+pub spec fn is_misplaced(entry: Entry, route: Route) -> Bool {
+  entry.paper is :fuel(receipt)
+    and not places_truck(route.waypoints(), entry.odometer, receipt.state)
+}
+
+pub spec fn doubts_state_of(question: Question, entry: Entry) -> Bool {
+  question.entry_id == entry.id
+    and question.odometer == entry.odometer
+    and question.doubt is :misplaced_fuel(_, state, _)
+    and state == entry.state_before()
+}
+
+fn misplaced_fuel(route: Route) -> List<Question> {
+  claim every entry in route.entries {
+    if is_misplaced(entry, route) {
+      any question in result { doubts_state_of(question, entry) }
+    }
+  }
+
+  claim result.size == route.entries.count(entry => is_misplaced(entry, route))
+
+  waypoints = route.waypoints()
+  var found = List<Question>()
+  for entry in route.entries {
+    receipt = entry.receipt() else continue
+    placed_in = states_at(waypoints, entry.odometer)
+    if not placed_in.has(receipt.state) {
+      found.push(ask(entry, :misplaced_fuel(receipt.gallons, receipt.state, placed_in.first())))
+    }
+  }
+
+  found
+}
+
+// Where the readings place the truck. That's two states on a border, and none in a gap.
+fn states_at(waypoints: [Entry], odometer: Odometer) -> List<State> {
+  claim every state: State {
+    result.has(state) == places_truck(waypoints, odometer, state)
+  }
+
+  var states = List<State>()
+  for at, next in waypoints {
+    if next.odometer == odometer {
+      states.push(next.state_before())
+      states.push(next.state_after())
+    } else if at > 0 and waypoints[at - 1].odometer < odometer < next.odometer {
+      if waypoints[at - 1].state_after() == next.state_before() { states.push(next.state_before()) }
+    }
+  }
+
+  states
+}
+
+fn tank_surprises(route: Route, truck: Truck) -> List<Question> {
+  tank.estimate(route, truck).flat_map(here => here.surprises.map(it => ask(here.entry, :tank(it))))
+}
+
+// An odometer only goes up, so a date that goes back means that one of the two was mistyped.
+fn early_dates(route: Route) -> List<Question> {
+  var found = List<Question>(), previous: (Odometer, time.Date)? = none
+  dated = route.entries.filter_map(entry => entry.day.map(day => (entry, day)))
+  for (entry, day) in dated.sorted_by(((entry, day)) => (entry.odometer, day)) {
+    if previous is some((odometer, previous_day)) and day < previous_day {
+      found.push(ask(entry, :early_date(day, previous_day, odometer)))
+    }
+
+    previous = (entry.odometer, day)
+  }
+
+  found
+}
+
+// The brief's third rule, said of the papers in whatever order they were entered.
+pub proof fn misplaced_fuel_is_questioned(papers: [Entry], truck: Truck, paper: Entry) {
+  require papers.has(paper) and is_misplaced(paper, Route(papers))
+  claim any question in find(Route(papers), truck) { doubts_state_of(question, paper) }
+}
+
+// Nobody gets credit, unasked, for fuel from a state that the trip never went near.
+pub proof fn fuel_from_off_the_route_is_questioned(papers: [Entry], truck: Truck, paper: Entry) {
+  require papers.has(paper) and paper.paper is :fuel(_)
+  require every other in papers {
+    not (other.is_waypoint() and other.names(paper.state_before()))
+  }
+
+  claim any question in find(Route(papers), truck) { doubts_state_of(question, paper) }
+
+  prove every waypoint in Route(papers).waypoints() { not waypoint.names(paper.state_before()) }
+
+  misplaced_fuel_is_questioned(papers, truck, paper)
+}

@@ -1,0 +1,50 @@
+import ./papers { cross, fuel, numbered, stop }
+
+fn doubts_in(papers: [Entry]) -> List<Doubt> {
+  find(Route(numbered(papers)), Truck {}).map(question => question.doubt)
+}
+
+fn doubts_with(paper: Entry) -> List<Doubt> {
+  doubts_in([paper, stop(10, :ohio), cross(50, :ohio, :indiana), stop(90, :indiana)])
+}
+
+fn day(number: Int) -> time.Date { time.Date.of(2027, 1, number) else panic("no such day") }
+
+fn on_day(number: Int, paper: Entry) -> Entry { Entry { ..paper, day: day(number) } }
+
+test "fuel is questioned from one mile past the state line" {
+  expect doubts_with(fuel(49, :indiana, 5)) == [:misplaced_fuel(5, :indiana, :ohio)]
+  expect doubts_with(fuel(50, :indiana, 5)).is_empty()
+  expect doubts_with(fuel(50, :ohio, 5)).is_empty()
+  expect doubts_with(fuel(51, :ohio, 5)) == [:misplaced_fuel(5, :ohio, :indiana)]
+}
+
+test "nothing places the truck before its first waypoint or after its last" {
+  expect doubts_with(fuel(10, :ohio, 5)).is_empty()
+  expect doubts_with(fuel(9, :ohio, 5)) == [:misplaced_fuel(5, :ohio, none)]
+  expect doubts_with(fuel(91, :indiana, 5)) == [:misplaced_fuel(5, :indiana, none)]
+}
+
+test "nothing places the truck where a crossing is missing" {
+  state = each(State.ohio, State.indiana)
+  papers = [stop(0, :ohio), fuel(5, state, 5), stop(90, :indiana)]
+  expect doubts_in(papers) == [:misplaced_fuel(5, state, none)]
+}
+
+test "receipts don't vouch for each other" {
+  expect doubts_in([fuel(1, :ohio, 5), fuel(2, :ohio, 5), fuel(3, :ohio, 5)]).size == 3
+}
+
+test "one receipt can raise two questions" {
+  doubts = doubts_with(fuel(20, :utah, 500))
+  expect doubts == [:misplaced_fuel(500, :utah, :ohio), :tank(:too_much_to_fit(500, 200))]
+}
+
+test "a date can't go back while the odometer goes on" {
+  papers = [on_day(5, stop(0, :ohio)), stop(5, :ohio), on_day(4, stop(9, :ohio))]
+  expect doubts_in(papers) == [:early_date(day(4), day(5), 0)]
+}
+
+test "a truck can stand at one reading for days" {
+  expect doubts_in([on_day(5, stop(9, :ohio)), on_day(4, stop(9, :ohio))]).is_empty()
+}
