@@ -1,0 +1,68 @@
+import ./mileage
+import ./papers { Scrap, cross, from_scraps, fuel, stop }
+
+const today = time.Date.of(2027, 1, 8) else panic("no such day")
+
+fn trip_of(papers: [Entry]) -> Trip {
+  var trip = Trip(Sheet {})
+  for paper in papers { trip.apply(:add(paper)) }
+  trip
+}
+
+test "a jump blocks finishing until each crossing is entered" {
+  var trip = trip_of([stop(0, :ohio), stop(300, :illinois)])
+  expect trip.finish(today) fails :not_ready
+  trip.apply(:add(cross(250, :indiana, :illinois)))
+  expect trip.finish(today) fails :not_ready
+  trip.apply(:add(cross(100, :ohio, :indiana)))
+  trip.finish(today)
+}
+
+test "a finished trip is locked until it's reopened" {
+  var trip = trip_of([stop(0, :ohio), stop(30, :ohio)])
+  trip.finish(today)
+  expect trip.apply(:remove(1)) fails :finished
+  trip.reopen()
+  trip.apply(:remove(1))
+  expect trip.sheet.entries.map(entry => entry.id) == [2]
+}
+
+test "an explained question is still asked, and its answer lapses if the facts change" {
+  var trip = trip_of([stop(0, :ohio), stop(30, :ohio), fuel(10, :utah, 20)])
+  expect trip.finish(today) fails :not_ready
+  trip.apply(:explain(trip.sheet.questions()[0], "The card is billed from Utah."))
+  expect trip.sheet.is_ready() and trip.sheet.questions().size == 1
+  trip.apply(:correct(Entry { ..fuel(10, :utah, 90), id: 3 }))
+  expect not trip.sheet.is_ready()
+}
+
+test "a paper can't be entered twice" {
+  var trip = trip_of([fuel(10, :ohio, 20), cross(30, :ohio, :indiana)])
+  expect trip.apply(:add(fuel(10, :ohio, 20))) fails :duplicate
+  expect trip.apply(:add(Entry { ..cross(30, :ohio, :indiana), place: "I-70" })) fails :duplicate
+  trip.apply(:add(Entry { ..fuel(10, :ohio, 20), place: "Second pump" }))
+  trip.apply(:correct(trip.sheet.entries[0]))
+}
+
+test "a removed paper can be restored once, but not corrected" {
+  var trip = trip_of([stop(0, :ohio)])
+  removed = copy trip.sheet.entries[0]
+  trip.apply(:remove(removed.id))
+  expect trip.apply(:correct(removed)) fails :gone
+  trip.apply(:restore(removed))
+  trip.apply(:restore(removed))
+  expect trip.sheet.entries == [removed]
+}
+
+test "a saved trip that shouldn't have been finished opens as a draft" {
+  sheet = trip_of([stop(0, :ohio), stop(300, :texas)]).sheet
+  expect Trip.from_stand_in(SavedTrip { sheet, finished_on: today }) == Trip(sheet)
+}
+
+test "a trip that can be finished has no unconfirmed miles" (scraps: List<Scrap>) {
+  papers = from_scraps(scraps)
+  for count in 0..=papers.size {
+    sheet = Sheet { entries: papers[..count] }
+    expect not sheet.is_ready() or mileage.legs(sheet.route()).all(leg => leg.is_confirmed)
+  }
+}
