@@ -1,5 +1,4 @@
 // Short ways for tests to write papers.
-import time
 import ./entry { Crossing, Entry, Odometer, Pumped, Receipt }
 import ./states { State }
 

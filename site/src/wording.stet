@@ -1,0 +1,47 @@
+// How the page names papers, trips and amounts.
+import locale
+import ./rules/entry { Entry, Gallons }
+import ./rules/route { Route }
+
+// A pump's own three decimals, for a figure that's exact.
+pub fn gallons(amount: Gallons) -> Text { locale.number(amount, decimals: 3) }
+
+// An estimate isn't good to better than a gallon, and a tank doesn't hold less than none.
+pub fn whole_gallons(estimate: Gallons) -> Int { max(0, estimate.to_int(:half_up)) }
+
+pub fn title(entry: Entry) -> Text {
+  match entry.paper {
+    :stop(_) => location(entry)
+    :crossing(crossing) => "{crossing.from.label} → {crossing.to.label}"
+    :fuel(receipt) => "{gallons(receipt.gallons)} gal in {location(entry)}"
+  }
+}
+
+pub fn location(entry: Entry) -> Text {
+  state = entry.state_before()
+  if entry.place.is_empty() { state.label } else { "{entry.place}, {state.code}" }
+}
+
+// What a paper says that its title doesn't.
+pub fn small_print(entry: Entry) -> Text {
+  var parts = List<Text>()
+  if entry.day is some(day) { parts.push(locale.date(day, :month_and_day)) }
+  match entry.paper {
+    :stop(_) => parts.push("Stop")
+    :crossing(_) => parts.push(if entry.place.is_empty() { "Crossing" } else { entry.place })
+    :fuel(receipt) => {
+      parts.push(if receipt.is_fill_up { "Filled up" } else { "Fuel" })
+      if receipt.cost is some(cost) { parts.push(locale.money(cost, "USD")) }
+    }
+  }
+
+  parts.join(" · ")
+}
+
+pub fn trip_name(route: Route) -> Text {
+  match route.entries.filter(entry => entry.is_stop()) {
+    [] => "New trip"
+    [only] => location(only)
+    [first, .., last] => "{location(first)} → {location(last)}"
+  }
+}
