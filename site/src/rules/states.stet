@@ -53,3 +53,37 @@ pub table State        | code: Str | label: Str {
   wisconsin            | "WI"      | "Wisconsin"
   wyoming              | "WY"      | "Wyoming"
 }
+
+// The states that someone could mean by what they've typed so far, with the likeliest first.
+pub fn matching(typed: Str) -> List<State> {
+  start = typed.trim().lower_ascii()
+  found = State.all.filter(state => {
+    state.is_called(start) or " {state.label}".lower_ascii().contains(" {start}")
+  })
+
+  found.sorted_by(state => not state.is_called(start))
+}
+
+// Reads a code, a name, or enough of a name to leave no doubt.
+pub fn read(typed: Str) -> State? {
+  match matching(typed) {
+    [only] => only
+    [first, ..] if first.is_called(typed.trim()) => first
+    else => none
+  }
+}
+
+fn State.is_called(self, word: Str) -> Bool {
+  @code.equals_no_case_ascii(word) or @label.equals_no_case_ascii(word)
+}
+
+test "every state is read by its code and by its name" {
+  for state in State.all {
+    expect read(state.code) == state and read(state.label) == state
+  }
+}
+
+expect read(" tex ") == :texas
+expect read("miss") is none and read("") is none and read("Ontario") is none
+expect matching("mi") == [:michigan, :minnesota, :mississippi, :missouri]
+expect matching("dak") == [:north_dakota, :south_dakota]

@@ -1,0 +1,40 @@
+test "numbers are read as they're printed" {
+  expect read_odometer(" 412,300 ") == 412_300 and read_odometer("0") == 0
+  expect read_gallons("84.25") == 84.25
+  expect read_cost("$1,310.45") == 1310.45
+}
+
+test "a reading that could be misread is refused" {
+  expect read_odometer(each("", "-5", "412300.5", "41,23", "10000000", "12 mi")) is none
+}
+
+test "gallons that could be misread are refused" {
+  expect read_gallons(each("", "0", "-3", "84,250", "1.2345", "10000")) is none
+}
+
+expect read_cost("310,45") is none and read_cost("3.4,5") is none
+
+test "only the fields of the chosen kind are checked" {
+  draft = Draft { odometer: "5", state: "oh", to_state: "Ohio", gallons: "lots", cost: "?" }
+  expect draft.problems().is_empty()
+  expect Draft { ..draft, kind: :crossing }.problems().keys() == [:to_state]
+  expect Draft { ..draft, kind: :fuel }.problems().keys() == [:gallons, :cost]
+}
+
+test "a draft has either an entry or a problem" {
+  draft = Draft {
+    kind: each(Kind.stop, Kind.crossing, Kind.fuel),
+    odometer: each("", "5"),
+    state: each("", "OH"),
+    to_state: each("", "OH", "IN"),
+    gallons: each("", "5"),
+    cost: each("", "?", "5"),
+  }
+
+  expect draft.problems().is_empty() == (draft.entry() is not none)
+}
+
+test "opening an entry and saving it changes nothing" (odometer: Odometer, paper: Paper) {
+  entry = Entry { odometer, paper, place: "Gary", day: time.Date.of(2027, 1, 8) }
+  expect Draft.from_entry(entry).entry() == entry
+}
