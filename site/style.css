@@ -65,6 +65,48 @@ main {
 
 .card { padding: 1rem; }
 
+.workspace {
+  display: grid;
+  grid-template-columns: minmax(0, 1fr);
+  align-items: start;
+  gap: 1rem;
+}
+
+@media (width >= 54rem) {
+  .workspace { grid-template-columns: 21rem minmax(0, 1fr); }
+}
+
+/* The form stays at hand beside a long list, unless the window is too short to show all of it. */
+@media (width >= 54rem) and (height >= 40rem) {
+  .form-column {
+    position: sticky;
+    top: 1rem;
+  }
+}
+
+.entry-form { gap: 0.75rem; }
+.entry-form hgroup p { font-size: 0.85rem; }
+.entry-form .segmented { display: flex; width: 100%; }
+.entry-form button { flex: 1; }
+
+.pair {
+  display: grid;
+  grid-auto-columns: minmax(0, 1fr);
+  grid-auto-flow: column;
+  align-items: start;
+  gap: 0.6rem;
+}
+
+.field {
+  display: grid;
+  gap: 0.25rem;
+}
+
+.field input {
+  width: 100%;
+  min-width: 0;
+}
+
 .bar {
   display: flex;
   height: 0.3rem;

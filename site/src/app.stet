@@ -1,7 +1,9 @@
 // A leased truck's trip report, which turns odometer readings into miles for each state.
 import icons { Icon }
+import widgets/toasts
 import widgets/tooltips
 import ./store
+import ./views/entry_form { EntryForm }
 import ./views/timeline { Timeline }
 import ./wording
 
@@ -12,9 +14,17 @@ view Page() {
     </header>
     <main>
       <Heading/>
-      <Timeline/>
+      <Workspace/>
     </main>
+    <toasts.ToastList/>
     <tooltips.Tooltips/>
+  </div>
+}
+
+view Workspace() {
+  <div class="workspace">
+    <div class="form-column stack"><EntryForm/></div>
+    <Timeline/>
   </div>
 }
 

@@ -1,5 +1,6 @@
 // How the page names papers, trips and amounts.
 import locale
+import ./rules/draft
 import ./rules/entry { Entry, Gallons }
 import ./rules/route { Route }
 
@@ -15,6 +16,11 @@ pub fn title(entry: Entry) -> Text {
     :crossing(crossing) => "{crossing.from.label} → {crossing.to.label}"
     :fuel(receipt) => "{gallons(receipt.gallons)} gal in {location(entry)}"
   }
+}
+
+// Names a paper in the middle of a sentence, as in "the stop at 412,300".
+pub fn mention(entry: Entry) -> Text {
+  "the {draft.kind_of(entry).noun} at {entry.odometer.with_commas()}"
 }
 
 pub fn location(entry: Entry) -> Text {

@@ -16,6 +16,8 @@ li { margin: 0; }
   border-radius: var(--radius);
 }
 
+.paper.chosen { background: var(--muted); }
+
 /* The road that joins the markers. */
 .paper::before {
   content: "";
@@ -71,6 +73,9 @@ li:last-child .paper::before { bottom: 50%; }
   text-align: end;
   white-space: nowrap;
 }
+
+.buttons { display: flex; }
+.buttons button { color: var(--muted-foreground); }
 
 @media (width < 34rem) {
   .paper { grid-template-columns: 4.9rem 1.9rem minmax(0, 1fr) auto; }

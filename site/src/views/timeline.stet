@@ -1,12 +1,26 @@
 // The papers in the order that the truck met them.
 import icons { Icon }
+import widgets/toasts
 import ../rules/entry { Entry }
 import ../rules/tank { Estimate }
 import ../store
 import ../wording
+import ./entry_form
+
+action remove(entry: Entry) {
+  overlap if running
+
+  // Another trip may be open by the time that Undo is pressed.
+  trip_id = store.trip_id
+  if not store.apply(:remove(entry.id)) { return }
+  if entry_form.is_correcting(entry) { entry_form.move_on() }
+  if await toasts.show_with_button("Removed {wording.mention(entry)}.", "Undo") {
+    store.apply_to(trip_id, :restore(entry))
+  }
+}
 
 pub view Timeline() {
-  <section class="card stack" aria-labelledby="timeline-title" tabindex="-1">
+  <section class="card stack timeline" aria-labelledby="timeline-title" tabindex="-1">
     <h2 id="timeline-title">"Papers, in road order"</h2>
     if store.estimates.is_empty() {
       <p class="empty">"No papers yet. Start with whichever is on top of the pile."</p>
@@ -22,7 +36,10 @@ pub view Timeline() {
 view Row(here: Estimate) {
   live entry = here.entry
 
-  <div class="paper state-{store.color_of(@entry.state_after())}">
+  <div
+    class="paper state-{store.color_of(@entry.state_after())}"
+    class.chosen={entry_form.is_correcting(@entry)}
+  >
     <span class="odometer">{@entry.odometer.with_commas()}</span>
     <span class="marker" class.hollow={not @entry.is_waypoint()}><PaperIcon entry={@entry}/></span>
     <div class="words">
@@ -30,7 +47,29 @@ view Row(here: Estimate) {
       <small>{wording.small_print(@entry)}</small>
     </div>
     <TankLevel here={here}/>
+    <Buttons entry={@entry}/>
   </div>
+}
+
+view Buttons(entry: Entry) {
+  <span class="buttons">
+    <button
+      class="ghost icon small"
+      aria-label="Edit {wording.mention(entry)}"
+      data-tip="Edit"
+      on.click={entry_form.correct(entry)}
+    >
+      <Icon name={icons.pencil}/>
+    </button>
+    <button
+      class="ghost icon small"
+      aria-label="Remove {wording.mention(entry)}"
+      data-tip="Remove"
+      on.click={remove(entry)}
+    >
+      <Icon name={icons.trash_2}/>
+    </button>
+  </span>
 }
 
 view PaperIcon(entry: Entry) {

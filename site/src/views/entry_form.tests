@@ -1,0 +1,80 @@
+import test_tabs { css, open_tab }
+import ../steps { add_crossing, add_fuel, add_stop, type_state }
+
+with test_tabs
+
+test "papers entered in any order are sorted, and outlast a reload" {
+  tab = open_tab("/")
+  add_fuel(tab, "412,150", "oh", "40.5")
+  add_stop(tab, "412000", "west v")
+  add_crossing(tab, "412100", "WV", "Ohio")
+  expect tab.value("Odometer") == "" and tab.is_focused("Odometer")
+  tab.reload()
+  expect tab.texts(css(".odometer"))[..4] == ["412,000", "412,100", "412,150", "412,300"]
+  expect tab.texts(css(".paper strong"))[..3]
+    == ["West Virginia", "West Virginia → Ohio", "40.500 gal in Ohio"]
+}
+
+test "a state can be picked from the list" {
+  tab = open_tab("/")
+  tab.type("State", "miss")
+  tab.click("Missouri (MO)")
+  expect tab.value("State") == "Missouri"
+  type_state(tab, "State", "ms")
+  expect tab.value("State") == "Mississippi"
+}
+
+test "mistakes are pointed out, and what was typed stays" {
+  tab = open_tab("/")
+  add_fuel(tab, "412150", "new", "84,250")
+  expect tab.texts(css(".field small")) == ["Choose a state.", "Enter gallons, such as 84.250."]
+  expect tab.is_focused("State") and tab.value("Odometer") == "412150"
+  expect tab.count(css(".paper")) == 10
+}
+
+test "a paper that's entered twice is refused" {
+  tab = open_tab("/")
+  add_crossing(tab, "412400", "OH", "IN")
+  expect tab.is_visible("That paper is already on this trip.") and tab.count(css(".paper")) == 10
+}
+
+test "a half-typed paper comes back after a correction" {
+  tab = open_tab("/")
+  tab.type("Odometer", "4137")
+  tab.click("Edit the stop at 412,935")
+  tab.click("Edit the receipt at 412,519")
+  expect tab.value("Gallons") == "49.200" and tab.is_checked("I filled the tank")
+  tab.type("Odometer", "412619")
+  tab.click("Save changes")
+  expect tab.texts(css(".odometer"))[1..5] == ["412,400", "412,557", "412,619", "412,719"]
+  expect tab.value("Odometer") == "4137" and tab.is_visible("Add stop")
+}
+
+test "a canceled correction changes nothing" {
+  tab = open_tab("/")
+  tab.click("Edit the stop at 412,300")
+  tab.type("Odometer", "1")
+  tab.click("Cancel")
+  expect tab.texts(css(".odometer"))[0] == "412,300" and tab.value("Odometer") == ""
+}
+
+test "removing a paper ends its correction, and can be undone" {
+  tab = open_tab("/")
+  tab.click("Edit the stop at 412,300")
+  tab.click("Remove the stop at 412,300")
+  expect tab.is_visible("Add a paper") and tab.count(css(".paper")) == 9
+  tab.click("Undo")
+  expect tab.texts(css(".paper strong"))[0] == "Columbus, OH"
+}
+
+test "two tabs add to one trip, and one can't correct what the other has removed" {
+  (first, second) = (open_tab("/"), open_tab("/"))
+  first.click("Edit the stop at 412,935")
+  second.click("Remove the stop at 412,935")
+  first.click("Save changes")
+  expect first.is_visible("That has been removed, perhaps in another tab.")
+  first.click("Cancel")
+  add_stop(first, "412000", "OH")
+  add_stop(second, "412001", "OH")
+  expect first.count(css(".paper")) == 11 and second.count(css(".paper")) == 11
+}
