@@ -5,7 +5,7 @@ with test_tabs
 test "a first visit shows the sample trip" {
   tab = open_tab("/")
   expect tab.texts(css("h1")) == ["Columbus, OH → Albuquerque, NM"]
-  expect tab.is_visible("1,472 miles · Dana Whitfield · Unit 4417")
+  expect tab.is_visible("Sample · 1,472 miles · Dana Whitfield · Unit 4417")
   expect tab.texts(css(".paper strong"))[..3]
     == ["Columbus, OH", "Ohio → Indiana", "49.200 gal in Effingham, IL"]
   expect tab.texts(css(".paper small"))[..3]

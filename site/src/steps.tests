@@ -1,5 +1,22 @@
 // What a driver does on the page, for the page tests to share.
-import test_tabs { BrowserTab }
+import test_tabs { BrowserTab, open_tab }
+
+pub fn new_trip() -> BrowserTab {
+  tab = open_tab("/")
+  start_trip(tab)
+  tab
+}
+
+// This truck starts with 100 gallons, and each 100 miles takes 20 of them, give or take 4.
+pub fn start_trip(tab: BrowserTab) {
+  tab.click("New trip")
+  tab.type("Driver", "Ada")
+  tab.type("Unit number", "12")
+  tab.type("Tank size (gal)", "100")
+  tab.type("Usual mpg", "5")
+  tab.type("Fuel gauge at the start", "Full")
+  tab.click("Start trip")
+}
 
 pub fn add_stop(tab: BrowserTab, odometer: Str, state: Str) {
   begin(tab, "Stop", odometer)

@@ -3,7 +3,7 @@ import storage
 import widgets/toasts
 import ./rules/logbook { Logbook, sample_id }
 import ./rules/mileage
-import ./rules/sheet { Change, Refusal }
+import ./rules/sheet { Change, Details, Refusal }
 import ./rules/states { State }
 import ./rules/tank
 
@@ -12,13 +12,29 @@ const state_colors = 8
 // This area outlasts a browser that's killed, as a phone's often is.
 live saved = storage.slot("logbook", Logbook(), area: :unsent)
 
-pub live trip_id = sample_id
-pub live trip = @saved.value.trips.get(@trip_id) else panic("the open trip is in the logbook")
+// Each tab has its own open trip, which another tab may delete.
+var opened_id = @saved.value.last_opened
+
+pub live trips = @saved.value.trips
+pub live usual_details = @saved.value.usual_details()
+pub live trip_id = if @trips.has(@opened_id) { @opened_id } else { sample_id }
+pub live trip = @trips.get(@trip_id) else panic("the open trip is in the logbook")
 pub live route = @trip.sheet.route()
 pub live distance = mileage.distance(@route)
 pub live totals = mileage.by_state(@route)
 pub live truck = @trip.sheet.details.truck
 pub live estimates = tank.estimate(@route, @truck)
+
+pub fn open_trip(id: Int) {
+  @opened_id = id
+  @saved.change(book => book.last_opened = id)
+}
+
+pub fn start_trip(details: Details) { open_trip(@saved.change(book => book.start_trip(details))) }
+
+pub fn delete_trip(id: Int) { @saved.change(book => book.delete_trip(id)) }
+
+pub fn reset_sample() { @saved.change(book => book.reset_sample()) }
 
 // Changes the open trip. If that's refused, it tells the driver why and returns false.
 pub fn apply(change: Change) -> ignorable Bool { apply_to(@trip_id, change) }

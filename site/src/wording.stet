@@ -2,6 +2,7 @@
 import locale
 import ./rules/draft
 import ./rules/entry { Entry, Gallons }
+import ./rules/logbook { sample_id }
 import ./rules/route { Route }
 
 // A pump's own three decimals, for a figure that's exact.
@@ -44,9 +45,13 @@ pub fn small_print(entry: Entry) -> Text {
   parts.join(" · ")
 }
 
+pub fn trip_number(id: Int) -> Text {
+  if id == sample_id { "Sample" } else { "Trip {id}" }
+}
+
 pub fn trip_name(route: Route) -> Text {
   match route.entries.filter(entry => entry.is_stop()) {
-    [] => "New trip"
+    [] => "No stops yet"
     [only] => location(only)
     [first, .., last] => "{location(first)} → {location(last)}"
   }

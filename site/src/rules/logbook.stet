@@ -1,13 +1,15 @@
 // Every trip that's kept in this browser.
 import json { Json }
 import ./sample
-import ./sheet { Refusal }
+import ./sheet { Details, Refusal, Sheet }
 import ./trip { Trip }
 
 // The sample is always there, so there's always a trip to show.
 pub const sample_id = 0
 
-pub data Logbook { trips: Map<Int, Trip> } where trips.has(sample_id)
+pub data Logbook { trips: Map<Int, Trip>, next_id: Int = 1, last_opened: Int = sample_id }
+  where trips.has(sample_id) and every id, _ in trips { id < next_id }
+
 Logbook is Json
 
 pub fn Logbook.new() -> Logbook {
@@ -17,4 +19,28 @@ pub fn Logbook.new() -> Logbook {
 pub fn Logbook.change_trip(edit self, id: Int, change: fn(edit Trip) fails Refusal) {
   edit trip = @trips.get(id) else fail Refusal.gone
   change(edit trip)
+}
+
+// Returns the new trip's id.
+pub fn Logbook.start_trip(edit self, details: Details) -> Int {
+  claim every id, trip in old @trips { identical(@trips.get(id), trip) }
+
+  id = @next_id
+  @next_id += 1
+  @trips[id] = Trip(Sheet { details })
+  id
+}
+
+pub fn Logbook.delete_trip(edit self, id: Int) {
+  @trips.retain((other, _) => other != id or other == sample_id)
+}
+
+pub fn Logbook.reset_sample(edit self) { @trips[sample_id] = Trip(sample.sheet()) }
+
+// A driver tends to keep the same truck, but the gauge has to be read afresh.
+pub fn Logbook.usual_details(self) -> Details {
+  own_trips = @trips.filter((id, _) => id != sample_id).values()
+  var details = own_trips.last()?.sheet.details else Details {}
+  details.truck.gauge_at_start = :unknown
+  details
 }

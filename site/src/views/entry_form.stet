@@ -14,6 +14,13 @@ var set_aside: Draft? = none
 
 live problems = if @was_submitted { @typed.problems() } else { Map() }
 
+// An id or a suggestion means nothing on another trip.
+task follow_trip {
+  restart on store.trip_id
+
+  if @set_aside is not none { move_on() }
+}
+
 // Puts a new paper in the form, for the driver to check and complete.
 pub fn suggest(take suggestion: Draft) {
   if @set_aside is none { @set_aside = @typed }
