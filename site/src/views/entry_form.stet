@@ -120,9 +120,16 @@ view Fields() {
   if @typed.kind == :fuel { <FuelFields/> }
   <div class="pair">
     <Field id="place" label={if @is_crossing { "Highway" } else { "Town" }}>
-      <input id="place" placeholder="Optional" value={edit @typed.place}/>
+      <input
+        id="place"
+        aria-labelledby="place-label"
+        placeholder="Optional"
+        value={edit @typed.place}
+      />
     </Field>
-    <Field id="day" label="Date"><input id="day" type="date" value={edit @typed.day}/></Field>
+    <Field id="day" label="Date">
+      <input id="day" aria-labelledby="day-label" type="date" value={edit @typed.day}/>
+    </Field>
   </div>
 }
 

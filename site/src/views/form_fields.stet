@@ -30,7 +30,7 @@ pub view StateField(id: HtmlName, label: Str, edit text: Text, problem: Text?) {
 // The label and the problem for the control in `children`, which has the given id.
 pub view Field(id: HtmlName, label: Str, problem: Text? = none, children: view()) {
   <div class="field">
-    <label for={id}>{label}</label>
+    <label id="{id}-label" for={id}>{label}</label>
     children()
     if problem is some(message) { <small id="{id}-problem" class="danger">{message}</small> }
   </div>
@@ -41,6 +41,7 @@ pub view NumberField(id: HtmlName, label: Str, edit text: Text, problem: Text?, 
     <input
       id={id}
       value={edit @text}
+      aria-labelledby="{id}-label"
       aria-invalid={problem is not none}
       aria-describedby="{id}-problem"
       ...
