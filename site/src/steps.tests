@@ -7,6 +7,15 @@ pub fn new_trip() -> BrowserTab {
   tab
 }
 
+// A whole trip, with 100 miles in Ohio and 150 in Indiana.
+pub fn ohio_to_indiana() -> BrowserTab {
+  tab = new_trip()
+  add_stop(tab, "1250", "IN")
+  add_stop(tab, "1000", "OH")
+  add_crossing(tab, "1100", "OH", "IN")
+  tab
+}
+
 // This truck starts with 100 gallons, and each 100 miles takes 20 of them, give or take 4.
 pub fn start_trip(tab: BrowserTab) {
   tab.click("New trip")

@@ -1,6 +1,7 @@
 // The saved logbook, the trip that's open, and all that's worked out from it.
 import storage
 import widgets/toasts
+import ./rules/blockers { Blocker }
 import ./rules/logbook { Logbook, sample_id }
 import ./rules/mileage
 import ./rules/sheet { Change, Details, Refusal }
@@ -24,6 +25,8 @@ pub live distance = mileage.distance(@route)
 pub live totals = mileage.by_state(@route)
 pub live truck = @trip.sheet.details.truck
 pub live estimates = tank.estimate(@route, @truck)
+pub live blocking: List<Blocker> = blockers.find(@route)
+pub live questions = @trip.sheet.questions()
 
 pub fn open_trip(id: Int) {
   @opened_id = id

@@ -47,6 +47,21 @@ pub fn legs(route: Route) -> List<Leg> {
   found
 }
 
+// The legs, joined up wherever only a stop divides them.
+pub fn visits(route: Route) -> List<Leg> {
+  var joined = List<Leg>()
+  for leg in legs(route) {
+    if joined.last() is some(last)
+        and (last.state, last.is_confirmed) == (leg.state, leg.is_confirmed) {
+      joined[joined.size - 1].to = leg.to
+    } else {
+      joined.push(leg)
+    }
+  }
+
+  joined
+}
+
 // The states come in the order that the truck reached them, and then any that only sold it fuel.
 pub fn by_state(route: Route) -> Map<State, Totals> {
   claim result.values().sum(totals => totals.miles) == distance(route)

@@ -15,6 +15,15 @@ pub type Doubt =
 // A question holds all of its facts, so an answer to it lapses if any of them changes.
 pub data Question { entry_id: Int, odometer: Odometer, doubt: Doubt }
 
+// If a lost receipt would answer this, the readings between which to look for it.
+pub fn Question.missing_receipt(self) -> (Int, Int)? {
+  match @doubt {
+    :tank(:ran_dry(since, dry_by, _)) => (since, dry_by)
+    :tank(:too_little_to_fill(since, _, _)) => (since, @odometer)
+    else => none
+  }
+}
+
 fn ask(entry: Entry, doubt: Doubt) -> Question {
   Question { entry_id: entry.id, odometer: entry.odometer, doubt }
 }

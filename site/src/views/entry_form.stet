@@ -8,6 +8,7 @@ import ./form_fields { Field, NumberField, StateField }
 var typed = Draft {}
 var correcting_id: Int? = none
 var was_submitted = false
+var hint = ""
 
 // A paper that was half typed when another was put in the form. It comes back afterward.
 var set_aside: Draft? = none
@@ -22,9 +23,10 @@ task follow_trip {
 }
 
 // Puts a new paper in the form, for the driver to check and complete.
-pub fn suggest(take suggestion: Draft) {
+pub fn suggest(take suggestion: Draft, odometer_hint: Str = "") {
   if @set_aside is none { @set_aside = @typed }
   (@typed, @correcting_id, @was_submitted) = (suggestion, none, false)
+  @hint = odometer_hint
   Window.focus("odometer")
 }
 
@@ -38,7 +40,7 @@ pub fn is_correcting(entry: Entry) -> Bool { @correcting_id == entry.id }
 pub fn move_on() {
   // The papers come in any order, so no date or state is carried over to the next.
   @typed = @set_aside.take() else Draft { kind: @typed.kind }
-  (@correcting_id, @was_submitted) = (none, false)
+  (@correcting_id, @was_submitted, @hint) = (none, false, "")
 }
 
 fn submit() {
@@ -98,6 +100,7 @@ view Fields() {
     id="odometer"
     label="Odometer"
     inputmode="numeric"
+    placeholder={@hint}
     text={edit @typed.odometer}
     problem={@problems.get(:odometer)}
   />

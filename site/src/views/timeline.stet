@@ -6,6 +6,7 @@ import ../rules/tank { Estimate }
 import ../store
 import ../wording
 import ./entry_form
+import ./findings { BlockerNote, QuestionNote }
 
 action remove(entry: Entry) {
   overlap if running
@@ -24,13 +25,37 @@ pub view Timeline() {
     <h2 id="timeline-title">"Papers, in road order"</h2>
     if store.estimates.is_empty() {
       <p class="empty">"No papers yet. Start with whichever is on top of the pile."</p>
+    } else {
+      if store.blocking.has(:no_start) { <BlockerNote blocker={:no_start}/> }
+      <ol>
+        for here in store.estimates key here.entry.id { <RowWithNotes here={here}/> }
+      </ol>
+      if store.blocking.has(:no_end) { <BlockerNote blocker={:no_end}/> }
     }
-    <ol>
-      for here in store.estimates key here.entry.id {
-        <li><Row here={here}/></li>
-      }
-    </ol>
   </section>
+}
+
+// A note about a missing paper stands where that paper would. One about this paper follows it.
+view RowWithNotes(here: Estimate) {
+  live asked = store.questions.filter(question => question.entry_id == here.entry.id)
+
+  <li>
+    for blocker in store.blocking
+        if blocker is :gap(gap) and gap.next_id == here.entry.id
+        key blocker {
+      <BlockerNote blocker={blocker}/>
+    }
+    for question in @asked if question.missing_receipt() is not none key question {
+      <QuestionNote question={question} entry={here.entry}/>
+    }
+    <Row here={here}/>
+    if store.blocking.has(:impossible_crossing(here.entry)) {
+      <BlockerNote blocker={:impossible_crossing(here.entry)}/>
+    }
+    for question in @asked if question.missing_receipt() is none key question {
+      <QuestionNote question={question} entry={here.entry}/>
+    }
+  </li>
 }
 
 view Row(here: Estimate) {

@@ -1,0 +1,99 @@
+// Puts each blocker and question into words, with a hint at where to look.
+import locale
+import ./rules/blockers { Blocker, Gap }
+import ./rules/borders
+import ./rules/entry { Gallons }
+import ./rules/mileage
+import ./rules/questions { Question }
+import ./rules/route { Route }
+import ./rules/states { State }
+import ./rules/tank { Surprise }
+import ./wording
+
+pub data Advice { title: Text, detail: Text }
+
+fn advice(title: Str, sentences: [Text]) -> Advice {
+  Advice { title, detail: sentences.filter(sentence => not sentence.is_empty()).join(" ") }
+}
+
+pub fn on_blocker(blocker: Blocker, route: Route) -> Advice {
+  match blocker {
+    :no_start => advice("Where did the trip start?", ["Its lowest reading has to be a stop's."])
+    :no_end => advice("Where did the trip end?", ["Add the last stop, with the highest reading."])
+    :gap(gap) => on_gap(gap.narrowed(route))
+    :impossible_crossing(entry) => {
+      (from, to) = (entry.state_before(), entry.state_after())
+      advice("{from.label} and {to.label} don't touch", [way_between(from, to)])
+    }
+  }
+}
+
+fn on_gap(gap: Gap) -> Advice {
+  look = "Look {between(gap.earliest, gap.latest)}."
+  if borders.touch(gap.from, gap.to) {
+    advice("The crossing from {gap.from.label} to {gap.to.label} is missing", [look])
+  } else {
+    advice("{gap.from.label} and {gap.to.label} don't touch", [way_between(gap.from, gap.to), look])
+  }
+}
+
+fn way_between(from: State, to: State) -> Text {
+  crossings = borders.fewest_crossings(from, to) else return "No chain of states joins them."
+  next = locale.list(borders.next_states(from, to).map(state => Text(state.label)), :disjunction)
+  "It takes at least {crossings} crossings, starting with {next}."
+}
+
+pub fn on_question(question: Question, route: Route) -> Advice {
+  here = question.odometer.with_commas()
+  match question.doubt {
+    :misplaced_fuel(_, state, truck_in) => advice("Was this fuel bought in {state.label}?", [
+      match truck_in {
+        some(other) => "At {here} the readings place the truck in {other.label}."
+        none => "The readings don't show which state the truck was in at {here}."
+      },
+      readings_in(state, route),
+    ])
+    :tank(surprise) => on_surprise(surprise, question.odometer, route)
+    :early_date(day, previous_day, odometer) => advice("Is this date or this reading wrong?", [
+      "It's dated {locale.date(day)},",
+      "but the lower reading of {odometer.with_commas()} is dated {locale.date(previous_day)}.",
+    ])
+  }
+}
+
+fn on_surprise(surprise: Surprise, odometer: Int, route: Route) -> Advice {
+  match surprise {
+    :ran_dry(since, dry_by, missing) => advice("Is a fuel receipt missing?", [
+      "Even at its best, the truck would have run dry by {dry_by.with_commas()}.",
+      where_to_look(missing, since, dry_by, route),
+    ])
+    :too_little_to_fill(since, bought, missing) => advice("Is a fuel receipt missing?", [
+      "After {(odometer - since).with_noun("mile", "miles")},",
+      "{wording.gallons(bought)} gal is too little to fill the tank.",
+      where_to_look(missing, since, odometer, route),
+    ])
+    :too_much_to_fit(bought, room) => advice("Where did this fuel go?", [
+      "The receipt is for {wording.gallons(bought)} gal,",
+      "but the tank had room for about {room.to_int(:down)} at most.",
+    ])
+  }
+}
+
+fn where_to_look(missing: Gallons, from: Int, to: Int, route: Route) -> Text {
+  visits = mileage.visits(route).filter(visit => visit.from < to and from < visit.to)
+  names = Map.of(visits, visit => (visit.state, Text(visit.state.label))).values()
+  is_known = not visits.is_empty() and visits.all(visit => visit.is_confirmed)
+  states = if is_known { ", in {locale.list(names, :disjunction)}" } else { "" }
+  "About {missing.to_int(:up)} gal or more is unaccounted for. Look {between(from, to)}{states}."
+}
+
+fn readings_in(state: State, route: Route) -> Text {
+  visits = mileage.visits(route).filter(visit => visit.is_confirmed and visit.state == state)
+  if visits.is_empty() { return "" }
+  "It was in {state.label} {locale.list(visits.map(visit => between(visit.from, visit.to)))}."
+}
+
+pub fn between(from: Int, to: Int) -> Text {
+  if from == to { return "at {from.with_commas()}" }
+  "between {from.with_commas()} and {to.with_commas()}"
+}

@@ -1,0 +1,95 @@
+// The notes that stand among the papers, wherever something is missing or in doubt.
+import icons { Icon }
+import unicode
+import ../advice
+import ../rules/blockers { Blocker }
+import ../rules/borders
+import ../rules/draft { Draft }
+import ../rules/entry { Entry }
+import ../rules/questions { Question }
+import ../rules/sheet { Explanation }
+import ../store
+import ./entry_form { correct, suggest }
+
+pub view BlockerNote(blocker: Blocker) {
+  live words = advice.on_blocker(blocker, store.route)
+
+  <div class="finding blocker">
+    <Icon name={icons.octagon_x}/>
+    <h3>{@words.title}</h3>
+    <p>{@words.detail}</p>
+    <div class="row"><Remedies blocker={blocker}/></div>
+  </div>
+}
+
+view Remedies(blocker: Blocker) {
+  match blocker {
+    :no_start => <button class="small" on.click={suggest(Draft {})}>"Add the first stop"</button>
+    :no_end => <button class="small" on.click={suggest(Draft {})}>"Add the last stop"</button>
+    :impossible_crossing(entry) => <button class="small" on.click={correct(entry)}>
+      "Correct it"
+    </button>
+    :gap(gap) => {
+      narrowed = gap.narrowed(store.route)
+      hint = advice.between(narrowed.earliest, narrowed.latest)
+      for next in borders.next_states(gap.from, gap.to) {
+        crossing = Draft { kind: :crossing, state: gap.from.label, to_state: next.label }
+        <button class="small" on.click={suggest(crossing, hint)}>
+          "Add {gap.from.code} → {next.code}"
+        </button>
+      }
+    }
+  }
+}
+
+pub view QuestionNote(question: Question, entry: Entry) {
+  var is_explaining = false
+  live words = advice.on_question(question, store.route)
+  live explanation = store.trip.sheet.explanation_of(question)
+
+  <div class="finding question" class.explained={@explanation is not none} tabindex="-1">
+    <Icon name={icons.triangle_alert}/>
+    <h3>{@words.title}</h3>
+    <p>{@words.detail}</p>
+    if @is_explaining {
+      <ExplanationForm
+        question={question}
+        initial={@explanation}
+        on.close={@is_explaining = false}
+      />
+    } else if @explanation is some(explanation) {
+      <div class="row">
+        <q>{explanation}</q>
+        <button class="link" on.click={@is_explaining = true}>"Change explanation"</button>
+      </div>
+    } else {
+      <div class="row">
+        if question.missing_receipt() is some((from, to)) {
+          <button class="small" on.click={suggest(Draft { kind: :fuel }, advice.between(from, to))}>
+            "Add the receipt"
+          </button>
+        } else {
+          <button class="small" on.click={correct(entry)}>"Correct it"</button>
+        }
+        <button class="small" on.click={@is_explaining = true}>"Explain it"</button>
+      </div>
+    }
+  </div>
+}
+
+// Saving a blank explanation withdraws it.
+view ExplanationForm(question: Question, initial: Text?, on.close) {
+  var text = initial else ""
+
+  <form
+    on.submit={
+      if store.apply(:explain(question, Explanation.of(unicode.trim(@text)))) { on.close() }
+    }
+  >
+    <label>"Your explanation, for the report" <input autofocus value={edit @text}/></label>
+    <div class="row">
+      <button class="small">"Save explanation"</button>
+      <button type="button" class="small ghost" on.click={on.close()}>"Never mind"</button>
+    </div>
+  </form>
+}

@@ -1,0 +1,100 @@
+import test_tabs { BrowserTab, css }
+import ../steps { add_crossing, add_fuel, add_stop, new_trip, ohio_to_indiana }
+
+with test_tabs
+
+fn notes(tab: BrowserTab) -> List<Text> { tab.texts(css(".finding h3, .finding p")) }
+
+test "a jump is mended one suggested crossing at a time" {
+  tab = new_trip()
+  add_stop(tab, "1400", "TX")
+  add_stop(tab, "1000", "MO")
+  expect notes(tab) == [
+    "Missouri and Texas don't touch",
+    "It takes at least 2 crossings, starting with Arkansas or Oklahoma. Look between 1,000 and 1,400.",
+  ]
+  tab.click("Add MO → OK")
+  expect tab.is_focused("Odometer")
+  expect tab.attribute("Odometer", "placeholder") == "between 1,000 and 1,400"
+  tab.type("Odometer", "1070")
+  tab.press("enter")
+  expect tab.texts(css(".paper strong, .finding h3")) == [
+    "Missouri",
+    "Missouri → Oklahoma",
+    "The crossing from Oklahoma to Texas is missing",
+    "Texas",
+  ]
+  tab.click("Add OK → TX")
+  tab.type("Odometer", "1330")
+  tab.press("enter")
+  expect notes(tab).is_empty()
+}
+
+test "a crossing between states that don't touch is kept, and pointed out" {
+  tab = new_trip()
+  add_crossing(tab, "50", "WA", "AK")
+  expect tab.texts(css(".finding h3"))
+    == ["Where did the trip start?", "Washington and Alaska don't touch", "Where did the trip end?"]
+  expect tab.is_visible("No chain of states joins them.")
+  tab.click("Correct it")
+  expect tab.value("Entering") == "Alaska"
+}
+
+test "fuel from the wrong state stays questioned once it's explained" {
+  tab = ohio_to_indiana()
+  add_fuel(tab, "1050", "IN", "5")
+  asked = notes(tab)
+  expect asked == [
+    "Was this fuel bought in Indiana?",
+    "At 1,050 the readings place the truck in Ohio. It was in Indiana between 1,100 and 1,250.",
+  ]
+  tab.click("Explain it")
+  tab.type("Your explanation, for the report", "I guessed the reading.")
+  tab.press("enter")
+  tab.reload()
+  expect notes(tab) == asked and tab.texts(css("q")) == ["I guessed the reading."]
+  tab.click("Change explanation")
+  tab.type("Your explanation, for the report", " \u{a0}")
+  tab.press("enter")
+  expect tab.is_visible("Explain it") and tab.count(css("q")) == 0
+}
+
+test "a receipt in a gap is questioned, and narrows the search" {
+  tab = ohio_to_indiana()
+  add_fuel(tab, "1200", "IN", "5")
+  expect notes(tab).is_empty()
+  tab.click("Remove the crossing at 1,100")
+  expect tab.texts(css(".finding p")) == [
+    "The readings don't show which state the truck was in at 1,200.",
+    "Look between 1,000 and 1,200.",
+  ]
+}
+
+test "more fuel than the tank had room for is questioned" {
+  tab = ohio_to_indiana()
+  add_fuel(tab, "1200", "IN", "70")
+  expect notes(tab)[1]
+    == "The receipt is for 70.000 gal, but the tank had room for about 58 at most."
+}
+
+test "a dry tank says where to look for the receipt" {
+  tab = ohio_to_indiana()
+  add_crossing(tab, "1700", "IN", "IL")
+  add_stop(tab, "1750", "IL")
+  expect notes(tab)[1]
+    == "Even at its best, the truck would have run dry by 1,625. "
+      + "About 20 gal or more is unaccounted for. Look between 1,000 and 1,625, in Ohio or Indiana."
+  tab.click("Add the receipt")
+  add_fuel(tab, "1400", "IN", "60")
+  expect notes(tab).is_empty()
+}
+
+test "a date that goes back is questioned" {
+  tab = new_trip()
+  tab.type("Date", "2027-01-05")
+  add_stop(tab, "10", "OH")
+  tab.type("Date", "2027-01-04")
+  add_stop(tab, "20", "OH")
+  expect notes(tab)[1]
+    == "It's dated Jan 4, 2027, but the lower reading of 10 is dated Jan 5, 2027."
+}
