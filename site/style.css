@@ -116,3 +116,41 @@ main {
 }
 
 .bar > * { background-color: var(--state); }
+
+.trip-heading { justify-content: space-between; }
+
+/* The look's gray buttons would be lost against the desk. */
+:is(.trip-heading .row, .report-buttons, .finding .row) > button:not(.primary, .link, .ghost) {
+  border: 1px solid var(--border);
+  background: var(--card);
+
+  &:hover { border-color: var(--muted-foreground); }
+}
+
+.report-buttons {
+  justify-content: end;
+  width: min(100%, 56rem);
+  margin-inline: auto;
+}
+
+.by-state small { display: block; }
+
+.by-state tfoot :is(th, td) {
+  border-top: 2px solid var(--foreground);
+  color: var(--foreground);
+  font-size: inherit;
+  font-weight: 700;
+  font-variant-numeric: tabular-nums;
+}
+
+.by-state tfoot td { text-align: end; }
+
+@media print {
+  .masthead,
+  .report-buttons,
+  .form-column,
+  [role="tablist"],
+  main:has(.report) .trip-heading { display: none; }
+
+  main { padding: 0; }
+}

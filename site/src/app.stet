@@ -1,60 +1,72 @@
 // A leased truck's trip report, which turns odometer readings into miles for each state.
 import icons { Icon }
 import widgets/dialog
+import widgets/tabs
 import widgets/toasts
 import widgets/tooltips
 import ./store
-import ./views/details_dialog { DetailsDialog }
 import ./views/entry_form { EntryForm }
+import ./views/heading { Heading }
 import ./views/masthead { Masthead }
+import ./views/report { Report }
 import ./views/timeline { Timeline }
-import ./wording
+
+table Screen | label: Str {
+  worksheet  | "Worksheet"
+  report     | "Report"
+}
 
 claim before store.delete_trip(_) { dialog.confirm returned true }
 
 view Page() {
   <div class="app">
     <Masthead/>
-    <main>
-      <Heading key={store.trip_id}/>
-      <Workspace/>
-    </main>
+    <OpenTrip key={store.trip_id}/>
     <dialog.ConfirmDialog/>
     <toasts.ToastList/>
     <tooltips.Tooltips/>
   </div>
 }
 
-view Workspace() {
+view OpenTrip() {
+  <main>
+    <Heading/>
+    if store.trip.is_finished() { <ReportScreen/> } else { <Unfinished/> }
+  </main>
+}
+
+view Unfinished() {
+  var screen = Screen.worksheet
+
+  <tabs.Tabs
+    id="screens"
+    aria-label="Screens"
+    items={Screen.all}
+    selected={@screen}
+    on.select={@screen = value}
+  >
+    view label(choice) { {choice.label} }
+  </tabs.Tabs>
+  <tabs.Panel id="screens">
+    match @screen {
+      :worksheet => <Worksheet/>
+      :report => <ReportScreen/>
+    }
+  </tabs.Panel>
+}
+
+view Worksheet() {
   <div class="workspace">
     <div class="form-column stack"><EntryForm/></div>
     <Timeline/>
   </div>
 }
 
-view Heading() {
-  var is_editing = false
-  live details = store.trip.sheet.details
-
-  <header class="row">
-    <hgroup>
-      <h1>{wording.trip_name(store.route)}</h1>
-      <p>
-        "{wording.trip_number(store.trip_id)} · {store.distance.with_noun("mile", "miles")} · "
-        "{@details.driver} · Unit {@details.unit}"
-      </p>
-    </hgroup>
-    <button class="end" on.click={@is_editing = true}>
-      <Icon name={icons.settings_2}/>"Driver and truck"
-    </button>
-  </header>
-  if @is_editing {
-    <DetailsDialog
-      title="Who's driving what"
-      accept="Save"
-      initial={@details}
-      on.save={if store.apply(:set_details(value)) { @is_editing = false }}
-      on.close={@is_editing = false}
-    />
-  }
+view ReportScreen() {
+  <div class="stack">
+    <div class="row report-buttons">
+      <button on.click={Window.print()}><Icon name={icons.printer}/>"Print"</button>
+    </div>
+    <Report/>
+  </div>
 }

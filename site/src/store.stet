@@ -1,4 +1,5 @@
 // The saved logbook, the trip that's open, and all that's worked out from it.
+import locale
 import storage
 import widgets/toasts
 import ./rules/blockers { Blocker }
@@ -7,6 +8,7 @@ import ./rules/mileage
 import ./rules/sheet { Change, Details, Refusal }
 import ./rules/states { State }
 import ./rules/tank
+import ./rules/trip { Trip }
 
 const state_colors = 8
 
@@ -23,10 +25,12 @@ pub live trip = @trips.get(@trip_id) else panic("the open trip is in the logbook
 pub live route = @trip.sheet.route()
 pub live distance = mileage.distance(@route)
 pub live totals = mileage.by_state(@route)
+pub live grand_total = mileage.grand_total(@totals)
 pub live truck = @trip.sheet.details.truck
 pub live estimates = tank.estimate(@route, @truck)
 pub live blocking: List<Blocker> = blockers.find(@route)
 pub live questions = @trip.sheet.questions()
+pub live open_questions = @trip.sheet.open_questions()
 
 pub fn open_trip(id: Int) {
   @opened_id = id
@@ -43,7 +47,18 @@ pub fn reset_sample() { @saved.change(book => book.reset_sample()) }
 pub fn apply(change: Change) -> ignorable Bool { apply_to(@trip_id, change) }
 
 pub fn apply_to(id: Int, change: Change) -> ignorable Bool {
-  @saved.change(book => book.change_trip(id, trip => trip.apply(change))) catch refusal {
+  change_trip(id, trip => trip.apply(change))
+}
+
+pub fn finish(id: Int) {
+  today = locale.local_date(Clock.now()) else panic("the device's clock gives a date")
+  change_trip(id, trip => trip.finish(today))
+}
+
+pub fn reopen() { change_trip(@trip_id, trip => trip.reopen()) }
+
+fn change_trip(id: Int, change: pure fn(edit Trip) fails Refusal) -> ignorable Bool {
+  @saved.change(book => book.change_trip(id, change)) catch refusal {
     toasts.show(reason_for(refusal), kind: :error)
     return false
   }

@@ -29,20 +29,31 @@ pub fn location(entry: Entry) -> Text {
   if entry.place.is_empty() { state.label } else { "{entry.place}, {state.code}" }
 }
 
-// What a paper says that its title doesn't.
-pub fn small_print(entry: Entry) -> Text {
+// What a paper says besides its title and its date.
+pub fn particulars(entry: Entry) -> List<Text> {
   var parts = List<Text>()
-  if entry.day is some(day) { parts.push(locale.date(day, :month_and_day)) }
   match entry.paper {
-    :stop(_) => parts.push("Stop")
-    :crossing(_) => parts.push(if entry.place.is_empty() { "Crossing" } else { entry.place })
+    :stop(_) => {}
+    :crossing(_) => if not entry.place.is_empty() { parts.push(entry.place) }
     :fuel(receipt) => {
-      parts.push(if receipt.is_fill_up { "Filled up" } else { "Fuel" })
+      if receipt.is_fill_up { parts.push("Filled up") }
       if receipt.cost is some(cost) { parts.push(locale.money(cost, "USD")) }
     }
   }
 
+  parts
+}
+
+pub fn small_print(entry: Entry) -> Text {
+  var parts = particulars(entry)
+  if parts.is_empty() { parts.push(draft.kind_of(entry).label) }
+  if entry.day is some(day) { parts.insert(0, locale.date(day, :month_and_day)) }
   parts.join(" · ")
+}
+
+pub fn dates(route: Route) -> Text? {
+  (first, last) = try route.days()
+  if first == last { locale.date(first) } else { "{locale.date(first)} to {locale.date(last)}" }
 }
 
 pub fn trip_number(id: Int) -> Text {

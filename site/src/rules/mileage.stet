@@ -89,6 +89,16 @@ pub fn by_state(route: Route) -> Map<State, Totals> {
   states
 }
 
+pub fn grand_total(states: Map<State, Totals>) -> Totals {
+  rows = states.values()
+  Totals {
+    miles: rows.sum(row => row.miles),
+    unconfirmed_miles: rows.sum(row => row.unconfirmed_miles),
+    gallons: rows.sum(row => row.gallons),
+    cost: rows.sum(row => row.cost),
+  }
+}
+
 // Each state has just the gallons of the receipts that name it.
 spec fn has_fuel_of(entries: [Entry], states: Map<State, Totals>) -> Bool {
   every state: State {

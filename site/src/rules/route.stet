@@ -1,4 +1,5 @@
 // Puts a heap of papers in the order that the truck met them.
+import time
 import ./entry { Entry }
 import ./states { State }
 
@@ -25,6 +26,12 @@ pub fn Route.new(papers: [Entry]) -> Route {
 }
 
 pub fn Route.waypoints(self) -> List<Entry> { @entries.filter(entry => entry.is_waypoint()) }
+
+// The earliest and the latest date on any paper.
+pub fn Route.days(self) -> (time.Date, time.Date)? {
+  days = @entries.filter_map(entry => entry.day)
+  (try days.min(), try days.max())
+}
 
 // Several papers can share a reading, as at a truck stop on a state line. Of those that share the
 // first one's, this returns the position of the one that should come next.

@@ -14,6 +14,7 @@ var hint = ""
 var set_aside: Draft? = none
 
 live problems = if @was_submitted { @typed.problems() } else { Map() }
+pub live has_unsaved_paper = @typed != Draft { kind: @typed.kind }
 
 // An id or a suggestion means nothing on another trip.
 task follow_trip {

@@ -1,0 +1,73 @@
+.report {
+  display: grid;
+  grid-template-columns: minmax(0, 1fr);
+  gap: 1.75rem;
+  width: min(100%, 56rem);
+  margin-inline: auto;
+  padding: clamp(1rem, 4vw, 2.5rem);
+}
+
+header {
+  display: flex;
+  flex-wrap: wrap;
+  align-items: center;
+  justify-content: space-between;
+  gap: 1rem;
+  padding-bottom: 1rem;
+  border-bottom: 3px double var(--foreground);
+}
+
+h2 { font-size: 1.5rem; }
+h3 { margin-bottom: 0.6rem; break-after: avoid; }
+p { margin: 0; }
+hgroup, li { overflow-wrap: anywhere; }
+
+.kicker,
+.stamp {
+  font-size: 0.8rem;
+  font-weight: 700;
+  letter-spacing: 0.09em;
+  text-transform: uppercase;
+}
+
+.stamp {
+  padding: 0.35rem 0.8rem;
+  border: 4px double;
+  border-radius: 0.4rem;
+  color: var(--stop-sign);
+  rotate: -4deg;
+}
+
+.stamp.finished { color: var(--primary-text); }
+
+ul {
+  display: grid;
+  gap: 0.75rem;
+  margin: 0;
+  padding-inline-start: 1.1rem;
+}
+
+li { break-inside: avoid; }
+
+footer {
+  display: grid;
+  grid-template-columns: 2fr 1fr;
+  gap: 2rem;
+  padding-top: 2rem;
+  break-inside: avoid;
+}
+
+footer span {
+  border-top: 1px solid;
+  color: var(--muted-foreground);
+  font-size: 0.8rem;
+}
+
+@media print {
+  .report {
+    width: 100%;
+    padding: 0;
+    border: 0;
+    box-shadow: none;
+  }
+}

@@ -1,0 +1,107 @@
+// The report's tables need Chromium, where a test that types in a whole trip is slow.
+import test_tabs { BrowserTab, css, open_tab }
+import ../steps { add_crossing, add_fuel, add_stop, new_trip, ohio_to_indiana }
+
+with test_tabs
+
+fn rows(tab: BrowserTab, table: Str) -> List<Text> {
+  cells = tab.texts(css("{table} :is(tbody, tfoot) :is(th, td)")).filter(it => not it.is_empty())
+  List.filled_by(cells.size / 4, row => cells[row * 4..row * 4 + 4].join(" | "))
+}
+
+test "a finished report has each state's miles and fuel" {
+  set_time_limit(120s)
+  tab = ohio_to_indiana()
+  add_stop(tab, "1425", "OH")
+  add_fuel(tab, "1410", "OH", "10.125", cost: "39.99")
+  add_crossing(tab, "1400", "IN", "OH")
+  add_fuel(tab, "1200", "IN", "20.5", cost: "75.03")
+  add_fuel(tab, "1050", "OH", "7")
+  tab.click("Finish trip")
+  tab.reload()
+  expect rows(tab, ".by-state") == [
+    "Ohio | 125 | 17.125 | $39.99",
+    "Indiana | 300 | 20.500 | $75.03",
+    "Total | 425 | 37.625 | $115.02",
+  ]
+  expect tab.texts(css(".stats dd")) == ["1,000", "1,425", "425", "37.625"]
+  expect tab.has_text(css(".stamp"), "Finished") and not tab.is_visible("Add a paper")
+  tab.click("Reopen")
+  expect tab.is_visible("Add a paper")
+}
+
+test "a draft says what's unconfirmed, and lists every paper" {
+  tab = open_tab("/")
+  expect tab.texts(css("#readiness .badge")) == ["1 to fix", "2 to answer"]
+  tab.click("Report")
+  expect tab.texts(css(".stamp, .to-fix strong")) == ["Draft", "Missouri and Texas don't touch"]
+  expect tab.texts(css(".byline")) == ["Dana Whitfield · Unit 4417 · Jan 4, 2027 to Jan 6, 2027"]
+  expect rows(tab, ".by-state")[3] == "Missouri | 763 (547 unconfirmed) | 0.000 | $0.00"
+  expect rows(tab, ".log").size == 10
+  expect rows(tab, ".log")[1..3] == [
+    "412,400 | Jan 4, 2027 | Crossing | Ohio → Indiana · I-70",
+    "412,519 | Jan 4, 2027 | Fuel | 49.200 gal in Effingham, IL · Filled up · $184.01",
+  ]
+}
+
+test "an empty trip has an empty report, and can't be finished" {
+  tab = new_trip()
+  tab.click("Report")
+  expect tab.is_visible("There are no miles yet.") and tab.is_disabled("Finish trip")
+}
+
+test "a move between states that don't touch blocks finishing, even with a crossing for it" {
+  set_time_limit(120s)
+  tab = ohio_to_indiana()
+  expect tab.is_visible("Ready to finish") and not tab.is_disabled("Finish trip")
+  add_stop(tab, "1400", "MO")
+  expect tab.is_disabled("Finish trip")
+  add_crossing(tab, "1300", "IN", "MO")
+  expect tab.is_disabled("Finish trip") and not tab.is_visible("Explain it")
+}
+
+test "questioned fuel needs an explanation, and the report has both" {
+  set_time_limit(120s)
+  tab = ohio_to_indiana()
+  add_fuel(tab, "1050", "UT", "5")
+  expect tab.is_disabled("Finish trip")
+  tab.click("Explain it")
+  tab.type("Your explanation, for the report", "The card is billed from Utah.")
+  tab.press("enter")
+  tab.click("Finish trip")
+  expect tab.texts(css(".questions :is(strong, em)"))
+    == ["At 1,050: Was this fuel bought in Utah?", "The driver says: The card is billed from Utah."]
+}
+
+test "finishing asks about a paper that's still in the form" {
+  set_time_limit(120s)
+  tab = ohio_to_indiana()
+  tab.type("Odometer", "1300")
+  tab.click("Finish trip")
+  tab.click("Cancel")
+  expect tab.value("Odometer") == "1300"
+  tab.click("Finish trip")
+  tab.click("Finish anyway")
+  expect tab.is_visible("Reopen")
+}
+
+test "a trip that another tab breaks at the last moment isn't finished" {
+  set_time_limit(120s)
+  tab = ohio_to_indiana()
+  tab.type("Odometer", "1300")
+  tab.click("Finish trip")
+  add_stop(open_tab("/"), "1400", "TX")
+  tab.click("Finish anyway")
+  expect tab.is_visible("This trip still has something to fix.") and tab.is_disabled("Finish trip")
+}
+
+test "Undo can't change a trip that's been finished since" {
+  set_time_limit(120s)
+  tab = ohio_to_indiana()
+  add_stop(tab, "1400", "TX")
+  tab.click("Remove the stop at 1,400")
+  tab.click("Finish trip")
+  tab.click("Undo")
+  expect tab.is_visible("That trip is finished. Reopen it to make changes.")
+  expect tab.texts(css(".stats dd"))[2] == "250"
+}

@@ -1,0 +1,92 @@
+// The report's two tables.
+import fields
+import locale
+import extra/data_table { column }
+import ../rules/draft
+import ../rules/mileage { Totals }
+import ../store
+import ../wording
+
+pub data StateRow { state: Text, totals: Totals }
+pub StateRow is fields.Fields
+
+pub view StateTable() {
+  live rows = store.totals.map((state, totals) => StateRow { state: state.label, totals })
+  live columns = [
+    column("state", "State"),
+    column("totals.miles", "Miles"),
+    column("totals.gallons", "Gallons"),
+    column("totals.cost", "Paid"),
+  ]
+  live table = data_table.table(@rows, row => row.state, @columns, is_paged: false)
+
+  <data_table.Table
+    table={@table}
+    label="Miles and fuel by state"
+    class="by-state"
+    cards={false}
+    empty="There are no miles yet."
+  >
+    view body() {
+      <tbody>
+        for index, position in @table.positions key position {
+          row = @table.row_at(position) else continue
+          <data_table.TableRow table={@table} index={index} row={row} cell={StateCell}/>
+        }
+      </tbody>
+      <tfoot>
+        <tr>
+          <th scope="row">"Total"</th>
+          for figure in @columns[1..] key figure.field {
+            <td><Figure totals={store.grand_total} field={figure.field}/></td>
+          }
+        </tr>
+      </tfoot>
+    }
+  </data_table.Table>
+}
+
+view StateCell(row: StateRow, field: Text) {
+  if field == "state" { {row.state} } else { <Figure totals={row.totals} field={field}/> }
+}
+
+view Figure(totals: Totals, field: Str) {
+  match field {
+    "totals.gallons" => "{wording.gallons(totals.gallons)}"
+    "totals.cost" => "{locale.money(totals.cost, "USD")}"
+    else => {
+      {totals.miles.with_commas()}
+      if totals.unconfirmed_miles > 0 {
+        <small class="danger">" ({totals.unconfirmed_miles.with_commas()} unconfirmed)"</small>
+      }
+    }
+  }
+}
+
+pub data PaperRow { id: Int, odometer: Text, date: Text, kind: Text, details: Text }
+pub PaperRow is fields.Fields
+
+pub view PaperTable() {
+  live rows = store.route.entries.map(entry => PaperRow {
+    id: entry.id,
+    odometer: entry.odometer.with_commas(),
+    date: entry.day.map(day => locale.date(day)) else "",
+    kind: draft.kind_of(entry).label,
+    details: ([wording.title(entry)] + wording.particulars(entry)).join(" · "),
+  })
+
+  live columns = [
+    column("odometer", "Reading", sortable: false),
+    column("date", "Date", sortable: false),
+    column("kind", "Paper", sortable: false),
+    column("details", "Details", sortable: false, cell_class: "wrap"),
+  ]
+  live table = data_table.table(@rows, row => "{row.id}", @columns, is_paged: false)
+
+  <data_table.Table
+    table={@table}
+    label="Papers in road order"
+    class="log"
+    empty="There are no papers yet."
+  />
+}
