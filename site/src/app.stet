@@ -1,10 +1,13 @@
 // A leased truck's trip report, which turns odometer readings into miles for each state.
+import browser
 import icons { Icon }
 import widgets/dialog
 import widgets/tabs
 import widgets/toasts
 import widgets/tooltips
+import ./rules/spreadsheet
 import ./store
+import ./wording
 import ./views/entry_form { EntryForm }
 import ./views/heading { Heading }
 import ./views/masthead { Masthead }
@@ -62,10 +65,17 @@ view Worksheet() {
   </div>
 }
 
+fn download_report() {
+  name = wording.trip_number(store.trip_id)
+  text = spreadsheet.write(name, store.trip)
+  Files.download(File([text], "{name}, unit {store.trip.sheet.details.unit}.csv"))
+}
+
 view ReportScreen() {
   <div class="stack">
     <div class="row report-buttons">
       <button on.click={Window.print()}><Icon name={icons.printer}/>"Print"</button>
+      <button on.click={download_report()}><Icon name={icons.download}/>"Download CSV"</button>
     </div>
     <Report/>
   </div>

@@ -105,3 +105,16 @@ test "Undo can't change a trip that's been finished since" {
   expect tab.is_visible("That trip is finished. Reopen it to make changes.")
   expect tab.texts(css(".stats dd"))[2] == "250"
 }
+
+test "a finished trip downloads as a spreadsheet" {
+  set_time_limit(120s)
+  tab = ohio_to_indiana()
+  tab.click("Finish trip")
+  tab.click("Download CSV")
+  [file] = tab.downloads() else panic("one file is downloaded")
+  expect file.name == "Trip 1, unit 12.csv"
+  expect file.text().lines()[1..] == [
+    "Trip 1,Finished,Ada,12,,,0,OH,100,0,0.000,0.00",
+    "Trip 1,Finished,Ada,12,,,0,IN,150,0,0.000,0.00",
+  ]
+}
