@@ -10,6 +10,7 @@
   --fuel: light-dark(#1d7f8c, #54c2d0);
   --stop-sign: light-dark(#bd2a22, #ff8a80);
   --caution: light-dark(#946000, #f2bd4b);
+  --barricade: repeating-linear-gradient(-45deg, #e5483d99 0 5px, #e5483d22 5px 10px);
   --page-margin: max(clamp(0.6rem, 2vw, 1.5rem), 50vw - 46rem);
 }
 

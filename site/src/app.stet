@@ -12,6 +12,7 @@ import ./views/entry_form { EntryForm }
 import ./views/heading { Heading }
 import ./views/masthead { Masthead }
 import ./views/report { Report }
+import ./views/road_chart { RoadChart }
 import ./views/timeline { Timeline }
 
 table Screen | label: Str {
@@ -61,7 +62,7 @@ view Unfinished() {
 view Worksheet() {
   <div class="workspace">
     <div class="form-column stack"><EntryForm/></div>
-    <Timeline/>
+    <div class="main-column stack"><RoadChart/><Timeline/></div>
   </div>
 }
 
