@@ -74,7 +74,20 @@ main {
 }
 
 @media (width >= 54rem) {
-  .workspace { grid-template-columns: 21rem minmax(0, 1fr); }
+  .workspace {
+    grid-template: "form chart" auto "form timeline" auto "form map" 1fr / 20.5rem minmax(0, 1fr);
+  }
+
+  .form-column { grid-area: form; }
+  .road-chart { grid-area: chart; }
+  .timeline { grid-area: timeline; }
+  .route-map { grid-area: map; }
+}
+
+@media (width >= 75rem) {
+  .workspace {
+    grid-template: "form chart map" auto "form timeline map" 1fr / 20.5rem minmax(0, 5fr) 3fr;
+  }
 }
 
 /* The form stays at hand beside a long list, unless the window is too short to show all of it. */

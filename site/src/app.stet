@@ -13,6 +13,7 @@ import ./views/heading { Heading }
 import ./views/masthead { Masthead }
 import ./views/report { Report }
 import ./views/road_chart { RoadChart }
+import ./views/route_map { RouteMap }
 import ./views/timeline { Timeline }
 
 table Screen | label: Str {
@@ -62,7 +63,9 @@ view Unfinished() {
 view Worksheet() {
   <div class="workspace">
     <div class="form-column stack"><EntryForm/></div>
-    <div class="main-column stack"><RoadChart/><Timeline/></div>
+    <RoadChart/>
+    <Timeline/>
+    <RouteMap/>
   </div>
 }
 

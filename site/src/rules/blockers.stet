@@ -11,6 +11,15 @@ pub data Gap { from: State, to: State, earliest: Odometer, latest: Odometer, nex
 
 pub type Blocker = no_start | no_end | gap(Gap) | impossible_crossing(Entry)
 
+// The two states that the truck isn't shown to have driven between.
+pub fn Blocker.move(self) -> (State, State)? {
+  match self {
+    :no_start | :no_end => none
+    :gap(gap) => (gap.from, gap.to)
+    :impossible_crossing(entry) => (entry.state_before(), entry.state_after())
+  }
+}
+
 pub fn find(route: Route) -> List<Blocker> {
   claim result.is_empty()
     == (has_start(route) and has_end(route) and is_drivable(route.waypoints()))

@@ -27,6 +27,18 @@ pub fn Route.new(papers: [Entry]) -> Route {
 
 pub fn Route.waypoints(self) -> List<Entry> { @entries.filter(entry => entry.is_waypoint()) }
 
+// The states that the waypoints name, in order. One appears again if the truck comes back to it.
+pub fn Route.states(self) -> List<State> {
+  var states = List<State>()
+  for waypoint in @waypoints() {
+    for state in [waypoint.state_before(), waypoint.state_after()] {
+      if states.last() != state { states.push(state) }
+    }
+  }
+
+  states
+}
+
 // The earliest and the latest date on any paper.
 pub fn Route.days(self) -> (time.Date, time.Date)? {
   days = @entries.filter_map(entry => entry.day)

@@ -1,0 +1,94 @@
+// A sketch map of the trip, with the running total for each state under it.
+import ../map/atlas { shape_of }
+import ../rules/borders
+import ../rules/mileage { Totals }
+import ../rules/states { State }
+import ../store
+
+live visited = store.route.states()
+
+// The moves that the papers don't account for.
+live broken_moves = store.blocking.filter_map(blocker => blocker.move())
+live suggested = @broken_moves.flat_map(((from, to)) => borders.next_states(from, to))
+
+// Alaska and Hawaii are out of place on the map, so they'd only confuse a trip through Texas.
+fn is_drawn(state: State) -> Bool { state is not :alaska | :hawaii or @visited.has(state) }
+
+pub view RouteMap() {
+  <section class="card route-map" aria-labelledby="map-title">
+    <Sketch/>
+    <div class="tally">
+      <h2 id="map-title">"Miles by state"</h2>
+      <dl>
+        for state, totals in store.totals if totals.miles > 0 {
+          <StateMiles state={state} totals={totals}/>
+        }
+        <div class="sum"><dt>"Total"</dt><dd>{store.grand_total.miles.with_commas()}</dd></div>
+      </dl>
+    </div>
+  </section>
+}
+
+view Sketch() {
+  live frame = atlas.frame_around(@visited + @suggested)
+
+  <svg
+    viewBox="{@frame.left} {@frame.top} {@frame.width} {@frame.height}"
+    role="img"
+    aria-label="Map of the trip"
+  >
+    for state in State.all if is_drawn(state) {
+      <polygon
+        class="state-{store.color_of(state)}"
+        class.visited={@visited.has(state)}
+        class.suggested={@suggested.has(state)}
+        data-tip={state.label}
+        points={shape_of(state).corners.map(corner => "{corner.x},{corner.y}").join(" ")}
+      />
+    }
+    for at in 1..@visited.size { <Move from={@visited[at - 1]} to={@visited[at]}/> }
+    for state in State.all if @visited.has(state) or @suggested.has(state) {
+      <Shield state={state} radius={@frame.width / 30}/>
+    }
+  </svg>
+}
+
+view Move(from: State, to: State) {
+  live start = shape_of(from).center
+  live end = shape_of(to).center
+
+  <line
+    class.broken={@broken_moves.has((from, to))}
+    x1={@start.x}
+    y1={@start.y}
+    x2={@end.x}
+    y2={@end.y}
+  />
+}
+
+view Shield(state: State, radius: Int) {
+  live center = shape_of(state).center
+
+  <g class="shield" class.maybe={not @visited.has(state)}>
+    <circle cx={@center.x} cy={@center.y} r={radius}/>
+    <text x={@center.x} y={@center.y} font-size={radius * 9 / 10}>{state.code}</text>
+  </g>
+}
+
+view StateMiles(state: State, totals: Totals) {
+  live longest = store.totals.values().map(other => other.miles).max() else totals.miles
+
+  <div>
+    <dt>
+      {state.label}
+      if totals.unconfirmed_miles > 0 {
+        <small class="danger">" {totals.unconfirmed_miles.with_commas()} unconfirmed"</small>
+      }
+    </dt>
+    <dd>{totals.miles.with_commas()}</dd>
+    <dd class="bar state-{store.color_of(state)}" aria-hidden="true">
+      <span style.width="{(totals.miles - totals.unconfirmed_miles) * 100 / @longest}%"></span>
+      <span class="unsure" style.width="{totals.unconfirmed_miles * 100 / @longest}%"></span>
+    </dd>
+  </div>
+}
