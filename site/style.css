@@ -149,7 +149,7 @@ main {
 
 .by-state small { display: block; }
 
-.by-state tfoot :is(th, td) {
+.by-state .total :is(th, td) {
   border-top: 2px solid var(--foreground);
   color: var(--foreground);
   font-size: inherit;
@@ -157,7 +157,7 @@ main {
   font-variant-numeric: tabular-nums;
 }
 
-.by-state tfoot td { text-align: end; }
+.by-state .total td { text-align: end; }
 
 @media print {
   .masthead,

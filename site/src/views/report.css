@@ -20,6 +20,8 @@ header {
 h2 { font-size: 1.5rem; }
 h3 { margin-bottom: 0.6rem; break-after: avoid; }
 p { margin: 0; }
+.stats { margin: 0; }
+.stats > div { padding-top: 0; border: 0; }
 hgroup, li { overflow-wrap: anywhere; }
 
 .kicker,

@@ -5,7 +5,7 @@ import ../steps { add_crossing, add_fuel, add_stop, new_trip, ohio_to_indiana }
 with test_tabs
 
 fn rows(tab: BrowserTab, table: Str) -> List<Text> {
-  cells = tab.texts(css("{table} :is(tbody, tfoot) :is(th, td)")).filter(it => not it.is_empty())
+  cells = tab.texts(css("{table} tbody :is(th, td)")).filter(it => not it.is_empty())
   List.filled_by(cells.size / 4, row => cells[row * 4..row * 4 + 4].join(" | "))
 }
 
@@ -25,6 +25,7 @@ test "a finished report has each state's miles and fuel" {
     "Total | 425 | 37.625 | $115.02",
   ]
   expect tab.texts(css(".stats dd")) == ["1,000", "1,425", "425", "37.625"]
+  expect tab.is_visible("“Paid” leaves out 1 receipt with no amount.")
   expect tab.has_text(css(".stamp"), "Finished") and not tab.is_visible("Add a paper")
   tab.click("Reopen")
   expect tab.is_visible("Add a paper")
@@ -42,6 +43,14 @@ test "a draft says what's unconfirmed, and lists every paper" {
     "412,400 | Jan 4, 2027 | Crossing | Ohio → Indiana · I-70",
     "412,519 | Jan 4, 2027 | Fuel | 49.200 gal in Effingham, IL · Filled up · $184.01",
   ]
+}
+
+test "sorting the states leaves the total last" {
+  tab = open_tab("/")
+  tab.click("Report")
+  tab.click(css("th button", text: "Miles"))
+  sorted = rows(tab, ".by-state").map(row => Text(row.cut(' ').0))
+  expect sorted == ["Texas", "Ohio", "Indiana", "Illinois", "New", "Missouri", "Total"]
 }
 
 test "an empty trip has an empty report, and can't be finished" {

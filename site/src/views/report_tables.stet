@@ -19,6 +19,7 @@ pub view StateTable() {
     column("totals.cost", "Paid"),
   ]
   live table = data_table.table(@rows, row => row.state, @columns, is_paged: false)
+  live unpriced = store.route.entries.count(it => it.receipt() is some(fuel) and fuel.cost is none)
 
   <data_table.Table
     table={@table}
@@ -28,22 +29,21 @@ pub view StateTable() {
     empty="There are no miles yet."
   >
     view body() {
-      <tbody>
-        for index, position in @table.positions key position {
-          row = @table.row_at(position) else continue
-          <data_table.TableRow table={@table} index={index} row={row} cell={StateCell}/>
+      for index, position in @table.positions key position {
+        row = @table.row_at(position) else continue
+        <data_table.TableRow table={@table} index={index} row={row} cell={StateCell}/>
+      }
+      <tr class="total">
+        <th scope="row">"Total"</th>
+        for figure in @columns[1..] key figure.field {
+          <td><Figure totals={store.grand_total} field={figure.field}/></td>
         }
-      </tbody>
-      <tfoot>
-        <tr>
-          <th scope="row">"Total"</th>
-          for figure in @columns[1..] key figure.field {
-            <td><Figure totals={store.grand_total} field={figure.field}/></td>
-          }
-        </tr>
-      </tfoot>
+      </tr>
     }
   </data_table.Table>
+  if @unpriced > 0 {
+    <small class="muted">"“Paid” leaves out {@unpriced.with_noun("receipt", "receipts")} with no amount."</small>
+  }
 }
 
 view StateCell(row: StateRow, field: Text) {
@@ -76,9 +76,9 @@ pub view PaperTable() {
   })
 
   live columns = [
-    column("odometer", "Reading", sortable: false),
-    column("date", "Date", sortable: false),
-    column("kind", "Paper", sortable: false),
+    column("odometer", "Reading", sortable: false, width: 100),
+    column("date", "Date", sortable: false, width: 130),
+    column("kind", "Paper", sortable: false, width: 100),
     column("details", "Details", sortable: false, cell_class: "wrap"),
   ]
   live table = data_table.table(@rows, row => "{row.id}", @columns, is_paged: false)
@@ -88,5 +88,13 @@ pub view PaperTable() {
     label="Papers in road order"
     class="log"
     empty="There are no papers yet."
-  />
+  >
+    // By itself, the table would draw only the rows that are in view.
+    view body() {
+      for index, position in @table.positions key position {
+        row = @table.row_at(position) else continue
+        <data_table.TableRow table={@table} index={index} row={row}/>
+      }
+    }
+  </data_table.Table>
 }
