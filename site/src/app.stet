@@ -5,6 +5,8 @@ import widgets/dialog
 import widgets/tabs
 import widgets/toasts
 import widgets/tooltips
+import ./rules/logbook { sample_id }
+import ./views/cab { Cab }
 import ./rules/spreadsheet
 import ./store
 import ./wording
@@ -61,6 +63,7 @@ view Unfinished() {
 }
 
 view Worksheet() {
+  if store.trip_id == sample_id { <Cab/> }
   <div class="workspace">
     <div class="form-column stack"><EntryForm/></div>
     <RoadChart/>

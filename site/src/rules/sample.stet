@@ -28,6 +28,24 @@ pub fn sheet() -> Sheet {
   }
 }
 
+// The papers that would mend the sample, less any that this sheet already has.
+pub fn still_in_cab(current: Sheet) -> List<Entry> {
+  misread = sheet().entries[2]
+  papers = [
+    Entry { ..misread, odometer: 412_619 },
+    on(6, 413_377, "I-40", crossing(:oklahoma, :texas)),
+    on(5, 413_012, "I-44", crossing(:missouri, :oklahoma)),
+    on(5, 413_124, "Tulsa", fill_up(:oklahoma, 77.69, 255.60)),
+  ]
+  papers.filter(paper => not current.entries.any(entry => stands_for(entry, paper)))
+}
+
+// A visitor may guess a crossing's reading, or type only part of a receipt.
+fn stands_for(entry: Entry, paper: Entry) -> Bool {
+  if paper.is_waypoint() { return entry.paper == paper.paper }
+  not entry.is_waypoint() and entry.odometer == paper.odometer
+}
+
 fn on(day_in_january: Int, odometer: Odometer, place: Str, paper: Paper) -> Entry {
   Entry { odometer, paper, place, day: time.Date.of(2027, 1, day_in_january) }
 }

@@ -42,7 +42,9 @@ pub view StateTable() {
     }
   </data_table.Table>
   if @unpriced > 0 {
-    <small class="muted">"“Paid” leaves out {@unpriced.with_noun("receipt", "receipts")} with no amount."</small>
+    <small class="muted">
+      "“Paid” leaves out {@unpriced.with_noun("receipt", "receipts")} with no amount."
+    </small>
   }
 }
 
