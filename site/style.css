@@ -147,10 +147,11 @@ main {
   margin-inline: auto;
 }
 
-.by-state small { display: block; }
+.by-state small { display: block; white-space: normal; }
 
 .by-state .total :is(th, td) {
   border-top: 2px solid var(--foreground);
+  border-bottom: 0;
   color: var(--foreground);
   font-size: inherit;
   font-weight: 700;
@@ -159,7 +160,19 @@ main {
 
 .by-state .total td { text-align: end; }
 
+@media (width < 34rem) {
+  #readiness { flex-basis: 100%; }
+
+  .by-state :is(th, td) {
+    padding-inline: 0.2rem;
+    font-size: 0.8rem;
+    white-space: normal;
+  }
+}
+
 @media print {
+  :root { color-scheme: light; }
+
   .masthead,
   .report-buttons,
   .form-column,

@@ -1,4 +1,4 @@
-// The report's tables need Chromium, where a test that types in a whole trip is slow.
+// A test that types in a whole trip is slow if it moves to Chromium, so those get more time.
 import test_tabs { BrowserTab, css, open_tab }
 import ../steps { add_crossing, add_fuel, add_stop, new_trip, ohio_to_indiana }
 

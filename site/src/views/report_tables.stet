@@ -1,4 +1,4 @@
-// The report's two tables.
+// The report's two tables. Each draws its own body, so that it has every row and not just a page.
 import fields
 import locale
 import extra/data_table { column }
@@ -18,7 +18,7 @@ pub view StateTable() {
     column("totals.gallons", "Gallons"),
     column("totals.cost", "Paid"),
   ]
-  live table = data_table.table(@rows, row => row.state, @columns, is_paged: false)
+  live table = data_table.table(@rows, row => row.state, @columns)
   live unpriced = store.route.entries.count(it => it.receipt() is some(fuel) and fuel.cost is none)
 
   <data_table.Table
@@ -78,12 +78,12 @@ pub view PaperTable() {
   })
 
   live columns = [
-    column("odometer", "Reading", sortable: false, width: 100),
-    column("date", "Date", sortable: false, width: 130),
-    column("kind", "Paper", sortable: false, width: 100),
+    column("odometer", "Reading", sortable: false),
+    column("date", "Date", sortable: false, cell_class: "card-top"),
+    column("kind", "Paper", sortable: false, cell_class: "card-top"),
     column("details", "Details", sortable: false, cell_class: "wrap"),
   ]
-  live table = data_table.table(@rows, row => "{row.id}", @columns, is_paged: false)
+  live table = data_table.table(@rows, row => "{row.id}", @columns)
 
   <data_table.Table
     table={@table}
@@ -91,7 +91,6 @@ pub view PaperTable() {
     class="log"
     empty="There are no papers yet."
   >
-    // By itself, the table would draw only the rows that are in view.
     view body() {
       for index, position in @table.positions key position {
         row = @table.row_at(position) else continue

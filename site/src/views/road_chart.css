@@ -8,6 +8,10 @@ header {
 
 h2 { margin-inline-end: auto; }
 
+@media (width < 34rem) {
+  h2 { flex-basis: 100%; }
+}
+
 small,
 .scale,
 .ends {

@@ -34,6 +34,7 @@ li:last-child .paper::before { bottom: 50%; }
   padding: 0.15rem 0;
   border-radius: 0.3rem;
   background: linear-gradient(#111514, #39403e 50%, #111514);
+  box-shadow: 0 0 0 1px #39403e;
   color: #f5f2e8;
   font: 600 0.8rem/1.4 ui-monospace, Menlo, Consolas, "Liberation Mono", monospace;
   text-align: center;
