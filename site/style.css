@@ -174,6 +174,7 @@ main {
   :root { color-scheme: light; }
 
   .masthead,
+  .alert,
   .report-buttons,
   .form-column,
   [role="tablist"],

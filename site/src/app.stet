@@ -37,9 +37,22 @@ view Page() {
 
 view OpenTrip() {
   <main>
+    <StorageTrouble/>
     <Heading/>
     if store.trip.is_finished() { <ReportScreen/> } else { <Unfinished/> }
   </main>
+}
+
+view StorageTrouble() {
+  if store.has_save_failed {
+    <p class="alert danger" role="alert">
+      "This browser couldn't save your changes. Print or download the report before you leave."
+    </p>
+  } else if store.is_unreadable {
+    <p class="alert danger" role="alert">
+      "The trips that were saved in this browser couldn't be read, so only the sample is shown."
+    </p>
+  }
 }
 
 view Unfinished() {

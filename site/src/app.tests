@@ -1,6 +1,31 @@
-import test_tabs { css, open_tab }
+import json
+import test_tabs { BrowserTab, css, open_tab }
+import ./rules/entry { Entry }
+import ./rules/papers { stop }
+import ./rules/sheet { Details }
+import ./rules/states { State }
+import ./steps { add_stop }
 
 with test_tabs
+
+// Opens the page on a saved trip that has these papers.
+fn tab_with(entries: [Entry]) -> BrowserTab {
+  var book = logbook.Logbook()
+  id = book.start_trip(Details { driver: "Ada", unit: "12" })
+  book.last_opened = id
+  for entry in entries { book.change_trip(id, trip => trip.apply(:add(entry))) }
+
+  tab = open_tab("/")
+  tab.store(:unsent, "logbook", json.encode(book))
+  tab.reload()
+  tab
+}
+
+// Asking about layout moves a test to Chromium, where a click lands on whatever is under it.
+fn lay_out(tab: BrowserTab) {
+  tab.resize(1280, 900)
+  expect not tab.overflows_horizontally(css("html"))
+}
 
 test "a first visit shows the sample trip" {
   tab = open_tab("/")
@@ -31,4 +56,53 @@ test "a printout has the report and none of the controls" {
   expect controls.all(control => tab.is_visible(control))
   tab.set_printing(true)
   expect tab.is_visible("Draft") and not controls.any(control => tab.is_visible(control))
+}
+
+test "a double click removes one paper, and not the one that takes its place" {
+  tab = tab_with([stop(0, :ohio), stop(10, :ohio), stop(20, :ohio), stop(30, :ohio)])
+  lay_out(tab)
+  tab.double_click("Remove the stop at 10")
+  expect tab.texts(css(".odometer")) == ["0", "20", "30"]
+}
+
+test "a double click on Finish doesn't reopen the trip" {
+  tab = tab_with([stop(0, :ohio), stop(50, :ohio)])
+  lay_out(tab)
+  tab.double_click("Finish trip")
+  expect tab.is_visible("Reopen")
+}
+
+test "a long trip's report has every paper" {
+  tab = tab_with(List.filled_by(120, at => stop(at * 5, :ohio)))
+  tab.click("Finish trip")
+  expect tab.count(css(".log tbody tr")) == 120 and tab.texts(css(".total td"))[0] == "595"
+}
+
+test "a report has every state, however it's sorted" {
+  tab = tab_with(State.all.map(state => stop(Int(state) * 10, state)) + [stop(600, :wyoming)])
+  tab.click("Report")
+  tab.click(css("th button", text: "Miles"))
+  expect tab.count(css(".by-state tbody tr:not(.total)")) == 51
+}
+
+test "saved trips that can't be read are reported" {
+  tab = open_tab("/")
+  tab.store(:unsent, "logbook", "\{broken")
+  tab.reload()
+  expect tab.has_text(css(".alert"), "couldn't be read") and tab.count(css(".paper")) == 10
+}
+
+test "a paper that can't be stored isn't called saved" {
+  tab = open_tab("/")
+  add_stop(tab, "412000", "OH")
+  expect tab.is_visible("Saved the stop at 412,000.")
+  tab.set_storage_full(true)
+  add_stop(tab, "412001", "OH")
+  expect tab.has_text(css(".alert"), "couldn't save")
+  expect not tab.is_visible("Saved the stop at 412,001.") and tab.count(css(".paper")) == 12
+}
+
+test "random use never breaks the page" {
+  set_time_limit(120s)
+  open_tab("/").run_random_steps(120)
 }

@@ -13,7 +13,10 @@ import ./rules/trip { Trip }
 const state_colors = 8
 
 // This area outlasts a browser that's killed, as a phone's often is.
-live saved = storage.slot("logbook", Logbook(), area: :unsent)
+live saved = storage.slot("logbook", Logbook(), area: :unsent, shows_notice: false)
+
+pub live has_save_failed = @saved.has_failed
+pub live is_unreadable = @saved.is_unreadable
 
 // Each tab has its own open trip, which another tab may delete.
 var opened_id = @saved.value.last_opened

@@ -48,6 +48,8 @@ pub fn Draft.from_entry(entry: Entry) -> Draft {
   }
 }
 
+pub fn Draft.is_blank(self) -> Bool { self == Draft { kind: @kind } }
+
 // This is none exactly when the draft has problems.
 pub fn Draft.entry(self) -> Entry? {
   odometer = try read_odometer(@odometer)

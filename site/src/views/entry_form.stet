@@ -14,7 +14,7 @@ var hint = ""
 var set_aside: Draft? = none
 
 live problems = if @was_submitted { @typed.problems() } else { Map() }
-pub live has_unsaved_paper = @typed != Draft { kind: @typed.kind }
+pub live has_unsaved_paper = not @typed.is_blank() or @set_aside?.is_blank() == false
 
 // An id or a suggestion means nothing on another trip.
 task follow_trip {
@@ -55,7 +55,7 @@ fn submit() {
   if not is_saved { return }
 
   message = "Saved the {@typed.kind.noun} at {entry.odometer.with_commas()}."
-  toasts.show(message, kind: :success, duration: 3s)
+  if not store.has_save_failed { toasts.show(message, kind: :success, duration: 3s) }
   move_on()
   Window.focus("odometer")
 }

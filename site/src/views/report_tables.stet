@@ -1,9 +1,10 @@
-// The report's two tables. Each draws its own body, so that it has every row and not just a page.
+// The report's two tables. Each has one page, which is large enough for all of its rows.
 import fields
 import locale
-import extra/data_table { column }
+import extra/data_table { Query, column }
 import ../rules/draft
 import ../rules/mileage { Totals }
+import ../rules/states { State }
 import ../store
 import ../wording
 
@@ -11,6 +12,7 @@ pub data StateRow { state: Text, totals: Totals }
 pub StateRow is fields.Fields
 
 pub view StateTable() {
+  var query = Query { page_size: State.all.size }
   live rows = store.totals.map((state, totals) => StateRow { state: state.label, totals })
   live columns = [
     column("state", "State"),
@@ -18,7 +20,7 @@ pub view StateTable() {
     column("totals.gallons", "Gallons"),
     column("totals.cost", "Paid"),
   ]
-  live table = data_table.table(@rows, row => row.state, @columns)
+  live table = data_table.table(@rows, row => row.state, @columns, @query, on.query: @query = value)
   live unpriced = store.route.entries.count(it => it.receipt() is some(fuel) and fuel.cost is none)
 
   <data_table.Table
@@ -83,19 +85,13 @@ pub view PaperTable() {
     column("kind", "Paper", sortable: false, cell_class: "card-top"),
     column("details", "Details", sortable: false, cell_class: "wrap"),
   ]
-  live table = data_table.table(@rows, row => "{row.id}", @columns)
+  live query = Query { page_size: max(1, @rows.size) }
+  live table = data_table.table(@rows, row => "{row.id}", @columns, @query)
 
   <data_table.Table
     table={@table}
     label="Papers in road order"
     class="log"
     empty="There are no papers yet."
-  >
-    view body() {
-      for index, position in @table.positions key position {
-        row = @table.row_at(position) else continue
-        <data_table.TableRow table={@table} index={index} row={row}/>
-      }
-    }
-  </data_table.Table>
+  />
 }
