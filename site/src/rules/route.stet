@@ -61,11 +61,16 @@ fn next_among_ties(rest: [Entry], truck_in: State?) -> Size {
 }
 
 // The id comes last, so the order of entry only matters for papers that tell the same story.
-fn rank(entry: Entry, tied: [Entry], truck_in: State?) -> (Int, Int, Int, Bool, Int, Int) {
+fn rank(entry: Entry, tied: [Entry], truck_in: State?) -> (Int, Bool, Int, Int, Bool, Int, Int) {
   state = entry.state_before()
   is_ahead = tied.any(other => other.paper is :crossing(crossing) and crossing.to == state)
+
+  // A dip into another state and back goes before the crossing that leaves for good.
+  is_dip =
+    tied.any(other => (other.state_before(), other.state_after()) == (entry.state_after(), state))
   (
     turn(entry, truck_in == state, is_ahead),
+    not is_dip,
     Int(state),
     Int(entry.state_after()),
     entry.receipt()?.is_fill_up else false,

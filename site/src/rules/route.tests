@@ -35,6 +35,16 @@ test "two crossings within a mile are chained, as on the Woodrow Wilson Bridge" 
   expect is_restored(papers[1..], seed)
 }
 
+test "a road can dip into one state and leave by another within a mile" (seed: u64) {
+  papers = [
+    stop(0, :virginia),
+    cross(9, :virginia, :west_virginia),
+    cross(9, :west_virginia, :virginia),
+    cross(9, :virginia, :maryland),
+  ]
+  expect is_restored(papers, seed)
+}
+
 test "the order of entry never changes the route" (scraps: List<Scrap>, seed: u64) {
   papers = Route(from_scraps(scraps)).entries.map(entry => Entry { ..entry, id: 0 })
   expect is_restored(papers, seed)
