@@ -131,7 +131,5 @@ pub proof fn fuel_from_off_the_route_is_questioned(papers: [Entry], truck: Truck
 
   claim any question in find(Route(papers), truck) { doubts_state_of(question, paper) }
 
-  prove every waypoint in Route(papers).waypoints() { not waypoint.names(paper.state_before()) }
-
   misplaced_fuel_is_questioned(papers, truck, paper)
 }
