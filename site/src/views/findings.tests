@@ -53,6 +53,7 @@ test "fuel from the wrong state stays questioned once it's explained" {
   tab.press("enter")
   tab.reload()
   expect notes(tab) == asked and tab.texts(css("q")) == ["I guessed the reading."]
+  expect tab.texts(css("#readiness .badge")) == ["Ready to finish"]
   tab.click("Change explanation")
   tab.type("Your explanation, for the report", " \u{a0}")
   tab.press("enter")
@@ -85,8 +86,23 @@ test "a dry tank says where to look for the receipt" {
     == "Even at its best, the truck would have run dry by 1,625. "
       + "About 20 gal or more is unaccounted for. Look between 1,000 and 1,625, in Ohio or Indiana."
   tab.click("Add the receipt")
+  expect tab.attribute("Odometer", "placeholder") == "between 1,000 and 1,625"
   add_fuel(tab, "1400", "IN", "60")
   expect notes(tab).is_empty()
+}
+
+test "a fill-up that took too little says how much is missing" {
+  tab = ohio_to_indiana()
+  tab.click("Fuel")
+  tab.click("I filled the tank")
+  add_fuel(tab, "1250", "IN", "12")
+
+  // At most 60 gallons were left, and a filled tank has at least 90.
+  expect notes(tab)[1]
+    == "After 250 miles, 12.000 gal is too little to fill the tank. "
+      + "About 18 gal or more is unaccounted for. Look between 1,000 and 1,250, in Ohio or Indiana."
+  tab.click("Add the receipt")
+  expect tab.attribute("Odometer", "placeholder") == "between 1,000 and 1,250"
 }
 
 test "a date that goes back is questioned" {

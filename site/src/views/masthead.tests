@@ -40,6 +40,7 @@ test "changing the truck changes the estimate" {
   tab.type("Fuel gauge at the start", "Half")
   tab.click("Save")
   expect tab.texts(css(".tank-level")) == ["≈ 50 gal", "≈ 40 gal"]
+  expect tab.attribute(css("li:last-child .tank-level .bar span"), "style") == "width: 40%;"
 }
 
 test "a correction doesn't follow the driver into another trip" {

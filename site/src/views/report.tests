@@ -38,6 +38,7 @@ test "a draft says what's unconfirmed, and lists every paper" {
   expect tab.texts(css(".stamp, .to-fix strong")) == ["Draft", "Missouri and Texas don't touch"]
   expect tab.texts(css(".byline")) == ["Dana Whitfield · Unit 4417 · Jan 4, 2027 to Jan 6, 2027"]
   expect rows(tab, ".by-state")[3] == "Missouri | 763 (547 unconfirmed) | 0.000 | $0.00"
+  expect rows(tab, ".by-state")[6] == "Total | 1,472 (547 unconfirmed) | 104.680 | $372.09"
   expect rows(tab, ".log").size == 10
   expect rows(tab, ".log")[1..3] == [
     "412,400 | Jan 4, 2027 | Crossing | Ohio → Indiana · I-70",

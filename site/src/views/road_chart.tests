@@ -15,6 +15,8 @@ test "the road is to scale, and a stop doesn't break it" {
   add_stop(tab, "1500", "IL")
   expect tab.texts(css(".stretch")) == ["OH", "IN", "?"]
   expect tab.texts(css(".ends span")) == ["1,000", "1,500"]
+  tip = tab.attribute(css(".stretch", text: "IN"), "data-tip")
+  expect tip == "Indiana: 150 miles, between 1,100 and 1,250"
   for (text, percent) in [("OH", 20), ("IN", 30), ("?", 50)] {
     expect tab.attribute(css(".stretch", text: text), "style") == "width: {percent}%;"
   }
