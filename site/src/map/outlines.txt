@@ -6,7 +6,7 @@ CA 119.6,36.6 124.2,42 120,42 120,39 114.63,35 114.13,34.3 114.55,33.9 114.72,32
 CO 105.55,39 109.05,41 104.05,41 102.05,41 102.05,40 102.05,37 103,37 109.05,37
 CT 72.7,41.65 71.8,42.02 71.85,41.32 72.9,41.25 73.66,41 73.53,41.25 73.49,42.05
 DE 75.45,38.85 75.42,39.8 75.55,39.55 75.35,39 75.08,38.8 75.05,38.45 75.7,38.46 75.79,39.72
-DC 77.02,38.9 77.12,38.93 77.04,39 76.91,38.89 77.04,38.79
+DC 77.2,38.65 77.12,38.93 77.04,39 76.91,38.89 77.04,38.79
 FL 81.6,28.3 87.5,30.28 87.4,30.65 87.6,31 85,31 84.86,30.71 82.2,30.57 82.05,30.37 81.95,30.8 81.45,30.7 81.2,29.6 80.55,28.45 80.03,26.8 80.15,25.7 80.45,25.2 81.1,25.15 81.75,25.95 82.75,27.7 82.7,28.9 83.7,29.9 84.25,30.08 85.3,29.68 86.3,30.37
 GA 83.4,32.6 84.32,35 83.11,35 83.35,34.7 82.85,34.45 82.2,33.62 81.45,32.85 80.88,32.05 81.25,31.4 81.45,30.7 81.95,30.8 82.05,30.37 82.2,30.57 84.86,30.71 85,31 85.13,31.75 84.93,32.28 85.18,32.87 85.6,35
 HI 108,25.7 108.4,26.5 107.6,26.2 107.1,25.6 107.9,25.2 108.2,24.9 108.5,25.1 108.7,25.8 108.35,26.1
@@ -18,7 +18,7 @@ KS 98.35,38.5 102.05,40 95.31,40 94.88,39.8 95.1,39.55 94.61,39.12 94.62,37 102.
 KY 85,37.55 84.82,39.1 84.35,39.05 83.7,38.63 82.9,38.73 82.59,38.42 82.5,37.95 81.97,37.54 82.75,37.05 83.68,36.6 88.07,36.67 88.05,36.5 89.45,36.5 89.13,36.98 89,37.22 88.45,37.07 88.5,37.38 88.1,37.48 88.03,37.8 87.6,37.95 86.65,37.87 86.35,38.15 85.95,38 85.42,38.72 84.82,38.78
 LA 92.5,31.3 91.16,33 90.95,32.3 91.4,31.6 91.63,31 89.73,31 89.83,30.65 89.55,30.18 89.75,29.7 89.1,29.1 90,29.3 90.8,29.08 91.85,29.7 92.3,29.53 93.2,29.78 93.85,29.7 93.73,30.3 93.53,31.1 94.04,32 94.04,33.02
 ME 69.2,45.3 70.3,45.9 70,46.7 69.22,47.45 68.9,47.2 68.25,47.35 67.79,47.06 67.78,45.7 67.42,45.55 67,44.8 68.1,44.35 68.9,44.35 69.2,43.95 70.15,43.7 70.7,43.07 70.97,43.4 71.08,45.3
-MD 76.8,39.4 75.79,39.72 75.7,38.46 75.05,38.45 75.24,38.03 75.7,37.96 76.2,38.4 76.1,39.4 76.48,39 76.3,38 77.25,38.4 77.04,38.79 76.91,38.89 77.04,39 77.12,38.93 77.72,39.32 78.15,39.65 78.77,39.6 79.48,39.2 79.48,39.72
+MD 76.7,39.55 75.79,39.72 75.7,38.46 75.05,38.45 75.24,38.03 75.7,37.96 76.2,38.4 76.1,39.4 76.48,39 76.3,38 77.25,38.4 77.04,38.79 76.91,38.89 77.04,39 77.12,38.93 77.72,39.32 78.15,39.65 78.77,39.6 79.48,39.2 79.48,39.72
 MA 71.9,42.38 73.26,42.75 72.46,42.73 71.3,42.7 70.82,42.87 70.65,42.63 71,42.33 70.5,41.78 70.05,41.8 70.15,42.07 69.93,41.67 70.65,41.53 71.12,41.5 71.38,42.02 71.8,42.02 73.49,42.05
 MI 84.7,43.3 86.82,41.76 86.22,42.8 86.52,43.8 86.08,44.85 85.4,45.05 84.8,45.75 84.8,45.88 85.5,46.08 86.9,45.75 87.6,45.1 87.8,45.65 88.15,45.93 90.12,46.34 90.42,46.57 89,47 88,47.47 88.4,46.85 87.6,46.8 87.2,46.5 85,46.77 84.3,46.48 83.9,45.98 84.68,45.88 84.68,45.75 83.45,45.27 83.33,44.35 83.9,43.7 82.9,44.05 82.42,43 83.1,42.25 83.45,41.73 84.8,41.72
 MN 94.4,46.2 95.15,49 95.1,49.37 94.65,48.72 93,48.6 91.5,48.07 89.55,48 91,47.45 92.1,46.75 92.29,46.65 92.29,46.08 92.88,45.6 92.77,44.75 91.4,43.95 91.22,43.5 96.45,43.5 96.45,45.3 96.85,45.6 96.56,45.94 96.8,47 97.1,48.1 97.23,49
