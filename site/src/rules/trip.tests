@@ -1,3 +1,5 @@
+import json
+import ./logbook { Logbook, sample_id }
 import ./mileage
 import ./papers { Scrap, cross, from_scraps, fuel, stop }
 
@@ -57,6 +59,21 @@ test "a removed paper can be restored once, but not corrected" {
 test "a saved trip that shouldn't have been finished opens as a draft" {
   sheet = trip_of([stop(0, :ohio), stop(300, :texas)]).sheet
   expect Trip.from_stand_in(SavedTrip { sheet, finished_on: today }) == Trip(sheet)
+}
+
+// The first release saved this, with an answer to every kind of question.
+const saved_trip: Str = embed "golden/finished_trip.json"
+
+fn loaded(trip: Str) -> Trip {
+  book = json.decode<Logbook>("\{\"trips\":[[{sample_id},{trip}]]}")
+  book.trips.get(sample_id) else panic("the trip is in the logbook")
+}
+
+// A change to how any question's figures are rounded would lapse its answer, and reopen the trip.
+test "a trip that the first release finished is still finished" {
+  trip = loaded(saved_trip)
+  expect trip.finished_on == today and trip.sheet.entries.size == 7
+  expect trip.sheet.questions() == trip.sheet.answers.map(answer => answer.question)
 }
 
 test "a trip that can be finished has no unconfirmed miles" (scraps: List<Scrap>) {
