@@ -2,6 +2,9 @@
 // by state can't be trusted until it's mended.
 import ./borders
 import ./entry { Entry, Odometer }
+import ./evidence {
+  arrives_in, ends_at_a_stop, is_sighting, leaves_in, sightings, starts_at_a_stop,
+}
 import ./route { Route }
 import ./states { State }
 
@@ -22,7 +25,9 @@ pub fn Blocker.move(self) -> (State, State)? {
 
 pub fn find(route: Route) -> List<Blocker> {
   claim result.is_empty()
-    == (has_start(route) and has_end(route) and is_drivable(route.waypoints()))
+    == (starts_at_a_stop(route.entries)
+      and ends_at_a_stop(route.entries)
+      and is_drivable(sightings(route.entries)))
 
   var found = breaks(route.waypoints())
   if not has_start(route) { found.insert(0, :no_start) }
@@ -33,27 +38,30 @@ pub fn find(route: Route) -> List<Blocker> {
 // The truck changes state only at a crossing, and only between states that touch.
 pub spec fn is_drivable(waypoints: [Entry]) -> Bool {
   every at in 0..waypoints.size {
-    (at == 0 or waypoints[at - 1].state_after() == waypoints[at].state_before())
+    (at == 0 or leaves_in(waypoints[at - 1]) == arrives_in(waypoints[at]))
       and if waypoints[at].paper is :crossing(crossing) {
-        borders.touch(crossing.from, crossing.to)
+        borders.neighbors(crossing.from).has(crossing.to)
       }
   }
 }
 
-// The lowest reading is a stop's.
 pub fn has_start(route: Route) -> Bool {
+  claim result == starts_at_a_stop(route.entries)
+
   first = route.entries.first() else return false
   route.entries.any(entry => entry.is_stop() and entry.odometer == first.odometer)
 }
 
-// The highest reading is a stop's, and the truck has moved.
 pub fn has_end(route: Route) -> Bool {
+  claim result == ends_at_a_stop(route.entries)
+
   (some(first), some(last)) = (route.entries.first(), route.entries.last()) else return false
   first.odometer < last.odometer
     and route.entries.any(entry => entry.is_stop() and entry.odometer == last.odometer)
 }
 
 fn breaks(waypoints: [Entry]) -> List<Blocker> {
+  proved require every waypoint in waypoints { is_sighting(waypoint) }
   claim result.is_empty() == is_drivable(waypoints)
 
   var found = List<Blocker>()

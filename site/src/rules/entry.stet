@@ -48,7 +48,3 @@ pub fn Entry.state_before(self) -> State {
 pub fn Entry.state_after(self) -> State {
   if @paper is :crossing(crossing) { crossing.to } else { @state_before() }
 }
-
-pub fn Entry.names(self, state: State) -> Bool {
-  @state_before() == state or @state_after() == state
-}

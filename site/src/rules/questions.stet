@@ -2,6 +2,7 @@
 // it.
 import time
 import ./entry { Entry, Gallons, Odometer }
+import ./evidence { arrives_in, is_sighting, leaves_in, sightings }
 import ./route { Route }
 import ./states { State }
 import ./tank { Surprise, Truck }
@@ -36,24 +37,29 @@ pub fn find(route: Route, truck: Truck) -> List<Question> {
 // waypoints just before and just after both do.
 pub spec fn places_truck(waypoints: [Entry], odometer: Int, state: State) -> Bool {
   any at in 0..waypoints.size {
-    (waypoints[at].odometer == odometer and waypoints[at].names(state))
+    (waypoints[at].odometer == odometer and names(waypoints[at], state))
       or (at > 0
         and waypoints[at - 1].odometer < odometer < waypoints[at].odometer
-        and waypoints[at - 1].state_after() == state
-        and waypoints[at].state_before() == state)
+        and leaves_in(waypoints[at - 1]) == state
+        and arrives_in(waypoints[at]) == state)
   }
+}
+
+spec fn names(entry: Entry, state: State) -> Bool {
+  arrives_in(entry) == state or leaves_in(entry) == state
 }
 
 pub spec fn is_misplaced(entry: Entry, route: Route) -> Bool {
   entry.paper is :fuel(receipt)
-    and not places_truck(route.waypoints(), entry.odometer, receipt.state)
+    and not places_truck(sightings(route.entries), entry.odometer, receipt.state)
 }
 
 pub spec fn doubts_state_of(question: Question, entry: Entry) -> Bool {
   question.entry_id == entry.id
     and question.odometer == entry.odometer
-    and question.doubt is :misplaced_fuel(_, state, _)
-    and state == entry.state_before()
+    and entry.paper is :fuel(receipt)
+    and question.doubt is :misplaced_fuel(gallons, state, _)
+    and (gallons, state) == (receipt.gallons, receipt.state)
 }
 
 fn misplaced_fuel(route: Route) -> List<Question> {
@@ -80,6 +86,7 @@ fn misplaced_fuel(route: Route) -> List<Question> {
 
 // Where the readings place the truck. That's two states on a border, and none in a gap.
 fn states_at(waypoints: [Entry], odometer: Odometer) -> List<State> {
+  proved require every waypoint in waypoints { is_sighting(waypoint) }
   claim every state: State {
     result.has(state) == places_truck(waypoints, odometer, state)
   }
@@ -124,10 +131,9 @@ pub proof fn misplaced_fuel_is_questioned(papers: [Entry], truck: Truck, paper: 
 
 // Nobody gets credit, unasked, for fuel from a state that the trip never went near.
 pub proof fn fuel_from_off_the_route_is_questioned(papers: [Entry], truck: Truck, paper: Entry) {
-  require papers.has(paper) and paper.paper is :fuel(_)
-  require every other in papers {
-    not (other.is_waypoint() and other.names(paper.state_before()))
-  }
+  require papers.has(paper)
+  require paper.paper is :fuel(receipt)
+    and every other in papers { not names(other, receipt.state) }
 
   claim any question in find(Route(papers), truck) { doubts_state_of(question, paper) }
 

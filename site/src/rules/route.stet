@@ -1,6 +1,7 @@
 // Puts a heap of papers in the order that the truck met them.
 import time
 import ./entry { Entry }
+import ./evidence { sightings }
 import ./states { State }
 
 pub type Route { pub readonly entries: List<Entry> }
@@ -25,7 +26,11 @@ pub fn Route.new(papers: [Entry]) -> Route {
   Route { entries }
 }
 
-pub fn Route.waypoints(self) -> List<Entry> { @entries.filter(entry => entry.is_waypoint()) }
+pub fn Route.waypoints(self) -> List<Entry> {
+  claim identical(result, sightings(@entries))
+
+  @entries.filter(entry => entry.is_waypoint())
+}
 
 // The states that the waypoints name, in order. One appears again if the truck comes back to it.
 pub fn Route.states(self) -> List<State> {

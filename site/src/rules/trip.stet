@@ -1,8 +1,11 @@
 // A trip is a sheet that can be finished, which locks it.
 import time
+import ./blockers
 import ./borders
 import ./entry { Entry }
+import ./evidence { arrives_in, leaves_in, sightings }
 import ./questions
+import ./route { Route }
 import ./sheet { Change, Refusal, Sheet }
 
 // Other files can't write these fields, so no handler can finish a trip that isn't ready.
@@ -47,19 +50,45 @@ pub Trip is StandIn {
 
 // The brief's second rule: a finished trip never moves between states that don't touch, either at
 // a waypoint or on the way to it.
-pub proof fn no_finished_trip_jumps(trip: Trip, at: Size) {
-  require trip.is_finished() and at < trip.sheet.route().waypoints().size
+pub proof fn no_finished_trip_jumps(trip: Trip) {
+  require trip.finished_on is not none
 
-  spec waypoints = trip.sheet.route().waypoints()
-  spec (before, after) = (waypoints[at].state_before(), waypoints[at].state_after())
-  claim before == after or borders.touch(before, after)
-  claim at == 0 or waypoints[at - 1].state_after() == before
+  spec waypoints = sightings(Route(trip.sheet.entries).entries)
+  claim every at in 1..waypoints.size { leaves_in(waypoints[at - 1]) == arrives_in(waypoints[at]) }
+  claim every entry in trip.sheet.entries {
+    if entry.paper is :crossing(crossing) { borders.neighbors(crossing.from).has(crossing.to) }
+  }
+}
+
+// The same rule with no word about order: two stops in different states have a crossing between
+// their readings.
+pub proof fn no_finished_trip_skips_a_crossing(trip: Trip, here: Entry, there: Entry) {
+  require trip.finished_on is not none
+  require trip.sheet.entries.has(here) and trip.sheet.entries.has(there)
+  require here.paper is :stop(state) and there.paper is :stop(other) and state != other
+  require here.odometer <= there.odometer
+  claim any entry in trip.sheet.entries {
+    entry.paper is :crossing(_) and here.odometer <= entry.odometer <= there.odometer
+  }
+
+  spec waypoints = sightings(Route(trip.sheet.entries).entries)
+  if waypoints.find(here) is some(from) and waypoints.find(there) is some(to) {
+    stays_without_a_crossing(waypoints, min(from, to), max(from, to))
+  }
+}
+
+proof fn stays_without_a_crossing(waypoints: [Entry], from: Int, to: Int) {
+  require blockers.is_drivable(waypoints) and 0 <= from <= to < waypoints.size
+  claim arrives_in(waypoints[from]) == leaves_in(waypoints[to])
+    or any at in from..=to { waypoints[at].paper is :crossing(_) }
+
+  if from < to { stays_without_a_crossing(waypoints, from, to - 1) }
 }
 
 // A finished trip carries the driver's explanation for each receipt from the wrong state.
 pub proof fn misplaced_fuel_is_explained(trip: Trip, paper: Entry) {
-  require trip.is_finished() and trip.sheet.entries.has(paper)
-  require questions.is_misplaced(paper, trip.sheet.route())
+  require trip.finished_on is not none and trip.sheet.entries.has(paper)
+  require questions.is_misplaced(paper, Route(trip.sheet.entries))
   claim any answer in trip.sheet.answers { questions.doubts_state_of(answer.question, paper) }
 
   questions.misplaced_fuel_is_questioned(trip.sheet.entries, trip.sheet.details.truck, paper)

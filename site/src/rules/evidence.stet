@@ -1,0 +1,42 @@
+// What the papers show about where the truck was, in the words that the claims use. Nothing here
+// calls the code and no code calls this, so a slip in one can't change both.
+import ./entry { Entry }
+import ./states { State }
+
+// The state in which the truck comes up to this paper. A receipt shows none.
+pub spec fn arrives_in(entry: Entry) -> State? {
+  match entry.paper {
+    :stop(state) => state
+    :crossing(crossing) => crossing.from
+    :fuel(_) => none
+  }
+}
+
+// The state in which the truck drives away from this paper.
+pub spec fn leaves_in(entry: Entry) -> State? {
+  match entry.paper {
+    :stop(state) => state
+    :crossing(crossing) => crossing.to
+    :fuel(_) => none
+  }
+}
+
+pub spec fn is_sighting(entry: Entry) -> Bool { entry.paper is :stop(_) | :crossing(_) }
+
+pub spec fn sightings(entries: [Entry]) -> [Entry] { entries.filter(entry => is_sighting(entry)) }
+
+// The lowest reading is a stop's.
+pub spec fn starts_at_a_stop(papers: [Entry]) -> Bool {
+  any stop in papers {
+    stop.paper is :stop(_) and every other in papers { stop.odometer <= other.odometer }
+  }
+}
+
+// The highest reading is a stop's, and the truck has moved.
+pub spec fn ends_at_a_stop(papers: [Entry]) -> Bool {
+  any stop in papers {
+    stop.paper is :stop(_)
+      and (every other in papers { other.odometer <= stop.odometer })
+      and (any other in papers { other.odometer < stop.odometer })
+  }
+}
