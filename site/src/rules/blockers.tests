@@ -1,4 +1,5 @@
-import ./papers { cross, fuel, numbered, stop }
+import random
+import ./papers { Few, cross, fuel, numbered, stop }
 
 fn found_in(papers: [Entry]) -> List<Blocker> { find(Route(numbered(papers))) }
 
@@ -39,4 +40,31 @@ test "receipts narrow the search for a crossing, unless they contradict each oth
     fuel(70, :ohio, 1),
   ]
   expect gap.narrowed(Route(receipts)) == Gap { ..gap, earliest: 30, latest: 60 }
+}
+
+data Move { miles: Few, way: Few }
+
+// Most moves take no miles, and these states meet closely, so a reading often has loops in it.
+test "a drive that left all its papers is never blocked" (
+  start: Few,
+  moves: List<Move>,
+  seed: u64,
+) {
+  corner: List<State> = [:arkansas, :louisiana, :oklahoma, :texas]
+  var state = corner[start], odometer = 0, papers: List<Entry> = [stop(0, corner[start])]
+  for at, move in moves {
+    if move.miles == 3 or at == moves.size / 2 { odometer += 10 }
+    next = corner[move.way]
+    if borders.touch(state, next) {
+      papers.push(cross(odometer, state, next))
+      state = next
+    } else {
+      papers.push(stop(odometer, state))
+    }
+  }
+
+  papers.push(stop(max(odometer, 10), state))
+  var rng = random.new(seed)
+  rng.shuffle(edit papers)
+  expect found_in(papers).is_empty()
 }
