@@ -3,7 +3,7 @@
 import ./borders
 import ./entry { Entry, Odometer }
 import ./evidence {
-  arrives_in, ends_at_a_stop, is_sighting, leaves_in, sightings, starts_at_a_stop,
+  ends_at_a_stop, has_no_gap, is_in_order, is_sighting, sightings, starts_at_a_stop,
 }
 import ./route { Route }
 import ./states { State }
@@ -37,11 +37,8 @@ pub fn find(route: Route) -> List<Blocker> {
 
 // The truck changes state only at a crossing, and only between states that touch.
 pub spec fn is_drivable(waypoints: [Entry]) -> Bool {
-  every at in 0..waypoints.size {
-    (at == 0 or leaves_in(waypoints[at - 1]) == arrives_in(waypoints[at]))
-      and if waypoints[at].paper is :crossing(crossing) {
-        borders.neighbors(crossing.from).has(crossing.to)
-      }
+  has_no_gap(waypoints) and every waypoint in waypoints {
+    if waypoint.paper is :crossing(crossing) { borders.neighbors(crossing.from).has(crossing.to) }
   }
 }
 
@@ -94,4 +91,21 @@ pub fn Gap.narrowed(self, route: Route) -> Gap {
   }
 
   gap
+}
+
+// A driver who hands in every paper is never sent to look for another, however they're shuffled.
+pub proof fn whole_drive_is_never_blocked(as_driven: List<Entry>, papers: [Entry]) {
+  require is_in_order(as_driven) and is_drivable(sightings(as_driven))
+  require starts_at_a_stop(as_driven) and ends_at_a_stop(as_driven)
+  require is_permutation(as_driven, papers)
+  claim find(Route(papers)).is_empty()
+
+  spec entries = Route(papers).entries
+  permutation_filter(as_driven, papers, entry => is_sighting(entry))
+  prove has_no_gap(sightings(as_driven))
+  prove has_no_gap(sightings(entries))
+  prove is_permutation(as_driven, entries)
+  prove every entry in sightings(entries) { sightings(as_driven).has(entry) }
+  prove is_drivable(sightings(entries))
+  prove starts_at_a_stop(entries) and ends_at_a_stop(entries)
 }

@@ -25,6 +25,17 @@ pub spec fn is_sighting(entry: Entry) -> Bool { entry.paper is :stop(_) | :cross
 
 pub spec fn sightings(entries: [Entry]) -> [Entry] { entries.filter(entry => is_sighting(entry)) }
 
+pub spec fn is_in_order(entries: [Entry]) -> Bool {
+  every later in 0..entries.size {
+    every earlier in 0..later { entries[earlier].odometer <= entries[later].odometer }
+  }
+}
+
+// The truck comes up to each waypoint in the state in which it left the one before.
+pub spec fn has_no_gap(waypoints: [Entry]) -> Bool {
+  every at in 1..waypoints.size { leaves_in(waypoints[at - 1]) == arrives_in(waypoints[at]) }
+}
+
 // The lowest reading is a stop's.
 pub spec fn starts_at_a_stop(papers: [Entry]) -> Bool {
   any stop in papers {

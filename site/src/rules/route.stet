@@ -2,24 +2,37 @@
 import time
 import ./chain
 import ./entry { Entry }
-import ./evidence { sightings }
+import ./evidence { has_no_gap, is_in_order, is_sighting, sightings }
 import ./states { State }
 
 pub type Route { pub readonly entries: List<Entry> }
   claim is_in_order(@entries)
 
-spec fn is_in_order(entries: [Entry]) -> Bool {
-  every later in 0..entries.size {
-    every earlier in 0..later { entries[earlier].odometer <= entries[later].odometer }
-  }
-}
-
 pub fn Route.new(papers: [Entry]) -> Route {
   claim is_permutation(result.entries, papers)
 
+  // If the papers have any order with no gap, the one that's chosen has none.
+  claim every order: List<Entry> {
+    if is_permutation(order, sightings(papers)) and is_in_order(order) and has_no_gap(order) {
+      has_no_gap(sightings(result.entries))
+    }
+  }
+
   sorted = papers.sorted_by(rank)
   var entries = chain.order(sorted.filter(entry => entry.is_waypoint()))
-  for receipt in sorted.filter(entry => not entry.is_waypoint()) {
+  spec chained = entries
+  proof permutation_filter(sorted, papers, entry => is_sighting(entry))
+  prove identical(sorted.filter(entry => entry.is_waypoint()), sightings(sorted))
+  receipts = sorted.filter(entry => not entry.is_waypoint())
+  proof permutation_partition(
+    sorted,
+    entry => entry.is_waypoint(),
+    entry => not entry.is_waypoint(),
+  )
+  for at, receipt in receipts {
+    invariant is_in_order(entries) and identical(sightings(entries), chained)
+    invariant is_permutation(entries, chained + receipts[..at])
+
     entries.insert(place_for(receipt, entries), receipt)
   }
 
@@ -66,6 +79,11 @@ fn rank(entry: Entry) -> (Int, Bool, Int, Int, Bool, Int, Int) {
 // Among the papers that share its reading, a receipt goes as soon as the truck is in its state, or
 // else last.
 fn place_for(receipt: Entry, entries: [Entry]) -> Size {
+  proved require is_in_order(entries)
+  claim result <= entries.size
+  claim every at in 0..result { entries[at].odometer <= receipt.odometer }
+  claim every at in result..entries.size { entries[at].odometer >= receipt.odometer }
+
   state = receipt.state_before()
   first = entries.partition_point(entry => entry.odometer < receipt.odometer)
   var truck_in = entries[..first].last_where(entry => entry.is_waypoint())?.state_after()
