@@ -36,6 +36,15 @@ pub spec fn has_no_gap(waypoints: [Entry]) -> Bool {
   every at in 1..waypoints.size { leaves_in(waypoints[at - 1]) == arrives_in(waypoints[at]) }
 }
 
+// A mile is named by the reading at which it begins. This is where the truck was last seen by then.
+pub spec fn last_seen_in(entries: [Entry], mile: Int) -> State? {
+  leaves_in(try entries.last_where(entry => is_sighting(entry) and entry.odometer <= mile))
+}
+
+pub spec fn next_seen_in(entries: [Entry], mile: Int) -> State? {
+  arrives_in(try entries.first_where(entry => is_sighting(entry) and entry.odometer > mile))
+}
+
 // The lowest reading is a stop's.
 pub spec fn starts_at_a_stop(papers: [Entry]) -> Bool {
   any stop in papers {

@@ -1,7 +1,11 @@
 // Turns a route into miles and fuel for each state.
+import ./blockers
 import ./entry { Entry, Gallons, Odometer, Usd }
+import ./evidence { arrives_in, is_in_order, is_sighting, last_seen_in, leaves_in, next_seen_in }
 import ./route { Route }
 import ./states { State }
+
+part proofs/mileage
 
 // A stretch of road from one waypoint to the next. It's confirmed if both ends name the same state.
 // Until then, its miles go to the state where the truck was last seen.
@@ -21,25 +25,40 @@ pub fn distance(route: Route) -> Int {
 pub fn legs(route: Route) -> List<Leg> {
   claim result.sum(leg => leg.miles()) == distance(route)
   claim every leg in result { leg.miles() > 0 }
+  claim every leg in result { is_true_of(leg, route.entries) }
+  claim cover(result, first_reading(route.entries), last_reading(route.entries))
 
   (some(first), some(last)) = (route.entries.first(), route.entries.last()) else return []
 
   // Receipts may lie before the first waypoint, and nothing confirms the miles back to them.
   var state = (route.entries.first_where(entry => entry.is_waypoint()) else first).state_before()
   var found = List<Leg>(), from = first.odometer, was_seen = false
+  spec first_state = state
+  spec var seen_at = -1
   for at, entry in route.entries {
     invariant found.sum(leg => leg.miles()) == from - first.odometer
     invariant from <= route.entries[max(0, at - 1)].odometer
+    invariant cover(found, first.odometer, from)
+    invariant every leg in found { is_true_of(leg, route.entries) }
+    invariant is_latest(route.entries, at, seen_at) and was_seen == (seen_at >= 0)
+    invariant if was_seen {
+      from == route.entries[seen_at].odometer and state == route.entries[seen_at].state_after()
+    } else {
+      from == first.odometer and state == first_state
+    }
 
     if not entry.is_waypoint() { continue }
+    proof between_sightings(route.entries, seen_at, at, from, entry.odometer)
     is_confirmed = was_seen and state == entry.state_before()
     if entry.odometer > from {
       found.push(Leg { from, to: entry.odometer, state, is_confirmed })
     }
 
     (from, state, was_seen) = (entry.odometer, entry.state_after(), true)
+    spec seen_at = at
   }
 
+  proof between_sightings(route.entries, seen_at, route.entries.size, from, last.odometer)
   if last.odometer > from {
     found.push(Leg { from, to: last.odometer, state, is_confirmed: false })
   }
@@ -66,11 +85,14 @@ pub fn visits(route: Route) -> List<Leg> {
 pub fn by_state(route: Route) -> Map<State, Totals> {
   claim result.values().sum(totals => totals.miles) == distance(route)
   claim every _, totals in result { 0 <= totals.unconfirmed_miles <= totals.miles }
+  claim has_miles_of(route.entries, result)
   claim has_fuel_of(route.entries, result)
 
   var states = Map<State, Totals>()
-  for leg in legs(route) {
+  driven = legs(route)
+  for at, leg in driven {
     invariant every _, totals in states { totals.gallons == 0 }
+    invariant has_legs(driven[..at], states)
 
     edit totals = states.get_or_insert(leg.state, Totals {})
     totals.miles += leg.miles()
@@ -78,12 +100,19 @@ pub fn by_state(route: Route) -> Map<State, Totals> {
   }
 
   for at, entry in route.entries {
+    invariant has_legs(driven, states)
     invariant has_fuel_of(route.entries[..at], states)
 
     receipt = entry.receipt() else continue
     edit totals = states.get_or_insert(receipt.state, Totals {})
     totals.gallons += receipt.gallons
     totals.cost += receipt.cost else 0
+  }
+
+  prove every state: State {
+    counts_agree(driven, route.entries, last_reading(route.entries), state)
+  } by {
+    legs_count_their_miles(driven, route.entries, last_reading(route.entries), state)
   }
 
   states
@@ -96,6 +125,37 @@ pub fn grand_total(states: Map<State, Totals>) -> Totals {
     unconfirmed_miles: rows.sum(row => row.unconfirmed_miles),
     gallons: rows.sum(row => row.gallons),
     cost: rows.sum(row => row.cost),
+  }
+}
+
+// A mile goes to the state where the truck was last seen, or else to the one where it's first seen.
+// If there's nothing but receipts, the first one's state stands in.
+spec fn state_of(mile: Int, entries: [Entry]) -> State? {
+  if last_seen_in(entries, mile) is some(state) { return state }
+  if next_seen_in(entries, mile) is some(state) { return state }
+  if entries.first() is some(first) and first.paper is :fuel(receipt) {
+    receipt.state
+  } else {
+    none
+  }
+}
+
+spec fn is_confirmed_mile(mile: Int, entries: [Entry]) -> Bool {
+  last_seen_in(entries, mile) is some(state) and next_seen_in(entries, mile) == state
+}
+
+spec fn first_reading(entries: [Entry]) -> Int { entries.first()?.odometer else 0 }
+
+spec fn last_reading(entries: [Entry]) -> Int { entries.last()?.odometer else 0 }
+
+// Each state has just the miles that go to it, counted one at a time.
+spec fn has_miles_of(entries: [Entry], states: Map<State, Totals>) -> Bool {
+  miles = range_list(first_reading(entries), last_reading(entries))
+  every state: State {
+    (states.get(state)?.miles else 0) == miles.count(mile => state_of(mile, entries) == state)
+      and (states.get(state)?.unconfirmed_miles else 0) == miles.count(
+        mile => state_of(mile, entries) == state and not is_confirmed_mile(mile, entries)
+      )
   }
 }
 
@@ -116,4 +176,21 @@ pub proof fn miles_add_up(papers: [Entry], first: Entry, last: Entry) {
   require every paper in papers { first.odometer <= paper.odometer <= last.odometer }
   claim by_state(Route(papers)).values().sum(totals => totals.miles)
     == last.odometer - first.odometer
+}
+
+// Once nothing blocks a route, the papers on both sides of every mile agree on its state.
+pub proof fn unblocked_miles_are_confirmed(route: Route) {
+  require blockers.find(route).is_empty()
+  claim every _, totals in by_state(route) { totals.unconfirmed_miles == 0 }
+
+  spec entries = route.entries
+  spec miles = range_list(first_reading(entries), last_reading(entries))
+  prove every mile in miles { is_confirmed_mile(mile, entries) } by {
+    mile_is_confirmed(entries, mile)
+  }
+
+  prove every state: State {
+    miles.count(mile => state_of(mile, entries) == state and not is_confirmed_mile(mile, entries))
+      == 0
+  }
 }

@@ -4,6 +4,7 @@ import ./blockers
 import ./borders
 import ./entry { Entry }
 import ./evidence { arrives_in, leaves_in, sightings }
+import ./mileage
 import ./questions
 import ./route { Route }
 import ./sheet { Change, Refusal, Sheet }
@@ -46,6 +47,15 @@ pub Trip is StandIn {
     is_finished = saved.finished_on is not none and saved.sheet.is_ready()
     Trip { sheet: saved.sheet, finished_on: if is_finished { saved.finished_on } else { none } }
   }
+}
+
+pub proof fn no_finished_trip_has_unconfirmed_miles(trip: Trip) {
+  require trip.finished_on is not none
+  claim every _, totals in mileage.by_state(Route(trip.sheet.entries)) {
+    totals.unconfirmed_miles == 0
+  }
+
+  mileage.unblocked_miles_are_confirmed(Route(trip.sheet.entries))
 }
 
 // The brief's second rule: a finished trip never moves between states that don't touch, either at

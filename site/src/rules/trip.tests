@@ -1,6 +1,5 @@
 import json
 import ./logbook { Logbook, sample_id }
-import ./mileage
 import ./papers { Scrap, cross, from_scraps, fuel, stop }
 
 const today = time.Date.of(2027, 1, 8) else panic("no such day")
