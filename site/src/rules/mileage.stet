@@ -86,12 +86,12 @@ pub fn by_state(route: Route) -> Map<State, Totals> {
   claim result.values().sum(totals => totals.miles) == distance(route)
   claim every _, totals in result { 0 <= totals.unconfirmed_miles <= totals.miles }
   claim has_miles_of(route.entries, result)
-  claim has_fuel_of(route.entries, result)
+  claim has_fuel_of(route.entries, result) and fuel_adds_up(route.entries, result)
 
   var states = Map<State, Totals>()
   driven = legs(route)
   for at, leg in driven {
-    invariant every _, totals in states { totals.gallons == 0 }
+    invariant every _, totals in states { totals.gallons == 0 and totals.cost == 0 }
     invariant has_legs(driven[..at], states)
 
     edit totals = states.get_or_insert(leg.state, Totals {})
@@ -101,7 +101,9 @@ pub fn by_state(route: Route) -> Map<State, Totals> {
 
   for at, entry in route.entries {
     invariant has_legs(driven, states)
+    invariant states.values().sum(totals => totals.miles) == distance(route)
     invariant has_fuel_of(route.entries[..at], states)
+    invariant fuel_adds_up(route.entries[..at], states)
 
     receipt = entry.receipt() else continue
     edit totals = states.get_or_insert(receipt.state, Totals {})
@@ -159,15 +161,33 @@ spec fn has_miles_of(entries: [Entry], states: Map<State, Totals>) -> Bool {
   }
 }
 
-// Each state has just the gallons of the receipts that name it.
+// Each state has just the gallons and the dollars of the receipts that name it.
 spec fn has_fuel_of(entries: [Entry], states: Map<State, Totals>) -> Bool {
   every state: State {
     (states.get(state)?.gallons.units else 0) == entries.sum(entry => bought_in(state, entry))
+      and (states.get(state)?.cost.units else 0) == entries.sum(entry => paid_in(state, entry))
   }
 }
 
+spec fn fuel_adds_up(entries: [Entry], states: Map<State, Totals>) -> Bool {
+  states.values().sum(totals => totals.gallons.units) == entries.sum(entry => bought(entry))
+    and states.values().sum(totals => totals.cost.units) == entries.sum(entry => paid(entry))
+}
+
+spec fn bought(entry: Entry) -> Int {
+  if entry.paper is :fuel(receipt) { receipt.gallons.units } else { 0 }
+}
+
+spec fn paid(entry: Entry) -> Int {
+  if entry.paper is :fuel(receipt) and receipt.cost is some(cost) { cost.units } else { 0 }
+}
+
 spec fn bought_in(state: State, entry: Entry) -> Int {
-  if entry.paper is :fuel(receipt) and receipt.state == state { receipt.gallons.units } else { 0 }
+  if entry.paper is :fuel(receipt) and receipt.state == state { bought(entry) } else { 0 }
+}
+
+spec fn paid_in(state: State, entry: Entry) -> Int {
+  if entry.paper is :fuel(receipt) and receipt.state == state { paid(entry) } else { 0 }
 }
 
 // The brief's first rule, said of the papers in whatever order they were entered.
@@ -176,6 +196,17 @@ pub proof fn miles_add_up(papers: [Entry], first: Entry, last: Entry) {
   require every paper in papers { first.odometer <= paper.odometer <= last.odometer }
   claim by_state(Route(papers)).values().sum(totals => totals.miles)
     == last.odometer - first.odometer
+}
+
+// The report's Total row agrees with the papers themselves.
+pub proof fn total_row_counts_every_paper(papers: [Entry]) {
+  spec entries = Route(papers).entries
+  spec states = by_state(Route(papers))
+  spec total = grand_total(states)
+  claim total.miles == last_reading(entries) - first_reading(entries)
+  claim total.unconfirmed_miles == states.values().sum(totals => totals.unconfirmed_miles)
+  claim total.gallons.units == papers.sum(entry => bought(entry))
+  claim total.cost.units == papers.sum(entry => paid(entry))
 }
 
 // Once nothing blocks a route, the papers on both sides of every mile agree on its state.
