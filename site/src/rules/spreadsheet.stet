@@ -1,7 +1,10 @@
 // The report as a CSV file. Each row says whose trip it's from and there's no total row, so that an
 // office can stack many trips in one sheet and add them up.
 import csv
-import ./mileage
+import ./entry { Gallons, Usd }
+import ./mileage { Totals }
+import ./route { Route }
+import ./states { State }
 import ./trip { Trip }
 
 const headings: List<Text> = [
@@ -10,19 +13,61 @@ const headings: List<Text> = [
 ]
 
 pub fn write(name: Str, trip: Trip) -> Text {
+  claim reads_back(csv.rows(result, ','), cells(name, trip))
+
+  rows = cells(name, trip)
   var out = csv.Writer.for_people(',')
-  out.write_row(headings)
-  shared = trip_cells(name, trip)
-  for state, it in mileage.by_state(trip.sheet.route()) {
-    figures = ["{it.miles}", "{it.unconfirmed_miles}", "{it.gallons}", "{it.cost}"]
-    for cell in shared { out.write_cell(cell) }
-    out.write_cell(state.code)
-    for cell in figures { out.write_cell(cell) }
-    out.end_row()
+  for at, row in rows {
+    invariant out.escapes_formulas() and out.separator_byte() == ','
+    invariant csv.is_written_table(out.pending_text(), rows[..at], ',', true)
+
+    spec before = out
+    out.write_row(row)
+    proof csv.written_table_grows(out.pending_text(), before.pending_text(), rows, at, before)
   }
+
+  proof csv.written_table_reads_back(out.pending_text(), rows, ',', true)
 
   // Excel needs this mark to read accents in a name.
   "\u{feff}{out.take_text()}"
+}
+
+spec fn reads_back(found: [List<Text>], rows: [List<Text>]) -> Bool {
+  found.size == rows.size and every at, row in rows {
+    found[at].size == row.size
+      and every column, cell in row { csv.reads_back_as(found[at][column], cell, true) }
+  }
+}
+
+fn cells(name: Str, trip: Trip) -> List<List<Text>> {
+  spec states = mileage.by_state(Route(trip.sheet.entries)).entry_list()
+  claim result.size == 1 + states.size and every row in result { row.size == 12 }
+  claim result[0][7..] == ["State", "Miles", "Unconfirmed miles", "Gallons", "Paid"]
+  claim every at, state in states { has_figures(result[at + 1], state.key, state.value) }
+  claim every row in result[1..] { (row[1] == "Finished") == (trip.finished_on is not none) }
+
+  shared = trip_cells(name, trip)
+  var rows: List<List<Text>> = [headings]
+  for state, totals in mileage.by_state(trip.sheet.route()) {
+    rows.push(state_row(shared, state, totals))
+  }
+
+  rows
+}
+
+spec fn has_figures(row: [Text], state: State, totals: Totals) -> Bool {
+  row.size == 12
+    and row[7] == state.code
+    and row[8].to_int() == totals.miles
+    and row[9].to_int() == totals.unconfirmed_miles
+    and Gallons.read(row[10]) == totals.gallons
+    and Usd.read(row[11]) == totals.cost
+}
+
+fn state_row(shared: [Text], state: State, it: Totals) -> List<Text> {
+  claim if shared.size == 7 { has_figures(result, state, it) and result[..7] == shared }
+
+  shared + [Text(state.code), "{it.miles}", "{it.unconfirmed_miles}", "{it.gallons}", "{it.cost}"]
 }
 
 fn trip_cells(name: Str, trip: Trip) -> List<Text> {

@@ -1,4 +1,7 @@
+import ./entry { Entry, Receipt }
+import ./papers { stop }
 import ./sample
+import ./sheet { Details, Sheet }
 
 test "there's a row for each state" {
   rows = write("Sample", Trip(sample.sheet())).lines()
@@ -13,4 +16,32 @@ test "a driver's name can't run as a formula" {
   var sheet = sample.sheet()
   sheet.details.driver = "=1+1"
   expect csv.rows(write("Sample", Trip(sheet)), ',')[1][2] == "'=1+1"
+}
+
+test "each cell stays under its heading, with the largest figures and an awkward name" {
+  var trip = Trip(Sheet { details: Details { driver: "Núñez, \"Red\"", unit: "7" } })
+  receipt = Receipt { state: :ohio, gallons: 9999.999, cost: 99_999.99 }
+  for paper in [
+    stop(0, :ohio),
+    stop(1000, :ohio),
+    Entry { odometer: 9_999_999, paper: :fuel(receipt) },
+  ] {
+    trip.apply(:add(paper))
+  }
+
+  [names, row] = csv.rows(write("Trip 3", trip), ',') else panic("there's one state")
+  expect List.filled_by(names.size, at => "{names[at]}: {row[at]}") == [
+    "Trip: Trip 3",
+    "Status: Draft",
+    "Driver: Núñez, \"Red\"",
+    "Unit: 7",
+    "First day: ",
+    "Last day: ",
+    "Questions on trip: 3",
+    "State: OH",
+    "Miles: 9999999",
+    "Unconfirmed miles: 9998999",
+    "Gallons: 9999.999",
+    "Paid: 99999.99",
+  ]
 }
