@@ -65,6 +65,19 @@ test "a double click removes one paper, and not the one that takes its place" {
   expect tab.texts(css(".odometer")) == ["0", "20", "30"]
 }
 
+test "a paper that's restored after the sample is reset doesn't share an id with the next" {
+  set_time_limit(120s)
+  tab = open_tab("/")
+  add_stop(tab, "412000", "OH")
+  tab.click("Remove the stop at 412,000")
+  tab.click("Trips")
+  tab.click("Reset the sample")
+  tab.click("Undo")
+  add_stop(tab, "412001", "OH")
+  tab.click("Remove the stop at 412,001")
+  expect tab.texts(css(".odometer"))[..2] == ["412,000", "412,300"]
+}
+
 test "a double click on Finish doesn't reopen the trip" {
   tab = tab_with([stop(0, :ohio), stop(50, :ohio)])
   lay_out(tab)

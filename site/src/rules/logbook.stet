@@ -27,7 +27,7 @@ pub fn Logbook.start_trip(edit self, details: Details) -> Int {
 
   id = @next_id
   @next_id += 1
-  @trips[id] = Trip(Sheet { details })
+  @trips[id] = Trip(Sheet(details))
   id
 }
 

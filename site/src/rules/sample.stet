@@ -20,12 +20,7 @@ pub fn sheet() -> Sheet {
     on(6, 413_772, "Albuquerque", :stop(:new_mexico)),
   ]
   truck = Truck { tank_size: 120, mpg: 6.5, gauge_at_start: :full }
-
-  Sheet {
-    details: Details { driver: "Dana Whitfield", unit: "4417", truck },
-    entries: List.filled_by(papers.size, at => Entry { ..papers[at], id: at + 1 }),
-    next_id: papers.size + 1,
-  }
+  Sheet(Details { driver: "Dana Whitfield", unit: "4417", truck }, papers)
 }
 
 // The papers that would mend the sample, less any that this sheet already has.

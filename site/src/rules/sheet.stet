@@ -11,11 +11,19 @@ pub type Explanation = Text where not it.is_blank()
 pub data Answer { question: Question, explanation: Explanation }
 
 // The entries are in the order that they were entered.
-pub data Sheet {
-  details: Details = Details {},
-  entries: List<Entry> = [],
-  answers: List<Answer> = [],
-  next_id: Int = 1,
+pub type Sheet {
+  pub readonly details: Details,
+  pub readonly entries: List<Entry>,
+  pub readonly answers: List<Answer>,
+  pub readonly next_id: Int,
+}
+  // Corrections, notes and explanations all find their paper by its id.
+  claim has_sound_ids(@entries, @next_id)
+
+spec fn has_sound_ids(entries: [Entry], next_id: Int) -> Bool {
+  every later, entry in entries {
+    entry.id < next_id and every earlier in 0..later { entries[earlier].id != entry.id }
+  }
 }
 
 pub type Change =
@@ -28,16 +36,37 @@ pub type Change =
 
 pub type Refusal = duplicate | gone | finished | not_ready
 
+pub fn Sheet.new(details: Details, papers: [Entry] = []) -> Sheet {
+  claim are_same_papers(result.entries, papers)
+
+  entries = List.filled_by(papers.size, at => Entry { ..papers[at], id: at + 1 })
+  Sheet { details, entries, answers: [], next_id: papers.size + 1 }
+}
+
 pub fn Sheet.apply(edit self, change: Change) {
   claim if fails { identical(self, old self) }
-
-  if change is :add(entry) | :correct(entry) | :restore(entry) and @has_twin(entry) {
-    fail Refusal.duplicate
+  claim succeeds == is_allowed(change, old @entries)
+  claim if succeeds { @entries == entries_after(change, old self) }
+  claim if change is :explain(question, given) {
+    @explanation_of(question) == given
+      and @answers.filter(it => it.question != question)
+        == (old @answers).filter(it => it.question != question)
+  } else {
+    @answers == old @answers
   }
+
+  claim @details == if change is :set_details(details) { details } else { old @details }
+
+  // So a new paper never gets a removed one's id, or its explanations.
+  claim @next_id >= old @next_id
+
+  if change is :correct(entry) | :restore(entry) and @has_twin(entry) { fail Refusal.duplicate }
 
   match change {
     :add(entry) => {
-      @entries.push(Entry { ..entry, id: @next_id })
+      numbered = Entry { ..entry, id: @next_id }
+      if @has_twin(numbered) { fail Refusal.duplicate }
+      @entries.push(numbered)
       @next_id += 1
     }
     :correct(entry) => {
@@ -45,13 +74,43 @@ pub fn Sheet.apply(edit self, change: Change) {
       @entries[at] = entry
     }
     :remove(id) => @entries.retain(entry => entry.id != id)
-    :restore(entry) => if @entry(entry.id) is none { @entries.push(entry) }
+    :restore(entry) => if @entry(entry.id) is none {
+      // If the sample has been reset since, this sheet hasn't given out that id yet.
+      @next_id = max(@next_id, entry.id + 1)
+      @entries.push(entry)
+    }
     :explain(question, given) => {
       @answers.retain(answer => answer.question != question)
       if given is some(explanation) { @answers.push(Answer { question, explanation }) }
     }
     :set_details(details) => @details = details
   }
+}
+
+pub spec fn entries_after(change: Change, sheet: Sheet) -> [Entry] {
+  match change {
+    :add(entry) => sheet.entries + [Entry { ..entry, id: sheet.next_id }]
+    :correct(entry) => sheet.entries.map(other => if other.id == entry.id { entry } else { other })
+    :remove(id) => sheet.entries.filter(other => other.id != id)
+    :restore(entry) if sheet.entries.all(other => other.id != entry.id) => sheet.entries + [entry]
+    else => sheet.entries
+  }
+}
+
+pub spec fn is_allowed(change: Change, entries: [Entry]) -> Bool {
+  match change {
+    :add(entry) => every other in entries { not repeats(entry, other) }
+    :correct(entry) if entries.all(other => other.id != entry.id) => false
+    :correct(entry) | :restore(entry) => every other in entries {
+      other.id == entry.id or not repeats(entry, other)
+    }
+    else => true
+  }
+}
+
+spec fn repeats(entry: Entry, other: Entry) -> Bool {
+  (entry.odometer, entry.paper) == (other.odometer, other.paper)
+    and (entry.place == other.place or entry.paper is :crossing(_))
 }
 
 // Whether this paper is already on the sheet. The place tells apart two stops or receipts that are
@@ -81,4 +140,60 @@ pub fn Sheet.open_questions(self) -> List<Question> {
 
 pub fn Sheet.is_ready(self) -> Bool {
   blockers.find(@route()).is_empty() and @open_questions().is_empty()
+}
+
+pub data SavedSheet {
+  details: Details = Details {},
+  entries: List<Entry> = [],
+  answers: List<Answer> = [],
+  next_id: Int = 1,
+}
+
+pub fn Sheet.saved(self) -> SavedSheet {
+  SavedSheet { details: @details, entries: @entries, answers: @answers, next_id: @next_id }
+}
+
+// The first release could save two papers under one id. Refusing that would lose the whole logbook,
+// so such a sheet is numbered afresh, and each explanation follows its paper.
+pub fn Sheet.load(saved: SavedSheet) -> Sheet {
+  claim are_same_papers(result.entries, saved.entries) and result.details == saved.details
+  claim if has_sound_ids(saved.entries, saved.next_id) { result.saved() == saved }
+
+  SavedSheet { details, entries, answers, next_id } = saved
+  if not has_clashing_ids(entries, next_id) { return Sheet { details, entries, answers, next_id } }
+
+  var sheet = Sheet(details, entries)
+  for answer in answers {
+    asked = answer.question
+    at = entries.find_where(it => (it.id, it.odometer) == (asked.entry_id, asked.odometer))
+      else continue
+    sheet.answers.push(Answer {
+      ..answer,
+      question: Question { ..asked, entry_id: sheet.entries[at].id },
+    })
+  }
+
+  sheet
+}
+
+fn has_clashing_ids(entries: [Entry], next_id: Int) -> Bool {
+  claim result != has_sound_ids(entries, next_id)
+
+  var taken = Set<Int>()
+  for at, entry in entries {
+    invariant has_sound_ids(entries[..at], next_id)
+    invariant every id: Int {
+      taken.has(id) == any earlier in 0..at { entries[earlier].id == id }
+    }
+
+    if entry.id >= next_id or taken.has(entry.id) { return true }
+    taken.add(entry.id)
+  }
+
+  false
+}
+
+spec fn are_same_papers(entries: [Entry], others: [Entry]) -> Bool {
+  entries.size == others.size
+    and every at, entry in entries { entry == Entry { ..others[at], id: entry.id } }
 }

@@ -14,12 +14,12 @@ test "there's a row for each state" {
 
 test "a driver's name can't run as a formula" {
   var sheet = sample.sheet()
-  sheet.details.driver = "=1+1"
+  sheet.apply(:set_details(Details { driver: "=1+1" }))
   expect csv.rows(write("Sample", Trip(sheet)), ',')[1][2] == "'=1+1"
 }
 
 test "each cell stays under its heading, with the largest figures and an awkward name" {
-  var trip = Trip(Sheet { details: Details { driver: "Núñez, \"Red\"", unit: "7" } })
+  var trip = Trip(Sheet(Details { driver: "Núñez, \"Red\"", unit: "7" }))
   receipt = Receipt { state: :ohio, gallons: 9999.999, cost: 99_999.99 }
   for paper in [
     stop(0, :ohio),

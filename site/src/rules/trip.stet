@@ -7,7 +7,7 @@ import ./evidence { arrives_in, leaves_in, sightings }
 import ./mileage
 import ./questions
 import ./route { Route }
-import ./sheet { Change, Refusal, Sheet }
+import ./sheet { Change, Refusal, SavedSheet, Sheet }
 
 // Other files can't write these fields, so no handler can finish a trip that isn't ready.
 pub type Trip { pub readonly sheet: Sheet, pub readonly finished_on: time.Date? }
@@ -19,6 +19,8 @@ pub fn Trip.is_finished(self) -> Bool { @finished_on is not none }
 
 pub fn Trip.apply(edit self, change: Change) {
   claim if old @is_finished() { fails and identical(self, old self) }
+  claim succeeds == (old @finished_on is none and sheet.is_allowed(change, old @sheet.entries))
+  claim if succeeds { @sheet.entries == sheet.entries_after(change, old @sheet) }
 
   if @is_finished() { fail Refusal.finished }
   @sheet.apply(change)
@@ -34,20 +36,29 @@ pub fn Trip.finish(edit self, today: time.Date) {
   @finished_on = today
 }
 
-pub fn Trip.reopen(edit self) { @finished_on = none }
+pub fn Trip.reopen(edit self) {
+  claim @finished_on is none and identical(@sheet, old @sheet)
 
-pub data SavedTrip { sheet: Sheet, finished_on: time.Date? = none }
+  @finished_on = none
+}
+
+pub data SavedTrip { sheet: SavedSheet, finished_on: time.Date? = none }
 
 // A saved trip has to earn its finish again as it's loaded. If it can't, as when it's been edited
 // by hand, it opens as a draft and nothing is lost.
 pub Trip is StandIn {
-  fn stand_in(self) -> SavedTrip { SavedTrip { sheet: @sheet, finished_on: @finished_on } }
+  fn stand_in(self) -> SavedTrip {
+    SavedTrip { sheet: @sheet.saved(), finished_on: @finished_on }
+  }
 
   fn from_stand_in(take saved: SavedTrip) -> Trip? {
-    is_finished = saved.finished_on is not none and saved.sheet.is_ready()
-    Trip { sheet: saved.sheet, finished_on: if is_finished { saved.finished_on } else { none } }
+    loaded = Sheet.load(saved.sheet)
+    is_finished = saved.finished_on is not none and loaded.is_ready()
+    Trip { sheet: loaded, finished_on: if is_finished { saved.finished_on } else { none } }
   }
 }
+
+pub proof fn saving_loses_nothing(trip: Trip) { claim Trip.from_stand_in(trip.stand_in()) == trip }
 
 pub proof fn no_finished_trip_has_unconfirmed_miles(trip: Trip) {
   require trip.finished_on is not none

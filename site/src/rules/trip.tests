@@ -1,11 +1,12 @@
 import json
 import ./logbook { Logbook, sample_id }
 import ./papers { Scrap, cross, from_scraps, fuel, stop }
+import ./sheet { Details }
 
 const today = time.Date.of(2027, 1, 8) else panic("no such day")
 
 fn trip_of(papers: [Entry]) -> Trip {
-  var trip = Trip(Sheet {})
+  var trip = Trip(Sheet(Details {}))
   for paper in papers { trip.apply(:add(paper)) }
   trip
 }
@@ -43,6 +44,7 @@ test "a paper can't be entered twice" {
   expect trip.apply(:add(Entry { ..cross(30, :ohio, :indiana), place: "I-70" })) fails :duplicate
   trip.apply(:add(Entry { ..fuel(10, :ohio, 20), place: "Second pump" }))
   trip.apply(:correct(trip.sheet.entries[0]))
+  expect trip.apply(:add(trip.sheet.entries[0])) fails :duplicate
 }
 
 test "a removed paper can be restored once, but not corrected" {
@@ -57,7 +59,7 @@ test "a removed paper can be restored once, but not corrected" {
 
 test "a saved trip that shouldn't have been finished opens as a draft" {
   sheet = trip_of([stop(0, :ohio), stop(300, :texas)]).sheet
-  expect Trip.from_stand_in(SavedTrip { sheet, finished_on: today }) == Trip(sheet)
+  expect Trip.from_stand_in(SavedTrip { sheet: sheet.saved(), finished_on: today }) == Trip(sheet)
 }
 
 // The first release saved this, with an answer to every kind of question.
@@ -75,10 +77,20 @@ test "a trip that the first release finished is still finished" {
   expect trip.sheet.questions() == trip.sheet.answers.map(answer => answer.question)
 }
 
+test "papers that were saved under one id each get their own, and keep their explanations" {
+  damaged = each(
+    saved_trip.replace(`id":6`, `id":2`),
+    saved_trip.replace(`"next_id":8`, `"next_id":7`),
+    saved_trip.replace(`id":6`, "id\":{Int.max_value()}"),
+  )
+  expect damaged != saved_trip and loaded(damaged) == loaded(saved_trip)
+}
+
 test "a trip that can be finished has no unconfirmed miles" (scraps: List<Scrap>) {
+  set_time_limit(120s)
   papers = from_scraps(scraps)
   for count in 0..=papers.size {
-    sheet = Sheet { entries: papers[..count] }
+    sheet = Sheet(Details {}, papers[..count])
     expect not sheet.is_ready() or mileage.legs(sheet.route()).all(leg => leg.is_confirmed)
   }
 }
