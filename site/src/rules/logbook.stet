@@ -17,6 +17,8 @@ pub fn Logbook.new() -> Logbook {
 }
 
 pub fn Logbook.change_trip(edit self, id: Int, change: fn(edit Trip) fails Refusal) {
+  claim differ_only_at(id, @trips, old @trips)
+
   edit trip = @trips.get(id) else fail Refusal.gone
   change(edit trip)
 }
@@ -32,10 +34,22 @@ pub fn Logbook.start_trip(edit self, details: Details) -> Int {
 }
 
 pub fn Logbook.delete_trip(edit self, id: Int) {
+  claim differ_only_at(id, @trips, old @trips) and @trips.has(id) == (id == sample_id)
+
   @trips.retain((other, _) => other != id or other == sample_id)
 }
 
-pub fn Logbook.reset_sample(edit self) { @trips[sample_id] = Trip(sample.sheet()) }
+pub fn Logbook.reset_sample(edit self) {
+  claim differ_only_at(sample_id, @trips, old @trips)
+
+  @trips[sample_id] = Trip(sample.sheet())
+}
+
+spec fn differ_only_at(id: Int, trips: Map<Int, Trip>, before: Map<Int, Trip>) -> Bool {
+  every other: Int {
+    other == id or identical(trips.get(other), before.get(other))
+  }
+}
 
 // A driver tends to keep the same truck, but the gauge has to be read afresh.
 pub fn Logbook.usual_details(self) -> Details {
