@@ -65,13 +65,16 @@ pub fn Route.days(self) -> (time.Date, time.Date)? {
 
 // The id comes last, so the order of entry only matters for papers that tell the same story.
 fn rank(entry: Entry) -> (Int, Bool, Int, Int, Bool, Int, Int) {
+  is_fill_up = entry.receipt()?.is_fill_up else false
+  bought = entry.receipt()?.gallons.units else 0
   (
     entry.odometer,
     not entry.is_stop(),
     Int(entry.state_before()),
     Int(entry.state_after()),
-    entry.receipt()?.is_fill_up else false,
-    entry.receipt()?.gallons.units else 0,
+    is_fill_up,
+    // Of two fill-ups, the smaller can only have topped off the larger.
+    if is_fill_up { -bought } else { bought },
     entry.id,
   )
 }
