@@ -26,6 +26,10 @@ pub fn Logbook.change_trip(edit self, id: Int, change: fn(edit Trip) fails Refus
 // Returns the new trip's id.
 pub fn Logbook.start_trip(edit self, details: Details) -> Int {
   claim every id, trip in old @trips { identical(@trips.get(id), trip) }
+  claim not (old @trips).has(result)
+  claim @trips.get(result) is some(trip)
+    and trip.sheet.entries.is_empty()
+    and trip.sheet.details == details
 
   id = @next_id
   @next_id += 1
@@ -41,6 +45,7 @@ pub fn Logbook.delete_trip(edit self, id: Int) {
 
 pub fn Logbook.reset_sample(edit self) {
   claim differ_only_at(sample_id, @trips, old @trips)
+  claim @trips.get(sample_id) == Trip(sample.sheet())
 
   @trips[sample_id] = Trip(sample.sheet())
 }

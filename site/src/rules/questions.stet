@@ -105,6 +105,10 @@ fn states_at(waypoints: [Entry], odometer: Odometer) -> List<State> {
 }
 
 fn tank_surprises(route: Route, truck: Truck) -> List<Question> {
+  claim every here in tank.estimate(route, truck) {
+    every surprise in here.surprises { result.has(ask(here.entry, :tank(surprise))) }
+  }
+
   tank.estimate(route, truck).flat_map(here => here.surprises.map(it => ask(here.entry, :tank(it))))
 }
 
@@ -138,4 +142,12 @@ pub proof fn fuel_from_off_the_route_is_questioned(papers: [Entry], truck: Truck
   claim any question in find(Route(papers), truck) { doubts_state_of(question, paper) }
 
   misplaced_fuel_is_questioned(papers, truck, paper)
+}
+
+// Nor for more fuel than the tank holds, whatever the other papers say.
+pub proof fn more_than_a_tankful_is_questioned(papers: [Entry], truck: Truck, paper: Entry) {
+  require papers.has(paper) and tank.is_over_a_tankful(paper, truck)
+  claim any question in find(Route(papers), truck) {
+    question.entry_id == paper.id and question.doubt is :tank(:too_much_to_fit(_, _))
+  }
 }

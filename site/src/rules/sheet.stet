@@ -139,6 +139,16 @@ pub fn Sheet.open_questions(self) -> List<Question> {
 }
 
 pub fn Sheet.is_ready(self) -> Bool {
+  claim result
+    == (blockers.find(Route(@entries)).is_empty()
+      and every question in questions.find(Route(@entries), @details.truck) {
+        any answer in @answers { answer.question == question }
+      })
+
+  prove if @open_questions().first() is some(open) {
+    @questions().has(open) and every answer in @answers { answer.question != open }
+  }
+
   blockers.find(@route()).is_empty() and @open_questions().is_empty()
 }
 

@@ -37,6 +37,11 @@ pub data Estimate { entry: Entry, arriving: Level, leaving: Level, surprises: Li
 
 pub fn estimate(route: Route, truck: Truck) -> List<Estimate> {
   claim result.map(it => it.entry) == route.entries
+  claim every here in result {
+    if is_over_a_tankful(here.entry, truck) {
+      any surprise in here.surprises { surprise is :too_much_to_fit(_, _) }
+    }
+  }
 
   var estimates = List<Estimate>()
   var since = route.entries.first()?.odometer else 0, level = truck.level(truck.gauge_at_start)
@@ -59,6 +64,10 @@ pub fn estimate(route: Route, truck: Truck) -> List<Estimate> {
   }
 
   estimates
+}
+
+pub spec fn is_over_a_tankful(entry: Entry, truck: Truck) -> Bool {
+  entry.paper is :fuel(receipt) and receipt.gallons.units > truck.tank_size * 1000
 }
 
 fn Estimate.refuel(edit self, receipt: Receipt, truck: Truck, since: Odometer) {
