@@ -1,9 +1,8 @@
 // A trip is a sheet that can be finished, which locks it.
 import time
-import ./blockers
 import ./borders
 import ./entry { Entry }
-import ./evidence { arrives_in, leaves_in, sightings }
+import ./evidence { arrives_in, has_no_gap, is_in_order, leaves_in, sightings }
 import ./mileage
 import ./questions
 import ./route { Route }
@@ -93,17 +92,24 @@ pub proof fn no_finished_trip_skips_a_crossing(trip: Trip, here: Entry, there: E
   }
 
   spec waypoints = sightings(Route(trip.sheet.entries).entries)
+  prove is_in_order(waypoints) and has_no_gap(waypoints)
+  prove waypoints.has(here) and waypoints.has(there)
   if waypoints.find(here) is some(from) and waypoints.find(there) is some(to) {
-    stays_without_a_crossing(waypoints, min(from, to), max(from, to))
+    spec crossing = waypoints[find_crossing(waypoints, min(from, to), max(from, to))]
+    prove waypoints.has(crossing) and Route(trip.sheet.entries).entries.has(crossing)
+    permutation_has_same_items(Route(trip.sheet.entries).entries, trip.sheet.entries)
+
+    // Naming the crossing saves the prover a long search for it.
+    prove trip.sheet.entries.has(crossing) and here.odometer <= crossing.odometer <= there.odometer
   }
 }
 
-proof fn stays_without_a_crossing(waypoints: [Entry], from: Int, to: Int) {
-  require blockers.is_drivable(waypoints) and 0 <= from <= to < waypoints.size
-  claim arrives_in(waypoints[from]) == leaves_in(waypoints[to])
-    or any at in from..=to { waypoints[at].paper is :crossing(_) }
+spec fn find_crossing(waypoints: [Entry], from: Int, to: Int) -> Int {
+  require has_no_gap(waypoints) and 0 <= from <= to < waypoints.size
+  require arrives_in(waypoints[from]) != leaves_in(waypoints[to])
+  claim from <= result <= to and waypoints[result].paper is :crossing(_)
 
-  if from < to { stays_without_a_crossing(waypoints, from, to - 1) }
+  if waypoints[to].paper is :crossing(_) { to } else { find_crossing(waypoints, from, to - 1) }
 }
 
 // A finished trip carries the driver's explanation for each receipt from the wrong state.
