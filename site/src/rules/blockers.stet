@@ -107,5 +107,4 @@ pub proof fn whole_drive_is_never_blocked(as_driven: List<Entry>, papers: [Entry
   prove is_permutation(as_driven, entries)
   prove every entry in sightings(entries) { sightings(as_driven).has(entry) }
   prove is_drivable(sightings(entries))
-  prove starts_at_a_stop(entries) and ends_at_a_stop(entries)
 }

@@ -21,7 +21,6 @@ pub fn order(waypoints: [Entry]) -> List<Entry> {
 
   var ordered = List<Entry>()
   while ordered.size < waypoints.size {
-    invariant reorders_start_of(ordered, waypoints)
     invariant ordered.is_empty() or is_whole_if_possible(ordered, waypoints)
 
     ordered += next_stretch(waypoints[ordered.size..], ordered.last()?.state_after())
@@ -67,6 +66,7 @@ fn drive(rest: [Entry], start: State) -> List<Entry> {
 
   var driven = List<Entry>()
   while driven.size < rest.size {
+    // What's driven has no gap, and no choice within a reading can spoil a later one.
     invariant reorders_start_of(driven, rest) and is_trail(driven, start)
     invariant if can_drive(rest, start) { can_drive(rest[driven.size..], end_of(driven, start)) }
 

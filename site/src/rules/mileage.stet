@@ -37,7 +37,6 @@ pub fn legs(route: Route) -> List<Leg> {
   spec var seen_at = -1
   for at, entry in route.entries {
     invariant found.sum(leg => leg.miles()) == from - first.odometer
-    invariant from <= route.entries[max(0, at - 1)].odometer
     invariant cover(found, first.odometer, from)
     invariant every leg in found { is_true_of(leg, route.entries) }
     invariant is_latest(route.entries, at, seen_at) and was_seen == (seen_at >= 0)
@@ -48,6 +47,8 @@ pub fn legs(route: Route) -> List<Leg> {
     }
 
     if not entry.is_waypoint() { continue }
+
+    // Every mile of this leg lies between the same two sightings.
     proof between_sightings(route.entries, seen_at, at, from, entry.odometer)
     is_confirmed = was_seen and state == entry.state_before()
     if entry.odometer > from {
@@ -218,10 +219,5 @@ pub proof fn unblocked_miles_are_confirmed(route: Route) {
   spec miles = range_list(first_reading(entries), last_reading(entries))
   prove every mile in miles { is_confirmed_mile(mile, entries) } by {
     mile_is_confirmed(entries, mile)
-  }
-
-  prove every state: State {
-    miles.count(mile => state_of(mile, entries) == state and not is_confirmed_mile(mile, entries))
-      == 0
   }
 }

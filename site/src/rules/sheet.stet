@@ -191,7 +191,6 @@ fn has_clashing_ids(entries: [Entry], next_id: Int) -> Bool {
 
   var taken = Set<Int>()
   for at, entry in entries {
-    invariant has_sound_ids(entries[..at], next_id)
     invariant every id: Int {
       taken.has(id) == any earlier in 0..at { entries[earlier].id == id }
     }

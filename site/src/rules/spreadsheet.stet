@@ -19,6 +19,8 @@ pub fn write(name: Str, trip: Trip) -> Text {
   var out = csv.Writer.for_people(',')
   for at, row in rows {
     invariant out.escapes_formulas() and out.separator_byte() == ','
+
+    // The text so far holds just the rows so far.
     invariant csv.is_written_table(out.pending_text(), rows[..at], ',', true)
 
     spec before = out

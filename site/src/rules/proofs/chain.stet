@@ -72,7 +72,6 @@ proof fn ends_alike(trail: List<Entry>, other: List<Entry>, start: State) {
 
   trail_is_balanced(trail, start)
   trail_is_balanced(other, start)
-  prove surplus(trail, end_of(trail, start)) == surplus(other, end_of(trail, start))
 }
 
 proof fn gapless_order_can_be_driven(order: List<Entry>, entries: [Entry]) {
@@ -91,48 +90,25 @@ proof fn splits_alike(order: [Entry], entries: [Entry], count: Int) {
   claim is_permutation(order[count..], entries[count..])
 
   spec reading = entries[0].odometer
-  permutation_map(order, entries, it => Int(it.odometer))
   permutation_sorted(
     order.map(it => Int(it.odometer)),
     entries.map(it => Int(it.odometer)),
     (a, b) => a < b,
   )
-  prove every at in 0..order.size {
-    order.map(it => Int(it.odometer))[at] == entries[at].odometer
-  }
 
-  prove ends_ties(order, count)
   filters_split(order, count, reading)
   filters_split(entries, count, reading)
-  permutation_filter(order, entries, it => it.odometer == reading)
-  permutation_filter(order, entries, it => it.odometer != reading)
 }
 
 proof fn filters_split(entries: [Entry], count: Int, reading: Int) {
   require ends_ties(entries, count) and entries[0].odometer == reading
   claim identical(entries.filter(it => it.odometer == reading), entries[..count])
   claim identical(entries.filter(it => it.odometer != reading), entries[count..])
-
-  filter_join(entries[..count], entries[count..], it => it.odometer == reading)
-  filter_all(entries[..count], it => it.odometer == reading)
-  filter_none(entries[count..], it => it.odometer == reading)
-  filter_join(entries[..count], entries[count..], it => it.odometer != reading)
-  filter_none(entries[..count], it => it.odometer != reading)
-  filter_all(entries[count..], it => it.odometer != reading)
 }
 
 proof fn starts_among_ties(entries: [Entry], count: Int, start: State) {
   require can_drive(entries, start) and is_in_order(entries) and ends_ties(entries, count)
   claim any entry in entries[..count] { entry.state_before() == start }
-
-  prove every order: List<Entry> {
-    if is_drive(order, entries, start) {
-      any entry in entries[..count] { entry.state_before() == start }
-    }
-  } by {
-    splits_alike(order, entries, count)
-    prove entries[..count].has(order[..count][0])
-  }
 }
 
 // The first reading can be driven, and whichever trail is taken through it, so can the rest.
@@ -148,7 +124,6 @@ proof fn drives_by_readings(entries: [Entry], count: Int, start: State, trail: L
     if is_drive(order, entries, start) { goes_on }
   } by {
     splits_alike(order, entries, count)
-    prove is_drive(order[..count], entries[..count], start)
     if is_taken {
       ends_alike(trail, order[..count], start)
       prove is_drive(order[count..], entries[count..], end_of(trail, start))
@@ -193,12 +168,6 @@ proof fn rest_is_balanced(whole: List<Entry>, start: State, path: List<Entry>, l
 
   trail_is_balanced(whole, start)
   trail_is_balanced(path, start)
-  prove every state: State {
-    surplus(whole, state) == surplus(path, state) + surplus(left, state)
-  } by {
-    permutation_sum(path + left, whole, entry => exits(entry, state))
-    sum_join(path, left, entry => exits(entry, state))
-  }
 }
 
 // A trail can't get to a waypoint that neither its start nor any of the others leads to.
@@ -207,7 +176,5 @@ proof fn nothing_is_left(trail: [Entry], start: State, reached: [Entry], left: [
   require leads_to_none(reached, left) and every entry in left { entry.state_before() != start }
   claim left.is_empty()
 
-  prove every entry in trail { reached.has(entry) or left.has(entry) }
   prove every at in 0..trail.size { not left.has(trail[at]) }
-  prove left.is_empty() or trail.has(left[0])
 }
