@@ -1,7 +1,7 @@
 import json
 import test_tabs { BrowserTab, css, open_tab }
 import ./rules/entry { Entry }
-import ./rules/papers { stop }
+import ./rules/papers { cross, stop }
 import ./rules/sheet { Details }
 import ./rules/states { State }
 import ./steps { add_stop }
@@ -83,6 +83,20 @@ test "a double click on Finish doesn't reopen the trip" {
   lay_out(tab)
   tab.double_click("Finish trip")
   expect tab.is_visible("Reopen")
+}
+
+test "a trip that starts on both sides of Texarkana can be finished" {
+  tab = tab_with([
+    stop(1000, :texas),
+    stop(1000, :arkansas),
+    cross(1000, :texas, :arkansas),
+    cross(1000, :arkansas, :texas),
+    stop(1100, :texas),
+  ])
+  expect tab.count(css(".finding")) == 0
+  tab.click("Finish trip")
+  expect tab.texts(css(".by-state tbody td")).filter(it => not it.is_empty())[..2]
+    == ["Texas", "100"]
 }
 
 test "a long trip's report has every paper" {

@@ -68,3 +68,11 @@ test "a drive that left all its papers is never blocked" (
   rng.shuffle(edit papers)
   expect found_in(papers).is_empty()
 }
+
+// Trying the orders one by one would never end here.
+test "every border in the country can be crossed both ways at one reading" {
+  crossings = State.all.flat_map(from => borders.neighbors(from).map(to => cross(0, from, to)))
+  stops = [stop(0, :utah), stop(9, :maine)]
+  expect found_in(crossings + stops).is_empty()
+  expect not found_in(crossings[1..] + stops).is_empty()
+}
