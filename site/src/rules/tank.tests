@@ -20,6 +20,11 @@ test "the range widens with the miles, and a receipt lifts it" {
   expect end.arriving == Level { least: 53, likely: 75, most: 84 }
 }
 
+test "the likely level after a receipt is at least what was bought, and at most a tankful" {
+  expect estimates_for([fuel(1600, :ohio, 30)])[1].leaving.likely == 30
+  expect estimates_for([fuel(1100, :ohio, 30)])[1].leaving.likely == 100
+}
+
 test "a receipt is impossible once it's over the most room that there could be" {
   expect surprises_in([fuel(1200, :ohio, 58)]).is_empty()
   expect surprises_in([fuel(1200, :ohio, 58.001)]) == [:too_much_to_fit(58.001, 58)]
