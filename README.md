@@ -23,6 +23,7 @@ The brief is silent on these, so the page decides them as follows.
 - **Does a missing crossing between states that do touch block finishing?** It does, since the miles can't be divided without it. A driver who has lost the reading has to estimate one.
 - **Can a trip be finished with questioned fuel?** It can, once the driver has explained it. The report prints both the question and the answer, and the gallons count for the state on the receipt. The CSV only says how many questions there were.
 - **What about a receipt with no reading?** Every paper needs one, in whole miles.
+- **What if the papers tell two stories?** That takes a crossing out and back at every reading that has a stop or a crossing, so that the truck could have driven on either side of the line. The miles go to the state of a stop at the first reading if one fits, and the alphabet decides between two.
 - **Which states touch?** Those that share land or a river. A corner (Arizona and Colorado) or open water (Michigan and Illinois) doesn't count. The table has the fifty states and the District of Columbia, so a trip through Canada or Mexico can't be reported, and nor can a ferry between states that don't touch.
 
 ## The rules
@@ -31,37 +32,46 @@ The brief's three rules are proved for any set of papers, entered in any order.
 
 | Rule | What's proved | What's only tested |
 |-|-|-|
-| **Miles by state add up exactly to the last reading minus the first.** | They do, even in an unfinished trip, and no state's miles are negative. | That each mile goes to the right state, against a model that drives one mile at a time. |
-| **A move between states that don't touch blocks finishing.** | A finished trip changes state only at crossings, and each crossing joins neighbors in the table. The table agrees with itself from both sides of every border. | That the table matches the country. It's compared with the map's rough outlines, and both were written by hand. |
+| **Miles by state add up exactly to the last reading minus the first.** | They do, even in an unfinished trip. Each mile goes to the state where a stop or a crossing last showed the truck, and is marked unconfirmed unless the next one agrees. A finished trip has no unconfirmed miles. | That the page shows those figures. |
+| **A move between states that don't touch blocks finishing.** | A finished trip changes state only at crossings, and each crossing joins neighbors in the table. Any two of its stops in different states have a crossing between them. The table agrees with itself from both sides of every border. | That the table matches the country. It's compared with the map's rough outlines, and both were written by hand. |
 | **Fuel bought in a state where the readings don't place the truck is always questioned.** | Every such receipt gets that question, and a finished trip has an explanation for each. | That the question is shown, and stays on the report once it's answered. |
 
-The readings *place* the truck in a state if a stop or a crossing at that very reading names it, or if the ones just before and just after both do. A receipt never places the truck. The proofs share with the code the small helpers in `entry.stet` and `route.stet` that pick out the stops and crossings and read their states, and those are only tested.
+The readings *place* the truck in a state if a stop or a crossing at that very reading names it, or if the ones just before and just after both do. A receipt never places the truck. Miles before the first stop or crossing go to its state, or to the first receipt's if there's none, and are unconfirmed. These claims read the papers through `evidence.stet`, which shares no helper with the code.
 
 These are proved too:
 
-- Sorting loses no paper, and puts the readings in order.
-- Each state's gallons are just those of its receipts.
-- A route is blocked only if it lacks a first stop, a last stop at a higher reading, or a crossing, or if it has a crossing between states that don't touch.
+- Sorting loses no paper, and puts the readings in order. If the papers have any such order with no crossing missing, it finds one, however many share a reading.
+- A route isn't blocked if it has a first stop, a last stop at a higher reading, and some order in which the truck changes state only at crossings between neighbors. A trip can be finished exactly when its route isn't blocked and every question has an explanation.
+- Each state's gallons and dollars are just those of its receipts. The Total row has all the miles, the sum of the unconfirmed ones, and the gallons and dollars of all the receipts.
+- The CSV reads back as one row for each of the report's states, with its miles, unconfirmed miles, gallons and dollars under those headings. It says Finished just when the trip is.
+- Adding, correcting, removing or restoring a paper does just that, and leaves the other papers and the explanations as they were. On a draft, it's refused just when it would repeat another paper, or corrects one that's gone.
+- No two papers of a trip share an id. A new paper doesn't get a removed one's id, unless the sample has been reset.
+- A receipt for more than the tank holds is always questioned.
 - A finished trip refuses every change to its papers and details until it's reopened.
-- **Delete this trip** deletes only after a yes.
+- Starting, changing, resetting or deleting a trip leaves the others alone, and **Delete this trip** deletes only after a yes.
+- A trip comes back unchanged from the record that's saved for it, and one that isn't ready never loads as finished. Writing that record as JSON and keeping it in the browser are only tested.
 
-These are only tested, as is all that the page reads, draws, saves and exports:
+The proofs stop at the rules' answers, and at the text of the CSV. They cover the calls that return, so it's only tested that the code ends, and overflow is checked at run time. So are the ranges of readings and amounts, and that the logbook has its sample.
 
-- Until a missing crossing is entered, its miles stay with the last known state and are marked unconfirmed.
-- Papers with the same reading go on their own side of a crossing.
-- The tank is estimated as a range, which allows for burning 20% more or less than usual, and counts 90% as filled. A receipt is questioned if it couldn't have fit. A missing one is suggested if the truck would have run dry, or if a fill-up took too little.
+These are only tested, as is all that the page reads and draws:
+
+- A receipt that shares a crossing's reading goes on its own side of it, and the order of entry never changes the route.
+- Where a crossing really is missing, the rest of the route is still chained. If it's missing among papers that share a reading, the page may point to more gaps than there are until it's entered.
+- The tank is estimated as a range, which allows for burning 20% more or less than usual, rounded to a thousandth of a gallon, and counts 90% as filled. A receipt is questioned if it couldn't have fit. A missing one is suggested if the truck would have run dry, or if a fill-up took too little. Generated drives, with any truck and any gauge, try each of those limits from both sides.
 - A date that goes back while the odometer goes on is questioned.
 - An explanation lapses if the figures in its question change.
-- The same paper can't be entered twice.
-- A saved trip that shouldn't have been finished opens as a draft.
+- A trip that was saved with two papers under one id keeps its explanations as it's renumbered.
+- The CSV's other columns, which name the trip, the driver, the unit and the days, and count the questions.
 
 The page knows nothing of roads. It can't notice a reading that's wrong but plausible, or a visit to a state that left no paper at all.
 
 ## The code
 
-- `site/src/rules/` has the rules and their claims, with no vars or views. Start with `route`, `mileage`, `blockers`, `questions` and `trip`.
+- `site/src/rules/` has the rules and their claims, with no vars or views. Start with `route`, `mileage`, `blockers`, `questions` and `trip`. `chain` orders the papers that share a reading, and `rules/proofs/` has the longer proofs.
 - `site/src/store.stet` has what's saved, and `site/src/views/` draws it. `advice` and `wording` have the sentences.
 - `site/src/map/` has the states' outlines.
+
+A saved trip earns its finish again as it loads, so after a change to the route's or the questions' code, `stet check` takes some minutes and then asks for `stet accept`. A change to a question's figures reopens the trips that answered it, which `rules/golden/finished_trip.json` is there to catch.
 
 Of Stet's own parts, the page uses the look, icons, data_table, combobox, dialog, menus, tabs, toasts and tooltips. It leaves out these:
 
