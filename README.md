@@ -44,18 +44,18 @@ These are proved too:
 - A route isn't blocked if it has a first stop, a last stop at a higher reading, and some order in which the truck changes state only at crossings between neighbors. A trip can be finished exactly when its route isn't blocked and every question has an explanation.
 - Each state's gallons and dollars are just those of its receipts. The Total row has all the miles, the sum of the unconfirmed ones, and the gallons and dollars of all the receipts.
 - The CSV reads back as one row for each of the report's states, with its miles, unconfirmed miles, gallons and dollars under those headings. It says Finished just when the trip is.
-- Adding, correcting, removing or restoring a paper does just that, and leaves the other papers and the explanations as they were. On a draft, it's refused just when it would repeat another paper, or corrects one that's gone.
+- Adding, correcting, removing or restoring a paper does just that, and leaves the other papers and the explanations as they were. On a draft, it's refused just when it would repeat another paper, or corrects one that's gone. Restoring does nothing if a paper with that id is already there.
 - No two papers of a trip share an id. A new paper doesn't get a removed one's id, unless the sample has been reset.
 - A receipt for more than the tank holds is always questioned.
 - A finished trip refuses every change to its papers and details until it's reopened.
 - Starting, changing, resetting or deleting a trip leaves the others alone, and **Delete this trip** deletes only after a yes.
 - A trip comes back unchanged from the record that's saved for it, and one that isn't ready never loads as finished. Writing that record as JSON and keeping it in the browser are only tested.
 
-The proofs stop at the rules' answers, and at the text of the CSV. They cover the calls that return, so it's only tested that the code ends, and overflow is checked at run time. So are the ranges of readings and amounts, and that the logbook has its sample.
+The proofs stop at the rules' answers, and at the text of the CSV. That a button makes the right change to the open trip is only tested. The proofs cover the calls that return, so it's only tested that the code ends, and overflow is checked at run time. So are the ranges of readings and amounts, and that the logbook has its sample.
 
 These are only tested, as is all that the page reads and draws:
 
-- A receipt that shares a crossing's reading goes on its own side of it, and the order of entry never changes the route.
+- A receipt that shares a crossing's reading goes on its own side of it, and the order of entry only decides between papers that differ just in their place, date or price.
 - Where a crossing really is missing, the rest of the route is still chained. If it's missing among papers that share a reading, the page may point to more gaps than there are until it's entered.
 - The tank is estimated as a range, which allows for burning 20% more or less than usual, rounded to a thousandth of a gallon, and counts 90% as filled. A receipt is questioned if it couldn't have fit. A missing one is suggested if the truck would have run dry, or if a fill-up took too little. Generated drives, with any truck and any gauge, try each of those limits from both sides.
 - A date that goes back while the odometer goes on is questioned.

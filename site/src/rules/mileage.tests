@@ -26,6 +26,12 @@ test "a receipt's reading counts, but its state gets no miles" {
   expect miles_of(papers) == ["OH 45/15", "UT 0/0", "IA 0/0"]
 }
 
+test "where the truck could have driven on either side of a line, a first stop settles it" {
+  dips = [0, 50].flat_map(at => [cross(at, :texas, :arkansas), cross(at, :arkansas, :texas)])
+  expect miles_of(dips + [stop(0, :texas)]) == ["TX 50/0"]
+  expect miles_of(dips + [stop(0, :texas), stop(0, :arkansas)]) == ["AR 50/0"]
+}
+
 test "it takes two readings to make a mile" {
   expect miles_of([]).is_empty() and miles_of([stop(7, :ohio)]).is_empty()
   expect miles_of([stop(0, :ohio), stop(9_999_999, :ohio)]) == ["OH 9999999/0"]
