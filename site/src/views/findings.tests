@@ -71,6 +71,15 @@ test "a receipt in a gap is questioned, and narrows the search" {
   ]
 }
 
+test "fuel that's bought on the way out of a state says nothing of where the truck came back" {
+  tab = ohio_to_indiana()
+  add_fuel(tab, "1100", "OH", "5")
+  tab.click("Remove the stop at 1,250")
+  add_stop(tab, "1400", "OH")
+  expect notes(tab)
+    == ["The crossing from Indiana to Ohio is missing", "Look between 1,100 and 1,400."]
+}
+
 test "more fuel than the tank had room for is questioned" {
   tab = ohio_to_indiana()
   add_fuel(tab, "1200", "IN", "70")
