@@ -42,6 +42,33 @@ test "receipts narrow the search for a crossing, unless they contradict each oth
   expect gap.narrowed(Route(receipts)) == Gap { ..gap, earliest: 30, latest: 60 }
 }
 
+// A stretch of road and the crossing that ends it, with the fuel that's bought along the way.
+data Hop { way: Few, fuels_midway: Bool, fuels_before_line: Bool, fuels_after_line: Bool }
+
+test "a lost crossing is always where the driver is told to look" (first: Hop, rest: List<Hop>) {
+  var state = State.ohio, odometer = 0, papers: List<Entry> = [stop(0, :ohio)]
+  for hop in [first] + rest {
+    neighbors = borders.neighbors(state)
+    next = neighbors[hop.way % neighbors.size]
+    odometer += 10
+    if hop.fuels_midway { papers.push(fuel(odometer - 5, state, 1)) }
+    if hop.fuels_before_line { papers.push(fuel(odometer, state, 1)) }
+    papers.push(cross(odometer, state, next))
+    if hop.fuels_after_line { papers.push(fuel(odometer, next, 1)) }
+    state = next
+  }
+
+  papers.push(stop(odometer + 10, state))
+  for lost in papers.filter(paper => paper.paper is :crossing(_)) {
+    route = Route(papers.filter(paper => paper != lost))
+    [:gap(gap)] = find(route) else panic("one lost crossing leaves one gap")
+    hint = gap.narrowed(route)
+    expect (hint.from, hint.to) == (lost.state_before(), lost.state_after())
+    expect hint.earliest <= lost.odometer <= hint.latest
+    expect not route.entries.any(paper => hint.earliest < paper.odometer < hint.latest)
+  }
+}
+
 data Move { miles: Few, way: Few }
 
 // Most moves take no miles, and these states meet closely, so a reading often has loops in it.
