@@ -86,11 +86,22 @@ pub fn Gap.narrowed(self, route: Route) -> Gap {
   for entry in route.entries {
     receipt = entry.receipt() else continue
     if not (gap.earliest <= entry.odometer <= gap.latest) { continue }
+
+    // Fuel that's bought at a state line may be from before the gap, or after it.
+    if has_crossing_for(entry.odometer, receipt.state, route) { continue }
     if receipt.state == @from { gap.earliest = entry.odometer }
     if receipt.state == @to { gap.latest = entry.odometer }
   }
 
   gap
+}
+
+fn has_crossing_for(odometer: Odometer, state: State, route: Route) -> Bool {
+  route.entries.any(entry => {
+    entry.odometer == odometer
+      and entry.paper is :crossing(crossing)
+      and (crossing.from == state or crossing.to == state)
+  })
 }
 
 // A driver who hands in every paper is never sent to look for another, however they're shuffled.
