@@ -114,6 +114,18 @@ test "a fill-up that took too little says how much is missing" {
   expect tab.attribute("Odometer", "placeholder") == "between 1,000 and 1,250"
 }
 
+test "a lost receipt may be from before one that didn't fill the tank" {
+  tab = ohio_to_indiana()
+  add_fuel(tab, "1240", "IN", "5")
+  tab.click("I filled the tank")
+  add_fuel(tab, "1250", "IN", "12")
+  expect notes(tab)[1]
+    == "After 250 miles, 12.000 gal is too little to fill the tank, even with the fuel on the way. "
+      + "About 13 gal or more is unaccounted for. Look between 1,000 and 1,250, in Ohio or Indiana."
+  tab.click("Add the receipt")
+  expect tab.attribute("Odometer", "placeholder") == "between 1,000 and 1,250"
+}
+
 test "a date that goes back is questioned" {
   tab = new_trip()
   tab.type("Date", "2027-01-05")
