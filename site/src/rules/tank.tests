@@ -1,5 +1,6 @@
 import ./entry { Pumped }
-import ./papers { fill_up, fuel, stop }
+import ./papers { fill_up, fuel, numbered, stop }
+import ./questions
 
 // Each 100 miles takes 20 gallons, give or take 4.
 const truck = Truck { tank_size: 100, mpg: 5, gauge_at_start: :full }
@@ -139,11 +140,7 @@ fn Drive.refill(self, run: Run, up_to: Int) -> Int {
   max(@room_to(up_to) * run.refill / 100, min(1, @room_to(100)))
 }
 
-test "a driver who hands in every receipt is never doubted" (
-  rig: Truck,
-  start: Percent,
-  runs: Runs,
-) {
+fn honest_drive(rig: Truck, start: Percent, runs: [Run]) -> Drive {
   (least, _, most) = percents(rig.gauge_at_start)
   var drive = Drive(rig, least + (most - least) * start / 100)
   for run in runs {
@@ -152,7 +149,33 @@ test "a driver who hands in every receipt is never doubted" (
     drive.buy(amount, is_fill_up: run.ticks_box and amount >= drive.room_to(90))
   }
 
-  expect drive.surprises().is_empty()
+  drive
+}
+
+test "a driver who hands in every receipt is never doubted" (
+  rig: Truck,
+  start: Percent,
+  runs: Runs,
+) {
+  expect honest_drive(rig, start, runs).surprises().is_empty()
+}
+
+test "a lost receipt is always where the driver is told to look" (
+  rig: Truck,
+  start: Percent,
+  runs: Runs,
+  choice: u8,
+) {
+  papers = numbered([stop(1000, :ohio)] + honest_drive(rig, start, runs).papers)
+  receipts = papers.filter(paper => not paper.is_waypoint())
+  if receipts.is_empty() { return }
+
+  lost = receipts[Int(choice) % receipts.size]
+  route = Route(papers.filter(paper => paper != lost))
+  for question in questions.find(route, rig) {
+    (from, to) = question.missing_receipt() else continue
+    expect from <= lost.odometer <= to
+  }
 }
 
 // A drive that keeps to one edge of what's allowed, and so gets no benefit of the doubt. It ends at
