@@ -7,7 +7,7 @@ import ./rules/mileage
 import ./rules/questions { Question }
 import ./rules/route { Route }
 import ./rules/states { State }
-import ./rules/tank { Surprise }
+import ./rules/tank { Surprise, Truck }
 import ./wording
 
 pub data Advice { title: Text, detail: Text }
@@ -43,7 +43,7 @@ fn way_between(from: State, to: State) -> Text {
   "It takes at least {crossings} crossings, starting with {next}."
 }
 
-pub fn on_question(question: Question, route: Route) -> Advice {
+pub fn on_question(question: Question, route: Route, truck: Truck) -> Advice {
   here = question.odometer.with_commas()
   match question.doubt {
     :misplaced_fuel(_, state, truck_in) => advice("Was this fuel bought in {state.label}?", [
@@ -53,7 +53,7 @@ pub fn on_question(question: Question, route: Route) -> Advice {
       },
       readings_in(state, route),
     ])
-    :tank(surprise) => on_surprise(surprise, question.odometer, route)
+    :tank(surprise) => on_surprise(surprise, question.where_to_look(route, truck), route)
     :early_date(day, previous_day, odometer) => advice("Is this date or this reading wrong?", [
       "It's dated {locale.date(day)},",
       "but the lower reading of {odometer.with_commas()} is dated {locale.date(previous_day)}.",
@@ -61,17 +61,21 @@ pub fn on_question(question: Question, route: Route) -> Advice {
   }
 }
 
-fn on_surprise(surprise: Surprise, odometer: Int, route: Route) -> Advice {
+fn on_surprise(surprise: Surprise, stretch: (Int, Int), route: Route) -> Advice {
+  (from, to) = stretch
   match surprise {
-    :ran_dry(since, dry_by, missing) => advice("Is a fuel receipt missing?", [
+    :ran_dry(_, dry_by, missing) => advice("Is a fuel receipt missing?", [
       "Even at its best, the truck would have run dry by {dry_by.with_commas()}.",
-      where_to_look(missing, since, dry_by, route),
+      where_to_look(missing, from, to, route),
     ])
-    :too_little_to_fill(since, bought, missing) => advice("Is a fuel receipt missing?", [
-      "After {(odometer - since).with_noun("mile", "miles")},",
-      "{wording.gallons(bought)} gal is too little to fill the tank.",
-      where_to_look(missing, since, odometer, route),
-    ])
+    :too_little_to_fill(since, bought, missing) => {
+      despite = if from < since { ", even with the fuel on the way" } else { "" }
+      advice("Is a fuel receipt missing?", [
+        "After {(to - from).with_noun("mile", "miles")},",
+        "{wording.gallons(bought)} gal is too little to fill the tank{despite}.",
+        where_to_look(missing, from, to, route),
+      ])
+    }
     :too_much_to_fit(bought, room) => advice("Where did this fuel go?", [
       "The receipt is for {wording.gallons(bought)} gal,",
       "but the tank had room for about {room.to_int(:down)} at most.",

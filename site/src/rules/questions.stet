@@ -16,13 +16,14 @@ pub type Doubt =
 // A question holds all of its facts, so an answer to it lapses if any of them changes.
 pub data Question { entry_id: Int, odometer: Odometer, doubt: Doubt }
 
-// If a lost receipt would answer this, the readings between which to look for it.
-pub fn Question.missing_receipt(self) -> (Int, Int)? {
-  match @doubt {
-    :tank(:ran_dry(since, dry_by, _)) => (since, dry_by)
-    :tank(:too_little_to_fill(since, _, _)) => (since, @odometer)
-    else => none
-  }
+pub fn Question.suggests_a_receipt(self) -> Bool {
+  @doubt is :tank(:ran_dry(_, _, _) | :too_little_to_fill(_, _, _))
+}
+
+// The readings between which a lost receipt would answer this.
+pub fn Question.where_to_look(self, route: Route, truck: Truck) -> (Int, Int) {
+  latest = if @doubt is :tank(:ran_dry(_, dry_by, _)) { dry_by } else { @odometer }
+  (tank.last_full_before(@entry_id, route, truck), latest)
 }
 
 fn ask(entry: Entry, doubt: Doubt) -> Question {

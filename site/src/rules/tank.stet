@@ -66,6 +66,15 @@ pub fn estimate(route: Route, truck: Truck) -> List<Estimate> {
   estimates
 }
 
+// The last reading before this paper at which the tank may have been full, or else the trip's
+// first. Fuel from any earlier can't be what the tank is short of.
+pub fn last_full_before(entry_id: Int, route: Route, truck: Truck) -> Odometer {
+  estimates = estimate(route, truck)
+  at = estimates.find_where(here => here.entry.id == entry_id) else panic("it's on the route")
+  full = estimates[..at].find_last_where(here => here.leaving.most == truck.capacity())
+  estimates[full else 0].entry.odometer
+}
+
 pub spec fn is_over_a_tankful(entry: Entry, truck: Truck) -> Bool {
   entry.paper is :fuel(receipt) and receipt.gallons.units > truck.tank_size * 1000
 }

@@ -48,6 +48,16 @@ test "a fill-up that took too little points to a missing receipt" {
   expect surprises_in([fuel(1400, :ohio, 30)]).is_empty()
 }
 
+test "the tank was last full at a fill-up, or at a receipt that may have been one" {
+  (receipt, reading) = each(
+    (fuel(1200, :ohio, 31.999), 1000),
+    (fuel(1200, :ohio, 32), 1200),
+    (fill_up(1200, :ohio, 30), 1200),
+  )
+  papers = numbered([stop(1000, :ohio), receipt, fuel(1400, :ohio, 5), fill_up(1400, :ohio, 5)])
+  expect last_full_before(4, Route(papers), truck) == reading
+}
+
 test "with no gauge reading, the first receipt may be as large as the tank" {
   unread = Truck { ..truck, gauge_at_start: :unknown }
   expect estimate(Route([fuel(0, :ohio, 100)]), unread)[0].surprises.is_empty()
@@ -172,8 +182,8 @@ test "a lost receipt is always where the driver is told to look" (
 
   lost = receipts[Int(choice) % receipts.size]
   route = Route(papers.filter(paper => paper != lost))
-  for question in questions.find(route, rig) {
-    (from, to) = question.missing_receipt() else continue
+  for question in questions.find(route, rig).filter(it => it.suggests_a_receipt()) {
+    (from, to) = question.where_to_look(route, rig)
     expect from <= lost.odometer <= to
   }
 }

@@ -44,7 +44,7 @@ view Remedies(blocker: Blocker) {
 
 pub view QuestionNote(question: Question, entry: Entry) {
   var is_explaining = false
-  live words = advice.on_question(question, store.route)
+  live words = advice.on_question(question, store.route, store.truck)
   live explanation = store.trip.sheet.explanation_of(question)
 
   <div class="finding question" class.explained={@explanation is not none} tabindex="-1">
@@ -64,7 +64,8 @@ pub view QuestionNote(question: Question, entry: Entry) {
       </div>
     } else {
       <div class="row">
-        if question.missing_receipt() is some((from, to)) {
+        if question.suggests_a_receipt() {
+          (from, to) = question.where_to_look(store.route, store.truck)
           <button class="small" on.click={suggest(Draft { kind: :fuel }, advice.between(from, to))}>
             "Add the receipt"
           </button>

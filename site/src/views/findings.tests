@@ -124,6 +124,8 @@ test "a lost receipt may be from before one that didn't fill the tank" {
       + "About 13 gal or more is unaccounted for. Look between 1,000 and 1,250, in Ohio or Indiana."
   tab.click("Add the receipt")
   expect tab.attribute("Odometer", "placeholder") == "between 1,000 and 1,250"
+  tab.click("Remove the receipt at 1,250")
+  expect notes(tab).is_empty()
 }
 
 test "a date that goes back is questioned" {

@@ -67,7 +67,7 @@ view Questions() {
     <h3>"Questions"</h3>
     <ul>
       for question in store.questions.sorted_by(it => it.odometer) key question {
-        words = advice.on_question(question, store.route)
+        words = advice.on_question(question, store.route, store.truck)
         <li>
           <strong>"At {question.odometer.with_commas()}: {words.title}"</strong>
           <p>{words.detail}</p>

@@ -45,14 +45,14 @@ view RowWithNotes(here: Estimate) {
         key blocker {
       <BlockerNote blocker={blocker}/>
     }
-    for question in @asked if question.missing_receipt() is not none key question {
+    for question in @asked if question.suggests_a_receipt() key question {
       <QuestionNote question={question} entry={here.entry}/>
     }
     <Row here={here}/>
     if store.blocking.has(:impossible_crossing(here.entry)) {
       <BlockerNote blocker={:impossible_crossing(here.entry)}/>
     }
-    for question in @asked if question.missing_receipt() is none key question {
+    for question in @asked if not question.suggests_a_receipt() key question {
       <QuestionNote question={question} entry={here.entry}/>
     }
   </li>
