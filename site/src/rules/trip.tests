@@ -47,6 +47,13 @@ test "a paper can't be entered twice" {
   expect trip.apply(:add(trip.sheet.entries[0])) fails :duplicate
 }
 
+test "a line can be crossed three times in one mile" {
+  (over, back) = (cross(50, :texas, :arkansas), cross(50, :arkansas, :texas))
+  var trip = trip_of([stop(0, :texas), over, back, over, stop(90, :arkansas)])
+  expect trip.apply(:add(over)) fails :duplicate
+  trip.finish(today)
+}
+
 test "a removed paper can be restored once, but not corrected" {
   var trip = trip_of([stop(0, :ohio)])
   removed = copy trip.sheet.entries[0]
