@@ -1,5 +1,6 @@
 import random
 import ./papers { Few, cross, fuel, numbered, stop }
+import ./sheet { Details, Sheet }
 
 fn found_in(papers: [Entry]) -> List<Blocker> { find(Route(numbered(papers))) }
 
@@ -72,11 +73,7 @@ test "a lost crossing is always where the driver is told to look" (first: Hop, r
 data Move { miles: Few, way: Few }
 
 // Most moves take no miles, and these states meet closely, so a reading often has loops in it.
-test "a drive that left all its papers is never blocked" (
-  start: Few,
-  moves: List<Move>,
-  seed: u64,
-) {
+fn shuffled_drive(start: Few, moves: [Move], seed: u64) -> List<Entry> {
   corner: List<State> = [:arkansas, :louisiana, :oklahoma, :texas]
   var state = corner[start], odometer = 0, papers: List<Entry> = [stop(0, corner[start])]
   for at, move in moves {
@@ -93,7 +90,33 @@ test "a drive that left all its papers is never blocked" (
   papers.push(stop(max(odometer, 10), state))
   var rng = random.new(seed)
   rng.shuffle(edit papers)
-  expect found_in(papers).is_empty()
+  papers
+}
+
+test "a drive that left all its papers is never blocked" (
+  start: Few,
+  moves: List<Move>,
+  seed: u64,
+) {
+  expect found_in(shuffled_drive(start, moves, seed)).is_empty()
+}
+
+test "a sheet takes every crossing of a real drive, if those that it refuses are tried again" (
+  start: Few,
+  moves: List<Move>,
+  seed: u64,
+) {
+  var sheet = Sheet(Details {})
+  var left = shuffled_drive(start, moves, seed).filter(paper => not paper.is_stop())
+  while not left.is_empty() {
+    var refused = List<Entry>()
+    for paper in left {
+      sheet.apply(:add(paper)) catch :duplicate { refused.push(paper) }
+    }
+
+    expect refused.size < left.size
+    left = refused
+  }
 }
 
 // Trying the orders one by one would never end here.
