@@ -60,13 +60,12 @@ pub fn Sheet.apply(edit self, change: Change) {
   // So a new paper never gets a removed one's id, or its explanations.
   claim @next_id >= old @next_id
 
-  if change is :correct(entry) | :restore(entry) and @has_twin(entry) { fail Refusal.duplicate }
+  if change is :correct(entry) | :restore(entry) and is_repeat(entry, @entries.filter(it => it.id != entry.id)) { fail Refusal.duplicate }
 
   match change {
     :add(entry) => {
-      numbered = Entry { ..entry, id: @next_id }
-      if @has_twin(numbered) { fail Refusal.duplicate }
-      @entries.push(numbered)
+      if is_repeat(entry, @entries) { fail Refusal.duplicate }
+      @entries.push(Entry { ..entry, id: @next_id })
       @next_id += 1
     }
     :correct(entry) => {
@@ -99,28 +98,35 @@ pub spec fn entries_after(change: Change, sheet: Sheet) -> [Entry] {
 
 pub spec fn is_allowed(change: Change, entries: [Entry]) -> Bool {
   match change {
-    :add(entry) => every other in entries { not repeats(entry, other) }
+    :add(entry) => not repeats(entry, entries)
     :correct(entry) if entries.all(other => other.id != entry.id) => false
-    :correct(entry) | :restore(entry) => every other in entries {
-      other.id == entry.id or not repeats(entry, other)
-    }
+    :correct(entry) | :restore(entry) => not repeats(entry, entries.filter(it => it.id != entry.id))
     else => true
   }
 }
 
-spec fn repeats(entry: Entry, other: Entry) -> Bool {
-  (entry.odometer, entry.paper) == (other.odometer, other.paper)
-    and (entry.place == other.place or entry.paper is :crossing(_))
+spec fn repeats(entry: Entry, others: [Entry]) -> Bool {
+  tied = others.filter(other => other.odometer == entry.odometer)
+  :crossing(crossing) = entry.paper else {
+    return any other in tied { (other.paper, other.place) == (entry.paper, entry.place) }
+  }
+
+  times = tied.count(other => other.paper == entry.paper)
+  times > tied.count(other => other.paper is :crossing(back) and back.from == crossing.to)
+    or times > tied.count(other => other.paper is :crossing(back) and back.to == crossing.from)
 }
 
-// Whether this paper is already on the sheet. The place tells apart two stops or receipts that are
-// otherwise alike, but the same border can't be crossed twice at once.
-fn Sheet.has_twin(self, entry: Entry) -> Bool {
-  @entries.any(other => {
-    is_alike =
-      other.id != entry.id and other.odometer == entry.odometer and other.paper == entry.paper
-    is_alike and (other.place == entry.place or entry.paper is :crossing(_))
-  })
+// The place tells apart two stops or receipts that are otherwise alike. A border can be crossed
+// again at one reading only if other crossings there could have brought the truck back.
+fn is_repeat(entry: Entry, others: [Entry]) -> Bool {
+  tied = others.filter(other => other.odometer == entry.odometer)
+  :crossing(crossing) = entry.paper else {
+    return tied.any(other => other.paper == entry.paper and other.place == entry.place)
+  }
+
+  ways_out = tied.count(other => other.paper is :crossing(back) and back.from == crossing.to)
+  ways_in = tied.count(other => other.paper is :crossing(back) and back.to == crossing.from)
+  tied.count(other => other.paper == entry.paper) > min(ways_out, ways_in)
 }
 
 pub fn Sheet.entry(self, id: Int) -> Entry? { @entries.first_where(entry => entry.id == id) }

@@ -54,6 +54,12 @@ test "a line can be crossed three times in one mile" {
   trip.finish(today)
 }
 
+test "a crossing can't be repeated where the others at its reading only lead on" {
+  bridge = [cross(9, :virginia, :district_of_columbia), cross(9, :district_of_columbia, :maryland)]
+  var trip = trip_of(bridge)
+  expect trip.apply(:add(bridge[each(0, 1)])) fails :duplicate
+}
+
 test "a removed paper can be restored once, but not corrected" {
   var trip = trip_of([stop(0, :ohio)])
   removed = copy trip.sheet.entries[0]
