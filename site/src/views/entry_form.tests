@@ -78,3 +78,17 @@ test "two tabs add to one trip, and one can't correct what the other has removed
   add_stop(second, "412001", "OH")
   expect first.count(css(".paper")) == 11 and second.count(css(".paper")) == 11
 }
+
+test "a correction doesn't undo one that another tab has made meanwhile" {
+  set_time_limit(120s)
+  (first, second) = (open_tab("/"), open_tab("/"))
+  first.click("Edit the receipt at 412,519")
+  second.click("Edit the receipt at 412,519")
+  second.type("Gallons", "44")
+  second.click("Save changes")
+  first.type("Town", "Altamont")
+  first.click("Save changes")
+  expect first.texts(css(".paper strong"))[2] == "44.000 gal in Effingham, IL"
+  expect first.is_visible("That has changed since you opened it. Cancel, and open it again.")
+  expect first.value("Town") == "Altamont"
+}
