@@ -26,13 +26,14 @@ spec fn has_sound_ids(entries: [Entry], next_id: Int) -> Bool {
   }
 }
 
+// `seen` is what the sheet had when the driver began to change it.
 pub type Change =
   | add(Entry)
-  | correct(Entry)
+  | correct(seen: Entry, entry: Entry)
   | remove(id: Int)
   | restore(Entry)
-  | explain(Question, Explanation?)
-  | set_details(Details)
+  | explain(question: Question, seen: Explanation?, given: Explanation?)
+  | set_details(seen: Details, details: Details)
 
 pub type Refusal = duplicate | gone | finished | not_ready
 
@@ -47,7 +48,7 @@ pub fn Sheet.apply(edit self, change: Change) {
   claim if fails { identical(self, old self) }
   claim succeeds == is_allowed(change, old @entries)
   claim if succeeds { @entries == entries_after(change, old self) }
-  claim if change is :explain(question, given) {
+  claim if change is :explain(question, _, given) {
     @explanation_of(question) == given
       and @answers.filter(it => it.question != question)
         == (old @answers).filter(it => it.question != question)
@@ -55,12 +56,27 @@ pub fn Sheet.apply(edit self, change: Change) {
     @answers == old @answers
   }
 
-  claim @details == if change is :set_details(details) { details } else { old @details }
+  claim @details == if change is :set_details(_, details) { details } else { old @details }
+
+  // Nothing is written over unless the driver has seen it, whatever another tab has done meanwhile.
+  claim if change is :correct(seen, _) {
+    every entry in old @entries { entry == seen or @entries.has(entry) }
+  }
+
+  claim if change is :explain(question, seen, _)
+      and old @explanation_of(question) is some(earlier) {
+    earlier == seen or @explanation_of(question) == earlier
+  }
+
+  claim if change is :set_details(seen, _) { old @details == seen or @details == old @details }
 
   // So a new paper never gets a removed one's id, or its explanations.
   claim @next_id >= old @next_id
 
-  if change is :correct(entry) | :restore(entry) and is_repeat(entry, @entries.filter(it => it.id != entry.id)) { fail Refusal.duplicate }
+  if change is :correct(_, entry) | :restore(entry)
+      and is_repeat(entry, @entries.filter(it => it.id != entry.id)) {
+    fail Refusal.duplicate
+  }
 
   match change {
     :add(entry) => {
@@ -68,7 +84,7 @@ pub fn Sheet.apply(edit self, change: Change) {
       @entries.push(Entry { ..entry, id: @next_id })
       @next_id += 1
     }
-    :correct(entry) => {
+    :correct(_, entry) => {
       at = @entries.find_where(other => other.id == entry.id) else fail Refusal.gone
       @entries[at] = entry
     }
@@ -78,18 +94,19 @@ pub fn Sheet.apply(edit self, change: Change) {
       @next_id = max(@next_id, entry.id + 1)
       @entries.push(entry)
     }
-    :explain(question, given) => {
+    :explain(question, _, given) => {
       @answers.retain(answer => answer.question != question)
       if given is some(explanation) { @answers.push(Answer { question, explanation }) }
     }
-    :set_details(details) => @details = details
+    :set_details(_, details) => @details = details
   }
 }
 
 pub spec fn entries_after(change: Change, sheet: Sheet) -> [Entry] {
   match change {
     :add(entry) => sheet.entries + [Entry { ..entry, id: sheet.next_id }]
-    :correct(entry) => sheet.entries.map(other => if other.id == entry.id { entry } else { other })
+    :correct(_, entry) =>
+      sheet.entries.map(other => if other.id == entry.id { entry } else { other })
     :remove(id) => sheet.entries.filter(other => other.id != id)
     :restore(entry) if sheet.entries.all(other => other.id != entry.id) => sheet.entries + [entry]
     else => sheet.entries
@@ -99,17 +116,17 @@ pub spec fn entries_after(change: Change, sheet: Sheet) -> [Entry] {
 pub spec fn is_allowed(change: Change, entries: [Entry]) -> Bool {
   match change {
     :add(entry) => not repeats(entry, entries)
-    :correct(entry) if entries.all(other => other.id != entry.id) => false
-    :correct(entry) | :restore(entry) => not repeats(entry, entries.filter(it => it.id != entry.id))
+    :correct(_, entry) if entries.all(other => other.id != entry.id) => false
+    :correct(_, entry) | :restore(entry) =>
+      not repeats(entry, entries.filter(it => it.id != entry.id))
     else => true
   }
 }
 
 spec fn repeats(entry: Entry, others: [Entry]) -> Bool {
   tied = others.filter(other => other.odometer == entry.odometer)
-  :crossing(crossing) = entry.paper else {
-    return any other in tied { (other.paper, other.place) == (entry.paper, entry.place) }
-  }
+  :crossing(crossing) = entry.paper
+    else return any other in tied { (other.paper, other.place) == (entry.paper, entry.place) }
 
   times = tied.count(other => other.paper == entry.paper)
   times > tied.count(other => other.paper is :crossing(back) and back.from == crossing.to)
@@ -120,9 +137,8 @@ spec fn repeats(entry: Entry, others: [Entry]) -> Bool {
 // again at one reading only if other crossings there could have brought the truck back.
 fn is_repeat(entry: Entry, others: [Entry]) -> Bool {
   tied = others.filter(other => other.odometer == entry.odometer)
-  :crossing(crossing) = entry.paper else {
-    return tied.any(other => other.paper == entry.paper and other.place == entry.place)
-  }
+  :crossing(crossing) = entry.paper
+    else return tied.any(other => other.paper == entry.paper and other.place == entry.place)
 
   ways_out = tied.count(other => other.paper is :crossing(back) and back.from == crossing.to)
   ways_in = tied.count(other => other.paper is :crossing(back) and back.to == crossing.from)

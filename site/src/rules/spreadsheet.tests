@@ -14,7 +14,7 @@ test "there's a row for each state" {
 
 test "a driver's name can't run as a formula" {
   var sheet = sample.sheet()
-  sheet.apply(:set_details(Details { driver: "=1+1" }))
+  sheet.apply(:set_details(sheet.details, Details { driver: "=1+1" }))
   expect csv.rows(write("Sample", Trip(sheet)), ',')[1][2] == "'=1+1"
 }
 

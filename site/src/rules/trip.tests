@@ -32,9 +32,9 @@ test "a finished trip is locked until it's reopened" {
 test "an explained question is still asked, and its answer lapses if the facts change" {
   var trip = trip_of([stop(0, :ohio), stop(30, :ohio), fuel(10, :utah, 20)])
   expect trip.finish(today) fails :not_ready
-  trip.apply(:explain(trip.sheet.questions()[0], "The card is billed from Utah."))
+  trip.apply(:explain(trip.sheet.questions()[0], none, "The card is billed from Utah."))
   expect trip.sheet.is_ready() and trip.sheet.questions().size == 1
-  trip.apply(:correct(Entry { ..fuel(10, :utah, 90), id: 3 }))
+  trip.apply(:correct(trip.sheet.entries[2], Entry { ..fuel(10, :utah, 90), id: 3 }))
   expect not trip.sheet.is_ready()
 }
 
@@ -43,7 +43,7 @@ test "a paper can't be entered twice" {
   expect trip.apply(:add(fuel(10, :ohio, 20))) fails :duplicate
   expect trip.apply(:add(Entry { ..cross(30, :ohio, :indiana), place: "I-70" })) fails :duplicate
   trip.apply(:add(Entry { ..fuel(10, :ohio, 20), place: "Second pump" }))
-  trip.apply(:correct(trip.sheet.entries[0]))
+  trip.apply(:correct(trip.sheet.entries[0], trip.sheet.entries[0]))
   expect trip.apply(:add(trip.sheet.entries[0])) fails :duplicate
 }
 
@@ -64,7 +64,7 @@ test "a removed paper can be restored once, but not corrected" {
   var trip = trip_of([stop(0, :ohio)])
   removed = copy trip.sheet.entries[0]
   trip.apply(:remove(removed.id))
-  expect trip.apply(:correct(removed)) fails :gone
+  expect trip.apply(:correct(removed, removed)) fails :gone
   trip.apply(:restore(removed))
   trip.apply(:restore(removed))
   expect trip.sheet.entries == [removed]

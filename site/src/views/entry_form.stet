@@ -6,7 +6,7 @@ import ../store
 import ./form_fields { Field, NumberField, StateField }
 
 var typed = Draft {}
-var correcting_id: Int? = none
+var correcting: Entry? = none
 var was_submitted = false
 var hint = ""
 
@@ -26,29 +26,29 @@ task follow_trip {
 // Puts a new paper in the form, for the driver to check and complete.
 pub fn suggest(take suggestion: Draft, odometer_hint: Str = "") {
   if @set_aside is none { @set_aside = @typed }
-  (@typed, @correcting_id, @was_submitted) = (suggestion, none, false)
+  (@typed, @correcting, @was_submitted) = (suggestion, none, false)
   @hint = odometer_hint
   Window.focus("odometer")
 }
 
 pub fn correct(entry: Entry) {
   suggest(Draft.from_entry(entry))
-  @correcting_id = entry.id
+  @correcting = store.trip.sheet.entry(entry.id)
 }
 
-pub fn is_correcting(entry: Entry) -> Bool { @correcting_id == entry.id }
+pub fn is_correcting(entry: Entry) -> Bool { @correcting?.id == entry.id }
 
 pub fn move_on() {
   // The papers come in any order, so no date or state is carried over to the next.
   @typed = @set_aside.take() else Draft { kind: @typed.kind }
-  (@correcting_id, @was_submitted, @hint) = (none, false, "")
+  (@correcting, @was_submitted, @hint) = (none, false, "")
 }
 
 fn submit() {
   @was_submitted = true
   entry = @typed.entry() else return Window.focus(@typed.problems().keys()[0].name)
-  is_saved = match @correcting_id {
-    some(id) => store.apply(:correct(Entry { ..entry, id }))
+  is_saved = match @correcting {
+    some(seen) => store.apply(:correct(seen, Entry { ..entry, id: seen.id }))
     none => store.apply(:add(entry))
   }
 
@@ -61,7 +61,7 @@ fn submit() {
 }
 
 pub view EntryForm() {
-  live is_new = @correcting_id is none
+  live is_new = @correcting is none
 
   <form
     class="card entry-form"

@@ -79,12 +79,13 @@ pub view QuestionNote(question: Question, entry: Entry) {
 }
 
 // Saving a blank explanation withdraws it.
-view ExplanationForm(question: Question, initial: Text?, on.close) {
-  var text = initial else ""
+view ExplanationForm(question: Question, initial: Explanation?, on.close) {
+  var seen = initial
+  var text: Text = initial else ""
 
   <form
     on.submit={
-      if store.apply(:explain(question, Explanation.of(unicode.trim(@text)))) { on.close() }
+      if store.apply(:explain(question, @seen, Explanation.of(unicode.trim(@text)))) { on.close() }
     }
   >
     <label>"Your explanation, for the report" <input autofocus value={edit @text}/></label>

@@ -1,6 +1,7 @@
 // The open trip's name, how near it is to being finished, and what can be done with it as a whole.
 import icons { Icon }
 import widgets/dialog
+import ../rules/sheet { Details }
 import ../store
 import ../wording
 import ./details_dialog { DetailsDialog }
@@ -64,16 +65,18 @@ view Readiness() {
 }
 
 view DetailsButton() {
-  var is_editing = false
+  var editing: Details? = none
 
-  <button on.click={@is_editing = true}><Icon name={icons.settings_2}/>"Driver and truck"</button>
-  if @is_editing {
+  <button on.click={@editing = store.trip.sheet.details}>
+    <Icon name={icons.settings_2}/>"Driver and truck"
+  </button>
+  if @editing is some(seen) {
     <DetailsDialog
       title="Who's driving what"
       accept="Save"
-      initial={store.trip.sheet.details}
-      on.save={if store.apply(:set_details(value)) { @is_editing = false }}
-      on.close={@is_editing = false}
+      initial={seen}
+      on.save={if store.apply(:set_details(seen, value)) { @editing = none }}
+      on.close={@editing = none}
     />
   }
 }
