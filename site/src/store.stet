@@ -72,6 +72,7 @@ fn change_trip(id: Int, change: pure fn(edit Trip) fails Refusal) -> ignorable B
 table reason_for(refusal: Refusal) -> Str {
   :duplicate => "That paper is already on this trip."
   :gone      => "That has been removed, perhaps in another tab."
+  :changed   => "That has changed since you opened it. Cancel, and open it again."
   :finished  => "That trip is finished. Reopen it to make changes."
   :not_ready => "This trip still has something to fix."
 }

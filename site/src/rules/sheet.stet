@@ -35,7 +35,7 @@ pub type Change =
   | explain(question: Question, seen: Explanation?, given: Explanation?)
   | set_details(seen: Details, details: Details)
 
-pub type Refusal = duplicate | gone | finished | not_ready
+pub type Refusal = duplicate | gone | changed | finished | not_ready
 
 pub fn Sheet.new(details: Details, papers: [Entry] = []) -> Sheet {
   claim are_same_papers(result.entries, papers)
@@ -46,9 +46,9 @@ pub fn Sheet.new(details: Details, papers: [Entry] = []) -> Sheet {
 
 pub fn Sheet.apply(edit self, change: Change) {
   claim if fails { identical(self, old self) }
-  claim succeeds == is_allowed(change, old @entries)
+  claim succeeds == is_allowed(change, old self)
   claim if succeeds { @entries == entries_after(change, old self) }
-  claim if change is :explain(question, _, given) {
+  claim if succeeds and change is :explain(question, _, given) {
     @explanation_of(question) == given
       and @answers.filter(it => it.question != question)
         == (old @answers).filter(it => it.question != question)
@@ -56,7 +56,8 @@ pub fn Sheet.apply(edit self, change: Change) {
     @answers == old @answers
   }
 
-  claim @details == if change is :set_details(_, details) { details } else { old @details }
+  claim @details
+    == if succeeds and change is :set_details(_, details) { details } else { old @details }
 
   // Nothing is written over unless the driver has seen it, whatever another tab has done meanwhile.
   claim if change is :correct(seen, _) {
@@ -73,32 +74,36 @@ pub fn Sheet.apply(edit self, change: Change) {
   // So a new paper never gets a removed one's id, or its explanations.
   claim @next_id >= old @next_id
 
-  if change is :correct(_, entry) | :restore(entry)
-      and is_repeat(entry, @entries.filter(it => it.id != entry.id)) {
-    fail Refusal.duplicate
-  }
-
   match change {
     :add(entry) => {
       if is_repeat(entry, @entries) { fail Refusal.duplicate }
       @entries.push(Entry { ..entry, id: @next_id })
       @next_id += 1
     }
-    :correct(_, entry) => {
+    :correct(seen, entry) => {
       at = @entries.find_where(other => other.id == entry.id) else fail Refusal.gone
+      if @entries[at] != seen { fail Refusal.changed }
+      if is_repeat(entry, @entries_besides(entry.id)) { fail Refusal.duplicate }
       @entries[at] = entry
     }
     :remove(id) => @entries.retain(entry => entry.id != id)
-    :restore(entry) => if @entry(entry.id) is none {
+    :restore(entry) => {
+      if is_repeat(entry, @entries_besides(entry.id)) { fail Refusal.duplicate }
+      if @entry(entry.id) is not none { return }
+
       // If the sample has been reset since, this sheet hasn't given out that id yet.
       @next_id = max(@next_id, entry.id + 1)
       @entries.push(entry)
     }
-    :explain(question, _, given) => {
+    :explain(question, seen, given) => {
+      if @explanation_of(question) is some(earlier) and earlier != seen { fail Refusal.changed }
       @answers.retain(answer => answer.question != question)
       if given is some(explanation) { @answers.push(Answer { question, explanation }) }
     }
-    :set_details(_, details) => @details = details
+    :set_details(seen, details) => {
+      if @details != seen { fail Refusal.changed }
+      @details = details
+    }
   }
 }
 
@@ -113,13 +118,17 @@ pub spec fn entries_after(change: Change, sheet: Sheet) -> [Entry] {
   }
 }
 
-pub spec fn is_allowed(change: Change, entries: [Entry]) -> Bool {
+pub spec fn is_allowed(change: Change, sheet: Sheet) -> Bool {
   match change {
-    :add(entry) => not repeats(entry, entries)
-    :correct(_, entry) if entries.all(other => other.id != entry.id) => false
-    :correct(_, entry) | :restore(entry) =>
-      not repeats(entry, entries.filter(it => it.id != entry.id))
-    else => true
+    :add(entry) => not repeats(entry, sheet.entries)
+    :correct(seen, entry) => seen.id == entry.id
+      and sheet.entries.has(seen)
+      and not repeats(entry, sheet.entries.filter(it => it.id != entry.id))
+    :remove(_) => true
+    :restore(entry) => not repeats(entry, sheet.entries.filter(it => it.id != entry.id))
+    :explain(question, seen, _) =>
+      sheet.explanation_of(question) is none or sheet.explanation_of(question) == seen
+    :set_details(seen, _) => sheet.details == seen
   }
 }
 
@@ -146,6 +155,8 @@ fn is_repeat(entry: Entry, others: [Entry]) -> Bool {
 }
 
 pub fn Sheet.entry(self, id: Int) -> Entry? { @entries.first_where(entry => entry.id == id) }
+
+fn Sheet.entries_besides(self, id: Int) -> List<Entry> { @entries.filter(entry => entry.id != id) }
 
 pub fn Sheet.route(self) -> Route { Route(@entries) }
 

@@ -18,7 +18,7 @@ pub fn Trip.is_finished(self) -> Bool { @finished_on is not none }
 
 pub fn Trip.apply(edit self, change: Change) {
   claim if old @is_finished() { fails and identical(self, old self) }
-  claim succeeds == (old @finished_on is none and sheet.is_allowed(change, old @sheet.entries))
+  claim succeeds == (old @finished_on is none and sheet.is_allowed(change, old @sheet))
   claim if succeeds { @sheet.entries == sheet.entries_after(change, old @sheet) }
 
   if @is_finished() { fail Refusal.finished }

@@ -1,4 +1,4 @@
-import test_tabs { BrowserTab, css }
+import test_tabs { BrowserTab, css, open_tab }
 import ../steps { add_crossing, add_fuel, add_stop, new_trip, ohio_to_indiana }
 
 with test_tabs
@@ -58,6 +58,19 @@ test "fuel from the wrong state stays questioned once it's explained" {
   tab.type("Your explanation, for the report", " \u{a0}")
   tab.press("enter")
   expect tab.is_visible("Explain it") and tab.count(css("q")) == 0
+}
+
+test "an explanation doesn't replace one that another tab has given meanwhile" {
+  set_time_limit(120s)
+  (first, second) = (open_tab("/"), open_tab("/"))
+  for tab in [first, second] { tab.click(css("li:nth-child(3) button", text: "Explain it")) }
+  for (tab, words) in [(second, "It's smudged."), (first, "I guessed.")] {
+    tab.type("Your explanation, for the report", words)
+    tab.press("enter")
+  }
+
+  expect second.texts(css("q")) == ["It's smudged."]
+  expect first.value("Your explanation, for the report") == "I guessed."
 }
 
 test "a receipt in a gap is questioned, and narrows the search" {

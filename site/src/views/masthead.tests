@@ -79,3 +79,16 @@ test "each tab stays on its own trip" {
   add_stop(first, "5", "UT")
   expect first.texts(css("h1")) == ["Utah"] and second.texts(css("h1")) == ["No stops yet"]
 }
+
+test "the truck's details don't undo what another tab has saved meanwhile" {
+  set_time_limit(120s)
+  (first, second) = (open_tab("/"), open_tab("/"))
+  first.click("Driver and truck")
+  second.click("Driver and truck")
+  second.type("Unit number", "9")
+  second.click("Save")
+  first.type("Driver", "Ada")
+  first.click("Save")
+  expect second.is_visible("Sample · 1,472 miles · Dana Whitfield · Unit 9")
+  expect first.value("Driver") == "Ada"
+}
