@@ -1,5 +1,5 @@
 // A test that types in a whole trip is slow if it moves to Chromium, so those get more time.
-import test_tabs { BrowserTab, css, open_tab }
+import test_tabs { BrowserTab, css, open_blank_tab, open_tab }
 import ../steps { add_crossing, add_fuel, add_stop, new_trip, ohio_to_indiana }
 
 with test_tabs
@@ -44,6 +44,18 @@ test "a draft says what's unconfirmed, and lists every paper" {
     "412,400 | Jan 4, 2027 | Crossing | Ohio → Indiana · I-70",
     "412,519 | Jan 4, 2027 | Fuel | 49.200 gal in Effingham, IL · Filled up · $184.01",
   ]
+}
+
+test "a comma marks thousands and never a fraction, whatever the browser's region" {
+  set_time_limit(120s)
+  tab = open_blank_tab()
+  tab.set_language(each("en-DE", "en-ZA", "es"))
+  tab.visit("/")
+  tab.click("Report")
+
+  // This moves the test to Chromium, which knows each region's numbers.
+  tab.set_printing(true)
+  expect rows(tab, ".by-state")[6] == "Total | 1,472 (547 unconfirmed) | 104.680 | $372.09"
 }
 
 test "sorting the states leaves the total last" {
