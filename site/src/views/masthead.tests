@@ -73,6 +73,16 @@ test "the sample can be reset" {
   expect tab.count(css(".paper")) == 10
 }
 
+test "papers that were typed into the sample aren't erased without a yes" {
+  set_time_limit(120s)
+  tab = open_tab("/")
+  add_stop(tab, "412000", "OH")
+  tab.click("Trips")
+  tab.click("Reset the sample")
+  tab.press("escape")
+  expect tab.count(css(".paper")) == 11
+}
+
 test "each tab stays on its own trip" {
   first = new_trip()
   second = new_trip()
