@@ -5,7 +5,7 @@ import widgets/dialog
 import widgets/tabs
 import widgets/toasts
 import widgets/tooltips
-import ./rules/logbook { sample_id }
+import ./rules/logbook { Logbook, sample_id }
 import ./views/cab { Cab }
 import ./rules/spreadsheet
 import ./store
@@ -23,7 +23,9 @@ table Screen | label: Str {
   report     | "Report"
 }
 
-claim before store.delete_trip(_) { dialog.confirm returned true }
+// These are the two ways to discard a whole trip, and neither can be undone.
+claim before Logbook.delete_trip { dialog.confirm returned true }
+claim before Logbook.reset_sample { dialog.confirm returned true }
 
 view Page() {
   <div class="app">
