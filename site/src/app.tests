@@ -4,7 +4,7 @@ import ./rules/entry { Entry }
 import ./rules/papers { cross, stop }
 import ./rules/sheet { Details }
 import ./rules/states { State }
-import ./steps { add_stop }
+import ./steps { add_stop, reset_the_sample }
 
 with test_tabs
 
@@ -70,8 +70,7 @@ test "a paper that's restored after the sample is reset doesn't share an id with
   tab = open_tab("/")
   add_stop(tab, "412000", "OH")
   tab.click("Remove the stop at 412,000")
-  tab.click("Trips")
-  tab.click("Reset the sample")
+  reset_the_sample(tab)
   tab.click("Undo")
   add_stop(tab, "412001", "OH")
   tab.click("Remove the stop at 412,001")

@@ -27,6 +27,12 @@ pub fn start_trip(tab: BrowserTab) {
   tab.click("Start trip")
 }
 
+pub fn reset_the_sample(tab: BrowserTab) {
+  tab.click("Trips")
+  tab.click("Reset the sample…")
+  tab.click("Reset")
+}
+
 pub fn add_stop(tab: BrowserTab, odometer: Str, state: Str) {
   begin(tab, "Stop", odometer)
   type_state(tab, "State", state)

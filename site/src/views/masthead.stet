@@ -20,6 +20,15 @@ action ask_to_delete(id: Int) {
   }
 }
 
+action ask_to_reset() {
+  skip if running
+
+  detail = "Whatever you've added to it or changed will be gone for good."
+  if await dialog.confirm("Reset the sample?", detail, accept: "Reset", is_destructive: true) {
+    store.reset_sample()
+  }
+}
+
 pub view Masthead() {
   <header class="masthead">
     <span class="wordmark"><Icon name={icons.truck}/>"Trip Mileage Report"</span>
@@ -52,7 +61,7 @@ view TripMenu() {
     }
     <hr/>
     if store.trip_id == sample_id {
-      <menus.MenuItem on.click={store.reset_sample()}>"Reset the sample"</menus.MenuItem>
+      <menus.MenuItem on.click={ask_to_reset()}>"Reset the sample…"</menus.MenuItem>
     } else {
       <menus.MenuItem on.click={ask_to_delete(store.trip_id)}>"Delete this trip…"</menus.MenuItem>
     }

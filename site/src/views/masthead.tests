@@ -1,5 +1,5 @@
 import test_tabs { css, open_tab }
-import ../steps { add_stop, new_trip, start_trip }
+import ../steps { add_stop, new_trip, reset_the_sample, start_trip }
 
 with test_tabs
 
@@ -68,8 +68,7 @@ test "a trip is deleted only on a yes, and its number isn't used again" {
 test "the sample can be reset" {
   tab = open_tab("/")
   tab.click("Remove the stop at 412,300")
-  tab.click("Trips")
-  tab.click("Reset the sample")
+  reset_the_sample(tab)
   expect tab.count(css(".paper")) == 10
 }
 
@@ -78,7 +77,7 @@ test "papers that were typed into the sample aren't erased without a yes" {
   tab = open_tab("/")
   add_stop(tab, "412000", "OH")
   tab.click("Trips")
-  tab.click("Reset the sample")
+  tab.click("Reset the sample…")
   tab.press("escape")
   expect tab.count(css(".paper")) == 11
 }
