@@ -77,6 +77,17 @@ test "a paper that's restored after the sample is reset doesn't share an id with
   expect tab.texts(css(".odometer"))[..2] == ["412,000", "412,300"]
 }
 
+test "Undo brings a paper back even if the sample has been reset and added to since" {
+  set_time_limit(120s)
+  tab = open_tab("/")
+  add_stop(tab, "412000", "OH")
+  tab.click("Remove the stop at 412,000")
+  reset_the_sample(tab)
+  add_stop(tab, "412001", "OH")
+  tab.click("Undo")
+  expect tab.texts(css(".odometer"))[..2] == ["412,000", "412,001"]
+}
+
 test "a double click on Finish doesn't reopen the trip" {
   tab = tab_with([stop(0, :ohio), stop(50, :ohio)])
   lay_out(tab)
