@@ -47,6 +47,11 @@ pub fn Logbook.reset_sample(edit self) {
   claim differ_only_at(sample_id, @trips, old @trips)
   claim @trips.get(sample_id) == Trip(sample.sheet())
 
+  // Undo and an open correction still know papers by their ids, so none is given out again.
+  claim every id, earlier in old @trips {
+    @trips.get(id) is some(trip) and trip.sheet.next_id >= earlier.sheet.next_id
+  }
+
   @trips[sample_id] = Trip(sample.sheet())
 }
 
