@@ -1,7 +1,7 @@
 // Every trip that's kept in this browser.
 import json { Json }
 import ./sample
-import ./sheet { Details, Refusal, Sheet }
+import ./sheet { Details, Refusal, SavedSheet, Sheet }
 import ./trip { Trip }
 
 // The sample is always there, so there's always a trip to show.
@@ -45,14 +45,17 @@ pub fn Logbook.delete_trip(edit self, id: Int) {
 
 pub fn Logbook.reset_sample(edit self) {
   claim differ_only_at(sample_id, @trips, old @trips)
-  claim @trips.get(sample_id) == Trip(sample.sheet())
+  claim @trips.get(sample_id) is some(trip)
+    and trip.finished_on is none
+    and trip.sheet.saved() == SavedSheet { ..sample.sheet().saved(), next_id: trip.sheet.next_id }
 
   // Undo and an open correction still know papers by their ids, so none is given out again.
   claim every id, earlier in old @trips {
     @trips.get(id) is some(trip) and trip.sheet.next_id >= earlier.sheet.next_id
   }
 
-  @trips[sample_id] = Trip(sample.sheet())
+  edit current = @trips.get(sample_id) else panic("the sample is always there")
+  current = Trip(sample.sheet().following(current.sheet))
 }
 
 spec fn differ_only_at(id: Int, trips: Map<Int, Trip>, before: Map<Int, Trip>) -> Bool {

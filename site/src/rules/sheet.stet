@@ -44,6 +44,11 @@ pub fn Sheet.new(details: Details, papers: [Entry] = []) -> Sheet {
   Sheet { details, entries, answers: [], next_id: papers.size + 1 }
 }
 
+// The same sheet, but its new papers get no id that `earlier` has given out.
+pub fn Sheet.following(self, earlier: Sheet) -> Sheet {
+  Sheet { ..self, next_id: max(@next_id, earlier.next_id) }
+}
+
 pub fn Sheet.apply(edit self, change: Change) {
   claim if fails { identical(self, old self) }
   claim succeeds == is_allowed(change, old self)
@@ -91,7 +96,6 @@ pub fn Sheet.apply(edit self, change: Change) {
       if is_repeat(entry, @entries_besides(entry.id)) { fail Refusal.duplicate }
       if @entry(entry.id) is not none { return }
 
-      // If the sample has been reset since, this sheet hasn't given out that id yet.
       @next_id = max(@next_id, entry.id + 1)
       @entries.push(entry)
     }
