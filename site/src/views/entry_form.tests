@@ -50,6 +50,15 @@ test "a half-typed paper comes back after a correction" {
   expect tab.value("Odometer") == "4137" and tab.is_visible("Add stop")
 }
 
+test "a half-typed receipt that the page suggested comes back after a look at another paper" {
+  tab = open_tab("/")
+  tab.click("Add the receipt")
+  tab.type("Odometer", "413124")
+  tab.click("Edit the stop at 412,935")
+  tab.click("Cancel")
+  expect tab.value("Odometer") == "413124" and tab.is_visible("Add receipt")
+}
+
 test "a canceled correction changes nothing" {
   tab = open_tab("/")
   tab.click("Edit the stop at 412,300")

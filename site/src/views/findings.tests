@@ -60,6 +60,15 @@ test "fuel from the wrong state stays questioned once it's explained" {
   expect tab.is_visible("Explain it") and tab.count(css("q")) == 0
 }
 
+test "a half-typed explanation is still there after a look at the report" {
+  tab = open_tab("/")
+  tab.click(css("li:nth-child(3) button", text: "Explain it"))
+  tab.type("Your explanation, for the report", "The pump")
+  tab.click("Report")
+  tab.click("Worksheet")
+  expect tab.value("Your explanation, for the report") == "The pump"
+}
+
 test "an explanation doesn't replace one that another tab has given meanwhile" {
   set_time_limit(120s)
   (first, second) = (open_tab("/"), open_tab("/"))
