@@ -1,0 +1,50 @@
+// Tries each thing that a driver can type against each way to be drawn away from it.
+import test_tabs { BrowserTab, css, open_tab }
+import ./steps { start_trip }
+
+with test_tabs
+
+table Work        | field: Str {
+  new_paper       | "Town"
+  suggested_paper | "Town"
+  correction      | "Town"
+  explanation     | "Your explanation, for the report"
+}
+
+type Interruption = report | another_paper | a_suggestion | another_trip | new_figures
+
+fn begin(tab: BrowserTab, work: Work) {
+  match work {
+    :new_paper => {}
+    :suggested_paper => tab.click("Add the receipt")
+    :correction => tab.click("Edit the stop at 412,300")
+    :explanation => tab.click(css("li:nth-child(8) button", text: "Explain it"))
+  }
+}
+
+fn interrupt(tab: BrowserTab, interruption: Interruption) {
+  match interruption {
+    :report => for control in ["Report", "Worksheet"] { tab.click(control) }
+    :another_paper => for control in ["Edit the stop at 412,935", "Cancel"] { tab.click(control) }
+    :a_suggestion => for control in ["Add MO → OK", "Cancel"] { tab.click(control) }
+    :another_trip => {
+      start_trip(tab)
+      tab.click("Trips")
+      tab.click("Sample: Columbus, OH → Albuquerque, NM")
+    }
+    :new_figures => {
+      tab.click("Driver and truck")
+      tab.type("Usual mpg", "6.6")
+      tab.click("Save")
+    }
+  }
+}
+
+test "what's being typed outlasts any interruption" {
+  set_time_limit(120s)
+  (tab, work) = (open_tab("/"), Work.all[each(0..Work.all.size)])
+  begin(tab, work)
+  tab.type(work.field, "Joplin")
+  interrupt(tab, Interruption.all[each(0..Interruption.all.size)])
+  expect tab.value(work.field) == "Joplin"
+}
