@@ -3,65 +3,106 @@ import widgets/toasts
 import ../rules/draft { Draft, Kind }
 import ../rules/entry { Entry }
 import ../store
+import ../wording
 import ./form_fields { Field, NumberField, StateField }
 
-var typed = Draft {}
-var correcting: Entry? = none
-var was_submitted = false
-var hint = ""
+// A paper that's being typed. A suggestion or a correction means nothing on another trip, so it has
+// a `trip_id`. The plain form has none.
+data Job {
+  trip_id: Int? = none,
+  correcting: Entry? = none,
+  began_as: Draft = Draft {},
+  typed: Draft = Draft {},
+  hint: Text = "",
+  was_submitted: Bool = false,
+}
 
-// A paper that was half typed when another was put in the form. It comes back afterward.
-var set_aside: Draft? = none
+fn Job.has_typing(self) -> Bool { @typed != @began_as and not @typed.is_blank() }
 
-live problems = if @was_submitted { @typed.problems() } else { Map() }
-pub live has_unsaved_paper = not @typed.is_blank() or @set_aside?.is_blank() == false
+fn Job.is_for(self, trip_id: Int) -> Bool { (@trip_id else trip_id) == trip_id }
 
-// An id or a suggestion means nothing on another trip.
+var job = Job {}
+
+// The jobs that were interrupted. The latest comes back first, and the plain form last.
+var set_aside: List<Job> = []
+
+live problems = if @job.was_submitted { @job.typed.problems() } else { Map() }
+
+pub fn has_typing(trip_id: Int) -> Bool {
+  (@set_aside + [@job]).any(it => it.is_for(trip_id) and it.has_typing())
+}
+
 task follow_trip {
   restart on store.trip_id
 
-  if @set_aside is not none { move_on() }
+  interrupt()
+  resume()
+}
+
+fn interrupt() {
+  if @job.trip_id is none {
+    @set_aside.insert(0, @job)
+  } else if @job.has_typing() {
+    @set_aside.push(@job)
+  }
+}
+
+fn resume() {
+  at = @set_aside.find_last_where(it => it.is_for(store.trip_id))
+  @job = @set_aside.remove(at else panic("the plain form is for every trip"))
 }
 
 // Puts a new paper in the form, for the driver to check and complete.
-pub fn suggest(take suggestion: Draft, odometer_hint: Str = "") {
-  if @set_aside is none { @set_aside = @typed }
-  (@typed, @correcting, @was_submitted) = (suggestion, none, false)
-  @hint = odometer_hint
-  Window.focus("odometer")
+pub fn suggest(suggestion: Draft, odometer_hint: Str = "") {
+  begin(Job { began_as: suggestion, hint: odometer_hint })
 }
 
 pub fn correct(entry: Entry) {
-  suggest(Draft.from_entry(entry))
-  @correcting = store.trip.sheet.entry(entry.id)
+  begin(Job { began_as: Draft.from_entry(entry), correcting: store.trip.sheet.entry(entry.id) })
 }
 
-pub fn is_correcting(entry: Entry) -> Bool { @correcting?.id == entry.id }
+// If the same job was begun before, the driver goes on with that one.
+fn begin(request: Job) {
+  fresh = Job { ..request, trip_id: store.trip_id, typed: request.began_as }
+  interrupt()
+  begun =
+    @set_aside.find_where(it => Job { ..it, typed: it.began_as, was_submitted: false } == fresh)
+  @job = if begun is some(at) { @set_aside.remove(at) } else { fresh }
+  Window.focus("odometer")
+}
 
-pub fn move_on() {
-  // The papers come in any order, so no date or state is carried over to the next.
-  @typed = @set_aside.take() else Draft { kind: @typed.kind }
-  (@correcting, @was_submitted, @hint) = (none, false, "")
+pub fn is_correcting(entry: Entry) -> Bool { @job.correcting?.id == entry.id }
+
+pub fn stop_correcting(entry: Entry) {
+  @set_aside.retain(it => it.trip_id != store.trip_id or it.correcting?.id != entry.id)
+  if is_correcting(entry) { resume() }
 }
 
 fn submit() {
-  @was_submitted = true
-  entry = @typed.entry() else return Window.focus(@typed.problems().keys()[0].name)
-  is_saved = match @correcting {
+  @job.was_submitted = true
+  entry = @job.typed.entry() else return Window.focus(@problems.keys()[0].name)
+  is_saved = match @job.correcting {
     some(seen) => store.apply(:correct(seen, Entry { ..entry, id: seen.id }))
     none => store.apply(:add(entry))
   }
 
   if not is_saved { return }
 
-  message = "Saved the {@typed.kind.noun} at {entry.odometer.with_commas()}."
+  message = "Saved {wording.mention(entry)}."
   if not store.has_save_failed { toasts.show(message, kind: :success, duration: 3s) }
-  move_on()
+
+  // The papers come in any order, so no date or state is carried over to the next.
+  if @job.trip_id is none {
+    @job = Job { typed: Draft { kind: @job.typed.kind } }
+  } else {
+    resume()
+  }
+
   Window.focus("odometer")
 }
 
 pub view EntryForm() {
-  live is_new = @correcting is none
+  live is_new = @job.correcting is none
 
   <form
     class="card entry-form"
@@ -77,62 +118,66 @@ pub view EntryForm() {
     </hgroup>
     <div class="segmented" role="group" aria-label="Kind of paper">
       for kind in Kind.all {
-        <button type="button" aria-pressed={@typed.kind == kind} on.click={@typed.kind = kind}>
+        <button
+          type="button"
+          aria-pressed={@job.typed.kind == kind}
+          on.click={@job.typed.kind = kind}
+        >
           {kind.label}
         </button>
       }
     </div>
     <Fields/>
     <footer>
-      if @set_aside is not none {
-        <button type="button" on.click={move_on()}>"Cancel"</button>
+      if @job.trip_id is not none {
+        <button type="button" on.click={resume()}>"Cancel"</button>
       }
       <button class="primary">
-        if @is_new { "Add {@typed.kind.noun}" } else { "Save changes" }
+        if @is_new { "Add {@job.typed.kind.noun}" } else { "Save changes" }
       </button>
     </footer>
   </form>
 }
 
 view Fields() {
-  live is_crossing = @typed.kind == :crossing
+  live is_crossing = @job.typed.kind == :crossing
 
   <NumberField
     id="odometer"
     label="Odometer"
     inputmode="numeric"
-    placeholder={@hint}
-    text={edit @typed.odometer}
+    placeholder={@job.hint}
+    text={edit @job.typed.odometer}
     problem={@problems.get(:odometer)}
   />
   <div class="pair">
     <StateField
       id="state"
       label={if @is_crossing { "Leaving" } else { "State" }}
-      text={edit @typed.state}
+      text={edit @job.typed.state}
       problem={@problems.get(:state)}
     />
     if @is_crossing {
       <StateField
         id="to_state"
         label="Entering"
-        text={edit @typed.to_state}
+        text={edit @job.typed.to_state}
         problem={@problems.get(:to_state)}
       />
     }
   </div>
-  if @typed.kind == :fuel { <FuelFields/> }
+  if @job.typed.kind == :fuel { <FuelFields/> }
   <div class="pair">
     <Field id="place" label={if @is_crossing { "Highway" } else { "Town" }}>
       <input
         id="place"
         aria-labelledby="place-label"
         placeholder="Optional"
-        value={edit @typed.place}
+        value={edit @job.typed.place}
       />
     </Field>
     <Field id="day" label="Date">
-      <input id="day" aria-labelledby="day-label" type="date" value={edit @typed.day}/>
+      <input id="day" aria-labelledby="day-label" type="date" value={edit @job.typed.day}/>
     </Field>
   </div>
 }
@@ -143,7 +188,7 @@ view FuelFields() {
       id="gallons"
       label="Gallons"
       inputmode="decimal"
-      text={edit @typed.gallons}
+      text={edit @job.typed.gallons}
       problem={@problems.get(:gallons)}
     />
     <NumberField
@@ -151,9 +196,11 @@ view FuelFields() {
       label="Total paid"
       inputmode="decimal"
       placeholder="Optional"
-      text={edit @typed.cost}
+      text={edit @job.typed.cost}
       problem={@problems.get(:cost)}
     />
   </div>
-  <label><input type="checkbox" checked={edit @typed.is_fill_up}/>"I filled the tank"</label>
+  <label>
+    <input type="checkbox" checked={edit @job.typed.is_fill_up}/>"I filled the tank"
+  </label>
 }

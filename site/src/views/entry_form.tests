@@ -59,6 +59,17 @@ test "a half-typed receipt that the page suggested comes back after a look at an
   expect tab.value("Odometer") == "413124" and tab.is_visible("Add receipt")
 }
 
+test "opening a paper again goes on with its correction" {
+  tab = open_tab("/")
+  tab.click("Edit the stop at 412,300")
+  tab.type("Town", "Dayton")
+  tab.click("Edit the stop at 412,935")
+  tab.click("Edit the stop at 412,300")
+  expect tab.value("Town") == "Dayton"
+  tab.click("Cancel")
+  expect tab.is_visible("Add a paper")
+}
+
 test "a canceled correction changes nothing" {
   tab = open_tab("/")
   tab.click("Edit the stop at 412,300")

@@ -11,7 +11,7 @@ action finish() {
   skip if running
 
   trip_id = store.trip_id
-  if entry_form.has_unsaved_paper {
+  if entry_form.has_typing(trip_id) {
     detail = "The paper in the form hasn't been saved, so the report won't have it."
     if not await dialog.confirm("Finish without it?", detail, accept: "Finish anyway") { return }
   }

@@ -14,7 +14,7 @@ action remove(entry: Entry) {
   // Another trip may be open by the time that Undo is pressed.
   trip_id = store.trip_id
   if not store.apply(:remove(entry.id)) { return }
-  if entry_form.is_correcting(entry) { entry_form.move_on() }
+  entry_form.stop_correcting(entry)
   if await toasts.show_with_button("Removed {wording.mention(entry)}.", "Undo") {
     store.apply_to(trip_id, :restore(entry))
   }
