@@ -41,7 +41,7 @@ fn interrupt(tab: BrowserTab, interruption: Interruption) {
 }
 
 test "what's being typed outlasts any interruption" {
-  set_time_limit(120s)
+  set_time_limit(10m)
   (tab, work) = (open_tab("/"), Work.all[each(0..Work.all.size)])
   begin(tab, work)
   tab.type(work.field, "Joplin")

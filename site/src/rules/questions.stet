@@ -16,6 +16,16 @@ pub type Doubt =
 // A question holds all of its facts, so an answer to it lapses if any of them changes.
 pub data Question { entry_id: Int, odometer: Odometer, doubt: Doubt }
 
+// Whether the two ask the same thing of the same paper, perhaps with other figures.
+pub fn Question.is_like(self, other: Question) -> Bool {
+  @entry_id == other.entry_id and match (@doubt, other.doubt) {
+    (:misplaced_fuel(_, _, _), :misplaced_fuel(_, _, _)) => true
+    (:tank(_), :tank(_)) => @suggests_a_receipt() == other.suggests_a_receipt()
+    (:early_date(_, _, _), :early_date(_, _, _)) => true
+    else => false
+  }
+}
+
 pub fn Question.suggests_a_receipt(self) -> Bool {
   @doubt is :tank(:ran_dry(_, _, _) | :too_little_to_fill(_, _, _))
 }

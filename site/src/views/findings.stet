@@ -11,6 +11,16 @@ import ../rules/sheet { Explanation }
 import ../store
 import ./entry_form { correct, suggest }
 
+// An explanation that's being typed. It outlasts its note, which goes whenever the screen or the
+// question's figures change.
+data Reply { trip_id: Int, question: Question, seen: Explanation?, text: Text }
+
+fn Reply.answers(self, trip_id: Int, question: Question) -> Bool {
+  @trip_id == trip_id and @question.is_like(question)
+}
+
+var replies: List<Reply> = []
+
 pub view BlockerNote(blocker: Blocker) {
   live words = advice.on_blocker(blocker, store.route)
 
@@ -43,24 +53,38 @@ view Remedies(blocker: Blocker) {
 }
 
 pub view QuestionNote(question: Question, entry: Entry) {
-  var is_explaining = false
+  var was_opened_here = false
   live words = advice.on_question(question, store.route, store.truck)
   live explanation = store.trip.sheet.explanation_of(question)
+  live reply = @replies.first_where(it => it.answers(store.trip_id, question))
+
+  fn set_reply(next: Reply?) {
+    @replies.retain(it => not it.answers(store.trip_id, question))
+    if next is some(kept) { @replies.push(kept) }
+  }
+
+  fn begin_reply() {
+    @was_opened_here = true
+    seen = @explanation
+    set_reply(Reply { trip_id: store.trip_id, question, seen, text: seen else "" })
+  }
 
   <div class="finding question" class.explained={@explanation is not none} tabindex="-1">
     <Icon name={icons.triangle_alert}/>
     <h3>{@words.title}</h3>
     <p>{@words.detail}</p>
-    if @is_explaining {
+    if @reply is some(reply) {
       <ExplanationForm
         question={question}
-        initial={@explanation}
-        on.close={@is_explaining = false}
+        reply={reply}
+        takes_focus={@was_opened_here}
+        on.write={set_reply(Reply { ..reply, text: value })}
+        on.close={set_reply(none)}
       />
     } else if @explanation is some(explanation) {
       <div class="row">
         <q>{explanation}</q>
-        <button class="link" on.click={@is_explaining = true}>"Change explanation"</button>
+        <button class="link" on.click={begin_reply()}>"Change explanation"</button>
       </div>
     } else {
       <div class="row">
@@ -72,23 +96,30 @@ pub view QuestionNote(question: Question, entry: Entry) {
         } else {
           <button class="small" on.click={correct(entry)}>"Correct it"</button>
         }
-        <button class="small" on.click={@is_explaining = true}>"Explain it"</button>
+        <button class="small" on.click={begin_reply()}>"Explain it"</button>
       </div>
     }
   </div>
 }
 
 // Saving a blank explanation withdraws it.
-view ExplanationForm(question: Question, initial: Explanation?, on.close) {
-  var seen = initial
-  var text: Text = initial else ""
+view ExplanationForm(
+  question: Question,
+  reply: Reply,
+  takes_focus: Bool,
+  on.write: Text,
+  on.close,
+) {
+  fn save() {
+    given = Explanation.of(unicode.trim(reply.text))
+    if store.apply(:explain(question, reply.seen, given)) { on.close() }
+  }
 
-  <form
-    on.submit={
-      if store.apply(:explain(question, @seen, Explanation.of(unicode.trim(@text)))) { on.close() }
-    }
-  >
-    <label>"Your explanation, for the report" <input autofocus value={edit @text}/></label>
+  <form on.submit={save()}>
+    <label>
+      "Your explanation, for the report"
+      <input autofocus={takes_focus} value={reply.text} on.input={on.write(value)}/>
+    </label>
     <div class="row">
       <button class="small">"Save explanation"</button>
       <button type="button" class="small ghost" on.click={on.close()}>"Never mind"</button>
