@@ -139,6 +139,15 @@ test "a paper that can't be stored isn't called saved" {
   expect not tab.is_visible("Saved the stop at 412,001.") and tab.count(css(".paper")) == 12
 }
 
+test "the browser asks before leaving with papers that couldn't be stored" {
+  set_time_limit(120s)
+  tab = open_tab("/")
+  tab.set_storage_full(true)
+  add_stop(tab, "412000", "OH")
+  tab.reload()
+  expect tab.browser_messages() == ["Leave site?"]
+}
+
 test "random use never breaks the page" {
   set_time_limit(120s)
   open_tab("/").run_random_steps(120)
