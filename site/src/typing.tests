@@ -48,3 +48,17 @@ test "what's being typed outlasts any interruption" {
   interrupt(tab, Interruption.all[each(0..Interruption.all.size)])
   expect tab.value(work.field) == "Joplin"
 }
+
+test "the browser asks before leaving just when something typed would be lost" {
+  set_time_limit(10m)
+  (tab, work) = (open_tab("/"), Work.all[each(0..Work.all.size)])
+  begin(tab, work)
+  tab.reload()
+  expect tab.browser_messages().is_empty()
+
+  begin(tab, work)
+  tab.type(work.field, "Joplin")
+  if each(false, true) { start_trip(tab) }
+  tab.reload()
+  expect tab.browser_messages() == ["Leave site?"]
+}

@@ -107,6 +107,19 @@ test "finishing asks about a paper that's still in the form" {
   expect tab.is_visible("Reopen")
 }
 
+test "finishing asks about an explanation that's being reworded" {
+  set_time_limit(120s)
+  tab = ohio_to_indiana()
+  add_fuel(tab, "1050", "UT", "5")
+  tab.click("Explain it")
+  tab.type("Your explanation, for the report", "No idea.")
+  tab.press("enter")
+  tab.click("Change explanation")
+  tab.type("Your explanation, for the report", "The card is billed from Utah.")
+  tab.click("Finish trip")
+  expect tab.is_visible("Finish without it?")
+}
+
 test "a trip that another tab breaks at the last moment isn't finished" {
   set_time_limit(120s)
   tab = ohio_to_indiana()
