@@ -1,6 +1,7 @@
 // A leased truck's trip report, which turns odometer readings into miles for each state.
 import browser
 import icons { Icon }
+import router
 import widgets/dialog
 import widgets/tabs
 import widgets/toasts
@@ -11,6 +12,7 @@ import ./rules/spreadsheet
 import ./store
 import ./wording
 import ./views/entry_form { EntryForm }
+import ./views/findings
 import ./views/heading { Heading }
 import ./views/masthead { Masthead }
 import ./views/report { Report }
@@ -26,6 +28,13 @@ table Screen | label: Str {
 // These are the two ways to discard a whole trip, and neither can be undone.
 claim before Logbook.delete_trip { dialog.confirm returned true }
 claim before Logbook.reset_sample { dialog.confirm returned true }
+
+task warn_before_leaving {
+  run while store.has_save_failed
+    or store.trips.any((id, _) => entry_form.has_typing(id) or findings.has_typing(id))
+
+  await router.ask_before_leaving("Leave without saving?")
+}
 
 view Page() {
   <div class="app">

@@ -21,6 +21,15 @@ fn Reply.answers(self, trip_id: Int, question: Question) -> Bool {
 
 var replies: List<Reply> = []
 
+// A reply counts only while its question is still asked.
+pub fn has_typing(trip_id: Int) -> Bool {
+  trip = store.trips.get(trip_id) else return false
+  @replies.any(reply => {
+    reply.text != (reply.seen else "")
+      and trip.sheet.questions().any(it => reply.answers(trip_id, it))
+  })
+}
+
 pub view BlockerNote(blocker: Blocker) {
   live words = advice.on_blocker(blocker, store.route)
 

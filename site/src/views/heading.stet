@@ -6,13 +6,15 @@ import ../store
 import ../wording
 import ./details_dialog { DetailsDialog }
 import ./entry_form
+import ./findings
 
 action finish() {
   skip if running
 
   trip_id = store.trip_id
-  if entry_form.has_typing(trip_id) {
-    detail = "The paper in the form hasn't been saved, so the report won't have it."
+  if entry_form.has_typing(trip_id) or findings.has_typing(trip_id) {
+    detail =
+      "A paper or an explanation that you've typed hasn't been saved, so the report won't have it."
     if not await dialog.confirm("Finish without it?", detail, accept: "Finish anyway") { return }
   }
 
