@@ -13,6 +13,7 @@ test "gallons that could be misread are refused" {
 }
 
 expect read_cost("310,45") is none and read_cost("3.4,5") is none
+expect read_odometer("4123,300") is none and read_odometer(",300") is none
 
 test "only the fields of the chosen kind are checked" {
   draft = Draft { odometer: "5", state: "oh", to_state: "Ohio", gallons: "lots", cost: "?" }
