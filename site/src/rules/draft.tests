@@ -1,5 +1,6 @@
 test "numbers are read as they're printed" {
   expect read_odometer(" 412,300 ") == 412_300 and read_odometer("0") == 0
+  expect read_odometer("012,300") == 12_300
   expect read_gallons("84.25") == 84.25
   expect read_cost("$1,310.45") == 1310.45
 }
@@ -14,6 +15,17 @@ test "gallons that could be misread are refused" {
 
 expect read_cost("310,45") is none and read_cost("3.4,5") is none
 expect read_odometer("4123,300") is none and read_odometer(",300") is none
+
+test "a reading is read just when it has all of its commas in their places, or none" {
+  digits = "1234567".first_bytes(each(1..8))
+  var typed = ""
+  for digit in digits.chars { typed += "{each("", ",")}{digit}" }
+  typed += each("", ",")
+
+  reading = digits.to_int() else panic("those are digits")
+  is_well_written = typed == digits or typed == reading.with_commas()
+  expect read_odometer(typed) == if is_well_written { Odometer.of(reading) } else { none }
+}
 
 test "only the fields of the chosen kind are checked" {
   draft = Draft { odometer: "5", state: "oh", to_state: "Ohio", gallons: "lots", cost: "?" }
