@@ -109,6 +109,7 @@ fn read_cost(typed: Str) -> Cost? {
 fn without_commas(typed: Str) -> Text? {
   (whole, fraction) = typed.trim().cut('.')
   groups = whole.split(',').list()
+  if groups.size > 1 and not (1 <= groups[0].size <= 3) { return none }
   if groups[1..].any(group => group.size != 3) or (fraction else "").has(',') { return none }
   typed.trim().replace(",", "")
 }
