@@ -1,4 +1,4 @@
-import test_tabs { css }
+import test_tabs { css, open_tab, wait }
 import ../steps { add_fuel, add_stop, new_trip, ohio_to_indiana }
 
 with test_tabs
@@ -36,4 +36,13 @@ test "the tank's line falls with the miles, and steps up at a receipt" {
 
   add_fuel(tab, "1210", "UT", "1")
   expect tab.attribute(css(".pump.questioned"), "data-tip") == "1.000 gal in Utah"
+}
+
+test "the keyboard can read the miles of each stretch" {
+  set_time_limit(120s)
+  tab = open_tab("/")
+  tab.focus("Add stop")
+  tab.press("tab")
+  wait(1s)
+  expect tab.is_visible("Ohio: 100 miles, between 412,300 and 412,400")
 }
