@@ -40,6 +40,13 @@ test "a first visit shows the sample trip" {
   expect tab.texts(css(".tank-level"))[..3] == ["≈ 120 gal", "≈ 105 gal", "≈ 120 gal"]
 }
 
+// A pump's tip repeats its paper's title, and the map's only name the states.
+test "the keyboard can reach every tooltip that says something new about the trip" {
+  tab = open_tab("/")
+  tips = "[data-tip]:not(.pump, .route-map polygon)"
+  expect tab.count(css(tips)) > 0 and tab.count(css("{tips}:not(button, [tabindex='0'])")) == 0
+}
+
 test "both screens fit a phone" {
   tab = open_tab("/")
   tab.resize(360, 740)
