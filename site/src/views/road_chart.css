@@ -111,6 +111,12 @@ polyline {
   font-weight: 700;
 }
 
+/* The road would clip a ring that was outside the stretch. */
+.stretch:focus-visible {
+  outline: 3px solid var(--foreground);
+  outline-offset: -3px;
+}
+
 .stretch.unconfirmed {
   --state: #bd2a22;
   background: var(--barricade);

@@ -89,6 +89,9 @@ view Stretch(visit: Leg) {
     class="stretch state-{store.color_of(visit.state)}"
     class.unconfirmed={not visit.is_confirmed}
     style.width="{across(visit.to) - across(visit.from)}%"
+    tabindex="0"
+    role="img"
+    aria-label={@name}
     data-tip="{@name}: {visit.miles().with_noun("mile", "miles")}, {advice.between(visit.from, visit.to)}"
   >
     <span>

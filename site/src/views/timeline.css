@@ -1,3 +1,10 @@
+header {
+  display: flex;
+  align-items: baseline;
+  justify-content: space-between;
+  margin: 0;
+}
+
 ol {
   margin: 0;
   padding: 0;
@@ -62,6 +69,7 @@ li:last-child .paper::before { bottom: 50%; }
   overflow-wrap: anywhere;
 }
 
+header small,
 .words small,
 .tank-level { color: var(--muted-foreground); }
 
@@ -80,5 +88,5 @@ li:last-child .paper::before { bottom: 50%; }
 
 @media (width < 34rem) {
   .paper { grid-template-columns: 4.9rem 1.9rem minmax(0, 1fr) auto; }
-  .tank-level { display: none; }
+  header small, .tank-level { display: none; }
 }

@@ -22,7 +22,10 @@ action remove(entry: Entry) {
 
 pub view Timeline() {
   <section class="card stack timeline" aria-labelledby="timeline-title" tabindex="-1">
-    <h2 id="timeline-title">"Papers, in road order"</h2>
+    <header>
+      <h2 id="timeline-title">"Papers, in road order"</h2>
+      if not store.estimates.is_empty() { <small>"Estimated fuel on leaving"</small> }
+    </header>
     if store.estimates.is_empty() {
       <p class="empty">"No papers yet. Start with whichever is on top of the pile."</p>
     } else {
@@ -108,7 +111,7 @@ view PaperIcon(entry: Entry) {
 view TankLevel(here: Estimate) {
   live gallons = wording.whole_gallons(here.leaving.likely)
 
-  <span class="tank-level" data-tip="Estimated fuel on leaving">
+  <span class="tank-level">
     "≈ {@gallons} gal"
     <span class="bar"><span style.width="{@gallons * 100 / store.truck.tank_size}%"></span></span>
   </span>
