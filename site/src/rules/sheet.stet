@@ -52,17 +52,7 @@ pub fn Sheet.following(self, earlier: Sheet) -> Sheet {
 pub fn Sheet.apply(edit self, change: Change) {
   claim if fails { identical(self, old self) }
   claim succeeds == is_allowed(change, old self)
-  claim if succeeds { @entries == entries_after(change, old self) }
-  claim if succeeds and change is :explain(question, _, given) {
-    @explanation_of(question) == given
-      and @answers.filter(it => it.question != question)
-        == (old @answers).filter(it => it.question != question)
-  } else {
-    @answers == old @answers
-  }
-
-  claim @details
-    == if succeeds and change is :set_details(_, details) { details } else { old @details }
+  claim if succeeds { does_just_that(change, old self, self) }
 
   // Nothing is written over unless the driver has seen it, whatever another tab has done meanwhile.
   claim if change is :correct(seen, _) {
@@ -75,9 +65,6 @@ pub fn Sheet.apply(edit self, change: Change) {
   }
 
   claim if change is :set_details(seen, _) { old @details == seen or @details == old @details }
-
-  // So a new paper never gets a removed one's id, or its explanations.
-  claim @next_id >= old @next_id
 
   match change {
     :add(entry) => {
@@ -111,7 +98,25 @@ pub fn Sheet.apply(edit self, change: Change) {
   }
 }
 
-pub spec fn entries_after(change: Change, sheet: Sheet) -> [Entry] {
+pub spec fn does_just_that(change: Change, earlier: Sheet, later: Sheet) -> Bool {
+  has_answers = if change is :explain(question, _, given) {
+    later.explanation_of(question) == given
+      and later.answers.filter(it => it.question != question)
+        == earlier.answers.filter(it => it.question != question)
+  } else {
+    later.answers == earlier.answers
+  }
+
+  details = if change is :set_details(_, chosen) { chosen } else { earlier.details }
+
+  // The ids only go up, so a new paper never gets a removed one's, or its explanations.
+  later.next_id >= earlier.next_id
+    and later.entries == entries_after(change, earlier)
+    and later.details == details
+    and has_answers
+}
+
+spec fn entries_after(change: Change, sheet: Sheet) -> [Entry] {
   match change {
     :add(entry) => sheet.entries + [Entry { ..entry, id: sheet.next_id }]
     :correct(_, entry) =>

@@ -19,7 +19,13 @@ pub fn Trip.is_finished(self) -> Bool { @finished_on is not none }
 pub fn Trip.apply(edit self, change: Change) {
   claim if old @is_finished() { fails and identical(self, old self) }
   claim succeeds == (old @finished_on is none and sheet.is_allowed(change, old @sheet))
-  claim if succeeds { @sheet.entries == sheet.entries_after(change, old @sheet) }
+  claim if fails {
+    identical(self, old self)
+  } else {
+    sheet.does_just_that(change, old @sheet, @sheet)
+  }
+
+  claim @finished_on == old @finished_on
 
   if @is_finished() { fail Refusal.finished }
   @sheet.apply(change)
@@ -27,7 +33,7 @@ pub fn Trip.apply(edit self, change: Change) {
 
 pub fn Trip.finish(edit self, today: time.Date) {
   claim succeeds == (not old @is_finished() and @sheet.is_ready())
-  claim if succeeds { @finished_on == today }
+  claim if succeeds { @finished_on == today } else { @finished_on == old @finished_on }
   claim identical(@sheet, old @sheet)
 
   if @is_finished() { fail Refusal.finished }
