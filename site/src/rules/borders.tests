@@ -18,3 +18,14 @@ test "no way leads to Alaska or Hawaii" {
   expect fewest_crossings(:washington, :alaska) is none
   expect next_states(:hawaii, :california).is_empty()
 }
+
+test "from any state, each suggested crossing leads one nearer to any other" {
+  joined = State.all.filter(state => state is not :alaska | :hawaii)
+  for from in joined {
+    for to in joined.filter(state => state != from) {
+      crossings = fewest_crossings(from, to) else panic("a way joins them")
+      expect (crossings == 1) == touch(from, to) and not next_states(from, to).is_empty()
+      expect next_states(from, to).all(next => fewest_crossings(next, to) == crossings - 1)
+    }
+  }
+}
