@@ -24,6 +24,13 @@ The brief is silent on these, so the page decides them as follows.
 - **Can a trip be finished with questioned fuel?** It can, once the driver has explained it. The report prints both the question and the answer, and the gallons count for the state on the receipt. The CSV only says how many questions there were.
 - **What about a receipt with no reading?** Every paper needs one, in whole miles.
 - **What if the papers tell two stories?** That takes a crossing out and back at every reading that has a stop or a crossing, so that the truck could have driven on either side of the line. The miles go to the state of a stop at the first reading if one fits, and the alphabet decides between two.
+- **Should a receipt from a state that touches none on the route block finishing?** It's only questioned. Once it's explained, that state has gallons and no miles.
+- **Should the report print the tank's size and the mpg?** It doesn't, so the office can't see that a driver has quieted the tank's questions by entering 999 gallons.
+- **When are two receipts the same one?** Only when their reading, state, gallons, price, tick and town all match exactly. One that's entered under "Dayton" and again under "dayton" counts twice, if the tank had room.
+- **Should the CSV mark a missing price?** Its Paid column counts that receipt as nothing, and only the report says so.
+- **Should dates count for more?** They don't order papers that share a reading, and a last paper that's dated years ahead isn't questioned.
+- **Should a finished trip stay finished when the rules change?** It opens as a draft, with no notice, if it now has a question that's unanswered.
+- **What if what's saved is damaged?** One unreadable trip hides them all. The page says so until the next save, which moves the old text to `logbook.unread` in the browser's storage. The page can't read that back, and has no backup or import.
 - **Which states touch?** Those that share land or a river. A corner (Arizona and Colorado) or open water (Michigan and Illinois) doesn't count. The table has the fifty states and the District of Columbia, so a trip through Canada or Mexico can't be reported, and nor can a ferry between states that don't touch.
 
 ## The rules
@@ -44,11 +51,12 @@ These are proved too:
 - A route isn't blocked if it has a first stop, a last stop at a higher reading, and some order in which the truck changes state only at crossings between neighbors. A trip can be finished exactly when its route isn't blocked and every question has an explanation.
 - Each state's gallons and dollars are just those of its receipts. The Total row has all the miles, the sum of the unconfirmed ones, and the gallons and dollars of all the receipts.
 - The CSV reads back as one row for each of the report's states, with its miles, unconfirmed miles, gallons and dollars under those headings. It says Finished just when the trip is.
-- Adding, correcting, removing or restoring a paper does just that, and leaves the other papers and the explanations as they were. On a draft, it's refused just when it would repeat another paper, or corrects one that's gone. Restoring does nothing if a paper with that id is already there.
-- No two papers of a trip share an id. A new paper doesn't get a removed one's id, unless the sample has been reset.
+- Adding, correcting, removing or restoring a paper does just that, and leaves the other papers and the explanations as they were. On a draft, it's refused just when it would repeat another paper, or corrects one that has gone or changed since it was opened. Restoring does nothing if that paper is already back. A border can be crossed again at one reading, but only after the way back has been entered.
+- A correction, an explanation or a change of details replaces only what it was made from, so it can't write over what another tab has saved since. That the forms pass on what they opened with is only tested.
+- No two papers of a trip share an id. A new paper doesn't get a removed one's id, even after the sample is reset.
 - A receipt for more than the tank holds is always questioned.
 - A finished trip refuses every change to its papers and details until it's reopened.
-- Starting, changing, resetting or deleting a trip leaves the others alone, and **Delete this trip** deletes only after a yes.
+- Starting, changing, resetting or deleting a trip leaves the others alone, and a trip is deleted or reset only after a yes.
 - A trip comes back unchanged from the record that's saved for it, and one that isn't ready never loads as finished. Writing that record as JSON and keeping it in the browser are only tested.
 
 The proofs stop at the rules' answers, and at the text of the CSV. That a button makes the right change to the open trip is only tested. The proofs cover the calls that return, so it's only tested that the code ends, and overflow is checked at run time. So are the ranges of readings and amounts, and that the logbook has its sample.
@@ -58,8 +66,10 @@ These are only tested, as is all that the page reads and draws:
 - A receipt that shares a crossing's reading goes on its own side of it, and the order of entry only decides between papers that differ just in their place, date or price.
 - Where a crossing really is missing, the rest of the route is still chained. If it's missing among papers that share a reading, the page may point to more gaps than there are until it's entered.
 - The tank is estimated as a range, which allows for burning 20% more or less than usual, rounded to a thousandth of a gallon, and counts 90% as filled. A receipt is questioned if it couldn't have fit. A missing one is suggested if the truck would have run dry, or if a fill-up took too little. Generated drives, with any truck and any gauge, try each of those limits from both sides.
+- If one crossing or one receipt is lost and the other papers are right, it lies between the readings where the page says to look. For a receipt, those go back to where the tank may last have been full. The drives that try this have one crossing at a reading.
 - A date that goes back while the odometer goes on is questioned.
 - An explanation lapses if the figures in its question change.
+- A half-typed paper or explanation outlasts a look at another paper, screen or trip. An explanation is kept for as long as its paper has that question. Neither outlasts a reload, so the page asks before it's left or the trip is finished. It also asks before it's left with changes that the browser couldn't store.
 - A trip that was saved with two papers under one id keeps its explanations as it's renumbered.
 - The CSV's other columns, which name the trip, the driver, the unit and the days, and count the questions.
 
