@@ -16,22 +16,17 @@ It has no server, and keeps its trips in the browser. It's written in Stet, whos
 3. A red note has to be fixed. An amber one is a question, which you can fix or explain.
 4. Press **Finish trip**, and print the report or download it as CSV. **Reopen** unlocks it, and **Trips** has the earlier ones.
 
-## Open questions
+## Rules and limits
 
-The brief is silent on these, so the page decides them as follows.
-
-- **Does a missing crossing between states that do touch block finishing?** It does, since the miles can't be divided without it. A driver who has lost the reading has to estimate one.
-- **Can a trip be finished with questioned fuel?** It can, once the driver has explained it. The report prints both the question and the answer, and the gallons count for the state on the receipt. The CSV only says how many questions there were.
-- **What about a receipt with no reading?** Every paper needs one, in whole miles.
-- **What if the papers tell two stories?** That takes a crossing out and back at every reading that has a stop or a crossing, so that the truck could have driven on either side of the line. The miles go to the state of a stop at the first reading if one fits, and the alphabet decides between two.
-- **Should a receipt from a state that touches none on the route block finishing?** It's only questioned. Once it's explained, that state has gallons and no miles.
-- **Should the report print the tank's size and the mpg?** It doesn't, so the office can't see that a driver has quieted the tank's questions by entering 999 gallons.
-- **When are two receipts the same one?** Only when their reading, state, gallons, price, tick and town all match exactly. One that's entered under "Dayton" and again under "dayton" counts twice, if the tank had room.
-- **Should the CSV mark a missing price?** Its Paid column counts that receipt as nothing, and only the report says so.
-- **Should dates count for more?** They don't order papers that share a reading, and a last paper that's dated years ahead isn't questioned.
-- **Should a finished trip stay finished when the rules change?** It opens as a draft, with no notice, if it now has a question that's unanswered.
-- **What if what's saved is damaged?** One unreadable trip hides them all. The page says so until the next save, which moves the old text to `logbook.unread` in the browser's storage. The page can't read that back, and has no backup or import.
-- **Which states touch?** Those that share land or a river. A corner (Arizona and Colorado) or open water (Michigan and Illinois) doesn't count. The table has the fifty states and the District of Columbia, so a trip through Canada or Mexico can't be reported, and nor can a ferry between states that don't touch.
+- **Any missing crossing blocks finishing,** even between states that touch, since the miles can't be divided without it. A driver who has lost the reading has to estimate one.
+- **Questioned fuel can be explained,** and the trip then finished. The report prints both the question and the answer, and the gallons count for the state on the receipt. The CSV only says how many questions there were.
+- **Fuel from off the route is only questioned,** even from a state that touches none on it. Once it's explained, that state has gallons and no miles.
+- **Every paper needs a reading,** in whole miles.
+- **Papers that tell two stories aren't questioned.** That takes a crossing out and back at every reading that has a stop or a crossing, so that the truck could have driven on either side of the line. The miles go to the state of a stop at the first reading if one fits, and the alphabet decides between two.
+- **Dates don't order papers** that share a reading, and a last paper that's dated years ahead isn't questioned.
+- **States touch if they share land or a river.** A corner (Arizona and Colorado) or open water (Michigan and Illinois) doesn't count. The table has the fifty states and the District of Columbia, so a trip through Canada or Mexico can't be reported, and nor can a ferry between states that don't touch.
+- **The report shows the tank's size, the usual mpg and the gauge at the start,** on screen and in print, since they decide which receipts are questioned.
+- **The CSV's last column, "Receipts with no amount", counts those for the row's state.** Its Paid column leaves them out.
 
 ## The rules
 
