@@ -1,25 +1,9 @@
-import json
 import test_tabs { BrowserTab, css, open_tab }
-import ./rules/entry { Entry }
 import ./rules/papers { cross, stop }
-import ./rules/sheet { Details }
 import ./rules/states { State }
-import ./steps { add_stop, reset_the_sample }
+import ./steps { add_stop, reset_the_sample, tab_with }
 
 with test_tabs
-
-// Opens the page on a saved trip that has these papers.
-fn tab_with(entries: [Entry]) -> BrowserTab {
-  var book = logbook.Logbook()
-  id = book.start_trip(Details { driver: "Ada", unit: "12" })
-  book.last_opened = id
-  for entry in entries { book.change_trip(id, trip => trip.apply(:add(entry))) }
-
-  tab = open_tab("/")
-  tab.store(:unsent, "logbook", json.encode(book))
-  tab.reload()
-  tab
-}
 
 // Asking about layout moves a test to Chromium, where a click lands on whatever is under it.
 fn lay_out(tab: BrowserTab) {

@@ -1,5 +1,26 @@
 // What a driver does on the page, for the page tests to share.
+import json
 import test_tabs { BrowserTab, open_tab }
+import ./rules/entry { Entry }
+import ./rules/logbook { Logbook }
+import ./rules/sheet { Details }
+
+// Opens the page on a saved trip that has these papers.
+pub fn tab_with(entries: [Entry]) -> BrowserTab {
+  var book = Logbook()
+  id = book.start_trip(Details { driver: "Ada", unit: "12" })
+  book.last_opened = id
+  for entry in entries { book.change_trip(id, trip => trip.apply(:add(entry))) }
+
+  tab_on(json.encode(book))
+}
+
+pub fn tab_on(saved: Str) -> BrowserTab {
+  tab = open_tab("/")
+  tab.store(:unsent, "logbook", saved)
+  tab.reload()
+  tab
+}
 
 pub fn new_trip() -> BrowserTab {
   tab = open_tab("/")

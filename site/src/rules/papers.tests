@@ -38,3 +38,7 @@ fn from_scrap(scrap: Scrap) -> Entry {
     else => stop(odometer, state)
   }
 }
+
+// A logbook as it was saved before repeated receipts were questioned. Trips 1 and 2 are finished,
+// with 100 miles in Ohio and 150 in Indiana. Trip 2, which is Ben's, has one receipt twice.
+pub const saved_logbook: Str = embed "golden/logbook.json"
