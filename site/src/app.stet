@@ -15,6 +15,7 @@ import ./views/entry_form { EntryForm }
 import ./views/findings
 import ./views/heading { Heading }
 import ./views/masthead { Masthead }
+import ./views/notices { Notices }
 import ./views/report { Report }
 import ./views/road_chart { RoadChart }
 import ./views/route_map { RouteMap }
@@ -25,9 +26,10 @@ table Screen | label: Str {
   report     | "Report"
 }
 
-// These are the two ways to discard a whole trip, and neither can be undone.
+// These are the three ways to discard a whole trip, and none can be undone.
 claim before Logbook.delete_trip { dialog.confirm returned true }
 claim before Logbook.reset_sample { dialog.confirm returned true }
+claim before Logbook.discard_unread { dialog.confirm returned true }
 
 task warn_before_leaving {
   run while store.has_save_failed
@@ -48,22 +50,10 @@ view Page() {
 
 view OpenTrip() {
   <main>
-    <StorageTrouble/>
+    <Notices/>
     <Heading/>
     if store.trip.is_finished() { <ReportScreen/> } else { <Unfinished/> }
   </main>
-}
-
-view StorageTrouble() {
-  if store.has_save_failed {
-    <p class="alert danger" role="alert">
-      "This browser couldn't save your changes. Print or download the report before you leave."
-    </p>
-  } else if store.is_unreadable {
-    <p class="alert danger" role="alert">
-      "The trips that were saved in this browser couldn't be read, so only the sample is shown."
-    </p>
-  }
 }
 
 view Unfinished() {

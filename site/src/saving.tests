@@ -1,5 +1,5 @@
 // What the page makes of saved text that is damaged, or that an earlier release wrote.
-import test_tabs { BrowserTab, css }
+import test_tabs { BrowserTab, css, open_tab }
 import ./rules/papers { saved_logbook }
 import ./steps { start_trip, tab_on }
 
@@ -22,4 +22,58 @@ test "a damaged trip hides no other, and is still reported after a save and a re
   tab.reload()
   expect tab.is_visible("Trip 3 · 0 miles · Ada · Unit 12")
   expect notices(tab) == ["1 trip couldn't be read."]
+}
+
+fn downloaded(tab: BrowserTab) -> Text {
+  tab.click("Download the saved text")
+  tab.downloads().last()?.text() else panic("a file is downloaded")
+}
+
+fn trips_listed(tab: BrowserTab) -> List<Text> {
+  tab.click("Trips")
+  names = tab.texts(css("[role=menuitemradio]")).map(it => Text(it.cut(':').0))
+  tab.press("escape")
+  names
+}
+
+test "a damaged trip's text can be downloaded, and is discarded only on a yes" {
+  set_time_limit(120s)
+  text = with_trip_2_damaged()
+  tab = tab_on(text)
+  start_trip(tab)
+  tab.click("Discard it…")
+  tab.click("Cancel")
+  tab.reload()
+  expect downloaded(tab) == "[2," + (text.cut_text("[2,").1 else "").cut_text(`],"next_id":3`).0
+  expect downloaded(tab).contains(`"stop":"ohi"`)
+  tab.click("Discard it…")
+  tab.click("Discard")
+  expect notices(tab).is_empty()
+  tab.reload()
+  expect notices(tab).is_empty() and trips_listed(tab) == ["Trip 3", "Trip 1", "Sample"]
+}
+
+test "text that can't be read at all is kept whole, and later damage is added to it" {
+  set_time_limit(120s)
+  tab = tab_on("\{broken")
+  start_trip(tab)
+  tab.reload()
+  expect notices(tab) == ["Some of what was saved couldn't be read."]
+  expect downloaded(tab) == "\{broken"
+  tab.store(:unsent, "logbook", (tab.stored(:unsent, "logbook") else "").replace(`"Ada"`, "7"))
+  expect notices(tab) == ["1 trip and more of what was saved couldn't be read."]
+  expect downloaded(tab).starts_with("\{broken\n[1,")
+}
+
+test "a yes doesn't discard a trip that was found damaged after the question" {
+  set_time_limit(120s)
+  first = tab_on(with_trip_2_damaged())
+  second = open_tab("/")
+  start_trip(second)
+  first.click("Discard it…")
+  saved = second.stored(:unsent, "logbook") else panic("the logbook is saved")
+  second.store(:unsent, "logbook", saved.replace(`"mpg":5.0`, `"mpg":0`))
+  expect notices(second) == ["2 trips couldn't be read."]
+  first.click("Discard")
+  expect notices(second) == ["1 trip couldn't be read."] and downloaded(second).starts_with("[3,")
 }

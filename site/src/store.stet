@@ -3,8 +3,9 @@ import locale
 import storage
 import widgets/toasts
 import ./rules/blockers { Blocker }
-import ./rules/logbook { Logbook, sample_id }
+import ./rules/logbook { Logbook, Unread, sample_id }
 import ./rules/mileage
+import ./rules/salvage
 import ./rules/sheet { Change, Details, Refusal }
 import ./rules/states { State }
 import ./rules/tank
@@ -13,10 +14,16 @@ import ./rules/trip { Trip }
 const state_colors = 8
 
 // This area outlasts a browser that's killed, as a phone's often is.
-live saved = storage.slot("logbook", Logbook(), area: :unsent, shows_notice: false)
+live saved = storage.slot(
+  "logbook",
+  Logbook(),
+  from_text: text => some(salvage.read(text)),
+  area: :unsent,
+  shows_notice: false,
+)
 
 pub live has_save_failed = @saved.has_failed
-pub live is_unreadable = @saved.is_unreadable
+pub live unread = @saved.value.unread
 
 // Each tab has its own open trip, which another tab may delete.
 var opened_id = @saved.value.last_opened
@@ -45,6 +52,8 @@ pub fn start_trip(details: Details) { open_trip(@saved.change(book => book.start
 pub fn delete_trip(id: Int) { @saved.change(book => book.delete_trip(id)) }
 
 pub fn reset_sample() { @saved.change(book => book.reset_sample()) }
+
+pub fn discard_unread(seen: [Unread]) { @saved.change(book => book.discard_unread(seen)) }
 
 // Changes the open trip. If that's refused, it tells the driver why and returns false.
 pub fn apply(change: Change) -> ignorable Bool { apply_to(@trip_id, change) }

@@ -58,3 +58,41 @@ test "damage anywhere loses no trip, and hides none but the one that it's in" {
     }
   }
 }
+
+fn summary(text: Str) -> Text {
+  book = read(text)
+  opened = book.trips.keys().map(id => "{id}").join(" ")
+  "{opened}, unread {book.unread.map(it => "{it.trip_count}").join(" ")}, next {book.next_id}"
+}
+
+test "each kind of damage is counted, and no number is given out again" {
+  expect summary(saved_logbook) == "0 1 2, unread , next 3"
+  expect summary(saved_logbook.replace(`"ohio"`, `"ohi"`)) == "0, unread 1 1, next 3"
+  expect summary(saved_logbook.replace(`"entries"`, `"entrie"`)) == "0, unread 1 1 1, next 3"
+  expect summary(saved_logbook.replace("[2,", "[1,")) == "0 1, unread 1, next 3"
+  expect summary(saved_logbook.replace("[2,", "[{Int.max_value()},")) == "0 1, unread 1, next 3"
+  expect summary(saved_logbook.replace(`"next_id":3`, `"next_id":1`)) == "0 1 2, unread , next 3"
+  expect summary(`{"trips":[null,[4,null]],"next_id":5}`) == "0, unread 1 1, next 5"
+  expect summary(saved_logbook.replace(`"`, "")) == "0, unread 3, next 3"
+  expect summary("") == "0, unread 0, next 1"
+
+  // Trips 3 to 8 have been deleted.
+  unquoted = saved_logbook.replace(`"Ben"`, `"Ben`).replace(`"next_id":3`, `"next_id":9`)
+  expect summary(unquoted) == "0 1, unread 1, next 9" and read(unquoted).last_opened == 1
+}
+
+test "a trip is picked out of broken text, whatever its names hold and however it's spaced" (
+  driver: Text,
+  is_indented: Bool,
+) {
+  var book = Logbook()
+  _ = book.start_trip(Details { driver: driver + `]}]"[\`, unit: driver })
+  text = if is_indented { json.pretty(json.encode(book)) } else { json.encode(book) }
+  expect read("{text}x").trips == book.trips
+}
+
+test "what was set aside before outlasts text that's broken later" {
+  once = read(saved_logbook.replace(`"Ben"`, "7"))
+  twice = json.encode(once).replace(`"Ada"`, `"Ada`)
+  expect read(twice).unread == [Unread { text: twice, trip_count: 2 }]
+}

@@ -1,4 +1,5 @@
 // A trip is a sheet that can be finished, which locks it.
+import json { Json }
 import time
 import ./borders
 import ./entry { Entry }
@@ -48,6 +49,7 @@ pub fn Trip.reopen(edit self) {
 }
 
 pub data SavedTrip { sheet: SavedSheet, finished_on: time.Date? = none }
+pub SavedTrip is Json
 
 // A saved trip has to earn its finish again as it's loaded. If it can't, as when it's been edited
 // by hand, it opens as a draft and nothing is lost.

@@ -1,6 +1,6 @@
-import json
-import ./logbook { Logbook, sample_id }
+import ./logbook { sample_id }
 import ./papers { Scrap, cross, from_scraps, fuel, stop }
+import ./salvage
 import ./sheet { Details }
 
 const today = time.Date.of(2027, 1, 8) else panic("no such day")
@@ -79,7 +79,8 @@ test "a saved trip that shouldn't have been finished opens as a draft" {
 const saved_trip: Str = embed "golden/finished_trip.json"
 
 fn loaded(trip: Str) -> Trip {
-  book = json.decode<Logbook>("\{\"trips\":[[{sample_id},{trip}]]}")
+  book = salvage.read("\{\"trips\":[[{sample_id},{trip}]]}")
+  expect book.unread.is_empty()
   book.trips.get(sample_id) else panic("the trip is in the logbook")
 }
 
