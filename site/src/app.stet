@@ -29,6 +29,7 @@ table Screen | label: Str {
 // These are the three ways to discard a whole trip, and none can be undone.
 claim before Logbook.delete_trip { dialog.confirm returned true }
 claim before Logbook.reset_sample { dialog.confirm returned true }
+claim before store.discard_unread { dialog.confirm returned true }
 claim before Logbook.discard_unread { dialog.confirm returned true }
 
 task warn_before_leaving {

@@ -77,3 +77,19 @@ test "a yes doesn't discard a trip that was found damaged after the question" {
   first.click("Discard")
   expect notices(second) == ["1 trip couldn't be read."] and downloaded(second).starts_with("[3,")
 }
+
+test "a logbook that an earlier release moved aside is offered too, and keeps its numbers" {
+  set_time_limit(120s)
+  tab = open_tab("/")
+  tab.store(:unsent, "logbook.unread", with_trip_2_damaged())
+  tab.reload()
+  start_trip(tab)
+  tab.reload()
+  expect notices(tab) == ["Some of what was saved couldn't be read."]
+  expect downloaded(tab) == with_trip_2_damaged() and trips_listed(tab) == ["Trip 3", "Sample"]
+  tab.click("Discard it…")
+  tab.click("Discard")
+  expect notices(tab).is_empty()
+  tab.reload()
+  expect notices(tab).is_empty() and tab.stored(:unsent, "logbook.unread") is none
+}

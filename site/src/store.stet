@@ -22,8 +22,14 @@ live saved = storage.slot(
   shows_notice: false,
 )
 
+// Earlier releases moved the whole logbook to this key if any of it was damaged.
+const moved_key = "logbook.unread"
+live moved = storage.slot(moved_key, "", from_text: text => some(Text(text)), area: :unsent)
+live moved_aside: List<Unread> =
+  if @moved.found is some(text) { [Unread { text, trip_count: 0 }] } else { [] }
+
 pub live has_save_failed = @saved.has_failed
-pub live unread = @saved.value.unread
+pub live unread = @saved.value.unread + @moved_aside
 
 // Each tab has its own open trip, which another tab may delete.
 var opened_id = @saved.value.last_opened
@@ -47,13 +53,22 @@ pub fn open_trip(id: Int) {
   @saved.change(book => book.last_opened = id)
 }
 
-pub fn start_trip(details: Details) { open_trip(@saved.change(book => book.start_trip(details))) }
+pub fn start_trip(details: Details) {
+  free_id = salvage.first_free_id(@moved.value)
+  open_trip(@saved.change(book => {
+    book.next_id = max(book.next_id, free_id)
+    book.start_trip(details)
+  }))
+}
 
 pub fn delete_trip(id: Int) { @saved.change(book => book.delete_trip(id)) }
 
 pub fn reset_sample() { @saved.change(book => book.reset_sample()) }
 
-pub fn discard_unread(seen: [Unread]) { @saved.change(book => book.discard_unread(seen)) }
+pub fn discard_unread(seen: [Unread]) {
+  if @moved_aside.any(it => seen.has(it)) { _ = Storage.set(:unsent, moved_key, none) }
+  @saved.change(book => book.discard_unread(seen))
+}
 
 // Changes the open trip. If that's refused, it tells the driver why and returns false.
 pub fn apply(change: Change) -> ignorable Bool { apply_to(@trip_id, change) }
