@@ -16,6 +16,11 @@ pub fn fill_up(odometer: Odometer, state: State, gallons: Pumped) -> Entry {
   Entry { odometer, paper: :fuel(Receipt { state, gallons, is_fill_up: true }) }
 }
 
+// A whole trip, with 100 miles in Ohio and 150 in Indiana.
+pub fn ohio_trip() -> List<Entry> {
+  [stop(1000, :ohio), cross(1100, :ohio, :indiana), stop(1250, :indiana)]
+}
+
 // Gives the papers the ids 1, 2, 3 and so on.
 pub fn numbered(papers: [Entry]) -> List<Entry> {
   List.filled_by(papers.size, at => Entry { ..papers[at], id: at + 1 })

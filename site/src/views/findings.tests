@@ -1,5 +1,6 @@
 import test_tabs { BrowserTab, css, open_tab }
-import ../steps { add_crossing, add_fuel, add_stop, new_trip, ohio_to_indiana }
+import ../rules/papers { ohio_trip }
+import ../steps { add_crossing, add_fuel, add_stop, new_trip, ohio_to_indiana, tab_with }
 
 with test_tabs
 
@@ -158,4 +159,32 @@ test "a date that goes back is questioned" {
   add_stop(tab, "20", "OH")
   expect notes(tab)[1]
     == "It's dated Jan 4, 2027, but the lower reading of 10 is dated Jan 5, 2027."
+}
+
+fn with_dayton_twice() -> BrowserTab {
+  tab = tab_with(ohio_trip())
+  for town in ["Dayton", "dayton"] {
+    tab.type("Town", town)
+    add_fuel(tab, "1050", "OH", "40", cost: "150.00")
+  }
+
+  tab
+}
+
+fn gallons_in_ohio(tab: BrowserTab) -> Text {
+  tab.texts(css(".by-state tbody td")).filter(it => not it.is_empty())[2]
+}
+
+test "a receipt that's entered twice is questioned, and counts until it's removed" {
+  set_time_limit(120s)
+  tab = with_dayton_twice()
+  expect tab.texts(css(".finding h3")) == ["Was this receipt entered twice?"]
+  expect tab.is_disabled("Finish trip")
+  tab.click("Report")
+  expect gallons_in_ohio(tab) == "80.000"
+  tab.click("Worksheet")
+  tab.click(css("li:nth-child({each(2, 3)}) [data-tip=Remove]"))
+  expect notes(tab).is_empty()
+  tab.click("Finish trip")
+  expect gallons_in_ohio(tab) == "40.000"
 }
