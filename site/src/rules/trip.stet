@@ -128,3 +128,16 @@ pub proof fn misplaced_fuel_is_explained(trip: Trip, paper: Entry) {
 
   questions.misplaced_fuel_is_questioned(trip.sheet.entries, trip.sheet.details.truck, paper)
 }
+
+// No fuel counts twice in a finished trip without the driver's word, however else the two receipts
+// differ.
+pub proof fn doubled_fuel_is_explained(trip: Trip, first: Entry, second: Entry) {
+  require trip.finished_on is not none and first.id < second.id
+  require trip.sheet.entries.has(first) and trip.sheet.entries.has(second)
+  require first.odometer == second.odometer
+  require first.paper is :fuel(one)
+    and second.paper is :fuel(other)
+    and (one.state, one.gallons) == (other.state, other.gallons)
+
+  claim any answer in trip.sheet.answers { answer.question.entry_id == second.id }
+}
