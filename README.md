@@ -21,6 +21,7 @@ It has no server, and keeps its trips in the browser. It's written in Stet, whos
 - **Any missing crossing blocks finishing,** even between states that touch, since the miles can't be divided without it. A driver who has lost the reading has to estimate one.
 - **Questioned fuel can be explained,** and the trip then finished. The report prints both the question and the answer, and the gallons count for the state on the receipt. The CSV only says how many questions there were.
 - **Fuel from off the route is only questioned,** even from a state that touches none on it. Once it's explained, that state has gallons and no miles.
+- **Receipts that share a reading, a state and gallons are questioned,** all but the one that was entered first. Each counts until it's removed. One that also matches in price, tick and town is refused as a repeat, whatever its date.
 - **Every paper needs a reading,** in whole miles.
 - **Papers that tell two stories aren't questioned.** That takes a crossing out and back at every reading that has a stop or a crossing, so that the truck could have driven on either side of the line. The miles go to the state of a stop at the first reading if one fits, and the alphabet decides between two.
 - **Dates don't order papers** that share a reading, and a last paper that's dated years ahead isn't questioned.

@@ -53,6 +53,10 @@ pub fn on_question(question: Question, route: Route, truck: Truck) -> Advice {
       },
       readings_in(state, route),
     ])
+    :entered_twice(bought, state) => advice("Was this receipt entered twice?", [
+      "Another receipt at {here} is also for {wording.gallons(bought)} gal in {state.label}.",
+      "Each one counts unless it's removed.",
+    ])
     :tank(surprise) => on_surprise(surprise, question.where_to_look(route, truck), route)
     :early_date(day, previous_day, odometer) => advice("Is this date or this reading wrong?", [
       "It's dated {locale.date(day)},",

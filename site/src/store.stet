@@ -25,8 +25,12 @@ live saved = storage.slot(
 // Earlier releases moved the whole logbook to this key if any of it was damaged.
 const moved_key = "logbook.unread"
 live moved = storage.slot(moved_key, "", from_text: text => some(Text(text)), area: :unsent)
-live moved_aside: List<Unread> =
-  if @moved.found is some(text) { [Unread { text, trip_count: 0 }] } else { [] }
+
+live moved_aside: List<Unread> = if @moved.found is some(text) {
+  [Unread { text, trip_count: 0 }]
+} else {
+  []
+}
 
 pub live has_save_failed = @saved.has_failed
 pub live unread = @saved.value.unread + @moved_aside

@@ -12,6 +12,7 @@ pub type Doubt =
   | misplaced_fuel(bought: Gallons, bought_in: State, truck_in: State?)
   | tank(Surprise)
   | early_date(day: time.Date, previous_day: time.Date, previous_odometer: Odometer)
+  | entered_twice(bought: Gallons, bought_in: State)
 
 // A question holds all of its facts, so an answer to it lapses if any of them changes.
 pub data Question { entry_id: Int, odometer: Odometer, doubt: Doubt }
@@ -22,6 +23,7 @@ pub fn Question.is_like(self, other: Question) -> Bool {
     (:misplaced_fuel(_, _, _), :misplaced_fuel(_, _, _)) => true
     (:tank(_), :tank(_)) => @suggests_a_receipt() == other.suggests_a_receipt()
     (:early_date(_, _, _), :early_date(_, _, _)) => true
+    (:entered_twice(_, _), :entered_twice(_, _)) => true
     else => false
   }
 }
@@ -41,7 +43,10 @@ fn ask(entry: Entry, doubt: Doubt) -> Question {
 }
 
 pub fn find(route: Route, truck: Truck) -> List<Question> {
-  misplaced_fuel(route) + tank_surprises(route, truck) + early_dates(route)
+  misplaced_fuel(route)
+    + repeated_receipts(route)
+    + tank_surprises(route, truck)
+    + early_dates(route)
 }
 
 // The readings place the truck in a state if a waypoint at that very reading names it, or if the
@@ -113,6 +118,51 @@ fn states_at(waypoints: [Entry], odometer: Odometer) -> List<State> {
   }
 
   states
+}
+
+// Ids go up as papers are entered, so this is any but the first of the receipts that are alike.
+spec fn is_repeated(entry: Entry, entries: [Entry]) -> Bool {
+  entry.paper is :fuel(receipt) and any earlier in entries {
+    earlier.id < entry.id
+      and earlier.odometer == entry.odometer
+      and earlier.paper is :fuel(other)
+      and (other.state, other.gallons) == (receipt.state, receipt.gallons)
+  }
+}
+
+pub spec fn asks_if_repeated(question: Question, entry: Entry) -> Bool {
+  entry.paper is :fuel(receipt)
+    and question.entry_id == entry.id
+    and question.odometer == entry.odometer
+    and question.doubt == :entered_twice(receipt.gallons, receipt.state)
+}
+
+fn repeated_receipts(route: Route) -> List<Question> {
+  claim every entry in route.entries {
+    if is_repeated(entry, route.entries) {
+      any question in result { asks_if_repeated(question, entry) }
+    }
+  }
+
+  claim result.size == route.entries.count(entry => is_repeated(entry, route.entries))
+
+  var first_ids = Map<(Odometer, State, Gallons), Int>()
+  for entry in route.entries {
+    receipt = entry.receipt() else continue
+    edit first_id =
+      first_ids.get_or_insert((entry.odometer, receipt.state, receipt.gallons), entry.id)
+    first_id = min(first_id, entry.id)
+  }
+
+  var found = List<Question>()
+  for entry in route.entries {
+    receipt = entry.receipt() else continue
+    if first_ids.get((entry.odometer, receipt.state, receipt.gallons)) != entry.id {
+      found.push(ask(entry, :entered_twice(receipt.gallons, receipt.state)))
+    }
+  }
+
+  found
 }
 
 fn tank_surprises(route: Route, truck: Truck) -> List<Question> {

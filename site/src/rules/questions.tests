@@ -1,4 +1,5 @@
-import ./papers { cross, fuel, numbered, stop }
+import ./entry { Receipt }
+import ./papers { Few, cross, fuel, numbered, stop }
 
 fn doubts_in(papers: [Entry]) -> List<Doubt> {
   find(Route(numbered(papers)), Truck {}).map(question => question.doubt)
@@ -47,4 +48,35 @@ test "a date can't go back while the odometer goes on" {
 
 test "a truck can stand at one reading for days" {
   expect doubts_in([on_day(5, stop(9, :ohio)), on_day(4, stop(9, :ohio))]).is_empty()
+}
+
+// The first three fields say which purchase it is, and `detail` changes only what doesn't.
+data Slip { is_later: Bool, is_in_utah: Bool, is_larger: Bool, detail: Few }
+
+fn from_slip(slip: Slip) -> Entry {
+  receipt = Receipt {
+    state: if slip.is_in_utah { :utah } else { :ohio },
+    gallons: if slip.is_larger { 40.001 } else { 40 },
+    cost: if slip.detail == 0 { 150 } else { none },
+    is_fill_up: slip.detail == 1,
+  }
+
+  Entry {
+    odometer: if slip.is_later { 51 } else { 50 },
+    paper: :fuel(receipt),
+    place: if slip.detail == 2 { "Dayton" } else { "" },
+    day: day(9 - slip.detail),
+  }
+}
+
+test "each receipt but the first that's entered with its reading, state and gallons is questioned" (
+  slips: List<Slip>,
+) {
+  purchases = slips.map(slip => Slip { ..slip, detail: 0 })
+  asked = find(Route(numbered(slips.map(from_slip))), Truck {})
+    .filter(question => question.doubt is :entered_twice(_, _))
+  for at, purchase in purchases {
+    expect asked.count(question => question.entry_id == at + 1)
+      == Int(purchases[..at].has(purchase))
+  }
 }

@@ -139,5 +139,5 @@ pub proof fn doubled_fuel_is_explained(trip: Trip, first: Entry, second: Entry) 
     and second.paper is :fuel(other)
     and (one.state, one.gallons) == (other.state, other.gallons)
 
-  claim any answer in trip.sheet.answers { answer.question.entry_id == second.id }
+  claim any answer in trip.sheet.answers { questions.asks_if_repeated(answer.question, second) }
 }

@@ -188,3 +188,32 @@ test "a receipt that's entered twice is questioned, and counts until it's remove
   tab.click("Finish trip")
   expect gallons_in_ohio(tab) == "40.000"
 }
+
+test "two receipts that are alike can be explained, and the report has both question and answer" {
+  set_time_limit(120s)
+  tab = with_dayton_twice()
+  tab.click("Explain it")
+  tab.type("Your explanation, for the report", "Two tanks, 40 each.")
+  tab.press("enter")
+  tab.click("Finish trip")
+  tab.reload()
+  expect tab.has_text(css(".stamp"), "Finished") and gallons_in_ohio(tab) == "80.000"
+  expect tab.texts(css(".questions :is(strong, p, em)")) == [
+    "At 1,050: Was this receipt entered twice?",
+    "Another receipt at 1,050 is also for 40.000 gal in Ohio. Each one counts unless it's removed.",
+    "The driver says: Two tanks, 40 each.",
+  ]
+}
+
+test "a third receipt is questioned too, until its gallons are corrected" {
+  set_time_limit(120s)
+  tab = with_dayton_twice()
+  add_fuel(tab, "1050", "OH", "40")
+  expect tab.texts(css(".finding h3"))
+    == ["Was this receipt entered twice?", "Was this receipt entered twice?"]
+  tab.click(css("li:nth-child(4) button", text: "Correct it"))
+  expect tab.value("Town") == ""
+  tab.type("Gallons", "40.001")
+  tab.click("Save changes")
+  expect tab.texts(css(".finding h3")) == ["Was this receipt entered twice?"]
+}
