@@ -1,5 +1,5 @@
 // What the page makes of saved text that is damaged, or that an earlier release wrote.
-import test_tabs { BrowserTab, css, open_tab }
+import test_tabs { BrowserTab, css, open_tab, wait }
 import ./rules/papers { saved_logbook }
 import ./steps { start_trip, tab_on }
 
@@ -92,4 +92,35 @@ test "a logbook that an earlier release moved aside is offered too, and keeps it
   expect notices(tab).is_empty()
   tab.reload()
   expect notices(tab).is_empty() and tab.stored(:unsent, "logbook.unread") is none
+}
+
+fn open_trip_2(tab: BrowserTab) {
+  tab.click("Trips")
+  tab.click("Trip 2: Ohio → Indiana")
+}
+
+test "a finished trip that no longer passes the checks says so, until it's finished again" {
+  set_time_limit(120s)
+  tab = tab_on(saved_logbook)
+  expect tab.is_visible("Finished Jan 8, 2027") and notices(tab).is_empty()
+  open_trip_2(tab)
+  expect tab.texts(css("#readiness .badge")) == ["1 to answer"] and tab.count(css(".paper")) == 5
+  notice = "This trip had been finished on Jan 8, 2027."
+  expect notices(tab) == [notice]
+  expect tab.has_text(css(".alert"), "It was reopened because it no longer passes the checks.")
+  start_trip(tab)
+  tab.reload()
+  expect notices(tab).is_empty()
+  open_trip_2(tab)
+  tab.click("Explain it")
+  tab.type("Your explanation, for the report", "Two tanks, 40 each.")
+  tab.press("enter")
+  tab.reload()
+  expect notices(tab) == [notice]
+  tab.click("Finish trip")
+  expect notices(tab).is_empty()
+  wait(1s)
+  tab.click("Reopen")
+  tab.reload()
+  expect notices(tab).is_empty() and tab.is_visible("Ready to finish")
 }
