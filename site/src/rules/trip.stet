@@ -10,8 +10,14 @@ import ./route { Route }
 import ./sheet { Change, Refusal, SavedSheet, Sheet }
 
 // Other files can't write these fields, so no handler can finish a trip that isn't ready.
-pub type Trip { pub readonly sheet: Sheet, pub readonly finished_on: time.Date? }
+pub type Trip {
+  pub readonly sheet: Sheet,
+  pub readonly finished_on: time.Date?,
+  // When it had been finished, if it's a draft again because it stopped passing the checks.
+  pub readonly lapsed_finish: time.Date? = none,
+}
   claim @finished_on is none or @sheet.is_ready()
+  claim @finished_on is none or @lapsed_finish is none
 
 pub fn Trip.new(take sheet: Sheet) -> Trip { Trip { sheet, finished_on: none } }
 
@@ -26,7 +32,7 @@ pub fn Trip.apply(edit self, change: Change) {
     sheet.does_just_that(change, old @sheet, @sheet)
   }
 
-  claim @finished_on == old @finished_on
+  claim @finished_on == old @finished_on and @lapsed_finish == old @lapsed_finish
 
   if @is_finished() { fail Refusal.finished }
   @sheet.apply(change)
@@ -35,7 +41,7 @@ pub fn Trip.apply(edit self, change: Change) {
 pub fn Trip.finish(edit self, today: time.Date) {
   claim succeeds == (not old @is_finished() and @sheet.is_ready())
   claim if succeeds { @finished_on == today } else { @finished_on == old @finished_on }
-  claim identical(@sheet, old @sheet)
+  claim identical(@sheet, old @sheet) and if fails { @lapsed_finish == old @lapsed_finish }
 
   if @is_finished() { fail Refusal.finished }
   if not @sheet.is_ready() { fail Refusal.not_ready }
@@ -44,6 +50,7 @@ pub fn Trip.finish(edit self, today: time.Date) {
 
 pub fn Trip.reopen(edit self) {
   claim @finished_on is none and identical(@sheet, old @sheet)
+  claim @lapsed_finish == old @lapsed_finish
 
   @finished_on = none
 }
@@ -66,6 +73,15 @@ pub Trip is StandIn {
 }
 
 pub proof fn saving_loses_nothing(trip: Trip) { claim Trip.from_stand_in(trip.stand_in()) == trip }
+
+// Loading never drops the day that a trip was finished: the trip is still finished if it passes the
+// checks, and otherwise it says when it had been.
+pub proof fn no_finish_lapses_unsaid(saved: SavedTrip) {
+  require saved.finished_on is not none
+  claim Trip.from_stand_in(saved) is some(trip)
+    and saved.finished_on
+      == if trip.sheet.is_ready() { trip.finished_on } else { trip.lapsed_finish }
+}
 
 pub proof fn no_finished_trip_has_unconfirmed_miles(trip: Trip) {
   require trip.finished_on is not none
