@@ -46,6 +46,7 @@ pub fn Trip.finish(edit self, today: time.Date) {
   if @is_finished() { fail Refusal.finished }
   if not @sheet.is_ready() { fail Refusal.not_ready }
   @finished_on = today
+  @lapsed_finish = none
 }
 
 pub fn Trip.reopen(edit self) {
@@ -55,20 +56,32 @@ pub fn Trip.reopen(edit self) {
   @finished_on = none
 }
 
-pub data SavedTrip { sheet: SavedSheet, finished_on: time.Date? = none }
+pub data SavedTrip {
+  sheet: SavedSheet,
+  finished_on: time.Date? = none,
+  lapsed_finish: time.Date? = none,
+}
+
 pub SavedTrip is Json
 
-// A saved trip has to earn its finish again as it's loaded. If it can't, as when it's been edited
-// by hand, it opens as a draft and nothing is lost.
+// A saved trip has to earn its finish again as it's loaded. If it can't, as when the checks have
+// changed, it opens as a draft and nothing is lost.
 pub Trip is StandIn {
   fn stand_in(self) -> SavedTrip {
-    SavedTrip { sheet: @sheet.saved(), finished_on: @finished_on }
+    SavedTrip { sheet: @sheet.saved(), finished_on: @finished_on, lapsed_finish: @lapsed_finish }
   }
 
   fn from_stand_in(take saved: SavedTrip) -> Trip? {
     loaded = Sheet.load(saved.sheet)
-    is_finished = saved.finished_on is not none and loaded.is_ready()
-    Trip { sheet: loaded, finished_on: if is_finished { saved.finished_on } else { none } }
+    if saved.finished_on is some(day) and loaded.is_ready() {
+      return Trip { sheet: loaded, finished_on: day }
+    }
+
+    Trip {
+      sheet: loaded,
+      finished_on: none,
+      lapsed_finish: saved.finished_on else saved.lapsed_finish,
+    }
   }
 }
 

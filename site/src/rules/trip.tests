@@ -72,7 +72,8 @@ test "a removed paper can be restored once, but not corrected" {
 
 test "a saved trip that shouldn't have been finished opens as a draft" {
   sheet = trip_of([stop(0, :ohio), stop(300, :texas)]).sheet
-  expect Trip.from_stand_in(SavedTrip { sheet: sheet.saved(), finished_on: today }) == Trip(sheet)
+  expect Trip.from_stand_in(SavedTrip { sheet: sheet.saved(), finished_on: today })
+    == Trip { ..Trip(sheet), lapsed_finish: today }
 }
 
 // The first release saved this, with an answer to every kind of question.

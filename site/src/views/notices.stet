@@ -1,6 +1,7 @@
 // What the page has to say about the trips that are saved in this browser.
 import browser
 import icons { Icon }
+import locale
 import widgets/dialog
 import ../rules/logbook { Unread }
 import ../store
@@ -12,6 +13,14 @@ pub view Notices() {
     </p>
   }
   if not store.unread.is_empty() { <UnreadNotice/> }
+  if store.trip.lapsed_finish is some(day) {
+    <div class="alert warning">
+      <p>
+        <strong>"This trip had been finished on {locale.date(day)}."</strong>
+        " It was reopened because it no longer passes the checks."
+      </p>
+    </div>
+  }
 }
 
 view UnreadNotice() {
