@@ -112,3 +112,20 @@ test "a correction doesn't undo one that another tab has made meanwhile" {
   expect first.is_visible("That has changed since you opened it. Cancel, and open it again.")
   expect first.value("Town") == "Altamont"
 }
+
+test "Tab takes the state that an arrow key has moved to, and goes on to the next field" {
+  tab = open_tab("/")
+  (kind, field, next) = each(
+    ("Stop", "State", "Town"),
+    ("Crossing", "Leaving", "Entering"),
+    ("Crossing", "Entering", "Highway"),
+  )
+  tab.click(kind)
+  tab.type(field, "mi")
+  for key in ["down", "tab"] { tab.press(key) }
+  expect tab.value(field) == "Minnesota" and tab.is_focused(next)
+  for (typed, left) in [("mi", "Michigan"), ("new", "new"), ("", "")] {
+    type_state(tab, field, typed)
+    expect tab.value(field) == left and tab.is_focused(next)
+  }
+}
