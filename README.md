@@ -12,7 +12,7 @@ It has no server, and keeps its trips in the browser. It's written in Stet, whos
 ## Using it
 
 1. A first visit opens a sample trip with three problems. Pick up the papers that are left in its cab to mend them, or press **New trip**.
-2. Add each paper with its odometer reading. A state can be typed as a code or a name. Tick **I filled the tank** when you did, since that's how most lost receipts are caught.
+2. Add each paper with its odometer reading. A state can be typed as a code or a name, or chosen with the arrow keys and Tab. Tick **I filled the tank** when you did, since that's how most lost receipts are caught.
 3. A red note has to be fixed. An amber one is a question, which you can fix or explain.
 4. Press **Finish trip**, and print the report or download it as CSV. **Reopen** unlocks it, and **Trips** has the earlier ones.
 

@@ -2,28 +2,57 @@
 import widgets/combobox
 import ../rules/states
 
+// A Combobox doesn't tell which row is highlighted, so this puts its list under a plain input.
 pub view StateField(id: HtmlName, label: Str, edit text: Text, problem: Text?) {
+  live offered = states.matching(@text)
+  live list = combobox.choices(@offered, mode: :auto_highlight, on.pick: @text = value.label)
+
+  // The first row is highlighted unasked, so Tab takes a row only after an arrow key.
+  var was_moved = false
+
+  fn press(key: KeyEvent) {
+    if not @list.is_open { @was_moved = false }
+    if key.key == "Tab" and @was_moved and @list.active is some(row) { return @list.pick(row) }
+    if @list.press(key) and key.key is "ArrowDown" | "ArrowUp" { @was_moved = true }
+  }
+
+  fn open() {
+    if not @list.is_open { @was_moved = false }
+    @list.open()
+  }
+
   // Spelling the state out shows the driver how a code such as MI or MS was taken.
   fn spell_out() {
     if states.read(@text) is some(state) { @text = state.label }
   }
 
   <Field id={id} label={label} problem={problem}>
-    <combobox.Combobox
+    <input
       id={id}
-      text={@text}
-      options={states.matching(@text)}
-      mode={:auto_highlight}
-      no_options="No state has that name"
+      type="text"
+      role="combobox"
+      autocomplete="off"
       placeholder="Name or code"
+      value={edit @text}
+      aria-labelledby="{id}-label"
+      aria-autocomplete="list"
+      aria-expanded={@list.is_showing}
+      aria-controls={@list.id}
+      aria-activedescendant={@list.active_id}
       aria-invalid={problem is not none}
       aria-describedby="{id}-problem"
-      on.input={@text = value}
-      on.pick={@text = value.label}
+      on.input={
+        @was_moved = false
+        @list.start_over()
+      }
+      on.keydown={press(event)}
+      on.click={open()}
+      on.blur={@list.close()}
       on.focusout={spell_out()}
-    >
+    />
+    <combobox.Listbox list={@list} no_options="No state has that name">
       view row(state) { "{state.label} ({state.code})" }
-    </combobox.Combobox>
+    </combobox.Listbox>
   </Field>
 }
 
