@@ -1,5 +1,5 @@
 import test_tabs { BrowserTab, css, open_tab }
-import ../rules/papers { ohio_trip }
+import ../rules/papers { cross, ohio_trip, stop }
 import ../steps { add_crossing, add_fuel, add_stop, new_trip, ohio_to_indiana, tab_with }
 
 with test_tabs
@@ -216,4 +216,29 @@ test "a third receipt is questioned too, until its gallons are corrected" {
   tab.type("Gallons", "40.001")
   tab.click("Save changes")
   expect tab.texts(css(".finding h3")) == ["Was this receipt entered twice?"]
+}
+
+test "stops on both sides of a line ask for the one crossing between them" {
+  var papers: List<Entry> = [stop(1000, :texas), stop(1000, :arkansas), stop(1020, :arkansas)]
+  papers.swap(0, each(0..3))
+  papers.swap(1, each(1..3))
+  tab = tab_with(papers)
+  expect notes(tab) == ["The crossing from Texas to Arkansas is missing", "Look at 1,000."]
+  tab.click("Report")
+  expect tab.texts(css(".by-state tbody :is(th, td)")).filter(it => not it.is_empty())
+    == ["Arkansas", "20", "0.000", "$0.00", "Total", "20", "0.000", "$0.00"]
+}
+
+test "a crossing that's lost from a loop at one reading is the one thing to fix" {
+  tab = tab_with([
+    stop(1000, :west_virginia),
+    cross(1050, :west_virginia, :virginia),
+    cross(1050, :maryland, :west_virginia),
+    cross(1050, :west_virginia, :pennsylvania),
+    stop(1100, :pennsylvania),
+  ])
+  expect notes(tab) == ["The crossing from Virginia to Maryland is missing", "Look at 1,050."]
+  tab.click("Report")
+  expect tab.texts(css(".by-state tbody td")).filter(it => not it.is_empty())[..6]
+    == ["West Virginia", "50", "0.000", "$0.00", "Pennsylvania", "50"]
 }
