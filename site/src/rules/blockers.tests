@@ -1,5 +1,5 @@
 import random
-import ./papers { Few, cross, fuel, numbered, stop }
+import ./papers { Few, Scrap, cross, few_states, from_scraps, fuel, numbered, stop }
 import ./sheet { Details, Sheet }
 
 fn found_in(papers: [Entry]) -> List<Blocker> { find(Route(numbered(papers))) }
@@ -125,4 +125,53 @@ test "every border in the country can be crossed both ways at one reading" {
   stops = [stop(0, :utah), stop(9, :maine)]
   expect found_in(crossings + stops).is_empty()
   expect not found_in(crossings[1..] + stops).is_empty()
+}
+
+fn gaps_in(papers: [Entry]) -> List<Gap> {
+  found_in(papers).filter_map(blocker => if blocker is :gap(gap) { some(gap) } else { none })
+}
+
+// The page asks for one crossing between neighbors, and it's enough at either end of the stretch.
+fn expect_one_crossing_asked(papers: [Entry]) {
+  gaps = gaps_in(papers)
+  expect gaps.size == 1 and borders.touch(gaps[0].from, gaps[0].to)
+  for odometer in [gaps[0].earliest, gaps[0].latest] {
+    expect gaps_in(papers + [cross(odometer, gaps[0].from, gaps[0].to)]).is_empty()
+  }
+}
+
+test "a drive that lost any one crossing is asked for one at most" (
+  start: Few,
+  moves: List<Move>,
+  seed: u64,
+) {
+  set_time_limit(120s)
+  papers = shuffled_drive(start, moves, seed)
+  for at, lost in papers {
+    left = papers[..at] + papers[at + 1..]
+    if not lost.is_stop() and not gaps_in(left).is_empty() { expect_one_crossing_asked(left) }
+  }
+}
+
+// This tries every crossing at every reading, on papers that may come from no real drive.
+test "whenever one crossing would close every gap, just one is asked for" (scraps: List<Scrap>) {
+  set_time_limit(120s)
+  for count in 0..=min(scraps.size, 10) {
+    papers = from_scraps(scraps[..count])
+    would_do = [0, 100, 200, 300].any(odometer => few_states.any(from => {
+      borders.neighbors(from).any(to => gaps_in(papers + [cross(odometer, from, to)]).is_empty())
+    }))
+
+    if would_do and not gaps_in(papers).is_empty() { expect_one_crossing_asked(papers) }
+  }
+}
+
+test "any crossing that's lost from all the country's at one reading is asked for alone" {
+  set_time_limit(120s)
+  crossings = State.all.flat_map(from => borders.neighbors(from).map(to => cross(5, from, to)))
+  for at in 0..crossings.size by 7 {
+    expect_one_crossing_asked(
+      crossings[..at] + crossings[at + 1..] + [stop(0, :utah), stop(9, :utah)]
+    )
+  }
 }
