@@ -62,7 +62,7 @@ The proofs stop at the rules' answers, and at the text of the CSV. That a button
 These are only tested, as is all that the page reads and draws:
 
 - A receipt that shares a crossing's reading goes on its own side of it, and the order of entry only decides between papers that differ just in their place, date or price.
-- Where a crossing really is missing, the rest of the route is still chained. If it's missing among papers that share a reading, the page may point to more gaps than there are until it's entered.
+- Where a crossing really is missing, the rest of the route is still chained. If one more crossing between neighbors would close every gap, the page asks for just one that does, however many papers share a reading. If more are needed, and papers share a reading, it may point to more gaps than there are.
 - The tank is estimated as a range, which allows for burning 20% more or less than usual, rounded to a thousandth of a gallon, and counts 90% as filled. A receipt is questioned if it couldn't have fit. A missing one is suggested if the truck would have run dry, or if a fill-up took too little. Generated drives, with any truck and any gauge, try each of those limits from both sides.
 - If one crossing or one receipt is lost and the other papers are right, it lies between the readings where the page says to look. For a receipt, those go back to where the tank may last have been full. The drives that try this have one crossing at a reading.
 - A date that goes back while the odometer goes on is questioned.

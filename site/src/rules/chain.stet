@@ -1,7 +1,8 @@
 // Chains stops and crossings, so that each begins in the state where the one before it ended. The
 // odometer settles most of that, but several can share a reading, as at a truck stop on a state
 // line, and the right order for those may depend on where the truck goes next.
-import ./entry { Entry }
+import ./borders
+import ./entry { Crossing, Entry }
 import ./evidence { has_no_gap, is_in_order, is_sighting }
 import ./states { State }
 
@@ -26,7 +27,58 @@ pub fn order(waypoints: [Entry]) -> List<Entry> {
     ordered += next_stretch(waypoints[ordered.size..], ordered.last()?.state_after())
   }
 
-  ordered
+  if lacks_one_crossing_at_most(ordered) { return ordered }
+  order_with_one_gap(waypoints) else ordered
+}
+
+fn lacks_one_crossing_at_most(ordered: [Entry]) -> Bool {
+  claim if is_chain(ordered) { result }
+
+  var has_gap = false
+  for at in 1..ordered.size {
+    (from, to) = (ordered[at - 1].state_after(), ordered[at].state_before())
+    if from == to { continue }
+    if has_gap or not borders.touch(from, to) { return false }
+    has_gap = true
+  }
+
+  true
+}
+
+// Drives until it's stuck, and then tries each crossing that might be missing at that reading. No
+// earlier reading needs trying: if a crossing there would do, the readings since then can be driven
+// on either side of it, so it can as well come after them.
+fn order_with_one_gap(waypoints: [Entry]) -> List<Entry>? {
+  proved require is_in_order(waypoints)
+  claim if result is some(ordered) { is_permutation(ordered, waypoints) and is_in_order(ordered) }
+
+  for start in Set.of(waypoints[..count_ties(waypoints)].map(entry => entry.state_before())) {
+    driven = drive(waypoints, start)
+    (rest, here) = (waypoints[driven.size..], end_of(driven, start))
+    stuck_at = rest.first()?.odometer else return driven
+    for crossing in might_be_missing(rest[..count_ties(rest)], here) {
+      missing = Entry { odometer: stuck_at, paper: :crossing(crossing) }
+      var onward = drive([missing] + rest, here)
+      if onward.size == 1 + rest.size and onward.find(missing) is some(at) {
+        _ = onward.remove(at)
+        return driven + onward
+      }
+    }
+  }
+
+  none
+}
+
+// A missing crossing leads out of a state that the truck comes into more often than it leaves. The
+// only other such state can be the one in which it drives on from this reading.
+fn might_be_missing(tied: [Entry], truck_in: State) -> List<Crossing> {
+  stranded_in = State.all.filter(state => {
+    Int(state == truck_in) + tied.count(entry => entry.state_after() == state)
+      > tied.count(entry => entry.state_before() == state)
+  })
+
+  if stranded_in.size > 2 { return [] }
+  stranded_in.flat_map(from => borders.neighbors(from).map(to => Crossing { from, to }))
 }
 
 // At the start, or after a gap, nothing says which state the truck is in. So this tries each that
