@@ -62,3 +62,59 @@ test "the browser asks before leaving just when something typed would be lost" {
   tab.reload()
   expect tab.browser_messages() == ["Leave site?"]
 }
+
+const new_details = [
+  ("Driver", "Ada"),
+  ("Unit number", "9"),
+  ("Tank size (gal)", "150"),
+  ("Tank size (gal)", "1"),
+  ("Usual mpg", "7"),
+  ("Usual mpg", ""),
+  ("Fuel gauge at the start", "Half"),
+]
+
+test "the browser asks before leaving a dialog in which any field has been changed" {
+  set_time_limit(10m)
+  tab = open_tab("/")
+  tab.click(each("Driver and truck", "New trip"))
+  (field, text) = new_details[each(0..new_details.size)]
+  tab.type(field, text)
+  tab.reload()
+  expect tab.browser_messages() == ["Leave site?"]
+}
+
+type Ending = untouched | changed_back | canceled | saved
+
+test "it doesn't ask once a dialog has nothing to lose" {
+  set_time_limit(10m)
+  tab = open_tab("/")
+  (opener, accept) = each(("Driver and truck", "Save"), ("New trip", "Start trip"))
+  tab.click(opener)
+  (ending, driver, unit) =
+    (Ending.all[each(0..Ending.all.size)], tab.value("Driver"), tab.value("Unit number"))
+  if ending != :untouched {
+    for field in ["Driver", "Unit number"] { tab.type(field, "9") }
+  }
+
+  match ending {
+    :untouched => {}
+    :changed_back => {
+      tab.type("Driver", driver)
+      tab.type("Unit number", unit)
+    }
+    :canceled => tab.click("Cancel")
+    :saved => tab.click(accept)
+  }
+
+  tab.reload()
+  expect tab.browser_messages().is_empty()
+}
+
+test "another tab's new trip doesn't count as typing in this one's dialog" {
+  set_time_limit(120s)
+  tab = open_tab("/")
+  tab.click("New trip")
+  start_trip(open_tab("/"))
+  tab.reload()
+  expect tab.browser_messages().is_empty()
+}
