@@ -67,7 +67,7 @@ These are only tested, as is all that the page reads and draws:
 - If one crossing or one receipt is lost and the other papers are right, it lies between the readings where the page says to look. For a receipt, those go back to where the tank may last have been full. The drives that try this have one crossing at a reading.
 - A date that goes back while the odometer goes on is questioned.
 - An explanation lapses if the figures in its question change.
-- A half-typed paper or explanation outlasts a look at another paper, screen or trip. An explanation is kept for as long as its paper has that question. Neither outlasts a reload, so the page asks before it's left or the trip is finished. It also asks before it's left with changes that the browser couldn't store.
+- A half-typed paper or explanation outlasts a look at another paper, screen or trip. An explanation is kept for as long as its paper has that question. Neither outlasts a reload, so the page asks before it's left or the trip is finished. It also asks before it's left with a change in the **Driver and truck** or **Start a trip** dialog, or with changes that the browser couldn't store.
 - A trip that was saved with two papers under one id keeps its explanations as it's renumbered.
 - The CSV's other columns, which name the trip, the driver, the unit and the days, and count the questions.
 

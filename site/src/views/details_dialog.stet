@@ -1,4 +1,5 @@
 // Asks who's driving what, for a new trip or the open one.
+import router
 import unicode
 import widgets/dialog
 import ../rules/sheet { Details }
@@ -10,6 +11,18 @@ pub view DetailsDialog(title: Str, accept: Str, initial: Details, on.save: Detai
   var tank_size: TankSize? = initial.truck.tank_size
   var mpg: Mpg? = initial.truck.mpg
   var gauge = initial.truck.gauge_at_start
+
+  // Another tab can change `initial` while this is open.
+  var began_as = initial
+
+  task warn_before_leaving {
+    run while (@driver, @unit) != (@began_as.driver, @began_as.unit)
+      or @tank_size != @began_as.truck.tank_size
+      or @mpg != @began_as.truck.mpg
+      or @gauge != @began_as.truck.gauge_at_start
+
+    await router.ask_before_leaving("Leave without saving?")
+  }
 
   fn submit() {
     if @tank_size is some(tank_size) and @mpg is some(mpg) {
