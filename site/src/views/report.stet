@@ -30,6 +30,10 @@ view Letterhead() {
         "{@details.driver} · Unit {@details.unit}"
         if wording.dates(store.route) is some(dates) { " · {dates}" }
       </p>
+      <p class="truck">
+        "Tank: {store.truck.tank_size} gallons · Usually {store.truck.mpg} mpg · "
+        "Gauge at the start: {store.truck.gauge_at_start.label}"
+      </p>
     </hgroup>
     <p class="stamp" class.finished={store.trip.is_finished()}>
       if store.trip.finished_on is some(day) { "Finished {locale.date(day)}" } else { "Draft" }

@@ -1,6 +1,7 @@
 // A test that types in a whole trip is slow if it moves to Chromium, so those get more time.
 import test_tabs { BrowserTab, css, open_blank_tab, open_tab }
-import ../steps { add_crossing, add_fuel, add_stop, new_trip, ohio_to_indiana }
+import ../rules/papers { ohio_trip }
+import ../steps { add_crossing, add_fuel, add_stop, new_trip, ohio_to_indiana, tab_with }
 
 with test_tabs
 
@@ -152,4 +153,31 @@ test "a finished trip downloads as a spreadsheet" {
     "Trip 1,Finished,Ada,12,,,0,OH,100,0,0.000,0.00",
     "Trip 1,Finished,Ada,12,,,0,IN,150,0,0.000,0.00",
   ]
+}
+
+fn with_a_huge_tank() -> BrowserTab {
+  tab = tab_with(ohio_trip())
+  tab.click("Driver and truck")
+  tab.type("Tank size (gal)", "999")
+  tab.click("Save")
+  add_fuel(tab, "1050", "OH", "40", cost: "150.00")
+  add_fuel(tab, "1060", "OH", "10")
+  add_fuel(tab, "1200", "IN", "20", cost: "75.00")
+  tab
+}
+
+test "the report shows the truck's figures, as a draft and finished, on screen and in print" {
+  set_time_limit(120s)
+  tab = with_a_huge_tank()
+  tab.click(each("Report", "Finish trip"))
+  line = "Tank: 999 gallons · Usually 6.5 mpg · Gauge at the start: Not known"
+  expect tab.is_visible(line)
+  tab.set_printing(true)
+  expect tab.is_visible(line)
+}
+
+test "the report's figures for the truck are the trip's own" {
+  tab = new_trip()
+  tab.click("Report")
+  expect tab.is_visible("Tank: 100 gallons · Usually 5.0 mpg · Gauge at the start: Full")
 }
