@@ -13,8 +13,15 @@ pub data Leg { from: Odometer, to: Odometer, state: State, is_confirmed: Bool } 
 
 pub fn Leg.miles(self) -> Int { @to - @from }
 
-// `miles` includes those that are unconfirmed.
-pub data Totals { miles: Int = 0, unconfirmed_miles: Int = 0, gallons: Gallons = 0, cost: Usd = 0 }
+// `miles` includes those that are unconfirmed. `unpriced` counts the receipts that `cost` leaves
+// out.
+pub data Totals {
+  miles: Int = 0,
+  unconfirmed_miles: Int = 0,
+  gallons: Gallons = 0,
+  cost: Usd = 0,
+  unpriced: Int = 0,
+}
 
 // The last reading minus the first.
 pub fn distance(route: Route) -> Int {
@@ -92,7 +99,10 @@ pub fn by_state(route: Route) -> Map<State, Totals> {
   var states = Map<State, Totals>()
   driven = legs(route)
   for at, leg in driven {
-    invariant every _, totals in states { totals.gallons == 0 and totals.cost == 0 }
+    invariant every _, totals in states {
+      totals.gallons == 0 and totals.cost == 0 and totals.unpriced == 0
+    }
+
     invariant has_legs(driven[..at], states)
 
     edit totals = states.get_or_insert(leg.state, Totals {})
@@ -110,6 +120,7 @@ pub fn by_state(route: Route) -> Map<State, Totals> {
     edit totals = states.get_or_insert(receipt.state, Totals {})
     totals.gallons += receipt.gallons
     totals.cost += receipt.cost else 0
+    if receipt.cost is none { totals.unpriced += 1 }
   }
 
   prove every state: State {
@@ -128,6 +139,7 @@ pub fn grand_total(states: Map<State, Totals>) -> Totals {
     unconfirmed_miles: rows.sum(row => row.unconfirmed_miles),
     gallons: rows.sum(row => row.gallons),
     cost: rows.sum(row => row.cost),
+    unpriced: rows.sum(row => row.unpriced),
   }
 }
 
@@ -162,11 +174,14 @@ spec fn has_miles_of(entries: [Entry], states: Map<State, Totals>) -> Bool {
   }
 }
 
-// Each state has just the gallons and the dollars of the receipts that name it.
+// Each state has just the gallons, the dollars and the missing amounts of the receipts that name
+// it.
 spec fn has_fuel_of(entries: [Entry], states: Map<State, Totals>) -> Bool {
   every state: State {
     (states.get(state)?.gallons.units else 0) == entries.sum(entry => bought_in(state, entry))
       and (states.get(state)?.cost.units else 0) == entries.sum(entry => paid_in(state, entry))
+      and (states.get(state)?.unpriced else 0)
+        == entries.count(entry => is_unpriced_in(state, entry))
   }
 }
 
@@ -189,6 +204,10 @@ spec fn bought_in(state: State, entry: Entry) -> Int {
 
 spec fn paid_in(state: State, entry: Entry) -> Int {
   if entry.paper is :fuel(receipt) and receipt.state == state { paid(entry) } else { 0 }
+}
+
+spec fn is_unpriced_in(state: State, entry: Entry) -> Bool {
+  entry.paper is :fuel(receipt) and receipt.state == state and receipt.cost is none
 }
 
 // The brief's first rule, said of the papers in whatever order they were entered.

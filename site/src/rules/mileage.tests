@@ -40,7 +40,7 @@ test "it takes two readings to make a mile" {
 test "gallons and costs add up exactly" {
   paid = Entry { odometer: 5, paper: :fuel(Receipt { state: :ohio, gallons: 0.1, cost: 0.39 }) }
   totals = by_state(Route([paid, paid, fuel(5, :ohio, 100.001)]))
-  expect totals.get(:ohio) == Totals { gallons: 100.201, cost: 0.78 }
+  expect totals.get(:ohio) == Totals { gallons: 100.201, cost: 0.78, unpriced: 1 }
 }
 
 test "the totals match a drive that's taken one mile at a time" (scraps: List<Scrap>) {

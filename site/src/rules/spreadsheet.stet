@@ -9,7 +9,7 @@ import ./trip { Trip }
 
 const headings: List<Text> = [
   "Trip", "Status", "Driver", "Unit", "First day", "Last day", "Questions on trip", "State",
-  "Miles", "Unconfirmed miles", "Gallons", "Paid",
+  "Miles", "Unconfirmed miles", "Gallons", "Paid", "Receipts with no amount",
 ]
 
 pub fn write(name: Str, trip: Trip) -> Text {
@@ -43,8 +43,9 @@ spec fn reads_back(found: [List<Text>], rows: [List<Text>]) -> Bool {
 
 fn cells(name: Str, trip: Trip) -> List<List<Text>> {
   spec states = mileage.by_state(Route(trip.sheet.entries)).entry_list()
-  claim result.size == 1 + states.size and every row in result { row.size == 12 }
-  claim result[0][7..] == ["State", "Miles", "Unconfirmed miles", "Gallons", "Paid"]
+  claim result.size == 1 + states.size and every row in result { row.size == 13 }
+  claim result[0][7..]
+    == ["State", "Miles", "Unconfirmed miles", "Gallons", "Paid", "Receipts with no amount"]
   claim every at, state in states { has_figures(result[at + 1], state.key, state.value) }
   claim every row in result[1..] { (row[1] == "Finished") == (trip.finished_on is not none) }
 
@@ -58,18 +59,26 @@ fn cells(name: Str, trip: Trip) -> List<List<Text>> {
 }
 
 spec fn has_figures(row: [Text], state: State, totals: Totals) -> Bool {
-  row.size == 12
+  row.size == 13
     and row[7] == state.code
     and row[8].to_int() == totals.miles
     and row[9].to_int() == totals.unconfirmed_miles
     and Gallons.read(row[10]) == totals.gallons
     and Usd.read(row[11]) == totals.cost
+    and row[12].to_int() == totals.unpriced
 }
 
 fn state_row(shared: [Text], state: State, it: Totals) -> List<Text> {
   claim if shared.size == 7 { has_figures(result, state, it) and result[..7] == shared }
 
-  shared + [Text(state.code), "{it.miles}", "{it.unconfirmed_miles}", "{it.gallons}", "{it.cost}"]
+  shared + [
+    Text(state.code),
+    "{it.miles}",
+    "{it.unconfirmed_miles}",
+    "{it.gallons}",
+    "{it.cost}",
+    "{it.unpriced}",
+  ]
 }
 
 fn trip_cells(name: Str, trip: Trip) -> List<Text> {

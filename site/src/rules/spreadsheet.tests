@@ -1,5 +1,5 @@
 import ./entry { Entry, Receipt }
-import ./papers { stop }
+import ./papers { fuel, stop }
 import ./sample
 import ./sheet { Details, Sheet }
 
@@ -7,8 +7,8 @@ test "there's a row for each state" {
   rows = write("Sample", Trip(sample.sheet())).lines()
   expect rows.size == 7
   expect rows[3..5] == [
-    "Sample,Draft,Dana Whitfield,4417,2027-01-04,2027-01-06,2,IL,162,0,49.200,184.01",
-    "Sample,Draft,Dana Whitfield,4417,2027-01-04,2027-01-06,2,MO,763,547,0.000,0.00",
+    "Sample,Draft,Dana Whitfield,4417,2027-01-04,2027-01-06,2,IL,162,0,49.200,184.01,0",
+    "Sample,Draft,Dana Whitfield,4417,2027-01-04,2027-01-06,2,MO,763,547,0.000,0.00,0",
   ]
 }
 
@@ -43,5 +43,13 @@ test "each cell stays under its heading, with the largest figures and an awkward
     "Unconfirmed miles: 9998999",
     "Gallons: 9999.999",
     "Paid: 99999.99",
+    "Receipts with no amount: 0",
   ]
+}
+
+test "a receipt with no amount counts for its own state, and one for nothing doesn't" {
+  free = Entry { odometer: 4, paper: :fuel(Receipt { state: :ohio, gallons: 1, cost: 0 }) }
+  papers = [stop(0, :ohio), fuel(1, :ohio, 1), fuel(2, :utah, 1), fuel(3, :ohio, 1), free]
+  rows = csv.rows(write("Trip 1", Trip(Sheet(Details {}, papers))), ',')
+  expect rows[1..].map(row => "{row[7]} {row[12]}") == ["OH 2", "UT 1"]
 }

@@ -150,8 +150,8 @@ test "a finished trip downloads as a spreadsheet" {
   [file] = tab.downloads() else panic("one file is downloaded")
   expect file.name == "Trip 1, unit 12.csv"
   expect file.text().lines()[1..] == [
-    "Trip 1,Finished,Ada,12,,,0,OH,100,0,0.000,0.00",
-    "Trip 1,Finished,Ada,12,,,0,IN,150,0,0.000,0.00",
+    "Trip 1,Finished,Ada,12,,,0,OH,100,0,0.000,0.00,0",
+    "Trip 1,Finished,Ada,12,,,0,IN,150,0,0.000,0.00,0",
   ]
 }
 
@@ -180,4 +180,15 @@ test "the report's figures for the truck are the trip's own" {
   tab = new_trip()
   tab.click("Report")
   expect tab.is_visible("Tank: 100 gallons · Usually 5.0 mpg · Gauge at the start: Full")
+}
+
+test "the spreadsheet counts each state's receipts with no amount" {
+  set_time_limit(120s)
+  tab = with_a_huge_tank()
+  tab.click("Finish trip")
+  tab.click("Download CSV")
+  [headings, ohio, indiana] = tab.downloads()[0].text().lines() else panic("there are two states")
+  expect headings.ends_with(",Gallons,Paid,Receipts with no amount")
+  expect ohio.ends_with(",OH,100,0,50.000,150.00,1")
+    and indiana.ends_with(",IN,150,0,20.000,75.00,0")
 }

@@ -21,7 +21,7 @@ pub view StateTable() {
     column("totals.cost", "Paid"),
   ]
   live table = data_table.table(@rows, row => row.state, @columns, @query, on.query: @query = value)
-  live unpriced = store.route.entries.count(it => it.receipt() is some(fuel) and fuel.cost is none)
+  live unpriced = store.grand_total.unpriced
 
   <data_table.Table
     table={@table}
