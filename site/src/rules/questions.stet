@@ -121,7 +121,7 @@ fn states_at(waypoints: [Entry], odometer: Odometer) -> List<State> {
 }
 
 // Ids go up as papers are entered, so this is any but the first of the receipts that are alike.
-spec fn is_repeated(entry: Entry, entries: [Entry]) -> Bool {
+pub spec fn is_repeated(entry: Entry, entries: [Entry]) -> Bool {
   entry.paper is :fuel(receipt) and any earlier in entries {
     earlier.id < entry.id
       and earlier.odometer == entry.odometer
@@ -147,7 +147,18 @@ fn repeated_receipts(route: Route) -> List<Question> {
   claim result.size == route.entries.count(entry => is_repeated(entry, route.entries))
 
   var first_ids = Map<(Odometer, State, Gallons), Int>()
-  for entry in route.entries {
+  for at, entry in route.entries {
+    // Each purchase so far is listed, with the lowest id of the receipts for it.
+    invariant every seen in route.entries[..at] {
+      if purchase_on(seen) is some(purchase) {
+        first_ids.get(purchase) is some(id) and id <= seen.id
+      }
+    }
+
+    invariant every purchase, id in first_ids {
+      any seen in route.entries { seen.id == id and purchase_on(seen) == purchase }
+    }
+
     receipt = entry.receipt() else continue
     edit first_id =
       first_ids.get_or_insert((entry.odometer, receipt.state, receipt.gallons), entry.id)
@@ -155,7 +166,14 @@ fn repeated_receipts(route: Route) -> List<Question> {
   }
 
   var found = List<Question>()
-  for entry in route.entries {
+  for at, entry in route.entries {
+    invariant found.size == route.entries[..at].count(seen => is_repeated(seen, route.entries))
+    invariant every seen in route.entries[..at] {
+      if is_repeated(seen, route.entries) {
+        any question in found { asks_if_repeated(question, seen) }
+      }
+    }
+
     receipt = entry.receipt() else continue
     if first_ids.get((entry.odometer, receipt.state, receipt.gallons)) != entry.id {
       found.push(ask(entry, :entered_twice(receipt.gallons, receipt.state)))
@@ -163,6 +181,14 @@ fn repeated_receipts(route: Route) -> List<Question> {
   }
 
   found
+}
+
+spec fn purchase_on(entry: Entry) -> (Odometer, State, Gallons)? {
+  if entry.paper is :fuel(receipt) {
+    (entry.odometer, receipt.state, receipt.gallons)
+  } else {
+    none
+  }
 }
 
 fn tank_surprises(route: Route, truck: Truck) -> List<Question> {
@@ -192,6 +218,11 @@ fn early_dates(route: Route) -> List<Question> {
 pub proof fn misplaced_fuel_is_questioned(papers: [Entry], truck: Truck, paper: Entry) {
   require papers.has(paper) and is_misplaced(paper, Route(papers))
   claim any question in find(Route(papers), truck) { doubts_state_of(question, paper) }
+}
+
+pub proof fn repeated_receipt_is_questioned(route: Route, truck: Truck, paper: Entry) {
+  require route.entries.has(paper) and is_repeated(paper, route.entries)
+  claim any question in find(route, truck) { asks_if_repeated(question, paper) }
 }
 
 // Nobody gets credit, unasked, for fuel from a state that the trip never went near.
