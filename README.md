@@ -47,15 +47,17 @@ These are proved too:
 
 - Sorting loses no paper, and puts the readings in order. If the papers have any such order with no crossing missing, it finds one, however many share a reading.
 - A route isn't blocked if it has a first stop, a last stop at a higher reading, and some order in which the truck changes state only at crossings between neighbors. A trip can be finished exactly when its route isn't blocked and every question has an explanation.
-- Each state's gallons and dollars are just those of its receipts. The Total row has all the miles, the sum of the unconfirmed ones, and the gallons and dollars of all the receipts.
-- The CSV reads back as one row for each of the report's states, with its miles, unconfirmed miles, gallons and dollars under those headings. It says Finished just when the trip is.
+- Each state's gallons, dollars and count of receipts with no amount are just those of its receipts. The Total row has all the miles, the sum of the unconfirmed ones, and the gallons and dollars of all the receipts.
+- The CSV reads back as one row for each of the report's states, with its miles, unconfirmed miles, gallons, dollars and receipts with no amount under those headings. It says Finished just when the trip is.
 - Adding, correcting, removing or restoring a paper does just that, and leaves the other papers and the explanations as they were. On a draft, it's refused just when it would repeat another paper, or corrects one that has gone or changed since it was opened. Restoring does nothing if that paper is already back. A border can be crossed again at one reading, but only after the way back has been entered.
 - A correction, an explanation or a change of details replaces only what it was made from, so it can't write over what another tab has saved since. That the forms pass on what they opened with is only tested.
 - No two papers of a trip share an id. A new paper doesn't get a removed one's id, even after the sample is reset.
 - A receipt for more than the tank holds is always questioned.
+- Of receipts that share a reading, a state and gallons, each but the first is asked whether it was entered twice, and no other is. A finished trip has an explanation for each.
 - A finished trip refuses every change to its papers and details until it's reopened.
-- Starting, changing, resetting or deleting a trip leaves the others alone, and a trip is deleted or reset only after a yes.
-- A trip comes back unchanged from the record that's saved for it, and one that isn't ready never loads as finished. Writing that record as JSON and keeping it in the browser are only tested.
+- Starting, changing, resetting or deleting a trip leaves the others alone, and the unreadable text too. A trip is deleted or reset, and unreadable text is discarded, only after a yes.
+- Reading the saved text loses no trip: each one opens, or its own text is kept, or the whole text is. That the readable ones do open is only tested.
+- A trip comes back unchanged from the record that's saved for it, and one that isn't ready never loads as finished. One that was saved as finished stays so if it's ready, and otherwise keeps that day until it's finished again. Writing that record as JSON and keeping it in the browser are only tested.
 
 The proofs stop at the rules' answers, and at the text of the CSV. That a button makes the right change to the open trip is only tested. The proofs cover the calls that return, so it's only tested that the code ends, and overflow is checked at run time. So are the ranges of readings and amounts, and that the logbook has its sample.
 
@@ -68,6 +70,7 @@ These are only tested, as is all that the page reads and draws:
 - A date that goes back while the odometer goes on is questioned.
 - An explanation lapses if the figures in its question change.
 - A half-typed paper or explanation outlasts a look at another paper, screen or trip. An explanation is kept for as long as its paper has that question. Neither outlasts a reload, so the page asks before it's left or the trip is finished. It also asks before it's left with a change in the **Driver and truck** or **Start a trip** dialog, or with changes that the browser couldn't store.
+- With one byte of a saved logbook dropped or changed, or the rest cut off, the other trips open and a new one takes none of their numbers. Text that's been cut off can't show the numbers that were in it.
 - A trip that was saved with two papers under one id keeps its explanations as it's renumbered.
 - The CSV's other columns, which name the trip, the driver, the unit and the days, and count the questions.
 
@@ -76,14 +79,15 @@ The page knows nothing of roads. It can't notice a reading that's wrong but plau
 ## The code
 
 - `site/src/rules/` has the rules and their claims, with no vars or views. Start with `route`, `mileage`, `blockers`, `questions` and `trip`. `chain` orders the papers that share a reading, and `rules/proofs/` has the longer proofs.
-- `site/src/store.stet` has what's saved, and `site/src/views/` draws it. `advice` and `wording` have the sentences.
+- `site/src/store.stet` has what's saved, which `rules/salvage` reads, and `site/src/views/` draws it. `advice` and `wording` have the sentences.
 - `site/src/map/` has the states' outlines.
 
-A saved trip earns its finish again as it loads, so after a change to the route's or the questions' code, `stet check` takes some minutes and then asks for `stet accept`. A change to a question's figures reopens the trips that answered it, which `rules/golden/finished_trip.json` is there to catch.
+A saved trip earns its finish again as it loads, so after a change to the route's or the questions' code, `stet check` takes some minutes and then asks for `stet accept`. A change to a question's figures reopens the trips that answered it, which `rules/golden/finished_trip.json` is there to catch. A saved field that the page doesn't know makes its trip unreadable, so don't drop one, and add any new field of the logbook to `salvage`'s outline too.
 
-Of Stet's own parts, the page uses the look, icons, data_table, combobox, dialog, menus, tabs, toasts and tooltips. It leaves out these:
+Of Stet's own parts, the page uses the look, icons, data_table, combobox's list, dialog, menus, tabs, toasts and tooltips. It leaves out these:
 
 - data_table for the worksheet's papers, which are a timeline with notes and forms between its rows. The report's two tables do use it.
+- combobox's own input, which doesn't tell which row is highlighted, as Tab needs to know.
 - sortable, since the odometer decides the order.
 - zoomable, since the map frames the trip by itself and has no finer detail.
 - panes, since the columns rearrange themselves to fit the window.

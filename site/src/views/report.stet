@@ -30,7 +30,7 @@ view Letterhead() {
         "{@details.driver} · Unit {@details.unit}"
         if wording.dates(store.route) is some(dates) { " · {dates}" }
       </p>
-      <p class="truck">
+      <p>
         "Tank: {store.truck.tank_size} gallons · Usually {store.truck.mpg} mpg · "
         "Gauge at the start: {store.truck.gauge_at_start.label}"
       </p>
