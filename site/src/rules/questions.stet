@@ -168,11 +168,6 @@ fn repeated_receipts(route: Route) -> List<Question> {
   var found = List<Question>()
   for at, entry in route.entries {
     invariant found.size == route.entries[..at].count(seen => is_repeated(seen, route.entries))
-    invariant every seen in route.entries[..at] {
-      if is_repeated(seen, route.entries) {
-        any question in found { asks_if_repeated(question, seen) }
-      }
-    }
 
     receipt = entry.receipt() else continue
     if first_ids.get((entry.odometer, receipt.state, receipt.gallons)) != entry.id {

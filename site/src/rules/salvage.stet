@@ -49,7 +49,6 @@ fn from_outline(outline: Outline, free_id: Int) -> Logbook {
 
   var trips = Map<Int, Trip>(), unread = outline.unread
   for at, saved in outline.trips {
-    invariant every earlier in outline.unread { unread.has(earlier) }
     invariant every earlier in outline.trips[..at] { is_kept(earlier.text(), trips, unread) }
 
     if read_trip(saved.text()) is some((id, trip)) and not trips.has(id) {

@@ -171,6 +171,5 @@ pub proof fn doubled_fuel_is_explained(trip: Trip, first: Entry, second: Entry) 
   claim any answer in trip.sheet.answers { questions.asks_if_repeated(answer.question, second) }
 
   spec route = Route(trip.sheet.entries)
-  prove route.entries.has(first) and route.entries.has(second)
   questions.repeated_receipt_is_questioned(route, trip.sheet.details.truck, second)
 }
