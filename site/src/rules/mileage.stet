@@ -95,6 +95,7 @@ pub fn by_state(route: Route) -> Map<State, Totals> {
   claim every _, totals in result { 0 <= totals.unconfirmed_miles <= totals.miles }
   claim has_miles_of(route.entries, result)
   claim has_fuel_of(route.entries, result) and fuel_adds_up(route.entries, result)
+  claim counts_unpriced(route.entries, result)
 
   var states = Map<State, Totals>()
   driven = legs(route)
@@ -115,6 +116,7 @@ pub fn by_state(route: Route) -> Map<State, Totals> {
     invariant states.values().sum(totals => totals.miles) == distance(route)
     invariant has_fuel_of(route.entries[..at], states)
     invariant fuel_adds_up(route.entries[..at], states)
+    invariant counts_unpriced(route.entries[..at], states)
 
     receipt = entry.receipt() else continue
     edit totals = states.get_or_insert(receipt.state, Totals {})
@@ -174,14 +176,17 @@ spec fn has_miles_of(entries: [Entry], states: Map<State, Totals>) -> Bool {
   }
 }
 
-// Each state has just the gallons, the dollars and the missing amounts of the receipts that name
-// it.
+// Each state has just the gallons and the dollars of the receipts that name it.
 spec fn has_fuel_of(entries: [Entry], states: Map<State, Totals>) -> Bool {
   every state: State {
     (states.get(state)?.gallons.units else 0) == entries.sum(entry => bought_in(state, entry))
       and (states.get(state)?.cost.units else 0) == entries.sum(entry => paid_in(state, entry))
-      and (states.get(state)?.unpriced else 0)
-        == entries.count(entry => is_unpriced_in(state, entry))
+  }
+}
+
+spec fn counts_unpriced(entries: [Entry], states: Map<State, Totals>) -> Bool {
+  every state: State {
+    (states.get(state)?.unpriced else 0) == entries.count(entry => is_unpriced_in(state, entry))
   }
 }
 
