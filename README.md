@@ -15,6 +15,7 @@ It has no server, and keeps its trips in the browser. It's written in Stet, whos
 2. Add each paper with its odometer reading. A state can be typed as a code or a name, or chosen with the arrow keys and Tab. Tick **I filled the tank** when you did, since that's how most lost receipts are caught.
 3. A red note has to be fixed. An amber one is a question, which you can fix or explain.
 4. Press **Finish trip**, and print the report or download it as CSV. **Reopen** unlocks it, and **Trips** has the earlier ones.
+5. For the fuel tax, press **Quarters** and choose a unit and a quarter. Clear its problems until it says Ready, and print it or download it as CSV.
 
 ## Rules and limits
 
@@ -30,6 +31,36 @@ It has no server, and keeps its trips in the browser. It's written in Stet, whos
 - **A damaged trip hides no other.** The page says how many couldn't be read, keeps their text for download until it's discarded, and doesn't give out their numbers. A field that the page doesn't know counts as damage, and so does the second of two trips with one number. If the damage is around the trips, or the text is no longer JSON, the trips that are still whole open, and all of the text is kept. A damaged sample gives way to a fresh one. Damage that leaves a valid trip, such as a changed digit, can't be noticed, and there's no import for mended text. Stet's storage may keep one more copy under `logbook.replaced`, which the page neither reads nor discards. A logbook that an earlier release moved aside as damaged is offered as text too, but its trips don't open, since their numbers may have been given out again.
 - **The report shows the tank's size, the usual mpg and the gauge at the start,** on screen and in print, since they decide which receipts are questioned.
 - **The CSV's last column, "Receipts with no amount", counts those for the row's state.** Its Paid column leaves them out.
+- **Crowded labels on the map move aside,** each with a line to a dot in its state. The mouse or a tap names a state, on its shape or on its label.
+
+## Quarters
+
+A unit has a quarter for each calendar quarter in which one of its papers is dated, even on a draft. The report has each state's miles, gallons and dollars, in the order of the states' names. The CSV has the same rows, and no total.
+
+**What counts**
+
+- **Finished trips with a dated paper count.** The sample is ignored. Units that differ only in capitals are one, spelled as on its lowest-numbered trip.
+- **Within a trip, a reading takes the latest date at the nearest dated reading at or below it.** Readings below the first dated one take the earliest date there.
+- **A mile goes by the reading where it starts,** and keeps its state. A receipt goes by its own date, or else its reading's.
+- **A mile on several counted trips counts only for the lowest-numbered.** So does a receipt whose reading, state and gallons are on several. Alike receipts within that one trip all count.
+- **A quarter's lowest and highest readings are those of its miles.** A receipt doesn't move them, and a quarter with no miles has none.
+- **A counted trip is listed in each quarter in which it has a dated paper,** even if it gives that quarter no miles.
+- **Miles per gallon are rounded to two decimals,** with a half going up.
+
+**Problems**
+
+A quarter is Ready if it has no problem. Its figures show either way, and its problems never stop a trip from finishing.
+
+- **Between counted trips:** a gap that none covers, whose miles go to no state; an overlap; a repeated receipt; or one trip ending where another begins, but in a different state. Each shows in every quarter that either trip gives to those readings, both ends included, or to those receipts. A gap names the trips that the miles on either side of it count for. A trip begins in the state that it's in before any crossing at its first reading, and ends in the one after any at its last.
+- **A draft** shows in the quarters of its dated papers.
+- **In all of the unit's quarters, and even if it has none:** a trip with papers but no date; counted miles in an earlier quarter than those at lower readings; and any saved text that couldn't be read.
+- **Start the missing trip** is offered for a gap that no other trip of the unit reaches into. It opens a draft with the earlier trip's driver and truck, the gauge "Not known", and a stop at each end, with the state and date that the adjoining trip has there.
+
+**Limits**
+
+- **The division at a quarter's end is exact only with a dated stop there.** Otherwise the miles up to the next dated paper stay in the old quarter.
+- **Miles beyond a unit's first and last trips can't be seen.**
+- **A replaced odometer needs a new unit number.**
 
 ## The rules
 
