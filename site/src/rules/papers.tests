@@ -1,5 +1,6 @@
 // Short ways for tests to write papers.
-import ./entry { Crossing, Entry, Odometer, Pumped, Receipt }
+import time
+import ./entry { Cost, Crossing, Entry, Odometer, Pumped, Receipt }
 import ./states { State }
 
 pub fn stop(odometer: Odometer, state: State) -> Entry { Entry { odometer, paper: :stop(state) } }
@@ -14,6 +15,14 @@ pub fn fuel(odometer: Odometer, state: State, gallons: Pumped) -> Entry {
 
 pub fn fill_up(odometer: Odometer, state: State, gallons: Pumped) -> Entry {
   Entry { odometer, paper: :fuel(Receipt { state, gallons, is_fill_up: true }) }
+}
+
+pub fn paid(odometer: Odometer, state: State, gallons: Pumped, cost: Cost) -> Entry {
+  Entry { odometer, paper: :fuel(Receipt { state, gallons, cost }) }
+}
+
+pub fn on(month: Int, day: Int, paper: Entry, year: Int = 2026) -> Entry {
+  Entry { ..paper, day: time.Date.of(year, month, day) else panic("there's such a day") }
 }
 
 // A whole trip, with 100 miles in Ohio and 150 in Indiana.

@@ -1,0 +1,16 @@
+// A quarter of the calendar year, by which fuel tax is filed.
+import time
+
+pub type QuarterNumber = Int where 1 <= it <= 4
+pub data Quarter { year: time.Year, number: QuarterNumber }
+pub Quarter is Ordered
+
+pub fn quarter_of(day: time.Date) -> Quarter {
+  claim result.year == day.year and 3 * result.number - 2 <= day.month <= 3 * result.number
+
+  Quarter { year: day.year, number: (day.month + 2) / 3 }
+}
+
+pub fn Quarter.label(self) -> Text { "{@year} Q{@number}" }
+
+expect Quarter { year: 2025, number: 4 } < Quarter { year: 2026, number: 1 }

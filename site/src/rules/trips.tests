@@ -1,0 +1,40 @@
+// Short ways for tests to write whole trips.
+import time
+import ./entry { Entry }
+import ./papers { cross, fuel, on, paid, stop }
+import ./sheet { Details, Sheet }
+import ./trip { Trip }
+
+pub fn drafted(papers: [Entry], driver: Str = "Ada", unit: Str = "12") -> Trip {
+  Trip(Sheet(Details { driver, unit }, papers))
+}
+
+// Any question is explained first.
+pub fn finished(papers: [Entry], driver: Str = "Ada", unit: Str = "12") -> Trip {
+  var trip = drafted(papers, driver, unit)
+  for question in trip.sheet.open_questions() { trip.apply(:explain(question, none, "It's so.")) }
+  trip.finish(time.Date { year: 2027, month: 1, day: 8 })
+  trip
+}
+
+pub fn ohio_in_september() -> List<Entry> {
+  [
+    on(9, 28, stop(1000, :ohio)),
+    cross(1100, :ohio, :indiana),
+    paid(1200, :indiana, 40, 150),
+    on(9, 29, stop(1250, :indiana)),
+  ]
+}
+
+// This goes on from there, and the quarter changes at 1,400.
+pub fn missouri_by_october() -> List<Entry> {
+  [
+    on(9, 30, stop(1250, :indiana)),
+    cross(1300, :indiana, :illinois),
+    fuel(1350, :illinois, 30),
+    on(10, 1, stop(1400, :illinois)),
+    cross(1500, :illinois, :missouri),
+    paid(1550, :missouri, 50, 180),
+    on(10, 2, stop(1600, :missouri)),
+  ]
+}
