@@ -1,5 +1,5 @@
 import ./papers { cross, fuel, ohio_trip, on, stop }
-import ./trips { drafted, finished, missouri_by_october }
+import ./trips { drafted, finished, missouri_by_october, q3, q4 }
 
 fn counted(papers: [Entry]) -> CountedTrip {
   CountedTrip.of(1, finished(papers)) else panic("the trip has a date")
@@ -47,7 +47,6 @@ test "a trip begins before a crossing at its first reading, and ends after one a
 
 test "the quarters of a range of readings include both ends" {
   trip = counted(missouri_by_october())
-  (third, fourth) = (Quarter { year: 2026, number: 3 }, Quarter { year: 2026, number: 4 })
-  expect trip.gives(fourth, 1300, 1400) and not trip.gives(fourth, 1300, 1399)
-  expect trip.gives(third, 1399, 1500) and not trip.gives(third, 1400, 1500)
+  expect trip.gives(q4, 1300, 1400) and not trip.gives(q4, 1300, 1399)
+  expect trip.gives(q3, 1399, 1500) and not trip.gives(q3, 1400, 1500)
 }

@@ -1,5 +1,6 @@
 // A quarter of the calendar year, by which fuel tax is filed.
 import time
+import ./entry { Entry }
 
 pub type QuarterNumber = Int where 1 <= it <= 4
 pub data Quarter { year: time.Year, number: QuarterNumber }
@@ -9,6 +10,10 @@ pub fn quarter_of(day: time.Date) -> Quarter {
   claim result.year == day.year and 3 * result.number - 2 <= day.month <= 3 * result.number
 
   Quarter { year: day.year, number: (day.month + 2) / 3 }
+}
+
+pub fn is_dated_in(quarter: Quarter, papers: [Entry]) -> Bool {
+  papers.any(paper => paper.day is some(day) and quarter_of(day) == quarter)
 }
 
 pub fn Quarter.label(self) -> Text { "{@year} Q{@number}" }

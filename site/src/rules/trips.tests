@@ -1,9 +1,14 @@
 // Short ways for tests to write whole trips.
 import time
 import ./entry { Entry }
+import ./logbook { Logbook }
 import ./papers { cross, fuel, on, paid, stop }
+import ./quarter { Quarter }
 import ./sheet { Details, Sheet }
 import ./trip { Trip }
+
+pub const q3 = Quarter { year: 2026, number: 3 }
+pub const q4 = Quarter { year: 2026, number: 4 }
 
 pub fn drafted(papers: [Entry], driver: Str = "Ada", unit: Str = "12") -> Trip {
   Trip(Sheet(Details { driver, unit }, papers))
@@ -37,4 +42,20 @@ pub fn missouri_by_october() -> List<Entry> {
     paid(1550, :missouri, 50, 180),
     on(10, 2, stop(1600, :missouri)),
   ]
+}
+
+// A logbook that has these as trips 1, 2, 3 and so on.
+pub fn book_of(trips: [Trip]) -> Logbook {
+  var book = Logbook()
+  for trip in trips {
+    id = book.start_trip(trip.sheet.details)
+    book.trips[id] = trip
+  }
+
+  book
+}
+
+// Those two as trips 1 and 2, and then these.
+pub fn autumn_and(more: [Trip]) -> Logbook {
+  book_of([finished(ohio_in_september()), finished(missouri_by_october())] + more)
 }
