@@ -45,6 +45,7 @@ main {
 
 .masthead {
   display: flex;
+  flex-wrap: wrap;
   align-items: center;
   gap: 0.5rem;
   min-height: 3.5rem;
@@ -145,6 +146,16 @@ main {
   justify-content: end;
   width: min(100%, 56rem);
   margin-inline: auto;
+}
+
+.report-buttons:has(.quarter-choice) { align-items: end; }
+
+.quarter-choice {
+  flex: 1 1 14rem;
+  max-width: 24rem;
+  margin-inline-end: auto;
+
+  select { width: 100%; min-width: 0; }
 }
 
 .by-state small { display: block; white-space: normal; }

@@ -15,7 +15,8 @@ import ./views/entry_form { EntryForm }
 import ./views/findings
 import ./views/heading { Heading }
 import ./views/masthead { Masthead }
-import ./views/notices { Notices }
+import ./views/notices { LapseNotice, Notices }
+import ./views/quarters { Quarters }
 import ./views/report { Report }
 import ./views/road_chart { RoadChart }
 import ./views/route_map { RouteMap }
@@ -42,7 +43,7 @@ task warn_before_leaving {
 view Page() {
   <div class="app">
     <Masthead/>
-    <OpenTrip key={store.trip_id}/>
+    if store.is_showing_quarters { <Quarters/> } else { <OpenTrip key={store.trip_id}/> }
     <dialog.ConfirmDialog/>
     <toasts.ToastList/>
     <tooltips.Tooltips/>
@@ -52,6 +53,7 @@ view Page() {
 view OpenTrip() {
   <main>
     <Notices/>
+    <LapseNotice/>
     <Heading/>
     if store.trip.is_finished() { <ReportScreen/> } else { <Unfinished/> }
   </main>

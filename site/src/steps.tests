@@ -1,6 +1,6 @@
 // What a driver does on the page, for the page tests to share.
 import json
-import test_tabs { BrowserTab, open_tab }
+import test_tabs { BrowserTab, css, open_tab }
 import ./rules/entry { Entry }
 import ./rules/logbook { Logbook }
 import ./rules/sheet { Details }
@@ -20,6 +20,18 @@ pub fn tab_on(saved: Str) -> BrowserTab {
   tab.store(:unsent, "logbook", saved)
   tab.reload()
   tab
+}
+
+pub fn quarters_of(book: Logbook) -> BrowserTab {
+  tab = tab_on(json.encode(book))
+  tab.click("Quarters")
+  tab
+}
+
+// Reads a table a row at a time, as in "Ohio | 100 | 0.000 | $0.00".
+pub fn table_rows(tab: BrowserTab, table: Str, columns: Int) -> List<Text> {
+  cells = tab.texts(css("{table} tbody :is(th, td)")).filter(it => not it.is_empty())
+  cells.chunks(columns).map(row => row.join(" | "))
 }
 
 pub fn new_trip() -> BrowserTab {

@@ -38,6 +38,9 @@ pub live unread = @saved.value.unread + @moved_aside
 // Each tab has its own open trip, which another tab may delete.
 var opened_id = @saved.value.last_opened
 
+// The Quarters screen takes the open trip's place.
+pub var is_showing_quarters = false
+
 pub live trips = @saved.value.trips
 pub live usual_details = @saved.value.usual_details()
 pub live trip_id = if @trips.has(@opened_id) { @opened_id } else { sample_id }
@@ -52,8 +55,11 @@ pub live blocking: List<Blocker> = blockers.find(@route)
 pub live questions = @trip.sheet.questions()
 pub live open_questions = @trip.sheet.open_questions()
 
+pub fn show_quarters() { @is_showing_quarters = true }
+
 pub fn open_trip(id: Int) {
   @opened_id = id
+  @is_showing_quarters = false
   @saved.change(book => book.last_opened = id)
 }
 

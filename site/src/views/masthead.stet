@@ -1,4 +1,4 @@
-// The bar along the top, from which trips are started, opened and deleted.
+// The bar along the top, from which trips are started, opened, deleted and totaled.
 import icons { Icon }
 import widgets/dialog
 import widgets/menus
@@ -33,6 +33,7 @@ pub view Masthead() {
   <header class="masthead">
     <span class="wordmark"><Icon name={icons.truck}/>"Trip Mileage Report"</span>
     <TripMenu/>
+    <button on.click={store.show_quarters()}><Icon name={icons.calendar_range}/>"Quarters"</button>
     <button on.click={ask_for_new_trip()}><Icon name={icons.plus}/>"New trip"</button>
   </header>
   if @is_starting_trip {
@@ -54,16 +55,21 @@ view TripMenu() {
     view label() { "Trips" <Icon name={icons.chevron_down}/> }
     for id in store.trips.keys().reversed() {
       trip = store.trips.get(id) else continue
-      <menus.RadioItem checked={id == store.trip_id} on.click={store.open_trip(id)}>
+      is_open = id == store.trip_id and not store.is_showing_quarters
+      <menus.RadioItem checked={is_open} on.click={store.open_trip(id)}>
         "{wording.trip_number(id)}: {wording.trip_name(trip.sheet.route())}"
         if trip.is_finished() { " (finished)" }
       </menus.RadioItem>
     }
-    <hr/>
-    if store.trip_id == sample_id {
-      <menus.MenuItem on.click={ask_to_reset()}>"Reset the sample…"</menus.MenuItem>
-    } else {
-      <menus.MenuItem on.click={ask_to_delete(store.trip_id)}>"Delete this trip…"</menus.MenuItem>
-    }
+    if not store.is_showing_quarters { <DiscardItem/> }
   </menus.Menu>
+}
+
+view DiscardItem() {
+  <hr/>
+  if store.trip_id == sample_id {
+    <menus.MenuItem on.click={ask_to_reset()}>"Reset the sample…"</menus.MenuItem>
+  } else {
+    <menus.MenuItem on.click={ask_to_delete(store.trip_id)}>"Delete this trip…"</menus.MenuItem>
+  }
 }

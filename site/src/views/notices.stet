@@ -13,6 +13,9 @@ pub view Notices() {
     </p>
   }
   if not store.unread.is_empty() { <UnreadNotice/> }
+}
+
+pub view LapseNotice() {
   if store.trip.lapsed_finish is some(day) {
     <div class="alert warning">
       <p>

@@ -1,15 +1,19 @@
-// The report that goes to the leasing company. Until the trip is finished, it's stamped as a draft.
+// The reports that go to the leasing company, for a trip and for a unit's quarter.
 import locale
 import ../advice
+import ../rules/figures { Figures }
+import ../rules/quarter { Quarter }
+import ../rules/unit { Unit }
 import ../store
 import ../wording
-import ./report_tables { PaperTable, StateTable }
+import ./report_tables { PaperTable, StateTable, TripTable }
 
+// Until the trip is finished, it's stamped as a draft.
 pub view Report() {
   <article class="card report">
     <Letterhead/>
     <Readings/>
-    <section><h3>"Miles and fuel by state"</h3><StateTable/></section>
+    <section><h3>"Miles and fuel by state"</h3><StateTable states={store.totals}/></section>
     if not store.blocking.is_empty() { <Blockers/> }
     if not store.questions.is_empty() { <Questions/> }
     <section><h3>"Papers"</h3><PaperTable/></section>
@@ -85,4 +89,37 @@ view Questions() {
       }
     </ul>
   </section>
+}
+
+pub view QuarterReport(name: Str, unit: Unit, quarter: Quarter?) {
+  <article class="card report">
+    <header>
+      <hgroup>
+        <p class="kicker">"Quarterly mileage report"</p>
+        <h2>
+          "Unit {name}"
+          if quarter is some(chosen) { " · {chosen.label()}" }
+        </h2>
+      </hgroup>
+    </header>
+    if quarter is some(chosen) {
+      <QuarterFigures figures={figures.add_up(unit, chosen)}/>
+    } else {
+      <p>"There's nothing to total yet, since none of this unit's papers has a date."</p>
+    }
+  </article>
+}
+
+view QuarterFigures(figures: Figures) {
+  live economy = figures.miles_per_gallon().map(it => locale.number(it, decimals: 2))
+
+  <dl class="stats">
+    <div><dt>"Lowest reading"</dt><dd>{figures.readings?.0.with_commas() else "—"}</dd></div>
+    <div><dt>"Highest reading"</dt><dd>{figures.readings?.1.with_commas() else "—"}</dd></div>
+    <div><dt>"Miles counted"</dt><dd>{figures.total.miles.with_commas()}</dd></div>
+    <div><dt>"Gallons bought"</dt><dd>{wording.gallons(figures.total.gallons)}</dd></div>
+    <div><dt>"Miles per gallon"</dt><dd>{@economy else "—"}</dd></div>
+  </dl>
+  <section><h3>"Miles and fuel by state"</h3><StateTable states={figures.states}/></section>
+  <section><h3>"Trips counted"</h3><TripTable shares={figures.shares}/></section>
 }

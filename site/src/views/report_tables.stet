@@ -1,8 +1,9 @@
-// The report's two tables. Each has one page, which is large enough for all of its rows.
+// The reports' tables. Each has one page, which is large enough for all of its rows.
 import fields
 import locale
 import extra/data_table { Query, column }
 import ../rules/draft
+import ../rules/figures { Share }
 import ../rules/mileage { Totals }
 import ../rules/states { State }
 import ../store
@@ -11,9 +12,9 @@ import ../wording
 pub data StateRow { state: Text, totals: Totals }
 pub StateRow is fields.Fields
 
-pub view StateTable() {
+pub view StateTable(states: Map<State, Totals>) {
   var query = Query { page_size: State.all.size }
-  live rows = store.totals.map((state, totals) => StateRow { state: state.label, totals })
+  live rows = states.map((state, totals) => StateRow { state: state.label, totals })
   live columns = [
     column("state", "State"),
     column("totals.miles", "Miles"),
@@ -21,7 +22,7 @@ pub view StateTable() {
     column("totals.cost", "Paid"),
   ]
   live table = data_table.table(@rows, row => row.state, @columns, @query, on.query: @query = value)
-  live unpriced = store.grand_total.unpriced
+  live total = mileage.grand_total(states)
 
   <data_table.Table
     table={@table}
@@ -38,14 +39,14 @@ pub view StateTable() {
       <tr class="total">
         <th scope="row">"Total"</th>
         for figure in @columns[1..] key figure.field {
-          <td><Figure totals={store.grand_total} field={figure.field}/></td>
+          <td><Figure totals={@total} field={figure.field}/></td>
         }
       </tr>
     }
   </data_table.Table>
-  if @unpriced > 0 {
+  if @total.unpriced > 0 {
     <small class="muted">
-      "“Paid” leaves out {@unpriced.with_noun("receipt", "receipts")} with no amount."
+      "“Paid” leaves out {@total.unpriced.with_noun("receipt", "receipts")} with no amount."
     </small>
   }
 }
@@ -65,6 +66,33 @@ view Figure(totals: Totals, field: Str) {
       }
     }
   }
+}
+
+pub data TripRow { trip: Text, driver: Text, miles: Text }
+pub TripRow is fields.Fields
+
+pub view TripTable(shares: List<Share>) {
+  live rows = shares.map(share => TripRow {
+    trip: wording.trip_number(share.trip_id),
+    driver: share.driver,
+    miles: share.miles.with_commas(),
+  })
+
+  live columns = [
+    column("trip", "Trip", sortable: false),
+    column("driver", "Driver", sortable: false, cell_class: "wrap"),
+    column("miles", "Miles", sortable: false, numeric: true),
+  ]
+  live query = Query { page_size: max(1, @rows.size) }
+  live table = data_table.table(@rows, row => row.trip, @columns, @query)
+
+  <data_table.Table
+    table={@table}
+    label="Trips counted"
+    class="by-trip"
+    cards={false}
+    empty="No trip counts yet."
+  />
 }
 
 pub data PaperRow { id: Int, odometer: Text, date: Text, kind: Text, details: Text }
