@@ -1,9 +1,10 @@
-// Puts each blocker and question into words, with a hint at where to look.
+// Puts each blocker, question and problem into words, with a hint at where to look.
 import locale
 import ./rules/blockers { Blocker, Gap }
 import ./rules/borders
 import ./rules/entry { Gallons }
 import ./rules/mileage
+import ./rules/problems { Problem, Span }
 import ./rules/questions { Question }
 import ./rules/route { Route }
 import ./rules/states { State }
@@ -100,6 +101,43 @@ fn readings_in(state: State, route: Route) -> Text {
   if visits.is_empty() { return "" }
   "It was in {state.label} {locale.list(visits.map(visit => between(visit.from, visit.to)))}."
 }
+
+pub fn on_problem(problem: Problem) -> Advice {
+  trips = locale.list(problem.trip_ids().map(id => "{id}"))
+  match problem {
+    :gap(gap) => {
+      miles = (gap.to - gap.from).with_noun("mile", "miles")
+      advice("There's a gap of {miles} {from_to(gap)}, between trips {trips}", [
+        "No counted trip covers those readings, so their miles go to no state.",
+      ])
+    }
+    :overlap(overlap) => advice("Trips {trips} overlap {from_to(overlap)}", [
+      "Each of those miles counts only for the lowest-numbered trip that has it.",
+    ])
+    :repeated(trip_ids, odometer, state, bought) =>
+      advice("The receipt at {odometer.with_commas()} is on trips {trips}", [
+        "It's for {wording.gallons(bought)} gal in {state.label},",
+        "and counts only for trip {trip_ids[0]}.",
+      ])
+    :jump(at, ends_in, begins_in) => {
+      ending = "Trip {at.first} ends in {ends_in.label} at {at.from.with_commas()}"
+      advice("{ending}, but trip {at.second} begins there in {begins_in.label}", [
+        "A crossing is missing, or one of the states is wrong.",
+      ])
+    }
+    :draft(id) => advice("Trip {id} is a draft", ["It doesn't count until it's finished."])
+    :undated(id) => advice("Trip {id} has no date", [
+      "It counts once it's finished with a date on at least one paper.",
+    ])
+    :goes_back(lower, higher) => advice("The quarter goes back at {higher.from.with_commas()}", [
+      "Trip {lower.trip_id}'s miles up to {lower.to.with_commas()} are in {lower.quarter.label()},",
+      "but trip {higher.trip_id}'s from {higher.from.with_commas()} are in {higher.quarter.label()}.",
+    ])
+    :unread => advice("Some saved text couldn't be read", ["It may hold one of this unit's trips."])
+  }
+}
+
+fn from_to(span: Span) -> Text { "from {span.from.with_commas()} to {span.to.with_commas()}" }
 
 pub fn between(from: Int, to: Int) -> Text {
   if from == to { return "at {from.with_commas()}" }

@@ -59,6 +59,7 @@ pub fn show_quarters() { @is_showing_quarters = true }
 
 pub fn open_trip(id: Int) {
   @opened_id = id
+  if @is_showing_quarters { Window.scroll("html", 0, 0) }
   @is_showing_quarters = false
   @saved.change(book => book.last_opened = id)
 }

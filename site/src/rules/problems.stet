@@ -30,6 +30,8 @@ pub fn Problem.trip_ids(self) -> List<Int> {
   }
 }
 
+pub fn status(found: [Problem]) -> Text { if found.is_empty() { "Ready" } else { "Not ready" } }
+
 // A unit that has no quarter can still have problems.
 pub fn find(unit: Unit, quarter: Quarter?, has_unread_text: Bool) -> List<Problem> {
   var found = List<Problem>()

@@ -2,6 +2,7 @@
 import icons { Icon }
 import locale
 import ../rules/logbook { sample_id }
+import ../rules/problems
 import ../rules/unit { Unit }
 import ../store
 import ../wording
@@ -52,6 +53,7 @@ view UnitScreen(name: Text, names: List<Text>) {
   live truck = Unit(name, store.trips)
   live quarters = @truck.quarters()
   live quarter = @quarters.first_where(it => it.label() == @chosen_quarter) else @quarters.last()
+  live found = problems.find(@truck, @quarter, not store.unread.is_empty())
 
   <div class="row report-buttons">
     <div class="pair quarter-choice">
@@ -74,5 +76,5 @@ view UnitScreen(name: Text, names: List<Text>) {
     </div>
     <button on.click={Window.print()}><Icon name={icons.printer}/>"Print"</button>
   </div>
-  <QuarterReport name={name} unit={@truck} quarter={@quarter}/>
+  <QuarterReport name={name} unit={@truck} quarter={@quarter} found={@found}/>
 }

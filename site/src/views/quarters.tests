@@ -1,7 +1,8 @@
-import test_tabs { BrowserTab, css, open_tab }
+import json
+import test_tabs { BrowserTab, css, open_tab, wait }
 import ../rules/papers { fuel, ohio_trip, on, stop }
 import ../rules/trips { autumn_and, book_of, drafted, finished }
-import ../steps { add_stop, quarters_of, table_rows }
+import ../steps { add_crossing, add_stop, quarters_of, start_trip, table_rows }
 
 with test_tabs
 
@@ -13,9 +14,26 @@ fn shares(tab: BrowserTab) -> List<Text> { table_rows(tab, ".by-trip", 3) }
 
 fn choices(tab: BrowserTab) -> List<Text> { tab.texts(css("option")) }
 
+// Chooses a quarter, and reads its stamp and then its problems.
+fn verdict(tab: BrowserTab, quarter: Str) -> List<Text> {
+  tab.type("Quarter", quarter)
+  tab.texts(css(".stamp, .problems strong"))
+}
+
+fn both_say(tab: BrowserTab, words: [Text]) -> Bool {
+  verdict(tab, "2026 Q3") == words and verdict(tab, "2026 Q4") == words
+}
+
+// A press that comes at once, where another button was, would be taken for a double click.
+fn finish_and_return(tab: BrowserTab) {
+  wait(1s)
+  tab.click("Finish trip")
+  tab.click("Quarters")
+}
+
 test "a trip over a quarter's end is divided, and its own report isn't" {
   tab = quarters_of(autumn_and([]))
-  expect tab.texts(css("h2")) == ["Unit 12 · 2026 Q4"]
+  expect tab.texts(css("h2")) == ["Unit 12 · 2026 Q4"] and both_say(tab, ["Ready"])
   expect stats(tab) == "1,400 | 1,600 | 200 | 50.000 | 4.00"
   expect states(tab) == [
     "Illinois | 100 | 0.000 | $0.00",
@@ -62,9 +80,10 @@ test "a unit is one whatever its capitals, and another unit changes nothing" {
 
   tab = quarters_of(book_of(each(trips.list(), trips + [finished(adas, unit: "T07")])))
   tab.type("Unit", "T7")
+  expect verdict(tab, "2027 Q1") == ["Ready"]
   expect stats(tab) == "1,050 | 1,230 | 180 | 0.000 | —"
   expect shares(tab) == ["Trip 1 | Ada | 150", "Trip 2 | Ben | 30"]
-  tab.type("Quarter", "2026 Q4")
+  expect verdict(tab, "2026 Q4") == ["Ready"]
   expect stats(tab) == "1,000 | 1,050 | 50 | 20.000 | 2.50"
 }
 
@@ -73,6 +92,7 @@ test "the screen begins on the open trip's unit, and another can be chosen" {
   book.last_opened = 3
   tab = quarters_of(book)
   expect choices(tab) == ["12", "13"] and tab.has_text(css(".report"), "nothing to total yet")
+  expect tab.texts(css(".stamp, .problems strong")) == ["Trip 3 has no date"]
   tab.type("Unit", "12")
   expect tab.texts(css("h2")) == ["Unit 12 · 2026 Q4"]
 }
@@ -83,4 +103,97 @@ test "a half-typed paper outlasts a look at the quarters" {
   tab.click("Quarters")
   tab.click("Back to the sample")
   expect tab.value("Odometer") == "412000"
+}
+
+test "overlapping miles and a repeated receipt count once, and deleting a trip leaves a gap" {
+  set_time_limit(120s)
+  third = [on(10, 2, stop(1450, :missouri)), fuel(1550, :missouri, 50), stop(1700, :missouri)]
+  tab = quarters_of(autumn_and([finished(third)]))
+  expect verdict(tab, "2026 Q3") == ["Ready"]
+  expect verdict(tab, "2026 Q4") == [
+    "Not ready",
+    "Trips 2 and 3 overlap from 1,450 to 1,600",
+    "The receipt at 1,550 is on trips 2 and 3",
+  ]
+  expect states(tab)[..2] == ["Illinois | 100 | 0.000 | $0.00", "Missouri | 200 | 50.000 | $180.00"]
+  tab.click(css(".problems li:first-child button", text: "Open trip 2"))
+  tab.click("Trips")
+  tab.click("Delete this trip…")
+  tab.click("Delete")
+  tab.click("Quarters")
+  expect both_say(tab, [
+    "Not ready",
+    "There's a gap of 200 miles from 1,250 to 1,450, between trips 1 and 3",
+  ])
+  expect states(tab) == ["Missouri | 250 | 50.000 | $0.00", "Total | 250 | 50.000 | $0.00"]
+}
+
+test "a trip that begins in another state needs its crossing" {
+  set_time_limit(120s)
+  tab = quarters_of(autumn_and([finished([on(10, 3, stop(1600, :kansas)), stop(1700, :kansas)])]))
+  expect verdict(tab, "2026 Q4")
+    == ["Not ready", "Trip 2 ends in Missouri at 1,600, but trip 3 begins there in Kansas"]
+  tab.click("Open trip 3")
+  tab.click("Reopen")
+  add_stop(tab, "1600", "MO")
+  add_crossing(tab, "1600", "MO", "KS")
+  finish_and_return(tab)
+  expect verdict(tab, "2026 Q4") == ["Ready"]
+  expect states(tab) == [
+    "Illinois | 100 | 0.000 | $0.00",
+    "Kansas | 100 | 0.000 | $0.00",
+    "Missouri | 100 | 50.000 | $180.00",
+    "Total | 300 | 50.000 | $180.00",
+  ]
+}
+
+test "a reopened trip doesn't count until it's finished again" {
+  set_time_limit(120s)
+  tab = quarters_of(autumn_and([]))
+  tab.click("Trips")
+  tab.click("Trip 2: Indiana → Missouri (finished)")
+  tab.click("Reopen")
+  tab.click("Quarters")
+  expect both_say(tab, ["Not ready", "Trip 2 is a draft"])
+  expect stats(tab) == "— | — | 0 | 0.000 | —" and tab.is_visible("No trip counts yet.")
+  tab.type("Quarter", "2026 Q3")
+  expect stats(tab) == "1,000 | 1,250 | 250 | 40.000 | 6.25"
+  tab.click("Open trip 2")
+  finish_and_return(tab)
+  start_trip(tab)
+  tab.click("Quarters")
+  expect both_say(tab, ["Ready"])
+}
+
+test "a trip with no date is in every quarter's problems, and in none's figures" {
+  papers = [stop(1600, :missouri), stop(1700, :missouri)]
+  tab = quarters_of(autumn_and([each(drafted(papers), finished(papers))]))
+  expect both_say(tab, ["Not ready", "Trip 3 has no date"])
+  expect stats(tab) == "1,400 | 1,600 | 200 | 50.000 | 4.00"
+  tab.type("Quarter", "2026 Q3")
+  expect stats(tab) == "1,000 | 1,400 | 400 | 70.000 | 5.71"
+}
+
+test "a quarter that goes back, and then unreadable text, keep every quarter from being Ready" {
+  set_time_limit(120s)
+  last_year = [on(10, 3, stop(1600, :missouri), year: 2025), stop(1700, :missouri)]
+  book = autumn_and([finished(last_year)])
+  tab = quarters_of(book)
+  expect choices(tab) == ["12", "2026 Q4", "2026 Q3", "2025 Q4"]
+  goes_back: List<Text> = ["Not ready", "The quarter goes back at 1,600"]
+  expect both_say(tab, goes_back) and verdict(tab, "2025 Q4") == goes_back
+  expect stats(tab) == "1,600 | 1,700 | 100 | 0.000 | —"
+  expect tab.texts(css(".problems :is(p, button)")) == [
+    "Trip 2's miles up to 1,600 are in 2026 Q4, but trip 3's from 1,600 are in 2025 Q4.",
+    "Open trip 2",
+    "Open trip 3",
+  ]
+  tab.store(:unsent, "logbook", json.encode(book).replace("2025-10-03", "2025-13-03"))
+  tab.reload()
+  tab.click("Quarters")
+  expect choices(tab) == ["12", "2026 Q4", "2026 Q3"]
+  expect both_say(tab, ["Not ready", "Some saved text couldn't be read"])
+  tab.click("Discard it…")
+  tab.click("Discard")
+  expect both_say(tab, ["Ready"])
 }

@@ -50,6 +50,7 @@ ul {
 }
 
 li { break-inside: avoid; }
+.remedies { margin-top: 0.4rem; }
 
 footer {
   display: grid;
@@ -66,6 +67,8 @@ footer span {
 }
 
 @media print {
+  .remedies { display: none; }
+
   .report {
     width: 100%;
     padding: 0;

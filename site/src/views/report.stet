@@ -2,6 +2,7 @@
 import locale
 import ../advice
 import ../rules/figures { Figures }
+import ../rules/problems { Problem }
 import ../rules/quarter { Quarter }
 import ../rules/unit { Unit }
 import ../store
@@ -91,7 +92,7 @@ view Questions() {
   </section>
 }
 
-pub view QuarterReport(name: Str, unit: Unit, quarter: Quarter?) {
+pub view QuarterReport(name: Str, unit: Unit, quarter: Quarter?, found: List<Problem>) {
   <article class="card report">
     <header>
       <hgroup>
@@ -101,13 +102,37 @@ pub view QuarterReport(name: Str, unit: Unit, quarter: Quarter?) {
           if quarter is some(chosen) { " · {chosen.label()}" }
         </h2>
       </hgroup>
+      if quarter is not none {
+        <p class="stamp" class.finished={found.is_empty()}>{problems.status(found)}</p>
+      }
     </header>
+    if not found.is_empty() { <Problems found={found}/> }
     if quarter is some(chosen) {
       <QuarterFigures figures={figures.add_up(unit, chosen)}/>
     } else {
       <p>"There's nothing to total yet, since none of this unit's papers has a date."</p>
     }
   </article>
+}
+
+view Problems(found: List<Problem>) {
+  <section class="problems">
+    <h3>"Problems"</h3>
+    <ul>
+      for problem in found key problem {
+        words = advice.on_problem(problem)
+        <li>
+          <strong>{words.title}</strong>
+          <p>{words.detail}</p>
+          <div class="row remedies">
+            for id in problem.trip_ids() {
+              <button class="small" on.click={store.open_trip(id)}>"Open trip {id}"</button>
+            }
+          </div>
+        </li>
+      }
+    </ul>
+  </section>
 }
 
 view QuarterFigures(figures: Figures) {
