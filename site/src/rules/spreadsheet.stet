@@ -1,8 +1,10 @@
-// The report as a CSV file. Each row says whose trip it's from and there's no total row, so that an
-// office can stack many trips in one sheet and add them up.
+// The reports as CSV files. Each row says which trip or quarter it's from and there's no total row,
+// so that an office can stack many in one sheet and add them up.
 import csv
 import ./entry { Gallons, Usd }
 import ./mileage { Totals }
+import ./problems { Problem }
+import ./quarter { Quarter }
 import ./route { Route }
 import ./states { State }
 import ./trip { Trip }
@@ -15,7 +17,12 @@ const headings: List<Text> = [
 pub fn write(name: Str, trip: Trip) -> Text {
   claim reads_back(csv.rows(result, ','), cells(name, trip))
 
-  rows = cells(name, trip)
+  text_of(cells(name, trip))
+}
+
+fn text_of(rows: [List<Text>]) -> Text {
+  claim reads_back(csv.rows(result, ','), rows)
+
   var out = csv.Writer.for_people(',')
   for at, row in rows {
     invariant out.escapes_formulas() and out.separator_byte() == ','
@@ -92,4 +99,40 @@ fn trip_cells(name: Str, trip: Trip) -> List<Text> {
     days.map(((_, last)) => "{last}") else "",
     "{trip.sheet.questions().size}",
   ]
+}
+
+const quarter_headings: List<Text> = [
+  "Unit",
+  "Quarter",
+  "Status",
+  "State",
+  "Miles",
+  "Gallons",
+  "Paid",
+  "Receipts with no amount",
+]
+
+pub fn write_quarter(
+  unit: Str,
+  quarter: Quarter,
+  found: [Problem],
+  states: Map<State, Totals>,
+) -> Text {
+  text_of(quarter_cells(unit, quarter, found, states))
+}
+
+fn quarter_cells(
+  unit: Str,
+  quarter: Quarter,
+  found: [Problem],
+  states: Map<State, Totals>,
+) -> List<List<Text>> {
+  shared: List<Text> = [unit, quarter.label(), problems.status(found)]
+  var rows: List<List<Text>> = [quarter_headings]
+  for state, totals in states { rows.push(quarter_row(shared, state, totals)) }
+  rows
+}
+
+fn quarter_row(shared: [Text], state: State, it: Totals) -> List<Text> {
+  shared + [Text(state.code), "{it.miles}", "{it.gallons}", "{it.cost}", "{it.unpriced}"]
 }

@@ -1,8 +1,12 @@
 // The screen on which the office chooses a unit and one of its quarters.
+import browser
 import icons { Icon }
 import locale
+import ../rules/figures
 import ../rules/logbook { sample_id }
 import ../rules/problems
+import ../rules/quarter { Quarter }
+import ../rules/spreadsheet
 import ../rules/unit { Unit }
 import ../store
 import ../wording
@@ -55,6 +59,11 @@ view UnitScreen(name: Text, names: List<Text>) {
   live quarter = @quarters.first_where(it => it.label() == @chosen_quarter) else @quarters.last()
   live found = problems.find(@truck, @quarter, not store.unread.is_empty())
 
+  fn download(chosen: Quarter) {
+    text = spreadsheet.write_quarter(name, chosen, @found, figures.add_up(@truck, chosen).states)
+    Files.download(File([text], "Unit {name}, {chosen.label()}.csv"))
+  }
+
   <div class="row report-buttons">
     <div class="pair quarter-choice">
       <label>
@@ -75,6 +84,9 @@ view UnitScreen(name: Text, names: List<Text>) {
       }
     </div>
     <button on.click={Window.print()}><Icon name={icons.printer}/>"Print"</button>
+    if @quarter is some(quarter) {
+      <button on.click={download(quarter)}><Icon name={icons.download}/>"Download CSV"</button>
+    }
   </div>
   <QuarterReport name={name} unit={@truck} quarter={@quarter} found={@found}/>
 }

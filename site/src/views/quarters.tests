@@ -197,3 +197,23 @@ test "a quarter that goes back, and then unreadable text, keep every quarter fro
   tab.click("Discard")
   expect both_say(tab, ["Ready"])
 }
+
+test "a quarter downloads as a spreadsheet, which says whether it's Ready" {
+  set_time_limit(120s)
+  tab = quarters_of(autumn_and([drafted([on(10, 3, stop(1600, :missouri))])]))
+  tab.click("Download CSV")
+  tab.type("Quarter", "2026 Q3")
+  tab.click("Download CSV")
+  [fourth, third] = tab.downloads() else panic("two files are downloaded")
+  expect third.name == "Unit 12, 2026 Q3.csv"
+  expect third.text()
+    .lines()[0]
+    .ends_with("Unit,Quarter,Status,State,Miles,Gallons,Paid,Receipts with no amount")
+  expect third.text().lines()[1..] == [
+    "12,2026 Q3,Ready,IL,100,30.000,0.00,1",
+    "12,2026 Q3,Ready,IN,200,40.000,150.00,0",
+    "12,2026 Q3,Ready,OH,100,0.000,0.00,0",
+  ]
+  expect fourth.text().lines()[1..]
+    == ["12,2026 Q4,Not ready,IL,100,0.000,0.00,0", "12,2026 Q4,Not ready,MO,100,50.000,180.00,0"]
+}
