@@ -3,6 +3,7 @@ import locale
 import storage
 import widgets/toasts
 import ./rules/blockers { Blocker }
+import ./rules/entry { Entry }
 import ./rules/logbook { Logbook, Unread, sample_id }
 import ./rules/mileage
 import ./rules/salvage
@@ -64,11 +65,11 @@ pub fn open_trip(id: Int) {
   @saved.change(book => book.last_opened = id)
 }
 
-pub fn start_trip(details: Details) {
+pub fn start_trip(details: Details, papers: [Entry] = []) {
   free_id = salvage.first_free_id(@moved.value)
   open_trip(@saved.change(book => {
     book.next_id = max(book.next_id, free_id)
-    book.start_trip(details)
+    book.start_trip(details, papers)
   }))
 }
 

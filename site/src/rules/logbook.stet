@@ -1,5 +1,6 @@
 // Every trip that's kept in this browser.
 import json { Json }
+import ./entry { Entry }
 import ./sample
 import ./sheet { Details, Refusal, SavedSheet, Sheet }
 import ./trip { Trip }
@@ -31,16 +32,17 @@ pub fn Logbook.change_trip(edit self, id: Int, change: fn(edit Trip) fails Refus
 }
 
 // Returns the new trip's id.
-pub fn Logbook.start_trip(edit self, details: Details) -> Int {
+pub fn Logbook.start_trip(edit self, details: Details, papers: [Entry] = []) -> Int {
   claim every id, trip in old @trips { identical(@trips.get(id), trip) }
   claim not (old @trips).has(result) and result >= old @next_id and @unread == old @unread
   claim @trips.get(result) is some(trip)
-    and trip.sheet.entries.is_empty()
+    and trip.finished_on is none
+    and sheet.are_same_papers(trip.sheet.entries, papers)
     and trip.sheet.details == details
 
   id = @next_id
   @next_id += 1
-  @trips[id] = Trip(Sheet(details))
+  @trips[id] = Trip(Sheet(details, papers))
   id
 }
 

@@ -244,7 +244,7 @@ fn has_clashing_ids(entries: [Entry], next_id: Int) -> Bool {
   false
 }
 
-spec fn are_same_papers(entries: [Entry], others: [Entry]) -> Bool {
+pub spec fn are_same_papers(entries: [Entry], others: [Entry]) -> Bool {
   entries.size == others.size
     and every at, entry in entries { entry == Entry { ..others[at], id: entry.id } }
 }

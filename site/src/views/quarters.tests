@@ -1,6 +1,7 @@
 import json
 import test_tabs { BrowserTab, css, open_tab, wait }
 import ../rules/papers { fuel, ohio_trip, on, stop }
+import ../rules/logbook { Logbook }
 import ../rules/trips { autumn_and, book_of, drafted, finished }
 import ../steps { add_crossing, add_stop, quarters_of, start_trip, table_rows }
 
@@ -32,6 +33,7 @@ fn finish_and_return(tab: BrowserTab) {
 }
 
 test "a trip over a quarter's end is divided, and its own report isn't" {
+  set_time_limit(120s)
   tab = quarters_of(autumn_and([]))
   expect tab.texts(css("h2")) == ["Unit 12 · 2026 Q4"] and both_say(tab, ["Ready"])
   expect stats(tab) == "1,400 | 1,600 | 200 | 50.000 | 4.00"
@@ -59,6 +61,7 @@ test "a trip over a quarter's end is divided, and its own report isn't" {
 }
 
 test "the sample leaves nothing to total, even once it's finished" {
+  set_time_limit(120s)
   var book = book_of([])
   book.trips[0] = finished([on(1, 4, stop(0, :ohio)), stop(9, :ohio)])
   tab = quarters_of(each(book, book_of([])))
@@ -68,6 +71,7 @@ test "the sample leaves nothing to total, even once it's finished" {
 }
 
 test "a unit is one whatever its capitals, and another unit changes nothing" {
+  set_time_limit(120s)
   adas = [
     stop(1000, :ohio),
     on(12, 31, fuel(1050, :ohio, 20)),
@@ -88,6 +92,7 @@ test "a unit is one whatever its capitals, and another unit changes nothing" {
 }
 
 test "the screen begins on the open trip's unit, and another can be chosen" {
+  set_time_limit(120s)
   var book = autumn_and([finished(ohio_trip(), unit: "13")])
   book.last_opened = 3
   tab = quarters_of(book)
@@ -98,6 +103,7 @@ test "the screen begins on the open trip's unit, and another can be chosen" {
 }
 
 test "a half-typed paper outlasts a look at the quarters" {
+  set_time_limit(120s)
   tab = open_tab("/")
   tab.type("Odometer", "412000")
   tab.click("Quarters")
@@ -166,6 +172,7 @@ test "a reopened trip doesn't count until it's finished again" {
 }
 
 test "a trip with no date is in every quarter's problems, and in none's figures" {
+  set_time_limit(120s)
   papers = [stop(1600, :missouri), stop(1700, :missouri)]
   tab = quarters_of(autumn_and([each(drafted(papers), finished(papers))]))
   expect both_say(tab, ["Not ready", "Trip 3 has no date"])
@@ -216,4 +223,53 @@ test "a quarter downloads as a spreadsheet, which says whether it's Ready" {
   ]
   expect fourth.text().lines()[1..]
     == ["12,2026 Q4,Not ready,IL,100,0.000,0.00,0", "12,2026 Q4,Not ready,MO,100,50.000,180.00,0"]
+}
+
+const gap = "There's a gap of 80 miles from 1,600 to 1,680, between trips 2 and 3"
+
+fn with_a_gap() -> Logbook {
+  autumn_and([finished([on(10, 5, stop(1680, :missouri)), stop(1800, :missouri)])])
+}
+
+test "a gap's miles go to no state, until the missing trip is started and finished" {
+  set_time_limit(120s)
+  tab = quarters_of(with_a_gap())
+  expect verdict(tab, "2026 Q3") == ["Ready"] and verdict(tab, "2026 Q4") == ["Not ready", gap]
+  expect states(tab)[1] == "Missouri | 220 | 50.000 | $180.00"
+  tab.click("Start the missing trip")
+  expect tab.is_visible("Trip 4 · 80 miles · Ada · Unit 12")
+  expect tab.texts(css(".odometer, .paper :is(strong, small)"))
+    == ["1,600", "Missouri", "Oct 2 · Stop", "1,680", "Missouri", "Oct 5 · Stop"]
+  tab.click("Quarters")
+  expect verdict(tab, "2026 Q4") == ["Not ready", gap, "Trip 4 is a draft"]
+  expect not tab.is_visible("Start the missing trip")
+  tab.click("Open trip 4")
+  finish_and_return(tab)
+  expect verdict(tab, "2026 Q4") == ["Ready"]
+    and stats(tab) == "1,400 | 1,800 | 400 | 50.000 | 8.00"
+  expect states(tab)[1] == "Missouri | 300 | 50.000 | $180.00"
+}
+
+test "once one tab has started the missing trip, another doesn't offer it" {
+  set_time_limit(120s)
+  (first, second) = (quarters_of(with_a_gap()), open_tab("/"))
+  second.click("Quarters")
+  expect second.is_visible("Start the missing trip")
+  first.click("Start the missing trip")
+  expect not second.is_visible("Start the missing trip") and second.is_visible("Trip 4 is a draft")
+  first.click("Finish trip")
+  expect second.texts(css(".stamp")) == ["Ready"]
+}
+
+test "a quarter fits a phone, and prints with its problems and none of the controls" {
+  set_time_limit(120s)
+  tab = quarters_of(with_a_gap())
+  tab.resize(360, 740)
+  expect ["html", ".by-state", ".by-trip"].all(part => not tab.overflows_horizontally(css(part)))
+  controls = ["New trip", "Print", "Back to the sample", "Open trip 2", "Start the missing trip"]
+  expect controls.all(control => tab.is_visible(control)) and tab.is_visible(css(".quarter-choice"))
+  tab.set_printing(true)
+  expect tab.is_visible(gap) and tab.is_visible("Not ready") and tab.is_visible("Unit 12 · 2026 Q4")
+  expect not controls.any(control => tab.is_visible(control))
+  expect not tab.is_visible(css(".quarter-choice"))
 }

@@ -2,6 +2,7 @@
 import locale
 import ../advice
 import ../rules/figures { Figures }
+import ../rules/missing_trip
 import ../rules/problems { Problem }
 import ../rules/quarter { Quarter }
 import ../rules/unit { Unit }
@@ -106,7 +107,7 @@ pub view QuarterReport(name: Str, unit: Unit, quarter: Quarter?, found: List<Pro
         <p class="stamp" class.finished={found.is_empty()}>{problems.status(found)}</p>
       }
     </header>
-    if not found.is_empty() { <Problems found={found}/> }
+    if not found.is_empty() { <Problems unit={unit} found={found}/> }
     if quarter is some(chosen) {
       <QuarterFigures figures={figures.add_up(unit, chosen)}/>
     } else {
@@ -115,7 +116,7 @@ pub view QuarterReport(name: Str, unit: Unit, quarter: Quarter?, found: List<Pro
   </article>
 }
 
-view Problems(found: List<Problem>) {
+view Problems(unit: Unit, found: List<Problem>) {
   <section class="problems">
     <h3>"Problems"</h3>
     <ul>
@@ -125,6 +126,11 @@ view Problems(found: List<Problem>) {
           <strong>{words.title}</strong>
           <p>{words.detail}</p>
           <div class="row remedies">
+            if problem is :gap(gap) and missing_trip.for_gap(gap, unit) is some(missing) {
+              <button class="small" on.click={store.start_trip(missing.details, missing.papers)}>
+                "Start the missing trip"
+              </button>
+            }
             for id in problem.trip_ids() {
               <button class="small" on.click={store.open_trip(id)}>"Open trip {id}"</button>
             }

@@ -1,0 +1,30 @@
+// The draft that would fill a gap between two counted trips.
+import ./entry { Entry }
+import ./problems { Span }
+import ./sheet { Details }
+import ./trip { Trip }
+import ./unit { Unit }
+
+pub data MissingTrip { details: Details, papers: List<Entry> }
+
+// This is none if some trip of the unit reaches into the gap, since that may be the missing one.
+pub fn for_gap(gap: Span, unit: Unit) -> MissingTrip? {
+  if unit.trips.any((_, trip) => reaches_into(gap, trip)) { return none }
+
+  earlier = try unit.counted.first_where(trip => trip.id == gap.first)
+  later = try unit.counted.first_where(trip => trip.id == gap.second)
+  var details = earlier.details
+  details.truck.gauge_at_start = :unknown
+  MissingTrip {
+    details,
+    papers: [
+      Entry { odometer: gap.from, paper: :stop(earlier.ends_in), day: earlier.day_at(gap.from) },
+      Entry { odometer: gap.to, paper: :stop(later.begins_in), day: later.day_at(gap.to) },
+    ],
+  }
+}
+
+fn reaches_into(gap: Span, trip: Trip) -> Bool {
+  papers = trip.sheet.entries
+  papers.any(paper => paper.odometer > gap.from) and papers.any(paper => paper.odometer < gap.to)
+}
