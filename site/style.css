@@ -172,7 +172,9 @@ main {
 .by-state .total td { text-align: end; }
 
 @media (width < 34rem) {
-  #readiness { flex-basis: 100%; }
+  #readiness,
+  .wordmark,
+  .quarter-choice { flex-basis: 100%; max-width: none; }
 
   .by-state :is(th, td) {
     padding-inline: 0.2rem;

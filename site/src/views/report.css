@@ -22,6 +22,8 @@ h3 { margin-bottom: 0.6rem; break-after: avoid; }
 p { margin: 0; }
 .stats { margin: 0; }
 .stats > div { padding-top: 0; border: 0; }
+.five { grid-template-columns: repeat(auto-fit, minmax(7.5rem, 1fr)); column-gap: 1rem; }
+.five dd { font-size: 1.4rem; }
 hgroup, li { overflow-wrap: anywhere; }
 
 .kicker,

@@ -144,7 +144,7 @@ view Problems(unit: Unit, found: List<Problem>) {
 view QuarterFigures(figures: Figures) {
   live economy = figures.miles_per_gallon().map(it => locale.number(it, decimals: 2))
 
-  <dl class="stats">
+  <dl class="stats five">
     <div><dt>"Lowest reading"</dt><dd>{figures.readings?.0.with_commas() else "—"}</dd></div>
     <div><dt>"Highest reading"</dt><dd>{figures.readings?.1.with_commas() else "—"}</dd></div>
     <div><dt>"Miles counted"</dt><dd>{figures.total.miles.with_commas()}</dd></div>
