@@ -14,6 +14,21 @@ pub data Frame { left: Int, top: Int, width: Int, height: Int }
 
 pub fn shape_of(state: State) -> read Shape { shapes[Int(state)] }
 
+// A line that runs east from a point inside crosses the outline an odd number of times.
+pub fn Shape.has(self, point: Point) -> Bool {
+  var is_inside = false, from = @corners[@corners.size - 1]
+  for to in @corners {
+    if (from.y > point.y) != (to.y > point.y)
+        and point.x < from.x + (to.x - from.x) * (point.y - from.y) / (to.y - from.y) {
+      is_inside = not is_inside
+    }
+
+    from = to
+  }
+
+  is_inside
+}
+
 fn read_shape(line: Str) -> Shape {
   words = line.split(' ').list()
   state = states.read(words[0]) else panic("an outline begins with a state's code")
@@ -53,4 +68,11 @@ pub fn frame_around(chosen: [State]) -> Frame {
   width = max(high.x - low.x, (high.y - low.y) * 4 / 3) + 160
   height = width * 3 / 4
   Frame { left: (low.x + high.x - width) / 2, top: (low.y + high.y - height) / 2, width, height }
+}
+
+// The frame, grown as far as it takes to hold a disc.
+pub fn Frame.holding(self, center: Point, radius: Int) -> Frame {
+  (left, top) = (min(@left, center.x - radius), min(@top, center.y - radius))
+  (right, bottom) = (max(@left + @width, center.x + radius), max(@top + @height, center.y + radius))
+  Frame { left, top, width: right - left, height: bottom - top }
 }

@@ -19,3 +19,9 @@ test "a frame cuts off no part of its states" (chosen: List<State>) {
     }
   }
 }
+
+test "each state's center is in that state, and in no other" {
+  for shape in shapes {
+    expect shapes.filter(other => other.has(shape.center)).map(it => it.state) == [shape.state]
+  }
+}

@@ -6,7 +6,7 @@ CA 119.6,36.6 124.2,42 120,42 120,39 114.63,35 114.13,34.3 114.55,33.9 114.72,32
 CO 105.55,39 109.05,41 104.05,41 102.05,41 102.05,40 102.05,37 103,37 109.05,37
 CT 72.7,41.65 71.8,42.02 71.85,41.32 72.9,41.25 73.66,41 73.53,41.25 73.49,42.05
 DE 75.45,38.85 75.42,39.8 75.55,39.55 75.35,39 75.08,38.8 75.05,38.45 75.7,38.46 75.79,39.72
-DC 77.2,38.65 77.12,38.93 77.04,39 76.91,38.89 77.04,38.79
+DC 77.03,38.9 77.12,38.93 77.04,39 76.91,38.89 77.04,38.79
 FL 81.6,28.3 87.5,30.28 87.4,30.65 87.6,31 85,31 84.86,30.71 82.2,30.57 82.05,30.37 81.95,30.8 81.45,30.7 81.2,29.6 80.55,28.45 80.03,26.8 80.15,25.7 80.45,25.2 81.1,25.15 81.75,25.95 82.75,27.7 82.7,28.9 83.7,29.9 84.25,30.08 85.3,29.68 86.3,30.37
 GA 83.4,32.6 84.32,35 83.11,35 83.35,34.7 82.85,34.45 82.2,33.62 81.45,32.85 80.88,32.05 81.25,31.4 81.45,30.7 81.95,30.8 82.05,30.37 82.2,30.57 84.86,30.71 85,31 85.13,31.75 84.93,32.28 85.18,32.87 85.6,35
 HI 108,25.7 108.4,26.5 107.6,26.2 107.1,25.6 107.9,25.2 108.2,24.9 108.5,25.1 108.7,25.8 108.35,26.1

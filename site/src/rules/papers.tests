@@ -30,6 +30,18 @@ pub fn ohio_trip() -> List<Entry> {
   [stop(1000, :ohio), cross(1100, :ohio, :indiana), stop(1250, :indiana)]
 }
 
+// From Jacksonville to Boston.
+pub const east_coast: List<State> = [
+  :florida, :georgia, :south_carolina, :north_carolina, :virginia, :district_of_columbia, :maryland,
+  :delaware, :new_jersey, :new_york, :connecticut, :rhode_island, :massachusetts,
+]
+
+// A whole trip, with 100 miles in each of these states.
+pub fn trip_through(route: [State]) -> List<Entry> {
+  crossings = List.filled_by(route.size - 1, at => cross(at * 100 + 100, route[at], route[at + 1]))
+  crossings + [stop(0, route[0]), stop(route.size * 100, route[route.size - 1])]
+}
+
 // Gives the papers the ids 1, 2, 3 and so on.
 pub fn numbered(papers: [Entry]) -> List<Entry> {
   List.filled_by(papers.size, at => Entry { ..papers[at], id: at + 1 })

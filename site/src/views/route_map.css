@@ -13,6 +13,7 @@ svg {
 
 polygon,
 line,
+path,
 circle { vector-effect: non-scaling-stroke; }
 
 polygon {
@@ -39,6 +40,9 @@ line.broken {
 }
 
 circle { fill: white; stroke: #1c1c1a; stroke-width: 1.5; }
+
+.leader path { stroke: var(--foreground); stroke-width: 1; }
+.leader circle { stroke-width: 1; }
 
 text {
   fill: #1c1c1a;

@@ -1,5 +1,6 @@
 // A sketch map of the trip, with the running total for each state under it.
-import ../map/atlas { shape_of }
+import ../map/atlas { Point, shape_of }
+import ../map/labels { Label }
 import ../rules/borders
 import ../rules/mileage { Totals }
 import ../rules/states { State }
@@ -30,7 +31,9 @@ pub view RouteMap() {
 }
 
 view Sketch() {
-  live frame = atlas.frame_around(@visited + @suggested)
+  live labeled = State.all.filter(state => @visited.has(state) or @suggested.has(state))
+  live layout = labels.lay_out(@labeled)
+  live frame = @layout.frame
 
   <svg
     viewBox="{@frame.left} {@frame.top} {@frame.width} {@frame.height}"
@@ -47,8 +50,11 @@ view Sketch() {
       />
     }
     for at in 1..@visited.size { <Move from={@visited[at - 1]} to={@visited[at]}/> }
-    for state in State.all if @visited.has(state) or @suggested.has(state) {
-      <Shield state={state} radius={@frame.width / 30}/>
+    for label in @layout.labels if label.at != label.home() {
+      <Leader label={label} radius={@layout.radius}/>
+    }
+    for label in @layout.labels {
+      <Shield state={label.state} center={label.at} radius={@layout.radius}/>
     }
   </svg>
 }
@@ -66,12 +72,19 @@ view Move(from: State, to: State) {
   />
 }
 
-view Shield(state: State, radius: Int) {
-  live center = shape_of(state).center
+view Leader(label: Label, radius: Int) {
+  live home = label.home()
 
+  <g class="leader">
+    <path d="M {@home.x} {@home.y} L {label.at.x} {label.at.y}"/>
+    <circle cx={@home.x} cy={@home.y} r={radius / 5}/>
+  </g>
+}
+
+view Shield(state: State, center: Point, radius: Int) {
   <g class="shield" class.maybe={not @visited.has(state)}>
-    <circle cx={@center.x} cy={@center.y} r={radius}/>
-    <text x={@center.x} y={@center.y} font-size={radius * 9 / 10}>{state.code}</text>
+    <circle cx={center.x} cy={center.y} r={radius}/>
+    <text x={center.x} y={center.y} font-size={radius * 9 / 10}>{state.code}</text>
   </g>
 }
 

@@ -1,5 +1,6 @@
 import test_tabs { css, open_tab }
-import ../steps { new_trip }
+import ../rules/papers { east_coast, trip_through }
+import ../steps { new_trip, tab_with }
 
 with test_tabs
 
@@ -23,4 +24,28 @@ test "the running totals add up even while a crossing is missing" {
 test "an empty trip has a blank map" {
   tab = new_trip()
   expect tab.count(css(".shield")) == 0 and tab.texts(css(".tally dd")) == ["0"]
+}
+
+test "from Jacksonville to Boston, every label is whole and apart, on a desktop and on a phone" {
+  set_time_limit(120s)
+  tab = tab_with(trip_through(east_coast))
+  tab.resize(each(1280, 360), 800)
+  expect tab.texts(css(".shield text"))
+    == east_coast.sorted_by(it => it.label).map(it => Text(it.code))
+  map = tab.bounding_box(css(".route-map svg"))
+  boxes = east_coast.map(state => tab.bounding_box(css(".shield", text: state.code)))
+  for at, box in boxes {
+    expect box.width > 20 and map.x < box.x and box.x + box.width < map.x + map.width
+    expect map.y < box.y and box.y + box.height < map.y + map.height
+    for other in boxes[..at] {
+      (across, down) = (box.x - other.x, box.y - other.y)
+      expect (across * across + down * down).sqrt() > box.width - 1.5
+    }
+  }
+
+  // DC's leader runs from its center to its label.
+  (home, label) =
+    (shape_of(:district_of_columbia).center, css(".shield:nth-child(3 of .shield) circle"))
+  (x, y) = (tab.attribute(label, "cx") else "", tab.attribute(label, "cy") else "")
+  expect tab.count(css("path[d='M {home.x} {home.y} L {x} {y}']")) == 1
 }
