@@ -158,6 +158,9 @@ main {
   select { width: 100%; min-width: 0; }
 }
 
+/* A tap goes through a state's name, to the state under it. */
+.tapped-name { pointer-events: none; }
+
 .by-state small { display: block; white-space: normal; }
 
 .by-state .total :is(th, td) {

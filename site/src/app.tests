@@ -27,7 +27,7 @@ test "a first visit shows the sample trip" {
 // A pump's tip repeats its paper's title, and the map's only name the states.
 test "the keyboard can reach every tooltip that says something new about the trip" {
   tab = open_tab("/")
-  tips = "[data-tip]:not(.pump, .route-map polygon)"
+  tips = "[data-tip]:not(.pump, .route-map polygon, .shield)"
   expect tab.count(css(tips)) > 0 and tab.count(css("{tips}:not(button, [tabindex='0'])")) == 0
 }
 

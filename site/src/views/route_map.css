@@ -34,6 +34,9 @@ line {
   stroke-width: 2.5;
 }
 
+line,
+.leader { pointer-events: none; }
+
 line.broken {
   stroke: var(--stop-sign);
   stroke-dasharray: 5 4;

@@ -1,4 +1,5 @@
 // A sketch map of the trip, with the running total for each state under it.
+import widgets/floating
 import ../map/atlas { Point, shape_of }
 import ../map/labels { Label }
 import ../rules/borders
@@ -31,14 +32,28 @@ pub view RouteMap() {
 }
 
 view Sketch() {
+  // A tooltip needs a mouse. This is the state that a finger has tapped, and the part of it.
+  var tapped: (State, Text)? = none
   live labeled = State.all.filter(state => @visited.has(state) or @suggested.has(state))
   live layout = labels.lay_out(@labeled)
   live frame = @layout.frame
+
+  fn note_tap(state: State, part: Str, event: PointerEvent) {
+    if event.touch or event.pen { @tapped = (state, part) }
+  }
+
+  task forget_tap {
+    run while @tapped is not none
+
+    await Window.wait_for_press_outside("#tapped-state")
+    @tapped = none
+  }
 
   <svg
     viewBox="{@frame.left} {@frame.top} {@frame.width} {@frame.height}"
     role="img"
     aria-label="Map of the trip"
+    on.pointerenter={@tapped = none}
   >
     for state in State.all if is_drawn(state) {
       <polygon
@@ -46,6 +61,7 @@ view Sketch() {
         class.visited={@visited.has(state)}
         class.suggested={@suggested.has(state)}
         data-tip={state.label}
+        on.pointerup={note_tap(state, "polygon", event)}
         points={shape_of(state).corners.map(corner => "{corner.x},{corner.y}").join(" ")}
       />
     }
@@ -54,9 +70,15 @@ view Sketch() {
       <Leader label={label} radius={@layout.radius}/>
     }
     for label in @layout.labels {
-      <Shield state={label.state} center={label.at} radius={@layout.radius}/>
+      <Shield
+        state={label.state}
+        center={label.at}
+        radius={@layout.radius}
+        on.pointerup={note_tap(label.state, ".shield", event)}
+      />
     }
   </svg>
+  if @tapped is some((state, part)) { <TappedName state={state} part={part}/> }
 }
 
 view Move(from: State, to: State) {
@@ -81,11 +103,22 @@ view Leader(label: Label, radius: Int) {
   </g>
 }
 
-view Shield(state: State, center: Point, radius: Int) {
-  <g class="shield" class.maybe={not @visited.has(state)}>
+view Shield(state: State, center: Point, radius: Int, ...g) {
+  <g class="shield" class.maybe={not @visited.has(state)} data-tip={state.label} ...>
     <circle cx={center.x} cy={center.y} r={radius}/>
     <text x={center.x} y={center.y} font-size={radius * 9 / 10}>{state.code}</text>
   </g>
+}
+
+view TappedName(state: State, part: Str) {
+  <floating.Panel
+    id="tapped-state"
+    popup_class="tapped-name"
+    anchor={:element(".route-map {part}[data-tip='{state.label}']")}
+    placement={floating.Placement { align: :center }}
+  >
+    <div role="tooltip">{state.label}</div>
+  </floating.Panel>
 }
 
 view StateMiles(state: State, totals: Totals) {

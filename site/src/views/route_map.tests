@@ -1,4 +1,5 @@
-import test_tabs { css, open_tab }
+import json
+import test_tabs { css, open_blank_tab, open_tab, wait }
 import ../rules/papers { east_coast, trip_through }
 import ../steps { new_trip, tab_with }
 
@@ -48,4 +49,36 @@ test "from Jacksonville to Boston, every label is whole and apart, on a desktop 
     (shape_of(:district_of_columbia).center, css(".shield:nth-child(3 of .shield) circle"))
   (x, y) = (tab.attribute(label, "cx") else "", tab.attribute(label, "cy") else "")
   expect tab.count(css("path[d='M {home.x} {home.y} L {x} {y}']")) == 1
+}
+
+const pennsylvania = css("polygon[data-tip=Pennsylvania]")
+
+test "a tap names a state, on its shape or its label, until the next touch" {
+  set_time_limit(120s)
+  tab = tab_with(trip_through(east_coast))
+  tab.resize(360, 800)
+  tab.tap(pennsylvania)
+  wait(1s)
+  expect tab.texts(css(".floating-panel")) == ["Pennsylvania"]
+
+  // That name covers Virginia's label.
+  tab.tap(css(".shield", text: "VA"))
+  expect tab.texts(css(".floating-panel")) == ["Virginia"]
+  tab.tap(css(".shield", text: "DC"))
+  wait(1s)
+  expect tab.texts(css(".floating-panel")) == ["District of Columbia"]
+  tab.tap(css("#map-title"))
+  expect tab.texts(css(".floating-panel")).is_empty()
+}
+
+test "the mouse names a state, on its shape or its label" {
+  set_time_limit(120s)
+  tab = tab_with(trip_through(east_coast))
+  tab.resize(1280, 800)
+  tab.hover(pennsylvania)
+  wait(1s)
+  expect tab.texts(css(".floating-panel")) == ["Pennsylvania"]
+  tab.hover(css(".shield", text: "DC"))
+  wait(1s)
+  expect tab.texts(css(".floating-panel")) == ["District of Columbia"]
 }
