@@ -1,11 +1,14 @@
 // A trip that counts toward its unit's quarters, with the date and the state of each reading.
 import time
 import ./entry { Entry, Odometer }
+import ./evidence { arrives_in, last_seen_in, leaves_in, sightings }
 import ./quarter { Quarter, quarter_of }
 import ./route { Route }
 import ./sheet { Details }
 import ./states { State }
 import ./trip { Trip }
+
+part proofs/counted
 
 pub type CountedTrip {
   pub readonly id: Int,
@@ -18,9 +21,56 @@ pub type CountedTrip {
   // Each dated paper, by its reading and then its date.
   dates: List<(Odometer, time.Date)>,
 }
+  claim @from < @to and runs_between(@route.entries, @from, @to)
+  claim @dates.size > 0 and are_dates_of(@dates, @route.entries)
+
+spec fn runs_between(papers: [Entry], from: Int, to: Int) -> Bool {
+  (every paper in papers { from <= paper.odometer <= to })
+    and (any paper in papers { paper.odometer == from and evidence.is_sighting(paper) })
+    and any paper in papers { paper.odometer == to }
+}
+
+spec fn are_dates_of(dates: [(Odometer, time.Date)], papers: [Entry]) -> Bool {
+  (every later in 0..dates.size {
+    every earlier in 0..later { dates[earlier] <= dates[later] }
+  })
+    and (every dated in dates {
+      any paper in papers { paper.odometer == dated.0 and paper.day == dated.1 }
+    })
+    and every paper in papers {
+      if paper.day is some(day) { dates.has((paper.odometer, day)) }
+    }
+}
+
+// The latest date at the nearest dated reading at or below this one, or else the earliest date at
+// the first dated reading.
+pub spec fn is_day_of(day: time.Date, reading: Int, papers: [Entry]) -> Bool {
+  any paper in papers {
+    paper.day == day and every other in papers {
+      if other.day is some(other_day) {
+        if paper.odometer <= reading {
+          other.odometer > reading or (other.odometer, other_day) <= (paper.odometer, day)
+        } else {
+          (paper.odometer, day) <= (other.odometer, other_day)
+        }
+      }
+    }
+  }
+}
+
+pub spec fn counts(trip: Trip) -> Bool {
+  trip.finished_on is not none and any paper in trip.sheet.entries { paper.day is not none }
+}
+
+pub spec fn CountedTrip.is_from(self, id: Int, trip: Trip) -> Bool {
+  @id == id and @details == trip.sheet.details and @route == Route(trip.sheet.entries)
+}
 
 // This is none for a trip that doesn't count.
 pub fn CountedTrip.of(id: Int, trip: Trip) -> CountedTrip? {
+  claim (result is not none) == counts(trip)
+  claim if result is some(counted) { counted.is_from(id, trip) }
+
   if not trip.is_finished() { return none }
 
   route = trip.sheet.route()
@@ -28,6 +78,7 @@ pub fn CountedTrip.of(id: Int, trip: Trip) -> CountedTrip? {
   if dates.is_empty() { return none }
 
   [first, .., last] = route.waypoints() else panic("a finished trip has a stop at each end")
+  proof stops_at_each_end(route.entries)
   CountedTrip {
     id,
     details: trip.sheet.details,
@@ -44,11 +95,15 @@ pub fn CountedTrip.of(id: Int, trip: Trip) -> CountedTrip? {
 pub fn CountedTrip.covers(self, mile: Int) -> Bool { @from <= mile < @to }
 
 pub fn CountedTrip.state_at(self, mile: Int) -> State {
+  claim if mile >= @from { result == last_seen_in(@route.entries, mile) }
+
   seen = @route.entries.last_where(entry => entry.is_waypoint() and entry.odometer <= mile)
   seen?.state_after() else @begins_in
 }
 
 pub fn CountedTrip.day_at(self, reading: Int) -> time.Date {
+  claim is_day_of(result, reading, @route.entries)
+
   (@dates.last_where(dated => dated.0 <= reading) else @dates[0]).1
 }
 
@@ -56,6 +111,10 @@ pub fn CountedTrip.quarter_at(self, reading: Int) -> Quarter { quarter_of(@day_a
 
 // Whether any reading from one to the other, both included, falls in this quarter.
 pub fn CountedTrip.gives(self, quarter: Quarter, from: Int, to: Int) -> Bool {
+  claim if from <= to {
+    result == any reading in from..=to { @quarter_at(reading) == quarter }
+  }
+
   @quarter_at(from) == quarter
     or @dates.any(dated => from < dated.0 <= to and @quarter_at(dated.0) == quarter)
 }

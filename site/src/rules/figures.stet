@@ -1,10 +1,16 @@
 // Adds up one quarter of a unit.
-import ./entry { Odometer }
+import time
+import ./counted { CountedTrip }
+import ./entry { Odometer, Receipt }
 import ./ledger { Purchase, Stretch }
 import ./mileage { Totals }
-import ./quarter { Quarter, is_dated_in }
+import ./problems
+import ./quarter { Quarter, is_dated_in, quarter_of }
 import ./states { State }
 import ./unit { Unit }
+
+part quarter_rules
+part proofs/quarter_rules
 
 pub type Economy = Decimal(2)
 
@@ -21,6 +27,11 @@ pub data Figures {
 }
 
 pub fn add_up(unit: Unit, quarter: Quarter) -> Figures {
+  claim has_miles_of(stretches_in(quarter, unit), result.states)
+  claim has_fuel_of(purchases_in(quarter, unit), result.states)
+  claim is_sum_of(stretches_in(quarter, unit), purchases_in(quarter, unit), result.total)
+  claim are_ends_of(result.readings, stretches_in(quarter, unit))
+
   driven = unit.stretches.filter(it => it.quarter == quarter)
   bought = ledger.without_repeats(unit.purchases).filter(it => it.quarter == quarter)
   states = by_state(driven, bought)
@@ -34,24 +45,101 @@ pub fn add_up(unit: Unit, quarter: Quarter) -> Figures {
   Figures { states, total: mileage.grand_total(states), readings: readings_of(driven), shares }
 }
 
+spec fn stretches_in(quarter: Quarter, unit: Unit) -> [Stretch] {
+  unit.stretches.filter(it => it.quarter == quarter)
+}
+
+spec fn purchases_in(quarter: Quarter, unit: Unit) -> [Purchase] {
+  unit.purchases
+    .filter(it => not ledger.is_repeat(it, unit.purchases))
+    .filter(it => it.quarter == quarter)
+}
+
+spec fn are_ends_of(readings: (Odometer, Odometer)?, driven: [Stretch]) -> Bool {
+  (low, high) = readings else return driven.is_empty()
+  driven.size > 0
+    and driven[0].from == low
+    and driven[driven.size - 1].to == high
+    and every it in driven { low <= it.from and it.to <= high }
+}
+
+// Each state has just the miles of the stretches that name it.
+spec fn has_miles_of(driven: [Stretch], states: Map<State, Totals>) -> Bool {
+  states.values().sum(it => it.miles) == driven.sum(it => it.to - it.from) and every state: State {
+    (states.get(state)?.miles else 0)
+      == driven.sum(it => if it.state == state { it.to - it.from } else { 0 })
+  }
+}
+
+// Each state has just the gallons and the dollars of the receipts that name it.
+spec fn has_fuel_of(bought: [Purchase], states: Map<State, Totals>) -> Bool {
+  every state: State {
+    (states.get(state)?.gallons.units else 0)
+        == bought.sum(it => if it.receipt.state == state { it.receipt.gallons.units } else { 0 })
+      and (states.get(state)?.cost.units else 0)
+        == bought.sum(it => if it.receipt.state == state { cents(it) } else { 0 })
+      and (states.get(state)?.unpriced else 0)
+        == bought.count(it => it.receipt.state == state and it.receipt.cost is none)
+  }
+}
+
+spec fn cents(purchase: Purchase) -> Int { purchase.receipt.cost?.units else 0 }
+
+spec fn is_sum_of(driven: [Stretch], bought: [Purchase], totals: Totals) -> Bool {
+  totals.miles == driven.sum(it => it.to - it.from)
+    and totals.gallons.units == bought.sum(it => it.receipt.gallons.units)
+    and totals.cost.units == bought.sum(it => cents(it))
+    and totals.unpriced == bought.sum(it => Int(it.receipt.cost is none))
+}
+
 fn readings_of(driven: [Stretch]) -> (Odometer, Odometer)? {
   ((try driven.first()).from, (try driven.last()).to)
 }
 
 fn by_state(driven: [Stretch], bought: [Purchase]) -> Map<State, Totals> {
+  claim has_miles_of(driven, result) and has_fuel_of(bought, result) and rows_add_up(bought, result)
+
   var found = Map<State, Totals>()
-  for stretch in driven {
+  named = driven.map(it => it.state) + bought.map(it => it.receipt.state)
+  for state in named.sorted_by(state => state.label) {
+    invariant every _, totals in found { totals == Totals {} }
+
+    found[state] = Totals {}
+  }
+
+  for at, stretch in driven {
+    invariant has_miles_of(driven[..at], found)
+    invariant every _, totals in found { totals == Totals { miles: totals.miles } }
+
     found.get_or_insert(stretch.state, Totals {}).miles += stretch.miles()
   }
 
-  for purchase in bought {
+  for at, purchase in bought {
+    invariant has_miles_of(driven, found)
+    invariant has_fuel_of(bought[..at], found)
+    invariant rows_add_up(bought[..at], found)
+
     edit totals = found.get_or_insert(purchase.receipt.state, Totals {})
-    totals.gallons += purchase.receipt.gallons
-    totals.cost += purchase.receipt.cost else 0
-    if purchase.receipt.cost is none { totals.unpriced += 1 }
+    totals = with_receipt(totals, purchase.receipt)
   }
 
-  Map.of(found.keys().sorted_by(state => state.label), state => (state, found[state]))
+  found
+}
+
+fn with_receipt(totals: Totals, receipt: Receipt) -> Totals {
+  Totals {
+    ..totals,
+    gallons: totals.gallons + receipt.gallons,
+    cost: totals.cost + (receipt.cost else 0),
+    unpriced: totals.unpriced + Int(receipt.cost is none),
+  }
+}
+
+spec fn rows_add_up(bought: [Purchase], states: Map<State, Totals>) -> Bool {
+  rows = states.values()
+  rows.sum(it => it.gallons.units) == bought.sum(it => it.receipt.gallons.units)
+    and rows.sum(it => it.cost.units) == bought.sum(it => cents(it))
+    and rows.sum(it => it.unpriced) == bought.sum(it => Int(it.receipt.cost is none))
 }
 
 // This is none without fuel.

@@ -4,6 +4,7 @@ import ./entry { Gallons, Odometer }
 import ./ledger { Purchase, Stretch }
 import ./quarter { Quarter, is_dated_in }
 import ./states { State }
+import ./trip { Trip }
 import ./unit { Unit }
 
 // Two trips by their numbers, and the readings that a problem between them runs over.
@@ -30,10 +31,18 @@ pub fn Problem.trip_ids(self) -> List<Int> {
   }
 }
 
-pub fn status(found: [Problem]) -> Text { if found.is_empty() { "Ready" } else { "Not ready" } }
+pub fn status(found: [Problem]) -> Text {
+  if found.is_empty() { "Ready" } else { "Not ready" }
+}
 
 // A unit that has no quarter can still have problems.
 pub fn find(unit: Unit, quarter: Quarter?, has_unread_text: Bool) -> List<Problem> {
+  claim result.is_empty()
+    == (not has_unread_text
+      and is_sound(unit)
+      and if quarter is some(chosen) { is_whole(chosen, unit) })
+  claim if quarter is some(chosen) { reports_repeats(result, unit.purchases, chosen) }
+
   var found = List<Problem>()
   if quarter is some(chosen) {
     found += gaps(unit.stretches).filter(gap => is_shown(gap, unit, chosen)).map(gap => :gap(gap))
@@ -48,7 +57,23 @@ pub fn find(unit: Unit, quarter: Quarter?, has_unread_text: Bool) -> List<Proble
   found
 }
 
-fn gaps(stretches: [Stretch]) -> List<Span> {
+pub fn gaps(stretches: [Stretch]) -> List<Span> {
+  claim every at in 1..stretches.size {
+    if stretches[at - 1].to < stretches[at].from {
+      result.has(span_between(stretches[at - 1], stretches[at]))
+    }
+  }
+
+  claim every gap in result {
+    gap.from < gap.to
+      and any at in 1..stretches.size { gap == span_between(stretches[at - 1], stretches[at]) }
+  }
+
+  claim if ledger.is_in_line(stretches) and stretches.size > 0 {
+    stretches.sum(it => it.to - it.from) + result.sum(it => it.to - it.from)
+      == stretches[stretches.size - 1].to - stretches[0].from
+  }
+
   var found = List<Span>()
   for at in 1..stretches.size {
     (lower, higher) = (stretches[at - 1], stretches[at])
@@ -72,9 +97,19 @@ fn is_shown(gap: Span, unit: Unit, quarter: Quarter) -> Bool {
 }
 
 fn clashes(trips: [CountedTrip], quarter: Quarter) -> List<Problem> {
+  claim result.is_empty() == has_no_clash(quarter, trips)
+
   var found = List<Problem>()
-  for first in trips {
-    for second in trips {
+  for at, first in trips {
+    invariant found.is_empty() == every one in trips[..at] {
+      every other in trips { not clash_in(quarter, one, other) }
+    }
+
+    spec was_empty = found.is_empty()
+    for next, second in trips {
+      invariant found.is_empty()
+        == (was_empty and every other in trips[..next] { not clash_in(quarter, first, other) })
+
       (from, to) = (max(first.from, second.from), min(first.to, second.to))
       overlaps = first.id < second.id and from < to
       jumps = first.to == second.from and first.ends_in != second.begins_in
@@ -92,19 +127,47 @@ fn clashes(trips: [CountedTrip], quarter: Quarter) -> List<Problem> {
 }
 
 fn repeats(purchases: [Purchase], quarter: Quarter) -> List<Problem> {
+  claim result.is_empty() == has_no_repeat(quarter, purchases)
+  claim reports_repeats(result, purchases, quarter)
+
   var found = List<Problem>()
-  for likeness, alike in purchases.group_by(it => it.likeness()) {
-    var trip_ids = alike.map(it => it.trip_id)
-    trip_ids.dedup()
+  groups = purchases.group_by(it => it.likeness())
+  for likeness, alike in groups {
+    invariant found.is_empty() or not has_no_repeat(quarter, purchases)
+    invariant every it in purchases {
+      if not _rest.has(it.likeness()) and it.quarter == quarter and is_shared(it, purchases) {
+        is_reported(it, found)
+      }
+    }
+
+    prove every it in purchases { alike.has(it) == (it.likeness() == likeness) }
+    prove every it in alike { purchases.has(it) and it.likeness() == likeness }
+    trip_ids = trips_with(alike)
     if trip_ids.size > 1 and alike.any(it => it.quarter == quarter) {
+      prove every it in alike { is_shared(it, purchases) }
       found.push(:repeated(trip_ids, likeness.0, likeness.1, likeness.2))
+      prove every it in alike { is_reported(it, found) }
     }
   }
 
   found
 }
 
+// Each one's number comes once, with the lowest first.
+fn trips_with(receipts: [Purchase]) -> List<Int> {
+  claim every it in receipts { result.has(it.trip_id) }
+  claim every it in receipts {
+    (result.size > 1) == any other in receipts { other.trip_id != it.trip_id }
+  }
+
+  var trip_ids = receipts.map(it => it.trip_id).sorted()
+  trip_ids.dedup()
+  trip_ids
+}
+
 fn drafts(unit: Unit, quarter: Quarter) -> List<Problem> {
+  claim result.is_empty() == has_no_draft(quarter, unit)
+
   var found = List<Problem>()
   for id, trip in unit.trips {
     if not trip.is_finished() and is_dated_in(quarter, trip.sheet.entries) {
@@ -116,6 +179,8 @@ fn drafts(unit: Unit, quarter: Quarter) -> List<Problem> {
 }
 
 fn undated_trips(unit: Unit) -> List<Problem> {
+  claim result.is_empty() == every _, trip in unit.trips { not is_undated(trip) }
+
   var found = List<Problem>()
   for id, trip in unit.trips {
     papers = trip.sheet.entries
@@ -126,6 +191,8 @@ fn undated_trips(unit: Unit) -> List<Problem> {
 }
 
 fn steps_back(stretches: [Stretch]) -> List<Problem> {
+  claim result.is_empty() == never_goes_back(stretches)
+
   var found = List<Problem>()
   for at in 1..stretches.size {
     (lower, higher) = (stretches[at - 1], stretches[at])
@@ -133,4 +200,85 @@ fn steps_back(stretches: [Stretch]) -> List<Problem> {
   }
 
   found
+}
+
+// What all of a unit's quarters need.
+pub spec fn is_sound(unit: Unit) -> Bool {
+  never_goes_back(unit.stretches) and every _, trip in unit.trips { not is_undated(trip) }
+}
+
+pub spec fn never_goes_back(driven: [Stretch]) -> Bool {
+  every at in 1..driven.size { driven[at - 1].quarter <= driven[at].quarter }
+}
+
+spec fn is_undated(trip: Trip) -> Bool {
+  trip.sheet.entries.size > 0 and every paper in trip.sheet.entries { paper.day is none }
+}
+
+// What this quarter needs besides.
+pub spec fn is_whole(quarter: Quarter, unit: Unit) -> Bool {
+  has_no_gap(quarter, unit)
+    and has_no_clash(quarter, unit.counted)
+    and has_no_repeat(quarter, unit.purchases)
+    and has_no_draft(quarter, unit)
+}
+
+pub spec fn has_no_gap(quarter: Quarter, unit: Unit) -> Bool {
+  every at in 1..unit.stretches.size {
+    (lower, higher) = (unit.stretches[at - 1], unit.stretches[at])
+    lower.to >= higher.from or every trip in unit.counted {
+      if trip.id == lower.trip_id or trip.id == higher.trip_id {
+        not trip.gives(quarter, lower.to, higher.from)
+      }
+    }
+  }
+}
+
+spec fn has_no_clash(quarter: Quarter, trips: [CountedTrip]) -> Bool {
+  every one in trips {
+    every other in trips { not clash_in(quarter, one, other) }
+  }
+}
+
+// They share a mile, or one ends where the other begins but in a different state.
+spec fn clash_in(quarter: Quarter, one: CountedTrip, other: CountedTrip) -> Bool {
+  (from, to) = (max(one.from, other.from), min(one.to, other.to))
+  ((one.id < other.id and one.from < other.to and other.from < one.to)
+      or (one.to == other.from and one.ends_in != other.begins_in))
+    and (one.gives(quarter, from, to) or other.gives(quarter, from, to))
+}
+
+spec fn has_no_repeat(quarter: Quarter, all: [Purchase]) -> Bool {
+  every it in all { it.quarter != quarter or not is_shared(it, all) }
+}
+
+pub spec fn is_shared(purchase: Purchase, all: [Purchase]) -> Bool {
+  any other in all {
+    other.trip_id != purchase.trip_id and ledger.are_alike(purchase, other)
+  }
+}
+
+spec fn has_no_draft(quarter: Quarter, unit: Unit) -> Bool {
+  every _, trip in unit.trips {
+    trip.finished_on is not none or not is_dated_in(quarter, trip.sheet.entries)
+  }
+}
+
+spec fn reports_repeats(found: [Problem], all: [Purchase], quarter: Quarter) -> Bool {
+  every it in all {
+    if it.quarter == quarter and is_shared(it, all) { is_reported(it, found) }
+  }
+}
+
+pub spec fn is_reported(purchase: Purchase, found: [Problem]) -> Bool {
+  any problem in found {
+    problem is :repeated(trip_ids, odometer, state, gallons)
+      and trip_ids.has(purchase.trip_id)
+      and (odometer, state, gallons)
+        == (purchase.odometer, purchase.receipt.state, purchase.receipt.gallons)
+  }
+}
+
+pub spec fn span_between(lower: Stretch, higher: Stretch) -> Span {
+  Span { first: lower.trip_id, second: higher.trip_id, from: lower.to, to: higher.from }
 }

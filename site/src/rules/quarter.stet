@@ -12,6 +12,12 @@ pub fn quarter_of(day: time.Date) -> Quarter {
   Quarter { year: day.year, number: (day.month + 2) / 3 }
 }
 
+pub fn quarters_of(papers: [Entry]) -> List<Quarter> {
+  claim every quarter: Quarter { result.has(quarter) == is_dated_in(quarter, papers) }
+
+  papers.filter_map(paper => paper.day.map(day => quarter_of(day)))
+}
+
 pub fn is_dated_in(quarter: Quarter, papers: [Entry]) -> Bool {
   papers.any(paper => paper.day is some(day) and quarter_of(day) == quarter)
 }

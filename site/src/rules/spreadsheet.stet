@@ -21,6 +21,7 @@ pub fn write(name: Str, trip: Trip) -> Text {
 }
 
 fn text_of(rows: [List<Text>]) -> Text {
+  proved require every row in rows { row.size > 0 }
   claim reads_back(csv.rows(result, ','), rows)
 
   var out = csv.Writer.for_people(',')
@@ -118,6 +119,8 @@ pub fn write_quarter(
   found: [Problem],
   states: Map<State, Totals>,
 ) -> Text {
+  claim reads_back(csv.rows(result, ','), quarter_cells(unit, quarter, found, states))
+
   text_of(quarter_cells(unit, quarter, found, states))
 }
 
@@ -127,12 +130,33 @@ fn quarter_cells(
   found: [Problem],
   states: Map<State, Totals>,
 ) -> List<List<Text>> {
+  claim result.size == 1 + states.size and every row in result { row.size == 8 }
+  claim result[0][3..] == ["State", "Miles", "Gallons", "Paid", "Receipts with no amount"]
+  claim every at, state in states.entry_list() {
+    has_quarter_figures(result[at + 1], state.key, state.value)
+  }
+
+  claim every row in result[1..] { (row[2] == "Ready") == found.is_empty() }
+
   shared: List<Text> = [unit, quarter.label(), problems.status(found)]
   var rows: List<List<Text>> = [quarter_headings]
   for state, totals in states { rows.push(quarter_row(shared, state, totals)) }
   rows
 }
 
+spec fn has_quarter_figures(row: [Text], state: State, totals: Totals) -> Bool {
+  row.size == 8
+    and row[3] == state.code
+    and row[4].to_int() == totals.miles
+    and Gallons.read(row[5]) == totals.gallons
+    and Usd.read(row[6]) == totals.cost
+    and row[7].to_int() == totals.unpriced
+}
+
 fn quarter_row(shared: [Text], state: State, it: Totals) -> List<Text> {
+  claim if shared.size == 3 {
+    has_quarter_figures(result, state, it) and result[..3] == shared
+  }
+
   shared + [Text(state.code), "{it.miles}", "{it.gallons}", "{it.cost}", "{it.unpriced}"]
 }
