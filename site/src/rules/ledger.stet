@@ -126,9 +126,6 @@ pub fn without_repeats(all: [Purchase]) -> List<Purchase> {
   alike = all.group_by(it => it.likeness())
   prove every it in all {
     alike[it.likeness()].all(other => it.trip_id <= other.trip_id) != is_repeat(it, all)
-  } by {
-    prove every other in all { alike[it.likeness()].has(other) == are_alike(it, other) }
-    prove every other in alike[it.likeness()] { all.has(other) }
   }
 
   all.filter(it => alike[it.likeness()].all(other => it.trip_id <= other.trip_id))

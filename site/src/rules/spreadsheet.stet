@@ -26,8 +26,6 @@ fn text_of(rows: [List<Text>]) -> Text {
 
   var out = csv.Writer.for_people(',')
   for at, row in rows {
-    invariant out.escapes_formulas() and out.separator_byte() == ','
-
     // The text so far holds just the rows so far.
     invariant csv.is_written_table(out.pending_text(), rows[..at], ',', true)
 

@@ -1,5 +1,4 @@
-import json
-import test_tabs { css, open_blank_tab, open_tab, wait }
+import test_tabs { css, open_tab, wait }
 import ../rules/papers { east_coast, trip_through }
 import ../steps { new_trip, tab_with }
 

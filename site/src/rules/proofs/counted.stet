@@ -10,13 +10,6 @@ proof fn stops_at_each_end(papers: [Entry]) {
     and waypoints.last() is some(last)
     and first.odometer < last.odometer
     and runs_between(papers, first.odometer, last.odometer)
-
-  prove evidence.is_in_order(waypoints)
-  prove every paper in papers {
-    if paper.paper is :stop(_) { waypoints.has(paper) }
-  }
-
-  prove every waypoint in waypoints { papers.has(waypoint) and evidence.is_sighting(waypoint) }
 }
 
 // Nothing about a mile changes from one paper's reading to the next.

@@ -38,11 +38,10 @@ proof fn first_mile_decides(trip: CountedTrip, stretch: Stretch, trips: [Counted
   require trip.quarter_at(stretch.from) == stretch.quarter
   claim is_true_of(stretch, trips)
 
+  // Only a paper changes a state or a date, and none lies inside the stretch.
   prove every mile in stretch.from..stretch.to {
     trip.state_at(mile) == stretch.state and trip.quarter_at(mile) == stretch.quarter
   } by {
     counted.miles_are_alike(trip, stretch.from, mile)
   }
-
-  prove owns(trip, stretch, trips)
 }

@@ -16,7 +16,6 @@ proof fn day_has_quarter(unit: Unit, trip: CountedTrip, day: time.Date) {
 
   if unit.trips.get(trip.id) is some(logged) {
     permutation_has_same_items(trip.route.entries, logged.sheet.entries)
-    prove is_dated_in(quarter_of(day), logged.sheet.entries)
   }
 }
 
@@ -25,7 +24,6 @@ proof fn stretches_have_quarters(unit: Unit) {
 
   prove every it in unit.stretches { unit.quarters().has(it.quarter) } by {
     if unit.counted.first_where(trip => ledger.owns(trip, it, unit.counted)) is some(trip) {
-      prove trip.quarter_at(it.from) == it.quarter
       day_has_quarter(unit, trip, trip.day_at(it.from))
     }
   }
@@ -54,32 +52,11 @@ spec fn is_ascending(quarters: [Quarter]) -> Bool {
   }
 }
 
-proof fn one_quarter_has_it(quarters: [Quarter], stretch: Stretch) {
-  require is_ascending(quarters)
-  claim quarters.sum(it => share_of(it, stretch))
-    == if quarters.has(stretch.quarter) { stretch.to - stretch.from } else { 0 }
-
-  if quarters.size > 0 { one_quarter_has_it(quarters[..quarters.size - 1], stretch) }
-}
-
 proof fn quarters_share_out(quarters: [Quarter], driven: [Stretch]) {
   require is_ascending(quarters) and every it in driven { quarters.has(it.quarter) }
   claim quarters.sum(
     quarter => driven.filter(it => it.quarter == quarter).sum(it => it.to - it.from)
   ) == driven.sum(it => it.to - it.from)
-
-  prove every stretch in driven {
-    stretch.to - stretch.from == quarters.sum(it => share_of(it, stretch))
-  } by {
-    one_quarter_has_it(quarters, stretch)
-  }
-
-  prove every quarter in quarters {
-    driven.filter(it => it.quarter == quarter).sum(it => it.to - it.from)
-      == driven.sum(it => share_of(quarter, it))
-  } by {
-    filter_sum(driven, it => it.quarter == quarter, it => it.to - it.from)
-  }
 
   sum_by_rows_or_columns(
     quarters,
@@ -98,11 +75,7 @@ proof fn stretches_reach_the_ends(unit: Unit, lowest: Int, highest: Int) {
   spec driven = unit.stretches
   claim driven.size > 0 and driven[0].from == lowest and driven[driven.size - 1].to == highest
 
-  prove every it in driven { lowest <= it.from and it.to <= highest }
   each_mile_counts_once(unit, lowest)
-  each_mile_counts_once(unit, highest - 1)
-  prove any it in driven { it.from <= lowest < it.to }
-  prove any it in driven { it.from <= highest - 1 < it.to }
 }
 
 spec fn misses_between(trip: CountedTrip, lower: Stretch, higher: Stretch) -> Bool {
@@ -137,7 +110,6 @@ proof fn gaps_lead_elsewhere(unit: Unit, quarter: Quarter) {
       trip => trip.id == higher.trip_id and ledger.owns(trip, higher, unit.counted)
     ) is some(trip) {
       prove trip.quarter_at(higher.from) == higher.quarter
-      prove trip.gives(higher.quarter, lower.to, higher.from)
     }
   }
 }
