@@ -114,11 +114,13 @@ pub fn on_problem(problem: Problem) -> Advice {
     :overlap(overlap) => advice("Trips {trips} overlap {from_to(overlap)}", [
       "Each of those miles counts only for the lowest-numbered trip that has it.",
     ])
-    :repeated(trip_ids, odometer, state, bought) =>
-      advice("The receipt at {odometer.with_commas()} is on trips {trips}", [
+    :repeated(trip_ids, odometer, state, bought) => advice(
+      "The receipt at {odometer.with_commas()} is on trips {trips}",
+      [
         "It's for {wording.gallons(bought)} gal in {state.label},",
         "and counts only for trip {trip_ids[0]}.",
-      ])
+      ],
+    )
     :jump(at, ends_in, begins_in) => {
       ending = "Trip {at.first} ends in {ends_in.label} at {at.from.with_commas()}"
       advice("{ending}, but trip {at.second} begins there in {begins_in.label}", [

@@ -273,3 +273,12 @@ test "a quarter fits a phone, and prints with its problems and none of the contr
   expect not controls.any(control => tab.is_visible(control))
   expect not tab.is_visible(css(".quarter-choice"))
 }
+
+test "a trip that's opened from far down a phone's screen shows from its top" {
+  set_time_limit(120s)
+  tab = quarters_of(with_a_gap())
+  tab.resize(360, 400)
+  tab.click(each("Open trip 2", "Start the missing trip"))
+  wait(1s)
+  expect tab.bounding_box(css(".masthead")).y == 0.0
+}
