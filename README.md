@@ -31,7 +31,7 @@ It has no server, and keeps its trips in the browser. It's written in Stet, whos
 - **A damaged trip hides no other.** The page says how many couldn't be read, keeps their text for download until it's discarded, and doesn't give out their numbers. A field that the page doesn't know counts as damage, and so does the second of two trips with one number. If the damage is around the trips, or the text is no longer JSON, the trips that are still whole open, and all of the text is kept. A damaged sample gives way to a fresh one. Damage that leaves a valid trip, such as a changed digit, can't be noticed, and there's no import for mended text. Stet's storage may keep one more copy under `logbook.replaced`, which the page neither reads nor discards. A logbook that an earlier release moved aside as damaged is offered as text too, but its trips don't open, since their numbers may have been given out again.
 - **The report shows the tank's size, the usual mpg and the gauge at the start,** on screen and in print, since they decide which receipts are questioned.
 - **The CSV's last column, "Receipts with no amount", counts those for the row's state.** Its Paid column leaves them out.
-- **Crowded labels on the map move aside,** each with a line to a dot in its state. The mouse or a tap names a state, on its shape or on its label.
+- **Crowded labels on the map move aside,** within their states if there's room, and otherwise with a line to a dot in the state. The mouse or a tap names a state, on its shape or on its label.
 
 ## Quarters
 
@@ -61,6 +61,7 @@ A quarter is Ready if it has no problem. Its figures show either way, and its pr
 - **The division at a quarter's end is exact only with a dated stop there.** Otherwise the miles up to the next dated paper stay in the old quarter.
 - **Miles beyond a unit's first and last trips can't be seen.**
 - **A replaced odometer needs a new unit number.**
+- **Each pair of trips that overlap is a problem of its own.** A hundred trips over the same readings make about 5,000, which take two seconds to draw.
 
 ## The rules
 
@@ -105,19 +106,36 @@ These are only tested, as is all that the page reads and draws:
 - A trip that was saved with two papers under one id keeps its explanations as it's renumbered.
 - The CSV's other columns, which name the trip, the driver, the unit and the days, and count the questions.
 
+Three rules must hold of a unit's quarters, and they're proved for any trips.
+
+| Rule | What's proved | What's only tested |
+|-|-|-|
+| **Every mile that the counted trips cover is counted exactly once.** | It's in one of the unit's quarters, for the lowest-numbered trip that has it, with that trip's state and date there. No other mile is counted. Those miles and the gaps add up to the highest reading minus the lowest, and no counted trip covers any of a gap. | The miles that are listed for each trip. |
+| **In a Ready quarter, the miles by state add up exactly to its highest reading minus its lowest.** | They do, and a quarter with no readings has no miles. | That the page shows those figures. |
+| **Each receipt on a counted trip is in exactly one quarter, unless it's reported as repeated.** | It counts in the quarter of its date and in no other. If a lower-numbered trip has one like it, it doesn't count, and that quarter reports it. Each state's gallons, dollars and receipts with no amount are just those of the receipts that count. | That the report of it is shown. |
+
+These are proved of the quarters too:
+
+- A unit has just the trips with its name, apart from the sample, and those that are finished with a dated paper count. Names are compared by Stet's `unicode.name_key`, which also ignores spaces at the ends and how an accent was typed.
+- A reading's date follows the rule above.
+- A quarter is Ready exactly when it has none of the problems above. Finding the states that a trip begins and ends in, and the quarters that its papers are dated in, are only tested.
+- The quarter's CSV reads back as one row for each state, with its figures under their headings. It says Ready just when it's given no problem.
+
+The rest is only tested: which trips and readings each problem names, the order of the states, miles per gallon, the missing trip's draft, and the screen. The figures and the problems are compared with a model that takes a mile at a time. On the map, generated sets of states try that each label is whole and covers no other. Where very many are crowded, a label's line may run under another label.
+
 The page knows nothing of roads. It can't notice a reading that's wrong but plausible, or a visit to a state that left no paper at all.
 
 ## The code
 
-- `site/src/rules/` has the rules and their claims, with no vars or views. Start with `route`, `mileage`, `blockers`, `questions` and `trip`. `chain` orders the papers that share a reading, and `rules/proofs/` has the longer proofs.
+- `site/src/rules/` has the rules and their claims, with no vars or views. Start with `route`, `mileage`, `blockers`, `questions` and `trip`. `chain` orders the papers that share a reading, and `rules/proofs/` has the longer proofs. For the quarters, read `counted`, `ledger`, `unit`, `figures` and `problems`, in that order. `quarter_rules` has their three rules.
 - `site/src/store.stet` has what's saved, which `rules/salvage` reads, and `site/src/views/` draws it. `advice` and `wording` have the sentences.
-- `site/src/map/` has the states' outlines.
+- `site/src/map/` has the states' outlines, and places their labels.
 
 A saved trip earns its finish again as it loads, so after a change to the route's or the questions' code, `stet check` takes some minutes and then asks for `stet accept`. A change to a question's figures reopens the trips that answered it, which `rules/golden/finished_trip.json` is there to catch. A saved field that the page doesn't know makes its trip unreadable, so don't drop one, and add any new field of the logbook to `salvage`'s outline too.
 
-Of Stet's own parts, the page uses the look, icons, data_table, combobox's list, dialog, menus, tabs, toasts and tooltips. It leaves out these:
+Of Stet's own parts, the page uses the look, icons, data_table, combobox's list, dialog, menus, tabs, toasts and tooltips, and floating for the name of a tapped state, since a tooltip doesn't answer a finger. It leaves out these:
 
-- data_table for the worksheet's papers, which are a timeline with notes and forms between its rows. The report's two tables do use it.
+- data_table for the worksheet's papers, which are a timeline with notes and forms between its rows. The reports' tables do use it.
 - combobox's own input, which doesn't tell which row is highlighted, as Tab needs to know.
 - sortable, since the odometer decides the order.
 - zoomable, since the map frames the trip by itself and has no finer detail.
