@@ -16,6 +16,7 @@ It has no server, and keeps its trips in the browser. It's written in Stet, whos
 3. A red note has to be fixed. An amber one is a question, which you can fix or explain.
 4. Press **Finish trip**, and print the report or download it as CSV. **Reopen** unlocks it, and **Trips** has the earlier ones.
 5. For the fuel tax, press **Quarters** and choose a unit and a quarter. Clear its problems until it says Ready, and print it or download it as CSV.
+6. For a lease that's billed by the kilometer, choose **Kilometers** beside **Print**.
 
 ## Rules and limits
 
@@ -62,6 +63,16 @@ A quarter is Ready if it has no problem. Its figures show either way, and its pr
 - **Miles beyond a unit's first and last trips can't be seen.**
 - **A replaced odometer needs a new unit number.**
 - **Each pair of trips that overlap is a problem of its own.** A hundred trips over the same readings make about 5,000, which take two seconds to draw.
+
+## Kilometers
+
+**Miles / Kilometers** is one choice for a trip's report and the Quarters screen, in every tab. It begins as Miles, and is kept in the browser, apart from the trips. It decides the readings and distances on screen, in print and in the CSVs, and never what blocks or questions a trip, or whether a quarter is Ready.
+
+- **A reading is shown to the nearest kilometer,** at 1.609344 to the mile.
+- **A distance is the difference between its readings, once they're rounded,** as if the odometer showed kilometers. So the states still add up exactly to the last reading minus the first, and no kilometer is billed twice or lost where a trip or a quarter ends.
+- **A figure can differ from its miles converted by hand,** by up to a kilometer for each separate run of road in it. The 100 miles from 1,000 are 161 kilometers, and those from 2,200 are 160.
+- **The list of papers, the notes, the questions and a quarter's problems stay in miles,** and the report says so. So do the worksheet, and the line under the trip's name at the top of the screen, which isn't printed.
+- **Gallons, dollars and miles per gallon don't change.** Nor do the CSVs' file names.
 
 ## The rules
 
