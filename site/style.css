@@ -196,5 +196,8 @@ main {
   [role="tablist"],
   main:has(.report) .trip-heading { display: none; }
 
+  /* On paper a heading's sort arrow comes after it, and would push it off its figures. */
+  .by-state .table-icon { display: none; }
+
   main { padding: 0; }
 }

@@ -192,3 +192,21 @@ test "the spreadsheet counts each state's receipts with no amount" {
   expect ohio.ends_with(",OH,100,0,50.000,150.00,1")
     and indiana.ends_with(",IN,150,0,20.000,75.00,0")
 }
+
+fn right_edges(tab: BrowserTab, selector: Str) -> List<F64> {
+  tab.bounding_boxes(css(selector)).map(box => box.x + box.width)
+}
+
+test "in print, each heading of the states' figures ends where they do" {
+  set_time_limit(120s)
+  tab = open_tab("/")
+  tab.click("Report")
+  tab.set_printing(true)
+  cells = right_edges(tab, ".by-state .total td")
+  headings = right_edges(tab, ".by-state th.numeric span")
+
+  // Only the unconfirmed part has a box of its own, which shows how far in a cell's text ends.
+  padding = cells[0] - right_edges(tab, ".by-state .total small")[0]
+  expect headings.size == 3
+  for at, heading in headings { expect (cells[at] - padding - heading).abs() < 0.5 }
+}
