@@ -116,6 +116,6 @@ table reason_for(refusal: Refusal) -> Str {
 // States are colored in the order that they're reached, so that those side by side differ. A state
 // that has no miles gets color 0, which is gray.
 pub fn color_of(state: State) -> Int {
-  driven = @totals.filter((_, totals) => totals.miles > 0).keys()
+  driven = @totals.filter((_, totals) => totals.distance > 0).keys()
   driven.find(state).map(at => at % state_colors + 1) else 0
 }

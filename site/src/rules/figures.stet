@@ -15,7 +15,7 @@ part proofs/quarter_rules
 pub type Economy = Decimal(2)
 
 // What one counted trip gives to the quarter.
-pub data Share { key trip_id: Int, driver: Text, miles: Int }
+pub data Share { key trip_id: Int, driver: Text, distance: Int }
 
 pub data Figures {
   // These are in the order of the states' names.
@@ -39,7 +39,7 @@ pub fn add_up(unit: Unit, quarter: Quarter) -> Figures {
   shares = trips.map(trip => Share {
     trip_id: trip.id,
     driver: trip.details.driver,
-    miles: driven.sum(it => if it.trip_id == trip.id { it.miles() } else { 0 }),
+    distance: driven.sum(it => if it.trip_id == trip.id { it.miles() } else { 0 }),
   })
 
   Figures { states, total: mileage.grand_total(states), readings: readings_of(driven), shares }
@@ -65,10 +65,11 @@ spec fn are_ends_of(readings: (Odometer, Odometer)?, driven: [Stretch]) -> Bool 
 
 // Each state has just the miles of the stretches that name it.
 spec fn has_miles_of(driven: [Stretch], states: Map<State, Totals>) -> Bool {
-  states.values().sum(it => it.miles) == driven.sum(it => it.to - it.from) and every state: State {
-    (states.get(state)?.miles else 0)
-      == driven.sum(it => if it.state == state { it.to - it.from } else { 0 })
-  }
+  states.values().sum(it => it.distance) == driven.sum(it => it.to - it.from)
+    and every state: State {
+      (states.get(state)?.distance else 0)
+        == driven.sum(it => if it.state == state { it.to - it.from } else { 0 })
+    }
 }
 
 // Each state has just the gallons and the dollars of the receipts that name it.
@@ -86,7 +87,7 @@ spec fn has_fuel_of(bought: [Purchase], states: Map<State, Totals>) -> Bool {
 spec fn cents(purchase: Purchase) -> Int { purchase.receipt.cost?.units else 0 }
 
 spec fn is_sum_of(driven: [Stretch], bought: [Purchase], totals: Totals) -> Bool {
-  totals.miles == driven.sum(it => it.to - it.from)
+  totals.distance == driven.sum(it => it.to - it.from)
     and totals.gallons.units == bought.sum(it => it.receipt.gallons.units)
     and totals.cost.units == bought.sum(it => cents(it))
     and totals.unpriced == bought.sum(it => Int(it.receipt.cost is none))
@@ -109,9 +110,9 @@ fn by_state(driven: [Stretch], bought: [Purchase]) -> Map<State, Totals> {
 
   for at, stretch in driven {
     invariant has_miles_of(driven[..at], found)
-    invariant every _, totals in found { totals == Totals { miles: totals.miles } }
+    invariant every _, totals in found { totals == Totals { distance: totals.distance } }
 
-    found.get_or_insert(stretch.state, Totals {}).miles += stretch.miles()
+    found.get_or_insert(stretch.state, Totals {}).distance += stretch.miles()
   }
 
   for at, purchase in bought {
@@ -144,5 +145,5 @@ spec fn rows_add_up(bought: [Purchase], states: Map<State, Totals>) -> Bool {
 
 // This is none without fuel.
 pub fn Figures.miles_per_gallon(self) -> Economy? {
-  Economy.from_ratio(@total.miles * 1000, @total.gallons.units, :half_up)
+  Economy.from_ratio(@total.distance * 1000, @total.gallons.units, :half_up)
 }

@@ -3,7 +3,9 @@ import ./papers { cross, fuel, on, stop }
 import ./trips { autumn_and, book_of, finished, q3, q4 }
 
 fn rows(figures: Figures) -> List<Text> {
-  figures.states.map((state, it) => "{state.code} {it.miles} {it.gallons} {it.cost} {it.unpriced}")
+  figures.states.map(
+    (state, it) => "{state.code} {it.distance} {it.gallons} {it.cost} {it.unpriced}"
+  )
 }
 
 fn one_trip(papers: [Entry], quarter: Quarter) -> Figures {
@@ -14,12 +16,12 @@ test "a trip over a quarter's end gives each quarter its part" {
   unit = Unit("12", autumn_and([]).trips)
   (third, fourth) = (add_up(unit, q3), add_up(unit, q4))
   expect rows(third) == ["IL 100 30.000 0.00 1", "IN 200 40.000 150.00 0", "OH 100 0.000 0.00 0"]
-  expect third.total == Totals { miles: 400, gallons: 70, cost: 150, unpriced: 1 }
+  expect third.total == Totals { distance: 400, gallons: 70, cost: 150, unpriced: 1 }
   expect third.readings == (1000, 1400) and third.miles_per_gallon() == 5.71
-  expect third.shares.map(it => (it.trip_id, it.miles)) == [(1, 250), (2, 150)]
+  expect third.shares.map(it => (it.trip_id, it.distance)) == [(1, 250), (2, 150)]
   expect rows(fourth) == ["IL 100 0.000 0.00 0", "MO 100 50.000 180.00 0"]
   expect fourth.readings == (1400, 1600) and fourth.miles_per_gallon() == 4.00
-  expect fourth.shares == [Share { trip_id: 2, driver: "Ada", miles: 200 }]
+  expect fourth.shares == [Share { trip_id: 2, driver: "Ada", distance: 200 }]
 }
 
 test "the states go by their names, and not their codes" {
@@ -32,7 +34,7 @@ test "a quarter may have fuel and no miles, or miles and no fuel" {
   (third, fourth) = (one_trip(papers, q3), one_trip(papers, q4))
   expect third.readings == (0, 50) and third.miles_per_gallon() is none
   expect fourth.readings is none and fourth.miles_per_gallon() == 0
-  expect rows(fourth) == ["OH 0 5.000 0.00 1"] and fourth.shares.map(it => it.miles) == [0]
+  expect rows(fourth) == ["OH 0 5.000 0.00 1"] and fourth.shares.map(it => it.distance) == [0]
 }
 
 test "miles per gallon round a half up, and hold the largest figure" {

@@ -13,11 +13,11 @@ pub data Leg { from: Odometer, to: Odometer, state: State, is_confirmed: Bool } 
 
 pub fn Leg.miles(self) -> Int { @to - @from }
 
-// `miles` includes those that are unconfirmed. `unpriced` counts the receipts that `cost` leaves
-// out.
+// `distance` includes the part that is `unconfirmed`. `unpriced` counts the receipts that `cost`
+// leaves out.
 pub data Totals {
-  miles: Int = 0,
-  unconfirmed_miles: Int = 0,
+  distance: Int = 0,
+  unconfirmed: Int = 0,
   gallons: Gallons = 0,
   cost: Usd = 0,
   unpriced: Int = 0,
@@ -91,8 +91,8 @@ pub fn visits(route: Route) -> List<Leg> {
 
 // The states come in the order that the truck reached them, and then any that only sold it fuel.
 pub fn by_state(route: Route) -> Map<State, Totals> {
-  claim result.values().sum(totals => totals.miles) == distance(route)
-  claim every _, totals in result { 0 <= totals.unconfirmed_miles <= totals.miles }
+  claim result.values().sum(totals => totals.distance) == distance(route)
+  claim every _, totals in result { 0 <= totals.unconfirmed <= totals.distance }
   claim has_miles_of(route.entries, result)
   claim has_fuel_of(route.entries, result) and fuel_adds_up(route.entries, result)
   claim counts_unpriced(route.entries, result)
@@ -107,13 +107,13 @@ pub fn by_state(route: Route) -> Map<State, Totals> {
     invariant has_legs(driven[..at], states)
 
     edit totals = states.get_or_insert(leg.state, Totals {})
-    totals.miles += leg.miles()
-    if not leg.is_confirmed { totals.unconfirmed_miles += leg.miles() }
+    totals.distance += leg.miles()
+    if not leg.is_confirmed { totals.unconfirmed += leg.miles() }
   }
 
   for at, entry in route.entries {
     invariant has_legs(driven, states)
-    invariant states.values().sum(totals => totals.miles) == distance(route)
+    invariant states.values().sum(totals => totals.distance) == distance(route)
     invariant has_fuel_of(route.entries[..at], states)
     invariant fuel_adds_up(route.entries[..at], states)
     invariant counts_unpriced(route.entries[..at], states)
@@ -137,8 +137,8 @@ pub fn by_state(route: Route) -> Map<State, Totals> {
 pub fn grand_total(states: Map<State, Totals>) -> Totals {
   rows = states.values()
   Totals {
-    miles: rows.sum(row => row.miles),
-    unconfirmed_miles: rows.sum(row => row.unconfirmed_miles),
+    distance: rows.sum(row => row.distance),
+    unconfirmed: rows.sum(row => row.unconfirmed),
     gallons: rows.sum(row => row.gallons),
     cost: rows.sum(row => row.cost),
     unpriced: rows.sum(row => row.unpriced),
@@ -169,8 +169,8 @@ spec fn last_reading(entries: [Entry]) -> Int { entries.last()?.odometer else 0 
 spec fn has_miles_of(entries: [Entry], states: Map<State, Totals>) -> Bool {
   miles = range_list(first_reading(entries), last_reading(entries))
   every state: State {
-    (states.get(state)?.miles else 0) == miles.count(mile => state_of(mile, entries) == state)
-      and (states.get(state)?.unconfirmed_miles else 0) == miles.count(
+    (states.get(state)?.distance else 0) == miles.count(mile => state_of(mile, entries) == state)
+      and (states.get(state)?.unconfirmed else 0) == miles.count(
         mile => state_of(mile, entries) == state and not is_confirmed_mile(mile, entries)
       )
   }
@@ -219,7 +219,7 @@ spec fn is_unpriced_in(state: State, entry: Entry) -> Bool {
 pub proof fn miles_add_up(papers: [Entry], first: Entry, last: Entry) {
   require papers.has(first) and papers.has(last)
   require every paper in papers { first.odometer <= paper.odometer <= last.odometer }
-  claim by_state(Route(papers)).values().sum(totals => totals.miles)
+  claim by_state(Route(papers)).values().sum(totals => totals.distance)
     == last.odometer - first.odometer
 }
 
@@ -228,8 +228,8 @@ pub proof fn total_row_counts_every_paper(papers: [Entry]) {
   spec entries = Route(papers).entries
   spec states = by_state(Route(papers))
   spec total = grand_total(states)
-  claim total.miles == last_reading(entries) - first_reading(entries)
-  claim total.unconfirmed_miles == states.values().sum(totals => totals.unconfirmed_miles)
+  claim total.distance == last_reading(entries) - first_reading(entries)
+  claim total.unconfirmed == states.values().sum(totals => totals.unconfirmed)
   claim total.gallons.units == papers.sum(entry => bought(entry))
   claim total.cost.units == papers.sum(entry => paid(entry))
 }
@@ -237,7 +237,7 @@ pub proof fn total_row_counts_every_paper(papers: [Entry]) {
 // Once nothing blocks a route, the papers on both sides of every mile agree on its state.
 pub proof fn unblocked_miles_are_confirmed(route: Route) {
   require blockers.find(route).is_empty()
-  claim every _, totals in by_state(route) { totals.unconfirmed_miles == 0 }
+  claim every _, totals in by_state(route) { totals.unconfirmed == 0 }
 
   spec entries = route.entries
   spec miles = range_list(first_reading(entries), last_reading(entries))

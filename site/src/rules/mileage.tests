@@ -2,7 +2,7 @@ import ./entry { Receipt }
 import ./papers { Scrap, cross, few_states, from_scraps, fuel, stop }
 
 fn miles_of(papers: [Entry]) -> List<Text> {
-  by_state(Route(papers)).map((state, it) => "{state.code} {it.miles}/{it.unconfirmed_miles}")
+  by_state(Route(papers)).map((state, it) => "{state.code} {it.distance}/{it.unconfirmed}")
 }
 
 test "a state that's entered twice has one total" {
@@ -51,6 +51,6 @@ test "the totals match a drive that's taken one mile at a time" (scraps: List<Sc
   })
 
   for state in few_states {
-    expect (by_state(route).get(state)?.miles else 0) == driven.count(seen => seen == state)
+    expect (by_state(route).get(state)?.distance else 0) == driven.count(seen => seen == state)
   }
 }

@@ -110,7 +110,7 @@ fn model_of(drives: [Drive]) -> Model {
 fn Model.states(self, quarter: Quarter) -> Map<State, Totals> {
   var states = Map<State, Totals>()
   for mile in @miles {
-    if mile.quarter == quarter { states.get_or_insert(mile.state, Totals {}).miles += 1 }
+    if mile.quarter == quarter { states.get_or_insert(mile.state, Totals {}).distance += 1 }
   }
 
   for slip in @slips {
@@ -202,10 +202,10 @@ test "a unit's quarters agree with the model" (plans: [Plan; 4], extra: Few) {
   for quarter in unit.quarters() {
     report = figures.add_up(unit, quarter)
     miles = model.miles.filter(it => it.quarter == quarter)
-    expect report.states == model.states(quarter) and report.total.miles == miles.size
+    expect report.states == model.states(quarter) and report.total.distance == miles.size
     expect report.readings?.0 == miles.first()?.reading
     expect report.readings?.1 == miles.last().map(it => it.reading + 1)
-    expect report.shares.map(it => (it.trip_id, it.miles))
+    expect report.shares.map(it => (it.trip_id, it.distance))
       == model.counted
         .filter(trip => trip.dated_in().has(quarter))
         .map(trip => (trip.id, miles.count(it => it.trip.id == trip.id)))

@@ -45,7 +45,7 @@ pub proof fn ready_quarter_adds_up(unit: Unit, quarter: Quarter, has_unread_text
   require problems.find(unit, quarter, has_unread_text).is_empty()
 
   spec report = add_up(unit, quarter)
-  claim report.states.values().sum(it => it.miles)
+  claim report.states.values().sum(it => it.distance)
     == if report.readings is some((low, high)) { high - low } else { 0 }
 
   gaps_lead_elsewhere(unit, quarter)

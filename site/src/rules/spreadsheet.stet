@@ -67,8 +67,8 @@ fn cells(name: Str, trip: Trip) -> List<List<Text>> {
 spec fn has_figures(row: [Text], state: State, totals: Totals) -> Bool {
   row.size == 13
     and row[7] == state.code
-    and row[8].to_int() == totals.miles
-    and row[9].to_int() == totals.unconfirmed_miles
+    and row[8].to_int() == totals.distance
+    and row[9].to_int() == totals.unconfirmed
     and Gallons.read(row[10]) == totals.gallons
     and Usd.read(row[11]) == totals.cost
     and row[12].to_int() == totals.unpriced
@@ -79,8 +79,8 @@ fn state_row(shared: [Text], state: State, it: Totals) -> List<Text> {
 
   shared + [
     Text(state.code),
-    "{it.miles}",
-    "{it.unconfirmed_miles}",
+    "{it.distance}",
+    "{it.unconfirmed}",
     "{it.gallons}",
     "{it.cost}",
     "{it.unpriced}",
@@ -145,7 +145,7 @@ fn quarter_cells(
 spec fn has_quarter_figures(row: [Text], state: State, totals: Totals) -> Bool {
   row.size == 8
     and row[3] == state.code
-    and row[4].to_int() == totals.miles
+    and row[4].to_int() == totals.distance
     and Gallons.read(row[5]) == totals.gallons
     and Usd.read(row[6]) == totals.cost
     and row[7].to_int() == totals.unpriced
@@ -156,5 +156,5 @@ fn quarter_row(shared: [Text], state: State, it: Totals) -> List<Text> {
     has_quarter_figures(result, state, it) and result[..3] == shared
   }
 
-  shared + [Text(state.code), "{it.miles}", "{it.gallons}", "{it.cost}", "{it.unpriced}"]
+  shared + [Text(state.code), "{it.distance}", "{it.gallons}", "{it.cost}", "{it.unpriced}"]
 }

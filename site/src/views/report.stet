@@ -147,7 +147,7 @@ view QuarterFigures(figures: Figures) {
   <dl class="stats five">
     <div><dt>"Lowest reading"</dt><dd>{figures.readings?.0.with_commas() else "—"}</dd></div>
     <div><dt>"Highest reading"</dt><dd>{figures.readings?.1.with_commas() else "—"}</dd></div>
-    <div><dt>"Miles counted"</dt><dd>{figures.total.miles.with_commas()}</dd></div>
+    <div><dt>"Miles counted"</dt><dd>{figures.total.distance.with_commas()}</dd></div>
     <div><dt>"Gallons bought"</dt><dd>{wording.gallons(figures.total.gallons)}</dd></div>
     <div><dt>"Miles per gallon"</dt><dd>{@economy else "—"}</dd></div>
   </dl>

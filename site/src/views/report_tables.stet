@@ -17,7 +17,7 @@ pub view StateTable(states: Map<State, Totals>) {
   live rows = states.map((state, totals) => StateRow { state: state.label, totals })
   live columns = [
     column("state", "State"),
-    column("totals.miles", "Miles"),
+    column("totals.distance", "Miles"),
     column("totals.gallons", "Gallons"),
     column("totals.cost", "Paid"),
   ]
@@ -60,28 +60,28 @@ view Figure(totals: Totals, field: Str) {
     "totals.gallons" => "{wording.gallons(totals.gallons)}"
     "totals.cost" => "{locale.money(totals.cost, "USD")}"
     else => {
-      {totals.miles.with_commas()}
-      if totals.unconfirmed_miles > 0 {
-        <small class="danger">" ({totals.unconfirmed_miles.with_commas()} unconfirmed)"</small>
+      {totals.distance.with_commas()}
+      if totals.unconfirmed > 0 {
+        <small class="danger">" ({totals.unconfirmed.with_commas()} unconfirmed)"</small>
       }
     }
   }
 }
 
-pub data TripRow { trip: Text, driver: Text, miles: Text }
+pub data TripRow { trip: Text, driver: Text, distance: Text }
 pub TripRow is fields.Fields
 
 pub view TripTable(shares: List<Share>) {
   live rows = shares.map(share => TripRow {
     trip: wording.trip_number(share.trip_id),
     driver: share.driver,
-    miles: share.miles.with_commas(),
+    distance: share.distance.with_commas(),
   })
 
   live columns = [
     column("trip", "Trip", sortable: false),
     column("driver", "Driver", sortable: false, cell_class: "wrap"),
-    column("miles", "Miles", sortable: false, numeric: true),
+    column("distance", "Miles", sortable: false, numeric: true),
   ]
   live query = Query { page_size: max(1, @rows.size) }
   live table = data_table.table(@rows, row => row.trip, @columns, @query)

@@ -22,10 +22,10 @@ pub view RouteMap() {
     <div class="tally">
       <h2 id="map-title">"Miles by state"</h2>
       <dl>
-        for state, totals in store.totals if totals.miles > 0 {
+        for state, totals in store.totals if totals.distance > 0 {
           <StateMiles state={state} totals={totals}/>
         }
-        <div class="sum"><dt>"Total"</dt><dd>{store.grand_total.miles.with_commas()}</dd></div>
+        <div class="sum"><dt>"Total"</dt><dd>{store.grand_total.distance.with_commas()}</dd></div>
       </dl>
     </div>
   </section>
@@ -122,19 +122,19 @@ view TappedName(state: State, part: Str) {
 }
 
 view StateMiles(state: State, totals: Totals) {
-  live longest = store.totals.values().map(other => other.miles).max() else totals.miles
+  live longest = store.totals.values().map(other => other.distance).max() else totals.distance
 
   <div>
     <dt>
       {state.label}
-      if totals.unconfirmed_miles > 0 {
-        <small class="danger">" {totals.unconfirmed_miles.with_commas()} unconfirmed"</small>
+      if totals.unconfirmed > 0 {
+        <small class="danger">" {totals.unconfirmed.with_commas()} unconfirmed"</small>
       }
     </dt>
-    <dd>{totals.miles.with_commas()}</dd>
+    <dd>{totals.distance.with_commas()}</dd>
     <dd class="bar state-{store.color_of(state)}" aria-hidden="true">
-      <span style.width="{(totals.miles - totals.unconfirmed_miles) * 100 / @longest}%"></span>
-      <span class="unsure" style.width="{totals.unconfirmed_miles * 100 / @longest}%"></span>
+      <span style.width="{(totals.distance - totals.unconfirmed) * 100 / @longest}%"></span>
+      <span class="unsure" style.width="{totals.unconfirmed * 100 / @longest}%"></span>
     </dd>
   </div>
 }

@@ -24,8 +24,8 @@ spec fn unconfirmed_in(state: State, driven: [Leg]) -> Int {
 
 spec fn has_legs(driven: [Leg], states: Map<State, Totals>) -> Bool {
   every state: State {
-    (states.get(state)?.miles else 0) == miles_in(state, driven)
-      and (states.get(state)?.unconfirmed_miles else 0) == unconfirmed_in(state, driven)
+    (states.get(state)?.distance else 0) == miles_in(state, driven)
+      and (states.get(state)?.unconfirmed else 0) == unconfirmed_in(state, driven)
   }
 }
 
