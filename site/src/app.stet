@@ -91,7 +91,7 @@ view Worksheet() {
 
 fn download_report() {
   name = wording.trip_number(store.trip_id)
-  text = spreadsheet.write(name, store.trip)
+  text = spreadsheet.write(name, store.trip, :miles)
   Files.download(File([text], "{name}, unit {store.trip.sheet.details.unit}.csv"))
 }
 

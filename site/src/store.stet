@@ -47,8 +47,8 @@ pub live usual_details = @saved.value.usual_details()
 pub live trip_id = if @trips.has(@opened_id) { @opened_id } else { sample_id }
 pub live trip = @trips.get(@trip_id) else panic("the open trip is in the logbook")
 pub live route = @trip.sheet.route()
-pub live distance = mileage.distance(@route)
-pub live totals = mileage.by_state(@route)
+pub live distance = mileage.distance(@route, :miles)
+pub live totals = mileage.by_state(@route, :miles)
 pub live grand_total = mileage.grand_total(@totals)
 pub live truck = @trip.sheet.details.truck
 pub live estimates = tank.estimate(@route, @truck)

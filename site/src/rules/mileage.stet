@@ -2,6 +2,7 @@
 import ./blockers
 import ./entry { Entry, Gallons, Odometer, Usd }
 import ./evidence { arrives_in, is_in_order, is_sighting, last_seen_in, leaves_in, next_seen_in }
+import ./measure { Measure, length }
 import ./route { Route }
 import ./states { State }
 
@@ -24,13 +25,13 @@ pub data Totals {
 }
 
 // The last reading minus the first.
-pub fn distance(route: Route) -> Int {
+pub fn distance(route: Route, measure: Measure) -> Int {
   (some(first), some(last)) = (route.entries.first(), route.entries.last()) else return 0
-  last.odometer - first.odometer
+  measure.between(first.odometer, last.odometer)
 }
 
 pub fn legs(route: Route) -> List<Leg> {
-  claim result.sum(leg => leg.miles()) == distance(route)
+  claim result.sum(leg => leg.miles()) == distance(route, :miles)
   claim every leg in result { leg.miles() > 0 }
   claim every leg in result { is_true_of(leg, route.entries) }
   claim cover(result, first_reading(route.entries), last_reading(route.entries))
@@ -90,10 +91,10 @@ pub fn visits(route: Route) -> List<Leg> {
 }
 
 // The states come in the order that the truck reached them, and then any that only sold it fuel.
-pub fn by_state(route: Route) -> Map<State, Totals> {
-  claim result.values().sum(totals => totals.distance) == distance(route)
+pub fn by_state(route: Route, measure: Measure) -> Map<State, Totals> {
+  claim result.values().sum(totals => totals.distance) == distance(route, measure)
   claim every _, totals in result { 0 <= totals.unconfirmed <= totals.distance }
-  claim has_miles_of(route.entries, result)
+  claim has_miles_of(route.entries, measure, result)
   claim has_fuel_of(route.entries, result) and fuel_adds_up(route.entries, result)
   claim counts_unpriced(route.entries, result)
 
@@ -104,16 +105,17 @@ pub fn by_state(route: Route) -> Map<State, Totals> {
       totals.gallons == 0 and totals.cost == 0 and totals.unpriced == 0
     }
 
-    invariant has_legs(driven[..at], states)
+    invariant has_legs(driven[..at], measure, states)
 
+    covered = measure.between(leg.from, leg.to)
     edit totals = states.get_or_insert(leg.state, Totals {})
-    totals.distance += leg.miles()
-    if not leg.is_confirmed { totals.unconfirmed += leg.miles() }
+    totals.distance += covered
+    if not leg.is_confirmed { totals.unconfirmed += covered }
   }
 
   for at, entry in route.entries {
-    invariant has_legs(driven, states)
-    invariant states.values().sum(totals => totals.distance) == distance(route)
+    invariant has_legs(driven, measure, states)
+    invariant states.values().sum(totals => totals.distance) == distance(route, measure)
     invariant has_fuel_of(route.entries[..at], states)
     invariant fuel_adds_up(route.entries[..at], states)
     invariant counts_unpriced(route.entries[..at], states)
@@ -126,9 +128,9 @@ pub fn by_state(route: Route) -> Map<State, Totals> {
   }
 
   prove every state: State {
-    counts_agree(driven, route.entries, last_reading(route.entries), state)
+    counts_agree(driven, route.entries, last_reading(route.entries), measure, state)
   } by {
-    legs_count_their_miles(driven, route.entries, last_reading(route.entries), state)
+    legs_count_their_miles(driven, route.entries, last_reading(route.entries), measure, state)
   }
 
   states
@@ -165,15 +167,25 @@ spec fn first_reading(entries: [Entry]) -> Int { entries.first()?.odometer else 
 
 spec fn last_reading(entries: [Entry]) -> Int { entries.last()?.odometer else 0 }
 
-// Each state has just the miles that go to it, counted one at a time.
-spec fn has_miles_of(entries: [Entry], states: Map<State, Totals>) -> Bool {
+// Each state has just the miles that go to it, measured one at a time.
+spec fn has_miles_of(entries: [Entry], measure: Measure, states: Map<State, Totals>) -> Bool {
   miles = range_list(first_reading(entries), last_reading(entries))
   every state: State {
-    (states.get(state)?.distance else 0) == miles.count(mile => state_of(mile, entries) == state)
-      and (states.get(state)?.unconfirmed else 0) == miles.count(
-        mile => state_of(mile, entries) == state and not is_confirmed_mile(mile, entries)
+    (states.get(state)?.distance else 0)
+        == miles.sum(mile => worth(measure, mile, state_of(mile, entries) == state))
+      and (states.get(state)?.unconfirmed else 0) == miles.sum(
+        mile => worth(
+          measure,
+          mile,
+          state_of(mile, entries) == state and not is_confirmed_mile(mile, entries),
+        )
       )
   }
+}
+
+// What a mile adds to a total, if it counts there. In miles, that's 1.
+spec fn worth(measure: Measure, mile: Int, counts: Bool) -> Int {
+  if counts { length(measure, mile, mile + 1) } else { 0 }
 }
 
 // Each state has just the gallons and the dollars of the receipts that name it.
@@ -216,28 +228,28 @@ spec fn is_unpriced_in(state: State, entry: Entry) -> Bool {
 }
 
 // The brief's first rule, said of the papers in whatever order they were entered.
-pub proof fn miles_add_up(papers: [Entry], first: Entry, last: Entry) {
+pub proof fn miles_add_up(papers: [Entry], first: Entry, last: Entry, measure: Measure) {
   require papers.has(first) and papers.has(last)
   require every paper in papers { first.odometer <= paper.odometer <= last.odometer }
-  claim by_state(Route(papers)).values().sum(totals => totals.distance)
-    == last.odometer - first.odometer
+  claim by_state(Route(papers), measure).values().sum(totals => totals.distance)
+    == measure.reading(last.odometer) - measure.reading(first.odometer)
 }
 
 // The report's Total row agrees with the papers themselves.
-pub proof fn total_row_counts_every_paper(papers: [Entry]) {
+pub proof fn total_row_counts_every_paper(papers: [Entry], measure: Measure) {
   spec entries = Route(papers).entries
-  spec states = by_state(Route(papers))
+  spec states = by_state(Route(papers), measure)
   spec total = grand_total(states)
-  claim total.distance == last_reading(entries) - first_reading(entries)
+  claim total.distance == length(measure, first_reading(entries), last_reading(entries))
   claim total.unconfirmed == states.values().sum(totals => totals.unconfirmed)
   claim total.gallons.units == papers.sum(entry => bought(entry))
   claim total.cost.units == papers.sum(entry => paid(entry))
 }
 
 // Once nothing blocks a route, the papers on both sides of every mile agree on its state.
-pub proof fn unblocked_miles_are_confirmed(route: Route) {
+pub proof fn unblocked_miles_are_confirmed(route: Route, measure: Measure) {
   require blockers.find(route).is_empty()
-  claim every _, totals in by_state(route) { totals.unconfirmed == 0 }
+  claim every _, totals in by_state(route, measure) { totals.unconfirmed == 0 }
 
   spec entries = route.entries
   spec miles = range_list(first_reading(entries), last_reading(entries))

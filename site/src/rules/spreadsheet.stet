@@ -2,6 +2,7 @@
 // so that an office can stack many in one sheet and add them up.
 import csv
 import ./entry { Gallons, Usd }
+import ./measure { Measure }
 import ./mileage { Totals }
 import ./problems { Problem }
 import ./quarter { Quarter }
@@ -9,15 +10,17 @@ import ./route { Route }
 import ./states { State }
 import ./trip { Trip }
 
-const headings: List<Text> = [
-  "Trip", "Status", "Driver", "Unit", "First day", "Last day", "Questions on trip", "State",
-  "Miles", "Unconfirmed miles", "Gallons", "Paid", "Receipts with no amount",
-]
+fn headings(measure: Measure) -> List<Text> {
+  [
+    "Trip", "Status", "Driver", "Unit", "First day", "Last day", "Questions on trip", "State",
+    measure.label, "Unconfirmed {measure.noun}", "Gallons", "Paid", "Receipts with no amount",
+  ]
+}
 
-pub fn write(name: Str, trip: Trip) -> Text {
-  claim reads_back(csv.rows(result, ','), cells(name, trip))
+pub fn write(name: Str, trip: Trip, measure: Measure) -> Text {
+  claim reads_back(csv.rows(result, ','), cells(name, trip, measure))
 
-  text_of(cells(name, trip))
+  text_of(cells(name, trip, measure))
 }
 
 fn text_of(rows: [List<Text>]) -> Text {
@@ -47,17 +50,29 @@ spec fn reads_back(found: [List<Text>], rows: [List<Text>]) -> Bool {
   }
 }
 
-fn cells(name: Str, trip: Trip) -> List<List<Text>> {
-  spec states = mileage.by_state(Route(trip.sheet.entries)).entry_list()
+fn cells(name: Str, trip: Trip, measure: Measure) -> List<List<Text>> {
+  spec states = mileage.by_state(Route(trip.sheet.entries), measure).entry_list()
   claim result.size == 1 + states.size and every row in result { row.size == 13 }
   claim result[0][7..]
-    == ["State", "Miles", "Unconfirmed miles", "Gallons", "Paid", "Receipts with no amount"]
+    == if measure == :miles {
+      ["State", "Miles", "Unconfirmed miles", "Gallons", "Paid", "Receipts with no amount"]
+    } else {
+      [
+        "State",
+        "Kilometers",
+        "Unconfirmed kilometers",
+        "Gallons",
+        "Paid",
+        "Receipts with no amount",
+      ]
+    }
+
   claim every at, state in states { has_figures(result[at + 1], state.key, state.value) }
   claim every row in result[1..] { (row[1] == "Finished") == (trip.finished_on is not none) }
 
   shared = trip_cells(name, trip)
-  var rows: List<List<Text>> = [headings]
-  for state, totals in mileage.by_state(trip.sheet.route()) {
+  var rows: List<List<Text>> = [headings(measure)]
+  for state, totals in mileage.by_state(trip.sheet.route(), measure) {
     rows.push(state_row(shared, state, totals))
   }
 

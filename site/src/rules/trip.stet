@@ -4,6 +4,7 @@ import time
 import ./borders
 import ./entry { Entry }
 import ./evidence { arrives_in, has_no_gap, is_in_order, leaves_in, sightings }
+import ./measure { Measure }
 import ./mileage
 import ./questions
 import ./route { Route }
@@ -96,11 +97,11 @@ pub proof fn no_finish_lapses_unsaid(saved: SavedTrip) {
       == if trip.sheet.is_ready() { trip.finished_on } else { trip.lapsed_finish }
 }
 
-pub proof fn no_finished_trip_has_unconfirmed_miles(trip: Trip) {
+pub proof fn no_finished_trip_has_unconfirmed_miles(trip: Trip, measure: Measure) {
   require trip.finished_on is not none
-  claim every _, totals in mileage.by_state(Route(trip.sheet.entries)) { totals.unconfirmed == 0 }
+  claim every _, totals in mileage.by_state(Route(trip.sheet.entries), measure) { totals.unconfirmed == 0 }
 
-  mileage.unblocked_miles_are_confirmed(Route(trip.sheet.entries))
+  mileage.unblocked_miles_are_confirmed(Route(trip.sheet.entries), measure)
 }
 
 // The brief's second rule: a finished trip never moves between states that don't touch, either at

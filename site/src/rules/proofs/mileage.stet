@@ -14,18 +14,22 @@ spec fn cover(driven: [Leg], from: Int, to: Int) -> Bool {
     and every at in 1..driven.size { driven[at - 1].to == driven[at].from }
 }
 
-spec fn miles_in(state: State, driven: [Leg]) -> Int {
-  driven.sum(leg => if leg.state == state { leg.to - leg.from } else { 0 })
+spec fn distance_in(state: State, driven: [Leg], measure: Measure) -> Int {
+  driven.sum(leg => if leg.state == state { length(measure, leg.from, leg.to) } else { 0 })
 }
 
-spec fn unconfirmed_in(state: State, driven: [Leg]) -> Int {
-  driven.sum(leg => if leg.state == state and not leg.is_confirmed { leg.to - leg.from } else { 0 })
+spec fn unconfirmed_in(state: State, driven: [Leg], measure: Measure) -> Int {
+  driven.sum(leg => if leg.state == state and not leg.is_confirmed {
+    length(measure, leg.from, leg.to)
+  } else {
+    0
+  })
 }
 
-spec fn has_legs(driven: [Leg], states: Map<State, Totals>) -> Bool {
+spec fn has_legs(driven: [Leg], measure: Measure, states: Map<State, Totals>) -> Bool {
   every state: State {
-    (states.get(state)?.distance else 0) == miles_in(state, driven)
-      and (states.get(state)?.unconfirmed else 0) == unconfirmed_in(state, driven)
+    (states.get(state)?.distance else 0) == distance_in(state, driven, measure)
+      and (states.get(state)?.unconfirmed else 0) == unconfirmed_in(state, driven, measure)
   }
 }
 
@@ -51,24 +55,42 @@ proof fn between_sightings(entries: [Entry], seen_at: Int, next_at: Int, from: I
   }
 }
 
-spec fn counts_agree(driven: [Leg], entries: [Entry], to: Int, state: State) -> Bool {
+spec fn counts_agree(
+  driven: [Leg],
+  entries: [Entry],
+  to: Int,
+  measure: Measure,
+  state: State,
+) -> Bool {
   miles = range_list(first_reading(entries), to)
-  miles_in(state, driven) == miles.count(mile => state_of(mile, entries) == state)
-    and unconfirmed_in(state, driven) == miles.count(
-      mile => state_of(mile, entries) == state and not is_confirmed_mile(mile, entries)
+  distance_in(state, driven, measure)
+      == miles.sum(mile => worth(measure, mile, state_of(mile, entries) == state))
+    and unconfirmed_in(state, driven, measure) == miles.sum(
+      mile => worth(
+        measure,
+        mile,
+        state_of(mile, entries) == state and not is_confirmed_mile(mile, entries),
+      )
     )
 }
 
-proof fn legs_count_their_miles(driven: [Leg], entries: [Entry], to: Int, state: State) {
+proof fn legs_count_their_miles(
+  driven: [Leg],
+  entries: [Entry],
+  to: Int,
+  measure: Measure,
+  state: State,
+) {
   require cover(driven, first_reading(entries), to)
   require every leg in driven { is_true_of(leg, entries) }
-  claim first_reading(entries) <= to and counts_agree(driven, entries, to, state)
+  claim first_reading(entries) <= to and counts_agree(driven, entries, to, measure, state)
 
   if driven.last() is some(leg) {
-    legs_count_their_miles(driven[..driven.size - 1], entries, leg.from, state)
+    legs_count_their_miles(driven[..driven.size - 1], entries, leg.from, measure, state)
     spec (start, is_here) = (first_reading(entries), leg.state == state)
-    count_run(start, leg.from, to, is_here, mile => state_of(mile, entries) == state)
+    count_run(measure, start, leg.from, to, is_here, mile => state_of(mile, entries) == state)
     count_run(
+      measure,
       start,
       leg.from,
       to,
@@ -79,13 +101,21 @@ proof fn legs_count_their_miles(driven: [Leg], entries: [Entry], to: Int, state:
 }
 
 // A run of miles that are all alike counts in full, or not at all.
-proof fn count_run(start: Int, from: Int, to: Int, counts: Bool, f: fn(Int) -> Bool) {
+proof fn count_run(
+  measure: Measure,
+  start: Int,
+  from: Int,
+  to: Int,
+  counts: Bool,
+  f: fn(Int) -> Bool,
+) {
   require start <= from <= to and every mile in from..to { f(mile) == counts }
-  claim range_list(start, to).count(f)
-    == range_list(start, from).count(f) + if counts { to - from } else { 0 }
+  claim range_list(start, to).sum(mile => worth(measure, mile, f(mile)))
+    == range_list(start, from).sum(mile => worth(measure, mile, f(mile)))
+      + if counts { length(measure, from, to) } else { 0 }
   decreases to - from
 
-  if from < to { count_run(start, from, to - 1, counts, f) }
+  if from < to { count_run(measure, start, from, to - 1, counts, f) }
 }
 
 proof fn mile_is_confirmed(entries: [Entry], mile: Int) {
