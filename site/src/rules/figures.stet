@@ -1,8 +1,9 @@
 // Adds up one quarter of a unit.
 import time
 import ./counted { CountedTrip }
-import ./entry { Odometer, Receipt }
+import ./entry { Receipt }
 import ./ledger { Purchase, Stretch }
+import ./measure { Measure, length, shown }
 import ./mileage { Totals }
 import ./problems
 import ./quarter { Quarter, is_dated_in, quarter_of }
@@ -17,32 +18,47 @@ pub type Economy = Decimal(2)
 // What one counted trip gives to the quarter.
 pub data Share { key trip_id: Int, driver: Text, distance: Int }
 
+// The readings and the distances are in the measure that was asked for.
 pub data Figures {
   // These are in the order of the states' names.
   states: Map<State, Totals>,
   total: Totals,
   // The lowest and the highest reading of its miles, if it has any.
-  readings: (Odometer, Odometer)?,
+  readings: (Int, Int)?,
   shares: List<Share>,
+  // Miles per gallon come from these, whatever the measure.
+  miles: Int,
 }
 
-pub fn add_up(unit: Unit, quarter: Quarter) -> Figures {
-  claim has_miles_of(stretches_in(quarter, unit), result.states)
+pub fn add_up(unit: Unit, quarter: Quarter, measure: Measure) -> Figures {
+  claim has_miles_of(stretches_in(quarter, unit), measure, result.states)
   claim has_fuel_of(purchases_in(quarter, unit), result.states)
-  claim is_sum_of(stretches_in(quarter, unit), purchases_in(quarter, unit), result.total)
-  claim are_ends_of(result.readings, stretches_in(quarter, unit))
+  claim is_sum_of(stretches_in(quarter, unit), purchases_in(quarter, unit), measure, result.total)
+  claim are_ends_of(result.readings, stretches_in(quarter, unit), measure)
+  claim every share in result.shares {
+    share.distance == stretches_in(quarter, unit)
+      .sum(it => if it.trip_id == share.trip_id { length(measure, it.from, it.to) } else { 0 })
+  }
+
+  claim result.miles == stretches_in(quarter, unit).sum(it => it.to - it.from)
 
   driven = unit.stretches.filter(it => it.quarter == quarter)
   bought = ledger.without_repeats(unit.purchases).filter(it => it.quarter == quarter)
-  states = by_state(driven, bought)
+  states = by_state(driven, bought, measure)
   trips = unit.counted.filter(trip => is_dated_in(quarter, trip.route.entries))
   shares = trips.map(trip => Share {
     trip_id: trip.id,
     driver: trip.details.driver,
-    distance: driven.sum(it => if it.trip_id == trip.id { it.miles() } else { 0 }),
+    distance: driven.sum(it => if it.trip_id == trip.id { it.distance(measure) } else { 0 }),
   })
 
-  Figures { states, total: mileage.grand_total(states), readings: readings_of(driven), shares }
+  Figures {
+    states,
+    total: mileage.grand_total(states),
+    readings: readings_of(driven, measure),
+    shares,
+    miles: driven.sum(it => it.distance(:miles)),
+  }
 }
 
 spec fn stretches_in(quarter: Quarter, unit: Unit) -> [Stretch] {
@@ -55,20 +71,22 @@ spec fn purchases_in(quarter: Quarter, unit: Unit) -> [Purchase] {
     .filter(it => it.quarter == quarter)
 }
 
-spec fn are_ends_of(readings: (Odometer, Odometer)?, driven: [Stretch]) -> Bool {
+spec fn are_ends_of(readings: (Int, Int)?, driven: [Stretch], measure: Measure) -> Bool {
   (low, high) = readings else return driven.is_empty()
   driven.size > 0
-    and driven[0].from == low
-    and driven[driven.size - 1].to == high
-    and every it in driven { low <= it.from and it.to <= high }
+    and shown(measure, driven[0].from) == low
+    and shown(measure, driven[driven.size - 1].to) == high
+    and every it in driven {
+      low <= shown(measure, it.from) and shown(measure, it.to) <= high
+    }
 }
 
 // Each state has just the miles of the stretches that name it.
-spec fn has_miles_of(driven: [Stretch], states: Map<State, Totals>) -> Bool {
-  states.values().sum(it => it.distance) == driven.sum(it => it.to - it.from)
+spec fn has_miles_of(driven: [Stretch], measure: Measure, states: Map<State, Totals>) -> Bool {
+  states.values().sum(it => it.distance) == driven.sum(it => length(measure, it.from, it.to))
     and every state: State {
       (states.get(state)?.distance else 0)
-        == driven.sum(it => if it.state == state { it.to - it.from } else { 0 })
+        == driven.sum(it => if it.state == state { length(measure, it.from, it.to) } else { 0 })
     }
 }
 
@@ -86,19 +104,21 @@ spec fn has_fuel_of(bought: [Purchase], states: Map<State, Totals>) -> Bool {
 
 spec fn cents(purchase: Purchase) -> Int { purchase.receipt.cost?.units else 0 }
 
-spec fn is_sum_of(driven: [Stretch], bought: [Purchase], totals: Totals) -> Bool {
-  totals.distance == driven.sum(it => it.to - it.from)
+spec fn is_sum_of(driven: [Stretch], bought: [Purchase], measure: Measure, totals: Totals) -> Bool {
+  totals.distance == driven.sum(it => length(measure, it.from, it.to))
     and totals.gallons.units == bought.sum(it => it.receipt.gallons.units)
     and totals.cost.units == bought.sum(it => cents(it))
     and totals.unpriced == bought.sum(it => Int(it.receipt.cost is none))
 }
 
-fn readings_of(driven: [Stretch]) -> (Odometer, Odometer)? {
-  ((try driven.first()).from, (try driven.last()).to)
+fn readings_of(driven: [Stretch], measure: Measure) -> (Int, Int)? {
+  (measure.reading((try driven.first()).from), measure.reading((try driven.last()).to))
 }
 
-fn by_state(driven: [Stretch], bought: [Purchase]) -> Map<State, Totals> {
-  claim has_miles_of(driven, result) and has_fuel_of(bought, result) and rows_add_up(bought, result)
+fn by_state(driven: [Stretch], bought: [Purchase], measure: Measure) -> Map<State, Totals> {
+  claim has_miles_of(driven, measure, result)
+    and has_fuel_of(bought, result)
+    and rows_add_up(bought, result)
 
   var found = Map<State, Totals>()
   named = driven.map(it => it.state) + bought.map(it => it.receipt.state)
@@ -109,14 +129,14 @@ fn by_state(driven: [Stretch], bought: [Purchase]) -> Map<State, Totals> {
   }
 
   for at, stretch in driven {
-    invariant has_miles_of(driven[..at], found)
+    invariant has_miles_of(driven[..at], measure, found)
     invariant every _, totals in found { totals == Totals { distance: totals.distance } }
 
-    found.get_or_insert(stretch.state, Totals {}).distance += stretch.miles()
+    found.get_or_insert(stretch.state, Totals {}).distance += stretch.distance(measure)
   }
 
   for at, purchase in bought {
-    invariant has_miles_of(driven, found)
+    invariant has_miles_of(driven, measure, found)
     invariant has_fuel_of(bought[..at], found)
     invariant rows_add_up(bought[..at], found)
 
@@ -145,5 +165,5 @@ spec fn rows_add_up(bought: [Purchase], states: Map<State, Totals>) -> Bool {
 
 // This is none without fuel.
 pub fn Figures.miles_per_gallon(self) -> Economy? {
-  Economy.from_ratio(@total.distance * 1000, @total.gallons.units, :half_up)
+  Economy.from_ratio(@miles * 1000, @total.gallons.units, :half_up)
 }

@@ -9,12 +9,12 @@ fn rows(figures: Figures) -> List<Text> {
 }
 
 fn one_trip(papers: [Entry], quarter: Quarter) -> Figures {
-  add_up(Unit("12", book_of([finished(papers)]).trips), quarter)
+  add_up(Unit("12", book_of([finished(papers)]).trips), quarter, :miles)
 }
 
 test "a trip over a quarter's end gives each quarter its part" {
   unit = Unit("12", autumn_and([]).trips)
-  (third, fourth) = (add_up(unit, q3), add_up(unit, q4))
+  (third, fourth) = (add_up(unit, q3, :miles), add_up(unit, q4, :miles))
   expect rows(third) == ["IL 100 30.000 0.00 1", "IN 200 40.000 150.00 0", "OH 100 0.000 0.00 0"]
   expect third.total == Totals { distance: 400, gallons: 70, cost: 150, unpriced: 1 }
   expect third.readings == (1000, 1400) and third.miles_per_gallon() == 5.71
@@ -22,6 +22,16 @@ test "a trip over a quarter's end gives each quarter its part" {
   expect rows(fourth) == ["IL 100 0.000 0.00 0", "MO 100 50.000 180.00 0"]
   expect fourth.readings == (1400, 1600) and fourth.miles_per_gallon() == 4.00
   expect fourth.shares == [Share { trip_id: 2, driver: "Ada", distance: 200 }]
+}
+
+test "in kilometers, one quarter takes up where the last left off, at the same miles per gallon" {
+  unit = Unit("12", autumn_and([]).trips)
+  (third, fourth) = (add_up(unit, q3, :kilometers), add_up(unit, q4, :kilometers))
+  expect rows(third) == ["IL 161 30.000 0.00 1", "IN 322 40.000 150.00 0", "OH 161 0.000 0.00 0"]
+  expect third.total == Totals { distance: 644, gallons: 70, cost: 150, unpriced: 1 }
+  expect third.readings == (1609, 2253) and third.miles_per_gallon() == 5.71
+  expect third.shares.map(it => (it.trip_id, it.distance)) == [(1, 403), (2, 241)]
+  expect fourth.readings == (2253, 2575) and fourth.miles_per_gallon() == 4.00
 }
 
 test "the states go by their names, and not their codes" {

@@ -1,6 +1,7 @@
 // Gives each mile and each receipt of a unit's counted trips to one trip and one quarter.
 import ./counted { CountedTrip }
 import ./entry { Entry, Gallons, Odometer, Receipt }
+import ./measure { Measure }
 import ./quarter { Quarter, quarter_of }
 import ./states { State }
 
@@ -10,7 +11,7 @@ part proofs/ledger
 pub data Stretch { from: Odometer, to: Odometer, trip_id: Int, state: State, quarter: Quarter }
   where from < to
 
-pub fn Stretch.miles(self) -> Int { @to - @from }
+pub fn Stretch.distance(self, measure: Measure) -> Int { measure.between(@from, @to) }
 
 // Each mile that a trip covers is in one stretch, and no other mile is in any.
 pub spec fn are_miles_of(driven: [Stretch], trips: [CountedTrip]) -> Bool {

@@ -2,6 +2,7 @@
 import time
 import ./entry { Entry, Gallons, Odometer }
 import ./figures
+import ./measure { Measure }
 import ./mileage { Totals }
 import ./papers { Few, cross, fuel, paid, stop }
 import ./problems { Problem }
@@ -107,10 +108,22 @@ fn model_of(drives: [Drive]) -> Model {
   Model { drives, counted, miles, slips }
 }
 
-fn Model.states(self, quarter: Quarter) -> Map<State, Totals> {
+fn dial(reading: Int, measure: Measure) -> Int {
+  if measure == :miles { return reading }
+  (F64(reading) * 1.609344).round().to_int() else panic("a reading is small")
+}
+
+// How far the dial turns in this mile.
+fn Mile.worth(self, measure: Measure) -> Int {
+  dial(@reading + 1, measure) - dial(@reading, measure)
+}
+
+fn Model.states(self, quarter: Quarter, measure: Measure) -> Map<State, Totals> {
   var states = Map<State, Totals>()
   for mile in @miles {
-    if mile.quarter == quarter { states.get_or_insert(mile.state, Totals {}).distance += 1 }
+    if mile.quarter == quarter {
+      states.get_or_insert(mile.state, Totals {}).distance += mile.worth(measure)
+    }
   }
 
   for slip in @slips {
@@ -200,18 +213,27 @@ test "a unit's quarters agree with the model" (plans: [Plan; 4], extra: Few) {
   (unit, model) = (Unit("12", book.trips), model_of(drives))
   expect Set.of(unit.quarters()) == Set.of(drives.flat_map(it => it.dated_in()))
   for quarter in unit.quarters() {
-    report = figures.add_up(unit, quarter)
-    miles = model.miles.filter(it => it.quarter == quarter)
-    expect report.states == model.states(quarter) and report.total.distance == miles.size
-    expect report.readings?.0 == miles.first()?.reading
-    expect report.readings?.1 == miles.last().map(it => it.reading + 1)
-    expect report.shares.map(it => (it.trip_id, it.distance))
-      == model.counted
-        .filter(trip => trip.dated_in().has(quarter))
-        .map(trip => (trip.id, miles.count(it => it.trip.id == trip.id)))
-
     found = problems.find(unit, quarter, false).map(describe)
     expect Set.of(found) == model.problems(quarter) and Set.of(found).size == found.size
-    if found.is_empty() and report.readings is some((low, high)) { expect miles.size == high - low }
+
+    miles = model.miles.filter(it => it.quarter == quarter)
+    for measure in Measure.all {
+      report = figures.add_up(unit, quarter, measure)
+      distance = miles.sum(it => it.worth(measure))
+      expect report.states == model.states(quarter, measure)
+      expect report.total.distance == distance and report.miles == miles.size
+      expect report.readings?.0 == miles.first().map(it => dial(it.reading, measure))
+      expect report.readings?.1 == miles.last().map(it => dial(it.reading + 1, measure))
+      expect report.shares.map(it => (it.trip_id, it.distance))
+        == model.counted
+          .filter(trip => trip.dated_in().has(quarter))
+          .map(
+            trip => (
+              trip.id,
+              miles.filter(it => it.trip.id == trip.id).sum(it => it.worth(measure)),
+            )
+          )
+      if found.is_empty() and report.readings is some((low, high)) { expect distance == high - low }
+    }
   }
 }

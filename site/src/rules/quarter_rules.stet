@@ -41,15 +41,20 @@ pub proof fn gaps_are_uncovered(unit: Unit) {
   }
 }
 
-pub proof fn ready_quarter_adds_up(unit: Unit, quarter: Quarter, has_unread_text: Bool) {
+pub proof fn ready_quarter_adds_up(
+  unit: Unit,
+  quarter: Quarter,
+  has_unread_text: Bool,
+  measure: Measure,
+) {
   require problems.find(unit, quarter, has_unread_text).is_empty()
 
-  spec report = add_up(unit, quarter)
+  spec report = add_up(unit, quarter, measure)
   claim report.states.values().sum(it => it.distance)
     == if report.readings is some((low, high)) { high - low } else { 0 }
 
   gaps_lead_elsewhere(unit, quarter)
-  runs_unbroken(unit.stretches, quarter)
+  runs_unbroken(unit.stretches, quarter, measure)
 }
 
 // A receipt's quarter is one of the unit's. It counts there and in no other, or else that quarter

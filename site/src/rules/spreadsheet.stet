@@ -115,26 +115,29 @@ fn trip_cells(name: Str, trip: Trip) -> List<Text> {
   ]
 }
 
-const quarter_headings: List<Text> = [
-  "Unit",
-  "Quarter",
-  "Status",
-  "State",
-  "Miles",
-  "Gallons",
-  "Paid",
-  "Receipts with no amount",
-]
+fn quarter_headings(measure: Measure) -> List<Text> {
+  [
+    "Unit",
+    "Quarter",
+    "Status",
+    "State",
+    measure.label,
+    "Gallons",
+    "Paid",
+    "Receipts with no amount",
+  ]
+}
 
 pub fn write_quarter(
   unit: Str,
   quarter: Quarter,
   found: [Problem],
   states: Map<State, Totals>,
+  measure: Measure,
 ) -> Text {
-  claim reads_back(csv.rows(result, ','), quarter_cells(unit, quarter, found, states))
+  claim reads_back(csv.rows(result, ','), quarter_cells(unit, quarter, found, states, measure))
 
-  text_of(quarter_cells(unit, quarter, found, states))
+  text_of(quarter_cells(unit, quarter, found, states, measure))
 }
 
 fn quarter_cells(
@@ -142,9 +145,16 @@ fn quarter_cells(
   quarter: Quarter,
   found: [Problem],
   states: Map<State, Totals>,
+  measure: Measure,
 ) -> List<List<Text>> {
   claim result.size == 1 + states.size and every row in result { row.size == 8 }
-  claim result[0][3..] == ["State", "Miles", "Gallons", "Paid", "Receipts with no amount"]
+  claim result[0][3..]
+    == if measure == :miles {
+      ["State", "Miles", "Gallons", "Paid", "Receipts with no amount"]
+    } else {
+      ["State", "Kilometers", "Gallons", "Paid", "Receipts with no amount"]
+    }
+
   claim every at, state in states.entry_list() {
     has_quarter_figures(result[at + 1], state.key, state.value)
   }
@@ -152,7 +162,7 @@ fn quarter_cells(
   claim every row in result[1..] { (row[2] == "Ready") == found.is_empty() }
 
   shared: List<Text> = [unit, quarter.label(), problems.status(found)]
-  var rows: List<List<Text>> = [quarter_headings]
+  var rows: List<List<Text>> = [quarter_headings(measure)]
   for state, totals in states { rows.push(quarter_row(shared, state, totals)) }
   rows
 }

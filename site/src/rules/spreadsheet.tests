@@ -69,6 +69,6 @@ test "a receipt with no amount counts for its own state, and one for nothing doe
 test "a quarter's figures have no commas, and its unit can't run as a formula" {
   states =
     Map.of([State.ohio], state => (state, Totals { distance: 12_000, gallons: 2000, cost: 7000 }))
-  text = write_quarter("=1,2", Quarter { year: 2026, number: 3 }, [:unread], states)
+  text = write_quarter("=1,2", Quarter { year: 2026, number: 3 }, [:unread], states, :miles)
   expect csv.rows(text, ',')[1].join("|") == "'=1,2|2026 Q3|Not ready|OH|12000|2000.000|7000.00|0"
 }

@@ -99,7 +99,9 @@ pub proof fn no_finish_lapses_unsaid(saved: SavedTrip) {
 
 pub proof fn no_finished_trip_has_unconfirmed_miles(trip: Trip, measure: Measure) {
   require trip.finished_on is not none
-  claim every _, totals in mileage.by_state(Route(trip.sheet.entries), measure) { totals.unconfirmed == 0 }
+  claim every _, totals in mileage.by_state(Route(trip.sheet.entries), measure) {
+    totals.unconfirmed == 0
+  }
 
   mileage.unblocked_miles_are_confirmed(Route(trip.sheet.entries), measure)
 }

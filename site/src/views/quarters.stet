@@ -60,7 +60,13 @@ view UnitScreen(name: Text, names: List<Text>) {
   live found = problems.find(@truck, @quarter, not store.unread.is_empty())
 
   fn download(chosen: Quarter) {
-    text = spreadsheet.write_quarter(name, chosen, @found, figures.add_up(@truck, chosen).states)
+    text = spreadsheet.write_quarter(
+      name,
+      chosen,
+      @found,
+      figures.add_up(@truck, chosen, :miles).states,
+      :miles,
+    )
     Files.download(File([text], "Unit {name}, {chosen.label()}.csv"))
   }
 

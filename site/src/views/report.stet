@@ -109,7 +109,7 @@ pub view QuarterReport(name: Str, unit: Unit, quarter: Quarter?, found: List<Pro
     </header>
     if not found.is_empty() { <Problems unit={unit} found={found}/> }
     if quarter is some(chosen) {
-      <QuarterFigures figures={figures.add_up(unit, chosen)}/>
+      <QuarterFigures figures={figures.add_up(unit, chosen, :miles)}/>
     } else {
       <p>"There's nothing to total yet, since none of this unit's papers has a date."</p>
     }

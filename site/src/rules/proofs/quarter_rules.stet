@@ -115,15 +115,16 @@ proof fn gaps_lead_elsewhere(unit: Unit, quarter: Quarter) {
 }
 
 // Since the quarters never go back, this one's stretches are side by side.
-proof fn runs_unbroken(driven: [Stretch], quarter: Quarter) {
+proof fn runs_unbroken(driven: [Stretch], quarter: Quarter, measure: Measure) {
   require problems.never_goes_back(driven) and has_no_gap_before(quarter, driven)
 
   spec own = driven.filter(it => it.quarter == quarter)
   claim if own.size > 0 {
-    own.sum(it => it.to - it.from) == own[own.size - 1].to - own[0].from
+    own.sum(it => length(measure, it.from, it.to))
+        == length(measure, own[0].from, own[own.size - 1].to)
       and (driven[driven.size - 1] == own[own.size - 1]
         or driven[driven.size - 1].quarter > quarter)
   }
 
-  if driven.size > 0 { runs_unbroken(driven[..driven.size - 1], quarter) }
+  if driven.size > 0 { runs_unbroken(driven[..driven.size - 1], quarter, measure) }
 }
