@@ -179,11 +179,14 @@ main {
   .wordmark,
   .quarter-choice { flex-basis: 100%; max-width: none; }
 
-  .by-state :is(th, td) {
+  :is(.by-state, .by-trip) :is(th, td) {
     padding-inline: 0.2rem;
     font-size: 0.8rem;
     white-space: normal;
   }
+
+  /* "Kilometers" needs the room that's kept for a sort arrow. */
+  .by-state th:not([aria-sort$="ending"]) .table-icon { display: none; }
 }
 
 @media print {

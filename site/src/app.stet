@@ -15,6 +15,7 @@ import ./views/entry_form { EntryForm }
 import ./views/findings
 import ./views/heading { Heading }
 import ./views/masthead { Masthead }
+import ./views/measure_choice { MeasureChoice }
 import ./views/notices { LapseNotice, Notices }
 import ./views/quarters { Quarters }
 import ./views/report { Report }
@@ -91,13 +92,14 @@ view Worksheet() {
 
 fn download_report() {
   name = wording.trip_number(store.trip_id)
-  text = spreadsheet.write(name, store.trip, :miles)
+  text = spreadsheet.write(name, store.trip, store.measure)
   Files.download(File([text], "{name}, unit {store.trip.sheet.details.unit}.csv"))
 }
 
 view ReportScreen() {
   <div class="stack">
     <div class="row report-buttons">
+      <MeasureChoice/>
       <button on.click={Window.print()}><Icon name={icons.printer}/>"Print"</button>
       <button on.click={download_report()}><Icon name={icons.download}/>"Download CSV"</button>
     </div>

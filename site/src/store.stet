@@ -1,10 +1,11 @@
-// The saved logbook, the trip that's open, and all that's worked out from it.
+// The saved logbook, the reports' measure, the open trip, and all that's worked out from it.
 import locale
 import storage
 import widgets/toasts
 import ./rules/blockers { Blocker }
 import ./rules/entry { Entry }
 import ./rules/logbook { Logbook, Unread, sample_id }
+import ./rules/measure { Measure }
 import ./rules/mileage
 import ./rules/salvage
 import ./rules/sheet { Change, Details, Refusal }
@@ -33,6 +34,10 @@ live moved_aside: List<Unread> = if @moved.found is some(text) {
   []
 }
 
+// This has a key of its own, so that choosing never writes to the logbook.
+live saved_measure = storage.slot("measure", Measure.miles)
+pub live measure = @saved_measure.value
+
 pub live has_save_failed = @saved.has_failed
 pub live unread = @saved.value.unread + @moved_aside
 
@@ -47,14 +52,19 @@ pub live usual_details = @saved.value.usual_details()
 pub live trip_id = if @trips.has(@opened_id) { @opened_id } else { sample_id }
 pub live trip = @trips.get(@trip_id) else panic("the open trip is in the logbook")
 pub live route = @trip.sheet.route()
+
+// These three are for the worksheet, which is always in miles.
 pub live distance = mileage.distance(@route, :miles)
 pub live totals = mileage.by_state(@route, :miles)
 pub live grand_total = mileage.grand_total(@totals)
+
 pub live truck = @trip.sheet.details.truck
 pub live estimates = tank.estimate(@route, @truck)
 pub live blocking: List<Blocker> = blockers.find(@route)
 pub live questions = @trip.sheet.questions()
 pub live open_questions = @trip.sheet.open_questions()
+
+pub fn choose_measure(chosen: Measure) { @saved_measure.set(chosen) }
 
 pub fn show_quarters() { @is_showing_quarters = true }
 

@@ -1,4 +1,5 @@
 // What a report's readings and distances are shown in. The papers themselves are always in miles.
+import json { Json }
 import ./entry { Odometer }
 
 const millimeters_in_a_mile = 1_609_344
@@ -8,6 +9,8 @@ pub table Measure | label: Str   | noun: Str {
   miles           | "Miles"      | "miles"
   kilometers      | "Kilometers" | "kilometers"
 }
+
+pub Measure is Json
 
 pub fn Measure.reading(self, odometer: Odometer) -> Int {
   claim result == shown(self, odometer)

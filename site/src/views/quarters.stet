@@ -10,6 +10,7 @@ import ../rules/spreadsheet
 import ../rules/unit { Unit }
 import ../store
 import ../wording
+import ./measure_choice { MeasureChoice }
 import ./notices { Notices }
 import ./report { QuarterReport }
 
@@ -60,13 +61,8 @@ view UnitScreen(name: Text, names: List<Text>) {
   live found = problems.find(@truck, @quarter, not store.unread.is_empty())
 
   fn download(chosen: Quarter) {
-    text = spreadsheet.write_quarter(
-      name,
-      chosen,
-      @found,
-      figures.add_up(@truck, chosen, :miles).states,
-      :miles,
-    )
+    states = figures.add_up(@truck, chosen, store.measure).states
+    text = spreadsheet.write_quarter(name, chosen, @found, states, store.measure)
     Files.download(File([text], "Unit {name}, {chosen.label()}.csv"))
   }
 
@@ -89,6 +85,7 @@ view UnitScreen(name: Text, names: List<Text>) {
         </label>
       }
     </div>
+    <MeasureChoice/>
     <button on.click={Window.print()}><Icon name={icons.printer}/>"Print"</button>
     if @quarter is some(quarter) {
       <button on.click={download(quarter)}><Icon name={icons.download}/>"Download CSV"</button>

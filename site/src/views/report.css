@@ -20,7 +20,7 @@ header {
 h2 { font-size: 1.5rem; }
 h3 { margin-bottom: 0.6rem; break-after: avoid; }
 p { margin: 0; }
-.stats { margin: 0; }
+.stats { align-items: end; margin: 0; }
 .stats > div { padding-top: 0; border: 0; }
 .five { grid-template-columns: repeat(auto-fit, minmax(7.5rem, 1fr)); column-gap: 1rem; }
 .five dd { font-size: 1.4rem; }
@@ -66,6 +66,11 @@ footer span {
   border-top: 1px solid;
   color: var(--muted-foreground);
   font-size: 0.8rem;
+}
+
+/* A reading in kilometers can have eight digits. */
+@media (width < 34rem) {
+  .stats dd { font-size: 1.4rem; }
 }
 
 @media print {

@@ -2,6 +2,7 @@
 import locale
 import ../advice
 import ../rules/figures { Figures }
+import ../rules/mileage
 import ../rules/missing_trip
 import ../rules/problems { Problem }
 import ../rules/quarter { Quarter }
@@ -14,8 +15,12 @@ import ./report_tables { PaperTable, StateTable, TripTable }
 pub view Report() {
   <article class="card report">
     <Letterhead/>
+    <StillInMiles what="The list of papers, the notes and the questions"/>
     <Readings/>
-    <section><h3>"Miles and fuel by state"</h3><StateTable states={store.totals}/></section>
+    <section>
+      <h3>"{store.measure.label} and fuel by state"</h3>
+      <StateTable states={mileage.by_state(store.route, store.measure)}/>
+    </section>
     if not store.blocking.is_empty() { <Blockers/> }
     if not store.questions.is_empty() { <Questions/> }
     <section><h3>"Papers"</h3><PaperTable/></section>
@@ -47,14 +52,35 @@ view Letterhead() {
   </header>
 }
 
+view StillInMiles(what: Str) {
+  if store.measure == :kilometers {
+    <p class="muted">
+      "Readings and distances are in kilometers (km). "
+      "{what} stay in miles, since they're checked against the papers."
+    </p>
+  }
+}
+
+// `shown` is already in the chosen measure.
+view Reading(name: Str, shown: Int?) {
+  <div>
+    <dt>
+      {name}
+      if store.measure == :kilometers { " (km)" }
+    </dt>
+    <dd>{shown?.with_commas() else "—"}</dd>
+  </div>
+}
+
 view Readings() {
   live entries = store.route.entries
+  live distance = mileage.distance(store.route, store.measure)
 
   if @entries.first() is some(first) and @entries.last() is some(last) {
     <dl class="stats">
-      <div><dt>"First reading"</dt><dd>{first.odometer.with_commas()}</dd></div>
-      <div><dt>"Last reading"</dt><dd>{last.odometer.with_commas()}</dd></div>
-      <div><dt>"Miles driven"</dt><dd>{store.distance.with_commas()}</dd></div>
+      <Reading name="First reading" shown={store.measure.reading(first.odometer)}/>
+      <Reading name="Last reading" shown={store.measure.reading(last.odometer)}/>
+      <div><dt>"{store.measure.label} driven"</dt><dd>{@distance.with_commas()}</dd></div>
       <div><dt>"Gallons bought"</dt><dd>{wording.gallons(store.grand_total.gallons)}</dd></div>
     </dl>
   }
@@ -107,9 +133,10 @@ pub view QuarterReport(name: Str, unit: Unit, quarter: Quarter?, found: List<Pro
         <p class="stamp" class.finished={found.is_empty()}>{problems.status(found)}</p>
       }
     </header>
+    <StillInMiles what="A quarter's problems"/>
     if not found.is_empty() { <Problems unit={unit} found={found}/> }
     if quarter is some(chosen) {
-      <QuarterFigures figures={figures.add_up(unit, chosen, :miles)}/>
+      <QuarterFigures figures={figures.add_up(unit, chosen, store.measure)}/>
     } else {
       <p>"There's nothing to total yet, since none of this unit's papers has a date."</p>
     }
@@ -145,12 +172,16 @@ view QuarterFigures(figures: Figures) {
   live economy = figures.miles_per_gallon().map(it => locale.number(it, decimals: 2))
 
   <dl class="stats five">
-    <div><dt>"Lowest reading"</dt><dd>{figures.readings?.0.with_commas() else "—"}</dd></div>
-    <div><dt>"Highest reading"</dt><dd>{figures.readings?.1.with_commas() else "—"}</dd></div>
-    <div><dt>"Miles counted"</dt><dd>{figures.total.distance.with_commas()}</dd></div>
+    <Reading name="Lowest reading" shown={figures.readings?.0}/>
+    <Reading name="Highest reading" shown={figures.readings?.1}/>
+    <div>
+      <dt>"{store.measure.label} counted"</dt><dd>{figures.total.distance.with_commas()}</dd>
+    </div>
     <div><dt>"Gallons bought"</dt><dd>{wording.gallons(figures.total.gallons)}</dd></div>
     <div><dt>"Miles per gallon"</dt><dd>{@economy else "—"}</dd></div>
   </dl>
-  <section><h3>"Miles and fuel by state"</h3><StateTable states={figures.states}/></section>
+  <section>
+    <h3>"{store.measure.label} and fuel by state"</h3><StateTable states={figures.states}/>
+  </section>
   <section><h3>"Trips counted"</h3><TripTable shares={figures.shares}/></section>
 }

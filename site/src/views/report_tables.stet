@@ -17,7 +17,7 @@ pub view StateTable(states: Map<State, Totals>) {
   live rows = states.map((state, totals) => StateRow { state: state.label, totals })
   live columns = [
     column("state", "State"),
-    column("totals.distance", "Miles"),
+    column("totals.distance", store.measure.label),
     column("totals.gallons", "Gallons"),
     column("totals.cost", "Paid"),
   ]
@@ -26,10 +26,10 @@ pub view StateTable(states: Map<State, Totals>) {
 
   <data_table.Table
     table={@table}
-    label="Miles and fuel by state"
+    label="{store.measure.label} and fuel by state"
     class="by-state"
     cards={false}
-    empty="There are no miles yet."
+    empty="There are no {store.measure.noun} yet."
   >
     view body() {
       for index, position in @table.positions key position {
@@ -81,7 +81,7 @@ pub view TripTable(shares: List<Share>) {
   live columns = [
     column("trip", "Trip", sortable: false),
     column("driver", "Driver", sortable: false, cell_class: "wrap"),
-    column("distance", "Miles", sortable: false, numeric: true),
+    column("distance", store.measure.label, sortable: false, numeric: true),
   ]
   live query = Query { page_size: max(1, @rows.size) }
   live table = data_table.table(@rows, row => row.trip, @columns, @query)
@@ -107,8 +107,9 @@ pub view PaperTable() {
     details: ([wording.title(entry)] + wording.particulars(entry)).join(" · "),
   })
 
+  live reading = if store.measure == :miles { "Reading" } else { "Reading (miles)" }
   live columns = [
-    column("odometer", "Reading", sortable: false),
+    column("odometer", @reading, sortable: false),
     column("date", "Date", sortable: false, cell_class: "card-top"),
     column("kind", "Paper", sortable: false, cell_class: "card-top"),
     column("details", "Details", sortable: false, cell_class: "wrap"),
