@@ -36,8 +36,7 @@ pub fn add_up(unit: Unit, quarter: Quarter, measure: Measure) -> Figures {
   claim is_sum_of(stretches_in(quarter, unit), purchases_in(quarter, unit), measure, result.total)
   claim are_ends_of(result.readings, stretches_in(quarter, unit), measure)
   claim every share in result.shares {
-    share.distance == stretches_in(quarter, unit)
-      .sum(it => if it.trip_id == share.trip_id { length(measure, it.from, it.to) } else { 0 })
+    share.distance == driven_on(share.trip_id, stretches_in(quarter, unit), measure)
   }
 
   claim result.miles == stretches_in(quarter, unit).sum(it => it.to - it.from)
@@ -49,7 +48,7 @@ pub fn add_up(unit: Unit, quarter: Quarter, measure: Measure) -> Figures {
   shares = trips.map(trip => Share {
     trip_id: trip.id,
     driver: trip.details.driver,
-    distance: driven.sum(it => if it.trip_id == trip.id { it.distance(measure) } else { 0 }),
+    distance: distance_of(trip.id, driven, measure),
   })
 
   Figures {
@@ -109,6 +108,16 @@ spec fn is_sum_of(driven: [Stretch], bought: [Purchase], measure: Measure, total
     and totals.gallons.units == bought.sum(it => it.receipt.gallons.units)
     and totals.cost.units == bought.sum(it => cents(it))
     and totals.unpriced == bought.sum(it => Int(it.receipt.cost is none))
+}
+
+spec fn driven_on(trip_id: Int, driven: [Stretch], measure: Measure) -> Int {
+  driven.sum(it => if it.trip_id == trip_id { length(measure, it.from, it.to) } else { 0 })
+}
+
+fn distance_of(trip_id: Int, driven: [Stretch], measure: Measure) -> Int {
+  claim result == driven_on(trip_id, driven, measure)
+
+  driven.sum(it => if it.trip_id == trip_id { it.distance(measure) } else { 0 })
 }
 
 fn readings_of(driven: [Stretch], measure: Measure) -> (Int, Int)? {

@@ -32,6 +32,10 @@ pub fn distance(route: Route, measure: Measure) -> Int {
 
 pub fn legs(route: Route) -> List<Leg> {
   claim result.sum(leg => leg.miles()) == distance(route, :miles)
+  claim every measure: Measure {
+    result.sum(leg => length(measure, leg.from, leg.to)) == distance(route, measure)
+  }
+
   claim every leg in result { leg.miles() > 0 }
   claim every leg in result { is_true_of(leg, route.entries) }
   claim cover(result, first_reading(route.entries), last_reading(route.entries))
@@ -44,7 +48,10 @@ pub fn legs(route: Route) -> List<Leg> {
   spec first_state = state
   spec var seen_at = -1
   for at, entry in route.entries {
-    invariant found.sum(leg => leg.miles()) == from - first.odometer
+    invariant every measure: Measure {
+      found.sum(leg => length(measure, leg.from, leg.to)) == length(measure, first.odometer, from)
+    }
+
     invariant cover(found, first.odometer, from)
     invariant every leg in found { is_true_of(leg, route.entries) }
     invariant is_latest(route.entries, at, seen_at) and was_seen == (seen_at >= 0)
@@ -106,6 +113,8 @@ pub fn by_state(route: Route, measure: Measure) -> Map<State, Totals> {
     }
 
     invariant has_legs(driven[..at], measure, states)
+    invariant states.values().sum(totals => totals.distance)
+      == driven[..at].sum(it => length(measure, it.from, it.to))
 
     covered = measure.between(leg.from, leg.to)
     edit totals = states.get_or_insert(leg.state, Totals {})

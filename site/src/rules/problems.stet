@@ -2,6 +2,7 @@
 import ./counted { CountedTrip }
 import ./entry { Gallons, Odometer }
 import ./ledger { Purchase, Stretch }
+import ./measure { Measure, length }
 import ./quarter { Quarter, is_dated_in }
 import ./states { State }
 import ./trip { Trip }
@@ -70,8 +71,11 @@ pub fn gaps(stretches: [Stretch]) -> List<Span> {
   }
 
   claim if ledger.is_in_line(stretches) and stretches.size > 0 {
-    stretches.sum(it => it.to - it.from) + result.sum(it => it.to - it.from)
-      == stretches[stretches.size - 1].to - stretches[0].from
+    every measure: Measure {
+      stretches.sum(it => length(measure, it.from, it.to))
+          + result.sum(it => length(measure, it.from, it.to))
+        == length(measure, stretches[0].from, stretches[stretches.size - 1].to)
+    }
   }
 
   var found = List<Span>()

@@ -13,16 +13,17 @@ pub proof fn each_mile_counts_once(unit: Unit, mile: Int) {
 }
 
 // The quarters' miles and the gaps add up to the highest reading minus the lowest.
-pub proof fn miles_and_gaps_add_up(unit: Unit, lowest: Int, highest: Int) {
+pub proof fn miles_and_gaps_add_up(unit: Unit, lowest: Int, highest: Int, measure: Measure) {
   require every trip in unit.counted { lowest <= trip.from and trip.to <= highest }
   require any trip in unit.counted { trip.from == lowest }
   require any trip in unit.counted { trip.to == highest }
-  claim unit.quarters().sum(quarter => stretches_in(quarter, unit).sum(it => it.to - it.from))
-      + problems.gaps(unit.stretches).sum(gap => gap.to - gap.from)
-    == highest - lowest
+  claim unit.quarters()
+        .sum(quarter => stretches_in(quarter, unit).sum(it => length(measure, it.from, it.to)))
+      + problems.gaps(unit.stretches).sum(gap => length(measure, gap.from, gap.to))
+    == length(measure, lowest, highest)
 
   stretches_have_quarters(unit)
-  quarters_share_out(unit.quarters(), unit.stretches)
+  quarters_share_out(unit.quarters(), unit.stretches, measure)
   stretches_reach_the_ends(unit, lowest, highest)
 }
 

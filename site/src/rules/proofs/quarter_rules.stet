@@ -42,8 +42,8 @@ proof fn purchase_has_quarter(unit: Unit, receipt: Purchase) {
   }
 }
 
-spec fn share_of(quarter: Quarter, stretch: Stretch) -> Int {
-  if stretch.quarter == quarter { stretch.to - stretch.from } else { 0 }
+spec fn share_of(quarter: Quarter, stretch: Stretch, measure: Measure) -> Int {
+  if stretch.quarter == quarter { length(measure, stretch.from, stretch.to) } else { 0 }
 }
 
 spec fn is_ascending(quarters: [Quarter]) -> Bool {
@@ -52,18 +52,20 @@ spec fn is_ascending(quarters: [Quarter]) -> Bool {
   }
 }
 
-proof fn quarters_share_out(quarters: [Quarter], driven: [Stretch]) {
+proof fn quarters_share_out(quarters: [Quarter], driven: [Stretch], measure: Measure) {
   require is_ascending(quarters) and every it in driven { quarters.has(it.quarter) }
   claim quarters.sum(
-    quarter => driven.filter(it => it.quarter == quarter).sum(it => it.to - it.from)
-  ) == driven.sum(it => it.to - it.from)
+    quarter => driven.filter(it => it.quarter == quarter).sum(it => length(measure, it.from, it.to))
+  ) == driven.sum(it => length(measure, it.from, it.to))
 
   sum_by_rows_or_columns(
     quarters,
     driven,
-    (quarter, it) => share_of(quarter, it),
-    quarter => driven.filter(it => it.quarter == quarter).sum(it => it.to - it.from),
-    it => it.to - it.from,
+    (quarter, it) => share_of(quarter, it, measure),
+    quarter => driven
+      .filter(it => it.quarter == quarter)
+      .sum(it => length(measure, it.from, it.to)),
+    it => length(measure, it.from, it.to),
   )
 }
 
