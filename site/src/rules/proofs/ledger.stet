@@ -42,6 +42,7 @@ proof fn first_mile_decides(trip: CountedTrip, stretch: Stretch, trips: [Counted
   prove every mile in stretch.from..stretch.to {
     trip.state_at(mile) == stretch.state and trip.quarter_at(mile) == stretch.quarter
   } by {
+    // So each mile is like the first.
     counted.miles_are_alike(trip, stretch.from, mile)
   }
 }
