@@ -121,7 +121,7 @@ Three rules must hold of a unit's quarters, and they're proved for any trips.
 
 | Rule | What's proved | What's only tested |
 |-|-|-|
-| **Every mile that the counted trips cover is counted exactly once.** | It's in one of the unit's quarters, for the lowest-numbered trip that has it, with that trip's state and date there. No other mile is counted. Those miles and the gaps add up to the highest reading minus the lowest, and no counted trip covers any of a gap. | The miles that are listed for each trip. |
+| **Every mile that the counted trips cover is counted exactly once.** | It's in one of the unit's quarters, for the lowest-numbered trip that has it, with that trip's state and date there. No other mile is counted. Those miles and the gaps add up to the highest reading minus the lowest, and no counted trip covers any of a gap. | Which trips are listed. Each one's distance is proved. |
 | **In a Ready quarter, the miles by state add up exactly to its highest reading minus its lowest.** | They do, and a quarter with no readings has no miles. | That the page shows those figures. |
 | **Each receipt on a counted trip is in exactly one quarter, unless it's reported as repeated.** | It counts in the quarter of its date and in no other. If a lower-numbered trip has one like it, it doesn't count, and that quarter reports it. Each state's gallons, dollars and receipts with no amount are just those of the receipts that count. | That the report of it is shown. |
 
@@ -134,11 +134,21 @@ These are proved of the quarters too:
 
 The rest is only tested: which trips and readings each problem names, the order of the states, miles per gallon, the missing trip's draft, and the screen. The figures and the problems are compared with a model that takes a mile at a time. On the map, generated sets of states try that each label is whole and covers no other. Where very many are crowded, a label's line may run under another label.
 
+These are proved of the kilometers:
+
+- A reading is the nearest kilometer, and in miles it's the paper's own. The distance between two readings is out by less than a kilometer, and is zero only if they're the same.
+- A trip's states, and its Total row, add up exactly to its last reading minus its first, as they're shown. A Ready quarter's states add up to its highest minus its lowest, and a unit's quarters and gaps to the whole of its road.
+- Each state's distance, its unconfirmed part and each trip's distance in a quarter are made of just the miles that they have in miles. Each of those counts for the kilometers between its two rounded readings.
+- Gallons, dollars, receipts with no amount, and the miles that go into miles per gallon are the same in either measure.
+- Both CSVs read back with the distances under headings that name the measure. That the buttons pass on the chosen one is only tested.
+
+The code that blocks, questions and finds problems is never given the choice. It's only tested that the choice is kept and leaves the logbook alone, that the screen, the printout and the CSV agree, and that the figures are labeled and lined up.
+
 The page knows nothing of roads. It can't notice a reading that's wrong but plausible, or a visit to a state that left no paper at all.
 
 ## The code
 
-- `site/src/rules/` has the rules and their claims, with no vars or views. Start with `route`, `mileage`, `blockers`, `questions` and `trip`. `chain` orders the papers that share a reading, and `rules/proofs/` has the longer proofs. For the quarters, read `counted`, `ledger`, `unit`, `figures` and `problems`, in that order. `quarter_rules` has their three rules.
+- `site/src/rules/` has the rules and their claims, with no vars or views. Start with `route`, `mileage`, `blockers`, `questions` and `trip`. `chain` orders the papers that share a reading, and `rules/proofs/` has the longer proofs. For the quarters, read `counted`, `ledger`, `unit`, `figures` and `problems`, in that order. `quarter_rules` has their three rules. `measure` turns miles into kilometers.
 - `site/src/store.stet` has what's saved, which `rules/salvage` reads, and `site/src/views/` draws it. `advice` and `wording` have the sentences.
 - `site/src/map/` has the states' outlines, and places their labels.
 
