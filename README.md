@@ -76,35 +76,49 @@ A quarter is Ready if it has no problem. Its figures show either way, and its pr
 
 ## The rules
 
+The proofs begin with papers that have already been read, and end with the rules' answers and the text of the CSVs. So these are only tested, for every rule below:
+
+- Turning what's typed into a paper.
+- That each button and form passes on the right trip, quarter, measure and change.
+- All that the page shows and prints, and keeping the trips in the browser.
+- That the code ends.
+
+Overflow, the ranges of readings and amounts, and that the sample is there are checked as the page runs.
+
+No proof says that the papers are true. The page knows nothing of roads, so it can't notice a reading or a date that's wrong but plausible, or a visit to a state that left no paper at all.
+
+### A trip
+
 The brief's three rules are proved for any set of papers, entered in any order.
 
 | Rule | What's proved | What's only tested |
 |-|-|-|
-| **Miles by state add up exactly to the last reading minus the first.** | They do, even in an unfinished trip. Each mile goes to the state where a stop or a crossing last showed the truck, and is marked unconfirmed unless the next one agrees. A finished trip has no unconfirmed miles. | That the page shows those figures. |
+| **Miles by state add up exactly to the last reading minus the first.** | They do, even in an unfinished trip. Each mile goes to the state where a stop or a crossing last showed the truck, and is marked unconfirmed unless the next one agrees. A finished trip has no unconfirmed miles. | |
 | **A move between states that don't touch blocks finishing.** | A finished trip changes state only at crossings, and each crossing joins neighbors in the table. Any two of its stops in different states have a crossing between them. The table agrees with itself from both sides of every border. | That the table matches the country. It's compared with the map's rough outlines, and both were written by hand. |
-| **Fuel bought in a state where the readings don't place the truck is always questioned.** | Every such receipt gets that question, and a finished trip has an explanation for each. | That the question is shown, and stays on the report once it's answered. |
+| **Fuel bought in a state where the readings don't place the truck is always questioned.** | Every such receipt gets that question, and a finished trip has an explanation for each. | That the question stays on the report once it's answered. |
 
 The readings *place* the truck in a state if a stop or a crossing at that very reading names it, or if the ones just before and just after both do. A receipt never places the truck. Miles before the first stop or crossing go to its state, or to the first receipt's if there's none, and are unconfirmed. These claims read the papers through `evidence.stet`, which shares no helper with the code.
 
 These are proved too:
 
 - Sorting loses no paper, and puts the readings in order. If the papers have any such order with no crossing missing, it finds one, however many share a reading.
-- A route isn't blocked if it has a first stop, a last stop at a higher reading, and some order in which the truck changes state only at crossings between neighbors. A trip can be finished exactly when its route isn't blocked and every question has an explanation.
+- A route isn't blocked if it has a first stop, a last stop at a higher reading, and some order in which the truck changes state only at crossings between neighbors.
+- A draft can be finished exactly when its route isn't blocked and every question that was found has an explanation. Finding the questions about dates, and about the tank's level, is only tested.
 - Each state's gallons, dollars and count of receipts with no amount are just those of its receipts. The Total row has all the miles, the sum of the unconfirmed ones, and the gallons and dollars of all the receipts.
 - The CSV reads back as one row for each of the report's states, with its miles, unconfirmed miles, gallons, dollars and receipts with no amount under those headings. It says Finished just when the trip is.
-- Adding, correcting, removing or restoring a paper does just that, and leaves the other papers and the explanations as they were. On a draft, it's refused just when it would repeat another paper, or corrects one that has gone or changed since it was opened. Restoring does nothing if that paper is already back. A border can be crossed again at one reading, but only after the way back has been entered.
-- A correction, an explanation or a change of details replaces only what it was made from, so it can't write over what another tab has saved since. That the forms pass on what they opened with is only tested.
+- Adding, correcting, removing or restoring a paper does just that, and leaves the other papers and the explanations as they were. Restoring does nothing if that paper is already back.
+- A draft refuses such a change just when it would repeat another paper, or corrects one that has gone or changed since it was opened. A border can be crossed again at one reading, but only after the way back has been entered.
+- A correction, an explanation or a change of details is refused if it would write over something newer than its form opened with, such as another tab's change. The browser's storage has no lock, though, so if two tabs save within a few milliseconds, one change can still be lost.
 - No two papers of a trip share an id. A new paper doesn't get a removed one's id, even after the sample is reset.
 - A receipt for more than the tank holds is always questioned.
 - Of receipts that share a reading, a state and gallons, each but the first is asked whether it was entered twice, and no other is. A finished trip has an explanation for each.
 - A finished trip refuses every change to its papers and details until it's reopened.
 - Starting, changing, resetting or deleting a trip leaves the others alone, and the unreadable text too. A trip is deleted or reset, and unreadable text is discarded, only after a yes.
 - Reading the saved text loses no trip: each one opens, or its own text is kept, or the whole text is. That the readable ones do open is only tested.
-- A trip comes back unchanged from the record that's saved for it, and one that isn't ready never loads as finished. One that was saved as finished stays so if it's ready, and otherwise keeps that day until it's finished again. Writing that record as JSON and keeping it in the browser are only tested.
+- A trip comes back unchanged from the record that's saved for it. Writing that record as JSON is only tested.
+- A trip that was saved as finished loads as finished just when it still passes the checks. Otherwise it's a draft, which keeps the day that it had been finished until it's finished again.
 
-The proofs stop at the rules' answers, and at the text of the CSV. That a button makes the right change to the open trip is only tested. The proofs cover the calls that return, so it's only tested that the code ends, and overflow is checked at run time. So are the ranges of readings and amounts, and that the logbook has its sample.
-
-These are only tested, as is all that the page reads and draws:
+These are only tested:
 
 - A receipt that shares a crossing's reading goes on its own side of it, and the order of entry only decides between papers that differ just in their place, date or price.
 - Where a crossing really is missing, the rest of the route is still chained. If one more crossing between neighbors would close every gap, the page asks for just one that does, however many papers share a reading. If more are needed, and papers share a reading, it may point to more gaps than there are.
@@ -117,34 +131,37 @@ These are only tested, as is all that the page reads and draws:
 - A trip that was saved with two papers under one id keeps its explanations as it's renumbered.
 - The CSV's other columns, which name the trip, the driver, the unit and the days, and count the questions.
 
+### A unit's quarters
+
 Three rules must hold of a unit's quarters, and they're proved for any trips.
 
 | Rule | What's proved | What's only tested |
 |-|-|-|
-| **Every mile that the counted trips cover is counted exactly once.** | It's in one of the unit's quarters, for the lowest-numbered trip that has it, with that trip's state and date there. No other mile is counted. Those miles and the gaps add up to the highest reading minus the lowest, and no counted trip covers any of a gap. | Which trips are listed. Each one's distance is proved. |
-| **In a Ready quarter, the miles by state add up exactly to its highest reading minus its lowest.** | They do, and a quarter with no readings has no miles. | That the page shows those figures. |
-| **Each receipt on a counted trip is in exactly one quarter, unless it's reported as repeated.** | It counts in the quarter of its date and in no other. If a lower-numbered trip has one like it, it doesn't count, and that quarter reports it. Each state's gallons, dollars and receipts with no amount are just those of the receipts that count. | That the report of it is shown. |
+| **Every mile that the counted trips cover is counted exactly once.** | It's in one of the unit's quarters, for the lowest-numbered trip that has it, with that trip's state and date there. No other mile is counted. Those miles and the gaps add up to the highest reading minus the lowest, and no counted trip covers any of a gap. | Which trips a quarter lists. The distance beside each one is proved. |
+| **In a Ready quarter, the miles by state add up exactly to its highest reading minus its lowest.** | They do, and a quarter with no readings has no miles. | |
+| **Each receipt on a counted trip is in exactly one quarter, unless it's reported as repeated.** | It counts in the quarter of its date and in no other. If a lower-numbered trip has one like it, it doesn't count, and that quarter reports it. Each state's gallons, dollars and receipts with no amount are just those of the receipts that count. | |
 
 These are proved of the quarters too:
 
 - A unit has just the trips with its name, apart from the sample, and those that are finished with a dated paper count. Names are compared by Stet's `unicode.name_key`, which also ignores spaces at the ends and how an accent was typed.
-- A reading's date follows the rule above.
-- A quarter is Ready exactly when it has none of the problems above. Finding the states that a trip begins and ends in, and the quarters that its papers are dated in, are only tested.
-- The quarter's CSV reads back as one row for each state, with its figures under their headings. It says Ready just when it's given no problem.
+- A reading takes its date as "What counts" says.
+- A quarter is Ready exactly when it has none of the problems that "Problems" lists. Finding the states that a trip begins and ends in, and the quarters that its papers are dated in, are only tested.
+- The quarter's CSV reads back as one row for each state, with its figures under their headings. It says Ready just when there's no problem. Its Unit and Quarter columns are only tested.
 
-The rest is only tested: which trips and readings each problem names, the order of the states, miles per gallon, the missing trip's draft, and the screen. The figures and the problems are compared with a model that takes a mile at a time. On the map, generated sets of states try that each label is whole and covers no other. Where very many are crowded, a label's line may run under another label.
+The rest is only tested: which trips and readings each problem names, the list of units, the order of the states, miles per gallon, and the missing trip's draft. The figures and the problems are compared with a model that takes a mile at a time. On the map, generated sets of states try that each label is whole and covers no other. Where very many are crowded, a label's line may run under another label.
 
-These are proved of the kilometers:
+### In kilometers
 
-- A reading is the nearest kilometer, and in miles it's the paper's own. The distance between two readings is out by less than a kilometer, and is zero only if they're the same.
-- A trip's states, and its Total row, add up exactly to its last reading minus its first, as they're shown. A Ready quarter's states add up to its highest minus its lowest, and a unit's quarters and gaps to the whole of its road.
-- Each state's distance, its unconfirmed part and each trip's distance in a quarter are made of just the miles that they have in miles. Each of those counts for the kilometers between its two rounded readings.
+These are proved:
+
+- A reading is shown to the nearest kilometer. In miles, it's the paper's own.
+- One unbroken run of road is out by less than a kilometer, and is never rounded to nothing. A state's figure can have many runs, so it can be out by more.
+- A trip's states add up exactly to its Total row, which is its last rounded reading minus its first. A Ready quarter's states add up to its highest minus its lowest. All of a unit's quarters and gaps add up to the unit's highest minus its lowest.
+- The choice moves no road between states or trips, or between confirmed and unconfirmed. Each mile counts for the difference between the rounded readings at its two ends.
 - Gallons, dollars, receipts with no amount, and the miles that go into miles per gallon are the same in either measure.
-- Both CSVs read back with the distances under headings that name the measure. That the buttons pass on the chosen one is only tested.
+- Both CSVs read back with the distances under headings that name the measure.
 
-The code that blocks, questions and finds problems is never given the choice. It's only tested that the choice is kept and leaves the logbook alone, that the screen, the printout and the CSV agree, and that the figures are labeled and lined up.
-
-The page knows nothing of roads. It can't notice a reading that's wrong but plausible, or a visit to a state that left no paper at all.
+The code that blocks, questions and finds problems is never given the choice. It's only tested that the choice is kept and leaves the trips alone, and that the screen, the printout and the CSV agree.
 
 ## The code
 
