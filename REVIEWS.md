@@ -32,3 +32,27 @@ README.md names or implies each of these limits. I saw each one, and any of them
 - **Papers that tell two stories finish unquestioned.** With stops in Ohio and Indiana at 1,000, one in Ohio at 1,300, and a crossing each way at both readings, Indiana gets all 300 miles.
 - **A tab whose save has failed may never save again.** Fill the browser's storage, and add a paper in one tab. Then delete an old trip in a second tab, to make room. The first tab goes on failing, and its new papers go at a reload, though it does warn of that. Deleting the old trip in the first tab instead saves them.
 - **The line above a report in kilometers still gives miles,** as in "Trip 1 · 300 miles" over 483 kilometers. It isn't printed.
+
+## 2027-01-08, a second look, at 04b4f44
+
+I drove the built page in Chromium, where the review above didn't go, and found one more bug. The code hasn't changed since that review, so its two bugs are still open.
+
+I tried several dates at one reading, years from 1 to 20266, Start the missing trip, sorting the tables, switching units and quarters, units that look like formulas or paths, a double tap and a held key on Remove, the Back button, a frozen tab, and a trip that another tab deletes. I also tried a trip of 1,200 papers, a quarter of 280 trips, printouts of several pages, and a quarter's figures on a narrow phone. About 3,500 random actions in two tabs raised no error, and at about 300 checks the open trip's miles agreed with its saved papers.
+
+### Bug
+
+**3. A stop on a later day is refused as a repeat, so the miles after it can go to the wrong quarter.**
+
+- **Input:** a truck parks overnight at a quarter's end. Enter stops in Ohio at 1,000 on Sep 29, 2026, and at 1,900 on Oct 2. Then enter its arrival, a stop in Toledo, Ohio at 1,400 on Sep 30, and its departure, a stop in Toledo, Ohio at 1,400 on Oct 1. Finish the trip, and open Quarters.
+- **Right answer:** both Toledo stops are taken, and Q3 has 400 miles and Q4 has 500. SPEC.md says that papers come in any order. README.md says that a reading takes the latest of its dates, and that a dated stop at a quarter's end makes the division exact. It says "whatever its date" only of receipts.
+- **What it did:** it refused the Oct 1 stop with "That paper is already on this trip", though no paper had that date. Finish asked about the unsaved paper, which the page had just said was already there. After Finish anyway, Q3 had all 900 miles and Q4 had none, and both were Ready. Entering the departure before the arrival gave 400 and 500, and so did spelling the second town "toledo". Two stops with no town are refused in the same way.
+- **Start the missing trip leads to it too.** Finish the ticket's trip 1, and a trip in Indiana from 1,700 on Oct 5 to 1,800. The missing trip opens with a stop at 1,300 on Sep 29. Its real first stop, in Indiana at 1,300 on Oct 2 with no town, is refused, and its 400 miles go to Q3, with both quarters Ready.
+
+### For the owner to decide
+
+These follow from limits that README.md names or implies. I saw each one, and none is in the list above.
+
+- **A quarter can be Ready while a draft shows that miles are missing.** The ticket's trip 1 ends at 1,300 on Sep 29, and a draft runs from 1,700 to 1,800 on Oct 1. Q3 is Ready, and could be filed. It shows the gap of 400 miles, and turns Not ready, only once the draft is finished.
+- **Lost receipts on short trips are never noticed.** Each trip's tank is estimated alone, and the gauge begins as "Not known". Twenty trips of 500 miles, end to end with no receipt, raise no question, and their quarter is Ready with 10,000 miles and no fuel.
+- **A state can be crossed in no miles.** With stops in Ohio at 1,000 and Illinois at 1,400, and crossings from Ohio to Indiana and from Indiana to Illinois both at 1,100, the trip finishes unquestioned. Indiana has no row, and the quarter is Ready. Copying one reading twice is enough to cause it.
+- **The trips have no backup.** Clearing the browser's site data erases them all, and the page opens on the sample without a word. The CSVs have only totals, and nothing can be imported.
