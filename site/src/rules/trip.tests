@@ -1,5 +1,5 @@
 import ./logbook { sample_id }
-import ./papers { Scrap, cross, from_scraps, fuel, stop }
+import ./papers { Scrap, cross, from_scraps, fuel, on, stop }
 import ./salvage
 import ./sheet { Details }
 
@@ -45,6 +45,28 @@ test "a paper can't be entered twice" {
   trip.apply(:add(Entry { ..fuel(10, :ohio, 20), place: "Second pump" }))
   trip.apply(:correct(trip.sheet.entries[0], trip.sheet.entries[0]))
   expect trip.apply(:add(trip.sheet.entries[0])) fails :duplicate
+}
+
+test "stops that differ only in date are all taken in any order, and none is taken twice" {
+  toledo = Entry { ..stop(1400, :ohio), place: "Toledo" }
+  var stops: List<Entry> = [on(9, 30, toledo), on(10, 1, toledo), toledo]
+  stops.swap(0, each(0..3))
+  stops.swap(1, each(1..3))
+  var trip = trip_of(stops)
+  for again in stops { expect trip.apply(:add(again)) fails :duplicate }
+
+  [first, second, _] = copy trip.sheet.entries else panic("all three are taken")
+  expect trip.apply(:correct(first, Entry { ..first, day: second.day })) fails :duplicate
+  trip.apply(:correct(first, on(10, 2, first)))
+  trip.apply(:remove(second.id))
+  trip.apply(:restore(second))
+  expect trip.sheet.entries.size == 3
+}
+
+test "a receipt or a crossing is a repeat whatever its date" {
+  paper = each(fuel(10, :ohio, 20), cross(30, :ohio, :indiana))
+  var trip = trip_of([on(9, 30, paper)])
+  expect trip.apply(:add(each(on(10, 1, paper), paper))) fails :duplicate
 }
 
 test "a line can be crossed three times in one mile" {

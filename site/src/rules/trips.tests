@@ -44,6 +44,16 @@ pub fn missouri_by_october() -> List<Entry> {
   ]
 }
 
+// From Sep 28 to Sep 29, with 100 miles in Ohio and 200 in Indiana.
+pub fn ohio_to_1300() -> List<Entry> {
+  [
+    on(9, 28, stop(1000, :ohio)),
+    cross(1100, :ohio, :indiana),
+    paid(1200, :indiana, 40, 150),
+    on(9, 29, stop(1300, :indiana)),
+  ]
+}
+
 // A logbook that has these as trips 1, 2, 3 and so on.
 pub fn book_of(trips: [Trip]) -> Logbook {
   var book = Logbook()

@@ -2,8 +2,8 @@ import json
 import test_tabs { BrowserTab, css, open_tab, wait }
 import ../rules/papers { fuel, ohio_trip, on, stop }
 import ../rules/logbook { Logbook }
-import ../rules/trips { autumn_and, book_of, drafted, finished }
-import ../steps { add_crossing, add_stop, quarters_of, start_trip, table_rows }
+import ../rules/trips { autumn_and, book_of, drafted, finished, ohio_to_1300 }
+import ../steps { add_crossing, add_stop, quarters_of, start_trip, tab_with, table_rows }
 
 with test_tabs
 
@@ -281,4 +281,40 @@ test "a trip that's opened from far down a phone's screen shows from its top" {
   tab.click(each("Open trip 2", "Start the missing trip"))
   wait(1s)
   expect tab.bounding_box(css(".masthead")).y == 0.0
+}
+
+// Chooses a quarter, and reads its stamp, its problems and its miles.
+fn outcome(tab: BrowserTab, quarter: Str) -> List<Text> {
+  verdict(tab, quarter) + [tab.texts(css(".stats dd"))[2]]
+}
+
+fn add_stop_in_toledo(tab: BrowserTab, day: Str) {
+  tab.type("Town", "Toledo")
+  tab.type("Date", day)
+  add_stop(tab, "1400", "OH")
+}
+
+test "a truck that parks over a quarter's end has a stop for each day, and gives each its miles" {
+  set_time_limit(120s)
+  tab = tab_with([on(9, 29, stop(1000, :ohio)), on(10, 2, stop(1900, :ohio))])
+  for day in ["2026-09-30", "2026-10-01", ""] { add_stop_in_toledo(tab, day) }
+  expect tab.count(css(".paper")) == 5
+  add_stop_in_toledo(tab, each("2026-10-01", ""))
+  expect tab.is_visible("That paper is already on this trip.") and tab.count(css(".paper")) == 5
+  tab.click("Finish trip")
+  tab.click("Finish anyway")
+  tab.click("Quarters")
+  expect outcome(tab, "2026 Q3") == ["Ready", "400"] and outcome(tab, "2026 Q4") == ["Ready", "500"]
+}
+
+test "the stop that the missing trip begins with doesn't shut out the real one" {
+  set_time_limit(120s)
+  later = [on(10, 5, stop(1700, :indiana)), stop(1800, :indiana)]
+  tab = quarters_of(book_of([finished(ohio_to_1300()), finished(later)]))
+  tab.click("Start the missing trip")
+  tab.type("Date", "2026-10-02")
+  add_stop(tab, "1300", "IN")
+  expect tab.count(css(".paper")) == 3
+  finish_and_return(tab)
+  expect outcome(tab, "2026 Q3") == ["Ready", "300"] and outcome(tab, "2026 Q4") == ["Ready", "500"]
 }
