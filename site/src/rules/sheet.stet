@@ -66,6 +66,13 @@ pub fn Sheet.apply(edit self, change: Change) {
 
   claim if change is :set_details(seen, _) { old @details == seen or @details == old @details }
 
+  // A stop is turned away as a repeat only if another paper already says all that it does.
+  claim if fails Refusal.duplicate
+      and change is :add(entry) | :correct(_, entry) | :restore(entry)
+      and entry.paper is :stop(_) {
+    any other in @entries { other == Entry { ..entry, id: other.id } }
+  }
+
   match change {
     :add(entry) => {
       if is_repeat(entry, @entries) { fail Refusal.duplicate }
