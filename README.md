@@ -24,6 +24,7 @@ It has no server, and keeps its trips in the browser. It's written in Stet, whos
 - **Questioned fuel can be explained,** and the trip then finished. The report prints both the question and the answer, and the gallons count for the state on the receipt. The CSV only says how many questions there were.
 - **Fuel from off the route is only questioned,** even from a state that touches none on it. Once it's explained, that state has gallons and no miles.
 - **Receipts that share a reading, a state and gallons are questioned,** all but the one that was entered first. Each counts until it's removed. One that also matches in price, tick and town is refused as a repeat, whatever its date.
+- **A stop is refused as a repeat only if its reading, state, town and date all match another's.** Two undated stops match, and a dated one never matches an undated one. So a truck that parks overnight can have a stop for each day.
 - **Every paper needs a reading,** in whole miles.
 - **Papers that tell two stories aren't questioned.** That takes a crossing out and back at every reading that has a stop or a crossing, so that the truck could have driven on either side of the line. The miles go to the state of a stop at the first reading if one fits, and the alphabet decides between two.
 - **Dates don't order papers** that share a reading, and a last paper that's dated years ahead isn't questioned.
@@ -108,6 +109,7 @@ These are proved too:
 - The CSV reads back as one row for each of the report's states, with its miles, unconfirmed miles, gallons, dollars and receipts with no amount under those headings. It says Finished just when the trip is.
 - Adding, correcting, removing or restoring a paper does just that, and leaves the other papers and the explanations as they were. Restoring does nothing if that paper is already back.
 - A draft refuses such a change just when it would repeat another paper, or corrects one that has gone or changed since it was opened. A border can be crossed again at one reading, but only after the way back has been entered.
+- A stop is a repeat only of one that matches it in everything. So stops that differ in date are all taken, in any order.
 - A correction, an explanation or a change of details is refused if it would write over something newer than its form opened with, such as another tab's change. The browser's storage has no lock, though, so if two tabs save within a few milliseconds, one change can still be lost.
 - No two papers of a trip share an id. A new paper doesn't get a removed one's id, even after the sample is reset.
 - A receipt for more than the tank holds is always questioned.

@@ -150,20 +150,25 @@ pub spec fn is_allowed(change: Change, sheet: Sheet) -> Bool {
 
 spec fn repeats(entry: Entry, others: [Entry]) -> Bool {
   tied = others.filter(other => other.odometer == entry.odometer)
-  :crossing(crossing) = entry.paper
-    else return any other in tied { (other.paper, other.place) == (entry.paper, entry.place) }
+  :crossing(crossing) = entry.paper else return any other in tied {
+    (other.paper, other.place) == (entry.paper, entry.place)
+      and (entry.paper is :fuel(_) or other.day == entry.day)
+  }
 
   times = tied.count(other => other.paper == entry.paper)
   times > tied.count(other => other.paper is :crossing(back) and back.from == crossing.to)
     or times > tied.count(other => other.paper is :crossing(back) and back.to == crossing.from)
 }
 
-// The place tells apart two stops or receipts that are otherwise alike. A border can be crossed
-// again at one reading only if other crossings there could have brought the truck back.
+// The place tells apart two stops or receipts that are otherwise alike. The date tells stops apart
+// too, since a truck can stand for days. A border can be crossed again at one reading only if other
+// crossings there could have brought the truck back.
 fn is_repeat(entry: Entry, others: [Entry]) -> Bool {
   tied = others.filter(other => other.odometer == entry.odometer)
-  :crossing(crossing) = entry.paper
-    else return tied.any(other => other.paper == entry.paper and other.place == entry.place)
+  :crossing(crossing) = entry.paper else {
+    alike = tied.filter(other => other.paper == entry.paper and other.place == entry.place)
+    return alike.any(other => not entry.is_stop() or other.day == entry.day)
+  }
 
   ways_out = tied.count(other => other.paper is :crossing(back) and back.from == crossing.to)
   ways_in = tied.count(other => other.paper is :crossing(back) and back.to == crossing.from)
