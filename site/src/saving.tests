@@ -1,6 +1,8 @@
 // What the page makes of saved text that is damaged, or that an earlier release wrote.
+import json
 import test_tabs { BrowserTab, css, open_tab, wait }
-import ./rules/papers { saved_logbook }
+import ./rules/papers { on, saved_logbook, stop }
+import ./rules/trips { book_of, finished }
 import ./steps { start_trip, tab_on }
 
 with test_tabs
@@ -123,4 +125,33 @@ test "a finished trip that no longer passes the checks says so, until it's finis
   tab.click("Reopen")
   tab.reload()
   expect notices(tab).is_empty() and tab.is_visible("Ready to finish")
+}
+
+// A trip from Jul 1 to this day in August, as it was saved before its dates could be questioned.
+fn finished_in_august(day: Int) -> BrowserTab {
+  var book = book_of([finished([on(7, 1, stop(1000, :ohio)), on(8, 1, stop(1400, :ohio))])])
+  book.last_opened = 1
+  tab_on(json.encode(book).replace("2026-08-01", "2026-08-{day}"))
+}
+
+test "a finished trip of 60 days is still finished" {
+  tab = finished_in_august(30)
+  expect tab.has_text(css(".byline"), "Jul 1, 2026 to Aug 30, 2026")
+  expect tab.is_visible("Finished Jan 8, 2027") and tab.count(css(".questions, .alert")) == 0
+}
+
+test "one of 61 days is a draft, and its quarter isn't Ready, until it's explained and finished" {
+  set_time_limit(120s)
+  tab = finished_in_august(31)
+  expect notices(tab) == ["This trip had been finished on Jan 8, 2027."]
+  expect tab.texts(css("#readiness .badge")) == ["1 to answer"] and tab.count(css(".paper")) == 2
+  tab.click("Quarters")
+  expect tab.texts(css(".stamp, .problems strong")) == ["Not ready", "Trip 1 is a draft"]
+  tab.click("Open trip 1")
+  tab.click("Explain it")
+  tab.type("Your explanation, for the report", "It was in the shop.")
+  tab.press("enter")
+  tab.click("Finish trip")
+  tab.click("Quarters")
+  expect tab.texts(css(".stamp, .problems strong")) == ["Ready"]
 }

@@ -1,5 +1,5 @@
 import test_tabs { BrowserTab, css, open_tab }
-import ../rules/papers { cross, ohio_trip, stop }
+import ../rules/papers { cross, fuel, ohio_trip, on, stop }
 import ../steps { add_crossing, add_fuel, add_stop, new_trip, ohio_to_indiana, tab_with }
 
 with test_tabs
@@ -159,6 +159,67 @@ test "a date that goes back is questioned" {
   add_stop(tab, "20", "OH")
   expect notes(tab)[1]
     == "It's dated Jan 4, 2027, but the lower reading of 10 is dated Jan 5, 2027."
+}
+
+fn january_trip_with(receipt: Entry) -> BrowserTab {
+  tab_with([
+    on(1, 5, stop(1000, :ohio), year: 2027),
+    on(1, 6, stop(1400, :ohio), year: 2027),
+    receipt,
+  ])
+}
+
+fn with_last_years_fuel() -> BrowserTab { january_trip_with(on(1, 5, fuel(1000, :ohio, 100))) }
+
+const far_apart = "Is one of these dates wrong?"
+
+const last_year_to_this = "The papers run from Jan 5, 2026 at 1,000 to Jan 6, 2027 at 1,400, "
+  + "which is more than 60 days."
+
+test "the worksheet shows each date's year" {
+  expect with_last_years_fuel().texts(css(".paper small"))
+    == ["Jan 5, 2027 · Stop", "Jan 5, 2026 · Fuel", "Jan 6, 2027 · Stop"]
+}
+
+test "a receipt with last year's date is questioned until it's corrected" {
+  set_time_limit(120s)
+  tab = with_last_years_fuel()
+  expect notes(tab) == [far_apart, last_year_to_this] and tab.is_disabled("Finish trip")
+  tab.click("Correct Jan 5, 2026")
+  expect tab.value("Gallons") == "100.000"
+  tab.type("Date", "2027-01-05")
+  tab.click("Save changes")
+  tab.click("Finish trip")
+  tab.click("Quarters")
+  expect tab.texts(css("option, .stamp")) == ["12", "2027 Q1", "Ready"]
+  expect tab.texts(css(".stats dd"))[2..4] == ["400", "100.000"]
+}
+
+test "dates that are far apart can be explained, and the fuel then goes by its own date" {
+  set_time_limit(120s)
+  tab = with_last_years_fuel()
+  tab.click("Explain it")
+  tab.type("Your explanation, for the report", "It's as printed.")
+  tab.press("enter")
+  tab.click("Finish trip")
+  tab.reload()
+  expect tab.has_text(css(".stamp"), "Finished")
+  expect tab.texts(css(".questions :is(strong, p, em)"))
+    == ["At 1,400: {far_apart}", last_year_to_this, "The driver says: It's as printed."]
+  tab.click("Quarters")
+  tab.type("Quarter", "2026 Q1")
+  expect tab.texts(css(".stats dd"))[2..4] == ["0", "100.000"]
+}
+
+test "a last receipt that's dated years ahead is questioned" {
+  set_time_limit(120s)
+  tab = january_trip_with(on(1, 6, fuel(1400, :ohio, 100), year: 2062))
+  expect notes(tab) == [
+    far_apart,
+    "The papers run from Jan 5, 2027 at 1,000 to Jan 6, 2062 at 1,400, which is more than 60 days.",
+  ]
+  tab.click("Correct Jan 6, 2062")
+  expect tab.value("Date") == "2062-01-06" and tab.value("Gallons") == "100.000"
 }
 
 fn with_dayton_twice() -> BrowserTab {
