@@ -174,3 +174,14 @@ pub proof fn doubled_fuel_is_explained(trip: Trip, first: Entry, second: Entry) 
   spec route = Route(trip.sheet.entries)
   questions.repeated_receipt_is_questioned(route, trip.sheet.details.truck, second)
 }
+
+// A wrong year on one paper takes no miles or fuel far from the rest without the driver's word.
+pub proof fn far_apart_dates_are_explained(trip: Trip, one: Entry, other: Entry) {
+  require trip.finished_on is not none
+  require trip.sheet.entries.has(one) and trip.sheet.entries.has(other)
+  require one.day is some(earlier)
+    and other.day is some(later)
+    and later.day_number() - earlier.day_number() > 60
+
+  claim not trip.sheet.answers.is_empty()
+}
