@@ -27,7 +27,9 @@ It has no server, and keeps its trips in the browser. It's written in Stet, whos
 - **A stop is refused as a repeat only if its reading, state, town and date all match another's.** Two undated stops match, and a dated one never matches an undated one. So a truck that parks overnight can have a stop for each day.
 - **Every paper needs a reading,** in whole miles.
 - **Papers that tell two stories aren't questioned.** That takes a crossing out and back at every reading that has a stop or a crossing, so that the truck could have driven on either side of the line. The miles go to the state of a stop at the first reading if one fits, and the alphabet decides between two.
-- **Dates don't order papers** that share a reading, and a last paper that's dated years ahead isn't questioned.
+- **Dates that are more than 60 days apart are questioned,** once for the trip. The question gives the earliest date and the latest, each with its paper's reading, which is the lowest and the highest if several papers have that date. It stands at the latest paper, and offers to correct either. The worksheet shows each date's year.
+- **A whole trip in the wrong year isn't questioned,** and nor is a wrong year on a trip's only dated paper.
+- **Dates don't order papers** that share a reading.
 - **States touch if they share land or a river.** A corner (Arizona and Colorado) or open water (Michigan and Illinois) doesn't count. The table has the fifty states and the District of Columbia, so a trip through Canada or Mexico can't be reported, and nor can a ferry between states that don't touch.
 - **A finished trip that no longer passes the checks opens as a draft,** with its papers and explanations. Until it's finished again, it says when it had been finished, and why it was reopened.
 - **A damaged trip hides no other.** The page says how many couldn't be read, keeps their text for download until it's discarded, and doesn't give out their numbers. A field that the page doesn't know counts as damage, and so does the second of two trips with one number. If the damage is around the trips, or the text is no longer JSON, the trips that are still whole open, and all of the text is kept. A damaged sample gives way to a fresh one. Damage that leaves a valid trip, such as a changed digit, can't be noticed, and there's no import for mended text. Stet's storage may keep one more copy under `logbook.replaced`, which the page neither reads nor discards. A logbook that an earlier release moved aside as damaged is offered as text too, but its trips don't open, since their numbers may have been given out again.
@@ -104,7 +106,7 @@ These are proved too:
 
 - Sorting loses no paper, and puts the readings in order. If the papers have any such order with no crossing missing, it finds one, however many share a reading.
 - A route isn't blocked if it has a first stop, a last stop at a higher reading, and some order in which the truck changes state only at crossings between neighbors.
-- A draft can be finished exactly when its route isn't blocked and every question that was found has an explanation. Finding the questions about dates, and about the tank's level, is only tested.
+- A draft can be finished exactly when its route isn't blocked and every question that was found has an explanation. Finding the questions about a date that goes back, and about the tank's level, is only tested.
 - Each state's gallons, dollars and count of receipts with no amount are just those of its receipts. The Total row has all the miles, the sum of the unconfirmed ones, and the gallons and dollars of all the receipts.
 - The CSV reads back as one row for each of the report's states, with its miles, unconfirmed miles, gallons, dollars and receipts with no amount under those headings. It says Finished just when the trip is.
 - Adding, correcting, removing or restoring a paper does just that, and leaves the other papers and the explanations as they were. Restoring does nothing if that paper is already back.
@@ -114,6 +116,7 @@ These are proved too:
 - No two papers of a trip share an id. A new paper doesn't get a removed one's id, even after the sample is reset.
 - A receipt for more than the tank holds is always questioned.
 - Of receipts that share a reading, a state and gallons, each but the first is asked whether it was entered twice, and no other is. A finished trip has an explanation for each.
+- A trip is asked about its earliest and latest dates just when two of its papers are more than 60 days apart, and then only once. The question has those two dates, each with the reading of a paper that has it. A finished trip has an explanation for it.
 - A finished trip refuses every change to its papers and details until it's reopened.
 - Starting, changing, resetting or deleting a trip leaves the others alone, and the unreadable text too. A trip is deleted or reset, and unreadable text is discarded, only after a yes.
 - Reading the saved text loses no trip: each one opens, or its own text is kept, or the whole text is. That the readable ones do open is only tested.
@@ -128,7 +131,7 @@ These are only tested:
 - If one crossing or one receipt is lost and the other papers are right, it lies between the readings where the page says to look. For a receipt, those go back to where the tank may last have been full. The drives that try this have one crossing at a reading.
 - A date that goes back while the odometer goes on is questioned.
 - An explanation lapses if the figures in its question change.
-- A half-typed paper or explanation outlasts a look at another paper, screen or trip. An explanation is kept for as long as its paper has that question. Neither outlasts a reload, so the page asks before it's left or the trip is finished. It also asks before it's left with a change in the **Driver and truck** or **Start a trip** dialog, or with changes that the browser couldn't store.
+- A half-typed paper or explanation outlasts a look at another paper, screen or trip. An explanation is kept for as long as its paper has that question, or its trip has the one about dates that are far apart. Neither outlasts a reload, so the page asks before it's left or the trip is finished. It also asks before it's left with a change in the **Driver and truck** or **Start a trip** dialog, or with changes that the browser couldn't store.
 - With one byte of a saved logbook dropped or changed, or the rest cut off, the other trips open and a new one takes none of their numbers. Text that's been cut off can't show the numbers that were in it.
 - A trip that was saved with two papers under one id keeps its explanations as it's renumbered.
 - The CSV's other columns, which name the trip, the driver, the unit and the days, and count the questions.

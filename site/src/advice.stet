@@ -63,6 +63,10 @@ pub fn on_question(question: Question, route: Route, truck: Truck) -> Advice {
       "It's dated {locale.date(day)},",
       "but the lower reading of {odometer.with_commas()} is dated {locale.date(previous_day)}.",
     ])
+    :far_apart(day, earliest_day, odometer) => advice("Is one of these dates wrong?", [
+      "The papers run from {locale.date(earliest_day)} at {odometer.with_commas()}",
+      "to {locale.date(day)} at {here}, which is more than {questions.most_days_apart} days.",
+    ])
   }
 }
 

@@ -18,7 +18,7 @@ test "a first visit shows the sample trip" {
   expect tab.texts(css(".paper strong"))[..3]
     == ["Columbus, OH", "Ohio → Indiana", "49.200 gal in Effingham, IL"]
   expect tab.texts(css(".paper small"))[..3]
-    == ["Jan 4 · Stop", "Jan 4 · I-70", "Jan 4 · Filled up · $184.01"]
+    == ["Jan 4, 2027 · Stop", "Jan 4, 2027 · I-70", "Jan 4, 2027 · Filled up · $184.01"]
 
   // A full tank of 120 gallons loses 15.4 in 100 miles, and is then filled again.
   expect tab.texts(css(".tank-level"))[..3] == ["≈ 120 gal", "≈ 105 gal", "≈ 120 gal"]

@@ -47,7 +47,7 @@ pub fn particulars(entry: Entry) -> List<Text> {
 pub fn small_print(entry: Entry) -> Text {
   var parts = particulars(entry)
   if parts.is_empty() { parts.push(draft.kind_of(entry).label) }
-  if entry.day is some(day) { parts.insert(0, locale.date(day, :month_and_day)) }
+  if entry.day is some(day) { parts.insert(0, locale.date(day)) }
   parts.join(" · ")
 }
 

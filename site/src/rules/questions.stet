@@ -7,18 +7,26 @@ import ./route { Route }
 import ./states { State }
 import ./tank { Surprise, Truck }
 
+// A trip whose dates are further apart than this probably has a wrong year or month.
+pub const most_days_apart = 60
+
 pub type Doubt =
   // `truck_in` is none if the readings don't place the truck in any state.
   | misplaced_fuel(bought: Gallons, bought_in: State, truck_in: State?)
   | tank(Surprise)
   | early_date(day: time.Date, previous_day: time.Date, previous_odometer: Odometer)
   | entered_twice(bought: Gallons, bought_in: State)
+  // This is asked of the paper with the latest date.
+  | far_apart(day: time.Date, earliest_day: time.Date, earliest_odometer: Odometer)
 
 // A question holds all of its facts, so an answer to it lapses if any of them changes.
 pub data Question { entry_id: Int, odometer: Odometer, doubt: Doubt }
 
 // Whether the two ask the same thing of the same paper, perhaps with other figures.
 pub fn Question.is_like(self, other: Question) -> Bool {
+  // A trip has just one of these, which moves on whenever a later paper is added.
+  if @doubt is :far_apart(_, _, _) { return other.doubt is :far_apart(_, _, _) }
+
   @entry_id == other.entry_id and match (@doubt, other.doubt) {
     (:misplaced_fuel(_, _, _), :misplaced_fuel(_, _, _)) => true
     (:tank(_), :tank(_)) => @suggests_a_receipt() == other.suggests_a_receipt()
@@ -47,6 +55,7 @@ pub fn find(route: Route, truck: Truck) -> List<Question> {
     + repeated_receipts(route)
     + tank_surprises(route, truck)
     + early_dates(route)
+    + far_apart_dates(route)
 }
 
 // The readings place the truck in a state if a waypoint at that very reading names it, or if the
@@ -209,6 +218,44 @@ fn early_dates(route: Route) -> List<Question> {
   found
 }
 
+pub spec fn are_far_apart(one: Entry, other: Entry) -> Bool {
+  one.day is some(earlier)
+    and other.day is some(later)
+    and later.day_number() - earlier.day_number() > 60
+}
+
+// It gives the earliest date and the latest, each with the reading of a paper that has it.
+pub spec fn asks_about_dates(question: Question, papers: [Entry]) -> Bool {
+  question.doubt is :far_apart(latest, earliest, earliest_odometer)
+    and (any it in papers { it.day == earliest and it.odometer == earliest_odometer })
+    and (any it in papers {
+      it.day == latest and it.odometer == question.odometer and it.id == question.entry_id
+    })
+    and every it in papers {
+      if it.day is some(day) {
+        earliest.day_number() <= day.day_number() <= latest.day_number()
+      }
+    }
+}
+
+// Of the papers that share a date, this names the ones nearest the trip's ends. The id breaks a
+// tie, so that a new paper doesn't take over the question and lapse its answer.
+fn far_apart_dates(route: Route) -> List<Question> {
+  claim result.size == Int(any one in route.entries {
+    any other in route.entries { are_far_apart(one, other) }
+  })
+
+  claim every question in result { asks_about_dates(question, route.entries) }
+
+  dated = route.entries.filter_map(entry => entry.day.map(day => (entry, day)))
+  (first, earliest) = dated.min_by(((it, day)) => (day.day_number(), it.odometer)) else return []
+  (last, latest) =
+    dated.min_by(((it, day)) => (-day.day_number(), -it.odometer, it.id)) else return []
+  if latest.day_number() - earliest.day_number() <= most_days_apart { return [] }
+
+  [ask(last, :far_apart(latest, earliest, first.odometer))]
+}
+
 // The brief's third rule, said of the papers in whatever order they were entered.
 pub proof fn misplaced_fuel_is_questioned(papers: [Entry], truck: Truck, paper: Entry) {
   require papers.has(paper) and is_misplaced(paper, Route(papers))
@@ -218,6 +265,13 @@ pub proof fn misplaced_fuel_is_questioned(papers: [Entry], truck: Truck, paper: 
 pub proof fn repeated_receipt_is_questioned(route: Route, truck: Truck, paper: Entry) {
   require route.entries.has(paper) and is_repeated(paper, route.entries)
   claim any question in find(route, truck) { asks_if_repeated(question, paper) }
+}
+
+pub proof fn far_apart_dates_are_questioned(route: Route, truck: Truck, one: Entry, other: Entry) {
+  require route.entries.has(one) and route.entries.has(other) and are_far_apart(one, other)
+  claim any question in find(route, truck) { asks_about_dates(question, route.entries) }
+
+  prove far_apart_dates(route).first() is some(question) and find(route, truck).has(question)
 }
 
 // Nobody gets credit, unasked, for fuel from a state that the trip never went near.

@@ -50,6 +50,40 @@ test "a truck can stand at one reading for days" {
   expect doubts_in([on_day(5, stop(9, :ohio)), on_day(4, stop(9, :ohio))]).is_empty()
 }
 
+fn days_later(count: Int) -> time.Date { day(1).plus_days(count) else panic("no such day") }
+
+test "dates that are far apart get one question, besides any others" {
+  late = Entry { ..stop(5, :ohio), day: days_later(61) }
+  papers = [
+    on_day(1, stop(0, :ohio)),
+    late,
+    Entry { ..late, odometer: 7 },
+    on_day(1, stop(9, :ohio)),
+  ]
+  expect find(Route(numbered(papers)), Truck {}) == [
+    Question { entry_id: 4, odometer: 9, doubt: :early_date(day(1), days_later(61), 7) },
+    Question { entry_id: 3, odometer: 7, doubt: :far_apart(days_later(61), day(1), 0) },
+  ]
+}
+
+test "a new paper within those dates and readings leaves the question as it was" {
+  last = Entry { ..fuel(9, :ohio, 5), day: days_later(61) }
+  papers = [on_day(1, stop(0, :ohio)), last, stop(9, :ohio)]
+  added = each(Entry { ..stop(9, :ohio), day: last.day }, on_day(1, stop(5, :ohio)))
+  asked = find(Route(numbered(papers)), Truck {})
+  expect asked.size == 1 and find(Route(numbered(papers + [added])), Truck {}) == asked
+}
+
+test "dates may be 60 days apart, and no more, in whatever year" {
+  first = time.Date { year: each(0, 2026, 2028, 9998), month: each(1, 12), day: 31 }
+  apart = each(0, 60, 61, 365)
+  papers = [
+    Entry { ..stop(0, :ohio), day: first },
+    Entry { ..stop(9, :ohio), day: first.plus_days(apart) },
+  ]
+  expect doubts_in(papers).size == Int(apart > 60)
+}
+
 // The first three fields say which purchase it is, and `detail` changes only what doesn't.
 data Slip { is_later: Bool, is_in_utah: Bool, is_larger: Bool, detail: Few }
 

@@ -179,9 +179,11 @@ pub proof fn doubled_fuel_is_explained(trip: Trip, first: Entry, second: Entry) 
 pub proof fn far_apart_dates_are_explained(trip: Trip, one: Entry, other: Entry) {
   require trip.finished_on is not none
   require trip.sheet.entries.has(one) and trip.sheet.entries.has(other)
-  require one.day is some(earlier)
-    and other.day is some(later)
-    and later.day_number() - earlier.day_number() > 60
+  require questions.are_far_apart(one, other)
+  claim any answer in trip.sheet.answers {
+    questions.asks_about_dates(answer.question, Route(trip.sheet.entries).entries)
+  }
 
-  claim not trip.sheet.answers.is_empty()
+  spec route = Route(trip.sheet.entries)
+  questions.far_apart_dates_are_questioned(route, trip.sheet.details.truck, one, other)
 }

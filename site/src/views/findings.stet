@@ -1,5 +1,6 @@
 // The notes that stand among the papers, wherever something is missing or in doubt.
 import icons { Icon }
+import locale
 import unicode
 import ../advice
 import ../rules/blockers { Blocker }
@@ -102,6 +103,15 @@ pub view QuestionNote(question: Question, entry: Entry) {
           <button class="small" on.click={suggest(Draft { kind: :fuel }, advice.between(from, to))}>
             "Add the receipt"
           </button>
+        } else if question.doubt is :far_apart(day, earliest_day, odometer) {
+          if store.route.entries.first_where(
+            it => it.day == earliest_day and it.odometer == odometer
+          ) is some(earliest) {
+            <button class="small" on.click={correct(earliest)}>
+              "Correct {locale.date(earliest_day)}"
+            </button>
+          }
+          <button class="small" on.click={correct(entry)}>"Correct {locale.date(day)}"</button>
         } else {
           <button class="small" on.click={correct(entry)}>"Correct it"</button>
         }

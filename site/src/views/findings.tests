@@ -222,6 +222,17 @@ test "a last receipt that's dated years ahead is questioned" {
   expect tab.value("Date") == "2062-01-06" and tab.value("Gallons") == "100.000"
 }
 
+test "a half-typed explanation of the dates outlasts a later paper" {
+  set_time_limit(120s)
+  tab = with_last_years_fuel()
+  tab.click("Explain it")
+  tab.type("Your explanation, for the report", "It's as")
+  tab.type("Date", "2027-01-07")
+  add_stop(tab, "1500", "OH")
+  expect tab.has_text(css(".finding p"), "Jan 7, 2027 at 1,500")
+  expect tab.value("Your explanation, for the report") == "It's as"
+}
+
 fn with_dayton_twice() -> BrowserTab {
   tab = tab_with(ohio_trip())
   for town in ["Dayton", "dayton"] {

@@ -239,7 +239,7 @@ test "a gap's miles go to no state, until the missing trip is started and finish
   tab.click("Start the missing trip")
   expect tab.is_visible("Trip 4 · 80 miles · Ada · Unit 12")
   expect tab.texts(css(".odometer, .paper :is(strong, small)"))
-    == ["1,600", "Missouri", "Oct 2 · Stop", "1,680", "Missouri", "Oct 5 · Stop"]
+    == ["1,600", "Missouri", "Oct 2, 2026 · Stop", "1,680", "Missouri", "Oct 5, 2026 · Stop"]
   tab.click("Quarters")
   expect verdict(tab, "2026 Q4") == ["Not ready", gap, "Trip 4 is a draft"]
   expect not tab.is_visible("Start the missing trip")
