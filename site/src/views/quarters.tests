@@ -318,3 +318,36 @@ test "the stop that the missing trip begins with doesn't shut out the real one" 
   finish_and_return(tab)
   expect outcome(tab, "2026 Q3") == ["Ready", "300"] and outcome(tab, "2026 Q4") == ["Ready", "500"]
 }
+
+test "a quarter isn't Ready while a later draft shows that miles are missing" {
+  set_time_limit(120s)
+  later = [on(10, 1, stop(1700, :indiana)), stop(1800, :indiana)]
+  tab = quarters_of(book_of([finished(ohio_to_1300()), drafted(later)]))
+  expect verdict(tab, "2026 Q4") == ["Not ready", "Trip 2 is a draft"]
+  expect outcome(tab, "2026 Q3") == [
+    "Not ready",
+    "There's a gap of 400 miles from 1,300 to 1,700, next to trip 2, which is a draft",
+    "300",
+  ]
+  expect tab.texts(css(".problems button")) == ["Open trip 1", "Open trip 2"]
+  tab.click("Open trip 2")
+  tab.type("Date", "2026-10-01")
+  add_stop(tab, "1300", "IN")
+  tab.click("Quarters")
+  expect outcome(tab, "2026 Q3") == ["Ready", "300"]
+}
+
+test "nor while an earlier draft does" {
+  set_time_limit(120s)
+  tab = quarters_of(book_of([
+    finished([on(10, 1, stop(1000, :ohio)), stop(1300, :ohio)]),
+    drafted([on(9, 28, stop(500, :ohio)), stop(600, :ohio)]),
+  ]))
+  expect verdict(tab, "2026 Q3") == ["Not ready", "Trip 2 is a draft"]
+  expect outcome(tab, "2026 Q4") == [
+    "Not ready",
+    "There's a gap of 400 miles from 600 to 1,000, next to trip 2, which is a draft",
+    "300",
+  ]
+  expect tab.texts(css(".problems button")) == ["Open trip 2", "Open trip 1"]
+}
