@@ -144,6 +144,8 @@ fn either_gives(quarter: Quarter, one: Drive, other: Drive, from: Int, to: Int) 
     .any(reading => one.quarter(reading) == quarter or other.quarter(reading) == quarter)
 }
 
+fn Model.is_driven(self, mile: Int) -> Bool { @drives.any(it => it.low() <= mile < it.high()) }
+
 fn Model.problems(self, quarter: Quarter) -> Set<Text> {
   var found = Set<Text>()
   for at in 1..@miles.size {
@@ -154,6 +156,27 @@ fn Model.problems(self, quarter: Quarter) -> Set<Text> {
     }
 
     if higher.quarter.label() < lower.quarter.label() { found.add("back {to}") }
+  }
+
+  // From each end of the counted miles, this walks outward to the next trip of any kind.
+  if @miles.first() is some(lowest) and lowest.trip.quarter(lowest.reading) == quarter {
+    var reading = lowest.reading
+    while reading > 0 and not @is_driven(reading - 1) { reading -= 1 }
+    draft = @drives.first_where(it => not it.is_finished and it.high() == reading)
+    if reading < lowest.reading and draft is some(next) {
+      found.add("gap {next.id} {lowest.trip.id} {reading}-{lowest.reading} to draft {next.id}")
+    }
+  }
+
+  if @miles.last() is some(highest) and highest.trip.quarter(highest.reading + 1) == quarter {
+    var reading = highest.reading + 1
+    while reading < end_of_road and not @is_driven(reading) { reading += 1 }
+    draft = @drives.first_where(it => not it.is_finished and it.low() == reading)
+    if reading > highest.reading + 1 and draft is some(next) {
+      found.add(
+        "gap {highest.trip.id} {next.id} {highest.reading + 1}-{reading} to draft {next.id}"
+      )
+    }
   }
 
   for one in @counted {

@@ -1,4 +1,4 @@
-// The three rules that must hold of a unit's quarters, whatever its trips are.
+// The rules that must hold of a unit's quarters, whatever its trips are.
 part of figures
 
 // A mile that counted trips cover is in one stretch of one of the unit's quarters, and any other
@@ -79,4 +79,28 @@ pub proof fn each_receipt_counts_once(
 pub proof fn no_receipt_counts_on_two_trips(unit: Unit, one: Purchase, other: Purchase) {
   require purchases_in(one.quarter, unit).has(one) and purchases_in(other.quarter, unit).has(other)
   claim one.trip_id == other.trip_id or not ledger.are_alike(one, other)
+}
+
+// No quarter is filed while the unit's own papers show that the miles just past its end are on no
+// trip. `beyond` is on any of its trips, finished or not.
+pub proof fn ready_quarter_leads_on(unit: Unit, last: CountedTrip, id: Int, beyond: Entry) {
+  require unit.counted.has(last) and every it in unit.counted { it == last or it.to < last.to }
+  require problems.find(unit, last.quarter_at(last.to), false).is_empty()
+  require unit.trips.get(id) is some(trip) and trip.sheet.entries.has(beyond)
+  require beyond.odometer > last.to
+  claim any _, trip in unit.trips { has_mile(trip.sheet.entries, last.to) }
+}
+
+// Nor while they show that of the miles just before its start.
+pub proof fn ready_quarter_follows_on(unit: Unit, first: CountedTrip, id: Int, before: Entry) {
+  require unit.counted.has(first)
+    and every it in unit.counted { it == first or it.from > first.from }
+  require problems.find(unit, first.quarter_at(first.from), false).is_empty()
+  require unit.trips.get(id) is some(trip) and trip.sheet.entries.has(before)
+  require before.odometer < first.from
+  claim any _, trip in unit.trips { has_mile(trip.sheet.entries, first.from - 1) }
+}
+
+spec fn has_mile(papers: [Entry], mile: Int) -> Bool {
+  (any it in papers { it.odometer <= mile }) and any it in papers { it.odometer > mile }
 }
