@@ -57,13 +57,14 @@ A quarter is Ready if it has no problem. Its figures show either way, and its pr
 
 - **Between counted trips:** a gap that none covers, whose miles go to no state; an overlap; a repeated receipt; or one trip ending where another begins, but in a different state. Each shows in every quarter that either trip gives to those readings, both ends included, or to those receipts. A gap names the trips that the miles on either side of it count for. A trip begins in the state that it's in before any crossing at its first reading, and ends in the one after any at its last.
 - **A draft** shows in the quarters of its dated papers.
+- **A gap next to a draft** is a stretch that no trip covers, finished or not, from the unit's highest counted reading up to a draft, or from a draft up to its lowest. It names both readings and the draft, which is the lowest-numbered if several are as near. It shows in the quarter that the counted trip gives to its own end of the stretch. It changes no figure, and doesn't offer Start the missing trip. A draft covers the miles from its lowest paper to its highest.
 - **In all of the unit's quarters, and even if it has none:** a trip with papers but no date; counted miles in an earlier quarter than those at lower readings; and any saved text that couldn't be read.
 - **Start the missing trip** is offered for a gap that no other trip of the unit reaches into. It opens a draft with the earlier trip's driver and truck, the gauge "Not known", and a stop at each end, with the state and date that the adjoining trip has there.
 
 **Limits**
 
 - **The division at a quarter's end is exact only with a dated stop there.** Otherwise the miles up to the next dated paper stay in the old quarter.
-- **Miles beyond a unit's first and last trips can't be seen.**
+- **Miles beyond a unit's first and last trips can't be seen,** whether those are finished or not. Beyond the counted miles, a gap between two drafts shows only once one of them is finished.
 - **A replaced odometer needs a new unit number.**
 - **Each pair of trips that overlap is a problem of its own.** A hundred trips over the same readings make about 5,000, which take two seconds to draw.
 
@@ -151,6 +152,7 @@ These are proved of the quarters too:
 - A unit has just the trips with its name, apart from the sample, and those that are finished with a dated paper count. Names are compared by Stet's `unicode.name_key`, which also ignores spaces at the ends and how an accent was typed.
 - A reading takes its date as "What counts" says.
 - A quarter is Ready exactly when it has none of the problems that "Problems" lists. Finding the states that a trip begins and ends in, and the quarters that its papers are dated in, are only tested.
+- If one counted trip ends above all the others, and the unit has a paper higher still, the quarter in which that trip ends is Ready only if some trip has the next mile. The same holds below the trip that begins lowest.
 - The quarter's CSV reads back as one row for each state, with its figures under their headings. It says Ready just when there's no problem. Its Unit and Quarter columns are only tested.
 
 The rest is only tested: which trips and readings each problem names, the list of units, the order of the states, miles per gallon, and the missing trip's draft. The figures and the problems are compared with a model that takes a mile at a time. On the map, generated sets of states try that each label is whole and covers no other. Where very many are crowded, a label's line may run under another label.

@@ -109,12 +109,12 @@ fn readings_in(state: State, route: Route) -> Text {
 pub fn on_problem(problem: Problem) -> Advice {
   trips = locale.list(problem.trip_ids().map(id => "{id}"))
   match problem {
-    :gap(gap) => {
-      miles = (gap.to - gap.from).with_noun("mile", "miles")
-      advice("There's a gap of {miles} {from_to(gap)}, between trips {trips}", [
-        "No counted trip covers those readings, so their miles go to no state.",
-      ])
-    }
+    :gap(gap) => advice("{gap_of(gap)}, between trips {trips}", [
+      "No counted trip covers those readings, so their miles go to no state.",
+    ])
+    :gap_to_draft(gap, id) => advice("{gap_of(gap)}, next to trip {id}, which is a draft", [
+      "No trip covers those readings, finished or not, so their miles go to no state.",
+    ])
     :overlap(overlap) => advice("Trips {trips} overlap {from_to(overlap)}", [
       "Each of those miles counts only for the lowest-numbered trip that has it.",
     ])
@@ -141,6 +141,10 @@ pub fn on_problem(problem: Problem) -> Advice {
     ])
     :unread => advice("Some saved text couldn't be read", ["It may hold one of this unit's trips."])
   }
+}
+
+fn gap_of(gap: Span) -> Text {
+  "There's a gap of {(gap.to - gap.from).with_noun("mile", "miles")} {from_to(gap)}"
 }
 
 fn from_to(span: Span) -> Text { "from {span.from.with_commas()} to {span.to.with_commas()}" }

@@ -2,14 +2,13 @@
 import ./entry { Entry }
 import ./problems { Span }
 import ./sheet { Details }
-import ./trip { Trip }
 import ./unit { Unit }
 
 pub data MissingTrip { details: Details, papers: List<Entry> }
 
 // This is none if some trip of the unit reaches into the gap, since that may be the missing one.
 pub fn for_gap(gap: Span, unit: Unit) -> MissingTrip? {
-  if unit.trips.any((_, trip) => reaches_into(gap, trip)) { return none }
+  if unit.reaches_into(gap.from, gap.to) { return none }
 
   earlier = try unit.counted.first_where(trip => trip.id == gap.first)
   later = try unit.counted.first_where(trip => trip.id == gap.second)
@@ -22,9 +21,4 @@ pub fn for_gap(gap: Span, unit: Unit) -> MissingTrip? {
       Entry { odometer: gap.to, paper: :stop(later.begins_in), day: later.day_at(gap.to) },
     ],
   }
-}
-
-fn reaches_into(gap: Span, trip: Trip) -> Bool {
-  papers = trip.sheet.entries
-  papers.any(paper => paper.odometer > gap.from) and papers.any(paper => paper.odometer < gap.to)
 }

@@ -1,6 +1,7 @@
 import time
 import ./papers { cross, on, stop }
 import ./tank { Truck }
+import ./trip { Trip }
 import ./trips { book_of, drafted, finished }
 
 const truck = Truck { tank_size: 150, mpg: 7, gauge_at_start: :half }

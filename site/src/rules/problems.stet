@@ -13,6 +13,7 @@ pub data Span { first: Int, second: Int, from: Odometer, to: Odometer }
 
 pub type Problem =
   | gap(Span)
+  | gap_to_draft(Span, draft_id: Int)
   | overlap(Span)
   | repeated(trip_ids: List<Int>, odometer: Odometer, state: State, gallons: Gallons)
   | jump(Span, ends_in: State, begins_in: State)
@@ -23,7 +24,10 @@ pub type Problem =
 
 pub fn Problem.trip_ids(self) -> List<Int> {
   match self {
-    :gap(span) | :overlap(span) | :jump(span, _, _) => [span.first, span.second]
+    :gap(span) | :gap_to_draft(span, _) | :overlap(span) | :jump(span, _, _) => [
+      span.first,
+      span.second,
+    ]
     :repeated(ids, _, _, _) => ids
     :draft(id) | :undated(id) => [id]
     :goes_back(lower, higher) if lower.trip_id == higher.trip_id => [lower.trip_id]
@@ -47,6 +51,7 @@ pub fn find(unit: Unit, quarter: Quarter?, has_unread_text: Bool) -> List<Proble
   var found = List<Problem>()
   if quarter is some(chosen) {
     found += gaps(unit.stretches).filter(gap => is_shown(gap, unit, chosen)).map(gap => :gap(gap))
+    found += gaps_to_drafts(unit, chosen)
     found += clashes(unit.counted, chosen)
     found += repeats(unit.purchases, chosen)
     found += drafts(unit, chosen)
@@ -98,6 +103,57 @@ fn is_shown(gap: Span, unit: Unit, quarter: Quarter) -> Bool {
   unit.counted.any(trip => {
     (trip.id == gap.first or trip.id == gap.second) and trip.gives(quarter, gap.from, gap.to)
   })
+}
+
+// The gaps between the counted miles and the nearest draft on either side. If several drafts are as
+// near, the lowest-numbered is named.
+fn gaps_to_drafts(unit: Unit, quarter: Quarter) -> List<Problem> {
+  claim result.is_empty() == has_no_gap_to_draft(quarter, unit)
+
+  lowest = unit.stretches.first() else return []
+  highest = unit.stretches[unit.stretches.size - 1]
+  readings = readings_on_drafts(unit)
+  var found = List<Problem>()
+  if readings.filter(it => it.0 < lowest.from).min_by(it => (-it.0, it.1)) is some((from, id))
+      and dates_in(quarter, lowest.trip_id, lowest.from, unit)
+      and not unit.reaches_into(from, lowest.from) {
+    prove is_on_draft(from, unit) and is_uncovered(from, lowest.from, unit)
+    found.push(:gap_to_draft(Span { first: id, second: lowest.trip_id, from, to: lowest.from }, id))
+  }
+
+  if readings.filter(it => it.0 > highest.to).min() is some((to, id))
+      and dates_in(quarter, highest.trip_id, highest.to, unit)
+      and not unit.reaches_into(highest.to, to) {
+    prove is_on_draft(to, unit) and is_uncovered(highest.to, to, unit)
+    found.push(:gap_to_draft(Span { first: highest.trip_id, second: id, from: highest.to, to }, id))
+  }
+
+  found
+}
+
+// Each paper's reading, with its draft's number.
+fn readings_on_drafts(unit: Unit) -> List<(Odometer, Int)> {
+  claim every reading: Int {
+    is_on_draft(reading, unit) == any it in result { it.0 == reading }
+  }
+
+  var found = List<(Odometer, Int)>()
+  for id, trip in unit.trips {
+    invariant every reading: Int {
+      (any it in found { it.0 == reading })
+        == any done, other in unit.trips { not _rest.has(done) and is_draft_at(reading, other) }
+    }
+
+    if not trip.is_finished() {
+      found += trip.sheet.entries.map(paper => (paper.odometer, id))
+    }
+  }
+
+  found
+}
+
+fn dates_in(quarter: Quarter, trip_id: Int, reading: Int, unit: Unit) -> Bool {
+  unit.counted.any(trip => trip.id == trip_id and trip.quarter_at(reading) == quarter)
 }
 
 fn clashes(trips: [CountedTrip], quarter: Quarter) -> List<Problem> {
@@ -219,6 +275,7 @@ spec fn is_undated(trip: Trip) -> Bool {
 // What this quarter needs besides.
 pub spec fn is_whole(quarter: Quarter, unit: Unit) -> Bool {
   has_no_gap(quarter, unit)
+    and has_no_gap_to_draft(quarter, unit)
     and has_no_clash(quarter, unit.counted)
     and has_no_repeat(quarter, unit.purchases)
     and has_no_draft(quarter, unit)
@@ -232,6 +289,40 @@ pub spec fn has_no_gap(quarter: Quarter, unit: Unit) -> Bool {
         not trip.gives(quarter, lower.to, higher.from)
       }
     }
+  }
+}
+
+pub spec fn has_no_gap_to_draft(quarter: Quarter, unit: Unit) -> Bool {
+  if unit.stretches.size == 0 { return true }
+
+  (lowest, highest) = (unit.stretches[0], unit.stretches[unit.stretches.size - 1])
+  every trip in unit.counted {
+    every reading: Int {
+      if is_on_draft(reading, unit) {
+        not (trip.id == lowest.trip_id
+            and trip.quarter_at(lowest.from) == quarter
+            and is_uncovered(reading, lowest.from, unit))
+          and not (trip.id == highest.trip_id
+            and trip.quarter_at(highest.to) == quarter
+            and is_uncovered(highest.to, reading, unit))
+      }
+    }
+  }
+}
+
+pub spec fn is_on_draft(reading: Int, unit: Unit) -> Bool {
+  any _, trip in unit.trips { is_draft_at(reading, trip) }
+}
+
+spec fn is_draft_at(reading: Int, trip: Trip) -> Bool {
+  trip.finished_on is none and any paper in trip.sheet.entries { paper.odometer == reading }
+}
+
+// There are miles between these readings, and every trip lies wholly to one side of them.
+pub spec fn is_uncovered(from: Int, to: Int, unit: Unit) -> Bool {
+  from < to and every _, trip in unit.trips {
+    (every paper in trip.sheet.entries { paper.odometer <= from })
+      or every paper in trip.sheet.entries { paper.odometer >= to }
   }
 }
 

@@ -1,3 +1,4 @@
+import ./entry { Entry }
 import ./logbook { Logbook }
 import ./papers { cross, fuel, ohio_trip, on, stop }
 import ./trips { autumn_and, book_of, drafted, finished, q3, q4 }
@@ -58,6 +59,67 @@ test "a trip has to begin in the state where the one before it ended" {
 test "a draft shows only in the quarters of its dated papers" {
   book = autumn_and([drafted([on(10, 3, stop(1600, :missouri)), stop(1, :missouri)])])
   expect found(book, q3).is_empty() and found(book, q4) == [:draft(3)]
+}
+
+fn in_january(readings: [Odometer]) -> List<Entry> {
+  readings.map(reading => on(1, 5, stop(reading, :missouri), year: 2027))
+}
+
+test "a gap to a draft shows only in the quarter of the counted reading at its end" {
+  book = autumn_and([drafted(in_january([1601, 1700])), drafted(in_january([0, 999]))])
+  expect found(book, q3) == [:gap_to_draft(span(4, 1, 999, 1000), 4)]
+  expect found(book, q4) == [:gap_to_draft(span(2, 3, 1600, 1601), 3)]
+  expect found(book, Quarter { year: 2027, number: 1 }) == [:draft(3), :draft(4)]
+}
+
+test "that reading's quarter is its latest date's, though no mile may be in it" {
+  papers = [
+    on(6, 30, stop(10, :ohio)),
+    on(7, 1, stop(10, :ohio)),
+    on(9, 30, stop(20, :ohio)),
+    on(10, 1, stop(20, :ohio)),
+  ]
+  book = book_of([finished(papers), drafted(in_january([5])), drafted(in_january([25]))])
+  expect found(book, Quarter { year: 2026, number: 2 }).is_empty()
+  expect found(book, q3) == [:gap_to_draft(span(2, 1, 5, 10), 2)]
+  expect found(book, q4) == [:gap_to_draft(span(1, 3, 20, 25), 3)]
+}
+
+fn gaps_to_draft_at_1700(other: Trip) -> List<Problem> {
+  problems = found(autumn_and([drafted(in_january([1700, 1800])), other]), q4)
+  problems.filter(it => it is not :undated(_))
+}
+
+test "the gap runs to the nearest draft, even one with a single paper or no date" {
+  nearer = each(in_january([1650]), in_january([1900, 1650]), [fuel(1650, :missouri, 5)].list())
+  expect gaps_to_draft_at_1700(drafted(nearer)) == [:gap_to_draft(span(2, 4, 1600, 1650), 4)]
+}
+
+test "it stays whatever lies outside it, and whatever another unit has" {
+  other = each(
+    drafted([]),
+    drafted(in_january([1600])),
+    drafted(in_january([1500, 1600])),
+    drafted(in_january([1700, 1750])),
+    drafted(in_january([1600, 1700]), unit: "13"),
+    finished([stop(1700, :missouri), stop(1750, :missouri)]),
+  )
+  expect gaps_to_draft_at_1700(other) == [:gap_to_draft(span(2, 3, 1600, 1700), 3)]
+}
+
+test "there's none if a trip has the next mile, or if a finished one comes first" {
+  other = each(
+    drafted(in_january([1600, 1601])),
+    drafted(in_january([1500, 1900])),
+    finished([stop(1600, :missouri), stop(1650, :missouri)]),
+    finished([stop(1620, :missouri), stop(1650, :missouri)]),
+  )
+  expect gaps_to_draft_at_1700(other).is_empty()
+}
+
+test "drafts alone have no gaps" {
+  book = book_of([drafted(in_january([0, 10])), drafted(in_january([20, 30]))])
+  expect found(book, Quarter { year: 2027, number: 1 }) == [:draft(1), :draft(2)]
 }
 
 test "undated trips and unreadable text show even if there's no quarter" {

@@ -219,6 +219,7 @@ fn describe(problem: Problem) -> Text {
   ids = problem.trip_ids().map(id => "{id}").join(" ")
   match problem {
     :gap(it) => "gap {ids} {it.from}-{it.to}"
+    :gap_to_draft(it, id) => "gap {ids} {it.from}-{it.to} to draft {id}"
     :overlap(it) => "overlap {ids} {it.from}-{it.to}"
     :jump(it, ends_in, begins_in) => "jump {ids} {it.from} {ends_in.code} {begins_in.code}"
     :repeated(_, odometer, state, _) => "repeat {ids} {odometer} {state.code}"

@@ -89,6 +89,10 @@ pub proof fn ready_quarter_leads_on(unit: Unit, last: CountedTrip, id: Int, beyo
   require unit.trips.get(id) is some(trip) and trip.sheet.entries.has(beyond)
   require beyond.odometer > last.to
   claim any _, trip in unit.trips { has_mile(trip.sheet.entries, last.to) }
+
+  last_has_the_last_mile(unit, last)
+  uncounted_papers_are_on_drafts(unit)
+  reaches_up(unit, last.to, beyond.odometer)
 }
 
 // Nor while they show that of the miles just before its start.
@@ -99,6 +103,10 @@ pub proof fn ready_quarter_follows_on(unit: Unit, first: CountedTrip, id: Int, b
   require unit.trips.get(id) is some(trip) and trip.sheet.entries.has(before)
   require before.odometer < first.from
   claim any _, trip in unit.trips { has_mile(trip.sheet.entries, first.from - 1) }
+
+  first_has_the_first_mile(unit, first)
+  uncounted_papers_are_on_drafts(unit)
+  reaches_down(unit, before.odometer, first.from)
 }
 
 spec fn has_mile(papers: [Entry], mile: Int) -> Bool {

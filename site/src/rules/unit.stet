@@ -89,6 +89,14 @@ pub fn names(logged: Map<Int, Trip>) -> List<Text> {
   spellings.values()
 }
 
+// Whether any of its trips, finished or not, has a mile or a paper between these readings.
+pub fn Unit.reaches_into(self, from: Int, to: Int) -> Bool {
+  @trips.any((_, trip) => {
+    papers = trip.sheet.entries
+    papers.any(paper => paper.odometer > from) and papers.any(paper => paper.odometer < to)
+  })
+}
+
 // The quarters in which one of its papers is dated, with the earliest first.
 pub fn Unit.quarters(self) -> List<Quarter> {
   claim every quarter: Quarter {
