@@ -1,4 +1,5 @@
 import test_tabs { BrowserTab, css, open_tab }
+import ../steps { type_state }
 
 with test_tabs
 
@@ -40,4 +41,45 @@ test "a click opens the list of states, Enter picks from it, and a miss is expla
   tab.press("enter")
   expect tab.value("State") == "New Hampshire" and tab.is_focused("State")
   expect tab.count(css("[role=option], .field small")) == 0
+}
+
+test "a later word of a state's name is offered nothing, stays as typed, and is refused" {
+  set_time_limit(10m)
+  tab = open_tab("/")
+  (kind, field, button) = each(
+    ("Stop", "State", "Add stop"),
+    ("Crossing", "Leaving", "Add crossing"),
+    ("Crossing", "Entering", "Add crossing"),
+  )
+  tab.click(kind)
+  tab.type("Odometer", "413500")
+  if kind == "Crossing" {
+    for other in ["Leaving", "Entering"] { type_state(tab, other, "TX") }
+  }
+
+  for typed in ["Mexico", "mex", "York", "Columbia"] {
+    for way_out in ["tab", "enter", "button"] {
+      tab.type(field, typed)
+      expect tab.count(css("[role=option]")) == 0
+      if way_out == "button" { tab.click(button) } else { tab.press(way_out) }
+      expect tab.value(field) == typed and tab.count(css(".paper")) == 10
+      if way_out != "tab" { expect tab.texts(css(".field small")) == ["Choose a state."] }
+    }
+  }
+}
+
+test "a code or the start of a whole name still gives its state" {
+  set_time_limit(120s)
+  (tab, way_out) = (open_tab("/"), each("tab", "enter"))
+  for (typed, state) in [
+    ("NM", "New Mexico"),
+    ("new m", "New Mexico"),
+    ("New Mexico", "New Mexico"),
+    ("tex", "Texas"),
+    ("Virginia", "Virginia"),
+  ] {
+    tab.type("State", typed)
+    tab.press(way_out)
+    expect tab.value("State") == state
+  }
 }
