@@ -83,3 +83,15 @@ test "a code or the start of a whole name still gives its state" {
     expect tab.value("State") == state
   }
 }
+
+test "a blank field names no state, so Enter takes one only after an arrow key" {
+  set_time_limit(120s)
+  tab = open_tab("/")
+  tab.type("Odometer", "413500")
+  tab.type("State", each("", " "))
+  tab.click("State")
+  tab.press("enter")
+  expect tab.value("State").is_blank() and tab.texts(css(".field small")) == ["Choose a state."]
+  for key in ["down", "enter"] { tab.press(key) }
+  expect tab.value("State") == "Alabama"
+}
