@@ -12,7 +12,7 @@ It has no server, and keeps its trips in the browser. It's written in Stet, whos
 ## Using it
 
 1. A first visit opens a sample trip with three problems. Pick up the papers that are left in its cab to mend them, or press **New trip**.
-2. Add each paper with its odometer reading. A state can be typed as a code or a name, or chosen with the arrow keys and Tab. Tick **I filled the tank** when you did, since that's how most lost receipts are caught.
+2. Add each paper with its odometer reading. A state can be typed as a code or the start of its name, or chosen with the arrow keys and Tab. Tick **I filled the tank** when you did, since that's how most lost receipts are caught.
 3. A red note has to be fixed. An amber one is a question, which you can fix or explain.
 4. Press **Finish trip**, and print the report or download it as CSV. **Reopen** unlocks it, and **Trips** has the earlier ones.
 5. For the fuel tax, press **Quarters** and choose a unit and a quarter. Clear its problems until it says Ready, and print it or download it as CSV.
@@ -30,6 +30,7 @@ It has no server, and keeps its trips in the browser. It's written in Stet, whos
 - **Dates that are more than 60 days apart are questioned,** once for the trip. The question gives the earliest date and the latest, each with its paper's reading, which is the lowest and the highest if several papers have that date. It stands at the latest paper, and offers to correct either. The worksheet shows each date's year.
 - **A whole trip in the wrong year isn't questioned,** and nor is a wrong year on a trip's only dated paper.
 - **Dates don't order papers** that share a reading.
+- **A state is offered, or taken, only by its code or the start of its whole name.** Anything else, such as "Mexico" or "York", stays as typed and is refused. If several names start that way, Enter takes the highlighted one, and Tab takes none unless it's a code or an arrow key has chosen. A blank field lists every state, and highlights none.
 - **States touch if they share land or a river.** A corner (Arizona and Colorado) or open water (Michigan and Illinois) doesn't count. The table has the fifty states and the District of Columbia, so a trip through Canada or Mexico can't be reported, and nor can a ferry between states that don't touch.
 - **A finished trip that no longer passes the checks opens as a draft,** with its papers and explanations. Until it's finished again, it says when it had been finished, and why it was reopened.
 - **A damaged trip hides no other.** The page says how many couldn't be read, keeps their text for download until it's discarded, and doesn't give out their numbers. A field that the page doesn't know counts as damage, and so does the second of two trips with one number. If the damage is around the trips, or the text is no longer JSON, the trips that are still whole open, and all of the text is kept. A damaged sample gives way to a fresh one. Damage that leaves a valid trip, such as a changed digit, can't be noticed, and there's no import for mended text. Stet's storage may keep one more copy under `logbook.replaced`, which the page neither reads nor discards. A logbook that an earlier release moved aside as damaged is offered as text too, but its trips don't open, since their numbers may have been given out again.
@@ -130,6 +131,7 @@ These are only tested:
 - Where a crossing really is missing, the rest of the route is still chained. If one more crossing between neighbors would close every gap, the page asks for just one that does, however many papers share a reading. If more are needed, and papers share a reading, it may point to more gaps than there are.
 - The tank is estimated as a range, which allows for burning 20% more or less than usual, rounded to a thousandth of a gallon, and counts 90% as filled. A receipt is questioned if it couldn't have fit. A missing one is suggested if the truck would have run dry, or if a fill-up took too little. Generated drives, with any truck and any gauge, try each of those limits from both sides.
 - If one crossing or one receipt is lost and the other papers are right, it lies between the readings where the page says to look. For a receipt, those go back to where the tank may last have been full. The drives that try this have one crossing at a reading.
+- A state is taken only by its code or the start of its whole name. Every piece of every name is tried.
 - A date that goes back while the odometer goes on is questioned.
 - An explanation lapses if the figures in its question change.
 - A half-typed paper or explanation outlasts a look at another paper, screen or trip. An explanation is kept for as long as its paper has that question, or its trip has the one about dates that are far apart. Neither outlasts a reload, so the page asks before it's left or the trip is finished. It also asks before it's left with a change in the **Driver and truck** or **Start a trip** dialog, or with changes that the browser couldn't store.

@@ -54,11 +54,11 @@ pub table State        | code: Str | label: Str {
   wyoming              | "WY"      | "Wyoming"
 }
 
-// The states that someone could mean by what they've typed so far, with the likeliest first.
+// The states that have this code or whose whole names start like this, with the likeliest first.
 pub fn matching(typed: Str) -> List<State> {
   start = typed.trim().lower_ascii()
   found = State.all.filter(state => {
-    state.is_called(start) or " {state.label}".lower_ascii().contains(" {start}")
+    state.is_called(start) or state.label.lower_ascii().starts_with(start)
   })
 
   found.sorted_by(state => not state.is_called(start))
@@ -86,4 +86,4 @@ test "every state is read by its code and by its name" {
 expect read(" tex ") == :texas
 expect read("miss") is none and read("") is none and read("Ontario") is none
 expect matching("mi") == [:michigan, :minnesota, :mississippi, :missouri]
-expect matching("dak") == [:north_dakota, :south_dakota]
+expect matching("dak").is_empty() and matching("north d") == [:north_dakota]

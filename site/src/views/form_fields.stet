@@ -5,7 +5,10 @@ import ../rules/states
 // A Combobox doesn't tell which row is highlighted, so this puts its list under a plain input.
 pub view StateField(id: HtmlName, label: Str, edit text: Text, problem: Text?) {
   live offered = states.matching(@text)
-  live list = combobox.choices(@offered, mode: :auto_highlight, on.pick: @text = value.label)
+
+  // A blank field names no state, so there's none for Enter to take.
+  live mode: combobox.Mode = if @text.is_blank() { :suggest } else { :auto_highlight }
+  live list = combobox.choices(@offered, mode: @mode, on.pick: @text = value.label)
 
   // The first row is highlighted unasked, so Tab takes a row only after an arrow key.
   var was_moved = false
