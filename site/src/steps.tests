@@ -93,6 +93,13 @@ pub fn type_state(tab: BrowserTab, field: Str, state: Str) {
   tab.press("tab")
 }
 
+// Presses these digits in the date field, from its month on.
+pub fn key_in_date(tab: BrowserTab, digits: Str) {
+  tab.focus("Town")
+  tab.press("tab")
+  for digit in digits.chars { tab.press("{digit}") }
+}
+
 fn begin(tab: BrowserTab, kind: Str, odometer: Str) {
   tab.click(kind)
   tab.type("Odometer", odometer)

@@ -1,5 +1,6 @@
-import test_tabs { css, open_tab }
-import ../steps { add_crossing, add_fuel, add_stop, type_state }
+import test_tabs { BrowserTab, css, open_tab }
+import ../rules/trips { ohio_to_1300 }
+import ../steps { add_crossing, add_fuel, add_stop, key_in_date, tab_with, type_state }
 
 with test_tabs
 
@@ -128,4 +129,56 @@ test "Tab takes the state that an arrow key has moved to, and goes on to the nex
     type_state(tab, field, typed)
     expect tab.value(field) == left and tab.is_focused(next)
   }
+}
+
+const lost_date = "The date that you began couldn't be kept. Type it again."
+
+fn small_print(tab: BrowserTab) -> List<Text> { tab.texts(css(".paper small")) }
+
+fn with_a_stop_that_has_no_year() -> BrowserTab {
+  tab = tab_with(ohio_to_1300())
+  tab.type("Odometer", "1050")
+  type_state(tab, "State", "OH")
+  key_in_date(tab, "0928")
+  tab
+}
+
+test "a date with no year has to be typed again after a look at the report" {
+  set_time_limit(120s)
+  tab = with_a_stop_that_has_no_year()
+  for control in ["Report", "Worksheet", "Add stop"] { tab.click(control) }
+  expect tab.count(css(".paper")) == 4 and tab.is_visible(lost_date) and tab.is_focused("Date")
+  key_in_date(tab, "09282026")
+  expect not tab.is_visible(lost_date)
+  tab.click("Add stop")
+  expect small_print(tab)[..3] == ["Sep 28, 2026 · Stop", "Sep 28, 2026 · Stop", "Crossing"]
+}
+
+test "a short year doesn't erase a stop's date, though clearing the field does" {
+  set_time_limit(120s)
+  tab = tab_with(ohio_to_1300())
+  tab.click("Edit the stop at 1,000")
+  key_in_date(tab, "092726")
+  for control in ["Report", "Worksheet", "Save changes"] { tab.click(control) }
+  expect small_print(tab)[0] == "Sep 28, 2026 · Stop" and tab.value("Date") == "0026-09-27"
+  expect tab.texts(css(".field small")) == ["Enter a whole date, or clear it."]
+  key_in_date(tab, "")
+  for key in ["backspace", "right", "backspace", "right", "backspace"] { tab.press(key) }
+  tab.click("Save changes")
+  expect small_print(tab)[0] == "Stop"
+}
+
+test "a half-typed date doesn't turn up on another paper, and holds up its own" {
+  set_time_limit(120s)
+  tab = with_a_stop_that_has_no_year()
+  tab.click("Edit the crossing at 1,100")
+  expect tab.value("Date") == "" and tab.count(css("#day:invalid, .field small")) == 0
+  tab.click("Save changes")
+  expect tab.is_visible("Saved the crossing at 1,100.") and small_print(tab)[1] == "Crossing"
+  expect tab.value("Odometer") == "1050" and tab.is_visible(lost_date)
+  tab.click("Add stop")
+  expect tab.count(css(".paper")) == 4
+  tab.click("Go without a date")
+  tab.click("Add stop")
+  expect small_print(tab)[..3] == ["Sep 28, 2026 · Stop", "Stop", "Crossing"]
 }
