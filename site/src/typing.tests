@@ -1,6 +1,6 @@
 // Tries each thing that a driver can type against each way to be drawn away from it.
 import test_tabs { BrowserTab, css, open_tab }
-import ./steps { start_trip }
+import ./steps { key_in_date, start_trip, type_state }
 
 with test_tabs
 
@@ -11,7 +11,14 @@ table Work        | field: Str {
   explanation     | "Your explanation, for the report"
 }
 
-type Interruption = report | another_paper | a_suggestion | another_trip | new_figures
+type Interruption =
+  | report
+  | quarters
+  | another_paper
+  | a_suggestion
+  | a_removal
+  | another_trip
+  | new_figures
 
 fn begin(tab: BrowserTab, work: Work) {
   match work {
@@ -25,6 +32,8 @@ fn begin(tab: BrowserTab, work: Work) {
 fn interrupt(tab: BrowserTab, interruption: Interruption) {
   match interruption {
     :report => for control in ["Report", "Worksheet"] { tab.click(control) }
+    :quarters => for control in ["Quarters", "Back to the sample"] { tab.click(control) }
+    :a_removal => for control in ["Remove the crossing at 413,555", "Undo"] { tab.click(control) }
     :another_paper => for control in ["Edit the stop at 412,935", "Cancel"] { tab.click(control) }
     :a_suggestion => for control in ["Add MO → OK", "Cancel"] { tab.click(control) }
     :another_trip => {
@@ -47,6 +56,45 @@ test "what's being typed outlasts any interruption" {
   tab.type(work.field, "Joplin")
   interrupt(tab, Interruption.all[each(0..Interruption.all.size)])
   expect tab.value(work.field) == "Joplin"
+}
+
+// A paper on the sample that would be saved, but for any date that's typed next.
+fn ready_but_for_its_date(work: Work) -> BrowserTab {
+  tab = open_tab("/")
+  begin(tab, work)
+  tab.type("Odometer", "412310")
+  type_state(tab, "State", "OH")
+  if work == :suggested_paper { tab.type("Gallons", "5") }
+  tab
+}
+
+fn is_saved(tab: BrowserTab) -> Bool {
+  tab.click(css(".entry-form .primary"))
+  tab.texts(css(".odometer")).has("412,310")
+}
+
+// Each correction has a year already, which Backspace takes out.
+test "after any interruption, a date that isn't whole keeps its paper from being saved" {
+  set_time_limit(10m)
+  tab = ready_but_for_its_date(each(Work.new_paper, Work.suggested_paper, Work.correction))
+  has_short_year = each(false, true)
+  for interruption in Interruption.all {
+    key_in_date(tab, "092826")
+    if not has_short_year { tab.press("backspace") }
+    interrupt(tab, interruption)
+    expect not is_saved(tab)
+  }
+
+  key_in_date(tab, "01032027")
+  expect is_saved(tab) and tab.count(css(".paper"), showing: "Jan 3, 2027") == 1
+}
+
+test "the browser asks before leaving with nothing typed but part of a date" {
+  set_time_limit(120s)
+  tab = open_tab("/")
+  key_in_date(tab, each("09", "092826"))
+  tab.reload()
+  expect tab.browser_messages() == ["Leave site?"]
 }
 
 test "the browser asks before leaving just when something typed would be lost" {
