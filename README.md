@@ -27,6 +27,7 @@ It has no server, and keeps its trips in the browser. It's written in Stet, whos
 - **A stop is refused as a repeat only if its reading, state, town and date all match another's.** Two undated stops match, and a dated one never matches an undated one. So a truck that parks overnight can have a stop for each day.
 - **Every paper needs a reading,** in whole miles.
 - **Papers that tell two stories aren't questioned.** That takes a crossing out and back at every reading that has a stop or a crossing, so that the truck could have driven on either side of the line. The miles go to the state of a stop at the first reading if one fits, and the alphabet decides between two.
+- **A paper can't be saved while its date is half typed,** or has a year of fewer than four digits. The date stays with its own paper until it's whole or cleared. The browser can't put back one that lacks a part, so after a look at another paper, screen or trip the form says that it has gone, and saves nothing until it's typed again or **Go without a date** is pressed.
 - **Dates that are more than 60 days apart are questioned,** once for the trip. The question gives the earliest date and the latest, each with its paper's reading, which is the lowest and the highest if several papers have that date. It stands at the latest paper, and offers to correct either. The worksheet shows each date's year.
 - **A whole trip in the wrong year isn't questioned,** and nor is a wrong year on a trip's only dated paper.
 - **Dates don't order papers** that share a reading.
@@ -83,7 +84,7 @@ A quarter is Ready if it has no problem. Its figures show either way, and its pr
 
 The proofs begin with papers that have already been read, and end with the rules' answers and the text of the CSVs. So these are only tested, for every rule below:
 
-- Turning what's typed into a paper.
+- Turning what's typed into a paper, apart from the one rule about its date.
 - That each button and form passes on the right trip, quarter, measure and change.
 - All that the page shows and prints, and keeping the trips in the browser.
 - That the code ends.
@@ -119,6 +120,7 @@ These are proved too:
 - A receipt for more than the tank holds is always questioned.
 - Of receipts that share a reading, a state and gallons, each but the first is asked whether it was entered twice, and no other is. A finished trip has an explanation for each.
 - A trip is asked about its earliest and latest dates just when two of its papers are more than 60 days apart, and then only once. The question has those two dates, each with the reading of a paper that has it. A finished trip has an explanation for it.
+- What's typed becomes a paper only with the date that the field gave, and an undated one only if the field was blank and no half-typed date is noted. Noticing a half-typed date is only tested.
 - A finished trip refuses every change to its papers and details until it's reopened.
 - Starting, changing, resetting or deleting a trip leaves the others alone, and the unreadable text too. A trip is deleted or reset, and unreadable text is discarded, only after a yes.
 - Reading the saved text loses no trip: each one opens, or its own text is kept, or the whole text is. That the readable ones do open is only tested.
@@ -134,7 +136,7 @@ These are only tested:
 - A state is taken only by its code or the start of its whole name. Every piece of every name is tried.
 - A date that goes back while the odometer goes on is questioned.
 - An explanation lapses if the figures in its question change.
-- A half-typed paper or explanation outlasts a look at another paper, screen or trip. An explanation is kept for as long as its paper has that question, or its trip has the one about dates that are far apart. Neither outlasts a reload, so the page asks before it's left or the trip is finished. It also asks before it's left with a change in the **Driver and truck** or **Start a trip** dialog, or with changes that the browser couldn't store.
+- A half-typed paper or explanation outlasts a look at another paper, screen or trip, though a date that lacks a part has to be typed again. An explanation is kept for as long as its paper has that question, or its trip has the one about dates that are far apart. Neither outlasts a reload, so the page asks before it's left or the trip is finished. It also asks before it's left with a change in the **Driver and truck** or **Start a trip** dialog, or with changes that the browser couldn't store.
 - With one byte of a saved logbook dropped or changed, or the rest cut off, the other trips open and a new one takes none of their numbers. Text that's been cut off can't show the numbers that were in it.
 - A trip that was saved with two papers under one id keeps its explanations as it's renumbered.
 - The CSV's other columns, which name the trip, the driver, the unit and the days, and count the questions.

@@ -122,6 +122,9 @@ main {
   min-width: 0;
 }
 
+/* This comes after the message that it answers. */
+.go-without { order: 1; }
+
 .bar {
   display: flex;
   height: 0.3rem;

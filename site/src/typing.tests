@@ -73,7 +73,7 @@ fn is_saved(tab: BrowserTab) -> Bool {
   tab.texts(css(".odometer")).has("412,310")
 }
 
-// Each correction has a year already, which Backspace takes out.
+// Backspace takes out the year, which a correction has already.
 test "after any interruption, a date that isn't whole keeps its paper from being saved" {
   set_time_limit(10m)
   tab = ready_but_for_its_date(each(Work.new_paper, Work.suggested_paper, Work.correction))
@@ -82,6 +82,15 @@ test "after any interruption, a date that isn't whole keeps its paper from being
     key_in_date(tab, "092826")
     if not has_short_year { tab.press("backspace") }
     interrupt(tab, interruption)
+
+    // It's still as it was typed, or else the form says that it has gone.
+    is_kept = if has_short_year {
+      tab.value("Date") == "0026-09-28"
+    } else {
+      tab.count(css("#day:invalid")) == 1
+    }
+
+    expect is_kept != tab.is_visible("Go without a date")
     expect not is_saved(tab)
   }
 

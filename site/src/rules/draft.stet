@@ -18,7 +18,7 @@ pub fn kind_of(entry: Entry) -> Kind {
   }
 }
 
-pub type Field = odometer | state | to_state | gallons | cost
+pub type Field = odometer | state | to_state | gallons | cost | day
 
 // For a crossing, `state` is the one that's left.
 pub data Draft {
@@ -30,7 +30,10 @@ pub data Draft {
   cost: Text = "",
   is_fill_up: Bool = false,
   place: Text = "",
-  day: time.Date? = none,
+  // This is what a date field gives, such as "2026-09-28". It gives "" for a date that lacks a
+  // part.
+  day: Text = "",
+  is_day_half_typed: Bool = false,
 }
 
 pub fn Draft.from_entry(entry: Entry) -> Draft {
@@ -44,7 +47,7 @@ pub fn Draft.from_entry(entry: Entry) -> Draft {
     cost: receipt?.cost?.text() else "",
     is_fill_up: receipt?.is_fill_up else false,
     place: entry.place,
-    day: entry.day,
+    day: entry.day?.text() else "",
   }
 }
 
@@ -52,8 +55,19 @@ pub fn Draft.is_blank(self) -> Bool { self == Draft { kind: @kind } }
 
 // This is none exactly when the draft has problems.
 pub fn Draft.entry(self) -> Entry? {
+  // A paper has the date that was typed, and goes without only if none of one was.
+  claim if result is some(entry) {
+    not @is_day_half_typed
+      and if entry.day is some(day) { time.Date.parse(@day) == day } else { @day == "" }
+  }
+
   odometer = try read_odometer(@odometer)
-  Entry { odometer, paper: try @paper(), place: unicode.trim(@place), day: @day }
+  if @has_bad_day() { return none }
+  Entry { odometer, paper: try @paper(), place: unicode.trim(@place), day: read_day(@day) }
+}
+
+fn Draft.has_bad_day(self) -> Bool {
+  @is_day_half_typed or (not @day.is_empty() and read_day(@day) is none)
 }
 
 fn Draft.paper(self) -> Paper? {
@@ -91,6 +105,8 @@ pub fn Draft.problems(self) -> Map<Field, Text> {
     found[:cost] = "Enter dollars, such as 310.45."
   }
 
+  if @has_bad_day() { found[:day] = "Enter a whole date, or clear it." }
+
   found
 }
 
@@ -103,6 +119,12 @@ fn read_gallons(typed: Str) -> Pumped? {
 
 fn read_cost(typed: Str) -> Cost? {
   Cost.of(try Usd.read(try without_commas(typed.trim().strip_prefix("$") else typed)))
+}
+
+// A date field takes 09/27/26 for the year 26, but that year isn't whole yet.
+fn read_day(typed: Str) -> time.Date? {
+  day = try time.Date.parse(typed)
+  if day.year < 1000 { none } else { day }
 }
 
 // A comma may only mark thousands. Anywhere else it's probably a slip, and the result is none.

@@ -27,6 +27,11 @@ test "a reading is read just when it has all of its commas in their places, or n
   expect read_odometer(typed) == if is_well_written { Odometer.of(reading) } else { none }
 }
 
+test "a date needs a year of four digits" {
+  expect read_day(each("0002-09-27", "0999-12-31", "20266-09-27")) is none
+  expect read_day("1000-01-01")?.year == 1000 and read_day("9999-12-31")?.year == 9999
+}
+
 test "only the fields of the chosen kind are checked" {
   draft = Draft { odometer: "5", state: "oh", to_state: "Ohio", gallons: "lots", cost: "?" }
   expect draft.problems().is_empty()
@@ -42,6 +47,8 @@ test "a draft has either an entry or a problem" {
     to_state: each("", "OH", "IN"),
     gallons: each("", "5"),
     cost: each("", "?", "5"),
+    day: each("", "0026-09-27", "2026-09-27"),
+    is_day_half_typed: each(false, true),
   }
 
   expect draft.problems().is_empty() == (draft.entry() is not none)

@@ -4,7 +4,7 @@ import ../rules/draft { Draft, Kind }
 import ../rules/entry { Entry }
 import ../store
 import ../wording
-import ./form_fields { Field, NumberField, StateField }
+import ./form_fields { DateField, Field, NumberField, StateField }
 
 // A paper that's being typed. A suggestion or a correction means nothing on another trip, so it has
 // a `trip_id`. The plain form has none.
@@ -23,6 +23,9 @@ fn Job.is_for(self, trip_id: Int) -> Bool { (@trip_id else trip_id) == trip_id }
 
 var job = Job {}
 
+// Each job that the form takes up gets a date field of its own, by this key.
+var jobs_shown = 0
+
 // The jobs that were interrupted. The latest comes back first, and the plain form last.
 var set_aside: List<Job> = []
 
@@ -39,6 +42,11 @@ task follow_trip {
   resume()
 }
 
+fn show(take next: Job) {
+  @job = next
+  @jobs_shown += 1
+}
+
 fn interrupt() {
   if @job.trip_id is none {
     @set_aside.insert(0, @job)
@@ -49,7 +57,7 @@ fn interrupt() {
 
 fn resume() {
   at = @set_aside.find_last_where(it => it.is_for(store.trip_id))
-  @job = @set_aside.remove(at else panic("the plain form is for every trip"))
+  show(@set_aside.remove(at else panic("the plain form is for every trip")))
 }
 
 // Puts a new paper in the form, for the driver to check and complete.
@@ -67,7 +75,7 @@ fn begin(request: Job) {
   interrupt()
   begun =
     @set_aside.find_where(it => Job { ..it, typed: it.began_as, was_submitted: false } == fresh)
-  @job = if begun is some(at) { @set_aside.remove(at) } else { fresh }
+  show(if begun is some(at) { @set_aside.remove(at) } else { fresh })
   Window.focus("odometer")
 }
 
@@ -92,11 +100,7 @@ fn submit() {
   if not store.has_save_failed { toasts.show(message, kind: :success, duration: 3s) }
 
   // The papers come in any order, so no date or state is carried over to the next.
-  if @job.trip_id is none {
-    @job = Job { typed: Draft { kind: @job.typed.kind } }
-  } else {
-    resume()
-  }
+  if @job.trip_id is none { show(Job { typed: Draft { kind: @job.typed.kind } }) } else { resume() }
 
   Window.focus("odometer")
 }
@@ -176,9 +180,14 @@ view Fields() {
         value={edit @job.typed.place}
       />
     </Field>
-    <Field id="day" label="Date">
-      <input id="day" aria-labelledby="day-label" type="date" value={edit @job.typed.day}/>
-    </Field>
+    <DateField
+      key={@jobs_shown}
+      id="day"
+      label="Date"
+      text={edit @job.typed.day}
+      is_half_typed={edit @job.typed.is_day_half_typed}
+      problem={@problems.get(:day)}
+    />
   </div>
 }
 

@@ -135,6 +135,11 @@ const lost_date = "The date that you began couldn't be kept. Type it again."
 
 fn small_print(tab: BrowserTab) -> List<Text> { tab.texts(css(".paper small")) }
 
+fn clear_date(tab: BrowserTab) {
+  key_in_date(tab, "")
+  for key in ["backspace", "right", "backspace", "right", "backspace"] { tab.press(key) }
+}
+
 fn with_a_stop_that_has_no_year() -> BrowserTab {
   tab = tab_with(ohio_to_1300())
   tab.type("Odometer", "1050")
@@ -162,8 +167,7 @@ test "a short year doesn't erase a stop's date, though clearing the field does" 
   for control in ["Report", "Worksheet", "Save changes"] { tab.click(control) }
   expect small_print(tab)[0] == "Sep 28, 2026 · Stop" and tab.value("Date") == "0026-09-27"
   expect tab.texts(css(".field small")) == ["Enter a whole date, or clear it."]
-  key_in_date(tab, "")
-  for key in ["backspace", "right", "backspace", "right", "backspace"] { tab.press(key) }
+  clear_date(tab)
   tab.click("Save changes")
   expect small_print(tab)[0] == "Stop"
 }
@@ -173,7 +177,7 @@ test "a half-typed date doesn't turn up on another paper, and holds up its own" 
   tab = with_a_stop_that_has_no_year()
   tab.click("Edit the crossing at 1,100")
   expect tab.value("Date") == "" and tab.count(css("#day:invalid, .field small")) == 0
-  tab.click("Save changes")
+  if each(false, true) { tab.press_in("Date", "enter") } else { tab.click("Save changes") }
   expect tab.is_visible("Saved the crossing at 1,100.") and small_print(tab)[1] == "Crossing"
   expect tab.value("Odometer") == "1050" and tab.is_visible(lost_date)
   tab.click("Add stop")
@@ -181,4 +185,45 @@ test "a half-typed date doesn't turn up on another paper, and holds up its own" 
   tab.click("Go without a date")
   tab.click("Add stop")
   expect small_print(tab)[..3] == ["Sep 28, 2026 · Stop", "Stop", "Crossing"]
+}
+
+test "a half-typed date that's cleared is given up, but passing through a lost one isn't" {
+  set_time_limit(120s)
+  tab = with_a_stop_that_has_no_year()
+  for control in ["Report", "Worksheet"] { tab.click(control) }
+  key_in_date(tab, "")
+  for key in ["right", "left", "shift+tab", "enter"] { tab.press(key) }
+  expect tab.count(css(".paper")) == 4 and tab.is_visible(lost_date)
+  key_in_date(tab, "09")
+  tab.press("enter")
+  expect tab.count(css(".paper")) == 4
+  key_in_date(tab, "")
+  for key in ["backspace", "enter"] { tab.press(key) }
+  expect small_print(tab)[..3] == ["Sep 28, 2026 · Stop", "Stop", "Crossing"]
+}
+
+test "the date field starts afresh for the next paper, and a whole date comes back" {
+  set_time_limit(120s)
+  tab = with_a_stop_that_has_no_year()
+  key_in_date(tab, "09272026")
+  tab.click("Edit the stop at 1,300")
+  expect tab.value("Date") == "2026-09-29"
+  for control in ["Cancel", "Report", "Worksheet"] { tab.click(control) }
+  expect tab.value("Date") == "2026-09-27"
+  if each(false, true) { tab.press_in("Date", "enter") } else { tab.click("Add stop") }
+  expect tab.value("Date") == ""
+  add_stop(tab, "1060", "OH")
+  expect small_print(tab)[1..3] == ["Sep 27, 2026 · Stop", "Stop"]
+}
+
+test "a short year that's cleared on the spot leaves the stop undated" {
+  set_time_limit(120s)
+  tab = tab_with(ohio_to_1300())
+  tab.click("Edit the stop at 1,000")
+  key_in_date(tab, "092726")
+  tab.click("Save changes")
+  expect small_print(tab)[0] == "Sep 28, 2026 · Stop"
+  clear_date(tab)
+  tab.click("Save changes")
+  expect small_print(tab)[0] == "Stop"
 }
