@@ -24,8 +24,11 @@ It has no server, and keeps its trips in the browser. It's written in Stet, whos
 - **Questioned fuel can be explained,** and the trip then finished. The report prints both the question and the answer, and the gallons count for the state on the receipt. The CSV only says how many questions there were.
 - **Fuel from off the route is only questioned,** even from a state that touches none on it. Once it's explained, that state has gallons and no miles.
 - **Receipts that share a reading, a state and gallons are questioned,** all but the one that was entered first. Each counts until it's removed. One that also matches in price, tick and town is refused as a repeat, whatever its date.
+- **A receipt that's entered twice at different readings counts twice,** even a mile apart. It's questioned only if the fuel couldn't have fit.
 - **A stop is refused as a repeat only if its reading, state, town and date all match another's.** Two undated stops match, and a dated one never matches an undated one. So a truck that parks overnight can have a stop for each day.
 - **Every paper needs a reading,** in whole miles.
+- **Lost receipts on short trips aren't noticed.** Each trip's tank is estimated alone, and its gauge begins as "Not known". So twenty trips of 500 miles with no receipt raise no question, and their quarter is Ready with no fuel.
+- **A state can be crossed in no miles.** If the crossings into it and out of it have one reading, as when a reading is copied twice, nothing is questioned and the state gets no miles.
 - **Papers that tell two stories aren't questioned.** That takes a crossing out and back at every reading that has a stop or a crossing, so that the truck could have driven on either side of the line. The miles go to the state of a stop at the first reading if one fits, and the alphabet decides between two.
 - **A paper can't be saved while its date is half typed,** or has a year of fewer than four digits. The date stays with its own paper until it's whole or cleared. The browser can't put back one that lacks a part, so after a look at another paper, screen or trip the form says that it has gone, and saves nothing until it's typed again or **Go without a date** is pressed.
 - **Dates that are more than 60 days apart are questioned,** once for the trip. The question gives the earliest date and the latest, each with its paper's reading, which is the lowest and the highest if several papers have that date. It stands at the latest paper, and offers to correct either. The worksheet shows each date's year.
@@ -35,6 +38,8 @@ It has no server, and keeps its trips in the browser. It's written in Stet, whos
 - **States touch if they share land or a river.** A corner (Arizona and Colorado) or open water (Michigan and Illinois) doesn't count. The table has the fifty states and the District of Columbia, so a trip through Canada or Mexico can't be reported, and nor can a ferry between states that don't touch.
 - **A finished trip that no longer passes the checks opens as a draft,** with its papers and explanations. Until it's finished again, it says when it had been finished, and why it was reopened.
 - **A damaged trip hides no other.** The page says how many couldn't be read, keeps their text for download until it's discarded, and doesn't give out their numbers. A field that the page doesn't know counts as damage, and so does the second of two trips with one number. If the damage is around the trips, or the text is no longer JSON, the trips that are still whole open, and all of the text is kept. A damaged sample gives way to a fresh one. Damage that leaves a valid trip, such as a changed digit, can't be noticed, and there's no import for mended text. Stet's storage may keep one more copy under `logbook.replaced`, which the page neither reads nor discards. A logbook that an earlier release moved aside as damaged is offered as text too, but its trips don't open, since their numbers may have been given out again.
+- **The trips have no backup.** Clearing the browser's site data erases them all, and the page then opens on the sample without a word. The CSVs have only totals, and nothing can be imported.
+- **A tab whose save has failed may never save again,** if the room is made in another tab. It warns of that, and its new papers go at a reload. Deleting an old trip in that same tab saves them.
 - **The report shows the tank's size, the usual mpg and the gauge at the start,** on screen and in print, since they decide which receipts are questioned.
 - **The CSV's last column, "Receipts with no amount", counts those for the row's state.** Its Paid column leaves them out.
 - **Crowded labels on the map move aside,** within their states if there's room, and otherwise with a line to a dot in the state. The mouse or a tap names a state, on its shape or on its label.
@@ -65,8 +70,9 @@ A quarter is Ready if it has no problem. Its figures show either way, and its pr
 
 **Limits**
 
-- **The division at a quarter's end is exact only with a dated stop there.** Otherwise the miles up to the next dated paper stay in the old quarter.
+- **The division at a quarter's end is exact only with a dated stop there.** Otherwise the miles up to the next dated paper stay in the old quarter, and so do the undated receipts among them. A whole trip can go to the old quarter in that way, with both quarters Ready.
 - **Miles beyond a unit's first and last trips can't be seen,** whether those are finished or not. Beyond the counted miles, a gap between two drafts shows only once one of them is finished.
+- **A trip with a mistyped unit belongs to another unit,** as `#12` isn't `12`. If it's the truck's first or latest trip, the quarter is Ready without its miles.
 - **A replaced odometer needs a new unit number.**
 - **Each pair of trips that overlap is a problem of its own.** A hundred trips over the same readings make about 5,000, which take two seconds to draw.
 
@@ -76,7 +82,7 @@ A quarter is Ready if it has no problem. Its figures show either way, and its pr
 
 - **A reading is shown to the nearest kilometer,** at 1.609344 to the mile.
 - **A distance is the difference between its readings, once they're rounded,** as if the odometer showed kilometers. So the states still add up exactly to the last reading minus the first, and no kilometer is billed twice or lost where a trip or a quarter ends.
-- **A figure can differ from its miles converted by hand,** by up to a kilometer for each separate run of road in it. The 100 miles from 1,000 are 161 kilometers, and those from 2,200 are 160.
+- **A figure can differ from its miles converted by hand,** by up to a kilometer for each separate run of road in it. The 100 miles from 1,000 are 161 kilometers, and those from 2,200 are 160. On a regular route that can build up: 90 runs of 4 miles in one state can show as 625 kilometers, where 360 miles are 579. The total is still right.
 - **The list of papers, the notes, the questions and a quarter's problems stay in miles,** and the report says so. So do the worksheet, and the line under the trip's name at the top of the screen, which isn't printed.
 - **Gallons, dollars and miles per gallon don't change.** Nor do the CSVs' file names.
 
