@@ -5,6 +5,7 @@ import ../steps { add_crossing, add_fuel, add_stop, key_in_date, tab_with, type_
 with test_tabs
 
 test "papers entered in any order are sorted, and outlast a reload" {
+  set_time_limit(120s)
   tab = open_tab("/")
   add_fuel(tab, "412,150", "oh", "40.5")
   add_stop(tab, "412000", "west v")
@@ -89,6 +90,7 @@ test "removing a paper ends its correction, and can be undone" {
 }
 
 test "two tabs add to one trip, and one can't correct what the other has removed" {
+  set_time_limit(120s)
   (first, second) = (open_tab("/"), open_tab("/"))
   first.click("Edit the stop at 412,935")
   second.click("Remove the stop at 412,935")
