@@ -111,6 +111,14 @@ The brief's three rules are proved for any set of papers, entered in any order.
 
 The readings *place* the truck in a state if a stop or a crossing at that very reading names it, or if the ones just before and just after both do. A receipt never places the truck. Miles before the first stop or crossing go to its state, or to the first receipt's if there's none, and are unconfirmed. These claims read the papers through `evidence.stet`, which shares no helper with the code.
 
+Three more rules must always hold.
+
+| Rule | What's proved | What's only tested |
+|-|-|-|
+| **Stops that differ in date are all taken, in whatever order they're entered.** | A draft refuses a stop as a repeat only if another paper matches it in everything. | |
+| **A paper is never saved with a state that the driver didn't name, or without a date that was typed and not given up.** | A paper has the date that its field gave. It's undated only if that was blank, with no half-typed date noted. | The states, on every piece of every name. Noticing a half-typed date, and keeping it with its paper. |
+| **Every saved trip keeps its papers and explanations.** Of the questions, only those about repeated receipts and about dates that are far apart can reopen one that an earlier release finished. | A trip whose papers have sound ids loads with just its papers and explanations, and is still finished if it passes the checks. | That the other checks haven't changed, on trips that earlier releases saved. |
+
 These are proved too:
 
 - Sorting loses no paper, and puts the readings in order. If the papers have any such order with no crossing missing, it finds one, however many share a reading.
@@ -120,13 +128,11 @@ These are proved too:
 - The CSV reads back as one row for each of the report's states, with its miles, unconfirmed miles, gallons, dollars and receipts with no amount under those headings. It says Finished just when the trip is.
 - Adding, correcting, removing or restoring a paper does just that, and leaves the other papers and the explanations as they were. Restoring does nothing if that paper is already back.
 - A draft refuses such a change just when it would repeat another paper, or corrects one that has gone or changed since it was opened. A border can be crossed again at one reading, but only after the way back has been entered.
-- A stop is a repeat only of one that matches it in everything. So stops that differ in date are all taken, in any order.
 - A correction, an explanation or a change of details is refused if it would write over something newer than its form opened with, such as another tab's change. The browser's storage has no lock, though, so if two tabs save within a few milliseconds, one change can still be lost.
 - No two papers of a trip share an id. A new paper doesn't get a removed one's id, even after the sample is reset.
 - A receipt for more than the tank holds is always questioned.
 - Of receipts that share a reading, a state and gallons, each but the first is asked whether it was entered twice, and no other is. A finished trip has an explanation for each.
 - A trip is asked about its earliest and latest dates just when two of its papers are more than 60 days apart, and then only once. The question has those two dates, each with the reading of a paper that has it. A finished trip has an explanation for it.
-- What's typed becomes a paper only with the date that the field gave, and an undated one only if the field was blank and no half-typed date is noted. Noticing a half-typed date is only tested.
 - A finished trip refuses every change to its papers and details until it's reopened.
 - Starting, changing, resetting or deleting a trip leaves the others alone, and the unreadable text too. A trip is deleted or reset, and unreadable text is discarded, only after a yes.
 - Reading the saved text loses no trip: each one opens, or its own text is kept, or the whole text is. That the readable ones do open is only tested.
@@ -139,7 +145,6 @@ These are only tested:
 - Where a crossing really is missing, the rest of the route is still chained. If one more crossing between neighbors would close every gap, the page asks for just one that does, however many papers share a reading. If more are needed, and papers share a reading, it may point to more gaps than there are.
 - The tank is estimated as a range, which allows for burning 20% more or less than usual, rounded to a thousandth of a gallon, and counts 90% as filled. A receipt is questioned if it couldn't have fit. A missing one is suggested if the truck would have run dry, or if a fill-up took too little. Generated drives, with any truck and any gauge, try each of those limits from both sides.
 - If one crossing or one receipt is lost and the other papers are right, it lies between the readings where the page says to look. For a receipt, those go back to where the tank may last have been full. The drives that try this have one crossing at a reading.
-- A state is taken only by its code or the start of its whole name. Every piece of every name is tried.
 - A date that goes back while the odometer goes on is questioned.
 - An explanation lapses if the figures in its question change.
 - A half-typed paper or explanation outlasts a look at another paper, screen or trip, though a date that lacks a part has to be typed again. An explanation is kept for as long as its paper has that question, or its trip has the one about dates that are far apart. Neither outlasts a reload, so the page asks before it's left or the trip is finished. It also asks before it's left with a change in the **Driver and truck** or **Start a trip** dialog, or with changes that the browser couldn't store.
@@ -182,11 +187,11 @@ The code that blocks, questions and finds problems is never given the choice. It
 
 ## The code
 
-- `site/src/rules/` has the rules and their claims, with no vars or views. Start with `route`, `mileage`, `blockers`, `questions` and `trip`. `chain` orders the papers that share a reading, and `rules/proofs/` has the longer proofs. For the quarters, read `counted`, `ledger`, `unit`, `figures` and `problems`, in that order. `quarter_rules` has their three rules. `measure` turns miles into kilometers.
+- `site/src/rules/` has the rules and their claims, with no vars or views. Start with `route`, `mileage`, `blockers`, `questions` and `trip`. `chain` orders the papers that share a reading, and `rules/proofs/` has the longer proofs. For the quarters, read `counted`, `ledger`, `unit`, `figures` and `problems`, in that order. `quarter_rules` has their three rules, and those about a gap next to a draft. `measure` turns miles into kilometers.
 - `site/src/store.stet` has what's saved, which `rules/salvage` reads, and `site/src/views/` draws it. `advice` and `wording` have the sentences.
 - `site/src/map/` has the states' outlines, and places their labels.
 
-A saved trip earns its finish again as it loads, so after a change to the route's or the questions' code, `stet check` takes some minutes and then asks for `stet accept`. A change to a question's figures reopens the trips that answered it, which `rules/golden/finished_trip.json` is there to catch. A saved field that the page doesn't know makes its trip unreadable, so don't drop one, and add any new field of the logbook to `salvage`'s outline too.
+A saved trip earns its finish again as it loads, so after a change to the route's or the questions' code, `stet check` takes some minutes and then asks for `stet accept`. A change to a question's figures reopens the trips that answered it, which `rules/golden/finished_trip.json` is there to catch. A saved field that the page doesn't know makes its trip unreadable, so don't drop one, and add any new field of the logbook to `salvage`'s outline too. For the same reason, a tab that's still on an earlier release can't read a trip that has answered a newer kind of question, so reload every tab after a release.
 
 Of Stet's own parts, the page uses the look, icons, data_table, combobox's list, dialog, menus, tabs, toasts and tooltips, and floating for the name of a tapped state, since a tooltip doesn't answer a finger. It leaves out these:
 
