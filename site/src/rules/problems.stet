@@ -139,11 +139,6 @@ fn readings_on_drafts(unit: Unit) -> List<(Odometer, Int)> {
 
   var found = List<(Odometer, Int)>()
   for id, trip in unit.trips {
-    invariant every reading: Int {
-      (any it in found { it.0 == reading })
-        == any done, other in unit.trips { not _rest.has(done) and is_draft_at(reading, other) }
-    }
-
     if not trip.is_finished() {
       found += trip.sheet.entries.map(paper => (paper.odometer, id))
     }

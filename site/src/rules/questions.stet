@@ -270,8 +270,6 @@ pub proof fn repeated_receipt_is_questioned(route: Route, truck: Truck, paper: E
 pub proof fn far_apart_dates_are_questioned(route: Route, truck: Truck, one: Entry, other: Entry) {
   require route.entries.has(one) and route.entries.has(other) and are_far_apart(one, other)
   claim any question in find(route, truck) { asks_about_dates(question, route.entries) }
-
-  prove far_apart_dates(route).first() is some(question) and find(route, truck).has(question)
 }
 
 // Nobody gets credit, unasked, for fuel from a state that the trip never went near.

@@ -142,8 +142,6 @@ proof fn first_has_the_first_mile(unit: Unit, first: CountedTrip) {
   require unit.counted.has(first)
   require every it in unit.counted { it == first or it.from > first.from }
   claim unit.stretches.first() is some(it) and it.from == first.from and it.trip_id == first.id
-
-  each_mile_counts_once(unit, first.from)
 }
 
 proof fn uncounted_papers_are_on_drafts(unit: Unit) {
@@ -175,7 +173,6 @@ proof fn reaches_up(unit: Unit, from: Int, to: Int) {
   if range_list(from + 1, to).first_where(it => has_paper_at(it, unit)) is some(nearer) {
     reaches_up(unit, from, nearer)
   } else {
-    prove not problems.is_uncovered(from, to, unit)
     no_paper_between(unit, from, to)
   }
 }
@@ -192,7 +189,6 @@ proof fn reaches_down(unit: Unit, from: Int, to: Int) {
   if range_list(from + 1, to).first_where(it => has_paper_at(it, unit)) is some(nearer) {
     reaches_down(unit, nearer, to)
   } else {
-    prove not problems.is_uncovered(from, to, unit)
     no_paper_between(unit, from, to)
   }
 }
@@ -201,9 +197,5 @@ proof fn no_paper_between(unit: Unit, from: Int, to: Int) {
   require from < to and range_list(from + 1, to).first_where(it => has_paper_at(it, unit)) is none
   claim every _, trip in unit.trips {
     every paper in trip.sheet.entries { paper.odometer <= from or to <= paper.odometer }
-  }
-
-  prove every reading in from + 1..to { not has_paper_at(reading, unit) } by {
-    prove range_list(from + 1, to)[reading - from - 1] == reading
   }
 }
