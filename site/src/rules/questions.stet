@@ -95,6 +95,7 @@ fn misplaced_fuel(route: Route) -> List<Question> {
   }
 
   claim result.size == route.entries.count(entry => is_misplaced(entry, route))
+  claim every question in result { question.doubt is :misplaced_fuel(_, _, _) }
 
   waypoints = route.waypoints()
   var found = List<Question>()
@@ -154,6 +155,7 @@ fn repeated_receipts(route: Route) -> List<Question> {
   }
 
   claim result.size == route.entries.count(entry => is_repeated(entry, route.entries))
+  claim every question in result { question.doubt is :entered_twice(_, _) }
 
   var first_ids = Map<(Odometer, State, Gallons), Int>()
   for at, entry in route.entries {
@@ -200,11 +202,15 @@ fn tank_surprises(route: Route, truck: Truck) -> List<Question> {
     every surprise in here.surprises { result.has(ask(here.entry, :tank(surprise))) }
   }
 
+  claim every question in result { question.doubt is :tank(_) }
+
   tank.estimate(route, truck).flat_map(here => here.surprises.map(it => ask(here.entry, :tank(it))))
 }
 
 // An odometer only goes up, so a date that goes back means that one of the two was mistyped.
 fn early_dates(route: Route) -> List<Question> {
+  claim every question in result { question.doubt is :early_date(_, _, _) }
+
   var found = List<Question>(), previous: (Odometer, time.Date)? = none
   dated = route.entries.filter_map(entry => entry.day.map(day => (entry, day)))
   for (entry, day) in dated.sorted_by(((entry, day)) => (entry.odometer, day)) {
@@ -224,6 +230,12 @@ pub spec fn are_far_apart(one: Entry, other: Entry) -> Bool {
     and later.day_number() - earlier.day_number() > 60
 }
 
+spec fn has_far_apart_dates(papers: [Entry]) -> Bool {
+  any one in papers {
+    any other in papers { are_far_apart(one, other) }
+  }
+}
+
 // It gives the earliest date and the latest, each with the reading of a paper that has it.
 pub spec fn asks_about_dates(question: Question, papers: [Entry]) -> Bool {
   question.doubt is :far_apart(latest, earliest, earliest_odometer)
@@ -241,10 +253,7 @@ pub spec fn asks_about_dates(question: Question, papers: [Entry]) -> Bool {
 // Of the papers that share a date, this names the ones nearest the trip's ends. The id breaks a
 // tie, so that a new paper doesn't take over the question and lapse its answer.
 fn far_apart_dates(route: Route) -> List<Question> {
-  claim result.size == Int(any one in route.entries {
-    any other in route.entries { are_far_apart(one, other) }
-  })
-
+  claim result.size == Int(has_far_apart_dates(route.entries))
   claim every question in result { asks_about_dates(question, route.entries) }
 
   dated = route.entries.filter_map(entry => entry.day.map(day => (entry, day)))
@@ -270,6 +279,12 @@ pub proof fn repeated_receipt_is_questioned(route: Route, truck: Truck, paper: E
 pub proof fn far_apart_dates_are_questioned(route: Route, truck: Truck, one: Entry, other: Entry) {
   require route.entries.has(one) and route.entries.has(other) and are_far_apart(one, other)
   claim any question in find(route, truck) { asks_about_dates(question, route.entries) }
+}
+
+// No other trip gets that question, so it reopens no other, and none gets it twice.
+pub proof fn only_far_apart_dates_are_questioned(route: Route, truck: Truck) {
+  claim find(route, truck).count(question => question.doubt is :far_apart(_, _, _))
+    == Int(has_far_apart_dates(route.entries))
 }
 
 // Nobody gets credit, unasked, for fuel from a state that the trip never went near.
