@@ -51,6 +51,9 @@ pub fn find(unit: Unit, quarter: Quarter?, has_unread_text: Bool) -> List<Proble
   var found = List<Problem>()
   if quarter is some(chosen) {
     found += gaps(unit.stretches).filter(gap => is_shown(gap, unit, chosen)).map(gap => :gap(gap))
+
+    // This saves the prover a long search.
+    prove found.is_empty() == has_no_gap(chosen, unit)
     found += gaps_to_drafts(unit, chosen)
     found += clashes(unit.counted, chosen)
     found += repeats(unit.purchases, chosen)
