@@ -1,4 +1,5 @@
 import test_tabs { BrowserTab, css, open_tab }
+import ./readouts { state_rows }
 import ./rules/papers { cross, stop }
 import ./rules/states { State }
 import ./steps { add_stop, reset_the_sample, tab_with }
@@ -96,21 +97,21 @@ test "a trip that starts on both sides of Texarkana can be finished" {
   ])
   expect tab.count(css(".finding")) == 0
   tab.click("Finish trip")
-  expect tab.texts(css(".by-state tbody td")).filter(it => not it.is_empty())[..2]
-    == ["Texas", "100"]
+  expect state_rows(tab)[0] == "Texas | 100 | 0.000 | $0.00"
 }
 
 test "a long trip's report has every paper" {
   tab = tab_with(List.filled_by(120, at => stop(at * 5, :ohio)))
   tab.click("Finish trip")
-  expect tab.count(css(".log tbody tr")) == 120 and tab.texts(css(".total td"))[0] == "595"
+  expect tab.count(css(".log tbody tr")) == 120
+  expect state_rows(tab).last() == "Total | 595 | 0.000 | $0.00"
 }
 
 test "a report has every state, however it's sorted" {
   tab = tab_with(State.all.map(state => stop(Int(state) * 10, state)) + [stop(600, :wyoming)])
   tab.click("Report")
   tab.click(css("th button", text: "Miles"))
-  expect tab.count(css(".by-state tbody tr:not(.total)")) == 51
+  expect state_rows(tab).count(row => not row.starts_with("Total")) == 51
 }
 
 test "saved trips that can't be read are reported" {

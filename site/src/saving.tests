@@ -1,6 +1,7 @@
 // What the page makes of saved text that is damaged, or that an earlier release wrote.
 import json
 import test_tabs { BrowserTab, css, open_tab, wait }
+import ./readouts { badges, state_rows, verdict }
 import ./rules/papers { on, saved_logbook, stop }
 import ./rules/trips { book_of, finished }
 import ./steps { start_trip, tab_on }
@@ -17,8 +18,7 @@ fn notices(tab: BrowserTab) -> List<Text> { tab.texts(css(".alert strong")) }
 test "a damaged trip hides no other, and is still reported after a save and a reload" {
   tab = tab_on(with_trip_2_damaged())
   expect tab.is_visible("Trip 1 · 250 miles · Ada · Unit 12")
-  expect tab.texts(css(".by-state tbody td")).filter(it => not it.is_empty())[..6]
-    == ["Ohio", "100", "0.000", "$0.00", "Indiana", "150"]
+  expect state_rows(tab)[..2] == ["Ohio | 100 | 0.000 | $0.00", "Indiana | 150 | 0.000 | $0.00"]
   expect notices(tab) == ["1 trip couldn't be read."]
   start_trip(tab)
   tab.reload()
@@ -106,7 +106,7 @@ test "a finished trip that no longer passes the checks says so, until it's finis
   tab = tab_on(saved_logbook)
   expect tab.is_visible("Finished Jan 8, 2027") and notices(tab).is_empty()
   open_trip_2(tab)
-  expect tab.texts(css("#readiness .badge")) == ["1 to answer"] and tab.count(css(".paper")) == 5
+  expect badges(tab) == ["1 to answer"] and tab.count(css(".paper")) == 5
   notice = "This trip had been finished on Jan 8, 2027."
   expect notices(tab) == [notice]
   expect tab.has_text(css(".alert"), "It was reopened because it no longer passes the checks.")
@@ -144,14 +144,14 @@ test "one of 61 days is a draft, and its quarter isn't Ready, until it's explain
   set_time_limit(120s)
   tab = finished_in_august(31)
   expect notices(tab) == ["This trip had been finished on Jan 8, 2027."]
-  expect tab.texts(css("#readiness .badge")) == ["1 to answer"] and tab.count(css(".paper")) == 2
+  expect badges(tab) == ["1 to answer"] and tab.count(css(".paper")) == 2
   tab.click("Quarters")
-  expect tab.texts(css(".stamp, .problems strong")) == ["Not ready", "Trip 1 is a draft"]
+  expect verdict(tab) == ["Not ready", "Trip 1 is a draft"]
   tab.click("Open trip 1")
   tab.click("Explain it")
   tab.type("Your explanation, for the report", "It was in the shop.")
   tab.press("enter")
   tab.click("Finish trip")
   tab.click("Quarters")
-  expect tab.texts(css(".stamp, .problems strong")) == ["Ready"]
+  expect verdict(tab) == ["Ready"]
 }

@@ -28,12 +28,6 @@ pub fn quarters_of(book: Logbook) -> BrowserTab {
   tab
 }
 
-// Reads a table a row at a time, as in "Ohio | 100 | 0.000 | $0.00".
-pub fn table_rows(tab: BrowserTab, table: Str, columns: Int) -> List<Text> {
-  cells = tab.texts(css("{table} tbody :is(th, td)")).filter(it => not it.is_empty())
-  cells.chunks(columns).map(row => row.join(" | "))
-}
-
 pub fn new_trip() -> BrowserTab {
   tab = open_tab("/")
   start_trip(tab)

@@ -1,4 +1,5 @@
 import test_tabs { BrowserTab, css, open_tab }
+import ../readouts { badges, state_rows, stats }
 import ../rules/papers { cross, fuel, ohio_trip, on, stop }
 import ../steps { add_crossing, add_fuel, add_stop, new_trip, ohio_to_indiana, tab_with }
 
@@ -54,7 +55,7 @@ test "fuel from the wrong state stays questioned once it's explained" {
   tab.press("enter")
   tab.reload()
   expect notes(tab) == asked and tab.texts(css("q")) == ["I guessed the reading."]
-  expect tab.texts(css("#readiness .badge")) == ["Ready to finish"]
+  expect badges(tab) == ["Ready to finish"]
   tab.click("Change explanation")
   tab.type("Your explanation, for the report", " \u{a0}")
   tab.press("enter")
@@ -192,7 +193,7 @@ test "a receipt with last year's date is questioned until it's corrected" {
   tab.click("Finish trip")
   tab.click("Quarters")
   expect tab.texts(css("option, .stamp")) == ["12", "2027 Q1", "Ready"]
-  expect tab.texts(css(".stats dd"))[2..4] == ["400", "100.000"]
+  expect stats(tab) == "1,000 | 1,400 | 400 | 100.000 | 4.00"
 }
 
 test "dates that are far apart can be explained, and the fuel then goes by its own date" {
@@ -208,7 +209,7 @@ test "dates that are far apart can be explained, and the fuel then goes by its o
     == ["At 1,400: {far_apart}", last_year_to_this, "The driver says: It's as printed."]
   tab.click("Quarters")
   tab.type("Quarter", "2026 Q1")
-  expect tab.texts(css(".stats dd"))[2..4] == ["0", "100.000"]
+  expect stats(tab) == "— | — | 0 | 100.000 | 0.00"
 }
 
 test "a last receipt that's dated years ahead is questioned" {
@@ -243,22 +244,18 @@ fn with_dayton_twice() -> BrowserTab {
   tab
 }
 
-fn gallons_in_ohio(tab: BrowserTab) -> Text {
-  tab.texts(css(".by-state tbody td")).filter(it => not it.is_empty())[2]
-}
-
 test "a receipt that's entered twice is questioned, and counts until it's removed" {
   set_time_limit(120s)
   tab = with_dayton_twice()
   expect tab.texts(css(".finding h3")) == ["Was this receipt entered twice?"]
   expect tab.is_disabled("Finish trip")
   tab.click("Report")
-  expect gallons_in_ohio(tab) == "80.000"
+  expect state_rows(tab)[0] == "Ohio | 100 | 80.000 | $300.00"
   tab.click("Worksheet")
   tab.click(css("li:nth-child({each(2, 3)}) [data-tip=Remove]"))
   expect notes(tab).is_empty()
   tab.click("Finish trip")
-  expect gallons_in_ohio(tab) == "40.000"
+  expect state_rows(tab)[0] == "Ohio | 100 | 40.000 | $150.00"
 }
 
 test "two receipts that are alike can be explained, and the report has both question and answer" {
@@ -269,7 +266,8 @@ test "two receipts that are alike can be explained, and the report has both ques
   tab.press("enter")
   tab.click("Finish trip")
   tab.reload()
-  expect tab.has_text(css(".stamp"), "Finished") and gallons_in_ohio(tab) == "80.000"
+  expect tab.has_text(css(".stamp"), "Finished")
+  expect state_rows(tab)[0] == "Ohio | 100 | 80.000 | $300.00"
   expect tab.texts(css(".questions :is(strong, p, em)")) == [
     "At 1,050: Was this receipt entered twice?",
     "Another receipt at 1,050 is also for 40.000 gal in Ohio. Each one counts unless it's removed.",
@@ -297,8 +295,7 @@ test "stops on both sides of a line ask for the one crossing between them" {
   tab = tab_with(papers)
   expect notes(tab) == ["The crossing from Texas to Arkansas is missing", "Look at 1,000."]
   tab.click("Report")
-  expect tab.texts(css(".by-state tbody :is(th, td)")).filter(it => not it.is_empty())
-    == ["Arkansas", "20", "0.000", "$0.00", "Total", "20", "0.000", "$0.00"]
+  expect state_rows(tab) == ["Arkansas | 20 | 0.000 | $0.00", "Total | 20 | 0.000 | $0.00"]
 }
 
 test "a crossing that's lost from a loop at one reading is the one thing to fix" {
@@ -311,6 +308,6 @@ test "a crossing that's lost from a loop at one reading is the one thing to fix"
   ])
   expect notes(tab) == ["The crossing from Virginia to Maryland is missing", "Look at 1,050."]
   tab.click("Report")
-  expect tab.texts(css(".by-state tbody td")).filter(it => not it.is_empty())[..6]
-    == ["West Virginia", "50", "0.000", "$0.00", "Pennsylvania", "50"]
+  expect state_rows(tab)[..2]
+    == ["West Virginia | 50 | 0.000 | $0.00", "Pennsylvania | 50 | 0.000 | $0.00"]
 }

@@ -1,10 +1,11 @@
 import json
 import test_tabs { BrowserTab, css, open_tab }
+import ../readouts { state_rows, stats, trip_rows, verdict }
 import ../rules/logbook { Logbook }
 import ../rules/papers { cross, on, paid, stop }
 import ../rules/trip { Trip }
 import ../rules/trips { book_of, drafted, finished }
-import ../steps { tab_on, table_rows }
+import ../steps { tab_on }
 
 with test_tabs
 
@@ -34,11 +35,7 @@ fn choose(tab: BrowserTab, label: Str) { tab.click(css(".segmented button", text
 
 fn chosen(tab: BrowserTab) -> List<Text> { tab.texts(css(".report-buttons [aria-pressed=true]")) }
 
-fn stats(tab: BrowserTab) -> Text { tab.texts(css(".stats dd")).join(" | ") }
-
 fn labels(tab: BrowserTab) -> Text { tab.texts(css(".stats dt")).join(" | ") }
-
-fn states(tab: BrowserTab) -> List<Text> { table_rows(tab, ".by-state", 4) }
 
 fn downloaded(tab: BrowserTab) -> List<Text> {
   tab.click("Download CSV")
@@ -62,7 +59,7 @@ test "a trip's screen, CSV and printout have the same kilometers" {
     expect stats(tab) == "1,609 | 2,092 | 483 | 40.000"
       and tab.is_visible("Kilometers and fuel by state")
     expect tab.texts(css(".by-state thead th")) == ["State", "Kilometers", "Gallons", "Paid"]
-    expect states(tab) == [
+    expect state_rows(tab) == [
       "Ohio | 161 | 0.000 | $0.00",
       "Indiana | 322 | 40.000 | $150.00",
       "Total | 483 | 40.000 | $150.00",
@@ -85,7 +82,8 @@ test "a quarter's screen, CSV and printout have the same kilometers" {
   choose(tab, "Kilometers")
   expect tab.texts(css("h2, .stamp")) == ["Unit 12 · 2026 Q4", "Ready"]
   expect stats(tab) == "2,253 | 2,575 | 322 | 50.000 | 4.00"
-  expect states(tab)[..2] == ["Illinois | 161 | 50.000 | $180.00", "Indiana | 161 | 0.000 | $0.00"]
+  expect state_rows(tab)[..2]
+    == ["Illinois | 161 | 50.000 | $180.00", "Indiana | 161 | 0.000 | $0.00"]
   tab.type("Quarter", "2026 Q3")
   lines = downloaded(tab)
   expect lines[0].ends_with(
@@ -100,12 +98,12 @@ test "a quarter's screen, CSV and printout have the same kilometers" {
     expect stats(tab) == "1,609 | 2,253 | 644 | 40.000 | 10.00" and tab.is_visible("Ready")
     expect tab.texts(css("thead th"))
       == ["State", "Kilometers", "Gallons", "Paid", "Trip", "Driver", "Kilometers"]
-    expect states(tab) == [
+    expect state_rows(tab) == [
       "Indiana | 483 | 40.000 | $150.00",
       "Ohio | 161 | 0.000 | $0.00",
       "Total | 644 | 40.000 | $150.00",
     ]
-    expect table_rows(tab, ".by-trip", 3) == ["Trip 1 | Ada | 483", "Trip 2 | Ada | 161"]
+    expect trip_rows(tab) == ["Trip 1 | Ada | 483", "Trip 2 | Ada | 161"]
     expect tab.is_visible(css(".segmented")) != is_printing
   }
 }
@@ -117,10 +115,11 @@ test "a quarter's problems and its missing trip stay in miles" {
   ]))
   tab.click("Quarters")
   choose(tab, "Kilometers")
-  expect tab.texts(css(".stamp, .problems strong"))
+  expect verdict(tab)
     == ["Not ready", "There's a gap of 100 miles from 1,600 to 1,700, between trips 2 and 3"]
   expect tab.has_text(css(".report"), "A quarter's problems stay in miles")
-  expect states(tab)[..2] == ["Illinois | 322 | 50.000 | $180.00", "Indiana | 161 | 0.000 | $0.00"]
+  expect state_rows(tab)[..2]
+    == ["Illinois | 322 | 50.000 | $180.00", "Indiana | 161 | 0.000 | $0.00"]
   tab.click("Start the missing trip")
   expect tab.texts(css(".odometer")) == ["1,600", "1,700"]
 }
@@ -138,9 +137,11 @@ test "it's one choice for both reports, which begins as Miles and outlasts a rel
   tab.click("Trips")
   tab.click("Trip 2: Indiana → Illinois (finished)")
   expect stats(tab) == "2,092 | 2,575 | 483 | 50.000"
-  expect states(tab)[..2] == ["Indiana | 322 | 0.000 | $0.00", "Illinois | 161 | 50.000 | $180.00"]
+  expect state_rows(tab)[..2]
+    == ["Indiana | 322 | 0.000 | $0.00", "Illinois | 161 | 50.000 | $180.00"]
   choose(tab, "Miles")
-  expect states(tab)[..2] == ["Indiana | 200 | 0.000 | $0.00", "Illinois | 100 | 50.000 | $180.00"]
+  expect state_rows(tab)[..2]
+    == ["Indiana | 200 | 0.000 | $0.00", "Illinois | 100 | 50.000 | $180.00"]
   tab.click("Quarters")
   tab.type("Quarter", "2026 Q3")
   expect stats(tab) == "1,000 | 1,400 | 400 | 40.000 | 10.00"
@@ -152,7 +153,7 @@ test "a draft's unconfirmed part is in kilometers, and its notes and worksheet a
   worksheet = tab.screen()
   tab.click("Report")
   choose(tab, "Kilometers")
-  expect states(tab) == [
+  expect state_rows(tab) == [
     "Ohio | 322 (322 unconfirmed) | 0.000 | $0.00",
     "Total | 322 (322 unconfirmed) | 0.000 | $0.00",
   ]

@@ -1,28 +1,22 @@
 import json
 import test_tabs { BrowserTab, css, open_tab, wait }
+import ../readouts { distance, state_rows, stats, trip_rows, verdict }
 import ../rules/papers { fuel, ohio_trip, on, stop }
 import ../rules/logbook { Logbook }
 import ../rules/trips { autumn_and, book_of, drafted, finished, ohio_to_1300 }
-import ../steps { add_crossing, add_stop, quarters_of, start_trip, tab_with, table_rows }
+import ../steps { add_crossing, add_stop, quarters_of, start_trip, tab_with }
 
 with test_tabs
 
-fn stats(tab: BrowserTab) -> Text { tab.texts(css(".stats dd")).join(" | ") }
-
-fn states(tab: BrowserTab) -> List<Text> { table_rows(tab, ".by-state", 4) }
-
-fn shares(tab: BrowserTab) -> List<Text> { table_rows(tab, ".by-trip", 3) }
-
 fn choices(tab: BrowserTab) -> List<Text> { tab.texts(css("option")) }
 
-// Chooses a quarter, and reads its stamp and then its problems.
-fn verdict(tab: BrowserTab, quarter: Str) -> List<Text> {
+fn verdict_in(tab: BrowserTab, quarter: Str) -> List<Text> {
   tab.type("Quarter", quarter)
-  tab.texts(css(".stamp, .problems strong"))
+  verdict(tab)
 }
 
 fn both_say(tab: BrowserTab, words: [Text]) -> Bool {
-  verdict(tab, "2026 Q3") == words and verdict(tab, "2026 Q4") == words
+  verdict_in(tab, "2026 Q3") == words and verdict_in(tab, "2026 Q4") == words
 }
 
 // A press that comes at once, where another button was, would be taken for a double click.
@@ -37,25 +31,25 @@ test "a trip over a quarter's end is divided, and its own report isn't" {
   tab = quarters_of(autumn_and([]))
   expect tab.texts(css("h2")) == ["Unit 12 · 2026 Q4"] and both_say(tab, ["Ready"])
   expect stats(tab) == "1,400 | 1,600 | 200 | 50.000 | 4.00"
-  expect states(tab) == [
+  expect state_rows(tab) == [
     "Illinois | 100 | 0.000 | $0.00",
     "Missouri | 100 | 50.000 | $180.00",
     "Total | 200 | 50.000 | $180.00",
   ]
   tab.type("Quarter", "2026 Q3")
   expect stats(tab) == "1,000 | 1,400 | 400 | 70.000 | 5.71"
-  expect states(tab) == [
+  expect state_rows(tab) == [
     "Illinois | 100 | 30.000 | $0.00",
     "Indiana | 200 | 40.000 | $150.00",
     "Ohio | 100 | 0.000 | $0.00",
     "Total | 400 | 70.000 | $150.00",
   ]
   expect tab.is_visible("“Paid” leaves out 1 receipt with no amount.")
-  expect shares(tab) == ["Trip 1 | Ada | 250", "Trip 2 | Ada | 150"]
+  expect trip_rows(tab) == ["Trip 1 | Ada | 250", "Trip 2 | Ada | 150"]
   tab.click("Trips")
   expect not tab.is_visible("Reset the sample…")
   tab.click("Trip 2: Indiana → Missouri (finished)")
-  expect tab.texts(css(".stats dd"))[2] == "350"
+  expect distance(tab) == "350"
   tab.click("Quarters")
   expect tab.value("Quarter") == "2026 Q3"
 }
@@ -84,10 +78,10 @@ test "a unit is one whatever its capitals, and another unit changes nothing" {
 
   tab = quarters_of(book_of(each(trips.list(), trips + [finished(adas, unit: "T07")])))
   tab.type("Unit", "T7")
-  expect verdict(tab, "2027 Q1") == ["Ready"]
+  expect verdict_in(tab, "2027 Q1") == ["Ready"]
   expect stats(tab) == "1,050 | 1,230 | 180 | 0.000 | —"
-  expect shares(tab) == ["Trip 1 | Ada | 150", "Trip 2 | Ben | 30"]
-  expect verdict(tab, "2026 Q4") == ["Ready"]
+  expect trip_rows(tab) == ["Trip 1 | Ada | 150", "Trip 2 | Ben | 30"]
+  expect verdict_in(tab, "2026 Q4") == ["Ready"]
   expect stats(tab) == "1,000 | 1,050 | 50 | 20.000 | 2.50"
 }
 
@@ -97,7 +91,7 @@ test "the screen begins on the open trip's unit, and another can be chosen" {
   book.last_opened = 3
   tab = quarters_of(book)
   expect choices(tab) == ["12", "13"] and tab.has_text(css(".report"), "nothing to total yet")
-  expect tab.texts(css(".stamp, .problems strong")) == ["Trip 3 has no date"]
+  expect verdict(tab) == ["Trip 3 has no date"]
   tab.type("Unit", "12")
   expect tab.texts(css("h2")) == ["Unit 12 · 2026 Q4"]
 }
@@ -115,13 +109,14 @@ test "overlapping miles and a repeated receipt count once, and deleting a trip l
   set_time_limit(120s)
   third = [on(10, 2, stop(1450, :missouri)), fuel(1550, :missouri, 50), stop(1700, :missouri)]
   tab = quarters_of(autumn_and([finished(third)]))
-  expect verdict(tab, "2026 Q3") == ["Ready"]
-  expect verdict(tab, "2026 Q4") == [
+  expect verdict_in(tab, "2026 Q3") == ["Ready"]
+  expect verdict_in(tab, "2026 Q4") == [
     "Not ready",
     "Trips 2 and 3 overlap from 1,450 to 1,600",
     "The receipt at 1,550 is on trips 2 and 3",
   ]
-  expect states(tab)[..2] == ["Illinois | 100 | 0.000 | $0.00", "Missouri | 200 | 50.000 | $180.00"]
+  expect state_rows(tab)[..2]
+    == ["Illinois | 100 | 0.000 | $0.00", "Missouri | 200 | 50.000 | $180.00"]
   tab.click(css(".problems li:first-child button", text: "Open trip 2"))
   tab.click("Trips")
   tab.click("Delete this trip…")
@@ -131,21 +126,21 @@ test "overlapping miles and a repeated receipt count once, and deleting a trip l
     "Not ready",
     "There's a gap of 200 miles from 1,250 to 1,450, between trips 1 and 3",
   ])
-  expect states(tab) == ["Missouri | 250 | 50.000 | $0.00", "Total | 250 | 50.000 | $0.00"]
+  expect state_rows(tab) == ["Missouri | 250 | 50.000 | $0.00", "Total | 250 | 50.000 | $0.00"]
 }
 
 test "a trip that begins in another state needs its crossing" {
   set_time_limit(120s)
   tab = quarters_of(autumn_and([finished([on(10, 3, stop(1600, :kansas)), stop(1700, :kansas)])]))
-  expect verdict(tab, "2026 Q4")
+  expect verdict_in(tab, "2026 Q4")
     == ["Not ready", "Trip 2 ends in Missouri at 1,600, but trip 3 begins there in Kansas"]
   tab.click("Open trip 3")
   tab.click("Reopen")
   add_stop(tab, "1600", "MO")
   add_crossing(tab, "1600", "MO", "KS")
   finish_and_return(tab)
-  expect verdict(tab, "2026 Q4") == ["Ready"]
-  expect states(tab) == [
+  expect verdict_in(tab, "2026 Q4") == ["Ready"]
+  expect state_rows(tab) == [
     "Illinois | 100 | 0.000 | $0.00",
     "Kansas | 100 | 0.000 | $0.00",
     "Missouri | 100 | 50.000 | $180.00",
@@ -188,7 +183,7 @@ test "a quarter that goes back, and then unreadable text, keep every quarter fro
   tab = quarters_of(book)
   expect choices(tab) == ["12", "2026 Q4", "2026 Q3", "2025 Q4"]
   goes_back: List<Text> = ["Not ready", "The quarter goes back at 1,600"]
-  expect both_say(tab, goes_back) and verdict(tab, "2025 Q4") == goes_back
+  expect both_say(tab, goes_back) and verdict_in(tab, "2025 Q4") == goes_back
   expect stats(tab) == "1,600 | 1,700 | 100 | 0.000 | —"
   expect tab.texts(css(".problems :is(p, button)")) == [
     "Trip 2's miles up to 1,600 are in 2026 Q4, but trip 3's from 1,600 are in 2025 Q4.",
@@ -234,20 +229,21 @@ fn with_a_gap() -> Logbook {
 test "a gap's miles go to no state, until the missing trip is started and finished" {
   set_time_limit(120s)
   tab = quarters_of(with_a_gap())
-  expect verdict(tab, "2026 Q3") == ["Ready"] and verdict(tab, "2026 Q4") == ["Not ready", gap]
-  expect states(tab)[1] == "Missouri | 220 | 50.000 | $180.00"
+  expect verdict_in(tab, "2026 Q3") == ["Ready"]
+    and verdict_in(tab, "2026 Q4") == ["Not ready", gap]
+  expect state_rows(tab)[1] == "Missouri | 220 | 50.000 | $180.00"
   tab.click("Start the missing trip")
   expect tab.is_visible("Trip 4 · 80 miles · Ada · Unit 12")
   expect tab.texts(css(".odometer, .paper :is(strong, small)"))
     == ["1,600", "Missouri", "Oct 2, 2026 · Stop", "1,680", "Missouri", "Oct 5, 2026 · Stop"]
   tab.click("Quarters")
-  expect verdict(tab, "2026 Q4") == ["Not ready", gap, "Trip 4 is a draft"]
+  expect verdict_in(tab, "2026 Q4") == ["Not ready", gap, "Trip 4 is a draft"]
   expect not tab.is_visible("Start the missing trip")
   tab.click("Open trip 4")
   finish_and_return(tab)
-  expect verdict(tab, "2026 Q4") == ["Ready"]
+  expect verdict_in(tab, "2026 Q4") == ["Ready"]
     and stats(tab) == "1,400 | 1,800 | 400 | 50.000 | 8.00"
-  expect states(tab)[1] == "Missouri | 300 | 50.000 | $180.00"
+  expect state_rows(tab)[1] == "Missouri | 300 | 50.000 | $180.00"
 }
 
 test "once one tab has started the missing trip, another doesn't offer it" {
@@ -285,7 +281,7 @@ test "a trip that's opened from far down a phone's screen shows from its top" {
 
 // Chooses a quarter, and reads its stamp, its problems and its miles.
 fn outcome(tab: BrowserTab, quarter: Str) -> List<Text> {
-  verdict(tab, quarter) + [tab.texts(css(".stats dd"))[2]]
+  verdict_in(tab, quarter) + [distance(tab)]
 }
 
 fn add_stop_in_toledo(tab: BrowserTab, day: Str) {
@@ -323,7 +319,7 @@ test "a quarter isn't Ready while a later draft shows that miles are missing" {
   set_time_limit(120s)
   later = [on(10, 1, stop(1700, :indiana)), stop(1800, :indiana)]
   tab = quarters_of(book_of([finished(ohio_to_1300()), drafted(later)]))
-  expect verdict(tab, "2026 Q4") == ["Not ready", "Trip 2 is a draft"]
+  expect verdict_in(tab, "2026 Q4") == ["Not ready", "Trip 2 is a draft"]
   expect outcome(tab, "2026 Q3") == [
     "Not ready",
     "There's a gap of 400 miles from 1,300 to 1,700, next to trip 2, which is a draft",
@@ -343,7 +339,7 @@ test "nor while an earlier draft does" {
     finished([on(10, 1, stop(1000, :ohio)), stop(1300, :ohio)]),
     drafted([on(9, 28, stop(500, :ohio)), stop(600, :ohio)]),
   ]))
-  expect verdict(tab, "2026 Q3") == ["Not ready", "Trip 2 is a draft"]
+  expect verdict_in(tab, "2026 Q3") == ["Not ready", "Trip 2 is a draft"]
   expect outcome(tab, "2026 Q4") == [
     "Not ready",
     "There's a gap of 400 miles from 600 to 1,000, next to trip 2, which is a draft",

@@ -1,14 +1,10 @@
 // A test that types in a whole trip is slow if it moves to Chromium, so those get more time.
 import test_tabs { BrowserTab, css, open_blank_tab, open_tab }
+import ../readouts { badges, distance, paper_rows, state_rows, stats }
 import ../rules/papers { ohio_trip }
 import ../steps { add_crossing, add_fuel, add_stop, new_trip, ohio_to_indiana, tab_with }
 
 with test_tabs
-
-fn rows(tab: BrowserTab, table: Str) -> List<Text> {
-  cells = tab.texts(css("{table} tbody :is(th, td)")).filter(it => not it.is_empty())
-  List.filled_by(cells.size / 4, row => cells[row * 4..row * 4 + 4].join(" | "))
-}
 
 test "a finished report has each state's miles and fuel" {
   set_time_limit(120s)
@@ -20,12 +16,12 @@ test "a finished report has each state's miles and fuel" {
   add_fuel(tab, "1050", "OH", "7")
   tab.click("Finish trip")
   tab.reload()
-  expect rows(tab, ".by-state") == [
+  expect state_rows(tab) == [
     "Ohio | 125 | 17.125 | $39.99",
     "Indiana | 300 | 20.500 | $75.03",
     "Total | 425 | 37.625 | $115.02",
   ]
-  expect tab.texts(css(".stats dd")) == ["1,000", "1,425", "425", "37.625"]
+  expect stats(tab) == "1,000 | 1,425 | 425 | 37.625"
   expect tab.is_visible("“Paid” leaves out 1 receipt with no amount.")
   expect tab.has_text(css(".stamp"), "Finished") and not tab.is_visible("Add a paper")
   tab.click("Reopen")
@@ -34,14 +30,14 @@ test "a finished report has each state's miles and fuel" {
 
 test "a draft says what's unconfirmed, and lists every paper" {
   tab = open_tab("/")
-  expect tab.texts(css("#readiness .badge")) == ["1 to fix", "2 to answer"]
+  expect badges(tab) == ["1 to fix", "2 to answer"]
   tab.click("Report")
   expect tab.texts(css(".stamp, .to-fix strong")) == ["Draft", "Missouri and Texas don't touch"]
   expect tab.texts(css(".byline")) == ["Dana Whitfield · Unit 4417 · Jan 4, 2027 to Jan 6, 2027"]
-  expect rows(tab, ".by-state")[3] == "Missouri | 763 (547 unconfirmed) | 0.000 | $0.00"
-  expect rows(tab, ".by-state")[6] == "Total | 1,472 (547 unconfirmed) | 104.680 | $372.09"
-  expect rows(tab, ".log").size == 10
-  expect rows(tab, ".log")[1..3] == [
+  expect state_rows(tab)[3] == "Missouri | 763 (547 unconfirmed) | 0.000 | $0.00"
+  expect state_rows(tab)[6] == "Total | 1,472 (547 unconfirmed) | 104.680 | $372.09"
+  expect paper_rows(tab).size == 10
+  expect paper_rows(tab)[1..3] == [
     "412,400 | Jan 4, 2027 | Crossing | Ohio → Indiana · I-70",
     "412,519 | Jan 4, 2027 | Fuel | 49.200 gal in Effingham, IL · Filled up · $184.01",
   ]
@@ -56,14 +52,14 @@ test "a comma marks thousands and never a fraction, whatever the browser's regio
 
   // This moves the test to Chromium, which knows each region's numbers.
   tab.set_printing(true)
-  expect rows(tab, ".by-state")[6] == "Total | 1,472 (547 unconfirmed) | 104.680 | $372.09"
+  expect state_rows(tab)[6] == "Total | 1,472 (547 unconfirmed) | 104.680 | $372.09"
 }
 
 test "sorting the states leaves the total last" {
   tab = open_tab("/")
   tab.click("Report")
   tab.click(css("th button", text: "Miles"))
-  sorted = rows(tab, ".by-state").map(row => Text(row.cut(' ').0))
+  sorted = state_rows(tab).map(row => Text(row.cut(' ').0))
   expect sorted == ["Texas", "Ohio", "Indiana", "Illinois", "New", "Missouri", "Total"]
 }
 
@@ -139,7 +135,7 @@ test "Undo can't change a trip that's been finished since" {
   tab.click("Finish trip")
   tab.click("Undo")
   expect tab.is_visible("That trip is finished. Reopen it to make changes.")
-  expect tab.texts(css(".stats dd"))[2] == "250"
+  expect distance(tab) == "250"
 }
 
 test "a finished trip downloads as a spreadsheet" {
