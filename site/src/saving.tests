@@ -1,10 +1,9 @@
 // What the page makes of saved text that is damaged, or that an earlier release wrote.
-import json
 import test_tabs { BrowserTab, css, open_tab, wait }
 import ./readouts { badges, state_rows, verdict }
 import ./rules/papers { on, saved_logbook, stop }
 import ./rules/trips { book_of, finished }
-import ./steps { start_trip, tab_on }
+import ./steps { download, explain, open_trip, saved_on_trip, start_trip, tab_on }
 
 with test_tabs
 
@@ -26,10 +25,7 @@ test "a damaged trip hides no other, and is still reported after a save and a re
   expect notices(tab) == ["1 trip couldn't be read."]
 }
 
-fn downloaded(tab: BrowserTab) -> Text {
-  tab.click("Download the saved text")
-  tab.downloads().last()?.text() else panic("a file is downloaded")
-}
+fn saved_text(tab: BrowserTab) -> Text { download(tab, "Download the saved text").text }
 
 fn trips_listed(tab: BrowserTab) -> List<Text> {
   tab.click("Trips")
@@ -46,8 +42,8 @@ test "a damaged trip's text can be downloaded, and is discarded only on a yes" {
   tab.click("Discard it…")
   tab.click("Cancel")
   tab.reload()
-  expect downloaded(tab) == "[2," + (text.cut_text("[2,").1 else "").cut_text(`],"next_id":3`).0
-  expect downloaded(tab).contains(`"stop":"ohi"`)
+  expect saved_text(tab) == "[2," + (text.cut_text("[2,").1 else "").cut_text(`],"next_id":3`).0
+  expect saved_text(tab).contains(`"stop":"ohi"`)
   tab.click("Discard it…")
   tab.click("Discard")
   expect notices(tab).is_empty()
@@ -61,10 +57,10 @@ test "text that can't be read at all is kept whole, and later damage is added to
   start_trip(tab)
   tab.reload()
   expect notices(tab) == ["Some of what was saved couldn't be read."]
-  expect downloaded(tab) == "\{broken"
+  expect saved_text(tab) == "\{broken"
   tab.store(:unsent, "logbook", (tab.stored(:unsent, "logbook") else "").replace(`"Ada"`, "7"))
   expect notices(tab) == ["1 trip and more of what was saved couldn't be read."]
-  expect downloaded(tab).starts_with("\{broken\n[1,")
+  expect saved_text(tab).starts_with("\{broken\n[1,")
 }
 
 test "a yes doesn't discard a trip that was found damaged after the question" {
@@ -77,7 +73,7 @@ test "a yes doesn't discard a trip that was found damaged after the question" {
   second.store(:unsent, "logbook", saved.replace(`"mpg":5.0`, `"mpg":0`))
   expect notices(second) == ["2 trips couldn't be read."]
   first.click("Discard")
-  expect notices(second) == ["1 trip couldn't be read."] and downloaded(second).starts_with("[3,")
+  expect notices(second) == ["1 trip couldn't be read."] and saved_text(second).starts_with("[3,")
 }
 
 test "a logbook that an earlier release moved aside is offered too, and keeps its numbers" {
@@ -88,7 +84,7 @@ test "a logbook that an earlier release moved aside is offered too, and keeps it
   start_trip(tab)
   tab.reload()
   expect notices(tab) == ["Some of what was saved couldn't be read."]
-  expect downloaded(tab) == with_trip_2_damaged() and trips_listed(tab) == ["Trip 3", "Sample"]
+  expect saved_text(tab) == with_trip_2_damaged() and trips_listed(tab) == ["Trip 3", "Sample"]
   tab.click("Discard it…")
   tab.click("Discard")
   expect notices(tab).is_empty()
@@ -96,16 +92,13 @@ test "a logbook that an earlier release moved aside is offered too, and keeps it
   expect notices(tab).is_empty() and tab.stored(:unsent, "logbook.unread") is none
 }
 
-fn open_trip_2(tab: BrowserTab) {
-  tab.click("Trips")
-  tab.click("Trip 2: Ohio → Indiana")
-}
+const bens_trip = "Trip 2: Ohio → Indiana"
 
 test "a finished trip that no longer passes the checks says so, until it's finished again" {
   set_time_limit(120s)
   tab = tab_on(saved_logbook)
   expect tab.is_visible("Finished Jan 8, 2027") and notices(tab).is_empty()
-  open_trip_2(tab)
+  open_trip(tab, bens_trip)
   expect badges(tab) == ["1 to answer"] and tab.count(css(".paper")) == 5
   notice = "This trip had been finished on Jan 8, 2027."
   expect notices(tab) == [notice]
@@ -113,10 +106,8 @@ test "a finished trip that no longer passes the checks says so, until it's finis
   start_trip(tab)
   tab.reload()
   expect notices(tab).is_empty()
-  open_trip_2(tab)
-  tab.click("Explain it")
-  tab.type("Your explanation, for the report", "Two tanks, 40 each.")
-  tab.press("enter")
+  open_trip(tab, bens_trip)
+  explain(tab, "Two tanks, 40 each.")
   tab.reload()
   expect notices(tab) == [notice]
   tab.click("Finish trip")
@@ -129,9 +120,8 @@ test "a finished trip that no longer passes the checks says so, until it's finis
 
 // A trip from Jul 1 to this day in August, as it was saved before its dates could be questioned.
 fn finished_in_august(day: Int) -> BrowserTab {
-  var book = book_of([finished([on(7, 1, stop(1000, :ohio)), on(8, 1, stop(1400, :ohio))])])
-  book.last_opened = 1
-  tab_on(json.encode(book).replace("2026-08-01", "2026-08-{day}"))
+  book = book_of([finished([on(7, 1, stop(1000, :ohio)), on(8, 1, stop(1400, :ohio))])])
+  tab_on(saved_on_trip(1, book).replace("2026-08-01", "2026-08-{day}"))
 }
 
 test "a finished trip of 60 days is still finished" {
@@ -148,9 +138,7 @@ test "one of 61 days is a draft, and its quarter isn't Ready, until it's explain
   tab.click("Quarters")
   expect verdict(tab) == ["Not ready", "Trip 1 is a draft"]
   tab.click("Open trip 1")
-  tab.click("Explain it")
-  tab.type("Your explanation, for the report", "It was in the shop.")
-  tab.press("enter")
+  explain(tab, "It was in the shop.")
   tab.click("Finish trip")
   tab.click("Quarters")
   expect verdict(tab) == ["Ready"]

@@ -9,10 +9,16 @@ import ./rules/sheet { Details }
 pub fn tab_with(entries: [Entry]) -> BrowserTab {
   var book = Logbook()
   id = book.start_trip(Details { driver: "Ada", unit: "12" })
-  book.last_opened = id
   for entry in entries { book.change_trip(id, trip => trip.apply(:add(entry))) }
 
-  tab_on(json.encode(book))
+  tab_on_trip(id, book)
+}
+
+pub fn tab_on_trip(id: Int, book: Logbook) -> BrowserTab { tab_on(saved_on_trip(id, book)) }
+
+// The text that's saved for this logbook while that trip is open.
+pub fn saved_on_trip(id: Int, book: Logbook) -> Text {
+  json.encode(Logbook { ..book, last_opened: id })
 }
 
 pub fn tab_on(saved: Str) -> BrowserTab {
@@ -54,6 +60,12 @@ pub fn start_trip(tab: BrowserTab) {
   tab.click("Start trip")
 }
 
+// `name` is the trip's line in the menu.
+pub fn open_trip(tab: BrowserTab, name: Str) {
+  tab.click("Trips")
+  tab.click(name)
+}
+
 pub fn reset_the_sample(tab: BrowserTab) {
   tab.click("Trips")
   tab.click("Reset the sample…")
@@ -92,6 +104,37 @@ pub fn key_in_date(tab: BrowserTab, digits: Str) {
   tab.focus("Town")
   tab.press("tab")
   for digit in digits.chars { tab.press("{digit}") }
+}
+
+pub const explanation_field = "Your explanation, for the report"
+
+// Answers the one question that's open.
+pub fn explain(tab: BrowserTab, words: Str) {
+  tab.click("Explain it")
+  save_explanation(tab, words)
+}
+
+pub fn save_explanation(tab: BrowserTab, words: Str) {
+  tab.type(explanation_field, words)
+  tab.press("enter")
+}
+
+pub data Download { name: Text, text: Text }
+
+// Presses a button, which has to download just one file.
+pub fn download(tab: BrowserTab, button: Str) -> Download {
+  earlier = tab.downloads().size
+  tab.click(button)
+  [file] = tab.downloads()[earlier..] else panic("one file is downloaded")
+  Download { name: file.name, text: file.text() }
+}
+
+pub data Csv { name: Text, headings: Text, rows: List<Text> }
+
+pub fn download_csv(tab: BrowserTab) -> Csv {
+  file = download(tab, "Download CSV")
+  lines = file.text.lines().map(line => Text(line))
+  Csv { name: file.name, headings: lines[0], rows: lines[1..] }
 }
 
 fn begin(tab: BrowserTab, kind: Str, odometer: Str) {

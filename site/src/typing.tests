@@ -1,6 +1,6 @@
 // Tries each thing that a driver can type against each way to be drawn away from it.
 import test_tabs { BrowserTab, css, open_tab }
-import ./steps { key_in_date, start_trip, type_state }
+import ./steps { explanation_field, key_in_date, open_trip, start_trip, type_state }
 
 with test_tabs
 
@@ -8,7 +8,7 @@ table Work        | field: Str {
   new_paper       | "Town"
   suggested_paper | "Town"
   correction      | "Town"
-  explanation     | "Your explanation, for the report"
+  explanation     | explanation_field
 }
 
 type Interruption =
@@ -38,8 +38,7 @@ fn interrupt(tab: BrowserTab, interruption: Interruption) {
     :a_suggestion => for control in ["Add MO → OK", "Cancel"] { tab.click(control) }
     :another_trip => {
       start_trip(tab)
-      tab.click("Trips")
-      tab.click("Sample: Columbus, OH → Albuquerque, NM")
+      open_trip(tab, "Sample: Columbus, OH → Albuquerque, NM")
     }
     :new_figures => {
       tab.click("Driver and truck")

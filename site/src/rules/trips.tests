@@ -1,6 +1,6 @@
 // Short ways for tests to write whole trips.
 import time
-import ./entry { Entry }
+import ./entry { Entry, Odometer }
 import ./logbook { Logbook }
 import ./papers { cross, fuel, on, paid, stop }
 import ./quarter { Quarter }
@@ -22,16 +22,17 @@ pub fn finished(papers: [Entry], driver: Str = "Ada", unit: Str = "12") -> Trip 
   trip
 }
 
-pub fn ohio_in_september() -> List<Entry> {
+// From Sep 28 to Sep 29, with 100 miles in Ohio and the rest in Indiana.
+pub fn ohio_in_september(ends_at: Odometer = 1250) -> List<Entry> {
   [
     on(9, 28, stop(1000, :ohio)),
     cross(1100, :ohio, :indiana),
     paid(1200, :indiana, 40, 150),
-    on(9, 29, stop(1250, :indiana)),
+    on(9, 29, stop(ends_at, :indiana)),
   ]
 }
 
-// This goes on from there, and the quarter changes at 1,400.
+// This goes on from 1,250 in Indiana, and the quarter changes at 1,400.
 pub fn missouri_by_october() -> List<Entry> {
   [
     on(9, 30, stop(1250, :indiana)),
@@ -41,16 +42,6 @@ pub fn missouri_by_october() -> List<Entry> {
     cross(1500, :illinois, :missouri),
     paid(1550, :missouri, 50, 180),
     on(10, 2, stop(1600, :missouri)),
-  ]
-}
-
-// From Sep 28 to Sep 29, with 100 miles in Ohio and 200 in Indiana.
-pub fn ohio_to_1300() -> List<Entry> {
-  [
-    on(9, 28, stop(1000, :ohio)),
-    cross(1100, :ohio, :indiana),
-    paid(1200, :indiana, 40, 150),
-    on(9, 29, stop(1300, :indiana)),
   ]
 }
 
@@ -65,7 +56,7 @@ pub fn book_of(trips: [Trip]) -> Logbook {
   book
 }
 
-// Those two as trips 1 and 2, and then these.
+// Trip 1 is `ohio_in_september`, trip 2 is `missouri_by_october`, and these come next.
 pub fn autumn_and(more: [Trip]) -> Logbook {
   book_of([finished(ohio_in_september()), finished(missouri_by_october())] + more)
 }

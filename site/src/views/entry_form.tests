@@ -1,5 +1,5 @@
 import test_tabs { BrowserTab, css, open_tab }
-import ../rules/trips { ohio_to_1300 }
+import ../rules/trips { ohio_in_september }
 import ../steps { add_crossing, add_fuel, add_stop, key_in_date, tab_with, type_state }
 
 with test_tabs
@@ -143,7 +143,7 @@ fn clear_date(tab: BrowserTab) {
 }
 
 fn with_a_stop_that_has_no_year() -> BrowserTab {
-  tab = tab_with(ohio_to_1300())
+  tab = tab_with(ohio_in_september(ends_at: 1300))
   tab.type("Odometer", "1050")
   type_state(tab, "State", "OH")
   key_in_date(tab, "0928")
@@ -163,7 +163,7 @@ test "a date with no year has to be typed again after a look at the report" {
 
 test "a short year doesn't erase a stop's date, though clearing the field does" {
   set_time_limit(120s)
-  tab = tab_with(ohio_to_1300())
+  tab = tab_with(ohio_in_september(ends_at: 1300))
   tab.click("Edit the stop at 1,000")
   key_in_date(tab, "092726")
   for control in ["Report", "Worksheet", "Save changes"] { tab.click(control) }
@@ -220,7 +220,7 @@ test "the date field starts afresh for the next paper, and a whole date comes ba
 
 test "a short year that's cleared on the spot leaves the stop undated" {
   set_time_limit(120s)
-  tab = tab_with(ohio_to_1300())
+  tab = tab_with(ohio_in_september(ends_at: 1300))
   tab.click("Edit the stop at 1,000")
   key_in_date(tab, "092726")
   tab.click("Save changes")

@@ -1,7 +1,10 @@
 import test_tabs { BrowserTab, css, open_tab }
 import ../readouts { badges, state_rows, stats }
 import ../rules/papers { cross, fuel, ohio_trip, on, stop }
-import ../steps { add_crossing, add_fuel, add_stop, new_trip, ohio_to_indiana, tab_with }
+import ../steps {
+  add_crossing, add_fuel, add_stop, explain, explanation_field, new_trip, ohio_to_indiana,
+  save_explanation, tab_with,
+}
 
 with test_tabs
 
@@ -50,25 +53,22 @@ test "fuel from the wrong state stays questioned once it's explained" {
     "Was this fuel bought in Indiana?",
     "At 1,050 the readings place the truck in Ohio. It was in Indiana between 1,100 and 1,250.",
   ]
-  tab.click("Explain it")
-  tab.type("Your explanation, for the report", "I guessed the reading.")
-  tab.press("enter")
+  explain(tab, "I guessed the reading.")
   tab.reload()
   expect notes(tab) == asked and tab.texts(css("q")) == ["I guessed the reading."]
   expect badges(tab) == ["Ready to finish"]
   tab.click("Change explanation")
-  tab.type("Your explanation, for the report", " \u{a0}")
-  tab.press("enter")
+  save_explanation(tab, " \u{a0}")
   expect tab.is_visible("Explain it") and tab.count(css("q")) == 0
 }
 
 test "a half-typed explanation is still there after a look at the report" {
   tab = open_tab("/")
   tab.click(css("li:nth-child(3) button", text: "Explain it"))
-  tab.type("Your explanation, for the report", "The pump")
+  tab.type(explanation_field, "The pump")
   tab.click("Report")
   tab.click("Worksheet")
-  expect tab.value("Your explanation, for the report") == "The pump"
+  expect tab.value(explanation_field) == "The pump"
 }
 
 test "an explanation doesn't replace one that another tab has given meanwhile" {
@@ -76,12 +76,11 @@ test "an explanation doesn't replace one that another tab has given meanwhile" {
   (first, second) = (open_tab("/"), open_tab("/"))
   for tab in [first, second] { tab.click(css("li:nth-child(3) button", text: "Explain it")) }
   for (tab, words) in [(second, "It's smudged."), (first, "I guessed.")] {
-    tab.type("Your explanation, for the report", words)
-    tab.press("enter")
+    save_explanation(tab, words)
   }
 
   expect second.texts(css("q")) == ["It's smudged."]
-  expect first.value("Your explanation, for the report") == "I guessed."
+  expect first.value(explanation_field) == "I guessed."
 }
 
 test "a receipt in a gap is questioned, and narrows the search" {
@@ -199,9 +198,7 @@ test "a receipt with last year's date is questioned until it's corrected" {
 test "dates that are far apart can be explained, and the fuel then goes by its own date" {
   set_time_limit(120s)
   tab = with_last_years_fuel()
-  tab.click("Explain it")
-  tab.type("Your explanation, for the report", "It's as printed.")
-  tab.press("enter")
+  explain(tab, "It's as printed.")
   tab.click("Finish trip")
   tab.reload()
   expect tab.has_text(css(".stamp"), "Finished")
@@ -227,11 +224,11 @@ test "a half-typed explanation of the dates outlasts a later paper" {
   set_time_limit(120s)
   tab = with_last_years_fuel()
   tab.click("Explain it")
-  tab.type("Your explanation, for the report", "It's as")
+  tab.type(explanation_field, "It's as")
   tab.type("Date", "2027-01-07")
   add_stop(tab, "1500", "OH")
   expect tab.has_text(css(".finding p"), "Jan 7, 2027 at 1,500")
-  expect tab.value("Your explanation, for the report") == "It's as"
+  expect tab.value(explanation_field) == "It's as"
 }
 
 fn with_dayton_twice() -> BrowserTab {
@@ -261,9 +258,7 @@ test "a receipt that's entered twice is questioned, and counts until it's remove
 test "two receipts that are alike can be explained, and the report has both question and answer" {
   set_time_limit(120s)
   tab = with_dayton_twice()
-  tab.click("Explain it")
-  tab.type("Your explanation, for the report", "Two tanks, 40 each.")
-  tab.press("enter")
+  explain(tab, "Two tanks, 40 each.")
   tab.click("Finish trip")
   tab.reload()
   expect tab.has_text(css(".stamp"), "Finished")

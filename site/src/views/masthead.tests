@@ -1,5 +1,5 @@
 import test_tabs { css, open_tab }
-import ../steps { add_stop, new_trip, reset_the_sample, start_trip }
+import ../steps { add_stop, new_trip, open_trip, reset_the_sample, start_trip }
 
 with test_tabs
 
@@ -47,8 +47,7 @@ test "a correction doesn't follow the driver into another trip" {
   tab = new_trip()
   add_stop(tab, "5", "UT")
   tab.click("Edit the stop at 5")
-  tab.click("Trips")
-  tab.click("Sample: Columbus, OH → Albuquerque, NM")
+  open_trip(tab, "Sample: Columbus, OH → Albuquerque, NM")
   expect tab.is_visible("Add a paper") and tab.value("Odometer") == ""
 }
 

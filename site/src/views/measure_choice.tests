@@ -1,21 +1,14 @@
-import json
 import test_tabs { BrowserTab, css, open_tab }
 import ../readouts { state_rows, stats, trip_rows, verdict }
 import ../rules/logbook { Logbook }
 import ../rules/papers { cross, on, paid, stop }
 import ../rules/trip { Trip }
-import ../rules/trips { book_of, drafted, finished }
-import ../steps { tab_on }
+import ../rules/trips { book_of, drafted, finished, ohio_in_september }
+import ../steps { download_csv, open_trip, tab_on_trip }
 
 with test_tabs
 
 fn two_trips_and(more: [Trip]) -> Logbook {
-  first = [
-    on(9, 28, stop(1000, :ohio)),
-    cross(1100, :ohio, :indiana),
-    paid(1200, :indiana, 40, 150),
-    on(9, 29, stop(1300, :indiana)),
-  ]
   second = [
     on(9, 30, stop(1300, :indiana)),
     on(10, 1, stop(1400, :indiana)),
@@ -23,12 +16,7 @@ fn two_trips_and(more: [Trip]) -> Logbook {
     paid(1550, :illinois, 50, 180),
     on(10, 2, stop(1600, :illinois)),
   ]
-  book_of([finished(first), finished(second)] + more)
-}
-
-fn on_trip_1(take book: Logbook) -> BrowserTab {
-  book.last_opened = 1
-  tab_on(json.encode(book))
+  book_of([finished(ohio_in_september(ends_at: 1300)), finished(second)] + more)
 }
 
 fn choose(tab: BrowserTab, label: Str) { tab.click(css(".segmented button", text: label)) }
@@ -37,18 +25,13 @@ fn chosen(tab: BrowserTab) -> List<Text> { tab.texts(css(".report-buttons [aria-
 
 fn labels(tab: BrowserTab) -> Text { tab.texts(css(".stats dt")).join(" | ") }
 
-fn downloaded(tab: BrowserTab) -> List<Text> {
-  tab.click("Download CSV")
-  file = tab.downloads().last() else panic("a file is downloaded")
-  file.text().lines().map(line => Text(line))
-}
-
 test "a trip's screen, CSV and printout have the same kilometers" {
   set_time_limit(120s)
-  tab = on_trip_1(two_trips_and([]))
+  tab = tab_on_trip(1, two_trips_and([]))
   choose(tab, "Kilometers")
-  [headings, ohio, indiana] = downloaded(tab) else panic("there are two states")
-  expect headings.ends_with(
+  csv = download_csv(tab)
+  [ohio, indiana] = csv.rows else panic("there are two states")
+  expect csv.headings.ends_with(
     "State,Kilometers,Unconfirmed kilometers,Gallons,Paid,Receipts with no amount"
   )
   expect ohio.ends_with(",OH,161,0,0.000,0.00,0") and indiana.ends_with(",IN,322,0,40.000,150.00,0")
@@ -77,7 +60,7 @@ test "a trip's screen, CSV and printout have the same kilometers" {
 
 test "a quarter's screen, CSV and printout have the same kilometers" {
   set_time_limit(120s)
-  tab = on_trip_1(two_trips_and([]))
+  tab = tab_on_trip(1, two_trips_and([]))
   tab.click("Quarters")
   choose(tab, "Kilometers")
   expect tab.texts(css("h2, .stamp")) == ["Unit 12 · 2026 Q4", "Ready"]
@@ -85,11 +68,11 @@ test "a quarter's screen, CSV and printout have the same kilometers" {
   expect state_rows(tab)[..2]
     == ["Illinois | 161 | 50.000 | $180.00", "Indiana | 161 | 0.000 | $0.00"]
   tab.type("Quarter", "2026 Q3")
-  lines = downloaded(tab)
-  expect lines[0].ends_with(
+  csv = download_csv(tab)
+  expect csv.headings.ends_with(
     "Unit,Quarter,Status,State,Kilometers,Gallons,Paid,Receipts with no amount"
   )
-  expect lines[1..]
+  expect csv.rows
     == ["12,2026 Q3,Ready,IN,483,40.000,150.00,0", "12,2026 Q3,Ready,OH,161,0.000,0.00,0"]
   for is_printing in [false, true] {
     tab.set_printing(is_printing)
@@ -110,7 +93,7 @@ test "a quarter's screen, CSV and printout have the same kilometers" {
 
 test "a quarter's problems and its missing trip stay in miles" {
   set_time_limit(120s)
-  tab = on_trip_1(two_trips_and([
+  tab = tab_on_trip(1, two_trips_and([
     finished([on(10, 5, stop(1700, :illinois)), stop(1800, :illinois)]),
   ]))
   tab.click("Quarters")
@@ -126,7 +109,7 @@ test "a quarter's problems and its missing trip stay in miles" {
 
 test "it's one choice for both reports, which begins as Miles and outlasts a reload" {
   set_time_limit(120s)
-  tab = on_trip_1(two_trips_and([]))
+  tab = tab_on_trip(1, two_trips_and([]))
   expect chosen(tab) == ["Miles"] and stats(tab) == "1,000 | 1,300 | 300 | 40.000"
   expect labels(tab) == "First reading | Last reading | Miles driven | Gallons bought"
   expect not tab.has_text(css(".report"), "stay in miles")
@@ -134,8 +117,7 @@ test "it's one choice for both reports, which begins as Miles and outlasts a rel
   tab.click("Quarters")
   expect chosen(tab) == ["Kilometers"] and stats(tab) == "2,253 | 2,575 | 322 | 50.000 | 4.00"
   tab.reload()
-  tab.click("Trips")
-  tab.click("Trip 2: Indiana → Illinois (finished)")
+  open_trip(tab, "Trip 2: Indiana → Illinois (finished)")
   expect stats(tab) == "2,092 | 2,575 | 483 | 50.000"
   expect state_rows(tab)[..2]
     == ["Indiana | 322 | 0.000 | $0.00", "Illinois | 161 | 50.000 | $180.00"]
@@ -149,7 +131,7 @@ test "it's one choice for both reports, which begins as Miles and outlasts a rel
 
 test "a draft's unconfirmed part is in kilometers, and its notes and worksheet aren't" {
   set_time_limit(120s)
-  tab = on_trip_1(book_of([drafted([stop(1000, :ohio), stop(1200, :indiana)])]))
+  tab = tab_on_trip(1, book_of([drafted([stop(1000, :ohio), stop(1200, :indiana)])]))
   worksheet = tab.screen()
   tab.click("Report")
   choose(tab, "Kilometers")
@@ -165,7 +147,7 @@ test "a draft's unconfirmed part is in kilometers, and its notes and worksheet a
 
 test "choosing in one tab shows in another, and leaves the logbook as it was" {
   set_time_limit(120s)
-  (first, second) = (on_trip_1(two_trips_and([])), open_tab("/"))
+  (first, second) = (tab_on_trip(1, two_trips_and([])), open_tab("/"))
   saved = first.stored(:unsent, "logbook")
   choose(second, "Kilometers")
   expect chosen(first) == ["Kilometers"] and stats(first) == "1,609 | 2,092 | 483 | 40.000"
@@ -174,7 +156,7 @@ test "choosing in one tab shows in another, and leaves the logbook as it was" {
 
 test "a saved choice that can't be read is Miles, and one that can't be saved still shows" {
   set_time_limit(120s)
-  tab = on_trip_1(two_trips_and([]))
+  tab = tab_on_trip(1, two_trips_and([]))
   choose(tab, "Kilometers")
   tab.store(:local, "measure", `"leagues"`)
   tab.reload()
@@ -188,7 +170,9 @@ test "a saved choice that can't be read is Miles, and one that can't be saved st
 test "the largest readings can be read on a phone, on either report" {
   set_time_limit(120s)
   start = each(9_999_899, 1)
-  tab = on_trip_1(book_of([finished([on(10, 5, stop(start, :texas)), stop(9_999_999, :texas)])]))
+  tab = tab_on_trip(1, book_of([
+    finished([on(10, 5, stop(start, :texas)), stop(9_999_999, :texas)]),
+  ]))
   tab.resize(each(320, 360), 740)
   choose(tab, "Kilometers")
   figures = if start == 1 { "2 | 16,093,438 | 16,093,436" } else { "16,093,277 | 16,093,438 | 161" }

@@ -3,8 +3,10 @@ import test_tabs { BrowserTab, css, open_tab, wait }
 import ../readouts { distance, state_rows, stats, trip_rows, verdict }
 import ../rules/papers { fuel, ohio_trip, on, stop }
 import ../rules/logbook { Logbook }
-import ../rules/trips { autumn_and, book_of, drafted, finished, ohio_to_1300 }
-import ../steps { add_crossing, add_stop, quarters_of, start_trip, tab_with }
+import ../rules/trips { autumn_and, book_of, drafted, finished, ohio_in_september }
+import ../steps {
+  add_crossing, add_stop, download_csv, open_trip, quarters_of, start_trip, tab_on_trip, tab_with,
+}
 
 with test_tabs
 
@@ -87,9 +89,8 @@ test "a unit is one whatever its capitals, and another unit changes nothing" {
 
 test "the screen begins on the open trip's unit, and another can be chosen" {
   set_time_limit(120s)
-  var book = autumn_and([finished(ohio_trip(), unit: "13")])
-  book.last_opened = 3
-  tab = quarters_of(book)
+  tab = tab_on_trip(3, autumn_and([finished(ohio_trip(), unit: "13")]))
+  tab.click("Quarters")
   expect choices(tab) == ["12", "13"] and tab.has_text(css(".report"), "nothing to total yet")
   expect verdict(tab) == ["Trip 3 has no date"]
   tab.type("Unit", "12")
@@ -151,8 +152,7 @@ test "a trip that begins in another state needs its crossing" {
 test "a reopened trip doesn't count until it's finished again" {
   set_time_limit(120s)
   tab = quarters_of(autumn_and([]))
-  tab.click("Trips")
-  tab.click("Trip 2: Indiana → Missouri (finished)")
+  open_trip(tab, "Trip 2: Indiana → Missouri (finished)")
   tab.click("Reopen")
   tab.click("Quarters")
   expect both_say(tab, ["Not ready", "Trip 2 is a draft"])
@@ -203,20 +203,19 @@ test "a quarter that goes back, and then unreadable text, keep every quarter fro
 test "a quarter downloads as a spreadsheet, which says whether it's Ready" {
   set_time_limit(120s)
   tab = quarters_of(autumn_and([drafted([on(10, 3, stop(1600, :missouri))])]))
-  tab.click("Download CSV")
+  fourth = download_csv(tab)
   tab.type("Quarter", "2026 Q3")
-  tab.click("Download CSV")
-  [fourth, third] = tab.downloads() else panic("two files are downloaded")
+  third = download_csv(tab)
   expect third.name == "Unit 12, 2026 Q3.csv"
-  expect third.text()
-    .lines()[0]
-    .ends_with("Unit,Quarter,Status,State,Miles,Gallons,Paid,Receipts with no amount")
-  expect third.text().lines()[1..] == [
+  expect third.headings.ends_with(
+    "Unit,Quarter,Status,State,Miles,Gallons,Paid,Receipts with no amount"
+  )
+  expect third.rows == [
     "12,2026 Q3,Ready,IL,100,30.000,0.00,1",
     "12,2026 Q3,Ready,IN,200,40.000,150.00,0",
     "12,2026 Q3,Ready,OH,100,0.000,0.00,0",
   ]
-  expect fourth.text().lines()[1..]
+  expect fourth.rows
     == ["12,2026 Q4,Not ready,IL,100,0.000,0.00,0", "12,2026 Q4,Not ready,MO,100,50.000,180.00,0"]
 }
 
@@ -306,7 +305,7 @@ test "a truck that parks over a quarter's end has a stop for each day, and gives
 test "the stop that the missing trip begins with doesn't shut out the real one" {
   set_time_limit(120s)
   later = [on(10, 5, stop(1700, :indiana)), stop(1800, :indiana)]
-  tab = quarters_of(book_of([finished(ohio_to_1300()), finished(later)]))
+  tab = quarters_of(book_of([finished(ohio_in_september(ends_at: 1300)), finished(later)]))
   tab.click("Start the missing trip")
   tab.type("Date", "2026-10-02")
   add_stop(tab, "1300", "IN")
@@ -318,7 +317,7 @@ test "the stop that the missing trip begins with doesn't shut out the real one" 
 test "a quarter isn't Ready while a later draft shows that miles are missing" {
   set_time_limit(120s)
   later = [on(10, 1, stop(1700, :indiana)), stop(1800, :indiana)]
-  tab = quarters_of(book_of([finished(ohio_to_1300()), drafted(later)]))
+  tab = quarters_of(book_of([finished(ohio_in_september(ends_at: 1300)), drafted(later)]))
   expect verdict_in(tab, "2026 Q4") == ["Not ready", "Trip 2 is a draft"]
   expect outcome(tab, "2026 Q3") == [
     "Not ready",

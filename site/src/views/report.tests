@@ -2,7 +2,10 @@
 import test_tabs { BrowserTab, css, open_blank_tab, open_tab }
 import ../readouts { badges, distance, paper_rows, state_rows, stats }
 import ../rules/papers { ohio_trip }
-import ../steps { add_crossing, add_fuel, add_stop, new_trip, ohio_to_indiana, tab_with }
+import ../steps {
+  add_crossing, add_fuel, add_stop, download_csv, explain, explanation_field, new_trip,
+  ohio_to_indiana, tab_with,
+}
 
 with test_tabs
 
@@ -84,9 +87,7 @@ test "questioned fuel needs an explanation, and the report has both" {
   tab = ohio_to_indiana()
   add_fuel(tab, "1050", "UT", "5")
   expect tab.is_disabled("Finish trip")
-  tab.click("Explain it")
-  tab.type("Your explanation, for the report", "The card is billed from Utah.")
-  tab.press("enter")
+  explain(tab, "The card is billed from Utah.")
   tab.click("Finish trip")
   expect tab.texts(css(".questions :is(strong, em)"))
     == ["At 1,050: Was this fuel bought in Utah?", "The driver says: The card is billed from Utah."]
@@ -108,11 +109,9 @@ test "finishing asks about an explanation that's being reworded" {
   set_time_limit(120s)
   tab = ohio_to_indiana()
   add_fuel(tab, "1050", "UT", "5")
-  tab.click("Explain it")
-  tab.type("Your explanation, for the report", "No idea.")
-  tab.press("enter")
+  explain(tab, "No idea.")
   tab.click("Change explanation")
-  tab.type("Your explanation, for the report", "The card is billed from Utah.")
+  tab.type(explanation_field, "The card is billed from Utah.")
   tab.click("Finish trip")
   expect tab.is_visible("Finish without it?")
 }
@@ -142,10 +141,9 @@ test "a finished trip downloads as a spreadsheet" {
   set_time_limit(120s)
   tab = ohio_to_indiana()
   tab.click("Finish trip")
-  tab.click("Download CSV")
-  [file] = tab.downloads() else panic("one file is downloaded")
-  expect file.name == "Trip 1, unit 12.csv"
-  expect file.text().lines()[1..] == [
+  csv = download_csv(tab)
+  expect csv.name == "Trip 1, unit 12.csv"
+  expect csv.rows == [
     "Trip 1,Finished,Ada,12,,,0,OH,100,0,0.000,0.00,0",
     "Trip 1,Finished,Ada,12,,,0,IN,150,0,0.000,0.00,0",
   ]
@@ -182,9 +180,9 @@ test "the spreadsheet counts each state's receipts with no amount" {
   set_time_limit(120s)
   tab = with_a_huge_tank()
   tab.click("Finish trip")
-  tab.click("Download CSV")
-  [headings, ohio, indiana] = tab.downloads()[0].text().lines() else panic("there are two states")
-  expect headings.ends_with(",Gallons,Paid,Receipts with no amount")
+  csv = download_csv(tab)
+  [ohio, indiana] = csv.rows else panic("there are two states")
+  expect csv.headings.ends_with(",Gallons,Paid,Receipts with no amount")
   expect ohio.ends_with(",OH,100,0,50.000,150.00,1")
     and indiana.ends_with(",IN,150,0,20.000,75.00,0")
 }
