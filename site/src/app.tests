@@ -58,7 +58,6 @@ test "a double click removes one paper, and not the one that takes its place" {
 }
 
 test "a paper that's restored after the sample is reset doesn't share an id with the next" {
-  set_time_limit(120s)
   tab = open_tab("/")
   add_stop(tab, "412000", "OH")
   tab.click("Remove the stop at 412,000")
@@ -70,7 +69,6 @@ test "a paper that's restored after the sample is reset doesn't share an id with
 }
 
 test "Undo brings a paper back even if the sample has been reset and added to since" {
-  set_time_limit(120s)
   tab = open_tab("/")
   add_stop(tab, "412000", "OH")
   tab.click("Remove the stop at 412,000")
@@ -132,7 +130,6 @@ test "a paper that can't be stored isn't called saved" {
 }
 
 test "the browser asks before leaving with papers that couldn't be stored" {
-  set_time_limit(120s)
   tab = open_tab("/")
   tab.set_storage_full(true)
   add_stop(tab, "412000", "OH")
@@ -141,6 +138,6 @@ test "the browser asks before leaving with papers that couldn't be stored" {
 }
 
 test "random use never breaks the page" {
-  set_time_limit(120s)
+  set_time_limit(120s)  // It takes 120 steps in Chromium.
   open_tab("/").run_random_steps(120)
 }

@@ -35,7 +35,6 @@ fn trips_listed(tab: BrowserTab) -> List<Text> {
 }
 
 test "a damaged trip's text can be downloaded, and is discarded only on a yes" {
-  set_time_limit(120s)
   text = with_trip_2_damaged()
   tab = tab_on(text)
   start_trip(tab)
@@ -52,7 +51,6 @@ test "a damaged trip's text can be downloaded, and is discarded only on a yes" {
 }
 
 test "text that can't be read at all is kept whole, and later damage is added to it" {
-  set_time_limit(120s)
   tab = tab_on("\{broken")
   start_trip(tab)
   tab.reload()
@@ -64,7 +62,7 @@ test "text that can't be read at all is kept whole, and later damage is added to
 }
 
 test "a yes doesn't discard a trip that was found damaged after the question" {
-  set_time_limit(120s)
+  set_time_limit(120s)  // It keeps two tabs drawn in Chromium.
   first = tab_on(with_trip_2_damaged())
   second = open_tab("/")
   start_trip(second)
@@ -77,7 +75,6 @@ test "a yes doesn't discard a trip that was found damaged after the question" {
 }
 
 test "a logbook that an earlier release moved aside is offered too, and keeps its numbers" {
-  set_time_limit(120s)
   tab = open_tab("/")
   tab.store(:unsent, "logbook.unread", with_trip_2_damaged())
   tab.reload()
@@ -95,7 +92,6 @@ test "a logbook that an earlier release moved aside is offered too, and keeps it
 const bens_trip = "Trip 2: Ohio → Indiana"
 
 test "a finished trip that no longer passes the checks says so, until it's finished again" {
-  set_time_limit(120s)
   tab = tab_on(saved_logbook)
   expect tab.is_visible("Finished Jan 8, 2027") and notices(tab).is_empty()
   open_trip(tab, bens_trip)
@@ -131,7 +127,6 @@ test "a finished trip of 60 days is still finished" {
 }
 
 test "one of 61 days is a draft, and its quarter isn't Ready, until it's explained and finished" {
-  set_time_limit(120s)
   tab = finished_in_august(31)
   expect notices(tab) == ["This trip had been finished on Jan 8, 2027."]
   expect badges(tab) == ["1 to answer"] and tab.count(css(".paper")) == 2

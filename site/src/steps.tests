@@ -1,4 +1,7 @@
 // What a driver does on the page, for the page tests to share.
+//
+// Each run of a test has 30 seconds. Only those that could come near that on a slow machine call
+// `set_time_limit`, which can't go in a helper.
 import json
 import test_tabs { BrowserTab, css, open_tab }
 import ./rules/entry { Entry }

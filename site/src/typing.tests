@@ -1,4 +1,5 @@
-// Tries each thing that a driver can type against each way to be drawn away from it.
+// Tries each thing that a driver can type against each way to be drawn away from it. Most of these
+// tests run many times over in Chromium, so they have more time.
 import test_tabs { BrowserTab, css, open_tab }
 import ./steps { explanation_field, key_in_date, open_trip, start_trip, type_state }
 
@@ -98,7 +99,6 @@ test "after any interruption, a date that isn't whole keeps its paper from being
 }
 
 test "the browser asks before leaving with nothing typed but part of a date" {
-  set_time_limit(120s)
   tab = open_tab("/")
   key_in_date(tab, each("09", "092826"))
   tab.reload()
@@ -167,7 +167,6 @@ test "it doesn't ask once a dialog has nothing to lose" {
 }
 
 test "another tab's new trip doesn't count as typing in this one's dialog" {
-  set_time_limit(120s)
   tab = open_tab("/")
   tab.click("New trip")
   start_trip(open_tab("/"))

@@ -19,7 +19,7 @@ fn are_apart(one: Point, other: Point, least: Int) -> Bool {
 }
 
 test "every label is whole, and covers no other, nor another's dot" (chosen: List<State>) {
-  set_time_limit(120s)
+  set_time_limit(120s)  // A generated set can crowd in every state.
   expect_readable(chosen)
 }
 

@@ -145,7 +145,7 @@ test "a drive that lost any one crossing is asked for one at most" (
   moves: List<Move>,
   seed: u64,
 ) {
-  set_time_limit(120s)
+  set_time_limit(120s)  // It orders the whole drive again for each lost crossing.
   papers = shuffled_drive(start, moves, seed)
   for at, lost in papers {
     left = papers[..at] + papers[at + 1..]
@@ -155,7 +155,7 @@ test "a drive that lost any one crossing is asked for one at most" (
 
 // This tries every crossing at every reading, on papers that may come from no real drive.
 test "whenever one crossing would close every gap, just one is asked for" (scraps: List<Scrap>) {
-  set_time_limit(120s)
+  set_time_limit(120s)  // It orders the papers again for each crossing that it tries.
   for count in 0..=min(scraps.size, 10) {
     papers = from_scraps(scraps[..count])
     would_do = [0, 100, 200, 300].any(odometer => few_states.any(from => {
@@ -167,7 +167,7 @@ test "whenever one crossing would close every gap, just one is asked for" (scrap
 }
 
 test "any crossing that's lost from all the country's at one reading is asked for alone" {
-  set_time_limit(120s)
+  set_time_limit(120s)  // Over 200 crossings share one reading.
   crossings = State.all.flat_map(from => borders.neighbors(from).map(to => cross(5, from, to)))
   for at in 0..crossings.size by 7 {
     expect_one_crossing_asked(

@@ -32,7 +32,7 @@ fn count_facts(trip: Trip) -> Int {
 }
 
 test "damage anywhere loses no trip, and hides none but the one that it's in" {
-  set_time_limit(120s)
+  set_time_limit(120s)  // It reads the logbook twice for each byte.
   (whole, damage) = (read(saved_logbook), Damage.all[each(0..Damage.all.size)])
   for at in 0..saved_logbook.size {
     text = damaged(saved_logbook, at, damage)

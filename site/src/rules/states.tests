@@ -5,7 +5,7 @@ fn names_of(state: State) -> List<Text> {
 }
 
 test "any piece of any name offers just the states that it names, and is taken for no other" {
-  set_time_limit(120s)
+  set_time_limit(120s)  // It searches the states for each piece of the name.
   names = Map.of(State.all, state => (state, names_of(state)))
   label = State.all[each(0..State.all.size)].label
   for from in 0..label.size {

@@ -124,7 +124,7 @@ test "papers that were saved under one id each get their own, and keep their exp
 }
 
 test "a trip that can be finished has no unconfirmed miles" (scraps: List<Scrap>) {
-  set_time_limit(120s)
+  set_time_limit(120s)  // It orders the papers again as each one is added.
   papers = from_scraps(scraps)
   for count in 0..=papers.size {
     sheet = Sheet(Details {}, papers[..count])

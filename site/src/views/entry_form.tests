@@ -5,7 +5,7 @@ import ../steps { add_crossing, add_fuel, add_stop, key_in_date, tab_with, type_
 with test_tabs
 
 test "papers entered in any order are sorted, and outlast a reload" {
-  set_time_limit(120s)
+  set_time_limit(120s)  // It types in three papers, and each redraws the sample.
   tab = open_tab("/")
   add_fuel(tab, "412,150", "oh", "40.5")
   add_stop(tab, "412000", "west v")
@@ -90,7 +90,7 @@ test "removing a paper ends its correction, and can be undone" {
 }
 
 test "two tabs add to one trip, and one can't correct what the other has removed" {
-  set_time_limit(120s)
+  set_time_limit(120s)  // Each change redraws the sample in both tabs.
   (first, second) = (open_tab("/"), open_tab("/"))
   first.click("Edit the stop at 412,935")
   second.click("Remove the stop at 412,935")
@@ -103,7 +103,6 @@ test "two tabs add to one trip, and one can't correct what the other has removed
 }
 
 test "a correction doesn't undo one that another tab has made meanwhile" {
-  set_time_limit(120s)
   (first, second) = (open_tab("/"), open_tab("/"))
   first.click("Edit the receipt at 412,519")
   second.click("Edit the receipt at 412,519")
@@ -151,7 +150,6 @@ fn with_a_stop_that_has_no_year() -> BrowserTab {
 }
 
 test "a date with no year has to be typed again after a look at the report" {
-  set_time_limit(120s)
   tab = with_a_stop_that_has_no_year()
   for control in ["Report", "Worksheet", "Add stop"] { tab.click(control) }
   expect tab.count(css(".paper")) == 4 and tab.is_visible(lost_date) and tab.is_focused("Date")
@@ -162,7 +160,6 @@ test "a date with no year has to be typed again after a look at the report" {
 }
 
 test "a short year doesn't erase a stop's date, though clearing the field does" {
-  set_time_limit(120s)
   tab = tab_with(ohio_in_september(ends_at: 1300))
   tab.click("Edit the stop at 1,000")
   key_in_date(tab, "092726")
@@ -175,7 +172,6 @@ test "a short year doesn't erase a stop's date, though clearing the field does" 
 }
 
 test "a half-typed date doesn't turn up on another paper, and holds up its own" {
-  set_time_limit(120s)
   tab = with_a_stop_that_has_no_year()
   tab.click("Edit the crossing at 1,100")
   expect tab.value("Date") == "" and tab.count(css("#day:invalid, .field small")) == 0
@@ -190,7 +186,6 @@ test "a half-typed date doesn't turn up on another paper, and holds up its own" 
 }
 
 test "a half-typed date that's cleared is given up, but passing through a lost one isn't" {
-  set_time_limit(120s)
   tab = with_a_stop_that_has_no_year()
   for control in ["Report", "Worksheet"] { tab.click(control) }
   key_in_date(tab, "")
@@ -205,7 +200,6 @@ test "a half-typed date that's cleared is given up, but passing through a lost o
 }
 
 test "the date field starts afresh for the next paper, and a whole date comes back" {
-  set_time_limit(120s)
   tab = with_a_stop_that_has_no_year()
   key_in_date(tab, "09272026")
   tab.click("Edit the stop at 1,300")
@@ -219,7 +213,6 @@ test "the date field starts afresh for the next paper, and a whole date comes ba
 }
 
 test "a short year that's cleared on the spot leaves the stop undated" {
-  set_time_limit(120s)
   tab = tab_with(ohio_in_september(ends_at: 1300))
   tab.click("Edit the stop at 1,000")
   key_in_date(tab, "092726")

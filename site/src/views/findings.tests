@@ -72,7 +72,6 @@ test "a half-typed explanation is still there after a look at the report" {
 }
 
 test "an explanation doesn't replace one that another tab has given meanwhile" {
-  set_time_limit(120s)
   (first, second) = (open_tab("/"), open_tab("/"))
   for tab in [first, second] { tab.click(css("li:nth-child(3) button", text: "Explain it")) }
   for (tab, words) in [(second, "It's smudged."), (first, "I guessed.")] {
@@ -182,7 +181,6 @@ test "the worksheet shows each date's year" {
 }
 
 test "a receipt with last year's date is questioned until it's corrected" {
-  set_time_limit(120s)
   tab = with_last_years_fuel()
   expect notes(tab) == [far_apart, last_year_to_this] and tab.is_disabled("Finish trip")
   tab.click("Correct Jan 5, 2026")
@@ -196,7 +194,6 @@ test "a receipt with last year's date is questioned until it's corrected" {
 }
 
 test "dates that are far apart can be explained, and the fuel then goes by its own date" {
-  set_time_limit(120s)
   tab = with_last_years_fuel()
   explain(tab, "It's as printed.")
   tab.click("Finish trip")
@@ -210,7 +207,6 @@ test "dates that are far apart can be explained, and the fuel then goes by its o
 }
 
 test "a last receipt that's dated years ahead is questioned" {
-  set_time_limit(120s)
   tab = january_trip_with(on(1, 6, fuel(1400, :ohio, 100), year: 2062))
   expect notes(tab) == [
     far_apart,
@@ -221,7 +217,6 @@ test "a last receipt that's dated years ahead is questioned" {
 }
 
 test "a half-typed explanation of the dates outlasts a later paper" {
-  set_time_limit(120s)
   tab = with_last_years_fuel()
   tab.click("Explain it")
   tab.type(explanation_field, "It's as")
@@ -242,7 +237,6 @@ fn with_dayton_twice() -> BrowserTab {
 }
 
 test "a receipt that's entered twice is questioned, and counts until it's removed" {
-  set_time_limit(120s)
   tab = with_dayton_twice()
   expect tab.texts(css(".finding h3")) == ["Was this receipt entered twice?"]
   expect tab.is_disabled("Finish trip")
@@ -256,7 +250,6 @@ test "a receipt that's entered twice is questioned, and counts until it's remove
 }
 
 test "two receipts that are alike can be explained, and the report has both question and answer" {
-  set_time_limit(120s)
   tab = with_dayton_twice()
   explain(tab, "Two tanks, 40 each.")
   tab.click("Finish trip")
@@ -271,7 +264,6 @@ test "two receipts that are alike can be explained, and the report has both ques
 }
 
 test "a third receipt is questioned too, until its gallons are corrected" {
-  set_time_limit(120s)
   tab = with_dayton_twice()
   add_fuel(tab, "1050", "OH", "40")
   expect tab.texts(css(".finding h3"))

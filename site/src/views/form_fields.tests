@@ -11,7 +11,7 @@ fn highlighted(tab: BrowserTab) -> Text? {
 type Step = down | up | left | escape | retype
 
 test "after any two steps, Tab takes the row that the arrows chose, or else reads what was typed" {
-  set_time_limit(10m)
+  set_time_limit(10m)  // Each run tries 25 pairs of steps in Chromium.
   (tab, way_out) = (open_tab("/"), each("tab", "shift+tab"))
   (typed, read_as) = each(("mi", "Michigan"), ("new", "new"), ("", ""), ("zz", "zz"))
   for steps in Step.all.flat_map(first => Step.all.map(second => [first, second])) {
@@ -44,7 +44,7 @@ test "a click opens the list of states, Enter picks from it, and a miss is expla
 }
 
 test "a later word of a state's name is offered nothing, stays as typed, and is refused" {
-  set_time_limit(10m)
+  set_time_limit(10m)  // Each run tries 12 names and ways out in Chromium.
   tab = open_tab("/")
   (kind, field, button) = each(
     ("Stop", "State", "Add stop"),
@@ -69,7 +69,6 @@ test "a later word of a state's name is offered nothing, stays as typed, and is 
 }
 
 test "a code or the start of a whole name still gives its state" {
-  set_time_limit(120s)
   (tab, way_out) = (open_tab("/"), each("tab", "enter"))
   for (typed, state) in [
     ("NM", "New Mexico"),
@@ -85,7 +84,6 @@ test "a code or the start of a whole name still gives its state" {
 }
 
 test "a blank field names no state, so Enter takes one only after an arrow key" {
-  set_time_limit(120s)
   tab = open_tab("/")
   tab.type("Odometer", "413500")
   tab.type("State", each("", " "))

@@ -72,7 +72,6 @@ test "the sample can be reset" {
 }
 
 test "papers that were typed into the sample aren't erased without a yes" {
-  set_time_limit(120s)
   tab = open_tab("/")
   add_stop(tab, "412000", "OH")
   tab.click("Trips")
@@ -89,7 +88,6 @@ test "each tab stays on its own trip" {
 }
 
 test "the truck's details don't undo what another tab has saved meanwhile" {
-  set_time_limit(120s)
   (first, second) = (open_tab("/"), open_tab("/"))
   first.click("Driver and truck")
   second.click("Driver and truck")

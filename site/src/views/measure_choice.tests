@@ -26,7 +26,6 @@ fn chosen(tab: BrowserTab) -> List<Text> { tab.texts(css(".report-buttons [aria-
 fn labels(tab: BrowserTab) -> Text { tab.texts(css(".stats dt")).join(" | ") }
 
 test "a trip's screen, CSV and printout have the same kilometers" {
-  set_time_limit(120s)
   tab = tab_on_trip(1, two_trips_and([]))
   choose(tab, "Kilometers")
   csv = download_csv(tab)
@@ -59,7 +58,6 @@ test "a trip's screen, CSV and printout have the same kilometers" {
 }
 
 test "a quarter's screen, CSV and printout have the same kilometers" {
-  set_time_limit(120s)
   tab = tab_on_trip(1, two_trips_and([]))
   tab.click("Quarters")
   choose(tab, "Kilometers")
@@ -92,7 +90,6 @@ test "a quarter's screen, CSV and printout have the same kilometers" {
 }
 
 test "a quarter's problems and its missing trip stay in miles" {
-  set_time_limit(120s)
   tab = tab_on_trip(1, two_trips_and([
     finished([on(10, 5, stop(1700, :illinois)), stop(1800, :illinois)]),
   ]))
@@ -108,7 +105,6 @@ test "a quarter's problems and its missing trip stay in miles" {
 }
 
 test "it's one choice for both reports, which begins as Miles and outlasts a reload" {
-  set_time_limit(120s)
   tab = tab_on_trip(1, two_trips_and([]))
   expect chosen(tab) == ["Miles"] and stats(tab) == "1,000 | 1,300 | 300 | 40.000"
   expect labels(tab) == "First reading | Last reading | Miles driven | Gallons bought"
@@ -130,7 +126,6 @@ test "it's one choice for both reports, which begins as Miles and outlasts a rel
 }
 
 test "a draft's unconfirmed part is in kilometers, and its notes and worksheet aren't" {
-  set_time_limit(120s)
   tab = tab_on_trip(1, book_of([drafted([stop(1000, :ohio), stop(1200, :indiana)])]))
   worksheet = tab.screen()
   tab.click("Report")
@@ -146,7 +141,6 @@ test "a draft's unconfirmed part is in kilometers, and its notes and worksheet a
 }
 
 test "choosing in one tab shows in another, and leaves the logbook as it was" {
-  set_time_limit(120s)
   (first, second) = (tab_on_trip(1, two_trips_and([])), open_tab("/"))
   saved = first.stored(:unsent, "logbook")
   choose(second, "Kilometers")
@@ -155,7 +149,6 @@ test "choosing in one tab shows in another, and leaves the logbook as it was" {
 }
 
 test "a saved choice that can't be read is Miles, and one that can't be saved still shows" {
-  set_time_limit(120s)
   tab = tab_on_trip(1, two_trips_and([]))
   choose(tab, "Kilometers")
   tab.store(:local, "measure", `"leagues"`)
@@ -168,7 +161,6 @@ test "a saved choice that can't be read is Miles, and one that can't be saved st
 }
 
 test "the largest readings can be read on a phone, on either report" {
-  set_time_limit(120s)
   start = each(9_999_899, 1)
   tab = tab_on_trip(1, book_of([
     finished([on(10, 5, stop(start, :texas)), stop(9_999_999, :texas)]),

@@ -29,7 +29,6 @@ fn finish_and_return(tab: BrowserTab) {
 }
 
 test "a trip over a quarter's end is divided, and its own report isn't" {
-  set_time_limit(120s)
   tab = quarters_of(autumn_and([]))
   expect tab.texts(css("h2")) == ["Unit 12 · 2026 Q4"] and both_say(tab, ["Ready"])
   expect stats(tab) == "1,400 | 1,600 | 200 | 50.000 | 4.00"
@@ -57,7 +56,6 @@ test "a trip over a quarter's end is divided, and its own report isn't" {
 }
 
 test "the sample leaves nothing to total, even once it's finished" {
-  set_time_limit(120s)
   var book = book_of([])
   book.trips[0] = finished([on(1, 4, stop(0, :ohio)), stop(9, :ohio)])
   tab = quarters_of(each(book, book_of([])))
@@ -67,7 +65,6 @@ test "the sample leaves nothing to total, even once it's finished" {
 }
 
 test "a unit is one whatever its capitals, and another unit changes nothing" {
-  set_time_limit(120s)
   adas = [
     stop(1000, :ohio),
     on(12, 31, fuel(1050, :ohio, 20)),
@@ -88,7 +85,6 @@ test "a unit is one whatever its capitals, and another unit changes nothing" {
 }
 
 test "the screen begins on the open trip's unit, and another can be chosen" {
-  set_time_limit(120s)
   tab = tab_on_trip(3, autumn_and([finished(ohio_trip(), unit: "13")]))
   tab.click("Quarters")
   expect choices(tab) == ["12", "13"] and tab.has_text(css(".report"), "nothing to total yet")
@@ -98,7 +94,6 @@ test "the screen begins on the open trip's unit, and another can be chosen" {
 }
 
 test "a half-typed paper outlasts a look at the quarters" {
-  set_time_limit(120s)
   tab = open_tab("/")
   tab.type("Odometer", "412000")
   tab.click("Quarters")
@@ -107,7 +102,6 @@ test "a half-typed paper outlasts a look at the quarters" {
 }
 
 test "overlapping miles and a repeated receipt count once, and deleting a trip leaves a gap" {
-  set_time_limit(120s)
   third = [on(10, 2, stop(1450, :missouri)), fuel(1550, :missouri, 50), stop(1700, :missouri)]
   tab = quarters_of(autumn_and([finished(third)]))
   expect verdict_in(tab, "2026 Q3") == ["Ready"]
@@ -131,7 +125,6 @@ test "overlapping miles and a repeated receipt count once, and deleting a trip l
 }
 
 test "a trip that begins in another state needs its crossing" {
-  set_time_limit(120s)
   tab = quarters_of(autumn_and([finished([on(10, 3, stop(1600, :kansas)), stop(1700, :kansas)])]))
   expect verdict_in(tab, "2026 Q4")
     == ["Not ready", "Trip 2 ends in Missouri at 1,600, but trip 3 begins there in Kansas"]
@@ -150,7 +143,6 @@ test "a trip that begins in another state needs its crossing" {
 }
 
 test "a reopened trip doesn't count until it's finished again" {
-  set_time_limit(120s)
   tab = quarters_of(autumn_and([]))
   open_trip(tab, "Trip 2: Indiana → Missouri (finished)")
   tab.click("Reopen")
@@ -167,7 +159,6 @@ test "a reopened trip doesn't count until it's finished again" {
 }
 
 test "a trip with no date is in every quarter's problems, and in none's figures" {
-  set_time_limit(120s)
   papers = [stop(1600, :missouri), stop(1700, :missouri)]
   tab = quarters_of(autumn_and([each(drafted(papers), finished(papers))]))
   expect both_say(tab, ["Not ready", "Trip 3 has no date"])
@@ -177,7 +168,6 @@ test "a trip with no date is in every quarter's problems, and in none's figures"
 }
 
 test "a quarter that goes back, and then unreadable text, keep every quarter from being Ready" {
-  set_time_limit(120s)
   last_year = [on(10, 3, stop(1600, :missouri), year: 2025), stop(1700, :missouri)]
   book = autumn_and([finished(last_year)])
   tab = quarters_of(book)
@@ -201,7 +191,6 @@ test "a quarter that goes back, and then unreadable text, keep every quarter fro
 }
 
 test "a quarter downloads as a spreadsheet, which says whether it's Ready" {
-  set_time_limit(120s)
   tab = quarters_of(autumn_and([drafted([on(10, 3, stop(1600, :missouri))])]))
   fourth = download_csv(tab)
   tab.type("Quarter", "2026 Q3")
@@ -226,7 +215,6 @@ fn with_a_gap() -> Logbook {
 }
 
 test "a gap's miles go to no state, until the missing trip is started and finished" {
-  set_time_limit(120s)
   tab = quarters_of(with_a_gap())
   expect verdict_in(tab, "2026 Q3") == ["Ready"]
     and verdict_in(tab, "2026 Q4") == ["Not ready", gap]
@@ -246,7 +234,6 @@ test "a gap's miles go to no state, until the missing trip is started and finish
 }
 
 test "once one tab has started the missing trip, another doesn't offer it" {
-  set_time_limit(120s)
   (first, second) = (quarters_of(with_a_gap()), open_tab("/"))
   second.click("Quarters")
   expect second.is_visible("Start the missing trip")
@@ -257,7 +244,6 @@ test "once one tab has started the missing trip, another doesn't offer it" {
 }
 
 test "a quarter fits a phone, and prints with its problems and none of the controls" {
-  set_time_limit(120s)
   tab = quarters_of(with_a_gap())
   tab.resize(360, 740)
   expect ["html", ".by-state", ".by-trip"].all(part => not tab.overflows_horizontally(css(part)))
@@ -270,7 +256,6 @@ test "a quarter fits a phone, and prints with its problems and none of the contr
 }
 
 test "a trip that's opened from far down a phone's screen shows from its top" {
-  set_time_limit(120s)
   tab = quarters_of(with_a_gap())
   tab.resize(360, 400)
   tab.click(each("Open trip 2", "Start the missing trip"))
@@ -290,7 +275,6 @@ fn add_stop_in_toledo(tab: BrowserTab, day: Str) {
 }
 
 test "a truck that parks over a quarter's end has a stop for each day, and gives each its miles" {
-  set_time_limit(120s)
   tab = tab_with([on(9, 29, stop(1000, :ohio)), on(10, 2, stop(1900, :ohio))])
   for day in ["2026-09-30", "2026-10-01", ""] { add_stop_in_toledo(tab, day) }
   expect tab.count(css(".paper")) == 5
@@ -303,7 +287,6 @@ test "a truck that parks over a quarter's end has a stop for each day, and gives
 }
 
 test "the stop that the missing trip begins with doesn't shut out the real one" {
-  set_time_limit(120s)
   later = [on(10, 5, stop(1700, :indiana)), stop(1800, :indiana)]
   tab = quarters_of(book_of([finished(ohio_in_september(ends_at: 1300)), finished(later)]))
   tab.click("Start the missing trip")
@@ -315,7 +298,6 @@ test "the stop that the missing trip begins with doesn't shut out the real one" 
 }
 
 test "a quarter isn't Ready while a later draft shows that miles are missing" {
-  set_time_limit(120s)
   later = [on(10, 1, stop(1700, :indiana)), stop(1800, :indiana)]
   tab = quarters_of(book_of([finished(ohio_in_september(ends_at: 1300)), drafted(later)]))
   expect verdict_in(tab, "2026 Q4") == ["Not ready", "Trip 2 is a draft"]
@@ -333,7 +315,6 @@ test "a quarter isn't Ready while a later draft shows that miles are missing" {
 }
 
 test "nor while an earlier draft does" {
-  set_time_limit(120s)
   tab = quarters_of(book_of([
     finished([on(10, 1, stop(1000, :ohio)), stop(1300, :ohio)]),
     drafted([on(9, 28, stop(500, :ohio)), stop(600, :ohio)]),

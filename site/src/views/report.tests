@@ -1,4 +1,3 @@
-// A test that types in a whole trip is slow if it moves to Chromium, so those get more time.
 import test_tabs { BrowserTab, css, open_blank_tab, open_tab }
 import ../readouts { badges, distance, paper_rows, state_rows, stats }
 import ../rules/papers { ohio_trip }
@@ -10,7 +9,7 @@ import ../steps {
 with test_tabs
 
 test "a finished report has each state's miles and fuel" {
-  set_time_limit(120s)
+  set_time_limit(120s)  // It types in eight papers.
   tab = ohio_to_indiana()
   add_stop(tab, "1425", "OH")
   add_fuel(tab, "1410", "OH", "10.125", cost: "39.99")
@@ -47,7 +46,6 @@ test "a draft says what's unconfirmed, and lists every paper" {
 }
 
 test "a comma marks thousands and never a fraction, whatever the browser's region" {
-  set_time_limit(120s)
   tab = open_blank_tab()
   tab.set_language(each("en-DE", "en-ZA", "es"))
   tab.visit("/")
@@ -73,7 +71,6 @@ test "an empty trip has an empty report, and can't be finished" {
 }
 
 test "a move between states that don't touch blocks finishing, even with a crossing for it" {
-  set_time_limit(120s)
   tab = ohio_to_indiana()
   expect tab.is_visible("Ready to finish") and not tab.is_disabled("Finish trip")
   add_stop(tab, "1400", "MO")
@@ -83,7 +80,6 @@ test "a move between states that don't touch blocks finishing, even with a cross
 }
 
 test "questioned fuel needs an explanation, and the report has both" {
-  set_time_limit(120s)
   tab = ohio_to_indiana()
   add_fuel(tab, "1050", "UT", "5")
   expect tab.is_disabled("Finish trip")
@@ -94,7 +90,6 @@ test "questioned fuel needs an explanation, and the report has both" {
 }
 
 test "finishing asks about a paper that's still in the form" {
-  set_time_limit(120s)
   tab = ohio_to_indiana()
   tab.type("Odometer", "1300")
   tab.click("Finish trip")
@@ -106,7 +101,6 @@ test "finishing asks about a paper that's still in the form" {
 }
 
 test "finishing asks about an explanation that's being reworded" {
-  set_time_limit(120s)
   tab = ohio_to_indiana()
   add_fuel(tab, "1050", "UT", "5")
   explain(tab, "No idea.")
@@ -117,7 +111,7 @@ test "finishing asks about an explanation that's being reworded" {
 }
 
 test "a trip that another tab breaks at the last moment isn't finished" {
-  set_time_limit(120s)
+  set_time_limit(120s)  // It types in a whole trip, and opens a second tab.
   tab = ohio_to_indiana()
   tab.type("Odometer", "1300")
   tab.click("Finish trip")
@@ -127,7 +121,6 @@ test "a trip that another tab breaks at the last moment isn't finished" {
 }
 
 test "Undo can't change a trip that's been finished since" {
-  set_time_limit(120s)
   tab = ohio_to_indiana()
   add_stop(tab, "1400", "TX")
   tab.click("Remove the stop at 1,400")
@@ -138,7 +131,6 @@ test "Undo can't change a trip that's been finished since" {
 }
 
 test "a finished trip downloads as a spreadsheet" {
-  set_time_limit(120s)
   tab = ohio_to_indiana()
   tab.click("Finish trip")
   csv = download_csv(tab)
@@ -161,7 +153,7 @@ fn with_a_huge_tank() -> BrowserTab {
 }
 
 test "the report shows the truck's figures, as a draft and finished, on screen and in print" {
-  set_time_limit(120s)
+  set_time_limit(120s)  // It types in three receipts, and prints in Chromium.
   tab = with_a_huge_tank()
   tab.click(each("Report", "Finish trip"))
   line = "Tank: 999 gallons · Usually 6.5 mpg · Gauge at the start: Not known"
@@ -177,7 +169,6 @@ test "the report's figures for the truck are the trip's own" {
 }
 
 test "the spreadsheet counts each state's receipts with no amount" {
-  set_time_limit(120s)
   tab = with_a_huge_tank()
   tab.click("Finish trip")
   csv = download_csv(tab)
@@ -192,7 +183,6 @@ fn right_edges(tab: BrowserTab, selector: Str) -> List<F64> {
 }
 
 test "in print, each heading of the states' figures ends where they do" {
-  set_time_limit(120s)
   tab = open_tab("/")
   tab.click("Report")
   tab.set_printing(true)

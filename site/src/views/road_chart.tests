@@ -39,7 +39,6 @@ test "the tank's line falls with the miles, and steps up at a receipt" {
 }
 
 test "the keyboard can read the miles of each stretch" {
-  set_time_limit(120s)
   tab = open_tab("/")
   tab.focus("Add stop")
   tab.press("tab")

@@ -27,7 +27,6 @@ test "an empty trip has a blank map" {
 }
 
 test "from Jacksonville to Boston, every label is whole and apart, on a desktop and on a phone" {
-  set_time_limit(120s)
   tab = tab_with(trip_through(east_coast))
   tab.resize(each(1280, 360), 800)
   expect tab.texts(css(".shield text"))
@@ -53,7 +52,6 @@ test "from Jacksonville to Boston, every label is whole and apart, on a desktop 
 const pennsylvania = css("polygon[data-tip=Pennsylvania]")
 
 test "a tap names a state, on its shape or its label, until the next touch" {
-  set_time_limit(120s)
   tab = tab_with(trip_through(east_coast))
   tab.resize(360, 800)
   tab.tap(pennsylvania)
@@ -71,7 +69,6 @@ test "a tap names a state, on its shape or its label, until the next touch" {
 }
 
 test "the mouse names a state, on its shape or its label" {
-  set_time_limit(120s)
   tab = tab_with(trip_through(east_coast))
   tab.resize(1280, 800)
   tab.hover(pennsylvania)
