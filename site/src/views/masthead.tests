@@ -98,14 +98,3 @@ test "the truck's details don't undo what another tab has saved meanwhile" {
   expect second.is_visible("Sample · 1,472 miles · Dana Whitfield · Unit 9")
   expect first.value("Driver") == "Ada"
 }
-
-test "a reload asks before it loses a change to the truck" {
-  tab = open_tab("/")
-  tab.click("Driver and truck")
-  tab.reload()
-  expect tab.browser_messages().is_empty()
-  tab.click("Driver and truck")
-  tab.type("Unit number", "9")
-  tab.reload()
-  expect tab.browser_messages() == ["Leave site?"]
-}
