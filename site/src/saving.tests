@@ -138,3 +138,13 @@ test "one of 61 days is a draft, and its quarter isn't Ready, until it's explain
   tab.click("Quarters")
   expect verdict(tab) == ["Ready"]
 }
+
+// The release that first asked about dates saved this. Its stops are on Jul 1 and Sep 15.
+const saved_with_far_dates: Str = embed "rules/golden/far_dates.json"
+
+test "a trip whose dates were explained in an earlier release is still finished" {
+  tab = tab_on(saved_with_far_dates)
+  expect tab.is_visible("Finished Jan 8, 2027") and notices(tab).is_empty()
+  expect tab.texts(css(".questions :is(strong, em)"))
+    == ["At 1,300: Is one of these dates wrong?", "The driver says: It's so."]
+}

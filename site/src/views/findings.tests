@@ -2,8 +2,8 @@ import test_tabs { BrowserTab, css, open_tab }
 import ../readouts { badges, state_rows, stats }
 import ../rules/papers { cross, fuel, ohio_trip, on, stop }
 import ../steps {
-  add_crossing, add_fuel, add_stop, explain, explanation_field, new_trip, ohio_to_indiana,
-  save_explanation, tab_with,
+  add_crossing, add_fuel, add_stop, download_csv, explain, explanation_field, new_trip,
+  ohio_to_indiana, save_explanation, tab_with,
 }
 
 with test_tabs
@@ -224,6 +224,67 @@ test "a half-typed explanation of the dates outlasts a later paper" {
   add_stop(tab, "1500", "OH")
   expect tab.has_text(css(".finding p"), "Jan 7, 2027 at 1,500")
   expect tab.value(explanation_field) == "It's as"
+}
+
+// The questions that stand at the paper in this row of the worksheet, counting from 1.
+fn asked_at(tab: BrowserTab, row: Int) -> List<Text> {
+  tab.texts(css("li:nth-child({row}) .finding h3"))
+}
+
+test "two receipts can raise seven questions, which the report lists in order" {
+  tab = tab_with([
+    on(7, 1, stop(1000, :ohio)),
+    stop(1200, :ohio),
+    on(7, 1, fuel(1100, :utah, 250)),
+    Entry { ..on(4, 1, fuel(1100, :utah, 250)), place: "Provo" },
+  ])
+  (in_utah, twice) = ("Was this fuel bought in Utah?", "Was this receipt entered twice?")
+  (too_much, goes_back) = ("Where did this fuel go?", "Is this date or this reading wrong?")
+  expect badges(tab) == ["7 to answer"]
+  expect tab.texts(css(".paper strong"))[1..3]
+    == ["250.000 gal in Utah", "250.000 gal in Provo, UT"]
+  expect asked_at(tab, 2) == [in_utah, too_much, far_apart]
+  expect asked_at(tab, 3) == [in_utah, twice, too_much, goes_back]
+  tab.click("Report")
+  expect tab.texts(css(".questions strong"))
+    == [in_utah, in_utah, twice, too_much, too_much, goes_back, far_apart].map(
+      it => "At 1,100: {it}"
+    )
+  expect download_csv(tab).rows.map(row => Text(row.split(',').list()[6])) == ["7", "7"]
+}
+
+fn from_july_to_september() -> BrowserTab {
+  tab_with([
+    on(7, 1, stop(1000, :ohio)),
+    on(7, 1, stop(1100, :ohio)),
+    on(9, 15, stop(1200, :ohio)),
+    on(9, 15, stop(1300, :ohio)),
+  ])
+}
+
+test "of the papers that share a far-off date, the one nearest the trip's end is corrected" {
+  tab = from_july_to_september()
+  for (button, reading) in [("Correct Jul 1, 2026", "1000"), ("Correct Sep 15, 2026", "1300")] {
+    tab.click(button)
+    expect tab.value("Odometer") == reading
+  }
+}
+
+fn add_stop_on_september_15(tab: BrowserTab, odometer: Str) {
+  tab.type("Date", "2026-09-15")
+  add_stop(tab, odometer, "OH")
+}
+
+test "an explanation of the dates lapses while a paper lies beyond them, and then comes back" {
+  tab = from_july_to_september()
+  explain(tab, "It was in the shop.")
+  expect badges(tab) == ["Ready to finish"]
+  add_stop_on_september_15(tab, "1250")
+  expect badges(tab) == ["Ready to finish"] and tab.count(css(".paper")) == 5
+  add_stop_on_september_15(tab, "1400")
+  expect badges(tab) == ["1 to answer"] and tab.count(css("q")) == 0
+  tab.click("Remove the stop at 1,400")
+  expect badges(tab) == ["Ready to finish"] and tab.texts(css("q")) == ["It was in the shop."]
 }
 
 fn with_dayton_twice() -> BrowserTab {

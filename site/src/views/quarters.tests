@@ -1,11 +1,15 @@
 import json
 import test_tabs { BrowserTab, css, open_tab, wait }
 import ../readouts { distance, state_rows, stats, trip_rows, verdict }
-import ../rules/papers { fuel, ohio_trip, on, stop }
+import ../rules/entry { Entry, Odometer }
+import ../rules/papers { cross, fuel, ohio_trip, on, paid, stop }
 import ../rules/logbook { Logbook }
+import ../rules/states { State }
+import ../rules/trip { Trip }
 import ../rules/trips { autumn_and, book_of, drafted, finished, ohio_in_september }
 import ../steps {
-  add_crossing, add_stop, download_csv, open_trip, quarters_of, start_trip, tab_on_trip, tab_with,
+  add_crossing, add_stop, download_csv, explain, open_trip, quarters_of, start_trip, tab_on_trip,
+  tab_with,
 }
 
 with test_tabs
@@ -326,4 +330,118 @@ test "nor while an earlier draft does" {
     "300",
   ]
   expect tab.texts(css(".problems button")) == ["Open trip 2", "Open trip 1"]
+}
+
+// A trip between two stops in one state, with these receipts. Its first stop is on this day of
+// July.
+fn in_july(day: Int, state: State, from: Odometer, to: Odometer, receipts: [Entry] = []) -> Trip {
+  finished([on(7, day, stop(from, state)), stop(to, state)] + receipts)
+}
+
+test "a quarter with many kinds of problem lists them in order" {
+  tab = quarters_of(book_of([
+    in_july(1, :ohio, 1000, 1200, [fuel(1150, :ohio, 20)]),
+    in_july(2, :ohio, 1100, 1300, [fuel(1150, :ohio, 20)]),
+    in_july(3, :indiana, 1300, 1400),
+    in_july(4, :indiana, 1401, 1500),
+    drafted([on(7, 5, stop(1600, :indiana))]),
+    drafted([stop(900, :ohio)]),
+  ]))
+  expect verdict_in(tab, "2026 Q3") == [
+    "Not ready",
+    "There's a gap of 1 mile from 1,400 to 1,401, between trips 3 and 4",
+    "There's a gap of 100 miles from 900 to 1,000, next to trip 6, which is a draft",
+    "There's a gap of 100 miles from 1,500 to 1,600, next to trip 5, which is a draft",
+    "Trips 1 and 2 overlap from 1,100 to 1,200",
+    "Trip 2 ends in Ohio at 1,300, but trip 3 begins there in Indiana",
+    "The receipt at 1,150 is on trips 1 and 2",
+    "Trip 5 is a draft",
+    "Trip 6 has no date",
+  ]
+  expect state_rows(tab) == [
+    "Indiana | 199 | 0.000 | $0.00",
+    "Ohio | 300 | 20.000 | $0.00",
+    "Total | 499 | 20.000 | $0.00",
+  ]
+  expect tab.count(css(".problems button"), showing: "Start the missing trip") == 1
+  expect tab.texts(css(".problems li:first-child button"))[0] == "Start the missing trip"
+}
+
+test "overlaps and changes of state are listed together, by their trips' numbers" {
+  tab = quarters_of(book_of([
+    in_july(2, :ohio, 100, 200),
+    in_july(3, :indiana, 200, 300),
+    in_july(3, :indiana, 250, 400),
+    in_july(1, :kentucky, 0, 100),
+  ]))
+  expect verdict(tab)[1..] == [
+    "Trip 1 ends in Ohio at 200, but trip 2 begins there in Indiana",
+    "Trips 2 and 3 overlap from 250 to 300",
+    "Trip 4 ends in Kentucky at 100, but trip 1 begins there in Ohio",
+  ]
+}
+
+test "a trip that's entered three times counts once, with the first one's receipt" {
+  receipts = [fuel(1100, :ohio, 20), paid(1100, :ohio, 20, 75), paid(1100, :ohio, 20, 80)]
+  tab = quarters_of(book_of(receipts.map(receipt => in_july(1, :ohio, 1000, 1100, [receipt]))))
+  expect verdict_in(tab, "2026 Q3") == [
+    "Not ready",
+    "Trips 1 and 2 overlap from 1,000 to 1,100",
+    "Trips 1 and 3 overlap from 1,000 to 1,100",
+    "Trips 2 and 3 overlap from 1,000 to 1,100",
+    "The receipt at 1,100 is on trips 1, 2, and 3",
+  ]
+  expect tab.texts(css(".problems li:last-child button"))
+    == ["Open trip 1", "Open trip 2", "Open trip 3"]
+  expect trip_rows(tab) == ["Trip 1 | Ada | 100", "Trip 2 | Ada | 0", "Trip 3 | Ada | 0"]
+  expect download_csv(tab).rows == ["12,2026 Q3,Not ready,OH,100,20.000,0.00,1"]
+}
+
+test "a state that only sold fuel comes last for the trip, and by its name for the quarter" {
+  tab = tab_with([
+    on(7, 1, stop(1000, :ohio)),
+    paid(1050, :alabama, 10, 0),
+    cross(1100, :ohio, :indiana),
+    fuel(1200, :indiana, 40),
+    stop(1300, :indiana),
+  ])
+  explain(tab, "The card is billed from Alabama.")
+  tab.click("Finish trip")
+  expect state_rows(tab) == [
+    "Ohio | 100 | 0.000 | $0.00",
+    "Indiana | 200 | 40.000 | $0.00",
+    "Alabama | 0 | 10.000 | $0.00",
+    "Total | 300 | 50.000 | $0.00",
+  ]
+  expect download_csv(tab).rows.map(row => Text(row.split(',').list()[7])) == ["OH", "IN", "AL"]
+  left_out = "“Paid” leaves out 1 receipt with no amount."
+  expect tab.is_visible(left_out)
+  tab.click("Quarters")
+  expect verdict(tab) == ["Ready"] and stats(tab) == "1,000 | 1,300 | 300 | 50.000 | 6.00"
+  expect download_csv(tab).rows == [
+    "12,2026 Q3,Ready,AL,0,10.000,0.00,0",
+    "12,2026 Q3,Ready,IN,200,40.000,0.00,1",
+    "12,2026 Q3,Ready,OH,100,0.000,0.00,0",
+  ]
+  expect tab.is_visible(left_out)
+}
+
+test "a unit that lacks the chosen quarter shows its latest, and the choice is kept" {
+  tab = tab_on_trip(3, book_of([
+    finished([on(4, 1, stop(0, :ohio)), stop(100, :ohio)]),
+    finished([on(7, 1, stop(100, :ohio)), stop(300, :ohio)]),
+    finished([on(1, 5, stop(0, :ohio)), stop(50, :ohio)], unit: "9"),
+    finished([on(10, 1, stop(50, :ohio)), stop(90, :ohio)], unit: "9"),
+  ]))
+  tab.click("Quarters")
+  expect choices(tab)[..2] == ["9", "12"] and tab.texts(css("h2")) == ["Unit 9 · 2026 Q4"]
+  for (field, choice, shown) in [
+    ("Unit", "12", "Unit 12 · 2026 Q3"),
+    ("Quarter", "2026 Q2", "Unit 12 · 2026 Q2"),
+    ("Unit", "9", "Unit 9 · 2026 Q4"),
+    ("Unit", "12", "Unit 12 · 2026 Q2"),
+  ] {
+    tab.type(field, choice)
+    expect tab.texts(css("h2")) == [shown]
+  }
 }
