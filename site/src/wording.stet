@@ -1,6 +1,5 @@
 // How the page names papers, trips and amounts.
 import locale
-import ./rules/draft
 import ./rules/entry { Entry, Gallons }
 import ./rules/logbook { sample_id }
 import ./rules/route { Route }
@@ -20,9 +19,7 @@ pub fn title(entry: Entry) -> Text {
 }
 
 // Names a paper in the middle of a sentence, as in "the stop at 412,300".
-pub fn mention(entry: Entry) -> Text {
-  "the {draft.kind_of(entry).noun} at {entry.odometer.with_commas()}"
-}
+pub fn mention(entry: Entry) -> Text { "the {entry.kind().noun} at {entry.odometer.with_commas()}" }
 
 pub fn location(entry: Entry) -> Text {
   state = entry.state_before()
@@ -46,7 +43,7 @@ pub fn particulars(entry: Entry) -> List<Text> {
 
 pub fn small_print(entry: Entry) -> Text {
   var parts = particulars(entry)
-  if parts.is_empty() { parts.push(draft.kind_of(entry).label) }
+  if parts.is_empty() { parts.push(entry.kind().label) }
   if entry.day is some(day) { parts.insert(0, locale.date(day)) }
   parts.join(" · ")
 }

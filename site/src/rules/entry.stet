@@ -25,6 +25,20 @@ pub data Entry {
   day: time.Date? = none,
 }
 
+pub table Kind | label: Str | noun: Str {
+  stop         | "Stop"     | "stop"
+  crossing     | "Crossing" | "crossing"
+  fuel         | "Fuel"     | "receipt"
+}
+
+pub fn Entry.kind(self) -> Kind {
+  match @paper {
+    :stop(_) => :stop
+    :crossing(_) => :crossing
+    :fuel(_) => :fuel
+  }
+}
+
 // A waypoint is a stop or a crossing. Only waypoints say where the truck was. A receipt never
 // does, or it could vouch for itself.
 pub fn Entry.is_waypoint(self) -> Bool { @paper is not :fuel(_) }

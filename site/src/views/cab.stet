@@ -1,7 +1,7 @@
 // The sample trip's introduction, with the papers that are still lying in its cab.
-import ../rules/draft { Draft }
 import ../rules/entry { Entry }
 import ../rules/sample
+import ../rules/typed_paper { TypedPaper }
 import ../store
 import ../wording
 import ./entry_form
@@ -33,13 +33,13 @@ view Slip(entry: Entry) {
     if @is_correction {
       entry_form.correct(entry)
     } else {
-      entry_form.suggest(Draft.from_entry(entry))
+      entry_form.suggest(TypedPaper.from_entry(entry))
     }
   }
 
   <button class="plain slip" on.click={pick_up()}>
     <small>
-      if @is_correction { "Misread receipt" } else { {draft.kind_of(entry).noun} }
+      if @is_correction { "Misread receipt" } else { {entry.kind().noun} }
     </small>
     <strong>
       if entry.paper is :crossing(crossing) {

@@ -1,7 +1,7 @@
 // The form for adding a paper, or correcting one.
 import widgets/toasts
-import ../rules/draft { Draft, Kind }
-import ../rules/entry { Entry }
+import ../rules/entry { Entry, Kind }
+import ../rules/typed_paper { TypedPaper }
 import ../store
 import ../wording
 import ./form_fields { DateField, Field, NumberField, StateField }
@@ -11,8 +11,8 @@ import ./form_fields { DateField, Field, NumberField, StateField }
 data Job {
   trip_id: Int? = none,
   correcting: Entry? = none,
-  began_as: Draft = Draft {},
-  typed: Draft = Draft {},
+  began_as: TypedPaper = TypedPaper {},
+  typed: TypedPaper = TypedPaper {},
   hint: Text = "",
   was_submitted: Bool = false,
 }
@@ -61,12 +61,15 @@ fn resume() {
 }
 
 // Puts a new paper in the form, for the driver to check and complete.
-pub fn suggest(suggestion: Draft, odometer_hint: Str = "") {
+pub fn suggest(suggestion: TypedPaper, odometer_hint: Str = "") {
   begin(Job { began_as: suggestion, hint: odometer_hint })
 }
 
 pub fn correct(entry: Entry) {
-  begin(Job { began_as: Draft.from_entry(entry), correcting: store.trip.sheet.entry(entry.id) })
+  begin(Job {
+    began_as: TypedPaper.from_entry(entry),
+    correcting: store.trip.sheet.entry(entry.id),
+  })
 }
 
 // If the same job was begun before, the driver goes on with that one.
@@ -100,7 +103,11 @@ fn submit() {
   if not store.has_save_failed { toasts.show(message, kind: :success, duration: 3s) }
 
   // The papers come in any order, so no date or state is carried over to the next.
-  if @job.trip_id is none { show(Job { typed: Draft { kind: @job.typed.kind } }) } else { resume() }
+  if @job.trip_id is none {
+    show(Job { typed: TypedPaper { kind: @job.typed.kind } })
+  } else {
+    resume()
+  }
 
   Window.focus("odometer")
 }

@@ -5,10 +5,10 @@ import unicode
 import ../advice
 import ../rules/blockers { Blocker }
 import ../rules/borders
-import ../rules/draft { Draft }
 import ../rules/entry { Entry }
 import ../rules/questions { Question }
 import ../rules/sheet { Explanation }
+import ../rules/typed_paper { TypedPaper }
 import ../store
 import ./entry_form { correct, suggest }
 
@@ -44,8 +44,10 @@ pub view BlockerNote(blocker: Blocker) {
 
 view Remedies(blocker: Blocker) {
   match blocker {
-    :no_start => <button class="small" on.click={suggest(Draft {})}>"Add the first stop"</button>
-    :no_end => <button class="small" on.click={suggest(Draft {})}>"Add the last stop"</button>
+    :no_start => <button class="small" on.click={suggest(TypedPaper {})}>
+      "Add the first stop"
+    </button>
+    :no_end => <button class="small" on.click={suggest(TypedPaper {})}>"Add the last stop"</button>
     :impossible_crossing(entry) => <button class="small" on.click={correct(entry)}>
       "Correct it"
     </button>
@@ -53,7 +55,7 @@ view Remedies(blocker: Blocker) {
       narrowed = gap.narrowed(store.route)
       hint = advice.between(narrowed.earliest, narrowed.latest)
       for next in borders.next_states(gap.from, gap.to) {
-        crossing = Draft { kind: :crossing, state: gap.from.label, to_state: next.label }
+        crossing = TypedPaper { kind: :crossing, state: gap.from.label, to_state: next.label }
         <button class="small" on.click={suggest(crossing, hint)}>
           "Add {gap.from.code} → {next.code}"
         </button>
@@ -100,7 +102,10 @@ pub view QuestionNote(question: Question, entry: Entry) {
       <div class="row">
         if question.suggests_a_receipt() {
           (from, to) = question.where_to_look(store.route, store.truck)
-          <button class="small" on.click={suggest(Draft { kind: :fuel }, advice.between(from, to))}>
+          <button
+            class="small"
+            on.click={suggest(TypedPaper { kind: :fuel }, advice.between(from, to))}
+          >
             "Add the receipt"
           </button>
         } else if question.doubt is :far_apart(day, earliest_day, odometer) {

@@ -55,13 +55,13 @@ pub view Quarters() {
 }
 
 view UnitScreen(name: Text, names: List<Text>) {
-  live truck = Unit(name, store.trips)
-  live quarters = @truck.quarters()
+  live unit = Unit(name, store.trips)
+  live quarters = @unit.quarters()
   live quarter = @quarters.first_where(it => it.label() == @chosen_quarter) else @quarters.last()
-  live found = problems.find(@truck, @quarter, not store.unread.is_empty())
+  live found = problems.find(@unit, @quarter, not store.unread.is_empty())
 
   fn download(chosen: Quarter) {
-    states = figures.add_up(@truck, chosen, store.measure).states
+    states = figures.add_up(@unit, chosen, store.measure).states
     text = spreadsheet.write_quarter(name, chosen, @found, states, store.measure)
     Files.download(File([text], "Unit {name}, {chosen.label()}.csv"))
   }
@@ -91,5 +91,5 @@ view UnitScreen(name: Text, names: List<Text>) {
       <button on.click={download(quarter)}><Icon name={icons.download}/>"Download CSV"</button>
     }
   </div>
-  <QuarterReport name={name} unit={@truck} quarter={@quarter} found={@found}/>
+  <QuarterReport name={name} unit={@unit} quarter={@quarter} found={@found}/>
 }

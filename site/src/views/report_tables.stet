@@ -2,7 +2,6 @@
 import fields
 import locale
 import extra/data_table { Query, column }
-import ../rules/draft
 import ../rules/figures { Share }
 import ../rules/mileage { Totals }
 import ../rules/states { State }
@@ -103,7 +102,7 @@ pub view PaperTable() {
     id: entry.id,
     odometer: entry.odometer.with_commas(),
     date: entry.day.map(day => locale.date(day)) else "",
-    kind: draft.kind_of(entry).label,
+    kind: entry.kind().label,
     details: ([wording.title(entry)] + wording.particulars(entry)).join(" · "),
   })
 

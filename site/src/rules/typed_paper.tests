@@ -33,14 +33,14 @@ test "a date needs a year of four digits" {
 }
 
 test "only the fields of the chosen kind are checked" {
-  draft = Draft { odometer: "5", state: "oh", to_state: "Ohio", gallons: "lots", cost: "?" }
-  expect draft.problems().is_empty()
-  expect Draft { ..draft, kind: :crossing }.problems().keys() == [:to_state]
-  expect Draft { ..draft, kind: :fuel }.problems().keys() == [:gallons, :cost]
+  typed = TypedPaper { odometer: "5", state: "oh", to_state: "Ohio", gallons: "lots", cost: "?" }
+  expect typed.problems().is_empty()
+  expect TypedPaper { ..typed, kind: :crossing }.problems().keys() == [:to_state]
+  expect TypedPaper { ..typed, kind: :fuel }.problems().keys() == [:gallons, :cost]
 }
 
-test "a draft has either an entry or a problem" {
-  draft = Draft {
+test "a typed paper has either an entry or a problem" {
+  typed = TypedPaper {
     kind: each(Kind.stop, Kind.crossing, Kind.fuel),
     odometer: each("", "5"),
     state: each("", "OH"),
@@ -51,10 +51,10 @@ test "a draft has either an entry or a problem" {
     is_day_half_typed: each(false, true),
   }
 
-  expect draft.problems().is_empty() == (draft.entry() is not none)
+  expect typed.problems().is_empty() == (typed.entry() is not none)
 }
 
 test "opening an entry and saving it changes nothing" (odometer: Odometer, paper: Paper) {
   entry = Entry { odometer, paper, place: "Gary", day: time.Date.of(2027, 1, 8) }
-  expect Draft.from_entry(entry).entry() == entry
+  expect TypedPaper.from_entry(entry).entry() == entry
 }

@@ -1,27 +1,13 @@
 // A paper as it's being typed, and how that text becomes an entry.
 import time
 import unicode
-import ./entry { Cost, Crossing, Entry, Gallons, Odometer, Paper, Pumped, Receipt, Usd }
+import ./entry { Cost, Crossing, Entry, Gallons, Kind, Odometer, Paper, Pumped, Receipt, Usd }
 import ./states
-
-pub table Kind | label: Str | noun: Str {
-  stop         | "Stop"     | "stop"
-  crossing     | "Crossing" | "crossing"
-  fuel         | "Fuel"     | "receipt"
-}
-
-pub fn kind_of(entry: Entry) -> Kind {
-  match entry.paper {
-    :stop(_) => :stop
-    :crossing(_) => :crossing
-    :fuel(_) => :fuel
-  }
-}
 
 pub type Field = odometer | state | to_state | gallons | cost | day
 
 // For a crossing, `state` is the one that's left.
-pub data Draft {
+pub data TypedPaper {
   kind: Kind = :stop,
   odometer: Text = "",
   state: Text = "",
@@ -36,10 +22,10 @@ pub data Draft {
   is_day_half_typed: Bool = false,
 }
 
-pub fn Draft.from_entry(entry: Entry) -> Draft {
+pub fn TypedPaper.from_entry(entry: Entry) -> TypedPaper {
   receipt = entry.receipt()
-  Draft {
-    kind: kind_of(entry),
+  TypedPaper {
+    kind: entry.kind(),
     odometer: "{entry.odometer}",
     state: entry.state_before().label,
     to_state: if entry.paper is :crossing(crossing) { crossing.to.label } else { "" },
@@ -51,10 +37,10 @@ pub fn Draft.from_entry(entry: Entry) -> Draft {
   }
 }
 
-pub fn Draft.is_blank(self) -> Bool { self == Draft { kind: @kind } }
+pub fn TypedPaper.is_blank(self) -> Bool { self == TypedPaper { kind: @kind } }
 
-// This is none exactly when the draft has problems.
-pub fn Draft.entry(self) -> Entry? {
+// This is none exactly when a field has a problem.
+pub fn TypedPaper.entry(self) -> Entry? {
   // A paper has the date that was typed, and goes without only if none of one was.
   claim if result is some(entry) {
     not @is_day_half_typed
@@ -66,11 +52,11 @@ pub fn Draft.entry(self) -> Entry? {
   Entry { odometer, paper: try @paper(), place: unicode.trim(@place), day: read_day(@day) }
 }
 
-fn Draft.has_bad_day(self) -> Bool {
+fn TypedPaper.has_bad_day(self) -> Bool {
   @is_day_half_typed or (not @day.is_empty() and read_day(@day) is none)
 }
 
-fn Draft.paper(self) -> Paper? {
+fn TypedPaper.paper(self) -> Paper? {
   state = try states.read(@state)
   match @kind {
     :stop => :stop(state)
@@ -86,7 +72,7 @@ fn Draft.paper(self) -> Paper? {
 }
 
 // What to tell the driver about each field that can't be read, in the order of the form.
-pub fn Draft.problems(self) -> Map<Field, Text> {
+pub fn TypedPaper.problems(self) -> Map<Field, Text> {
   var found = Map<Field, Text>()
   (state, to_state) = (states.read(@state), states.read(@to_state))
   if read_odometer(@odometer) is none { found[:odometer] = "Enter whole miles, up to 7 digits." }
