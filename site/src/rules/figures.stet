@@ -66,7 +66,7 @@ spec fn stretches_in(quarter: Quarter, unit: Unit) -> [Stretch] {
 
 spec fn purchases_in(quarter: Quarter, unit: Unit) -> [Purchase] {
   unit.purchases
-    .filter(it => not ledger.is_repeat(it, unit.purchases))
+    .filter(it => not ledger.repeats_a_lower_trip(it, unit.purchases))
     .filter(it => it.quarter == quarter)
 }
 

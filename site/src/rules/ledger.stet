@@ -98,7 +98,8 @@ pub spec fn are_alike(one: Purchase, other: Purchase) -> Bool {
     and one.receipt.gallons == other.receipt.gallons
 }
 
-pub spec fn is_repeat(purchase: Purchase, all: [Purchase]) -> Bool {
+// A receipt is repeated if it's on several trips. Only the lowest-numbered trip's counts.
+pub spec fn repeats_a_lower_trip(purchase: Purchase, all: [Purchase]) -> Bool {
   any other in all {
     other.trip_id < purchase.trip_id and are_alike(purchase, other)
   }
@@ -122,11 +123,11 @@ pub fn purchases(trips: [CountedTrip]) -> List<Purchase> {
 
 // Leaves out each one that's also on a lower-numbered trip.
 pub fn without_repeats(all: [Purchase]) -> List<Purchase> {
-  claim result == all.filter(it => not is_repeat(it, all))
+  claim result == all.filter(it => not repeats_a_lower_trip(it, all))
 
   alike = all.group_by(it => it.likeness())
   prove every it in all {
-    alike[it.likeness()].all(other => it.trip_id <= other.trip_id) != is_repeat(it, all)
+    alike[it.likeness()].all(other => it.trip_id <= other.trip_id) != repeats_a_lower_trip(it, all)
   }
 
   all.filter(it => alike[it.likeness()].all(other => it.trip_id <= other.trip_id))

@@ -65,6 +65,6 @@ fn from_scrap(scrap: Scrap) -> Entry {
   }
 }
 
-// A logbook as it was saved before repeated receipts were questioned. Trips 1 and 2 are finished,
-// with 100 miles in Ohio and 150 in Indiana. Trip 2, which is Ben's, has one receipt twice.
+// A logbook as it was saved before a receipt that's entered twice was questioned. Trips 1 and 2 are
+// finished, with 100 miles in Ohio and 150 in Indiana. Trip 2, which is Ben's, has such a receipt.
 pub const saved_logbook: Str = embed "golden/logbook.json"

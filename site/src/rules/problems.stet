@@ -193,7 +193,9 @@ fn repeats(purchases: [Purchase], quarter: Quarter) -> List<Problem> {
   for likeness, alike in groups {
     invariant found.is_empty() or not has_no_repeat(quarter, purchases)
     invariant every it in purchases {
-      if not _rest.has(it.likeness()) and it.quarter == quarter and is_shared(it, purchases) {
+      if not _rest.has(it.likeness())
+          and it.quarter == quarter
+          and is_on_several_trips(it, purchases) {
         is_reported(it, found)
       }
     }
@@ -339,10 +341,10 @@ spec fn clash_in(quarter: Quarter, one: CountedTrip, other: CountedTrip) -> Bool
 }
 
 spec fn has_no_repeat(quarter: Quarter, all: [Purchase]) -> Bool {
-  every it in all { it.quarter != quarter or not is_shared(it, all) }
+  every it in all { it.quarter != quarter or not is_on_several_trips(it, all) }
 }
 
-pub spec fn is_shared(purchase: Purchase, all: [Purchase]) -> Bool {
+pub spec fn is_on_several_trips(purchase: Purchase, all: [Purchase]) -> Bool {
   any other in all {
     other.trip_id != purchase.trip_id and ledger.are_alike(purchase, other)
   }
@@ -356,7 +358,7 @@ spec fn has_no_draft(quarter: Quarter, unit: Unit) -> Bool {
 
 spec fn reports_repeats(found: [Problem], all: [Purchase], quarter: Quarter) -> Bool {
   every it in all {
-    if it.quarter == quarter and is_shared(it, all) { is_reported(it, found) }
+    if it.quarter == quarter and is_on_several_trips(it, all) { is_reported(it, found) }
   }
 }
 

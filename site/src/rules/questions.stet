@@ -52,7 +52,7 @@ fn ask(entry: Entry, doubt: Doubt) -> Question {
 
 pub fn find(route: Route, truck: Truck) -> List<Question> {
   misplaced_fuel(route)
-    + repeated_receipts(route)
+    + receipts_entered_twice(route)
     + tank_surprises(route, truck)
     + early_dates(route)
     + far_apart_dates(route)
@@ -131,7 +131,7 @@ fn states_at(waypoints: [Entry], odometer: Odometer) -> List<State> {
 }
 
 // Ids go up as papers are entered, so this is any but the first of the receipts that are alike.
-pub spec fn is_repeated(entry: Entry, entries: [Entry]) -> Bool {
+pub spec fn is_entered_twice(entry: Entry, entries: [Entry]) -> Bool {
   entry.paper is :fuel(receipt) and any earlier in entries {
     earlier.id < entry.id
       and earlier.odometer == entry.odometer
@@ -140,21 +140,21 @@ pub spec fn is_repeated(entry: Entry, entries: [Entry]) -> Bool {
   }
 }
 
-pub spec fn asks_if_repeated(question: Question, entry: Entry) -> Bool {
+pub spec fn asks_if_entered_twice(question: Question, entry: Entry) -> Bool {
   entry.paper is :fuel(receipt)
     and question.entry_id == entry.id
     and question.odometer == entry.odometer
     and question.doubt == :entered_twice(receipt.gallons, receipt.state)
 }
 
-fn repeated_receipts(route: Route) -> List<Question> {
+fn receipts_entered_twice(route: Route) -> List<Question> {
   claim every entry in route.entries {
-    if is_repeated(entry, route.entries) {
-      any question in result { asks_if_repeated(question, entry) }
+    if is_entered_twice(entry, route.entries) {
+      any question in result { asks_if_entered_twice(question, entry) }
     }
   }
 
-  claim result.size == route.entries.count(entry => is_repeated(entry, route.entries))
+  claim result.size == route.entries.count(entry => is_entered_twice(entry, route.entries))
   claim every question in result { question.doubt is :entered_twice(_, _) }
 
   var first_ids = Map<(Odometer, State, Gallons), Int>()
@@ -178,7 +178,7 @@ fn repeated_receipts(route: Route) -> List<Question> {
 
   var found = List<Question>()
   for at, entry in route.entries {
-    invariant found.size == route.entries[..at].count(seen => is_repeated(seen, route.entries))
+    invariant found.size == route.entries[..at].count(seen => is_entered_twice(seen, route.entries))
 
     receipt = entry.receipt() else continue
     if first_ids.get((entry.odometer, receipt.state, receipt.gallons)) != entry.id {
@@ -271,9 +271,9 @@ pub proof fn misplaced_fuel_is_questioned(papers: [Entry], truck: Truck, paper: 
   claim any question in find(Route(papers), truck) { doubts_state_of(question, paper) }
 }
 
-pub proof fn repeated_receipt_is_questioned(route: Route, truck: Truck, paper: Entry) {
-  require route.entries.has(paper) and is_repeated(paper, route.entries)
-  claim any question in find(route, truck) { asks_if_repeated(question, paper) }
+pub proof fn receipt_entered_twice_is_questioned(route: Route, truck: Truck, paper: Entry) {
+  require route.entries.has(paper) and is_entered_twice(paper, route.entries)
+  claim any question in find(route, truck) { asks_if_entered_twice(question, paper) }
 }
 
 pub proof fn far_apart_dates_are_questioned(route: Route, truck: Truck, one: Entry, other: Entry) {

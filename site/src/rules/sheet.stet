@@ -66,7 +66,7 @@ pub fn Sheet.apply(edit self, change: Change) {
 
   claim if change is :set_details(seen, _) { old @details == seen or @details == old @details }
 
-  // A stop is turned away as a repeat only if another paper already says all that it does.
+  // A stop is turned away as a duplicate only if another paper already says all that it does.
   claim if fails Refusal.duplicate
       and change is :add(entry) | :correct(_, entry) | :restore(entry)
       and entry.paper is :stop(_) {
@@ -75,19 +75,19 @@ pub fn Sheet.apply(edit self, change: Change) {
 
   match change {
     :add(entry) => {
-      if is_repeat(entry, @entries) { fail Refusal.duplicate }
+      if is_duplicate(entry, @entries) { fail Refusal.duplicate }
       @entries.push(Entry { ..entry, id: @next_id })
       @next_id += 1
     }
     :correct(seen, entry) => {
       at = @entries.find_where(other => other.id == entry.id) else fail Refusal.gone
       if @entries[at] != seen { fail Refusal.changed }
-      if is_repeat(entry, @entries_besides(entry.id)) { fail Refusal.duplicate }
+      if is_duplicate(entry, @entries_besides(entry.id)) { fail Refusal.duplicate }
       @entries[at] = entry
     }
     :remove(id) => @entries.retain(entry => entry.id != id)
     :restore(entry) => {
-      if is_repeat(entry, @entries_besides(entry.id)) { fail Refusal.duplicate }
+      if is_duplicate(entry, @entries_besides(entry.id)) { fail Refusal.duplicate }
       if @entry(entry.id) is not none { return }
 
       @next_id = max(@next_id, entry.id + 1)
@@ -136,19 +136,19 @@ spec fn entries_after(change: Change, sheet: Sheet) -> [Entry] {
 
 pub spec fn is_allowed(change: Change, sheet: Sheet) -> Bool {
   match change {
-    :add(entry) => not repeats(entry, sheet.entries)
+    :add(entry) => not duplicates(entry, sheet.entries)
     :correct(seen, entry) => seen.id == entry.id
       and sheet.entries.has(seen)
-      and not repeats(entry, sheet.entries.filter(it => it.id != entry.id))
+      and not duplicates(entry, sheet.entries.filter(it => it.id != entry.id))
     :remove(_) => true
-    :restore(entry) => not repeats(entry, sheet.entries.filter(it => it.id != entry.id))
+    :restore(entry) => not duplicates(entry, sheet.entries.filter(it => it.id != entry.id))
     :explain(question, seen, _) =>
       sheet.explanation_of(question) is none or sheet.explanation_of(question) == seen
     :set_details(seen, _) => sheet.details == seen
   }
 }
 
-spec fn repeats(entry: Entry, others: [Entry]) -> Bool {
+spec fn duplicates(entry: Entry, others: [Entry]) -> Bool {
   tied = others.filter(other => other.odometer == entry.odometer)
   :crossing(crossing) = entry.paper else return any other in tied {
     (other.paper, other.place) == (entry.paper, entry.place)
@@ -163,7 +163,7 @@ spec fn repeats(entry: Entry, others: [Entry]) -> Bool {
 // The place tells apart two stops or receipts that are otherwise alike. The date tells stops apart
 // too, since a truck can stand for days. A border can be crossed again at one reading only if other
 // crossings there could have brought the truck back.
-fn is_repeat(entry: Entry, others: [Entry]) -> Bool {
+fn is_duplicate(entry: Entry, others: [Entry]) -> Bool {
   tied = others.filter(other => other.odometer == entry.odometer)
   :crossing(crossing) = entry.paper else {
     alike = tied.filter(other => other.paper == entry.paper and other.place == entry.place)

@@ -169,10 +169,12 @@ pub proof fn doubled_fuel_is_explained(trip: Trip, first: Entry, second: Entry) 
     and second.paper is :fuel(other)
     and (one.state, one.gallons) == (other.state, other.gallons)
 
-  claim any answer in trip.sheet.answers { questions.asks_if_repeated(answer.question, second) }
+  claim any answer in trip.sheet.answers {
+    questions.asks_if_entered_twice(answer.question, second)
+  }
 
   spec route = Route(trip.sheet.entries)
-  questions.repeated_receipt_is_questioned(route, trip.sheet.details.truck, second)
+  questions.receipt_entered_twice_is_questioned(route, trip.sheet.details.truck, second)
 }
 
 // A wrong year on one paper takes no miles or fuel far from the rest without the driver's word.

@@ -63,7 +63,7 @@ test "stops that differ only in date are all taken in any order, and none is tak
   expect trip.sheet.entries.size == 3
 }
 
-test "a receipt or a crossing is a repeat whatever its date" {
+test "a receipt or a crossing is a duplicate whatever its date" {
   paper = each(fuel(10, :ohio, 20), cross(30, :ohio, :indiana))
   var trip = trip_of([on(9, 30, paper)])
   expect trip.apply(:add(each(on(10, 1, paper), paper))) fails :duplicate
@@ -76,7 +76,7 @@ test "a line can be crossed three times in one mile" {
   trip.finish(today)
 }
 
-test "a crossing can't be repeated where the others at its reading only lead on" {
+test "a crossing can't be entered again where the others at its reading only lead on" {
   bridge = [cross(9, :virginia, :district_of_columbia), cross(9, :district_of_columbia, :maryland)]
   var trip = trip_of(bridge)
   expect trip.apply(:add(bridge[each(0, 1)])) fails :duplicate
