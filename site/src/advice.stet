@@ -1,6 +1,6 @@
 // Puts each blocker, question and problem into words, with a hint at where to look.
 import locale
-import ./rules/blockers { Blocker, Gap }
+import ./rules/blockers { Blocker, Jump }
 import ./rules/borders
 import ./rules/entry { Gallons }
 import ./rules/mileage
@@ -21,7 +21,7 @@ pub fn on_blocker(blocker: Blocker, route: Route) -> Advice {
   match blocker {
     :no_start => advice("Where did the trip start?", ["Its lowest reading has to be a stop's."])
     :no_end => advice("Where did the trip end?", ["Add the last stop, with the highest reading."])
-    :gap(gap) => on_gap(gap.narrowed(route))
+    :jump(jump) => on_jump(jump.narrowed(route))
     :impossible_crossing(entry) => {
       (from, to) = (entry.state_before(), entry.state_after())
       advice("{from.label} and {to.label} don't touch", [way_between(from, to)])
@@ -29,12 +29,12 @@ pub fn on_blocker(blocker: Blocker, route: Route) -> Advice {
   }
 }
 
-fn on_gap(gap: Gap) -> Advice {
-  look = "Look {between(gap.earliest, gap.latest)}."
-  if borders.touch(gap.from, gap.to) {
-    advice("The crossing from {gap.from.label} to {gap.to.label} is missing", [look])
+fn on_jump(jump: Jump) -> Advice {
+  look = "Look {between(jump.earliest, jump.latest)}."
+  if borders.touch(jump.from, jump.to) {
+    advice("The crossing from {jump.from.label} to {jump.to.label} is missing", [look])
   } else {
-    advice("{gap.from.label} and {gap.to.label} don't touch", [way_between(gap.from, gap.to), look])
+    advice("{jump.from.label} and {jump.to.label} don't touch", [way_between(jump.from, jump.to), look])
   }
 }
 

@@ -3,22 +3,22 @@
 import ./borders
 import ./entry { Entry, Odometer }
 import ./evidence {
-  ends_at_a_stop, has_no_gap, is_in_order, is_sighting, sightings, starts_at_a_stop,
+  ends_at_a_stop, has_no_jump, is_in_order, is_sighting, sightings, starts_at_a_stop,
 }
 import ./route { Route }
 import ./states { State }
 
 // The truck leaves one waypoint in `from`, and reaches the next in `to`, with no crossing between.
 // It must have left `from` between the readings `earliest` and `latest`.
-pub data Gap { from: State, to: State, earliest: Odometer, latest: Odometer, next_id: Int }
+pub data Jump { from: State, to: State, earliest: Odometer, latest: Odometer, next_id: Int }
 
-pub type Blocker = no_start | no_end | gap(Gap) | impossible_crossing(Entry)
+pub type Blocker = no_start | no_end | jump(Jump) | impossible_crossing(Entry)
 
 // The two states that the truck isn't shown to have driven between.
 pub fn Blocker.move(self) -> (State, State)? {
   match self {
     :no_start | :no_end => none
-    :gap(gap) => (gap.from, gap.to)
+    :jump(jump) => (jump.from, jump.to)
     :impossible_crossing(entry) => (entry.state_before(), entry.state_after())
   }
 }
@@ -37,7 +37,7 @@ pub fn find(route: Route) -> List<Blocker> {
 
 // The truck changes state only at a crossing, and only between states that touch.
 pub spec fn is_drivable(waypoints: [Entry]) -> Bool {
-  has_no_gap(waypoints) and every waypoint in waypoints {
+  has_no_jump(waypoints) and every waypoint in waypoints {
     if waypoint.paper is :crossing(crossing) { borders.neighbors(crossing.from).has(crossing.to) }
   }
 }
@@ -63,7 +63,10 @@ fn breaks(waypoints: [Entry]) -> List<Blocker> {
 
   var found = List<Blocker>()
   for at, waypoint in waypoints {
-    if at > 0 and gap_between(waypoints[at - 1], waypoint) is some(gap) { found.push(:gap(gap)) }
+    if at > 0 and jump_between(waypoints[at - 1], waypoint) is some(jump) {
+      found.push(:jump(jump))
+    }
+
     if waypoint.paper is :crossing(crossing) and not borders.touch(crossing.from, crossing.to) {
       found.push(:impossible_crossing(waypoint))
     }
@@ -72,28 +75,28 @@ fn breaks(waypoints: [Entry]) -> List<Blocker> {
   found
 }
 
-fn gap_between(previous: Entry, next: Entry) -> Gap? {
+fn jump_between(previous: Entry, next: Entry) -> Jump? {
   (from, to) = (previous.state_after(), next.state_before())
   if from == to { return none }
-  Gap { from, to, earliest: previous.odometer, latest: next.odometer, next_id: next.id }
+  Jump { from, to, earliest: previous.odometer, latest: next.odometer, next_id: next.id }
 }
 
 // Receipts can't place the truck, but they do hint at where to look for the missing crossing.
-pub fn Gap.narrowed(self, route: Route) -> Gap {
+pub fn Jump.narrowed(self, route: Route) -> Jump {
   claim if @earliest <= @latest { @earliest <= result.earliest <= result.latest <= @latest }
 
-  var gap = self
+  var jump = self
   for entry in route.entries {
     receipt = entry.receipt() else continue
-    if not (gap.earliest <= entry.odometer <= gap.latest) { continue }
+    if not (jump.earliest <= entry.odometer <= jump.latest) { continue }
 
-    // Fuel that's bought at a state line may be from before the gap, or after it.
+    // Fuel that's bought at a state line may be from before the jump, or after it.
     if has_crossing_for(entry.odometer, receipt.state, route) { continue }
-    if receipt.state == @from { gap.earliest = entry.odometer }
-    if receipt.state == @to { gap.latest = entry.odometer }
+    if receipt.state == @from { jump.earliest = entry.odometer }
+    if receipt.state == @to { jump.latest = entry.odometer }
   }
 
-  gap
+  jump
 }
 
 fn has_crossing_for(odometer: Odometer, state: State, route: Route) -> Bool {
@@ -113,8 +116,8 @@ pub proof fn whole_drive_is_never_blocked(as_driven: List<Entry>, papers: [Entry
 
   spec entries = Route(papers).entries
   permutation_filter(as_driven, papers, entry => is_sighting(entry))
-  prove has_no_gap(sightings(as_driven))
-  prove has_no_gap(sightings(entries))
+  prove has_no_jump(sightings(as_driven))
+  prove has_no_jump(sightings(entries))
   prove is_permutation(as_driven, entries)
   prove every entry in sightings(entries) { sightings(as_driven).has(entry) }
   prove is_drivable(sightings(entries))

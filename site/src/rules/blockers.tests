@@ -16,14 +16,14 @@ test "a trip begins and ends with a stop" {
   expect found_in([fuel(5, :ohio, 9), stop(5, :ohio), stop(9, :ohio), fuel(9, :ohio, 1)]).is_empty()
 }
 
-test "a change of state with no crossing is a gap" {
-  gap = Gap { from: :ohio, to: :indiana, earliest: 10, latest: 90, next_id: 1 }
-  expect found_in([stop(90, :indiana), stop(10, :ohio)]) == [:gap(gap)]
+test "a change of state with no crossing is a jump" {
+  jump = Jump { from: :ohio, to: :indiana, earliest: 10, latest: 90, next_id: 1 }
+  expect found_in([stop(90, :indiana), stop(10, :ohio)]) == [:jump(jump)]
 }
 
-test "a crossing that's written backward leaves a gap on each side" {
+test "a crossing that's written backward leaves a jump on each side" {
   found = found_in([stop(0, :ohio), cross(50, :indiana, :ohio), stop(90, :indiana)])
-  expect found is [:gap(Gap { next_id: 2, .. }), :gap(Gap { next_id: 3, .. })]
+  expect found is [:jump(Jump { next_id: 2, .. }), :jump(Jump { next_id: 3, .. })]
 }
 
 test "a crossing can't join states that don't touch" {
@@ -32,7 +32,7 @@ test "a crossing can't join states that don't touch" {
 }
 
 test "receipts narrow the search for a crossing, unless they contradict each other" {
-  gap = Gap { from: :ohio, to: :indiana, earliest: 10, latest: 90, next_id: 1 }
+  jump = Jump { from: :ohio, to: :indiana, earliest: 10, latest: 90, next_id: 1 }
   receipts = [
     fuel(5, :indiana, 1),
     fuel(30, :ohio, 1),
@@ -40,7 +40,7 @@ test "receipts narrow the search for a crossing, unless they contradict each oth
     fuel(60, :indiana, 1),
     fuel(70, :ohio, 1),
   ]
-  expect gap.narrowed(Route(receipts)) == Gap { ..gap, earliest: 30, latest: 60 }
+  expect jump.narrowed(Route(receipts)) == Jump { ..jump, earliest: 30, latest: 60 }
 }
 
 // A stretch of road and the crossing that ends it, with the fuel that's bought along the way.
@@ -62,8 +62,8 @@ test "a lost crossing is always where the driver is told to look" (first: Hop, r
   papers.push(stop(odometer + 10, state))
   for lost in papers.filter(paper => paper.paper is :crossing(_)) {
     route = Route(papers.filter(paper => paper != lost))
-    [:gap(gap)] = find(route) else panic("one lost crossing leaves one gap")
-    hint = gap.narrowed(route)
+    [:jump(jump)] = find(route) else panic("one lost crossing leaves one jump")
+    hint = jump.narrowed(route)
     expect (hint.from, hint.to) == (lost.state_before(), lost.state_after())
     expect hint.earliest <= lost.odometer <= hint.latest
     expect not route.entries.any(paper => hint.earliest < paper.odometer < hint.latest)
@@ -127,16 +127,16 @@ test "every border in the country can be crossed both ways at one reading" {
   expect not found_in(crossings[1..] + stops).is_empty()
 }
 
-fn gaps_in(papers: [Entry]) -> List<Gap> {
-  found_in(papers).filter_map(blocker => if blocker is :gap(gap) { some(gap) } else { none })
+fn jumps_in(papers: [Entry]) -> List<Jump> {
+  found_in(papers).filter_map(blocker => if blocker is :jump(jump) { some(jump) } else { none })
 }
 
 // The page asks for one crossing between neighbors, and it's enough at either end of the stretch.
 fn expect_one_crossing_asked(papers: [Entry]) {
-  gaps = gaps_in(papers)
-  expect gaps.size == 1 and borders.touch(gaps[0].from, gaps[0].to)
-  for odometer in [gaps[0].earliest, gaps[0].latest] {
-    expect gaps_in(papers + [cross(odometer, gaps[0].from, gaps[0].to)]).is_empty()
+  jumps = jumps_in(papers)
+  expect jumps.size == 1 and borders.touch(jumps[0].from, jumps[0].to)
+  for odometer in [jumps[0].earliest, jumps[0].latest] {
+    expect jumps_in(papers + [cross(odometer, jumps[0].from, jumps[0].to)]).is_empty()
   }
 }
 
@@ -149,20 +149,20 @@ test "a drive that lost any one crossing is asked for one at most" (
   papers = shuffled_drive(start, moves, seed)
   for at, lost in papers {
     left = papers[..at] + papers[at + 1..]
-    if not lost.is_stop() and not gaps_in(left).is_empty() { expect_one_crossing_asked(left) }
+    if not lost.is_stop() and not jumps_in(left).is_empty() { expect_one_crossing_asked(left) }
   }
 }
 
 // This tries every crossing at every reading, on papers that may come from no real drive.
-test "whenever one crossing would close every gap, just one is asked for" (scraps: List<Scrap>) {
+test "whenever one crossing would mend every jump, just one is asked for" (scraps: List<Scrap>) {
   set_time_limit(120s)  // It orders the papers again for each crossing that it tries.
   for count in 0..=min(scraps.size, 10) {
     papers = from_scraps(scraps[..count])
     would_do = [0, 100, 200, 300].any(odometer => few_states.any(from => {
-      borders.neighbors(from).any(to => gaps_in(papers + [cross(odometer, from, to)]).is_empty())
+      borders.neighbors(from).any(to => jumps_in(papers + [cross(odometer, from, to)]).is_empty())
     }))
 
-    if would_do and not gaps_in(papers).is_empty() { expect_one_crossing_asked(papers) }
+    if would_do and not jumps_in(papers).is_empty() { expect_one_crossing_asked(papers) }
   }
 }
 

@@ -3,7 +3,7 @@
 // line, and the right order for those may depend on where the truck goes next.
 import ./borders
 import ./entry { Crossing, Entry }
-import ./evidence { has_no_gap, is_in_order, is_sighting }
+import ./evidence { has_no_jump, is_in_order, is_sighting }
 import ./states { State }
 
 part proofs/chain
@@ -13,11 +13,11 @@ pub fn order(waypoints: [Entry]) -> List<Entry> {
   proved require is_in_order(waypoints) and every waypoint in waypoints { is_sighting(waypoint) }
   claim is_permutation(result, waypoints) and is_in_order(result)
   claim every other: List<Entry> {
-    if is_permutation(other, waypoints) and is_in_order(other) and has_no_gap(other) {
-      has_no_gap(result)
+    if is_permutation(other, waypoints) and is_in_order(other) and has_no_jump(other) {
+      has_no_jump(result)
     }
   } by {
-    gapless_order_can_be_driven(other, waypoints)
+    order_with_no_jump_can_be_driven(other, waypoints)
   }
 
   var ordered = List<Entry>()
@@ -28,18 +28,18 @@ pub fn order(waypoints: [Entry]) -> List<Entry> {
   }
 
   if lacks_one_crossing_at_most(ordered) { return ordered }
-  order_with_one_gap(waypoints) else ordered
+  order_with_one_jump(waypoints) else ordered
 }
 
 fn lacks_one_crossing_at_most(ordered: [Entry]) -> Bool {
   claim if is_chain(ordered) { result }
 
-  var has_gap = false
+  var has_jump = false
   for at in 1..ordered.size {
     (from, to) = (ordered[at - 1].state_after(), ordered[at].state_before())
     if from == to { continue }
-    if has_gap or not borders.touch(from, to) { return false }
-    has_gap = true
+    if has_jump or not borders.touch(from, to) { return false }
+    has_jump = true
   }
 
   true
@@ -48,7 +48,7 @@ fn lacks_one_crossing_at_most(ordered: [Entry]) -> Bool {
 // Drives until it's stuck, and then tries each crossing that might be missing at that reading. No
 // earlier reading needs trying: if a crossing there would do, the readings since then can be driven
 // on either side of it, so it can as well come after them.
-fn order_with_one_gap(waypoints: [Entry]) -> List<Entry>? {
+fn order_with_one_jump(waypoints: [Entry]) -> List<Entry>? {
   proved require is_in_order(waypoints)
   claim if result is some(ordered) { is_permutation(ordered, waypoints) and is_in_order(ordered) }
 
@@ -81,7 +81,7 @@ fn might_be_missing(tied: [Entry], truck_in: State) -> List<Crossing> {
   stranded_in.flat_map(from => borders.neighbors(from).map(to => Crossing { from, to }))
 }
 
-// At the start, or after a gap, nothing says which state the truck is in. So this tries each that
+// At the start, or after a jump, nothing says which state the truck is in. So this tries each that
 // it could be, and keeps the one that goes furthest.
 fn next_stretch(rest: [Entry], truck_in: State?) -> List<Entry> {
   proved require is_in_order(rest) and not rest.is_empty()
@@ -107,10 +107,10 @@ fn next_stretch(rest: [Entry], truck_in: State?) -> List<Entry> {
     if stretch.size > longest.size { longest = stretch }
   }
 
-  if longest.is_empty() { order_with_gaps(tied, truck_in) } else { longest }
+  if longest.is_empty() { order_with_jumps(tied, truck_in) } else { longest }
 }
 
-// Goes a whole reading at a time, and stops short of the first that leaves a gap.
+// Goes a whole reading at a time, and stops short of the first that leaves a jump.
 fn drive(rest: [Entry], start: State) -> List<Entry> {
   proved require is_in_order(rest)
   claim reorders_start_of(result, rest) and is_trail(result, start)
@@ -118,7 +118,7 @@ fn drive(rest: [Entry], start: State) -> List<Entry> {
 
   var driven = List<Entry>()
   while driven.size < rest.size {
-    // What's driven has no gap, and no choice within a reading can spoil a later one.
+    // What's driven has no jump, and no choice within a reading can spoil a later one.
     invariant reorders_start_of(driven, rest) and is_trail(driven, start)
     invariant if can_drive(rest, start) { can_drive(rest[driven.size..], end_of(driven, start)) }
 
@@ -160,7 +160,7 @@ fn take_trail(edit left: List<Entry>, start: State) -> List<Entry> {
 }
 
 // For a reading that lacks a crossing however it's ordered.
-fn order_with_gaps(tied: [Entry], truck_in: State?) -> List<Entry> {
+fn order_with_jumps(tied: [Entry], truck_in: State?) -> List<Entry> {
   claim is_permutation(result, tied)
 
   var left = tied.list(), ordered = List<Entry>()

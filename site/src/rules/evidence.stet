@@ -31,8 +31,9 @@ pub spec fn is_in_order(entries: [Entry]) -> Bool {
   }
 }
 
-// The truck comes up to each waypoint in the state in which it left the one before.
-pub spec fn has_no_gap(waypoints: [Entry]) -> Bool {
+// A jump is a change of state with no crossing. Here the truck comes up to each waypoint in the
+// state in which it left the one before.
+pub spec fn has_no_jump(waypoints: [Entry]) -> Bool {
   every at in 1..waypoints.size { leaves_in(waypoints[at - 1]) == arrives_in(waypoints[at]) }
 }
 

@@ -110,7 +110,7 @@ fn misplaced_fuel(route: Route) -> List<Question> {
   found
 }
 
-// Where the readings place the truck. That's two states on a border, and none in a gap.
+// Where the readings place the truck. That's two states on a border, and none in a jump.
 fn states_at(waypoints: [Entry], odometer: Odometer) -> List<State> {
   proved require every waypoint in waypoints { is_sighting(waypoint) }
   claim every state: State {

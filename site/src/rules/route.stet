@@ -2,7 +2,7 @@
 import time
 import ./chain
 import ./entry { Entry }
-import ./evidence { has_no_gap, is_in_order, is_sighting, sightings }
+import ./evidence { has_no_jump, is_in_order, is_sighting, sightings }
 import ./states { State }
 
 pub type Route { pub readonly entries: List<Entry> }
@@ -11,10 +11,10 @@ pub type Route { pub readonly entries: List<Entry> }
 pub fn Route.new(papers: [Entry]) -> Route {
   claim is_permutation(result.entries, papers)
 
-  // If the papers have any order with no gap, the one that's chosen has none.
+  // If the papers have any order with no jump, the one that's chosen has none.
   claim every order: List<Entry> {
-    if is_permutation(order, sightings(papers)) and is_in_order(order) and has_no_gap(order) {
-      has_no_gap(sightings(result.entries))
+    if is_permutation(order, sightings(papers)) and is_in_order(order) and has_no_jump(order) {
+      has_no_jump(sightings(result.entries))
     }
   }
 

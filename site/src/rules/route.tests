@@ -58,7 +58,7 @@ test "a trip that starts with a dip over a state line starts on the side that it
   ]
   expect is_restored(papers, seed)
 
-  // It's the same after a gap, and when only a later reading settles it.
+  // It's the same after a jump, and when only a later reading settles it.
   expect is_restored([stop(900, :oklahoma)] + papers + [stop(1200, :louisiana)], seed)
   second_dip = [cross(1050, home, away), cross(1050, away, home)]
   expect is_restored(papers[..4] + second_dip + papers[4..], seed)

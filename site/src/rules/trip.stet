@@ -3,7 +3,7 @@ import json { Json }
 import time
 import ./borders
 import ./entry { Entry }
-import ./evidence { arrives_in, has_no_gap, is_in_order, leaves_in, sightings }
+import ./evidence { arrives_in, has_no_jump, is_in_order, leaves_in, sightings }
 import ./measure { Measure }
 import ./mileage
 import ./questions
@@ -130,7 +130,7 @@ pub proof fn no_finished_trip_skips_a_crossing(trip: Trip, here: Entry, there: E
   }
 
   spec waypoints = sightings(Route(trip.sheet.entries).entries)
-  prove is_in_order(waypoints) and has_no_gap(waypoints)
+  prove is_in_order(waypoints) and has_no_jump(waypoints)
   prove waypoints.has(here) and waypoints.has(there)
   if waypoints.find(here) is some(from) and waypoints.find(there) is some(to) {
     spec crossing = waypoints[find_crossing(waypoints, min(from, to), max(from, to))]
@@ -143,7 +143,7 @@ pub proof fn no_finished_trip_skips_a_crossing(trip: Trip, here: Entry, there: E
 }
 
 spec fn find_crossing(waypoints: [Entry], from: Int, to: Int) -> Int {
-  require has_no_gap(waypoints) and 0 <= from <= to < waypoints.size
+  require has_no_jump(waypoints) and 0 <= from <= to < waypoints.size
   require arrives_in(waypoints[from]) != leaves_in(waypoints[to])
   claim from <= result <= to and waypoints[result].paper is :crossing(_)
 

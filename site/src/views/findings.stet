@@ -51,13 +51,13 @@ view Remedies(blocker: Blocker) {
     :impossible_crossing(entry) => <button class="small" on.click={correct(entry)}>
       "Correct it"
     </button>
-    :gap(gap) => {
-      narrowed = gap.narrowed(store.route)
+    :jump(jump) => {
+      narrowed = jump.narrowed(store.route)
       hint = advice.between(narrowed.earliest, narrowed.latest)
-      for next in borders.next_states(gap.from, gap.to) {
-        crossing = TypedPaper { kind: :crossing, state: gap.from.label, to_state: next.label }
+      for next in borders.next_states(jump.from, jump.to) {
+        crossing = TypedPaper { kind: :crossing, state: jump.from.label, to_state: next.label }
         <button class="small" on.click={suggest(crossing, hint)}>
-          "Add {gap.from.code} → {next.code}"
+          "Add {jump.from.code} → {next.code}"
         </button>
       }
     }

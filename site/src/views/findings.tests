@@ -82,7 +82,7 @@ test "an explanation doesn't replace one that another tab has given meanwhile" {
   expect first.value(explanation_field) == "I guessed."
 }
 
-test "a receipt in a gap is questioned, and narrows the search" {
+test "a receipt in a jump is questioned, and narrows the search" {
   tab = ohio_to_indiana()
   add_fuel(tab, "1200", "IN", "5")
   expect notes(tab).is_empty()

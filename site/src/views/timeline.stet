@@ -44,7 +44,7 @@ view RowWithNotes(here: Estimate) {
 
   <li>
     for blocker in store.blocking
-        if blocker is :gap(gap) and gap.next_id == here.entry.id
+        if blocker is :jump(jump) and jump.next_id == here.entry.id
         key blocker {
       <BlockerNote blocker={blocker}/>
     }

@@ -1,4 +1,4 @@
-// Why the search finds an order with no gap wherever there is one. It's Euler's argument: a drive
+// Why the search finds an order with no jump wherever there is one. It's Euler's argument: a drive
 // leaves each state as often as it enters it, except at its two ends, and no reordering changes
 // that.
 part of chain
@@ -74,8 +74,8 @@ proof fn ends_alike(trail: List<Entry>, other: List<Entry>, start: State) {
   trail_is_balanced(other, start)
 }
 
-proof fn gapless_order_can_be_driven(order: List<Entry>, entries: [Entry]) {
-  require is_permutation(order, entries) and is_in_order(order) and has_no_gap(order)
+proof fn order_with_no_jump_can_be_driven(order: List<Entry>, entries: [Entry]) {
+  require is_permutation(order, entries) and is_in_order(order) and has_no_jump(order)
   require every entry in entries { is_sighting(entry) }
   claim order.is_empty() or can_drive(entries, order[0].state_before())
 

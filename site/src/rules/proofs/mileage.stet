@@ -119,7 +119,7 @@ proof fn count_run(
 }
 
 proof fn mile_is_confirmed(entries: [Entry], mile: Int) {
-  require is_in_order(entries) and evidence.has_no_gap(evidence.sightings(entries))
+  require is_in_order(entries) and evidence.has_no_jump(evidence.sightings(entries))
   require evidence.starts_at_a_stop(entries) and evidence.ends_at_a_stop(entries)
   require first_reading(entries) <= mile < last_reading(entries)
   claim is_confirmed_mile(mile, entries)
@@ -133,7 +133,7 @@ proof fn mile_is_confirmed(entries: [Entry], mile: Int) {
 }
 
 proof fn sightings_are_adjacent(entries: [Entry], seen_at: Int, next_at: Int) {
-  require evidence.has_no_gap(evidence.sightings(entries)) and is_latest(entries, next_at, seen_at)
+  require evidence.has_no_jump(evidence.sightings(entries)) and is_latest(entries, next_at, seen_at)
   require 0 <= seen_at and next_at < entries.size and is_sighting(entries[next_at])
   claim leaves_in(entries[seen_at]) == arrives_in(entries[next_at])
 
