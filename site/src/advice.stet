@@ -70,8 +70,8 @@ pub fn on_question(question: Question, route: Route, truck: Truck) -> Advice {
   }
 }
 
-fn on_surprise(surprise: Surprise, stretch: (Int, Int), route: Route) -> Advice {
-  (from, to) = stretch
+fn on_surprise(surprise: Surprise, readings: (Int, Int), route: Route) -> Advice {
+  (from, to) = readings
   match surprise {
     :ran_dry(_, dry_by, missing) => advice("Is a fuel receipt missing?", [
       "Even at its best, the truck would have run dry by {dry_by.with_commas()}.",

@@ -43,7 +43,8 @@ test "receipts narrow the search for a crossing, unless they contradict each oth
   expect jump.narrowed(Route(receipts)) == Jump { ..jump, earliest: 30, latest: 60 }
 }
 
-// A stretch of road and the crossing that ends it, with the fuel that's bought along the way.
+// The road through a state and the crossing that ends it, with the fuel that's bought along the
+// way.
 data Hop { way: Few, fuels_midway: Bool, fuels_before_line: Bool, fuels_after_line: Bool }
 
 test "a lost crossing is always where the driver is told to look" (first: Hop, rest: List<Hop>) {
@@ -131,7 +132,7 @@ fn jumps_in(papers: [Entry]) -> List<Jump> {
   found_in(papers).filter_map(blocker => if blocker is :jump(jump) { some(jump) } else { none })
 }
 
-// The page asks for one crossing between neighbors, and it's enough at either end of the stretch.
+// The page asks for one crossing between neighbors, and it's enough at either end of the jump.
 fn expect_one_crossing_asked(papers: [Entry]) {
   jumps = jumps_in(papers)
   expect jumps.size == 1 and borders.touch(jumps[0].from, jumps[0].to)

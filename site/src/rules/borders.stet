@@ -1,7 +1,7 @@
 // Which states touch, and the ways between those that don't.
 import ./states { State }
 
-// States touch if they share a stretch of land or river. So the pairs that meet only at the Four
+// States touch if they share a border on land or a river. So the pairs that meet only at the Four
 // Corners aren't here, and nor are those that meet only in a Great Lake or at sea.
 pub table neighbors(state: State) -> List<State> {
   :alabama              => [:florida, :georgia, :mississippi, :tennessee]

@@ -24,7 +24,7 @@ pub fn order(waypoints: [Entry]) -> List<Entry> {
   while ordered.size < waypoints.size {
     invariant ordered.is_empty() or is_whole_if_possible(ordered, waypoints)
 
-    ordered += next_stretch(waypoints[ordered.size..], ordered.last()?.state_after())
+    ordered += drive_furthest(waypoints[ordered.size..], ordered.last()?.state_after())
   }
 
   if lacks_one_crossing_at_most(ordered) { return ordered }
@@ -83,7 +83,7 @@ fn might_be_missing(tied: [Entry], truck_in: State) -> List<Crossing> {
 
 // At the start, or after a jump, nothing says which state the truck is in. So this tries each that
 // it could be, and keeps the one that goes furthest.
-fn next_stretch(rest: [Entry], truck_in: State?) -> List<Entry> {
+fn drive_furthest(rest: [Entry], truck_in: State?) -> List<Entry> {
   proved require is_in_order(rest) and not rest.is_empty()
   claim reorders_start_of(result, rest) and not result.is_empty()
   claim is_whole_if_possible(result, rest)
@@ -103,8 +103,8 @@ fn next_stretch(rest: [Entry], truck_in: State?) -> List<Entry> {
       if can_drive(rest, state) and not _rest.has(state) { longest.size == rest.size }
     }
 
-    stretch = drive(rest, start)
-    if stretch.size > longest.size { longest = stretch }
+    driven = drive(rest, start)
+    if driven.size > longest.size { longest = driven }
   }
 
   if longest.is_empty() { order_with_jumps(tied, truck_in) } else { longest }

@@ -8,7 +8,7 @@ import ./states { State }
 
 part proofs/mileage
 
-// A stretch of road from one waypoint to the next. It's confirmed if both ends name the same state.
+// The road from one waypoint to the next. It's confirmed if both ends name the same state.
 // Until then, its miles go to the state where the truck was last seen.
 pub data Leg { from: Odometer, to: Odometer, state: State, is_confirmed: Bool } where from <= to
 

@@ -49,9 +49,9 @@ pub fn estimate(route: Route, truck: Truck) -> List<Estimate> {
     arriving = truck.after_driving(level, entry.odometer - since)
     var here = Estimate { entry, arriving, leaving: arriving, surprises: [] }
 
-    // A dry stretch is reported once, where it ends.
-    ends_stretch = entry.receipt() is not none or at == route.entries.size - 1
-    if ends_stretch and arriving.most < 0 {
+    // Running dry is reported once, at the next receipt or else at the last paper.
+    is_checked_here = entry.receipt() is not none or at == route.entries.size - 1
+    if is_checked_here and arriving.most < 0 {
       here.surprises.push(:ran_dry(since, since + truck.best_range(level.most), -arriving.most))
     }
 

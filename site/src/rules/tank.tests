@@ -35,7 +35,7 @@ test "one mistyped receipt doesn't cast doubt on the next" {
   expect surprises_in([fuel(1200, :ohio, 150), fuel(1300, :ohio, 60)]).size == 1
 }
 
-test "a stretch beyond the truck's best range is reported once" {
+test "a drive beyond the truck's best range is reported once" {
   expect surprises_in([stop(1625, :ohio)]).is_empty()
   expect surprises_in([stop(1700, :ohio), stop(1750, :ohio)]) == [:ran_dry(1000, 1625, 20)]
   papers = [fill_up(1100, :ohio, 20), fill_up(1850, :ohio, 30), stop(1900, :ohio)]

@@ -100,7 +100,7 @@ polyline {
   border-radius: 0.4rem;
 }
 
-.stretch {
+.visit {
   container-type: inline-size;
   display: grid;
   place-items: center;
@@ -111,27 +111,27 @@ polyline {
   font-weight: 700;
 }
 
-/* The road would clip a ring that was outside the stretch. */
-.stretch:focus-visible {
+/* The road would clip a ring that was outside the visit. */
+.visit:focus-visible {
   outline: 3px solid var(--foreground);
   outline-offset: -3px;
 }
 
-.stretch.unconfirmed {
+.visit.unconfirmed {
   --state: #bd2a22;
   background: var(--barricade);
 }
 
-.stretch span {
+.visit span {
   padding-inline: 0.3rem;
   border-radius: 0.25rem;
   background: var(--state);
 }
 
 @container (width < 1.9rem) {
-  .stretch span { padding: 0; font-size: 0.65rem; }
+  .visit span { padding: 0; font-size: 0.65rem; }
 }
 
 @container (width < 1.1rem) {
-  .stretch span { opacity: 0; }
+  .visit span { opacity: 0; }
 }

@@ -43,7 +43,7 @@ pub view RoadChart() {
         <div class="scale" aria-hidden="true"><span>"F"</span><span>"½"</span><span>"E"</span></div>
         <Tank/>
         <div class="road">
-          for visit in mileage.visits(store.route) key visit.from { <Stretch visit={visit}/> }
+          for visit in mileage.visits(store.route) key visit.from { <Visit visit={visit}/> }
         </div>
         <div class="ends">
           <span>{@first_reading.with_commas()}</span>
@@ -82,11 +82,11 @@ view Tank() {
   </div>
 }
 
-view Stretch(visit: Leg) {
+view Visit(visit: Leg) {
   live name = if visit.is_confirmed { visit.state.label } else { "Unconfirmed" }
 
   <div
-    class="stretch state-{store.color_of(visit.state)}"
+    class="visit state-{store.color_of(visit.state)}"
     class.unconfirmed={not visit.is_confirmed}
     style.width="{across(visit.to) - across(visit.from)}%"
     tabindex="0"

@@ -13,12 +13,12 @@ test "the road is to scale, and a stop doesn't break it" {
   tab = ohio_to_indiana()
   add_stop(tab, "1020", "OH")
   add_stop(tab, "1500", "IL")
-  expect tab.texts(css(".stretch")) == ["OH", "IN", "?"]
+  expect tab.texts(css(".visit")) == ["OH", "IN", "?"]
   expect tab.texts(css(".ends span")) == ["1,000", "1,500"]
-  tip = tab.attribute(css(".stretch", text: "IN"), "data-tip")
+  tip = tab.attribute(css(".visit", text: "IN"), "data-tip")
   expect tip == "Indiana: 150 miles, between 1,100 and 1,250"
   for (text, percent) in [("OH", 20), ("IN", 30), ("?", 50)] {
-    expect tab.attribute(css(".stretch", text: text), "style") == "width: {percent}%;"
+    expect tab.attribute(css(".visit", text: text), "style") == "width: {percent}%;"
   }
 }
 
@@ -38,7 +38,7 @@ test "the tank's line falls with the miles, and steps up at a receipt" {
   expect tab.attribute(css(".pump.questioned"), "data-tip") == "1.000 gal in Utah"
 }
 
-test "the keyboard can read the miles of each stretch" {
+test "the keyboard can read the miles of each visit to a state" {
   tab = open_tab("/")
   tab.focus("Add stop")
   tab.press("tab")

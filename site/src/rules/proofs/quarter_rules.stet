@@ -160,7 +160,7 @@ spec fn has_paper_at(reading: Int, unit: Unit) -> Bool {
   }
 }
 
-// Whichever trip reaches into the stretch either has its first mile, or begins nearer.
+// Whichever trip reaches into those readings either has their first mile, or begins nearer.
 proof fn reaches_up(unit: Unit, from: Int, to: Int) {
   require from < to and has_paper_at(to, unit)
   require every reading in from + 1..=to {
