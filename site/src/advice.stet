@@ -4,7 +4,7 @@ import ./rules/blockers { Blocker, Jump }
 import ./rules/borders
 import ./rules/entry { Gallons }
 import ./rules/mileage
-import ./rules/problems { Problem, Span }
+import ./rules/problems { Gap, Problem }
 import ./rules/questions { Question }
 import ./rules/route { Route }
 import ./rules/states { State }
@@ -34,7 +34,10 @@ fn on_jump(jump: Jump) -> Advice {
   if borders.touch(jump.from, jump.to) {
     advice("The crossing from {jump.from.label} to {jump.to.label} is missing", [look])
   } else {
-    advice("{jump.from.label} and {jump.to.label} don't touch", [way_between(jump.from, jump.to), look])
+    advice("{jump.from.label} and {jump.to.label} don't touch", [
+      way_between(jump.from, jump.to),
+      look,
+    ])
   }
 }
 
@@ -112,10 +115,11 @@ pub fn on_problem(problem: Problem) -> Advice {
     :gap(gap) => advice("{gap_of(gap)}, between trips {trips}", [
       "No counted trip covers those readings, so their miles go to no state.",
     ])
-    :gap_to_draft(gap, id) => advice("{gap_of(gap)}, next to trip {id}, which is a draft", [
-      "No trip covers those readings, finished or not, so their miles go to no state.",
-    ])
-    :overlap(overlap) => advice("Trips {trips} overlap {from_to(overlap)}", [
+    :gap_to_draft(gap, side) => advice(
+      "{gap_of(gap)}, next to trip {gap.trip_on(side)}, which is a draft",
+      ["No trip covers those readings, finished or not, so their miles go to no state."],
+    )
+    :overlap(overlap) => advice("Trips {trips} overlap {from_to(overlap.from, overlap.to)}", [
       "Each of those miles counts only for the lowest-numbered trip that has it.",
     ])
     :repeated(trip_ids, odometer, state, bought) => advice(
@@ -125,9 +129,9 @@ pub fn on_problem(problem: Problem) -> Advice {
         "and counts only for trip {trip_ids[0]}.",
       ],
     )
-    :jump(at, ends_in, begins_in) => {
-      ending = "Trip {at.first} ends in {ends_in.label} at {at.from.with_commas()}"
-      advice("{ending}, but trip {at.second} begins there in {begins_in.label}", [
+    :jump(odometer, ending, beginning) => {
+      ends = "Trip {ending.trip_id} ends in {ending.state.label} at {odometer.with_commas()}"
+      advice("{ends}, but trip {beginning.trip_id} begins there in {beginning.state.label}", [
         "A crossing is missing, or one of the states is wrong.",
       ])
     }
@@ -143,11 +147,11 @@ pub fn on_problem(problem: Problem) -> Advice {
   }
 }
 
-fn gap_of(gap: Span) -> Text {
-  "There's a gap of {(gap.to - gap.from).with_noun("mile", "miles")} {from_to(gap)}"
+fn gap_of(gap: Gap) -> Text {
+  "There's a gap of {(gap.to - gap.from).with_noun("mile", "miles")} {from_to(gap.from, gap.to)}"
 }
 
-fn from_to(span: Span) -> Text { "from {span.from.with_commas()} to {span.to.with_commas()}" }
+fn from_to(from: Int, to: Int) -> Text { "from {from.with_commas()} to {to.with_commas()}" }
 
 pub fn between(from: Int, to: Int) -> Text {
   if from == to { return "at {from.with_commas()}" }

@@ -1,17 +1,17 @@
 // The draft that would fill a gap between two counted trips.
 import ./entry { Entry }
-import ./problems { Span }
+import ./problems { Gap }
 import ./sheet { Details }
 import ./unit { Unit }
 
 pub data MissingTrip { details: Details, papers: List<Entry> }
 
 // This is none if some trip of the unit reaches into the gap, since that may be the missing one.
-pub fn for_gap(gap: Span, unit: Unit) -> MissingTrip? {
+pub fn for_gap(gap: Gap, unit: Unit) -> MissingTrip? {
   if unit.reaches_into(gap.from, gap.to) { return none }
 
-  earlier = try unit.counted.first_where(trip => trip.id == gap.first)
-  later = try unit.counted.first_where(trip => trip.id == gap.second)
+  earlier = try unit.counted.first_where(trip => trip.id == gap.trip_below)
+  later = try unit.counted.first_where(trip => trip.id == gap.trip_above)
   var details = earlier.details
   details.truck.gauge_at_start = :unknown
   MissingTrip {

@@ -14,7 +14,7 @@ fn offer_with(others: [Trip]) -> MissingTrip? {
   bens.finish(time.Date { year: 2027, month: 1, day: 8 })
   adas = [cross(20, :iowa, :missouri), stop(20, :missouri), on(7, 1, stop(30, :missouri))]
   unit = Unit("T7", book_of([finished(adas, unit: "T7"), bens] + others).trips)
-  for_gap(Span { first: 2, second: 1, from: 10, to: 20 }, unit)
+  for_gap(Gap { from: 10, to: 20, trip_below: 2, trip_above: 1 }, unit)
 }
 
 test "the missing trip has the earlier one's driver and truck, and a stop at each end" {

@@ -8,15 +8,27 @@ import ./states { State }
 import ./trip { Trip }
 import ./unit { Unit }
 
-// Two trips by their numbers, and the readings that a problem between them runs over.
-pub data Span { first: Int, second: Int, from: Odometer, to: Odometer }
+// Miles that no trip covers, and the numbers of the trips on either side of them.
+pub data Gap { from: Odometer, to: Odometer, trip_below: Int, trip_above: Int }
+
+pub type Side = below | above
+
+pub fn Gap.trip_on(self, side: Side) -> Int {
+  if side == :below { @trip_below } else { @trip_above }
+}
+
+// Miles that two counted trips both cover.
+pub data Overlap { from: Odometer, to: Odometer, lower_number: Int, higher_number: Int }
+
+// The state that a trip begins or ends in.
+pub data TripEnd { trip_id: Int, state: State }
 
 pub type Problem =
-  | gap(Span)
-  | gap_to_draft(Span, draft_id: Int)
-  | overlap(Span)
+  | gap(Gap)
+  | gap_to_draft(Gap, draft_is: Side)
+  | overlap(Overlap)
+  | jump(odometer: Odometer, ending: TripEnd, beginning: TripEnd)
   | repeated(trip_ids: List<Int>, odometer: Odometer, state: State, gallons: Gallons)
-  | jump(Span, ends_in: State, begins_in: State)
   | draft(trip_id: Int)
   | undated(trip_id: Int)
   | goes_back(lower: Stretch, higher: Stretch)
@@ -24,10 +36,9 @@ pub type Problem =
 
 pub fn Problem.trip_ids(self) -> List<Int> {
   match self {
-    :gap(span) | :gap_to_draft(span, _) | :overlap(span) | :jump(span, _, _) => [
-      span.first,
-      span.second,
-    ]
+    :gap(gap) | :gap_to_draft(gap, _) => [gap.trip_below, gap.trip_above]
+    :overlap(overlap) => [overlap.lower_number, overlap.higher_number]
+    :jump(_, ending, beginning) => [ending.trip_id, beginning.trip_id]
     :repeated(ids, _, _, _) => ids
     :draft(id) | :undated(id) => [id]
     :goes_back(lower, higher) if lower.trip_id == higher.trip_id => [lower.trip_id]
@@ -55,7 +66,7 @@ pub fn find(unit: Unit, quarter: Quarter?, has_unread_text: Bool) -> List<Proble
     // This saves the prover a long search.
     prove found.is_empty() == has_no_gap(chosen, unit)
     found += gaps_to_drafts(unit, chosen)
-    found += clashes(unit.counted, chosen)
+    found += overlaps_and_jumps(unit.counted, chosen)
     found += repeats(unit.purchases, chosen)
     found += drafts(unit, chosen)
   }
@@ -66,16 +77,16 @@ pub fn find(unit: Unit, quarter: Quarter?, has_unread_text: Bool) -> List<Proble
   found
 }
 
-pub fn gaps(stretches: [Stretch]) -> List<Span> {
+pub fn gaps(stretches: [Stretch]) -> List<Gap> {
   claim every at in 1..stretches.size {
     if stretches[at - 1].to < stretches[at].from {
-      result.has(span_between(stretches[at - 1], stretches[at]))
+      result.has(gap_between(stretches[at - 1], stretches[at]))
     }
   }
 
   claim every gap in result {
     gap.from < gap.to
-      and any at in 1..stretches.size { gap == span_between(stretches[at - 1], stretches[at]) }
+      and any at in 1..stretches.size { gap == gap_between(stretches[at - 1], stretches[at]) }
   }
 
   claim if ledger.is_in_line(stretches) and stretches.size > 0 {
@@ -86,15 +97,15 @@ pub fn gaps(stretches: [Stretch]) -> List<Span> {
     }
   }
 
-  var found = List<Span>()
+  var found = List<Gap>()
   for at in 1..stretches.size {
     (lower, higher) = (stretches[at - 1], stretches[at])
     if lower.to < higher.from {
-      found.push(Span {
-        first: lower.trip_id,
-        second: higher.trip_id,
+      found.push(Gap {
         from: lower.to,
         to: higher.from,
+        trip_below: lower.trip_id,
+        trip_above: higher.trip_id,
       })
     }
   }
@@ -102,86 +113,116 @@ pub fn gaps(stretches: [Stretch]) -> List<Span> {
   found
 }
 
-fn is_shown(gap: Span, unit: Unit, quarter: Quarter) -> Bool {
+fn is_shown(gap: Gap, unit: Unit, quarter: Quarter) -> Bool {
   unit.counted.any(trip => {
-    (trip.id == gap.first or trip.id == gap.second) and trip.gives(quarter, gap.from, gap.to)
+    (trip.id == gap.trip_below or trip.id == gap.trip_above)
+      and trip.gives(quarter, gap.from, gap.to)
   })
 }
 
-// The gaps between the counted miles and the nearest draft on either side. If several drafts are as
-// near, the lowest-numbered is named.
+// A reading, and the number of the trip that has it.
+data Mark { odometer: Odometer, trip_id: Int }
+
 fn gaps_to_drafts(unit: Unit, quarter: Quarter) -> List<Problem> {
-  claim result.is_empty() == has_no_gap_to_draft(quarter, unit)
+  claim result.is_empty()
+    == (has_no_gap_to_draft(:below, quarter, unit) and has_no_gap_to_draft(:above, quarter, unit))
 
-  lowest = unit.stretches.first() else return []
-  highest = unit.stretches[unit.stretches.size - 1]
-  readings = readings_on_drafts(unit)
+  on_drafts = marks_on_drafts(unit)
   var found = List<Problem>()
-  if readings.filter(it => it.0 < lowest.from).min_by(it => (-it.0, it.1)) is some((from, id))
-      and dates_in(quarter, lowest.trip_id, lowest.from, unit)
-      and not unit.reaches_into(from, lowest.from) {
-    prove is_on_draft(from, unit) and is_uncovered(from, lowest.from, unit)
-    found.push(:gap_to_draft(Span { first: id, second: lowest.trip_id, from, to: lowest.from }, id))
-  }
-
-  if readings.filter(it => it.0 > highest.to).min() is some((to, id))
-      and dates_in(quarter, highest.trip_id, highest.to, unit)
-      and not unit.reaches_into(highest.to, to) {
-    prove is_on_draft(to, unit) and is_uncovered(highest.to, to, unit)
-    found.push(:gap_to_draft(Span { first: highest.trip_id, second: id, from: highest.to, to }, id))
-  }
-
+  if gap_to_draft(:below, on_drafts, unit, quarter) is some(gap) { found.push(gap) }
+  if gap_to_draft(:above, on_drafts, unit, quarter) is some(gap) { found.push(gap) }
   found
 }
 
-// Each paper's reading, with its draft's number.
-fn readings_on_drafts(unit: Unit) -> List<(Odometer, Int)> {
-  claim every reading: Int {
-    is_on_draft(reading, unit) == any it in result { it.0 == reading }
-  }
+// The gap from the counted miles to the nearest draft on this side of them. If several drafts are
+// as near, the lowest-numbered is named.
+fn gap_to_draft(side: Side, on_drafts: [Mark], unit: Unit, quarter: Quarter) -> Problem? {
+  proved require has_draft_readings(on_drafts, unit)
+  claim (result is none) == has_no_gap_to_draft(side, quarter, unit)
 
-  var found = List<(Odometer, Int)>()
-  for id, trip in unit.trips {
+  edge = try edge_of(unit.stretches, side)
+  beyond = on_drafts.filter(it => miles_beyond(edge, side, it) > 0)
+  nearest = try beyond.min_by(it => (miles_beyond(edge, side, it), it.trip_id))
+  (lower, higher) = if side == :below { (nearest, edge) } else { (edge, nearest) }
+  (from, to) = (lower.odometer, higher.odometer)
+  if not falls_in(quarter, edge, unit) or unit.reaches_into(from, to) { return none }
+
+  prove is_on_draft(nearest.odometer, unit) and is_uncovered(from, to, unit)
+  :gap_to_draft(Gap { from, to, trip_below: lower.trip_id, trip_above: higher.trip_id }, side)
+}
+
+// Where the counted miles end on this side.
+fn edge_of(stretches: [Stretch], side: Side) -> Mark? {
+  match side {
+    :below => stretches.first().map(it => Mark { odometer: it.from, trip_id: it.trip_id })
+    :above => stretches.last().map(it => Mark { odometer: it.to, trip_id: it.trip_id })
+  }
+}
+
+fn miles_beyond(edge: Mark, side: Side, mark: Mark) -> Int {
+  if side == :below { edge.odometer - mark.odometer } else { mark.odometer - edge.odometer }
+}
+
+fn marks_on_drafts(unit: Unit) -> List<Mark> {
+  claim has_draft_readings(result, unit)
+
+  var found = List<Mark>()
+  for trip_id, trip in unit.trips {
     if not trip.is_finished() {
-      found += trip.sheet.entries.map(paper => (paper.odometer, id))
+      found += trip.sheet.entries.map(paper => Mark { odometer: paper.odometer, trip_id })
     }
   }
 
   found
 }
 
-fn dates_in(quarter: Quarter, trip_id: Int, reading: Int, unit: Unit) -> Bool {
-  unit.counted.any(trip => trip.id == trip_id and trip.quarter_at(reading) == quarter)
+fn falls_in(quarter: Quarter, mark: Mark, unit: Unit) -> Bool {
+  unit.counted.any(trip => trip.id == mark.trip_id and trip.quarter_at(mark.odometer) == quarter)
 }
 
-fn clashes(trips: [CountedTrip], quarter: Quarter) -> List<Problem> {
-  claim result.is_empty() == has_no_clash(quarter, trips)
+// The two kinds are listed together, in the order of their trips.
+fn overlaps_and_jumps(trips: [CountedTrip], quarter: Quarter) -> List<Problem> {
+  claim result.is_empty() == has_no_overlap_or_jump(quarter, trips)
 
   var found = List<Problem>()
-  for at, first in trips {
-    invariant found.is_empty() == every one in trips[..at] {
-      every other in trips { not clash_in(quarter, one, other) }
+  for at, one in trips {
+    invariant found.is_empty() == every done in trips[..at] {
+      every other in trips { not overlaps_or_jumps(quarter, done, other) }
     }
 
     spec was_empty = found.is_empty()
-    for next, second in trips {
+    for next, other in trips {
       invariant found.is_empty()
-        == (was_empty and every other in trips[..next] { not clash_in(quarter, first, other) })
+        == (was_empty and every it in trips[..next] { not overlaps_or_jumps(quarter, one, it) })
 
-      (from, to) = (max(first.from, second.from), min(first.to, second.to))
-      overlaps = first.id < second.id and from < to
-      jumps = first.to == second.from and first.ends_in != second.begins_in
-      if not (overlaps or jumps) { continue }
-      if not (first.gives(quarter, from, to) or second.gives(quarter, from, to)) { continue }
-
-      span = Span { first: first.id, second: second.id, from, to }
-      found.push(
-        if overlaps { :overlap(span) } else { :jump(span, first.ends_in, second.begins_in) }
-      )
+      if overlap_of(one, other, quarter) is some(overlap) { found.push(overlap) }
+      if jump_between(one, other, quarter) is some(jump) { found.push(jump) }
     }
   }
 
   found
+}
+
+// A pair's overlap is found only with its lower-numbered trip first, so that it's listed once.
+fn overlap_of(one: CountedTrip, other: CountedTrip, quarter: Quarter) -> Problem? {
+  (from, to) = (max(one.from, other.from), min(one.to, other.to))
+  if one.id >= other.id or from >= to { return none }
+  if not (one.gives(quarter, from, to) or other.gives(quarter, from, to)) { return none }
+  :overlap(Overlap { from, to, lower_number: one.id, higher_number: other.id })
+}
+
+fn jump_between(ending: CountedTrip, beginning: CountedTrip, quarter: Quarter) -> Problem? {
+  odometer = ending.to
+  if beginning.from != odometer or beginning.begins_in == ending.ends_in { return none }
+  if ending.quarter_at(odometer) != quarter and beginning.quarter_at(odometer) != quarter {
+    return none
+  }
+
+  :jump(
+    odometer,
+    TripEnd { trip_id: ending.id, state: ending.ends_in },
+    TripEnd { trip_id: beginning.id, state: beginning.begins_in },
+  )
 }
 
 fn repeats(purchases: [Purchase], quarter: Quarter) -> List<Problem> {
@@ -275,8 +316,9 @@ spec fn is_undated(trip: Trip) -> Bool {
 // What this quarter needs besides.
 pub spec fn is_whole(quarter: Quarter, unit: Unit) -> Bool {
   has_no_gap(quarter, unit)
-    and has_no_gap_to_draft(quarter, unit)
-    and has_no_clash(quarter, unit.counted)
+    and has_no_gap_to_draft(:below, quarter, unit)
+    and has_no_gap_to_draft(:above, quarter, unit)
+    and has_no_overlap_or_jump(quarter, unit.counted)
     and has_no_repeat(quarter, unit.purchases)
     and has_no_draft(quarter, unit)
 }
@@ -292,21 +334,29 @@ pub spec fn has_no_gap(quarter: Quarter, unit: Unit) -> Bool {
   }
 }
 
-pub spec fn has_no_gap_to_draft(quarter: Quarter, unit: Unit) -> Bool {
+pub spec fn has_no_gap_to_draft(side: Side, quarter: Quarter, unit: Unit) -> Bool {
   if unit.stretches.size == 0 { return true }
 
   (lowest, highest) = (unit.stretches[0], unit.stretches[unit.stretches.size - 1])
   every trip in unit.counted {
     every reading: Int {
       if is_on_draft(reading, unit) {
-        not (trip.id == lowest.trip_id
+        not match side {
+          :below => trip.id == lowest.trip_id
             and trip.quarter_at(lowest.from) == quarter
-            and is_uncovered(reading, lowest.from, unit))
-          and not (trip.id == highest.trip_id
+            and is_uncovered(reading, lowest.from, unit)
+          :above => trip.id == highest.trip_id
             and trip.quarter_at(highest.to) == quarter
-            and is_uncovered(highest.to, reading, unit))
+            and is_uncovered(highest.to, reading, unit)
+        }
       }
     }
+  }
+}
+
+spec fn has_draft_readings(marks: [Mark], unit: Unit) -> Bool {
+  every reading: Int {
+    is_on_draft(reading, unit) == any it in marks { it.odometer == reading }
   }
 }
 
@@ -326,14 +376,14 @@ pub spec fn is_uncovered(from: Int, to: Int, unit: Unit) -> Bool {
   }
 }
 
-spec fn has_no_clash(quarter: Quarter, trips: [CountedTrip]) -> Bool {
+spec fn has_no_overlap_or_jump(quarter: Quarter, trips: [CountedTrip]) -> Bool {
   every one in trips {
-    every other in trips { not clash_in(quarter, one, other) }
+    every other in trips { not overlaps_or_jumps(quarter, one, other) }
   }
 }
 
 // They share a mile, or one ends where the other begins but in a different state.
-spec fn clash_in(quarter: Quarter, one: CountedTrip, other: CountedTrip) -> Bool {
+spec fn overlaps_or_jumps(quarter: Quarter, one: CountedTrip, other: CountedTrip) -> Bool {
   (from, to) = (max(one.from, other.from), min(one.to, other.to))
   ((one.id < other.id and one.from < other.to and other.from < one.to)
       or (one.to == other.from and one.ends_in != other.begins_in))
@@ -371,6 +421,6 @@ pub spec fn is_reported(purchase: Purchase, found: [Problem]) -> Bool {
   }
 }
 
-pub spec fn span_between(lower: Stretch, higher: Stretch) -> Span {
-  Span { first: lower.trip_id, second: higher.trip_id, from: lower.to, to: higher.from }
+pub spec fn gap_between(lower: Stretch, higher: Stretch) -> Gap {
+  Gap { from: lower.to, to: higher.from, trip_below: lower.trip_id, trip_above: higher.trip_id }
 }

@@ -7,8 +7,8 @@ fn found(book: Logbook, quarter: Quarter?) -> List<Problem> {
   find(Unit("12", book.trips), quarter, false)
 }
 
-fn span(first: Int, second: Int, from: Odometer, to: Odometer) -> Span {
-  Span { first, second, from, to }
+fn gap(trip_below: Int, trip_above: Int, from: Odometer, to: Odometer) -> Gap {
+  Gap { from, to, trip_below, trip_above }
 }
 
 test "trips that follow on have no problem, and nor has one with no papers" {
@@ -19,7 +19,7 @@ test "a gap shows in the quarters on both sides of it, and in no other" {
   book =
     autumn_and([finished([on(1, 5, stop(1680, :missouri), year: 2027), stop(1800, :missouri)])])
   expect found(book, q3).is_empty()
-  expect found(book, each(q4, Quarter { year: 2027, number: 1 })) == [:gap(span(2, 3, 1600, 1680))]
+  expect found(book, each(q4, Quarter { year: 2027, number: 1 })) == [:gap(gap(2, 3, 1600, 1680))]
 }
 
 test "a gap shows in each quarter that's dated at the later trip's first reading" {
@@ -27,17 +27,21 @@ test "a gap shows in each quarter that's dated at the later trip's first reading
     finished([on(9, 30, stop(20, :ohio)), on(10, 1, fuel(20, :ohio, 5)), stop(30, :ohio)]),
     finished([on(6, 1, stop(0, :ohio)), stop(10, :ohio)]),
   ])
-  expect found(book, each(q3, q4)) == [:gap(span(2, 1, 10, 20))]
+  expect found(book, each(q3, q4)) == [:gap(gap(2, 1, 10, 20))]
 }
 
 fn overlapping_to(end: Odometer) -> Logbook {
   autumn_and([finished([on(9, 30, stop(1300, :illinois)), stop(end, :illinois)])])
 }
 
+fn overlap_to(to: Odometer) -> Problem {
+  :overlap(Overlap { from: 1300, to, lower_number: 2, higher_number: 3 })
+}
+
 test "an overlap shows in each quarter of its readings, with its last one" {
-  expect found(overlapping_to(1399), q3) == [:overlap(span(2, 3, 1300, 1399))]
+  expect found(overlapping_to(1399), q3) == [overlap_to(1399)]
   expect found(overlapping_to(1399), q4).is_empty()
-  expect found(overlapping_to(1400), q4) == [:overlap(span(2, 3, 1300, 1400))]
+  expect found(overlapping_to(1400), q4) == [overlap_to(1400)]
 }
 
 test "a receipt where two trips meet is repeated in the quarter that each gives it" {
@@ -50,8 +54,9 @@ test "a receipt where two trips meet is repeated in the quarter that each gives 
 
 test "a trip has to begin in the state where the one before it ended" {
   kansas = [on(10, 3, stop(1600, :kansas)), stop(1700, :kansas)]
-  expect found(autumn_and([finished(kansas)]), q4)
-    == [:jump(span(2, 3, 1600, 1600), :missouri, :kansas)]
+  expect found(autumn_and([finished(kansas)]), q4) == [
+    :jump(1600, TripEnd { trip_id: 2, state: :missouri }, TripEnd { trip_id: 3, state: :kansas }),
+  ]
   expect found(autumn_and([finished(kansas)]), q3).is_empty()
   expect found(autumn_and([finished(kansas + [cross(1600, :missouri, :kansas)])]), q4).is_empty()
 }
@@ -67,8 +72,8 @@ fn in_january(readings: [Odometer]) -> List<Entry> {
 
 test "a gap to a draft shows only in the quarter of the counted reading at its end" {
   book = autumn_and([drafted(in_january([1601, 1700])), drafted(in_january([0, 999]))])
-  expect found(book, q3) == [:gap_to_draft(span(4, 1, 999, 1000), 4)]
-  expect found(book, q4) == [:gap_to_draft(span(2, 3, 1600, 1601), 3)]
+  expect found(book, q3) == [:gap_to_draft(gap(4, 1, 999, 1000), :below)]
+  expect found(book, q4) == [:gap_to_draft(gap(2, 3, 1600, 1601), :above)]
   expect found(book, Quarter { year: 2027, number: 1 }) == [:draft(3), :draft(4)]
 }
 
@@ -81,8 +86,8 @@ test "that reading's quarter is its latest date's, though no mile may be in it" 
   ]
   book = book_of([finished(papers), drafted(in_january([5])), drafted(in_january([25]))])
   expect found(book, Quarter { year: 2026, number: 2 }).is_empty()
-  expect found(book, q3) == [:gap_to_draft(span(2, 1, 5, 10), 2)]
-  expect found(book, q4) == [:gap_to_draft(span(1, 3, 20, 25), 3)]
+  expect found(book, q3) == [:gap_to_draft(gap(2, 1, 5, 10), :below)]
+  expect found(book, q4) == [:gap_to_draft(gap(1, 3, 20, 25), :above)]
 }
 
 fn gaps_to_draft_at_1700(other: Trip) -> List<Problem> {
@@ -92,7 +97,7 @@ fn gaps_to_draft_at_1700(other: Trip) -> List<Problem> {
 
 test "the gap runs to the nearest draft, even one with a single paper or no date" {
   nearer = each(in_january([1650]), in_january([1900, 1650]), [fuel(1650, :missouri, 5)].list())
-  expect gaps_to_draft_at_1700(drafted(nearer)) == [:gap_to_draft(span(2, 4, 1600, 1650), 4)]
+  expect gaps_to_draft_at_1700(drafted(nearer)) == [:gap_to_draft(gap(2, 4, 1600, 1650), :above)]
 }
 
 test "it stays whatever lies outside it, and whatever another unit has" {
@@ -104,7 +109,7 @@ test "it stays whatever lies outside it, and whatever another unit has" {
     drafted(in_january([1600, 1700]), unit: "13"),
     finished([stop(1700, :missouri), stop(1750, :missouri)]),
   )
-  expect gaps_to_draft_at_1700(other) == [:gap_to_draft(span(2, 3, 1600, 1700), 3)]
+  expect gaps_to_draft_at_1700(other) == [:gap_to_draft(gap(2, 3, 1600, 1700), :above)]
 }
 
 test "there's none if a trip has the next mile, or if a finished one comes first" {

@@ -219,9 +219,9 @@ fn describe(problem: Problem) -> Text {
   ids = problem.trip_ids().map(id => "{id}").join(" ")
   match problem {
     :gap(it) => "gap {ids} {it.from}-{it.to}"
-    :gap_to_draft(it, id) => "gap {ids} {it.from}-{it.to} to draft {id}"
+    :gap_to_draft(it, side) => "gap {ids} {it.from}-{it.to} to draft {it.trip_on(side)}"
     :overlap(it) => "overlap {ids} {it.from}-{it.to}"
-    :jump(it, ends_in, begins_in) => "jump {ids} {it.from} {ends_in.code} {begins_in.code}"
+    :jump(at, ending, beginning) => "jump {ids} {at} {ending.state.code} {beginning.state.code}"
     :repeated(_, odometer, state, _) => "repeat {ids} {odometer} {state.code}"
     :draft(_) => "draft {ids}"
     :undated(_) => "undated {ids}"
