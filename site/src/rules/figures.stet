@@ -1,7 +1,7 @@
 // Adds up one quarter of a unit.
 import time
 import ./counted { CountedTrip }
-import ./entry { Entry, Receipt }
+import ./entry { Receipt }
 import ./ledger { Purchase, Stretch }
 import ./measure { Measure, length, shown }
 import ./mileage { Totals }

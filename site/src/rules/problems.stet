@@ -1,12 +1,15 @@
 // Finds what keeps a unit's quarter from being Ready.
 import ./counted { CountedTrip }
-import ./entry { Gallons, Odometer }
+import ./entry { Entry, Gallons, Odometer }
 import ./ledger { Purchase, Stretch }
 import ./measure { Measure, length }
 import ./quarter { Quarter, is_dated_in }
 import ./states { State }
 import ./trip { Trip }
 import ./unit { Unit }
+
+part problem_rules
+part proofs/problem_rules
 
 // Miles that no trip covers, and the numbers of the trips on either side of them.
 pub data Gap { from: Odometer, to: Odometer, trip_below: Int, trip_above: Int }
@@ -55,8 +58,17 @@ pub fn status(found: [Problem]) -> Text {
 pub fn find(unit: Unit, quarter: Quarter?, has_unread_text: Bool) -> List<Problem> {
   claim result.is_empty()
     == (not has_unread_text
-      and is_sound(unit)
-      and if quarter is some(chosen) { is_whole(chosen, unit) })
+      and has_no_undated_trip(unit)
+      and never_goes_back(unit.stretches)
+      and if quarter is some(chosen) {
+        has_no_gap(chosen, unit)
+          and has_no_gap_to_draft(:below, chosen, unit)
+          and has_no_gap_to_draft(:above, chosen, unit)
+          and has_no_overlap_or_jump(chosen, unit.counted)
+          and has_no_repeat(chosen, unit.purchases)
+          and has_no_draft(chosen, unit)
+      })
+
   claim if quarter is some(chosen) { reports_repeats(result, unit.purchases, chosen) }
 
   var found = List<Problem>()
@@ -277,7 +289,7 @@ fn drafts(unit: Unit, quarter: Quarter) -> List<Problem> {
 }
 
 fn undated_trips(unit: Unit) -> List<Problem> {
-  claim result.is_empty() == every _, trip in unit.trips { not is_undated(trip) }
+  claim result.is_empty() == has_no_undated_trip(unit)
 
   var found = List<Problem>()
   for id, trip in unit.trips {
@@ -298,129 +310,4 @@ fn steps_back(stretches: [Stretch]) -> List<Problem> {
   }
 
   found
-}
-
-// What all of a unit's quarters need.
-pub spec fn is_sound(unit: Unit) -> Bool {
-  never_goes_back(unit.stretches) and every _, trip in unit.trips { not is_undated(trip) }
-}
-
-pub spec fn never_goes_back(driven: [Stretch]) -> Bool {
-  every at in 1..driven.size { driven[at - 1].quarter <= driven[at].quarter }
-}
-
-spec fn is_undated(trip: Trip) -> Bool {
-  trip.sheet.entries.size > 0 and every paper in trip.sheet.entries { paper.day is none }
-}
-
-// What this quarter needs besides.
-pub spec fn is_whole(quarter: Quarter, unit: Unit) -> Bool {
-  has_no_gap(quarter, unit)
-    and has_no_gap_to_draft(:below, quarter, unit)
-    and has_no_gap_to_draft(:above, quarter, unit)
-    and has_no_overlap_or_jump(quarter, unit.counted)
-    and has_no_repeat(quarter, unit.purchases)
-    and has_no_draft(quarter, unit)
-}
-
-pub spec fn has_no_gap(quarter: Quarter, unit: Unit) -> Bool {
-  every at in 1..unit.stretches.size {
-    (lower, higher) = (unit.stretches[at - 1], unit.stretches[at])
-    lower.to >= higher.from or every trip in unit.counted {
-      if trip.id == lower.trip_id or trip.id == higher.trip_id {
-        not trip.gives(quarter, lower.to, higher.from)
-      }
-    }
-  }
-}
-
-pub spec fn has_no_gap_to_draft(side: Side, quarter: Quarter, unit: Unit) -> Bool {
-  if unit.stretches.size == 0 { return true }
-
-  (lowest, highest) = (unit.stretches[0], unit.stretches[unit.stretches.size - 1])
-  every trip in unit.counted {
-    every reading: Int {
-      if is_on_draft(reading, unit) {
-        not match side {
-          :below => trip.id == lowest.trip_id
-            and trip.quarter_at(lowest.from) == quarter
-            and is_uncovered(reading, lowest.from, unit)
-          :above => trip.id == highest.trip_id
-            and trip.quarter_at(highest.to) == quarter
-            and is_uncovered(highest.to, reading, unit)
-        }
-      }
-    }
-  }
-}
-
-spec fn has_draft_readings(marks: [Mark], unit: Unit) -> Bool {
-  every reading: Int {
-    is_on_draft(reading, unit) == any it in marks { it.odometer == reading }
-  }
-}
-
-pub spec fn is_on_draft(reading: Int, unit: Unit) -> Bool {
-  any _, trip in unit.trips { is_draft_at(reading, trip) }
-}
-
-spec fn is_draft_at(reading: Int, trip: Trip) -> Bool {
-  trip.finished_on is none and any paper in trip.sheet.entries { paper.odometer == reading }
-}
-
-// There are miles between these readings, and every trip lies wholly to one side of them.
-pub spec fn is_uncovered(from: Int, to: Int, unit: Unit) -> Bool {
-  from < to and every _, trip in unit.trips {
-    (every paper in trip.sheet.entries { paper.odometer <= from })
-      or every paper in trip.sheet.entries { paper.odometer >= to }
-  }
-}
-
-spec fn has_no_overlap_or_jump(quarter: Quarter, trips: [CountedTrip]) -> Bool {
-  every one in trips {
-    every other in trips { not overlaps_or_jumps(quarter, one, other) }
-  }
-}
-
-// They share a mile, or one ends where the other begins but in a different state.
-spec fn overlaps_or_jumps(quarter: Quarter, one: CountedTrip, other: CountedTrip) -> Bool {
-  (from, to) = (max(one.from, other.from), min(one.to, other.to))
-  ((one.id < other.id and one.from < other.to and other.from < one.to)
-      or (one.to == other.from and one.ends_in != other.begins_in))
-    and (one.gives(quarter, from, to) or other.gives(quarter, from, to))
-}
-
-spec fn has_no_repeat(quarter: Quarter, all: [Purchase]) -> Bool {
-  every it in all { it.quarter != quarter or not is_on_several_trips(it, all) }
-}
-
-pub spec fn is_on_several_trips(purchase: Purchase, all: [Purchase]) -> Bool {
-  any other in all {
-    other.trip_id != purchase.trip_id and ledger.are_alike(purchase, other)
-  }
-}
-
-spec fn has_no_draft(quarter: Quarter, unit: Unit) -> Bool {
-  every _, trip in unit.trips {
-    trip.finished_on is not none or not is_dated_in(quarter, trip.sheet.entries)
-  }
-}
-
-spec fn reports_repeats(found: [Problem], all: [Purchase], quarter: Quarter) -> Bool {
-  every it in all {
-    if it.quarter == quarter and is_on_several_trips(it, all) { is_reported(it, found) }
-  }
-}
-
-pub spec fn is_reported(purchase: Purchase, found: [Problem]) -> Bool {
-  any problem in found {
-    problem is :repeated(trip_ids, odometer, state, gallons)
-      and trip_ids.has(purchase.trip_id)
-      and (odometer, state, gallons)
-        == (purchase.odometer, purchase.receipt.state, purchase.receipt.gallons)
-  }
-}
-
-pub spec fn gap_between(lower: Stretch, higher: Stretch) -> Gap {
-  Gap { from: lower.to, to: higher.from, trip_below: lower.trip_id, trip_above: higher.trip_id }
 }

@@ -1,4 +1,5 @@
-// The rules that must hold of a unit's quarters, whatever its trips are.
+// The rules that a quarter's miles and fuel must keep, whatever the unit's trips are. Those about
+// its problems are in problem_rules.
 part of figures
 
 // A mile that counted trips cover is in one stretch of one of the unit's quarters, and any other
@@ -25,21 +26,6 @@ pub proof fn miles_and_gaps_add_up(unit: Unit, lowest: Int, highest: Int, measur
   stretches_have_quarters(unit)
   quarters_share_out(unit.quarters(), unit.stretches, measure)
   stretches_reach_the_ends(unit, lowest, highest)
-}
-
-// No trip covers any mile of a gap.
-pub proof fn gaps_are_uncovered(unit: Unit) {
-  claim every gap in problems.gaps(unit.stretches) {
-    every trip in unit.counted { trip.to <= gap.from or gap.to <= trip.from }
-  }
-
-  prove every at in 1..unit.stretches.size {
-    every trip in unit.counted {
-      misses_between(trip, unit.stretches[at - 1], unit.stretches[at])
-    }
-  } by {
-    gap_is_uncovered(unit, at, trip)
-  }
 }
 
 pub proof fn ready_quarter_adds_up(
@@ -79,36 +65,4 @@ pub proof fn each_receipt_counts_once(
 pub proof fn no_receipt_counts_on_two_trips(unit: Unit, one: Purchase, other: Purchase) {
   require purchases_in(one.quarter, unit).has(one) and purchases_in(other.quarter, unit).has(other)
   claim one.trip_id == other.trip_id or not ledger.are_alike(one, other)
-}
-
-// No quarter is filed while the unit's own papers show that the miles just past its end are on no
-// trip. `beyond` is on any of its trips, finished or not.
-pub proof fn ready_quarter_leads_on(unit: Unit, last: CountedTrip, id: Int, beyond: Entry) {
-  require unit.counted.has(last) and every it in unit.counted { it == last or it.to < last.to }
-  require problems.find(unit, last.quarter_at(last.to), false).is_empty()
-  require unit.trips.get(id) is some(trip) and trip.sheet.entries.has(beyond)
-  require beyond.odometer > last.to
-  claim any _, trip in unit.trips { has_mile(trip.sheet.entries, last.to) }
-
-  last_has_the_last_mile(unit, last)
-  uncounted_papers_are_on_drafts(unit)
-  reaches_up(unit, last.to, beyond.odometer)
-}
-
-// Nor while they show that of the miles just before its start.
-pub proof fn ready_quarter_follows_on(unit: Unit, first: CountedTrip, id: Int, before: Entry) {
-  require unit.counted.has(first)
-    and every it in unit.counted { it == first or it.from > first.from }
-  require problems.find(unit, first.quarter_at(first.from), false).is_empty()
-  require unit.trips.get(id) is some(trip) and trip.sheet.entries.has(before)
-  require before.odometer < first.from
-  claim any _, trip in unit.trips { has_mile(trip.sheet.entries, first.from - 1) }
-
-  first_has_the_first_mile(unit, first)
-  uncounted_papers_are_on_drafts(unit)
-  reaches_down(unit, before.odometer, first.from)
-}
-
-spec fn has_mile(papers: [Entry], mile: Int) -> Bool {
-  (any it in papers { it.odometer <= mile }) and any it in papers { it.odometer > mile }
 }
