@@ -1,7 +1,6 @@
 // Adds up one quarter of a unit.
 import time
 import ./counted { CountedTrip }
-import ./entry { Receipt }
 import ./ledger { Purchase, Stretch }
 import ./measure { Measure, length, shown }
 import ./mileage { Totals }
@@ -31,7 +30,7 @@ pub data Figures {
 }
 
 pub fn add_up(unit: Unit, quarter: Quarter, measure: Measure) -> Figures {
-  claim has_miles_of(stretches_in(quarter, unit), measure, result.states)
+  claim has_distances_of(stretches_in(quarter, unit), measure, result.states)
   claim has_fuel_of(purchases_in(quarter, unit), result.states)
   claim is_sum_of(stretches_in(quarter, unit), purchases_in(quarter, unit), measure, result.total)
   claim are_ends_of(result.readings, stretches_in(quarter, unit), measure)
@@ -80,8 +79,8 @@ spec fn are_ends_of(readings: (Int, Int)?, driven: [Stretch], measure: Measure) 
     }
 }
 
-// Each state has just the miles of the stretches that name it.
-spec fn has_miles_of(driven: [Stretch], measure: Measure, states: Map<State, Totals>) -> Bool {
+// Each state has just the distance of the stretches that name it, in this measure.
+spec fn has_distances_of(driven: [Stretch], measure: Measure, states: Map<State, Totals>) -> Bool {
   states.values().sum(it => it.distance) == driven.sum(it => length(measure, it.from, it.to))
     and every state: State {
       (states.get(state)?.distance else 0)
@@ -125,7 +124,7 @@ fn readings_of(driven: [Stretch], measure: Measure) -> (Int, Int)? {
 }
 
 fn by_state(driven: [Stretch], bought: [Purchase], measure: Measure) -> Map<State, Totals> {
-  claim has_miles_of(driven, measure, result)
+  claim has_distances_of(driven, measure, result)
     and has_fuel_of(bought, result)
     and rows_add_up(bought, result)
 
@@ -138,31 +137,21 @@ fn by_state(driven: [Stretch], bought: [Purchase], measure: Measure) -> Map<Stat
   }
 
   for at, stretch in driven {
-    invariant has_miles_of(driven[..at], measure, found)
+    invariant has_distances_of(driven[..at], measure, found)
     invariant every _, totals in found { totals == Totals { distance: totals.distance } }
 
     found.get_or_insert(stretch.state, Totals {}).distance += stretch.distance(measure)
   }
 
   for at, purchase in bought {
-    invariant has_miles_of(driven, measure, found)
+    invariant has_distances_of(driven, measure, found)
     invariant has_fuel_of(bought[..at], found)
     invariant rows_add_up(bought[..at], found)
 
-    edit totals = found.get_or_insert(purchase.receipt.state, Totals {})
-    totals = with_receipt(totals, purchase.receipt)
+    found.get_or_insert(purchase.receipt.state, Totals {}).add_receipt(purchase.receipt)
   }
 
   found
-}
-
-fn with_receipt(totals: Totals, receipt: Receipt) -> Totals {
-  Totals {
-    ..totals,
-    gallons: totals.gallons + receipt.gallons,
-    cost: totals.cost + (receipt.cost else 0),
-    unpriced: totals.unpriced + Int(receipt.cost is none),
-  }
 }
 
 spec fn rows_add_up(bought: [Purchase], states: Map<State, Totals>) -> Bool {

@@ -1,6 +1,6 @@
 // Turns a route into miles and fuel for each state.
 import ./blockers
-import ./entry { Entry, Gallons, Odometer, Usd }
+import ./entry { Entry, Gallons, Odometer, Receipt, Usd }
 import ./evidence { arrives_in, is_in_order, is_sighting, last_seen_in, leaves_in, next_seen_in }
 import ./measure { Measure, length }
 import ./route { Route }
@@ -24,6 +24,12 @@ pub data Totals {
   unpriced: Int = 0,
 }
 
+pub fn Totals.add_receipt(edit self, receipt: Receipt) {
+  @gallons += receipt.gallons
+  @cost += receipt.cost else 0
+  if receipt.cost is none { @unpriced += 1 }
+}
+
 // The last reading minus the first.
 pub fn distance(route: Route, measure: Measure) -> Int {
   (some(first), some(last)) = (route.entries.first(), route.entries.last()) else return 0
@@ -31,7 +37,6 @@ pub fn distance(route: Route, measure: Measure) -> Int {
 }
 
 pub fn legs(route: Route) -> List<Leg> {
-  claim result.sum(leg => leg.miles()) == distance(route, :miles)
   claim every measure: Measure {
     result.sum(leg => length(measure, leg.from, leg.to)) == distance(route, measure)
   }
@@ -101,7 +106,7 @@ pub fn visits(route: Route) -> List<Leg> {
 pub fn by_state(route: Route, measure: Measure) -> Map<State, Totals> {
   claim result.values().sum(totals => totals.distance) == distance(route, measure)
   claim every _, totals in result { 0 <= totals.unconfirmed <= totals.distance }
-  claim has_miles_of(route.entries, measure, result)
+  claim has_distances_of(route.entries, measure, result)
   claim has_fuel_of(route.entries, result) and fuel_adds_up(route.entries, result)
   claim counts_unpriced(route.entries, result)
 
@@ -130,10 +135,7 @@ pub fn by_state(route: Route, measure: Measure) -> Map<State, Totals> {
     invariant counts_unpriced(route.entries[..at], states)
 
     receipt = entry.receipt() else continue
-    edit totals = states.get_or_insert(receipt.state, Totals {})
-    totals.gallons += receipt.gallons
-    totals.cost += receipt.cost else 0
-    if receipt.cost is none { totals.unpriced += 1 }
+    states.get_or_insert(receipt.state, Totals {}).add_receipt(receipt)
   }
 
   prove every state: State {
@@ -176,8 +178,8 @@ spec fn first_reading(entries: [Entry]) -> Int { entries.first()?.odometer else 
 
 spec fn last_reading(entries: [Entry]) -> Int { entries.last()?.odometer else 0 }
 
-// Each state has just the miles that go to it, measured one at a time.
-spec fn has_miles_of(entries: [Entry], measure: Measure, states: Map<State, Totals>) -> Bool {
+// Each state has just the miles that go to it, each of them in this measure.
+spec fn has_distances_of(entries: [Entry], measure: Measure, states: Map<State, Totals>) -> Bool {
   miles = range_list(first_reading(entries), last_reading(entries))
   every state: State {
     (states.get(state)?.distance else 0)
