@@ -92,7 +92,7 @@ view Worksheet() {
 
 fn download_report() {
   name = wording.trip_number(store.trip_id)
-  text = spreadsheet.write(name, store.trip, store.measure)
+  text = spreadsheet.write_trip(name, store.trip, store.measure)
   Files.download(File([text], "{name}, unit {store.trip.sheet.details.unit}.csv"))
 }
 

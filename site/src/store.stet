@@ -53,10 +53,9 @@ pub live trip_id = if @trips.has(@opened_id) { @opened_id } else { sample_id }
 pub live trip = @trips.get(@trip_id) else panic("the open trip is in the logbook")
 pub live route = @trip.sheet.route()
 
-// These three are for the worksheet, which is always in miles.
-pub live distance = mileage.distance(@route, :miles)
-pub live totals = mileage.by_state(@route, :miles)
-pub live grand_total = mileage.grand_total(@totals)
+// These stay in miles. A report works out its own figures, in the chosen measure.
+pub live miles = mileage.distance(@route, :miles)
+pub live totals_in_miles = mileage.by_state(@route, :miles)
 
 pub live truck = @trip.sheet.details.truck
 pub live estimates = tank.estimate(@route, @truck)
@@ -126,6 +125,6 @@ table reason_for(refusal: Refusal) -> Str {
 // States are colored in the order that they're reached, so that those side by side differ. A state
 // that has no miles gets color 0, which is gray.
 pub fn color_of(state: State) -> Int {
-  driven = @totals.filter((_, totals) => totals.distance > 0).keys()
+  driven = @totals_in_miles.filter((_, totals) => totals.distance > 0).keys()
   driven.find(state).map(at => at % state_colors + 1) else 0
 }

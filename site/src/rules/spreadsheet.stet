@@ -10,19 +10,6 @@ import ./route { Route }
 import ./states { State }
 import ./trip { Trip }
 
-fn headings(measure: Measure) -> List<Text> {
-  [
-    "Trip", "Status", "Driver", "Unit", "First day", "Last day", "Questions on trip", "State",
-    measure.label, "Unconfirmed {measure.noun}", "Gallons", "Paid", "Receipts with no amount",
-  ]
-}
-
-pub fn write(name: Str, trip: Trip, measure: Measure) -> Text {
-  claim reads_back(csv.rows(result, ','), cells(name, trip, measure))
-
-  text_of(cells(name, trip, measure))
-}
-
 fn text_of(rows: [List<Text>]) -> Text {
   proved require every row in rows { row.size > 0 }
   claim reads_back(csv.rows(result, ','), rows)
@@ -50,7 +37,20 @@ spec fn reads_back(found: [List<Text>], rows: [List<Text>]) -> Bool {
   }
 }
 
-fn cells(name: Str, trip: Trip, measure: Measure) -> List<List<Text>> {
+fn trip_headings(measure: Measure) -> List<Text> {
+  [
+    "Trip", "Status", "Driver", "Unit", "First day", "Last day", "Questions on trip", "State",
+    measure.label, "Unconfirmed {measure.noun}", "Gallons", "Paid", "Receipts with no amount",
+  ]
+}
+
+pub fn write_trip(name: Str, trip: Trip, measure: Measure) -> Text {
+  claim reads_back(csv.rows(result, ','), trip_cells(name, trip, measure))
+
+  text_of(trip_cells(name, trip, measure))
+}
+
+fn trip_cells(name: Str, trip: Trip, measure: Measure) -> List<List<Text>> {
   spec states = mileage.by_state(Route(trip.sheet.entries), measure).entry_list()
   claim result.size == 1 + states.size and every row in result { row.size == 13 }
   claim result[0][7..]
@@ -67,19 +67,19 @@ fn cells(name: Str, trip: Trip, measure: Measure) -> List<List<Text>> {
       ]
     }
 
-  claim every at, state in states { has_figures(result[at + 1], state.key, state.value) }
+  claim every at, state in states { has_trip_figures(result[at + 1], state.key, state.value) }
   claim every row in result[1..] { (row[1] == "Finished") == (trip.finished_on is not none) }
 
-  shared = trip_cells(name, trip)
-  var rows: List<List<Text>> = [headings(measure)]
+  shared = about_trip(name, trip)
+  var rows: List<List<Text>> = [trip_headings(measure)]
   for state, totals in mileage.by_state(trip.sheet.route(), measure) {
-    rows.push(state_row(shared, state, totals))
+    rows.push(trip_row(shared, state, totals))
   }
 
   rows
 }
 
-spec fn has_figures(row: [Text], state: State, totals: Totals) -> Bool {
+spec fn has_trip_figures(row: [Text], state: State, totals: Totals) -> Bool {
   row.size == 13
     and row[7] == state.code
     and row[8].to_int() == totals.distance
@@ -89,8 +89,10 @@ spec fn has_figures(row: [Text], state: State, totals: Totals) -> Bool {
     and row[12].to_int() == totals.unpriced
 }
 
-fn state_row(shared: [Text], state: State, it: Totals) -> List<Text> {
-  claim if shared.size == 7 { has_figures(result, state, it) and result[..7] == shared }
+fn trip_row(shared: [Text], state: State, it: Totals) -> List<Text> {
+  claim if shared.size == 7 {
+    has_trip_figures(result, state, it) and result[..7] == shared
+  }
 
   shared + [
     Text(state.code),
@@ -102,7 +104,8 @@ fn state_row(shared: [Text], state: State, it: Totals) -> List<Text> {
   ]
 }
 
-fn trip_cells(name: Str, trip: Trip) -> List<Text> {
+// The cells that are the same in each of its rows.
+fn about_trip(name: Str, trip: Trip) -> List<Text> {
   days = trip.sheet.route().days()
   [
     name,

@@ -4,7 +4,7 @@ import ./sample
 import ./sheet { Details, Sheet }
 
 test "there's a row for each state" {
-  rows = write("Sample", Trip(sample.sheet()), :miles).lines()
+  rows = write_trip("Sample", Trip(sample.sheet()), :miles).lines()
   expect rows.size == 7
   expect rows[3..5] == [
     "Sample,Draft,Dana Whitfield,4417,2027-01-04,2027-01-06,2,IL,162,0,49.200,184.01,0",
@@ -13,7 +13,7 @@ test "there's a row for each state" {
 }
 
 test "in kilometers, only the distances and their headings change" {
-  rows = write("Sample", Trip(sample.sheet()), :kilometers).lines()
+  rows = write_trip("Sample", Trip(sample.sheet()), :kilometers).lines()
   expect rows.size == 7
   expect rows[0].ends_with(
     ",State,Kilometers,Unconfirmed kilometers,Gallons,Paid,Receipts with no amount"
@@ -27,7 +27,7 @@ test "in kilometers, only the distances and their headings change" {
 test "a driver's name can't run as a formula" {
   var sheet = sample.sheet()
   sheet.apply(:set_details(sheet.details, Details { driver: "=1+1" }))
-  expect csv.rows(write("Sample", Trip(sheet), :miles), ',')[1][2] == "'=1+1"
+  expect csv.rows(write_trip("Sample", Trip(sheet), :miles), ',')[1][2] == "'=1+1"
 }
 
 test "each cell stays under its heading, with the largest figures and an awkward name" {
@@ -41,7 +41,7 @@ test "each cell stays under its heading, with the largest figures and an awkward
     trip.apply(:add(paper))
   }
 
-  [names, row] = csv.rows(write("Trip 3", trip, :miles), ',') else panic("there's one state")
+  [names, row] = csv.rows(write_trip("Trip 3", trip, :miles), ',') else panic("there's one state")
   expect List.filled_by(names.size, at => "{names[at]}: {row[at]}") == [
     "Trip: Trip 3",
     "Status: Draft",
@@ -62,7 +62,7 @@ test "each cell stays under its heading, with the largest figures and an awkward
 test "a receipt with no amount counts for its own state, and one for nothing doesn't" {
   free = Entry { odometer: 4, paper: :fuel(Receipt { state: :ohio, gallons: 1, cost: 0 }) }
   papers = [stop(0, :ohio), fuel(1, :ohio, 1), fuel(2, :utah, 1), fuel(3, :ohio, 1), free]
-  rows = csv.rows(write("Trip 1", Trip(Sheet(Details {}, papers)), :miles), ',')
+  rows = csv.rows(write_trip("Trip 1", Trip(Sheet(Details {}, papers)), :miles), ',')
   expect rows[1..].map(row => "{row[7]} {row[12]}") == ["OH 2", "UT 1"]
 }
 

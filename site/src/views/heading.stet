@@ -28,7 +28,7 @@ pub view Heading() {
     <hgroup>
       <h1>{wording.trip_name(store.route)}</h1>
       <p>
-        "{wording.trip_number(store.trip_id)} · {store.distance.with_noun("mile", "miles")} · "
+        "{wording.trip_number(store.trip_id)} · {store.miles.with_noun("mile", "miles")} · "
         "{@details.driver} · Unit {@details.unit}"
       </p>
     </hgroup>

@@ -2,7 +2,7 @@
 import locale
 import ../advice
 import ../rules/figures { Figures }
-import ../rules/mileage
+import ../rules/mileage { Totals }
 import ../rules/missing_trip
 import ../rules/problems { Problem }
 import ../rules/quarter { Quarter }
@@ -13,13 +13,15 @@ import ./report_tables { PaperTable, StateTable, TripTable }
 
 // Until the trip is finished, it's stamped as a draft.
 pub view Report() {
+  live states = mileage.by_state(store.route, store.measure)
+
   <article class="card report">
     <Letterhead/>
     <StillInMiles what="The list of papers, the notes and the questions"/>
-    <Readings/>
+    <Readings total={mileage.grand_total(@states)}/>
     <section>
       <h3>"{store.measure.label} and fuel by state"</h3>
-      <StateTable states={mileage.by_state(store.route, store.measure)}/>
+      <StateTable states={@states}/>
     </section>
     if not store.blocking.is_empty() { <Blockers/> }
     if not store.questions.is_empty() { <Questions/> }
@@ -72,16 +74,15 @@ view Reading(name: Str, shown: Int?) {
   </div>
 }
 
-view Readings() {
+view Readings(total: Totals) {
   live entries = store.route.entries
-  live distance = mileage.distance(store.route, store.measure)
 
   if @entries.first() is some(first) and @entries.last() is some(last) {
     <dl class="stats">
       <Reading name="First reading" shown={store.measure.reading(first.odometer)}/>
       <Reading name="Last reading" shown={store.measure.reading(last.odometer)}/>
-      <div><dt>"{store.measure.label} driven"</dt><dd>{@distance.with_commas()}</dd></div>
-      <div><dt>"Gallons bought"</dt><dd>{wording.gallons(store.grand_total.gallons)}</dd></div>
+      <div><dt>"{store.measure.label} driven"</dt><dd>{total.distance.with_commas()}</dd></div>
+      <div><dt>"Gallons bought"</dt><dd>{wording.gallons(total.gallons)}</dd></div>
     </dl>
   }
 }

@@ -11,7 +11,7 @@ import ../wording
 live first_reading = store.route.entries.first()?.odometer else 0
 
 // Positions are percentages of the chart's width and height.
-fn across(odometer: Int) -> F64 { F64(odometer - @first_reading) * 100.0 / F64(store.distance) }
+fn across(odometer: Int) -> F64 { F64(odometer - @first_reading) * 100.0 / F64(store.miles) }
 
 fn down(gallons: Gallons) -> F64 {
   100.0 - F64(gallons.units) * 100.0 / F64(store.truck.capacity().units)
@@ -36,7 +36,7 @@ pub view RoadChart() {
       <small><span class="key-line"></span>"At {store.truck.mpg} mpg"</small>
       <small><span class="key-band"></span>"Possible range"</small>
     </header>
-    if store.distance == 0 {
+    if store.miles == 0 {
       <p class="empty">"Two different readings will draw the trip here."</p>
     } else {
       <div class="chart">
@@ -47,7 +47,7 @@ pub view RoadChart() {
         </div>
         <div class="ends">
           <span>{@first_reading.with_commas()}</span>
-          <span>{(@first_reading + store.distance).with_commas()}</span>
+          <span>{(@first_reading + store.miles).with_commas()}</span>
         </div>
       </div>
     }

@@ -17,15 +17,17 @@ live suggested = @broken_moves.flat_map(((from, to)) => borders.next_states(from
 fn is_drawn(state: State) -> Bool { state is not :alaska | :hawaii or @visited.has(state) }
 
 pub view RouteMap() {
+  live total = mileage.grand_total(store.totals_in_miles)
+
   <section class="card route-map" aria-labelledby="map-title">
     <Sketch/>
     <div class="tally">
       <h2 id="map-title">"Miles by state"</h2>
       <dl>
-        for state, totals in store.totals if totals.distance > 0 {
+        for state, totals in store.totals_in_miles if totals.distance > 0 {
           <StateMiles state={state} totals={totals}/>
         }
-        <div class="sum"><dt>"Total"</dt><dd>{store.grand_total.distance.with_commas()}</dd></div>
+        <div class="sum"><dt>"Total"</dt><dd>{@total.distance.with_commas()}</dd></div>
       </dl>
     </div>
   </section>
@@ -122,7 +124,8 @@ view TappedName(state: State, part: Str) {
 }
 
 view StateMiles(state: State, totals: Totals) {
-  live longest = store.totals.values().map(other => other.distance).max() else totals.distance
+  live longest =
+    store.totals_in_miles.values().map(other => other.distance).max() else totals.distance
 
   <div>
     <dt>
