@@ -1,27 +1,22 @@
 // A leased truck's trip report, which turns odometer readings into miles for each state.
-import browser
-import icons { Icon }
 import router
 import widgets/dialog
 import widgets/tabs
 import widgets/toasts
 import widgets/tooltips
 import ./rules/logbook { Logbook, sample_id }
-import ./views/cab { Cab }
-import ./rules/spreadsheet
 import ./store
-import ./wording
+import ./views/cab { Cab }
 import ./views/entry_form { EntryForm }
 import ./views/findings
 import ./views/heading { Heading }
 import ./views/masthead { Masthead }
-import ./views/measure_choice { MeasureChoice }
 import ./views/notices { LapseNotice, Notices }
 import ./views/quarters { Quarters }
-import ./views/report { Report }
 import ./views/road_chart { RoadChart }
 import ./views/route_map { RouteMap }
 import ./views/timeline { Timeline }
+import ./views/trip_report { TripReport }
 
 table Screen | label: Str {
   worksheet  | "Worksheet"
@@ -56,7 +51,7 @@ view OpenTrip() {
     <Notices/>
     <LapseNotice/>
     <Heading/>
-    if store.trip.is_finished() { <ReportScreen/> } else { <Unfinished/> }
+    if store.trip.is_finished() { <TripReport/> } else { <Unfinished/> }
   </main>
 }
 
@@ -75,7 +70,7 @@ view Unfinished() {
   <tabs.Panel id="screens">
     match @screen {
       :worksheet => <Worksheet/>
-      :report => <ReportScreen/>
+      :report => <TripReport/>
     }
   </tabs.Panel>
 }
@@ -87,22 +82,5 @@ view Worksheet() {
     <RoadChart/>
     <Timeline/>
     <RouteMap/>
-  </div>
-}
-
-fn download_report() {
-  name = wording.trip_number(store.trip_id)
-  text = spreadsheet.write_trip(name, store.trip, store.measure)
-  Files.download(File([text], "{name}, unit {store.trip.sheet.details.unit}.csv"))
-}
-
-view ReportScreen() {
-  <div class="stack">
-    <div class="row report-buttons">
-      <MeasureChoice/>
-      <button on.click={Window.print()}><Icon name={icons.printer}/>"Print"</button>
-      <button on.click={download_report()}><Icon name={icons.download}/>"Download CSV"</button>
-    </div>
-    <Report/>
   </div>
 }

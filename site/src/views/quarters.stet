@@ -1,18 +1,11 @@
 // The screen on which the office chooses a unit and one of its quarters.
-import browser
 import icons { Icon }
 import locale
-import ../rules/figures
 import ../rules/logbook { sample_id }
-import ../rules/problems
-import ../rules/quarter { Quarter }
-import ../rules/spreadsheet
 import ../rules/unit { Unit }
 import ../store
-import ../wording
-import ./measure_choice { MeasureChoice }
 import ./notices { Notices }
-import ./report { QuarterReport }
+import ./quarter_report { QuarterReport }
 
 // The choice outlasts a look at a trip.
 var chosen_unit: Text? = none
@@ -58,15 +51,8 @@ view UnitScreen(name: Text, names: List<Text>) {
   live unit = Unit(name, store.trips)
   live quarters = @unit.quarters()
   live quarter = @quarters.first_where(it => it.label() == @chosen_quarter) else @quarters.last()
-  live found = problems.find(@unit, @quarter, not store.unread.is_empty())
 
-  fn download(chosen: Quarter) {
-    states = figures.add_up(@unit, chosen, store.measure).states
-    text = spreadsheet.write_quarter(name, chosen, @found, states, store.measure)
-    Files.download(File([text], "Unit {name}, {chosen.label()}.csv"))
-  }
-
-  <div class="row report-buttons">
+  <QuarterReport name={name} unit={@unit} quarter={@quarter}>
     <div class="pair quarter-choice">
       <label>
         "Unit"
@@ -85,11 +71,5 @@ view UnitScreen(name: Text, names: List<Text>) {
         </label>
       }
     </div>
-    <MeasureChoice/>
-    <button on.click={Window.print()}><Icon name={icons.printer}/>"Print"</button>
-    if @quarter is some(quarter) {
-      <button on.click={download(quarter)}><Icon name={icons.download}/>"Download CSV"</button>
-    }
-  </div>
-  <QuarterReport name={name} unit={@unit} quarter={@quarter} found={@found}/>
+  </QuarterReport>
 }

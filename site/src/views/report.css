@@ -52,21 +52,6 @@ ul {
 }
 
 li { break-inside: avoid; }
-.remedies { margin-top: 0.4rem; }
-
-footer {
-  display: grid;
-  grid-template-columns: 2fr 1fr;
-  gap: 2rem;
-  padding-top: 2rem;
-  break-inside: avoid;
-}
-
-footer span {
-  border-top: 1px solid;
-  color: var(--muted-foreground);
-  font-size: 0.8rem;
-}
 
 /* A reading in kilometers can have eight digits. */
 @media (width < 34rem) {
@@ -74,8 +59,6 @@ footer span {
 }
 
 @media print {
-  .remedies { display: none; }
-
   .report {
     width: 100%;
     padding: 0;
