@@ -22,23 +22,28 @@ pub type Doubt =
 // A question holds all of its facts, so an answer to it lapses if any of them changes.
 pub data Question { entry_id: Int, odometer: Odometer, doubt: Doubt }
 
-// Whether the two ask the same thing of the same paper, perhaps with other figures.
-pub fn Question.is_like(self, other: Question) -> Bool {
-  // A trip has just one of these, which moves on whenever a later paper is added.
-  if @doubt is :far_apart(_, _, _) { return other.doubt is :far_apart(_, _, _) }
+// What a question is about, whatever its figures. Most are about one paper, which they name by its
+// id. Dates that are far apart are about the whole trip, whichever paper has the latest.
+pub type Topic =
+  | state_on(entry_id: Int)
+  | receipt_missing_before(entry_id: Int)
+  | gallons_on(entry_id: Int)
+  | date_on(entry_id: Int)
+  | second_entry_of(entry_id: Int)
+  | dates_of_the_trip
 
-  @entry_id == other.entry_id and match (@doubt, other.doubt) {
-    (:misplaced_fuel(_, _, _), :misplaced_fuel(_, _, _)) => true
-    (:tank(_), :tank(_)) => @suggests_a_receipt() == other.suggests_a_receipt()
-    (:early_date(_, _, _), :early_date(_, _, _)) => true
-    (:entered_twice(_, _), :entered_twice(_, _)) => true
-    else => false
+pub fn Question.topic(self) -> Topic {
+  match @doubt {
+    :misplaced_fuel(_, _, _) => :state_on(@entry_id)
+    :tank(:ran_dry(_, _, _) | :too_little_to_fill(_, _, _)) => :receipt_missing_before(@entry_id)
+    :tank(:too_much_to_fit(_, _)) => :gallons_on(@entry_id)
+    :early_date(_, _, _) => :date_on(@entry_id)
+    :entered_twice(_, _) => :second_entry_of(@entry_id)
+    :far_apart(_, _, _) => :dates_of_the_trip
   }
 }
 
-pub fn Question.suggests_a_receipt(self) -> Bool {
-  @doubt is :tank(:ran_dry(_, _, _) | :too_little_to_fill(_, _, _))
-}
+pub fn Question.suggests_a_receipt(self) -> Bool { @topic() is :receipt_missing_before(_) }
 
 // The readings between which a lost receipt would answer this.
 pub fn Question.where_to_look(self, route: Route, truck: Truck) -> (Int, Int) {

@@ -74,6 +74,24 @@ test "a new paper within those dates and readings leaves the question as it was"
   expect asked.size == 1 and find(Route(numbered(papers + [added])), Truck {}) == asked
 }
 
+test "a later paper takes over the question about the dates, which keeps its topic" {
+  papers = [on_day(1, stop(0, :ohio)), Entry { ..stop(5, :ohio), day: days_later(61) }]
+  later = Entry { ..stop(9, :ohio), day: days_later(62) }
+  [before] = find(Route(numbered(papers)), Truck {}) else panic("there's one question")
+  [after] = find(Route(numbered(papers + [later])), Truck {}) else panic("there's still one")
+  expect before.entry_id != after.entry_id and before.topic() == after.topic()
+}
+
+test "each of a trip's questions has a topic of its own" {
+  papers = [
+    Entry { ..stop(0, :ohio), day: days_later(61) },
+    on_day(2, fuel(5000, :utah, 250)),
+    on_day(1, fuel(5000, :utah, 250)),
+  ]
+  topics = find(Route(numbered(papers)), Truck {}).map(question => question.topic())
+  expect topics.size == 8 and Set.of(topics).size == 8
+}
+
 test "dates may be 60 days apart, and no more, in whatever year" {
   first = time.Date { year: each(0, 2026, 2028, 9998), month: each(1, 12), day: 31 }
   apart = each(0, 60, 61, 365)

@@ -1,7 +1,7 @@
 // Puts a heap of papers in the order that the truck met them.
 import time
 import ./chain
-import ./entry { Entry }
+import ./entry { Entry, Odometer }
 import ./evidence { has_no_jump, is_in_order, is_sighting, sightings }
 import ./states { State }
 
@@ -55,6 +55,11 @@ pub fn Route.states(self) -> List<State> {
   }
 
   states
+}
+
+// The first paper that has both this reading and this date.
+pub fn Route.paper_at(self, odometer: Odometer, day: time.Date) -> Entry? {
+  @entries.first_where(entry => entry.odometer == odometer and entry.day == day)
 }
 
 // The earliest and the latest date on any paper.

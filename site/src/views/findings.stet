@@ -6,7 +6,7 @@ import ../advice
 import ../rules/blockers { Blocker }
 import ../rules/borders
 import ../rules/entry { Entry }
-import ../rules/questions { Question }
+import ../rules/questions { Question, Topic }
 import ../rules/sheet { Explanation }
 import ../rules/typed_paper { TypedPaper }
 import ../store
@@ -14,10 +14,10 @@ import ./entry_form { correct, suggest }
 
 // An explanation that's being typed. It outlasts its note, which goes whenever the screen or the
 // question's figures change.
-data Reply { trip_id: Int, question: Question, seen: Explanation?, text: Text }
+data Reply { trip_id: Int, topic: Topic, seen: Explanation?, text: Text }
 
 fn Reply.answers(self, trip_id: Int, question: Question) -> Bool {
-  @trip_id == trip_id and @question.is_like(question)
+  @trip_id == trip_id and @topic == question.topic()
 }
 
 var replies: List<Reply> = []
@@ -38,19 +38,17 @@ pub view BlockerNote(blocker: Blocker) {
     <Icon name={icons.octagon_x}/>
     <h3>{@words.title}</h3>
     <p>{@words.detail}</p>
-    <div class="row"><Remedies blocker={blocker}/></div>
+    <div class="row"><BlockerRemedies blocker={blocker}/></div>
   </div>
 }
 
-view Remedies(blocker: Blocker) {
+view BlockerRemedies(blocker: Blocker) {
   match blocker {
     :no_start => <button class="small" on.click={suggest(TypedPaper {})}>
       "Add the first stop"
     </button>
     :no_end => <button class="small" on.click={suggest(TypedPaper {})}>"Add the last stop"</button>
-    :impossible_crossing(entry) => <button class="small" on.click={correct(entry)}>
-      "Correct it"
-    </button>
+    :impossible_crossing(entry) => <CorrectButton entry={entry}/>
     :jump(jump) => {
       narrowed = jump.narrowed(store.route)
       hint = advice.between(narrowed.earliest, narrowed.latest)
@@ -78,7 +76,7 @@ pub view QuestionNote(question: Question, entry: Entry) {
   fn begin_reply() {
     @was_opened_here = true
     seen = @explanation
-    set_reply(Reply { trip_id: store.trip_id, question, seen, text: seen else "" })
+    set_reply(Reply { trip_id: store.trip_id, topic: question.topic(), seen, text: seen else "" })
   }
 
   <div class="finding question" class.explained={@explanation is not none} tabindex="-1">
@@ -100,30 +98,37 @@ pub view QuestionNote(question: Question, entry: Entry) {
       </div>
     } else {
       <div class="row">
-        if question.suggests_a_receipt() {
-          (from, to) = question.where_to_look(store.route, store.truck)
-          <button
-            class="small"
-            on.click={suggest(TypedPaper { kind: :fuel }, advice.between(from, to))}
-          >
-            "Add the receipt"
-          </button>
-        } else if question.doubt is :far_apart(day, earliest_day, odometer) {
-          if store.route.entries.first_where(
-            it => it.day == earliest_day and it.odometer == odometer
-          ) is some(earliest) {
-            <button class="small" on.click={correct(earliest)}>
-              "Correct {locale.date(earliest_day)}"
-            </button>
-          }
-          <button class="small" on.click={correct(entry)}>"Correct {locale.date(day)}"</button>
-        } else {
-          <button class="small" on.click={correct(entry)}>"Correct it"</button>
-        }
+        <QuestionRemedies question={question} entry={entry}/>
         <button class="small" on.click={begin_reply()}>"Explain it"</button>
       </div>
     }
   </div>
+}
+
+// `entry` is the paper that the question stands at.
+view QuestionRemedies(question: Question, entry: Entry) {
+  match question.doubt {
+    :tank(_) if question.suggests_a_receipt() => {
+      (from, to) = question.where_to_look(store.route, store.truck)
+      <button
+        class="small"
+        on.click={suggest(TypedPaper { kind: :fuel }, advice.between(from, to))}
+      >
+        "Add the receipt"
+      </button>
+    }
+    :far_apart(day, earliest_day, earliest_odometer) => {
+      if store.route.paper_at(earliest_odometer, earliest_day) is some(earliest) {
+        <CorrectButton entry={earliest} what={locale.date(earliest_day)}/>
+      }
+      <CorrectButton entry={entry} what={locale.date(day)}/>
+    }
+    else => <CorrectButton entry={entry}/>
+  }
+}
+
+view CorrectButton(entry: Entry, what: Str = "it") {
+  <button class="small" on.click={correct(entry)}>"Correct {what}"</button>
 }
 
 // Saving a blank explanation withdraws it.
