@@ -3,7 +3,7 @@ import time
 import ./entry { Entry, Odometer }
 import ./evidence { arrives_in, last_seen_in, leaves_in, sightings }
 import ./quarter { Quarter, quarter_of }
-import ./route { Route }
+import ./route { DatedPaper, Route, are_dates_of }
 import ./sheet { Details }
 import ./states { State }
 import ./trip { Trip }
@@ -18,8 +18,7 @@ pub type CountedTrip {
   pub readonly to: Odometer,
   pub readonly begins_in: State,
   pub readonly ends_in: State,
-  // Each dated paper, by its reading and then its date.
-  dates: List<(Odometer, time.Date)>,
+  dates: List<DatedPaper>,
 }
   claim @from < @to and runs_between(@route.entries, @from, @to)
   claim @dates.size > 0 and are_dates_of(@dates, @route.entries)
@@ -28,18 +27,6 @@ spec fn runs_between(papers: [Entry], from: Int, to: Int) -> Bool {
   (every paper in papers { from <= paper.odometer <= to })
     and (any paper in papers { paper.odometer == from and evidence.is_sighting(paper) })
     and any paper in papers { paper.odometer == to }
-}
-
-spec fn are_dates_of(dates: [(Odometer, time.Date)], papers: [Entry]) -> Bool {
-  (every later in 0..dates.size {
-    every earlier in 0..later { dates[earlier] <= dates[later] }
-  })
-    and (every dated in dates {
-      any paper in papers { paper.odometer == dated.0 and paper.day == dated.1 }
-    })
-    and every paper in papers {
-      if paper.day is some(day) { dates.has((paper.odometer, day)) }
-    }
 }
 
 // The latest date at the nearest dated reading at or below this one, or else the earliest date at
@@ -74,8 +61,12 @@ pub fn CountedTrip.of(id: Int, trip: Trip) -> CountedTrip? {
   if not trip.is_finished() { return none }
 
   route = trip.sheet.route()
-  dates = route.entries.filter_map(entry => entry.day.map(day => (entry.odometer, day))).sorted()
+  dates = route.dated_papers()
   if dates.is_empty() { return none }
+
+  // This saves the prover a long search.
+  prove any paper in route.entries { paper.day == dates[0].day }
+  proof permutation_has_same_items(route.entries, trip.sheet.entries)
 
   [first, .., last] = route.waypoints() else panic("a finished trip has a stop at each end")
   proof stops_at_each_end(route.entries)
@@ -104,7 +95,7 @@ pub fn CountedTrip.state_at(self, mile: Int) -> State {
 pub fn CountedTrip.day_at(self, reading: Int) -> time.Date {
   claim is_day_of(result, reading, @route.entries)
 
-  (@dates.last_where(dated => dated.0 <= reading) else @dates[0]).1
+  (@dates.last_where(dated => dated.odometer <= reading) else @dates[0]).day
 }
 
 pub fn CountedTrip.quarter_at(self, reading: Int) -> Quarter { quarter_of(@day_at(reading)) }
@@ -116,5 +107,5 @@ pub fn CountedTrip.gives(self, quarter: Quarter, from: Int, to: Int) -> Bool {
   }
 
   @quarter_at(from) == quarter
-    or @dates.any(dated => from < dated.0 <= to and @quarter_at(dated.0) == quarter)
+    or @dates.any(dated => from < dated.odometer <= to and @quarter_at(dated.odometer) == quarter)
 }

@@ -3,7 +3,7 @@
 import time
 import ./entry { Entry, Gallons, Odometer }
 import ./evidence { arrives_in, is_sighting, leaves_in, sightings }
-import ./route { Route }
+import ./route { DatedPaper, Route }
 import ./states { State }
 import ./tank { Surprise, Truck }
 
@@ -53,6 +53,10 @@ pub fn Question.where_to_look(self, route: Route, truck: Truck) -> (Int, Int) {
 
 fn ask(entry: Entry, doubt: Doubt) -> Question {
   Question { entry_id: entry.id, odometer: entry.odometer, doubt }
+}
+
+fn ask_about_date(paper: DatedPaper, doubt: Doubt) -> Question {
+  Question { entry_id: paper.id, odometer: paper.odometer, doubt }
 }
 
 pub fn find(route: Route, truck: Truck) -> List<Question> {
@@ -216,14 +220,13 @@ fn tank_surprises(route: Route, truck: Truck) -> List<Question> {
 fn early_dates(route: Route) -> List<Question> {
   claim every question in result { question.doubt is :early_date(_, _, _) }
 
-  var found = List<Question>(), previous: (Odometer, time.Date)? = none
-  dated = route.entries.filter_map(entry => entry.day.map(day => (entry, day)))
-  for (entry, day) in dated.sorted_by(((entry, day)) => (entry.odometer, day)) {
-    if previous is some((odometer, previous_day)) and day < previous_day {
-      found.push(ask(entry, :early_date(day, previous_day, odometer)))
+  dated = route.dated_papers()
+  var found = List<Question>()
+  for at in 1..dated.size {
+    (previous, paper) = (dated[at - 1], dated[at])
+    if paper.day < previous.day {
+      found.push(ask_about_date(paper, :early_date(paper.day, previous.day, previous.odometer)))
     }
-
-    previous = (entry.odometer, day)
   }
 
   found
@@ -261,13 +264,12 @@ fn far_apart_dates(route: Route) -> List<Question> {
   claim result.size == Int(has_far_apart_dates(route.entries))
   claim every question in result { asks_about_dates(question, route.entries) }
 
-  dated = route.entries.filter_map(entry => entry.day.map(day => (entry, day)))
-  (first, earliest) = dated.min_by(((it, day)) => (day.day_number(), it.odometer)) else return []
-  (last, latest) =
-    dated.min_by(((it, day)) => (-day.day_number(), -it.odometer, it.id)) else return []
-  if latest.day_number() - earliest.day_number() <= most_days_apart { return [] }
+  dated = route.dated_papers()
+  earliest = dated.min_by(it => (it.day.day_number(), it.odometer)) else return []
+  latest = dated.min_by(it => (-it.day.day_number(), -it.odometer, it.id)) else return []
+  if latest.day.day_number() - earliest.day.day_number() <= most_days_apart { return [] }
 
-  [ask(last, :far_apart(latest, earliest, first.odometer))]
+  [ask_about_date(latest, :far_apart(latest.day, earliest.day, earliest.odometer))]
 }
 
 // The brief's third rule, said of the papers in whatever order they were entered.

@@ -57,6 +57,39 @@ pub fn Route.states(self) -> List<State> {
   states
 }
 
+pub data DatedPaper { id: Int, odometer: Odometer, day: time.Date }
+
+// These go by reading and then by date, and otherwise stay in road order.
+pub fn Route.dated_papers(self) -> List<DatedPaper> {
+  claim are_dates_of(result, @entries)
+
+  @entries
+    .filter_map(entry => entry.day.map(day => DatedPaper {
+      id: entry.id,
+      odometer: entry.odometer,
+      day,
+    }))
+    .sorted_by(dated => (dated.odometer, dated.day))
+}
+
+pub spec fn are_dates_of(dates: [DatedPaper], papers: [Entry]) -> Bool {
+  (every later in 0..dates.size {
+    every earlier in 0..later {
+      (dates[earlier].odometer, dates[earlier].day) <= (dates[later].odometer, dates[later].day)
+    }
+  })
+    and (every dated in dates {
+      any paper in papers {
+        paper.id == dated.id and paper.odometer == dated.odometer and paper.day == dated.day
+      }
+    })
+    and every paper in papers {
+      if paper.day is some(day) {
+        dates.has(DatedPaper { id: paper.id, odometer: paper.odometer, day })
+      }
+    }
+}
+
 // The first paper that has both this reading and this date.
 pub fn Route.paper_at(self, odometer: Odometer, day: time.Date) -> Entry? {
   @entries.first_where(entry => entry.odometer == odometer and entry.day == day)
