@@ -66,7 +66,6 @@ pub fn CountedTrip.of(id: Int, trip: Trip) -> CountedTrip? {
 
   // This saves the prover a long search.
   prove any paper in route.entries { paper.day == dates[0].day }
-  proof permutation_has_same_items(route.entries, trip.sheet.entries)
 
   [first, .., last] = route.waypoints() else panic("a finished trip has a stop at each end")
   proof stops_at_each_end(route.entries)
