@@ -136,6 +136,14 @@ pub fn by_state(route: Route, measure: Measure) -> Map<State, Totals> {
 
     receipt = entry.receipt() else continue
     states.get_or_insert(receipt.state, Totals {}).add_receipt(receipt)
+
+    // This saves the prover a long search.
+    prove every state: State {
+      (states.get(state)?.gallons.units else 0)
+          == route.entries[..at].sum(it => bought_in(state, it)) + bought_in(state, entry)
+        and (states.get(state)?.cost.units else 0)
+          == route.entries[..at].sum(it => paid_in(state, it)) + paid_in(state, entry)
+    }
   }
 
   prove every state: State {
