@@ -143,6 +143,9 @@ pub fn by_state(route: Route, measure: Measure) -> Map<State, Totals> {
           == route.entries[..at].sum(it => bought_in(state, it)) + bought_in(state, entry)
         and (states.get(state)?.cost.units else 0)
           == route.entries[..at].sum(it => paid_in(state, it)) + paid_in(state, entry)
+        and (states.get(state)?.unpriced else 0)
+          == route.entries[..at].count(it => is_unpriced_in(state, it))
+            + Int(is_unpriced_in(state, entry))
     }
   }
 
